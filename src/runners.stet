@@ -1,0 +1,39 @@
+// The entry list, which is a CSV file with a row for each runner.
+import csv
+import ./times { FinishTime }
+
+// The percentage of their opening speed that a runner has lost by the finish.
+pub type Fade = Int where 0 <= it <= 99
+
+pub const default_fade = 10
+
+pub data Runner { bib: Text, finish: FinishTime, fade: Fade }
+
+data Row { bib: Text where not it.is_empty(), "can't be blank", finish: FinishTime, fade: Fade? }
+
+Row is csv.Csv
+
+pub type EntryError = no_runners | repeated_bib(bib: Text, line: Int)
+
+pub EntryError is Shown {
+  fn text(self) -> LogLine {
+    match self {
+      :no_runners => "there are no runners"
+      :repeated_bib(bib, line) => "bib: {bib} is listed twice, on line {line}"
+    }
+  }
+}
+
+pub fn parse(text: Str) -> List<Runner> {
+  var reader = csv.named_reader(text, ','), runners = List<Runner>(), bibs = Set<Text>()
+  reader.rename_columns(name => name.trim().lower_ascii())
+  while reader.next() {
+    row = reader.decode<Row>(csv.RecordOptions { allow_missing: ["fade"], trim_cells: true })
+    if bibs.has(row.bib) { fail EntryError.repeated_bib(row.bib, reader.line) }
+    bibs.add(row.bib)
+    runners.push(Runner { bib: row.bib, finish: row.finish, fade: row.fade else default_fade })
+  }
+
+  if runners.is_empty() { fail EntryError.no_runners }
+  runners
+}

@@ -1,0 +1,22 @@
+fn refusal(text: Str) -> Text {
+  _ = parse(text) catch e { return "{e}" }
+  "accepted"
+}
+
+test "columns are found by name, and others are ignored" {
+  expect parse("Name, Fade ,Finish,Bib\r\n\"Doe, Ann\",25, 3:00 ,A1\r\nBo,,4:00:01,7\r\n") == [
+    Runner { bib: "A1", finish: FinishTime { seconds: 10_800 }, fade: 25 },
+    Runner { bib: "7", finish: FinishTime { seconds: 14_401 }, fade: 10 },
+  ]
+}
+
+expect parse("bib,finish\n1,3:00\n")[0].fade == 10
+
+test "a mistake is reported with its line" {
+  expect refusal(each("", "bib,finish\n")) == "there are no runners"
+  expect refusal("bib,finish\nA,3:00\nA,4:00\n") == "bib: A is listed twice, on line 3"
+  expect refusal("bib,finish\n1,soon\n")
+    == "finish: must be a finish time such as 3:45 or 3:45:30, on line 2"
+  expect refusal("bib,finish,fade\n1,3:00,100\n") == "fade: must be 0 to 99, on line 2"
+  expect refusal("bib,finish\n,3:00\n") == "bib: can't be blank, on line 2"
+}
