@@ -1,0 +1,79 @@
+// A course's length and hills, as a table from effort to distance.
+//
+// Effort is counted in steps, and a step is what it takes to run half a meter on the flat. A pace
+// only has to say how many steps a runner has left, and the table says where that puts them. So
+// placing a runner costs the same however many hills there are.
+
+// Paces are worked out in F32, which would lose whole meters on a much longer course.
+pub const max_length = 1_000_000
+pub const max_steps = 1 << 24
+
+// A distance from the start line.
+pub type Meter = Int where 0 <= it <= max_length
+pub type Length = Int where 1 <= it <= max_length
+
+// A slope in percent, which is negative downhill.
+pub type Percent = Decimal(1)
+pub type Grade = Percent where -100 <= it <= 100
+
+pub data Hill { from: Meter, to: Meter, grade: Grade } where from < to, "must end after it starts"
+
+// Costs are fine enough for every grade's to be a whole number.
+const flat_cost = 10_000
+const step_cost = flat_cost / 2
+type Cost = Int where step_cost <= it <= 9 * step_cost
+
+// Each 1% uphill adds 3.3% to the cost of a meter. Each 1% downhill saves 1.8%, until at -10%
+// braking uses up any further gain.
+fn cost_of_meter(grade: Grade) -> Cost {
+  tenths = grade.units
+  flat_cost + if tenths >= 0 { 33 * tenths } else { 18 * max(tenths, -100) }
+}
+
+// The whole meters that a runner has covered, or `behind_line`. It's the course's length once
+// they've finished.
+pub type Position = i32
+
+pub const behind_line = -1
+
+pub type Course {
+  pub readonly length: Length,
+  // The effort of the whole course.
+  pub readonly steps: F64,
+  // A runner's position, by the step that they're on, counting back from the finish. The first
+  // entry is for those who have finished, and the last for those who are waiting.
+  pub readonly position_at: List<Position>,
+}
+  claim 3 <= @position_at.size <= max_steps
+  claim @position_at[0] == @length and @position_at[@position_at.size - 1] == behind_line
+  claim every step in 1..@position_at.size - 1 { 0 <= @position_at[step] < @length }
+  claim is_descending(@position_at)
+
+pub spec fn is_descending(positions: [Position]) -> Bool {
+  every i in 0..positions.size {
+    every j in 0..i { positions[i] <= positions[j] }
+  }
+}
+
+// The course is flat wherever there's no hill.
+pub fn Course.new(length: Length, hills: [Hill]) -> Course {
+  require every hill in hills { hill.to <= length }
+  claim result.length == length
+
+  var costs: List<Cost> = List.filled(length, flat_cost)
+  for hill in hills { costs[hill.from..hill.to].fill(cost_of_meter(hill.grade)) }
+
+  var position_at: List<Position> = [i32(length)], cost_to_finish = 0
+  for meter in reverse 0..length {
+    invariant step_cost * (length - meter) <= cost_to_finish <= 9 * step_cost * (length - meter)
+    invariant position_at.size == 1 + cost_to_finish.ceil_div(step_cost)
+    invariant position_at[0] == length and is_descending(position_at)
+    invariant every step in 1..position_at.size { meter <= position_at[step] < length }
+
+    cost_to_finish += costs[meter]
+    position_at.grow_to(1 + cost_to_finish.ceil_div(step_cost), i32(meter))
+  }
+
+  position_at.push(behind_line)
+  Course { length, steps: F64(cost_to_finish) / F64(step_cost), position_at }
+}
