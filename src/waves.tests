@@ -1,0 +1,52 @@
+import ./fixtures { even_runners }
+
+fn starts_of(runners_per_minute: Int, take waves: List<Wave>, times: [Int]) -> List<Second> {
+  Plan { name: "A", runners_per_minute, waves }.start_times(even_runners(times))
+}
+
+test "a wave crosses fastest first, and ties go in the entry list's order" {
+  expect starts_of(6, [fixtures.wave(1)], [900, 700, 900, 800]) == [80, 60, 90, 70]
+}
+
+test "a runner whose time is exactly a wave's limit goes in the next one" {
+  expect starts_of(6, [fixtures.wave(1, 800), fixtures.wave(5)], [800, 799]) == [300, 60]
+}
+
+test "a wave waits for the one ahead to clear the line" {
+  expect starts_of(2, [fixtures.wave(0, 800), fixtures.wave(1)], [1, 2, 3, 900]) == [0, 30, 60, 90]
+}
+
+test "a slower wave may go first" {
+  expect starts_of(6, [fixtures.wave(5, 800), fixtures.wave(1)], [700, 900]) == [300, 60]
+}
+
+test "the line has to be clear by 99:59" {
+  expect starts_of(2, [fixtures.wave(5999)], [1, 2]) == [359_940, 359_970]
+  expect starts_of(2, [fixtures.wave(5999)], [1, 2, 3]) fails StartsTooLate { .. }
+}
+
+test "waves that leave anyone out, or are out of order, are refused" {
+  expect not takes_everyone_once([])
+  expect not takes_everyone_once([fixtures.wave(0, 800)])
+  expect not takes_everyone_once([fixtures.wave(0), fixtures.wave(1)])
+  expect not takes_everyone_once([fixtures.wave(0, 800), fixtures.wave(1, 800), fixtures.wave(2)])
+}
+
+type Small = Int where 1 <= it <= 6
+
+test "nobody jumps the gun, and no minute lets too many through" (
+  rate: Small,
+  fast_gun: Small,
+  slow_gun: Small,
+  times: List<Small>,
+) {
+  starts = starts_of(
+    rate,
+    [fixtures.wave(fast_gun, 4), fixtures.wave(slow_gun)],
+    times.map(time => Int(time)),
+  )
+  for i, start in starts {
+    expect start >= 60 * if times[i] < 4 { fast_gun } else { slow_gun }
+    expect starts.count(other => start <= other < start + 60) <= rate
+  }
+}
