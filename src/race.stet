@@ -1,0 +1,83 @@
+// The race file: the course, the places on it that matter, and the plans to compare.
+import json { Json }
+import ./course { Hill, Length, Meter }
+import ./crowding { ComfortLimit, Stretch }
+import ./times { Minute, hundred_hours }
+import ./waves { Plan }
+
+pub data WaterTable { name: Text, at: Meter }
+
+pub data Road {
+  name: Text,
+  from: Meter,
+  to: Meter,
+  permit_from: Minute = 0,
+  permit_until: Minute,
+  // How long the road stays closed after the last runner has left it.
+  cleanup_minutes: Int where 0 <= it < hundred_hours / 60 = 0,
+} where from < to, "must end after it starts"
+
+pub data Race {
+  name: Text,
+  length: Length = 42_195,
+  comfortable_density: ComfortLimit = 0.5,
+  hills: List<Hill> = [],
+  stretches: List<Stretch>,
+  water_tables: List<WaterTable> = [],
+  // This has no default, so that forgetting the permits can't pass every plan.
+  roads: List<Road>,
+  plans: List<Plan> where not it.is_empty(), "needs at least one plan",
+}
+
+Race is Json
+
+pub type RaceError =
+  | past_finish(list: Text, meter: Meter)
+  | overlap(list: Text, meter: Meter)
+  | repeated_plan(name: Text)
+
+pub RaceError is Shown {
+  fn text(self) -> LogLine {
+    match self {
+      :past_finish(list, meter) => "{list}: meter {meter} is past the finish"
+      :overlap(list, meter) => "{list}: two of them overlap at meter {meter}"
+      :repeated_plan(name) => "\"plans\": two of them are named {name}"
+    }
+  }
+}
+
+// The hills, stretches and water tables are returned in the order that a runner meets them.
+pub fn parse(source: [u8]) -> Race {
+  var race = json.decode_strict<Race>(source)
+  race.hills.sort_by(hill => hill.from)
+  race.stretches.sort_by(stretch => stretch.from)
+  race.water_tables.sort_by(table => table.at)
+
+  check_on_course("hills", race.hills.map(hill => hill.to), race.length)
+  check_on_course("stretches", race.stretches.map(stretch => stretch.to), race.length)
+  check_on_course("water_tables", race.water_tables.map(table => table.at), race.length)
+  check_on_course("roads", race.roads.map(road => road.to), race.length)
+  check_apart("hills", race.hills.map(hill => (hill.from, hill.to)))
+  check_apart("stretches", race.stretches.map(stretch => (stretch.from, stretch.to)))
+
+  var names = Set<Text>()
+  for plan in race.plans {
+    if names.has(plan.name) { fail RaceError.repeated_plan(plan.name) }
+    names.add(plan.name)
+  }
+
+  race
+}
+
+fn check_on_course(list: Str, meters: [Meter], length: Length) {
+  for meter in meters {
+    if meter > length { fail RaceError.past_finish(list, meter) }
+  }
+}
+
+// Each span is a start and an end, and they're sorted by their starts.
+fn check_apart(list: Str, spans: [(Meter, Meter)]) {
+  for i in 1..spans.size {
+    if spans[i].0 < spans[i - 1].1 { fail RaceError.overlap(list, spans[i].0) }
+  }
+}
