@@ -2,7 +2,7 @@
 import ./course { Course, Position, max_steps }
 import ./pace { Pace, Rate }
 import ./runners { Runner }
-import ./times { Second }
+import ./times { Minute, Second }
 
 // Each part of a Pace has a list of its own, so that one load fills a vector.
 pub type Field {
@@ -34,6 +34,15 @@ pub fn Field.new(take course: Course, runners: [Runner], starts: [Second]) -> Fi
 }
 
 pub fn Field.size(self) -> Size { @starts.size }
+
+// The last minute at which everyone is waiting, and the first at which they've all finished.
+pub fn Field.minutes(self) -> (Minute, Minute) {
+  require @size() > 0
+
+  first_start = @starts.min() else panic("the field isn't empty")
+  last_finish = @finishes.max() else panic("the field isn't empty")
+  (Minute(first_start / 60), Minute(last_finish.ceil_div(60)))
+}
 
 pub fn Field.pace(self, runner: Int) -> Pace {
   require 0 <= runner < @size()

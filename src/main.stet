@@ -8,14 +8,21 @@ import ./field { Field }
 import ./race as race_file { Race }
 import ./runners as entry_list { Runner }
 import ./sample
+import ./timeline
 import ./times { Minute }
 
 // Compares plans for starting a marathon by how badly they crowd the course.
 type Command =
+  // print one plan's counts, crowding and water demand for each minute, as CSV
+  | timeline(race: cli.File, runners: cli.File, TimelineOptions)
   // print where every runner is at one time, as CSV
   | positions(race: cli.File, runners: cli.File, PositionsOptions)
   // print a made-up entry list, as CSV
   | sample(SampleOptions)
+
+data TimelineOptions {
+  plan: Text,  // the plan to follow
+}
 
 data PositionsOptions {
   plan: Text,  // the plan to follow
@@ -28,6 +35,7 @@ data SampleOptions {
 }
 
 Command is cli.Cli
+TimelineOptions is cli.Cli { plan as "--plan NAME" }
 PositionsOptions is cli.Cli { plan as "--plan NAME", at as "--at HH:MM" }
 SampleOptions is cli.Cli
 
@@ -58,6 +66,11 @@ fn line_up(race: Race, runners: [Runner], plan_name: Str) -> Field {
 
 fn print(text: Str) { io.with_stdout(add => add(text)) }
 
+fn print_timeline(race: Race, runners: [Runner], options: TimelineOptions) {
+  snapshots = timeline.follow(race, line_up(race, runners, options.plan))
+  print(exports.timeline_csv(race, snapshots))
+}
+
 fn print_positions(race: Race, runners: [Runner], options: PositionsOptions) {
   positions = line_up(race, runners, options.plan).positions(options.at.first_second())
   print(exports.positions_csv(runners, positions, race.length))
@@ -65,6 +78,8 @@ fn print_positions(race: Race, runners: [Runner], options: PositionsOptions) {
 
 fn run(command: Command) -> u8 {
   match command {
+    :timeline(race, runners, options) =>
+      print_timeline(read_race(race), read_runners(runners), options)
     :positions(race, runners, options) =>
       print_positions(read_race(race), read_runners(runners), options)
     :sample(options) => print(sample.entry_list(options.runners, options.seed))

@@ -25,6 +25,26 @@ test "positions places each runner" with scenarios {
   })
 }
 
+test "timeline runs from the first start to the last finish" with scenarios {
+  with_tool(() => {
+    expect run_command("timeline race runners --plan together").stdout == """
+      time,waiting,running,finished,density: Footbridge,water: Pump
+      08:00,3,0,0,0.00,0
+      08:01,0,3,0,0.04,2
+      08:02,0,3,0,0.02,1
+      08:03,0,3,0,0.00,0
+      08:04,0,3,0,0.00,0
+      08:05,0,1,2,0.00,0
+      08:06,0,1,2,0.00,0
+      08:07,0,1,2,0.00,0
+      08:08,0,1,2,0.00,0
+      08:09,0,1,2,0.00,0
+      08:10,0,0,3,0.00,0
+
+      """
+  })
+}
+
 test "sample prints as many runners as it's asked for" with scenarios {
   with_tool(() => {
     expect entry_list.parse(run_command("sample --runners 7").stdout).size == 7
