@@ -1,6 +1,6 @@
 // Every runner's pace under one plan, and the SIMD loop that places them all.
 import ./course { Course, Position, max_steps }
-import ./pace { Pace, Rate }
+import ./pace { Pace, Rate, never_moves_backward }
 import ./runners { Runner }
 import ./times { Minute, Second }
 
@@ -60,6 +60,20 @@ pub spec fn Field.position(self, runner: Int, now: Second) -> Position {
   require 0 <= runner < @size()
 
   @pace(runner).position(@course, now)
+}
+
+pub proof fn nobody_moves_backward(field: Field) {
+  claim every runner in 0..field.size() {
+    every earlier: Second {
+      every later: Second {
+        if earlier <= later {
+          field.position(runner, earlier) <= field.position(runner, later)
+        }
+      }
+    }
+  } by {
+    never_moves_backward(field.pace(runner), field.course, earlier, later)
+  }
 }
 
 pub fn Field.positions(self, now: Second) -> List<Position> {

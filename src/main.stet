@@ -8,7 +8,7 @@ import ./field { Field }
 import ./race as race_file { Race }
 import ./runners as entry_list { Runner }
 import ./sample
-import ./timeline
+import ./timeline { Timeline }
 import ./times { Minute }
 
 // Compares plans for starting a marathon by how badly they crowd the course.
@@ -67,8 +67,8 @@ fn line_up(race: Race, runners: [Runner], plan_name: Str) -> Field {
 fn print(text: Str) { io.with_stdout(add => add(text)) }
 
 fn print_timeline(race: Race, runners: [Runner], options: TimelineOptions) {
-  snapshots = timeline.follow(race, line_up(race, runners, options.plan))
-  print(exports.timeline_csv(race, snapshots))
+  timeline = Timeline.new(race, line_up(race, runners, options.plan))
+  print(exports.timeline_csv(race, timeline))
 }
 
 fn print_positions(race: Race, runners: [Runner], options: PositionsOptions) {

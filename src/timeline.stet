@@ -2,9 +2,9 @@
 import parallel
 import ./census { Headcount, Spread }
 import ./crowding { Crowd }
-import ./field { Field }
+import ./field { Field, nobody_moves_backward }
 import ./race { Race, WaterTable }
-import ./times { Minute }
+import ./times { Minute, Second }
 
 // The race as a minute begins.
 pub data Snapshot {
@@ -17,18 +17,38 @@ pub data Snapshot {
   reached_tables: List<Int>,
 }
 
-// Everyone is waiting in the first snapshot, and has finished in the last.
-pub fn follow(race: Race, field: Field) -> List<Snapshot> {
-  claim every snapshot in result {
-    snapshot.heads.waiting + snapshot.heads.running + snapshot.heads.finished == field.size()
+// Nobody has been ahead of the snapshot's front before it, or is behind its rear after it.
+pub spec fn Snapshot.bounds(self, field: Field) -> Bool {
+  every runner in 0..field.size() {
+    every now: Second {
+      (now > Int(@minute) * 60 or field.position(runner, now) <= @spread.front)
+        and (now < Int(@minute) * 60 or field.position(runner, now) >= @spread.rear)
+    }
   }
+}
+
+// Everyone is waiting in the first snapshot, and has finished in the last.
+pub type Timeline { pub readonly field: Field, pub readonly snapshots: List<Snapshot> }
+  claim every snapshot in @snapshots {
+    snapshot.heads.waiting + snapshot.heads.running + snapshot.heads.finished == @field.size()
+  }
+  claim every snapshot in @snapshots { snapshot.bounds(@field) }
+
+pub fn Timeline.new(race: Race, take field: Field) -> Timeline {
+  claim identical(result.field, old field)
 
   // Runners don't affect one another, so no minute depends on the one before it.
   (first, last) = field.minutes()
-  parallel.filled_by(Int(last - first) + 1, i => take_snapshot(race, field, first + Minute(i)))
+  snapshots =
+    parallel.filled_by(Int(last - first) + 1, i => take_snapshot(race, field, first + Minute(i)))
+  Timeline { field, snapshots }
 }
 
 fn take_snapshot(race: Race, field: Field, minute: Minute) -> Snapshot {
+  claim result.heads.waiting + result.heads.running + result.heads.finished == field.size()
+  claim result.bounds(field)
+
+  proof nobody_moves_backward(field)
   length = field.course.length
   positions = field.positions(minute.first_second())
   heads = census.count_heads(positions, length)
@@ -55,7 +75,7 @@ fn count_reached(tables: [WaterTable], by_meter: [u32], heads: Headcount) -> Lis
 }
 
 // The runners who reached a water table in the minute that ends at `snapshots[index]`.
-pub fn water_demand(snapshots: [Snapshot], index: Int, table: Int) -> Int {
-  before = if index == 0 { 0 } else { snapshots[index - 1].reached_tables[table] }
-  snapshots[index].reached_tables[table] - before
+pub fn Timeline.water_demand(self, index: Int, table: Int) -> Int {
+  before = if index == 0 { 0 } else { @snapshots[index - 1].reached_tables[table] }
+  @snapshots[index].reached_tables[table] - before
 }

@@ -1,0 +1,34 @@
+// When a road has to be closed, and whether its permit allows that.
+import ./field { Field }
+import ./race { Road }
+import ./timeline { Timeline }
+import ./times { Minute, Second }
+
+pub data Closure { closes: Minute, reopens: Minute }
+
+// No runner reaches the road until after `from`, and they've all left it in time to clean up by
+// `until`. That covers every second, and not only those that have a snapshot.
+pub spec fn is_only_used_between(road: Road, field: Field, from: Minute, until: Minute) -> Bool {
+  every runner in 0..field.size() {
+    every now: Second {
+      (now > Int(from) * 60 or field.position(runner, now) < road.from)
+        and (now < (Int(until) - road.cleanup_minutes) * 60
+          or field.position(runner, now) >= road.to)
+    }
+  }
+}
+
+// A gap between two waves doesn't reopen the road, since the rear includes those who are waiting.
+pub fn closure(road: Road, timeline: Timeline) -> Closure {
+  claim is_only_used_between(road, timeline.field, result.closes, result.reopens)
+
+  unreached = timeline.snapshots.last_where(snapshot => snapshot.spread.front < road.from)
+    else panic("everyone is waiting in the first snapshot")
+  cleared = timeline.snapshots.first_where(snapshot => snapshot.spread.rear >= road.to)
+    else panic("everyone has finished in the last snapshot")
+  Closure { closes: unreached.minute, reopens: cleared.minute + Minute(road.cleanup_minutes) }
+}
+
+pub fn Closure.is_permitted(self, road: Road) -> Bool {
+  road.permit_from <= @closes and @reopens <= road.permit_until
+}

@@ -1,0 +1,33 @@
+import ./course { Course }
+import ./fixtures { even_runners, wave }
+import ./race { Race }
+import ./waves { Plan }
+
+fn road(from: Int, to: Int, cleanup_minutes: Int = 0) -> Road {
+  Road { name: "High Street", from, to, permit_from: 10, permit_until: 20, cleanup_minutes }
+}
+
+// Two runners, who each take 10 minutes for 1,001 meters.
+fn closure_for(road: Road, starts: [Second]) -> Closure {
+  plan = Plan { name: "unused", runners_per_minute: 1, waves: [wave(0)] }
+  race = Race { name: "Dash", length: 1001, stretches: [], roads: [], plans: [plan] }
+  closure(
+    road,
+    Timeline.new(race, Field.new(Course.new(1001, []), even_runners([600, 600]), starts)),
+  )
+}
+
+test "a closure is rounded outward to whole minutes" {
+  expect closure_for(road(250, 450), [0, 0]) == Closure { closes: 2, reopens: 5 }
+  expect closure_for(road(0, 1001), [60, 61]) == Closure { closes: 1, reopens: 12 }
+}
+
+test "a road stays closed for a runner who hasn't started, and then to clean up" {
+  expect closure_for(road(0, 450, 7), [0, 3600]) == Closure { closes: 0, reopens: 72 }
+}
+
+test "a closure may fill its permit, but not take a minute more" {
+  expect Closure { closes: 10, reopens: 20 }.is_permitted(road(0, 1))
+  expect not Closure { closes: 9, reopens: 20 }.is_permitted(road(0, 1))
+  expect not Closure { closes: 10, reopens: 21 }.is_permitted(road(0, 1))
+}
