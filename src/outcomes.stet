@@ -1,0 +1,122 @@
+// Sums up what happens under each plan, and recommends one.
+import ./course { Course }
+import ./crowding { Density }
+import ./field { Field }
+import ./race { Race }
+import ./roads { Closure, is_only_used_between }
+import ./runners { Runner }
+import ./timeline { Timeline }
+import ./times { Minute }
+
+pub data StretchOutcome {
+  peak_density: Density,
+  peak_at: Minute,
+  crowded_minutes: Int,
+  excess: Int,
+}
+
+// The most runners to reach a water table in one minute, and when that minute ends.
+pub data WaterPeak { runners: Int, at: Minute }
+
+// The lists are in the order of the race's stretches, water tables and roads.
+pub data Outcome {
+  plan: Text,
+  // The runners that there's no comfortable room for, added up over every stretch and minute.
+  excess: Int,
+  peak_density: Density,
+  last_finish: Minute,
+  stretches: List<StretchOutcome>,
+  water_peaks: List<WaterPeak>,
+  closures: List<Closure>,
+  keeps_permits: Bool,
+}
+
+pub data Comparison { outcomes: List<Outcome>, recommended: Int? }
+
+pub fn compare(race: Race, runners: [Runner]) -> Comparison {
+  // A plan that overruns a road's closure permit is never recommended.
+  claim if succeeds and result.recommended is some(best) {
+    result.outcomes[best].plan == race.plans[best].name
+      and reopens_in_time(race, result.outcomes[best])
+  }
+
+  course = Course.new(race.length, race.hills)
+  var outcomes = List<Outcome>()
+  for plan in race.plans {
+    field = Field.new(course, runners, plan.start_times(runners))
+    outcomes.push(assess(race, plan.name, Timeline.new(race, field)))
+  }
+
+  Comparison { recommended: recommend(outcomes), outcomes }
+}
+
+spec fn reopens_in_time(race: Race, outcome: Outcome) -> Bool {
+  outcome.closures.size == race.roads.size
+    and every i, road in race.roads { outcome.closures[i].reopens <= road.permit_until }
+}
+
+fn assess(race: Race, plan: Str, timeline: Timeline) -> Outcome {
+  claim result.plan == plan
+  claim if result.keeps_permits { reopens_in_time(race, result) }
+
+  // The harm that permits prevent: no runner is ever on a road that's open to traffic.
+  claim if result.keeps_permits {
+    every road in race.roads {
+      is_only_used_between(road, timeline.field, road.permit_from, road.permit_until)
+    }
+  }
+
+  stretches = List.filled_by(race.stretches.size, stretch => assess_stretch(timeline, stretch))
+  closures = race.roads.map(road => roads.closure(road, timeline))
+  Outcome {
+    plan,
+    excess: stretches.sum(stretch => stretch.excess),
+    peak_density: stretches.map(stretch => stretch.peak_density).max() else 0,
+    last_finish: timeline.snapshots[timeline.snapshots.size - 1].minute,
+    stretches,
+    water_peaks: List.filled_by(race.water_tables.size, table => water_peak(timeline, table)),
+    keeps_permits: every i, road in race.roads { closures[i].is_permitted(road) },
+    closures,
+  }
+}
+
+fn assess_stretch(timeline: Timeline, stretch: Int) -> StretchOutcome {
+  crowds = timeline.snapshots.map(snapshot => snapshot.crowds[stretch])
+  peak = crowds.find_max_by(crowd => crowd.density) else panic("a timeline isn't empty")
+  StretchOutcome {
+    peak_density: crowds[peak].density,
+    peak_at: timeline.snapshots[peak].minute,
+    crowded_minutes: crowds.count(crowd => crowd.excess > 0),
+    excess: crowds.sum(crowd => crowd.excess),
+  }
+}
+
+fn water_peak(timeline: Timeline, table: Int) -> WaterPeak {
+  demands = List.filled_by(timeline.snapshots.size, index => timeline.water_demand(index, table))
+  peak = demands.find_max_by(demand => demand) else panic("a timeline isn't empty")
+  WaterPeak { runners: demands[peak], at: timeline.snapshots[peak].minute }
+}
+
+// Returns the index of the best plan that keeps to the permits.
+fn recommend(outcomes: [Outcome]) -> Int? {
+  claim match result {
+    some(best) => 0 <= best < outcomes.size
+      and outcomes[best].keeps_permits
+      and every other in outcomes {
+        if other.keeps_permits { outcomes[best].excess <= other.excess }
+      }
+    none => every outcome in outcomes { not outcome.keeps_permits }
+  }
+
+  var best: Int? = none
+  for index, outcome in outcomes {
+    if not outcome.keeps_permits { continue }
+    if best is not some(leader) or outcome.is_better_than(outcomes[leader]) { best = index }
+  }
+
+  best
+}
+
+fn Outcome.is_better_than(self, other: Outcome) -> Bool {
+  (@excess, @peak_density, @last_finish) < (other.excess, other.peak_density, other.last_finish)
+}
