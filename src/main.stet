@@ -5,7 +5,9 @@ import system
 import ./course { Course }
 import ./exports
 import ./field { Field }
+import ./outcomes
 import ./race as race_file { Race }
+import ./report
 import ./runners as entry_list { Runner }
 import ./sample
 import ./timeline { Timeline }
@@ -13,6 +15,8 @@ import ./times { Minute }
 
 // Compares plans for starting a marathon by how badly they crowd the course.
 type Command =
+  // report crowding, water demand and road closures, and recommend a plan
+  | compare(race: cli.File, runners: cli.File)
   // print one plan's counts, crowding and water demand for each minute, as CSV
   | timeline(race: cli.File, runners: cli.File, TimelineOptions)
   // print where every runner is at one time, as CSV
@@ -39,6 +43,7 @@ TimelineOptions is cli.Cli { plan as "--plan NAME" }
 PositionsOptions is cli.Cli { plan as "--plan NAME", at as "--at HH:MM" }
 SampleOptions is cli.Cli
 
+const exit_no_plan = 1
 const exit_bad_input = 2
 const exit_output_lost = 3
 
@@ -66,6 +71,12 @@ fn line_up(race: Race, runners: [Runner], plan_name: Str) -> Field {
 
 fn print(text: Str) { io.with_stdout(add => add(text)) }
 
+fn print_comparison(race: Race, runners: [Runner]) -> u8 {
+  comparison = outcomes.compare(race, runners) catch e { fail BadInput { message: "{e}" } }
+  print(report.render(race, runners.size, comparison))
+  if comparison.recommended is none { exit_no_plan } else { 0 }
+}
+
 fn print_timeline(race: Race, runners: [Runner], options: TimelineOptions) {
   timeline = Timeline.new(race, line_up(race, runners, options.plan))
   print(exports.timeline_csv(race, timeline))
@@ -78,6 +89,7 @@ fn print_positions(race: Race, runners: [Runner], options: PositionsOptions) {
 
 fn run(command: Command) -> u8 {
   match command {
+    :compare(race, runners) => return print_comparison(read_race(race), read_runners(runners))
     :timeline(race, runners, options) =>
       print_timeline(read_race(race), read_runners(runners), options)
     :positions(race, runners, options) =>

@@ -17,6 +17,53 @@ fn refused(message: Str) -> CommandResult {
   CommandResult { exit_code: 2, stderr: "marathon: {message}\n" }
 }
 
+test "compare reports every plan, and recommends one" with scenarios {
+  with_tool(() => {
+    result = run_command("compare race runners")
+    expect result.exit_code == 0
+    expect result.stdout == """
+      Village Dash: 3 runners over 1,001 m
+
+      Peak runners per m²       together          split           late
+      Footbridge (1 m)     0.04 at 08:01  0.02 at 08:01  0.02 at 08:01
+
+      Minutes over 0.02 per m²  together  split  late
+      Footbridge (1 m)                 1      0     0
+
+      Water: peak runners a minute    together       split        late
+      Pump                          2 at 08:01  1 at 08:01  1 at 08:01
+
+      Roads close and reopen     together        split         late
+      High Street             08:01-08:07  08:01-08:12  08:01-08:13
+
+      Plan      Excess runner-minutes  Peak per m²  Last finish  Permits
+      together                      1         0.04        08:10  kept
+      split                         0         0.02        08:15  kept
+      late                          0         0.02        08:16  BROKEN
+
+      late is ruled out: High Street reopens at 08:13, and its permit ends at 08:12.
+
+      Recommended: split
+
+      """
+  })
+}
+
+test "if every plan breaks a permit, none is recommended" with scenarios {
+  with_tool(() => {
+    write_file(
+      "race",
+      small_race.replace(`"permit_until"`, `"permit_from": "08:02", "permit_until"`),
+    )
+    result = run_command("compare race runners")
+    expect result.exit_code == 1
+    expect result.stdout.contains(
+      "split is ruled out: High Street must close at 08:01, and its permit begins at 08:02."
+    )
+    expect result.stdout.ends_with("No plan is recommended: each one breaks a permit.\n")
+  })
+}
+
 test "positions places each runner" with scenarios {
   with_tool(() => {
     expect run_command("positions race runners --plan split --at 08:05") == CommandResult {
