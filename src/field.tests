@@ -1,7 +1,6 @@
 import sim
 import ./course { Grade, Hill }
-import ./fixtures { even_runners }
-import ./times { FinishTime }
+import ./fixtures { any_runners, even_runners }
 
 test "waiting, running and finished runners side by side" {
   field = Field.new(Course.new(1001, []), even_runners([100, 400, 400]), [0, 0, 100])
@@ -11,12 +10,7 @@ test "waiting, running and finished runners side by side" {
 // The sizes leave every number of runners over after the last full vector.
 test "every runner is on the plain version's meter" (size: u8, grade: Grade) {
   course = Course.new(2000, [Hill { from: 500, to: 900, grade }])
-  runners = List.filled_by(size, i => Runner {
-    bib: "{i}",
-    finish: FinishTime { seconds: 1 + Sim.below(900) },
-    fade: Sim.below(100),
-  })
-
+  runners = any_runners(size, 900)
   starts: List<Second> = List.filled_by(size, _ => i32(Sim.below(300)))
   now = i32(Sim.below(1200))
   expect Field.new(course, runners, starts).positions(now)

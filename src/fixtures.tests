@@ -1,4 +1,5 @@
 // Short ways for tests to write runners and waves.
+import sim
 import ./runners { Runner }
 import ./times { FinishTime, Minute }
 import ./waves { Wave }
@@ -9,6 +10,13 @@ pub fn even_runners(times: [Int]) -> List<Runner> {
     bib: "{i + 1}",
     finish: FinishTime { seconds: times[i] },
     fade: 0,
+  })
+}
+
+pub fn any_runners(count: Int, slowest_seconds: Int) -> List<Runner> {
+  List.filled_by(count, i => {
+    finish = FinishTime { seconds: 1 + Sim.below(slowest_seconds) }
+    Runner { bib: "{i + 1}", finish, fade: Sim.below(100) }
   })
 }
 

@@ -1,3 +1,11 @@
+import sim
+import ./course { Hill, Percent }
+import ./crowding { Stretch }
+import ./fixtures { any_runners, wave }
+import ./pace { Pace }
+import ./race { Road, WaterTable }
+import ./waves { Plan }
+
 fn permitted(excess: Int, peak_density: Density = 1, last_finish: Minute = 900) -> Outcome {
   Outcome {
     plan: "A",
@@ -23,4 +31,116 @@ test "ties go to the lower peak, then the earlier finish, then the first listed"
   expect recommend([permitted(5, 0.9, 800), permitted(5, 0.8, 900)]) == 1
   expect recommend([permitted(5, 0.9, 900), permitted(5, 0.9, 800)]) == 1
   expect recommend([permitted(5), permitted(5)]) == 0
+}
+
+// A short, busy race, so that runners often land on the edges of its places.
+fn any_race() -> Race {
+  length = 3 + Sim.below(200)
+  middle = 1 + Sim.below(length - 1)
+  Race {
+    name: "Generated",
+    length,
+    comfortable_density: Density.units(1 + Sim.below(8)),
+    hills: [Hill { from: Sim.below(middle), to: middle, grade: Percent(Sim.below(41) - 20) }],
+    stretches: [
+      Stretch { name: "First", from: Sim.below(middle), to: middle, width: 1 },
+      Stretch { name: "Second", from: middle, to: length, width: 0.75 },
+    ],
+    water_tables: [0, middle, middle, length].map(at => WaterTable { name: "Water", at }),
+    roads: [any_road(Sim.below(middle), middle), any_road(Sim.below(length), length)],
+    plans: List.filled_by(3, i => any_plan("{i}")),
+  }
+}
+
+fn any_road(from: Int, to: Int) -> Road {
+  permit_from = Minute(Sim.below(3))
+  permit_until = Minute(8 + Sim.below(20))
+  Road { name: "Road", from, to, permit_from, permit_until, cleanup_minutes: Sim.below(3) }
+}
+
+fn any_plan(name: Str) -> Plan {
+  waves = [wave(Sim.below(6), under: 300), wave(Sim.below(6))]
+  Plan { name, runners_per_minute: 2 + Sim.below(20), waves }
+}
+
+// Scans every runner's plain position for each figure, over a fixed span that any generated race
+// fits in.
+fn plain_outcome(race: Race, runners: [Runner], plan: Plan) -> Outcome {
+  course = Course.new(race.length, race.hills)
+  starts = plan.start_times(runners)
+  paces = List.filled_by(runners.size, i => Pace.new(course, runners[i], starts[i]))
+  minutes =
+    List.filled_by(30, minute => paces.map(pace => Int(pace.position(course, i32(minute * 60)))))
+  stretches =
+    race.stretches.map(stretch => plain_stretch(stretch, race.comfortable_density, minutes))
+  closures = race.roads.map(road => Closure {
+    closes: when_reached(road.from, 1, minutes) - 1,
+    reopens: when_reached(road.to, runners.size, minutes) + Minute(road.cleanup_minutes),
+  })
+
+  Outcome {
+    plan: plan.name,
+    excess: stretches[0].excess + stretches[1].excess,
+    peak_density: max(stretches[0].peak_density, stretches[1].peak_density),
+    last_finish: when_reached(race.length, runners.size, minutes),
+    stretches,
+    water_peaks: race.water_tables.map(table => plain_water_peak(table.at, minutes)),
+    keeps_permits: every i, road in race.roads {
+      closures[i].closes >= road.permit_from and closures[i].reopens <= road.permit_until
+    },
+    closures,
+  }
+}
+
+fn when_reached(meter: Int, runners: Int, minutes: [List<Int>]) -> Minute {
+  minute =
+    minutes.find_where(positions => positions.count(position => position >= meter) >= runners)
+  Minute(minute else panic("the race outlasted the span"))
+}
+
+fn plain_stretch(stretch: Stretch, limit: Density, minutes: [List<Int>]) -> StretchOutcome {
+  length = stretch.to - stretch.from
+  blocks = (length + 49) / 50
+  var outcome = StretchOutcome { peak_density: 0, peak_at: 0, crowded_minutes: 0, excess: 0 }
+  outcome.peak_at = when_reached(0, 1, minutes) - 1
+  for minute, positions in minutes {
+    excess_before = outcome.excess
+    for block in 0..blocks {
+      from = stretch.from + length * block / blocks
+      to = stretch.from + length * (block + 1) / blocks
+      for nth in 1..=positions.count(position => from <= position < to) {
+        density = Density.from_ratio(nth * 100, (to - from) * stretch.width.units, :up)
+          else panic("the area isn't zero")
+        if density > limit { outcome.excess += 1 }
+        if density > outcome.peak_density {
+          (outcome.peak_density, outcome.peak_at) = (density, Minute(minute))
+        }
+      }
+    }
+
+    if outcome.excess > excess_before { outcome.crowded_minutes += 1 }
+  }
+
+  outcome
+}
+
+fn plain_water_peak(meter: Int, minutes: [List<Int>]) -> WaterPeak {
+  var peak = WaterPeak { runners: 0, at: 0 }
+  for minute in 1..minutes.size {
+    var runners = 0
+    for i, position in minutes[minute] {
+      runners += Int(minutes[minute - 1][i] < meter <= position)
+    }
+
+    if runners > peak.runners { peak = WaterPeak { runners, at: Minute(minute) } }
+  }
+
+  peak
+}
+
+test "every figure matches a plain model's" (size: u8) {
+  race = any_race()
+  runners = any_runners(1 + size % 20, 600)
+  expect compare(race, runners).outcomes
+    == race.plans.map(plan => plain_outcome(race, runners, plan))
 }
