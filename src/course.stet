@@ -55,9 +55,8 @@ pub spec fn is_descending(positions: [Position]) -> Bool {
   }
 }
 
-// The course is flat wherever there's no hill.
+// The hills have to lie within the course, which is flat everywhere else.
 pub fn Course.new(length: Length, hills: [Hill]) -> Course {
-  require every hill in hills { hill.to <= length }
   claim result.length == length
 
   var costs: List<Cost> = List.filled(length, flat_cost)

@@ -8,7 +8,7 @@ import ./field { Field }
 import ./outcomes
 import ./race as race_file { Race }
 import ./report
-import ./runners as entry_list { Runner }
+import ./runners as entry_list { Runner, fastest_first }
 import ./sample
 import ./timeline { Timeline }
 import ./times { Minute }
@@ -78,7 +78,7 @@ fn print_comparison(race: Race, runners: [Runner]) -> u8 {
 }
 
 fn print_timeline(race: Race, runners: [Runner], options: TimelineOptions) {
-  timeline = Timeline.new(race, line_up(race, runners, options.plan))
+  timeline = Timeline.new(race, line_up(race, fastest_first(runners), options.plan))
   print(exports.timeline_csv(race, timeline))
 }
 

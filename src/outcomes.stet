@@ -4,7 +4,7 @@ import ./crowding { Density }
 import ./field { Field }
 import ./race { Race }
 import ./roads { Closure, is_only_used_between }
-import ./runners { Runner }
+import ./runners { Runner, fastest_first }
 import ./timeline { Timeline }
 import ./times { Minute }
 
@@ -41,9 +41,10 @@ pub fn compare(race: Race, runners: [Runner]) -> Comparison {
   }
 
   course = Course.new(race.length, race.hills)
+  sorted = fastest_first(runners)
   var outcomes = List<Outcome>()
   for plan in race.plans {
-    field = Field.new(course, runners, plan.start_times(runners))
+    field = Field.new(course, sorted, plan.start_times(sorted))
     outcomes.push(assess(race, plan.name, Timeline.new(race, field)))
   }
 
