@@ -23,6 +23,11 @@ pub fn Field.new(take course: Course, runners: [Runner], starts: [Second]) -> Fi
     result.pace(i).start == starts[i] and result.pace(i).finish == starts[i] + runner.finish.seconds
   }
 
+  claim identical(result.course, old course)
+  claim every i, runner in runners {
+    identical(result.pace(i), Pace.new(result.course, runner, starts[i]))
+  }
+
   paces = List.filled_by(runners.size, i => Pace.new(course, runners[i], starts[i]))
   Field {
     course,

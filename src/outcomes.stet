@@ -31,14 +31,17 @@ pub data Outcome {
   keeps_permits: Bool,
 }
 
+// `recommended` is an index in `outcomes`, which are in the order of the race's plans.
 pub data Comparison { outcomes: List<Outcome>, recommended: Int? }
 
 pub fn compare(race: Race, runners: [Runner]) -> Comparison {
   // A plan that overruns a road's closure permit is never recommended.
   claim if succeeds and result.recommended is some(best) {
     result.outcomes[best].plan == race.plans[best].name
-      and reopens_in_time(race, result.outcomes[best])
+      and closures_fit_permits(race, result.outcomes[best])
   }
+
+  claim if succeeds { is_best_permitted(result.recommended, result.outcomes) }
 
   course = Course.new(race.length, race.hills)
   sorted = fastest_first(runners)
@@ -51,14 +54,16 @@ pub fn compare(race: Race, runners: [Runner]) -> Comparison {
   Comparison { recommended: recommend(outcomes), outcomes }
 }
 
-spec fn reopens_in_time(race: Race, outcome: Outcome) -> Bool {
-  outcome.closures.size == race.roads.size
-    and every i, road in race.roads { outcome.closures[i].reopens <= road.permit_until }
+spec fn closures_fit_permits(race: Race, outcome: Outcome) -> Bool {
+  outcome.closures.size == race.roads.size and every i, road in race.roads {
+    outcome.closures[i].closes >= road.permit_from
+      and outcome.closures[i].reopens <= road.permit_until
+  }
 }
 
 fn assess(race: Race, plan: Str, timeline: Timeline) -> Outcome {
   claim result.plan == plan
-  claim if result.keeps_permits { reopens_in_time(race, result) }
+  claim result.keeps_permits == closures_fit_permits(race, result)
 
   // The harm that permits prevent: no runner is ever on a road that's open to traffic.
   claim if result.keeps_permits {
@@ -98,16 +103,16 @@ fn water_peak(timeline: Timeline, table: Int) -> WaterPeak {
   WaterPeak { runners: demands[peak], at: timeline.snapshots[peak].minute }
 }
 
-// Returns the index of the best plan that keeps to the permits.
-fn recommend(outcomes: [Outcome]) -> Int? {
-  claim match result {
-    some(best) => 0 <= best < outcomes.size
-      and outcomes[best].keeps_permits
-      and every other in outcomes {
-        if other.keeps_permits { outcomes[best].excess <= other.excess }
-      }
-    none => every outcome in outcomes { not outcome.keeps_permits }
+// The choice is the least crowded plan that keeps its permits, and is none only if no plan does.
+spec fn is_best_permitted(choice: Int?, outcomes: [Outcome]) -> Bool {
+  best = choice else return every outcome in outcomes { not outcome.keeps_permits }
+  0 <= best < outcomes.size and outcomes[best].keeps_permits and every other in outcomes {
+    not other.keeps_permits or outcomes[best].excess <= other.excess
   }
+}
+
+fn recommend(outcomes: [Outcome]) -> Int? {
+  claim is_best_permitted(result, outcomes)
 
   var best: Int? = none
   for index, outcome in outcomes {
