@@ -15,3 +15,17 @@ SPEC.md leaves these open. Each has the answer that the program gives today.
 4. A plan that overruns a road's closure permit is never recommended.
 5. No road reopens while a runner is on it, or has yet to reach it.
 6. If any plan keeps to the permits, the least crowded of those is recommended.
+
+## Other rules
+- A wave crosses the start line fastest first, and equal times go in the entry list's order.
+- Guns may fire in any order. A wave waits for an earlier one to clear the line.
+- A runner is waiting up to and including the second that they start, and has finished from the second that they finish.
+- A stretch or a road includes its `from` meter, and not its `to`.
+- Crowds are counted as each minute begins, so a small group can cross a short stretch uncounted. Water tables and roads miss nobody.
+- A density is rounded up to hundredths, and a block's room is rounded down to whole runners.
+- A peak is given at the first time that it's reached. Water demand is for the minute that ends then.
+- A road closes at the last whole minute before the leader reaches it. Its cleanup begins at the first whole minute when everyone has left it. It doesn't reopen between waves.
+- Between plans with the same score, the lower peak density wins, then the earlier last finish, then the one listed first.
+- Hours count on past midnight, up to 99:59. A plan that would still be starting runners after that is bad input.
+- Also refused: an empty field, a blank or repeated bib, a repeated plan name, an unknown JSON field, anything past the finish, and hills or stretches that overlap. Roads may overlap.
+- A course is at most 1,000 km, so that F32 can place runners to about a meter. A grade has one decimal place and is within ±100%. A width has two and is at most 10 km, and a comfortable density has two and is at most 10.
