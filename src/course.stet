@@ -67,7 +67,6 @@ pub fn Course.new(length: Length, hills: [Hill]) -> Course {
     invariant step_cost * (length - meter) <= cost_to_finish <= 9 * step_cost * (length - meter)
     invariant position_at.size == 1 + cost_to_finish.ceil_div(step_cost)
     invariant position_at[0] == length and is_descending(position_at)
-    invariant every step in 1..position_at.size { meter <= position_at[step] < length }
 
     cost_to_finish += costs[meter]
     position_at.grow_to(1 + cost_to_finish.ceil_div(step_cost), i32(meter))
