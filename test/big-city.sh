@@ -1,0 +1,10 @@
+#!/bin/sh
+# Compares 200 plans for 55,000 runners, which is the load that `compare` is tuned on.
+set -eu
+awk -f "$(dirname "$0")/../demo/city-race.awk" > race.json
+"$PROGRAM" sample --runners 55000 > runners.csv
+"$PROGRAM" compare race.json runners.csv > report
+grep -qx 'Recommended: plan-158' report
+
+# This is the report that came of following each plan's Timeline, before any tuning.
+test "$(cksum < report)" = "1419809012 614500"
