@@ -63,3 +63,43 @@ pub fn Plan.start_times(self, runners: [Runner]) -> List<Second> {
 
   starts
 }
+
+// A wave's turn at the start line. A runner's rank is their place in the field, fastest first, and
+// the wave has those from `from` up to `to`.
+pub data Release {
+  from: Size,
+  to: Size,
+  // The line has been busy since the minute `opened`, and `ahead` runners have gone since then.
+  opened: Size,
+  ahead: Size,
+  runners_per_minute: Int where it >= 1,
+}
+
+pub fn Release.start(self, rank: Int) -> Int {
+  @opened * 60 + (@ahead + rank - @from) * 60 / @runners_per_minute
+}
+
+// The same queue as in `start_times`, worked out a wave at a time. `finishes` has the field's
+// expected seconds, fastest first. Waves that take nobody are left out.
+pub fn Plan.releases(self, finishes: [i32]) -> List<Release> {
+  var queue = List<(Int, Int, Int)>(), taken = 0
+  for wave in @waves {
+    to = finishes.partition_point(
+      seconds => wave.under is not some(limit) or seconds < limit.seconds
+    )
+    if to > taken { queue.push((Int(wave.gun), taken, to)) }
+    taken = to
+  }
+
+  queue.sort()
+  var releases = List<Release>(), opened = 0, ahead = 0
+  for (gun, from, to) in queue {
+    if gun > opened + ahead / @runners_per_minute { (opened, ahead) = (gun, 0) }
+    release = Release { from, to, opened, ahead, runners_per_minute: @runners_per_minute }
+    if release.start(to - 1) >= hundred_hours { fail StartsTooLate { plan: @name } }
+    releases.push(release)
+    ahead += to - from
+  }
+
+  releases
+}

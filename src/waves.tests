@@ -50,3 +50,27 @@ test "nobody jumps the gun, and no minute lets too many through" (
     expect starts.count(other => start <= other < start + 60) <= rate
   }
 }
+
+test "a wave at a time gives the same starts as a runner at a time" (
+  rate: Small,
+  guns: [Small; 3],
+  is_late: Bool,
+  times: List<Small>,
+) {
+  at = guns.map(gun => gun + if is_late { 5993 } else { 0 })
+  waves = [fixtures.wave(at[0], 3), fixtures.wave(at[1], 5), fixtures.wave(at[2])]
+  plan = Plan { name: "A", runners_per_minute: rate, waves }
+  sorted = times.map(time => Int(time)).sorted()
+  finishes = sorted.map(time => i32(time))
+  expected = plan.start_times(even_runners(sorted)) catch _ {
+    expect plan.releases(finishes) fails StartsTooLate { .. }
+    return
+  }
+
+  var starts: List<Second> = List.filled(times.size, 0)
+  for release in plan.releases(finishes) {
+    for rank in release.from..release.to { starts[rank] = i32(release.start(rank)) }
+  }
+
+  expect starts == expected
+}
