@@ -24,6 +24,13 @@ pub data Crowd {
   excess: Int = 0,
 }
 
+// The meters at which the stretch's blocks begin, and then the one at which the last ends.
+pub fn Stretch.block_edges(self) -> List<Int> {
+  length = @to - @from
+  blocks = length.ceil_div(block_length)
+  List.filled_by(blocks + 1, index => @from + length * index / blocks)
+}
+
 // `by_meter` has the number of runners on each meter of the course.
 pub fn Stretch.crowd(self, by_meter: [u32], limit: ComfortLimit) -> Crowd {
   meters = by_meter[@from..@to]

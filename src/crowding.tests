@@ -23,6 +23,7 @@ test "an empty block doesn't make up for a full one" {
 
 test "51 meters are cut into 25 and 26, and not 50 and 1" {
   expect bridge(0, 51).crowd(course_with([(50, 26)]), 0.5) == Crowd { density: 0.5 }
+  expect bridge(10, 61).block_edges() == [10, 35, 61]
 }
 
 test "there's an excess exactly when the density is over the limit" (
