@@ -1,10 +1,12 @@
 // Sums up what happens under each plan, and recommends one.
+import parallel
 import ./course { Course }
 import ./crowding { Density }
 import ./field { Field }
 import ./race { Race }
 import ./roads { Closure, is_only_used_between }
 import ./runners { Runner, fastest_first }
+import ./sweep { Findings, Sweeper }
 import ./timeline { Timeline }
 import ./times { Minute }
 
@@ -35,6 +37,41 @@ pub data Outcome {
 pub data Comparison { outcomes: List<Outcome>, recommended: Int? }
 
 pub fn compare(race: Race, runners: [Runner]) -> Comparison {
+  tested claim same as plain_compare
+
+  // A plan that overruns a road's closure permit is never recommended.
+  tested claim if succeeds and result.recommended is some(best) {
+    result.outcomes[best].plan == race.plans[best].name
+      and closures_fit_permits(race, result.outcomes[best])
+  }
+
+  tested claim if succeeds { is_best_permitted(result.recommended, result.outcomes) }
+
+  sweeper = Sweeper.new(race, runners)
+  outcomes = parallel.map(race.plans, plan => judge(race, plan.name, sweeper.follow(race, plan)))
+  Comparison { recommended: recommend(outcomes), outcomes }
+}
+
+fn judge(race: Race, plan: Str, take findings: Findings) -> Outcome {
+  claim result.plan == plan
+  claim result.keeps_permits == closures_fit_permits(race, result)
+
+  Findings { last_finish, stretches, water_peaks, closures } = take findings
+  Outcome {
+    plan,
+    excess: stretches.sum(stretch => stretch.excess),
+    peak_density: stretches.map(stretch => stretch.peak_density).max() else 0,
+    last_finish,
+    stretches,
+    water_peaks,
+    keeps_permits: every i, road in race.roads { closures[i].is_permitted(road) },
+    closures,
+  }
+}
+
+// The plain version follows each plan's Timeline. No command runs it, but `compare` has to match
+// it.
+fn plain_compare(race: Race, runners: [Runner]) -> Comparison {
   // A plan that overruns a road's closure permit is never recommended.
   claim if succeeds and result.recommended is some(best) {
     result.outcomes[best].plan == race.plans[best].name

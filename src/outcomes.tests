@@ -4,6 +4,7 @@ import ./crowding { Stretch }
 import ./fixtures { any_runners, wave }
 import ./pace { Pace }
 import ./race { Road, WaterTable }
+import ./times { FinishTime }
 import ./waves { Plan }
 
 fn permitted(excess: Int, peak_density: Density = 1, last_finish: Minute = 900) -> Outcome {
@@ -143,4 +144,57 @@ test "every figure matches a plain model's" (size: u8) {
   runners = any_runners(1 + size % 20, 600)
   expect compare(race, runners).outcomes
     == race.plans.map(plan => plain_outcome(race, runners, plan))
+}
+
+// Blocks of every length, with tables inside them and gaps between the stretches.
+fn any_long_race() -> Race {
+  length = 1 + Sim.below(sim.one_of([60, 900, 3000]))
+  var hills = List<Hill>(), stretches = List<Stretch>(), from = 0
+  while from < length {
+    to = min(from + 1 + Sim.below(sim.one_of([4, 200, 900])), length)
+    if Sim.below(2) == 0 {
+      hills.push(Hill { from, to, grade: Percent(Sim.below(61) - 20) })
+    }
+
+    if Sim.below(5) > 0 {
+      stretches.push(Stretch { name: "Way", from, to, width: Density.units(1 + Sim.below(300)) })
+    }
+
+    from = to
+  }
+
+  tables = List.filled_by(Sim.below(9), _ => Sim.below(length + 1)).sorted()
+  Race {
+    name: "Generated",
+    length,
+    comfortable_density: Density.units(1 + Sim.below(40)),
+    hills,
+    stretches,
+    water_tables: tables.map(at => WaterTable { name: "Water", at }),
+    roads: List.filled_by(4, _ => {
+      to = 1 + Sim.below(length)
+      any_road(Sim.below(to), to)
+    }),
+    plans: List.filled_by(2, i => Plan {
+      name: "{i}",
+      runners_per_minute: sim.one_of([3, 47, 600, Int.max_value()]),
+      waves: [wave(Sim.below(40), 1200), wave(Sim.below(40), 1230), wave(Sim.below(40))],
+    }),
+  }
+}
+
+// The field may run as one bunch or be strung out, and its times lie around the waves' limits.
+fn any_field(size: Int) -> List<Runner> {
+  (spread, fades) = (sim.one_of([1, 90, 400, 2390]), sim.one_of([1, 8, 100]))
+  least_fade = Sim.below(101 - fades)
+  List.filled_by(size, i => {
+    finish = FinishTime { seconds: 1200 - spread / 2 + Sim.below(spread) }
+    Runner { bib: "{i + 1}", finish, fade: least_fade + Sim.below(fades) }
+  })
+}
+
+test "a race of several packs and spans matches the plain version" (size: u8) {
+  race = any_long_race()
+  runners = any_field(1 + Int(size))
+  expect compare(race, runners) == plain_compare(race, runners)
 }

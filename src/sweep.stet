@@ -1,0 +1,136 @@
+// Follows a plan from its first start to its last finish, and keeps only what a comparison reports.
+import ./cells { Cells, limit_at }
+import ./course { Course }
+import ./crowding { Density }
+import ./outcomes { StretchOutcome, WaterPeak }
+import ./packs { Packs }
+import ./race { Race }
+import ./roads { Closure }
+import ./runners { Runner }
+import ./tally { Tally, span }
+import ./times { Minute }
+import ./waves { Plan }
+
+// A water table cuts a block into more than one cell. `area` is in hundredths of a square meter,
+// and `room` is how many runners are comfortable on it.
+data Block { first_cell: Int, end_cell: Int, area: Int, room: Int }
+
+// All that the plans have in common.
+pub type Sweeper {
+  cells: Cells,
+  packs: Packs,
+  // Each stretch's blocks.
+  blocks: List<List<Block>>,
+  // The cell that begins at each water table.
+  table_cells: List<Int>,
+  // The limits, in steps left, at each road's two ends.
+  road_limits: List<(F32, F32)>,
+}
+
+pub data Findings {
+  last_finish: Minute,
+  stretches: List<StretchOutcome>,
+  water_peaks: List<WaterPeak>,
+  closures: List<Closure>,
+}
+
+pub fn Sweeper.new(race: Race, runners: [Runner]) -> Sweeper {
+  course = Course.new(race.length, race.hills)
+  cells = Cells.new(race, course)
+  blocks = race.stretches.map(stretch => {
+    edges = stretch.block_edges()
+    List.filled_by(edges.size - 1, i => {
+      area = (edges[i + 1] - edges[i]) * stretch.width.units
+      Block {
+        first_cell: cells.starting_at(edges[i]),
+        end_cell: cells.starting_at(edges[i + 1]),
+        area,
+        room: area * race.comfortable_density.units / 10_000,
+      }
+    })
+  })
+
+  Sweeper {
+    packs: Packs.new(course, runners),
+    blocks,
+    table_cells: race.water_tables.map(table => cells.starting_at(table.at)),
+    road_limits: race.roads.map(road => (limit_at(course, road.from), limit_at(course, road.to))),
+    cells,
+  }
+}
+
+pub fn Sweeper.follow(self, race: Race, plan: Plan) -> Findings {
+  seconds = @packs.seconds[..]
+  releases = plan.releases(seconds)
+  squads = @packs.squads(releases)
+  first = releases[0].opened
+  last = Int(squads.map(squad => squad.to).max() else panic("the field isn't empty"))
+  last_start = releases.map(wave => wave.start(wave.to - 1)).max() else panic("someone starts")
+  first_finish = releases.map(wave => wave.start(wave.from) + seconds[wave.from]).min()
+    else panic("someone finishes")
+
+  uncrowded = StretchOutcome {
+    peak_density: 0,
+    peak_at: Minute(first),
+    crowded_minutes: 0,
+    excess: 0,
+  }
+
+  var stretches = List.filled(@blocks.size, uncrowded)
+  var water_peaks = List.filled(@table_cells.size, WaterPeak { runners: 0, at: Minute(first) })
+  var reached = List.filled(@table_cells.size, 0), fronts = List<F32>(), rears = List<F32>()
+  var tally = Tally.new(@cells)
+  for opening in first..=last by span {
+    tally.count(@cells, @packs, squads, opening)
+    for index, blocks in @blocks { add_crowds(edit stretches[index], blocks, tally, opening) }
+    for minute in 0..span {
+      now = (opening + minute) * 60
+      add_water(edit water_peaks, edit reached, @table_cells, tally.row(minute), opening + minute)
+      fronts.push(if now >= first_finish { 0.0 } else { tally.fronts[minute] })
+      rears.push(if now <= last_start { F32.infinity() } else { tally.rears[minute] })
+    }
+  }
+
+  // Nobody moves backward, so the fronts and the rears are in order.
+  closures = List.filled_by(race.roads.size, index => {
+    (from, to) = @road_limits[index]
+    cleared = first + rears.partition_point(rear => rear >= to)
+    Closure {
+      closes: Minute(first + fronts.partition_point(front => front >= from) - 1),
+      reopens: Minute(cleared + race.roads[index].cleanup_minutes),
+    }
+  })
+
+  Findings { last_finish: Minute(last), stretches, water_peaks, closures }
+}
+
+fn add_crowds(edit outcome: StretchOutcome, blocks: [Block], tally: Tally, opening: Int) {
+  for minute in 0..span {
+    excess_before = outcome.excess
+    for block in blocks {
+      runners = tally.row(minute)[block.first_cell..block.end_cell].sum(count => Int(count))
+      outcome.excess += max(runners - block.room, 0)
+      if runners == 0 { continue }
+      density = Density.units((runners * 10_000).ceil_div(block.area))
+      if density > outcome.peak_density {
+        (outcome.peak_density, outcome.peak_at) = (density, Minute(opening + minute))
+      }
+    }
+
+    outcome.crowded_minutes += Int(outcome.excess > excess_before)
+  }
+}
+
+// `reached` has how many runners had reached each table by the minute before.
+fn add_water(edit peaks: [WaterPeak], edit reached: [Int], tables: [Int], row: [u32], minute: Int) {
+  var beyond = 0, end = row.size
+  for table, cell in reverse tables {
+    beyond += row[cell..end].sum(count => Int(count))
+    demand = beyond - reached[table]
+    if demand > peaks[table].runners {
+      peaks[table] = WaterPeak { runners: demand, at: Minute(minute) }
+    }
+
+    (reached[table], end) = (beyond, cell)
+  }
+}
