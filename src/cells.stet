@@ -15,7 +15,8 @@ pub type Cells {
   // A runner with fewer steps left than `limits[cell]` has passed the end of that cell.
   pub readonly limits: List<F32>,
   // The cell of a runner whose steps left are exactly at the bottom of each bucket.
-  by_bucket: List<u32>,
+  pub readonly by_bucket: List<u32>,
+  start_line: F32,
 }
 
 // A runner has reached `meter` exactly when the pace formula leaves them fewer steps than this.
@@ -37,7 +38,9 @@ pub fn Cells.new(race: Race, course: Course) -> Cells {
   ends.dedup()
 
   var limits = ends.map(meter => limit_at(course, meter))
-  limits.push(-F32.infinity())
+
+  // Nobody passes the last cell. A window has at least two cuts, so it needs a second limit.
+  limits.grow_by(2, -F32.infinity())
 
   var by_bucket = List<u32>(), cell = ends.size
   while cell > 0 {
@@ -47,7 +50,7 @@ pub fn Cells.new(race: Race, course: Course) -> Cells {
   }
 
   by_bucket.push(0)
-  Cells { ends, limits, by_bucket }
+  Cells { ends, start_line: limits[0], limits, by_bucket }
 }
 
 pub fn Cells.size(self) -> Size { @ends.size + 1 }
@@ -55,20 +58,23 @@ pub fn Cells.size(self) -> Size { @ends.size + 1 }
 // The cell that begins at `meter`, which is one of the cuts.
 pub fn Cells.starting_at(self, meter: Int) -> Int { @ends.partition_point(end => end <= meter) }
 
-// Everyone who has finished is in the first bucket, and the last has only those who are waiting.
-pub inline fn Cells.bucket(self, steps_left: F32) -> i32 {
-  top = i32(@by_bucket.size - 2)
-  min(i32((steps_left * buckets_per_step).to_int_clamped(0, 1 << 24)), top)
+// Everyone who's waiting is as good as on the start line, and everyone who's finished on the
+// finish.
+pub inline fn Cells.on_course(self, steps_left: F32) -> F32 {
+  behind = if steps_left > 0.0 { steps_left } else { 0.0 }
+  if behind < @start_line { behind } else { @start_line }
 }
 
-// Nobody in the bucket is in an earlier cell than this.
-pub inline fn Cells.earliest(self, bucket: Int) -> Int { @by_bucket[bucket + 1] }
+// A runner's cell is from `by_bucket[bucket + 1]` to `by_bucket[bucket]`. `steps_left` has to be on
+// the course.
+pub inline fn Cells.bucket(self, steps_left: F32) -> u32 {
+  u32((steps_left * buckets_per_step).to_int_clamped(0, 1 << 24))
+}
 
-// Nobody in the bucket is in a later cell than this.
-pub inline fn Cells.latest(self, bucket: Int) -> Int { @by_bucket[bucket] }
-
-pub inline fn Cells.find(self, steps_left: F32, bucket: Int) -> Int {
-  var cell = @earliest(bucket)
+pub inline fn Cells.find(self, steps_left: F32, bucket: u32) -> Int {
+  // The first step is the only likely one, and takes no branch.
+  var cell = Int(@by_bucket[Int(bucket) + 1])
+  cell += Int(steps_left < @limits[cell])
   while steps_left < @limits[cell] { cell += 1 }
   cell
 }

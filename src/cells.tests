@@ -27,8 +27,10 @@ fn expect_plain_cell(cells: Cells, course: Course, time: FinishTime, fade: Fade,
     left = F32(max(pace.finish - now, 0))
     steps_left = left * (pace.final_rate + pace.tiring * left)
     position = pace.position(course, i32(now))
-    expect cells.find(steps_left, cells.bucket(steps_left))
-      == cells.ends.count(end => position >= end)
+    cell = cells.ends.count(end => position >= end)
+    bucket = cells.bucket(cells.on_course(steps_left))
+    expect cells.find(steps_left, bucket) == cell
+    expect cells.by_bucket[bucket + 1] <= cell <= cells.by_bucket[bucket]
   }
 }
 

@@ -1,22 +1,28 @@
-// The field in packs of 32 runners, each of which fills two vectors.
+// The field in packs of 64 runners, who stay near each other for the whole race.
 import ./course { Course }
 import ./pace { Pace }
 import ./runners { Runner, fastest_first }
-import ./waves { Release }
 
-pub const pack_size = 32
+pub const pack_size = 64
 
 pub type Lanes = [F32; pack_size]
 
 // What no plan changes about the runners. The last pack repeats a runner to fill its spare lanes.
 pub data Pack {
-  final_rates: Lanes,
-  tirings: Lanes,
-  ranks: [u32; pack_size],
+  final_rates: Lanes = [0.0; pack_size],
+  tirings: Lanes = [0.0; pack_size],
+  seconds: Lanes = [0.0; pack_size],
+  ranks: [i32; pack_size] = [0; pack_size],
   // A bit for each lane that isn't spare.
-  filled: u32,
-  first_rank: u32,
-  last_rank: u32,
+  filled: u64,
+  first_rank: i32,
+  last_rank: i32,
+  least_tiring: F32 = F32.infinity(),
+  most_tiring: F32 = 0.0,
+  most_final_rate: F32 = 0.0,
+  // For this many seconds after a runner finishes, the formula leaves them no steps to run. Later
+  // it may turn back up.
+  grace: F32 = F32.infinity(),
 }
 
 pub type Packs {
@@ -27,19 +33,57 @@ pub type Packs {
 
 pub fn Packs.new(course: Course, runners: [Runner]) -> Packs {
   sorted = fastest_first(runners)
-  order = List.filled_by(sorted.size, rank => u32(rank))
+  order = running_order(sorted)
   Packs {
     list: order.chunks(pack_size).map(ranks => pack_of(course, sorted, ranks)),
     seconds: sorted.map(runner => i32(runner.finish.seconds)),
   }
 }
 
-fn pack_of(course: Course, sorted: [Runner], ranks: [u32]) -> Pack {
+// These two were found by measuring, and only affect the speed.
+const typical_runners_per_minute = 900
+const drift_divisor = 2500
+
+// Returns the ranks, in an order that keeps each pack short on the road.
+fn running_order(sorted: [Runner]) -> List<i32> {
+  // About when each runner passes the average meter of the course. More fade means a quicker
+  // opening, and so an earlier time.
+  times = List.filled_by(sorted.size, rank => {
+    Runner { finish, fade, .. } = sorted[rank]
+    queueing = rank * 60 / typical_runners_per_minute
+    i32(queueing + finish.seconds * (200 - fade * 11 / 8) / (400 - 2 * fade))
+  })
+
+  var order = List.filled_by(sorted.size, rank => i32(rank))
+  order.sort_by_int(rank => times[rank])
+
+  // Runners with the same time still drift apart if their fades differ. So take a band of packs at
+  // a time, as deep as the drift that's left once it's been divided by fade.
+  var from = 0
+  while from < order.size {
+    var to = from, least = 99, most = 0
+    while to < order.size {
+      end = min(to + pack_size, order.size)
+      for rank in order[to..end] {
+        (least, most) = (min(least, sorted[rank].fade), max(most, sorted[rank].fade))
+      }
+
+      to = end
+      depth = times[order[to - 1]] - times[order[from]]
+      drift = (most - least) * sorted[order[from]].finish.seconds / drift_divisor
+      if depth * (to - from) >= drift * pack_size { break }
+    }
+
+    order[from..to].sort_by_int(rank => sorted[rank].fade)
+    from = to
+  }
+
+  order
+}
+
+fn pack_of(course: Course, sorted: [Runner], ranks: [i32]) -> Pack {
   var pack = Pack {
-    final_rates: [0.0; pack_size],
-    tirings: [0.0; pack_size],
-    ranks: [0; pack_size],
-    filled: u32((1 << ranks.size) - 1),
+    filled: u64.max_value() >> (pack_size - ranks.size),
     first_rank: ranks.min() else panic("a pack isn't empty"),
     last_rank: ranks.max() else panic("a pack isn't empty"),
   }
@@ -49,47 +93,13 @@ fn pack_of(course: Course, sorted: [Runner], ranks: [u32]) -> Pack {
     pace = Pace.new(course, sorted[rank], 0)
     pack.final_rates[lane] = pace.final_rate
     pack.tirings[lane] = pace.tiring
+    pack.seconds[lane] = F32(pace.finish)
     pack.ranks[lane] = rank
+    pack.least_tiring = min(pack.least_tiring, pace.tiring)
+    pack.most_tiring = max(pack.most_tiring, pace.tiring)
+    pack.most_final_rate = max(pack.most_final_rate, pace.final_rate)
+    pack.grace = min(pack.grace, 0.9 * pace.final_rate / pace.tiring)
   }
 
   pack
-}
-
-// The part of a pack that's in one wave of a plan, which is usually all of it.
-pub data Squad {
-  // The second at which each lane finishes.
-  finishes: Lanes,
-  pack: u32,
-  // A bit for each lane that's in the wave.
-  members: u32,
-  // They're all waiting before the minute `from`, and have all finished by the minute `to`.
-  from: i32,
-  to: i32,
-}
-
-pub fn Packs.squads(self, releases: [Release]) -> List<Squad> {
-  var squads = List<Squad>()
-  for release in releases {
-    for index, pack in @list {
-      if pack.last_rank < release.from or pack.first_rank >= release.to { continue }
-
-      var finishes: Lanes = [0.0; pack_size], members = u32(0)
-      for lane, rank in pack.ranks {
-        nearest = Int(rank).clamp(release.from, release.to - 1)
-        finishes[lane] = F32(release.start(nearest) + @seconds[rank])
-        members |= u32(nearest == rank) << lane
-      }
-
-      members &= pack.filled
-      if members == 0 { continue }
-
-      first = max(Int(pack.first_rank), release.from)
-      last = min(Int(pack.last_rank), release.to - 1)
-      from = i32(release.start(first) / 60 + 1)
-      to = i32((release.start(last) + @seconds[last]).ceil_div(60))
-      squads.push(Squad { finishes, pack: u32(index), members, from, to })
-    }
-  }
-
-  squads
 }

@@ -7,7 +7,9 @@ import ./packs { Packs }
 import ./race { Race }
 import ./roads { Closure }
 import ./runners { Runner }
-import ./tally { Tally, span }
+import ./squads { line_up }
+import ./tally { Tally }
+import ./windows { span }
 import ./times { Minute }
 import ./waves { Plan }
 
@@ -60,14 +62,10 @@ pub fn Sweeper.new(race: Race, runners: [Runner]) -> Sweeper {
 }
 
 pub fn Sweeper.follow(self, race: Race, plan: Plan) -> Findings {
-  seconds = @packs.seconds[..]
-  releases = plan.releases(seconds)
-  squads = @packs.squads(releases)
+  releases = plan.releases(@packs.seconds)
+  squads = line_up(@packs, releases)
   first = releases[0].opened
   last = Int(squads.map(squad => squad.to).max() else panic("the field isn't empty"))
-  last_start = releases.map(wave => wave.start(wave.to - 1)).max() else panic("someone starts")
-  first_finish = releases.map(wave => wave.start(wave.from) + seconds[wave.from]).min()
-    else panic("someone finishes")
 
   uncrowded = StretchOutcome {
     peak_density: 0,
@@ -84,11 +82,11 @@ pub fn Sweeper.follow(self, race: Race, plan: Plan) -> Findings {
     tally.count(@cells, @packs, squads, opening)
     for index, blocks in @blocks { add_crowds(edit stretches[index], blocks, tally, opening) }
     for minute in 0..span {
-      now = (opening + minute) * 60
       add_water(edit water_peaks, edit reached, @table_cells, tally.row(minute), opening + minute)
-      fronts.push(if now >= first_finish { 0.0 } else { tally.fronts[minute] })
-      rears.push(if now <= last_start { F32.infinity() } else { tally.rears[minute] })
     }
+
+    fronts.extend(tally.ends.fronts)
+    rears.extend(tally.ends.rears)
   }
 
   // Nobody moves backward, so the fronts and the rears are in order.

@@ -1,0 +1,28 @@
+import ./course { Course }
+import ./fixtures { any_runners, wave }
+import ./runners { fastest_first }
+import ./waves { Plan }
+
+test "each runner is in one squad, which has their plain finish" (size: u8) {
+  runners = fastest_first(any_runners(1 + Int(size), 900))
+  packs = Packs.new(Course.new(100, []), runners)
+  waves = [wave(5000, under: 300), wave(3, under: 310), wave(4)]
+  for runners_per_minute in [1, 7, 49, 60, 1499, Int.max_value()] {
+    plan = Plan { name: "A", runners_per_minute, waves }
+    starts = plan.start_times(runners)
+    var ranks = List<Int>()
+    for squad in line_up(packs, plan.releases(packs.seconds)) {
+      for lane, rank in packs.list[squad.pack].ranks {
+        expect F32(squad.earliest) <= squad.finishes[lane] <= F32(squad.latest)
+        if (squad.members >> lane) & 1 == 0 { continue }
+
+        finish = starts[rank] + runners[rank].finish.seconds
+        expect squad.finishes[lane] == F32(finish)
+        expect (squad.from - 1) * 60 <= starts[rank] and finish <= squad.to * 60
+        ranks.push(rank)
+      }
+    }
+
+    expect ranks.sorted() == List.filled_by(runners.size, rank => rank)
+  }
+}

@@ -1,0 +1,71 @@
+import sim
+import ./course { Course, Hill, max_length }
+import ./crowding { Stretch }
+import ./fixtures { wave }
+import ./pace { Pace }
+import ./race { Race, WaterTable }
+import ./runners { Runner, fastest_first }
+import ./squads { line_up }
+import ./times { FinishTime }
+import ./waves { Plan }
+
+// Checks every cell of the spans that open at these minutes against each runner's plain position.
+fn expect_plain_counts(race: Race, runners: [Runner], openings: [Int]) {
+  course = Course.new(race.length, race.hills)
+  cells = Cells.new(race, course)
+  packs = Packs.new(course, runners)
+  squads = line_up(packs, race.plans[0].releases(packs.seconds))
+  starts = race.plans[0].start_times(runners)
+  paces = List.filled_by(runners.size, i => Pace.new(course, runners[i], starts[i]))
+  var tally = Tally.new(cells)
+  for opening in openings {
+    tally.count(cells, packs, squads, opening)
+    for minute in 0..span {
+      var expected = List.filled(cells.size(), u32(0))
+      for pace in paces {
+        expected[cells.starting_at(pace.position(course, i32((opening + minute) * 60)))] += 1
+      }
+
+      expect tally.row(minute)[1..cells.size()] == expected[1..]
+    }
+  }
+}
+
+fn race_of(length: Int, tables: [Int], runners_per_minute: Int, under: Int) -> Race {
+  Race {
+    name: "Generated",
+    length,
+    hills: [Hill { from: 0, to: length.ceil_div(3), grade: 7 }],
+    stretches: [Stretch { name: "All", from: 0, to: length, width: 1 }],
+    water_tables: tables.map(at => WaterTable { name: "Water", at }),
+    roads: [],
+    plans: [Plan { name: "A", runners_per_minute, waves: [wave(0, under), wave(9)] }],
+  }
+}
+
+fn field_of(size: Int, fastest: Int, spread: Int, least_fade: Int, fades: Int) -> List<Runner> {
+  fastest_first(List.filled_by(size, i => Runner {
+    bib: "{i}",
+    finish: FinishTime { seconds: fastest + Sim.below(spread) },
+    fade: least_fade + Sim.below(fades),
+  }))
+}
+
+// The windows come in every width, up to those that are counted singly.
+test "the counts are the plain version's" (size: u8) {
+  length = 1 + Sim.below(sim.one_of([400, 5000]))
+  tables = List.filled_by(sim.one_of([0, 90]), _ => Sim.below(length + 1)).sorted()
+  (fastest, spread) = (sim.one_of([1, 600, 2000]), sim.one_of([1, 60, 300, 1500]))
+  fades = sim.one_of([1, 5, 100])
+  runners = field_of(1 + Int(size), fastest, spread, Sim.below(101 - fades), fades)
+  race = race_of(length, tables, sim.one_of([5, 200, 5000]), fastest + Sim.below(spread))
+  expect_plain_counts(race, runners, [Sim.below(10), 10 + Sim.below(40)])
+}
+
+// Here F32 is at its coarsest, and a squad of equals has no width but the margin for rounding.
+test "the counts are the plain version's on the longest course" {
+  seconds = each(3000, 359_000)
+  race = race_of(max_length, [], Int.max_value(), 1)
+  runners = field_of(70, seconds, 2, each(0, 37, 99), 1)
+  expect_plain_counts(race, runners, [0, seconds / 180, seconds / 60])
+}
