@@ -78,3 +78,7 @@ pub inline fn Cells.find(self, steps_left: F32, bucket: u32) -> Int {
   while steps_left < @limits[cell] { cell += 1 }
   cell
 }
+
+pub fn Cells.cell_of(self, steps_left: F32) -> Int {
+  @find(steps_left, @bucket(@on_course(steps_left)))
+}

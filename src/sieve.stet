@@ -10,7 +10,7 @@ import ./squads { Squad }
 import ./windows { Windows, elapsed, span }
 
 // A window is added to the counts this many cells at a time, so a row needs that many to spare.
-pub const spare_cells = 8
+const spare_cells = 8
 
 // A window of up to 7 cuts has a loop that's unrolled for it. Above 62, lookups are quicker.
 const max_narrow_cuts = 7

@@ -81,10 +81,7 @@ pub fn Sweeper.follow(self, race: Race, plan: Plan) -> Findings {
   for opening in first..=last by span {
     tally.count(@cells, @packs, squads, opening)
     for index, blocks in @blocks { add_crowds(edit stretches[index], blocks, tally, opening) }
-    for minute in 0..span {
-      add_water(edit water_peaks, edit reached, @table_cells, tally.row(minute), opening + minute)
-    }
-
+    add_water(edit water_peaks, edit reached, @table_cells, tally, opening)
     fronts.extend(tally.ends.fronts)
     rears.extend(tally.ends.rears)
   }
@@ -103,32 +100,54 @@ pub fn Sweeper.follow(self, race: Race, plan: Plan) -> Findings {
 }
 
 fn add_crowds(edit outcome: StretchOutcome, blocks: [Block], tally: Tally, opening: Int) {
-  for minute in 0..span {
-    excess_before = outcome.excess
-    for block in blocks {
-      runners = tally.row(minute)[block.first_cell..block.end_cell].sum(count => Int(count))
-      outcome.excess += max(runners - block.room, 0)
-      if runners == 0 { continue }
-      density = Density.units((runners * 10_000).ceil_div(block.area))
-      if density > outcome.peak_density {
-        (outcome.peak_density, outcome.peak_at) = (density, Minute(opening + minute))
-      }
-    }
+  var crowded_minutes = u32(0), most = 0, area = 1
+  for block in blocks {
+    peak = tally.peak(block.first_cell, block.end_cell)
+    if peak * area > most * block.area { (most, area) = (peak, block.area) }
+    if peak <= block.room { continue }
 
-    outcome.crowded_minutes += Int(outcome.excess > excess_before)
+    for minute, runners in tally.between(block.first_cell, block.end_cell) {
+      outcome.excess += max(runners - block.room, 0)
+      crowded_minutes |= u32(runners > block.room) << minute
+    }
   }
+
+  outcome.crowded_minutes += crowded_minutes.count_ones()
+  if most * 10_000 <= outcome.peak_density.units * area { return }
+
+  // A density is rounded up, so fewer runners may have reached it sooner, in any of the blocks.
+  density = (most * 10_000).ceil_div(area)
+  var soonest = span
+  for block in blocks {
+    too_few = (density - 1) * block.area / 10_000
+    if tally.peak(block.first_cell, block.end_cell) <= too_few { continue }
+    column = tally.between(block.first_cell, block.end_cell)
+    soonest = min(soonest, column.find_where(runners => runners > too_few) else panic("it peaks"))
+  }
+
+  (outcome.peak_density, outcome.peak_at) = (Density.units(density), Minute(opening + soonest))
 }
 
 // `reached` has how many runners had reached each table by the minute before.
-fn add_water(edit peaks: [WaterPeak], edit reached: [Int], tables: [Int], row: [u32], minute: Int) {
-  var beyond = 0, end = row.size
+fn add_water(
+  edit peaks: [WaterPeak],
+  edit reached: [Int],
+  tables: [Int],
+  tally: Tally,
+  opening: Int,
+) {
+  var beyond = tally.finished, end = tally.finish_cell
   for table, cell in reverse tables {
-    beyond += row[cell..end].sum(count => Int(count))
-    demand = beyond - reached[table]
-    if demand > peaks[table].runners {
-      peaks[table] = WaterPeak { runners: demand, at: Minute(minute) }
-    }
+    passing = tally.between(cell, end)
+    for minute in 0..span { beyond[minute] += passing[minute] }
+    end = cell
+    for minute, runners in beyond {
+      demand = runners - reached[table]
+      if demand > peaks[table].runners {
+        peaks[table] = WaterPeak { runners: demand, at: Minute(opening + minute) }
+      }
 
-    (reached[table], end) = (beyond, cell)
+      reached[table] = runners
+    }
   }
 }

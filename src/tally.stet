@@ -5,33 +5,90 @@ import cpu/simd
 import cpu/simd512
 import ./cells { Cells }
 import ./packs { Lanes, Pack, Packs, pack_size }
-import ./sieve { Sieve, spare_cells }
+import ./sieve { Sieve }
 import ./squads { Squad }
 import ./windows { Ends, Windows, elapsed, greater, lesser, span }
+
+// Rows are read this many cells at a time, and have as many to spare. That's enough for the sieve
+// too.
+const stride = 16
+
+pub type Counts = [u32; span]
 
 pub type Tally {
   // The second at which the span opens.
   opening: F32 = 0.0,
   width: Size,
-  // A row of cells for each minute. Those who are waiting aren't all counted.
+  pub readonly finish_cell: Size,
+  // A row of cells for each minute. It's zero outside `from..to`, and in the two cells that are off
+  // the course.
   counts: List<u32>,
+  from: Size = 0,
+  to: Size = 0,
+  // The most runners that each cell has at any minute.
+  peaks: List<u32>,
+  pub readonly finished: Counts = [0; span],
   pub readonly ends: Ends = Ends { fronts: [0.0; span], rears: [0.0; span] },
   sieve: Sieve = Sieve.new(),
 }
 
 pub fn Tally.new(cells: Cells) -> Tally {
-  width = cells.size() + spare_cells
-  Tally { width, counts: List.filled(span * width, 0) }
+  width = (cells.size() + stride).round_up(stride)
+  Tally {
+    width,
+    finish_cell: cells.size() - 1,
+    counts: List.filled(span * width, 0),
+    peaks: List.filled(width, 0),
+  }
 }
 
-pub fn Tally.row(self, minute: Int) -> [u32] { @counts.chunk(minute, @width) }
+// The runners in the cells `first..end` at each minute. Those cells have to be on the course.
+pub simd fn Tally.between(self, first: Int, end: Int) -> Counts {
+  simd512.enable()
+  simd.enable_gathers()
+  var runners: Counts = [0; span]
+  (from, to) = (max(first, @from), min(end, @to))
+  if to - from <= 2 {
+    for cell in from..to {
+      for minute in 0..span { runners[minute] +%= @counts[minute * @width + cell] }
+    }
+
+    return runners
+  }
+
+  // The sums can't wrap, since they're at most the size of the field.
+  whole = (to - from) / stride * stride
+  for minute in 0..span {
+    row = @counts[minute * @width + from..][..whole + stride]
+    var sums = [u32(0); stride]
+    for k in 0..stride {
+      sums[k] = if k < to - from - whole { row[whole + k] } else { 0 }
+    }
+
+    for at in 0..whole by stride {
+      for k in 0..stride { sums[k] +%= row[at + k] }
+    }
+
+    var total = u32(0)
+    for k in 0..stride { total +%= sums[k] }
+    runners[minute] = total
+  }
+
+  runners
+}
+
+// The most that `between` has at any minute.
+pub inline fn Tally.peak(self, first: Int, end: Int) -> Int {
+  if end == first + 1 { return @peaks[first] }
+  @between(first, end).max() else panic("a span isn't empty")
+}
 
 // A squad that's on the course, and a bit for each minute that it's there.
 data Visit { squad: u32, minutes: u32 }
 
 pub fn Tally.count(edit self, cells: Cells, packs: Packs, squads: [Squad], first_minute: Int) {
   @opening = F32(first_minute * 60)
-  @counts.fill(0)
+  @clear()
   @ends = Ends { fronts: [cells.limits[0]; span], rears: [0.0; span] }
 
   // The runners who are left out from each minute on, since their whole squad has finished.
@@ -50,10 +107,37 @@ pub fn Tally.count(edit self, cells: Cells, packs: Packs, squads: [Squad], first
   }
 
   @count_visits(cells, packs.list, squads, visits)
-  var finished = u32(0)
+  var gone = u32(0)
   for minute in 0..span {
-    finished += retired[minute]
-    @counts[minute * @width + cells.size() - 1] += finished
+    gone += retired[minute]
+    @finished[minute] = gone + replace(edit @counts[minute * @width + @finish_cell], 0)
+    @counts[minute * @width] = 0
+  }
+
+  @from = cells.cell_of(@ends.rears[0])
+  @to = cells.cell_of(@ends.fronts[span - 1]) + 1
+  @find_peaks()
+}
+
+simd fn Tally.clear(edit self) {
+  simd512.enable()
+  for minute in 0..span {
+    for edit count in @counts.chunk(minute, @width)[@from..@to] { count = 0 }
+  }
+
+  @peaks[@from..@to].fill(0)
+}
+
+simd fn Tally.find_peaks(edit self) {
+  simd512.enable()
+  for first in @from..@to by stride {
+    var peaks = [u32(0); stride]
+    for minute in 0..span {
+      cells = @counts[minute * @width + first..][..stride]
+      for k in 0..stride { peaks[k] = max(peaks[k], cells[k]) }
+    }
+
+    @peaks[first..first + stride].copy_from(peaks)
   }
 }
 

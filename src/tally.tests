@@ -20,14 +20,21 @@ fn expect_plain_counts(race: Race, runners: [Runner], openings: [Int]) {
   var tally = Tally.new(cells)
   for opening in openings {
     tally.count(cells, packs, squads, opening)
+    first = 1 + Sim.below(cells.size() - 2)
+    end = first + Sim.below(min(cells.size() - first, 70))
     for minute in 0..span {
       var expected = List.filled(cells.size(), u32(0))
       for pace in paces {
         expected[cells.starting_at(pace.position(course, i32((opening + minute) * 60)))] += 1
       }
 
-      expect tally.row(minute)[1..cells.size()] == expected[1..]
+      finish = tally.finish_cell
+      expect tally.counts.chunk(minute, tally.width)[1..finish] == expected[1..finish]
+      expect tally.finished[minute] == expected[finish]
+      expect tally.between(first, end)[minute] == expected[first..end].sum()
     }
+
+    expect tally.between(first, first + 1).max() == u32(tally.peak(first, first + 1))
   }
 }
 
