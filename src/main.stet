@@ -5,6 +5,7 @@ import system
 import ./course { Course }
 import ./exports
 import ./field { Field }
+import ./forecasts { Forecast }
 import ./outcomes
 import ./race as race_file { Race }
 import ./report
@@ -54,9 +55,18 @@ fn read_race(file: cli.File) -> Race {
   race_file.parse(source) catch e { fail BadInput { message: "{file}: {e}" } }
 }
 
+fn read_text(file: cli.File) -> Text {
+  io.read_text(file.path()) catch e { fail BadInput { message: "{e.unquoted()}" } }
+}
+
 fn read_runners(file: cli.File) -> List<Runner> {
-  text = io.read_text(file.path()) catch e { fail BadInput { message: "{e.unquoted()}" } }
+  text = read_text(file)
   entry_list.parse(text) catch e { fail BadInput { message: "{file}: {e}" } }
+}
+
+fn read_forecasts(file: cli.File) -> List<Forecast> {
+  text = read_text(file)
+  forecasts.parse(text) catch e { fail BadInput { message: "{file}: {e}" } }
 }
 
 fn line_up(race: Race, runners: [Runner], plan_name: Str) -> Field {
@@ -71,7 +81,7 @@ fn line_up(race: Race, runners: [Runner], plan_name: Str) -> Field {
 
 fn print(text: Str) { io.with_stdout(add => add(text)) }
 
-fn print_comparison(race: Race, runners: [Runner]) -> u8 {
+fn print_comparison(race: Race, runners: [Forecast]) -> u8 {
   comparison = outcomes.compare(race, runners) catch e { fail BadInput { message: "{e}" } }
   print(report.render(race, runners.size, comparison))
   if comparison.recommended is none { exit_no_plan } else { 0 }
@@ -89,7 +99,7 @@ fn print_positions(race: Race, runners: [Runner], options: PositionsOptions) {
 
 fn run(command: Command) -> u8 {
   match command {
-    :compare(race, runners) => return print_comparison(read_race(race), read_runners(runners))
+    :compare(race, runners) => return print_comparison(read_race(race), read_forecasts(runners))
     :timeline(race, runners, options) =>
       print_timeline(read_race(race), read_runners(runners), options)
     :positions(race, runners, options) =>

@@ -120,12 +120,12 @@ test "a race file with a digit changed is refused or compared, and never panics"
   digits = List.filled_by(source.size, index => index).filter(index => source[index].is_digit())
   source[digits[Int(choice) % digits.size]] = '0' + digit % 10
   race = race_file.parse(source) catch _ { return }
-  comparison = outcomes.compare(race, entry_list.parse(three_runners))
+  comparison = outcomes.compare(race, forecasts.parse(three_runners))
   expect report.render(race, 3, comparison).starts_with("Village Dash: 3 runners")
 }
 
 test "a name can't add a line to the report" {
   race = race_file.parse(small_race.replace("Village Dash", `x\nRecommended: late`))
-  text = report.render(race, 3, outcomes.compare(race, entry_list.parse(three_runners)))
+  text = report.render(race, 3, outcomes.compare(race, forecasts.parse(three_runners)))
   expect text.lines().filter(line => line.starts_with("Recommended")) == ["Recommended: split"]
 }

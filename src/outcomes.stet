@@ -3,9 +3,10 @@ import parallel
 import ./course { Course }
 import ./crowding { Density }
 import ./field { Field }
+import ./forecasts { Forecast }
 import ./race { Race }
 import ./roads { Closure, is_only_used_between }
-import ./runners { Runner, fastest_first }
+import ./runners { fastest_first }
 import ./sweep { Findings, Sweeper }
 import ./timeline { Timeline }
 import ./times { Minute }
@@ -36,7 +37,7 @@ pub data Outcome {
 // `recommended` is an index in `outcomes`, which are in the order of the race's plans.
 pub data Comparison { outcomes: List<Outcome>, recommended: Int? }
 
-pub fn compare(race: Race, runners: [Runner]) -> Comparison {
+pub fn compare(race: Race, entries: [Forecast]) -> Comparison {
   tested claim same as plain_compare
 
   // A plan that overruns a road's closure permit is never recommended.
@@ -47,7 +48,7 @@ pub fn compare(race: Race, runners: [Runner]) -> Comparison {
 
   tested claim if succeeds { is_best_permitted(result.recommended, result.outcomes) }
 
-  sweeper = Sweeper.new(race, runners)
+  sweeper = Sweeper.new(race, entries)
   outcomes = parallel.map(race.plans, plan => judge(race, plan.name, sweeper.follow(race, plan)))
   Comparison { recommended: recommend(outcomes), outcomes }
 }
@@ -71,7 +72,7 @@ fn judge(race: Race, plan: Str, take findings: Findings) -> Outcome {
 
 // The plain version follows each plan's Timeline. No command runs it, but `compare` has to match
 // it.
-fn plain_compare(race: Race, runners: [Runner]) -> Comparison {
+fn plain_compare(race: Race, entries: [Forecast]) -> Comparison {
   // A plan that overruns a road's closure permit is never recommended.
   claim if succeeds and result.recommended is some(best) {
     result.outcomes[best].plan == race.plans[best].name
@@ -81,7 +82,7 @@ fn plain_compare(race: Race, runners: [Runner]) -> Comparison {
   claim if succeeds { is_best_permitted(result.recommended, result.outcomes) }
 
   course = Course.new(race.length, race.hills)
-  sorted = fastest_first(runners)
+  sorted = fastest_first(entries.map(entry => entry.unnamed_runner()))
   var outcomes = List<Outcome>()
   for plan in race.plans {
     field = Field.new(course, sorted, plan.start_times(sorted))

@@ -2,8 +2,10 @@ import sim
 import ./course { Hill, Percent }
 import ./crowding { Stretch }
 import ./fixtures { any_runners, wave }
+import ./forecasts { of_runners }
 import ./pace { Pace }
 import ./race { Road, WaterTable }
+import ./runners { Runner }
 import ./times { FinishTime }
 import ./waves { Plan }
 
@@ -142,7 +144,7 @@ fn plain_water_peak(meter: Int, minutes: [List<Int>]) -> WaterPeak {
 test "every figure matches a plain model's" (size: u8) {
   race = any_race()
   runners = any_runners(1 + size % 20, 600)
-  expect compare(race, runners).outcomes
+  expect compare(race, of_runners(runners)).outcomes
     == race.plans.map(plan => plain_outcome(race, runners, plan))
 }
 
@@ -195,6 +197,6 @@ fn any_field(size: Int) -> List<Runner> {
 
 test "a race of several packs and spans matches the plain version" (size: u8) {
   race = any_long_race()
-  runners = any_field(1 + Int(size))
+  runners = of_runners(any_field(1 + Int(size)))
   expect compare(race, runners) == plain_compare(race, runners)
 }

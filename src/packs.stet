@@ -1,7 +1,7 @@
 // The field in packs of 64 runners, who stay near each other for the whole race.
 import ./course { Course }
+import ./forecasts { Forecast }
 import ./pace { Pace }
-import ./runners { Runner, fastest_first }
 
 pub const pack_size = 64
 
@@ -31,12 +31,13 @@ pub type Packs {
   pub readonly seconds: List<i32>,
 }
 
-pub fn Packs.new(course: Course, runners: [Runner]) -> Packs {
-  sorted = fastest_first(runners)
+pub fn Packs.new(course: Course, field: [Forecast]) -> Packs {
+  var sorted = copy field
+  sorted.sort_by_int(runner => runner.seconds())
   order = running_order(sorted)
   Packs {
     list: order.chunks(pack_size).map(ranks => pack_of(course, sorted, ranks)),
-    seconds: sorted.map(runner => i32(runner.finish.seconds)),
+    seconds: sorted.map(runner => i32(runner.seconds())),
   }
 }
 
@@ -45,13 +46,13 @@ const typical_runners_per_minute = 900
 const drift_divisor = 2500
 
 // Returns the ranks, in an order that keeps each pack short on the road.
-fn running_order(sorted: [Runner]) -> List<i32> {
+fn running_order(sorted: [Forecast]) -> List<i32> {
   // About when each runner passes the average meter of the course. More fade means a quicker
   // opening, and so an earlier time.
   times = List.filled_by(sorted.size, rank => {
-    Runner { finish, fade, .. } = sorted[rank]
+    (seconds, fade) = (sorted[rank].seconds(), sorted[rank].fade())
     queueing = rank * 60 / typical_runners_per_minute
-    i32(queueing + finish.seconds * (200 - fade * 11 / 8) / (400 - 2 * fade))
+    i32(queueing + seconds * (200 - fade * 11 / 8) / (400 - 2 * fade))
   })
 
   var order = List.filled_by(sorted.size, rank => i32(rank))
@@ -65,23 +66,23 @@ fn running_order(sorted: [Runner]) -> List<i32> {
     while to < order.size {
       end = min(to + pack_size, order.size)
       for rank in order[to..end] {
-        (least, most) = (min(least, sorted[rank].fade), max(most, sorted[rank].fade))
+        (least, most) = (min(least, sorted[rank].fade()), max(most, sorted[rank].fade()))
       }
 
       to = end
       depth = times[order[to - 1]] - times[order[from]]
-      drift = (most - least) * sorted[order[from]].finish.seconds / drift_divisor
+      drift = (most - least) * sorted[order[from]].seconds() / drift_divisor
       if depth * (to - from) >= drift * pack_size { break }
     }
 
-    order[from..to].sort_by_int(rank => sorted[rank].fade)
+    order[from..to].sort_by_int(rank => sorted[rank].fade())
     from = to
   }
 
   order
 }
 
-fn pack_of(course: Course, sorted: [Runner], ranks: [i32]) -> Pack {
+fn pack_of(course: Course, sorted: [Forecast], ranks: [i32]) -> Pack {
   var pack = Pack {
     filled: u64.max_value() >> (pack_size - ranks.size),
     first_rank: ranks.min() else panic("a pack isn't empty"),
@@ -90,7 +91,7 @@ fn pack_of(course: Course, sorted: [Runner], ranks: [i32]) -> Pack {
 
   for lane in 0..pack_size {
     rank = ranks[min(lane, ranks.size - 1)]
-    pace = Pace.new(course, sorted[rank], 0)
+    pace = Pace.new(course, sorted[rank].unnamed_runner(), 0)
     pack.final_rates[lane] = pace.final_rate
     pack.tirings[lane] = pace.tiring
     pack.seconds[lane] = F32(pace.finish)

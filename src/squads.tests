@@ -1,11 +1,12 @@
 import ./course { Course }
 import ./fixtures { any_runners, wave }
+import ./forecasts { of_runners }
 import ./runners { fastest_first }
 import ./waves { Plan }
 
 test "each runner is in one squad, which has their plain finish" (size: u8) {
   runners = fastest_first(any_runners(1 + Int(size), 900))
-  packs = Packs.new(Course.new(100, []), runners)
+  packs = Packs.new(Course.new(100, []), of_runners(runners))
   waves = [wave(5000, under: 300), wave(3, under: 310), wave(4)]
   for runners_per_minute in [1, 7, 49, 60, 1499, Int.max_value()] {
     plan = Plan { name: "A", runners_per_minute, waves }

@@ -2,11 +2,11 @@
 import ./cells { Cells, limit_at }
 import ./course { Course }
 import ./crowding { Density }
+import ./forecasts { Forecast }
 import ./outcomes { StretchOutcome, WaterPeak }
 import ./packs { Packs }
 import ./race { Race }
 import ./roads { Closure }
-import ./runners { Runner }
 import ./squads { line_up }
 import ./tally { Tally }
 import ./windows { span }
@@ -36,7 +36,7 @@ pub data Findings {
   closures: List<Closure>,
 }
 
-pub fn Sweeper.new(race: Race, runners: [Runner]) -> Sweeper {
+pub fn Sweeper.new(race: Race, field: [Forecast]) -> Sweeper {
   course = Course.new(race.length, race.hills)
   cells = Cells.new(race, course)
   blocks = race.stretches.map(stretch => {
@@ -53,7 +53,7 @@ pub fn Sweeper.new(race: Race, runners: [Runner]) -> Sweeper {
   })
 
   Sweeper {
-    packs: Packs.new(course, runners),
+    packs: Packs.new(course, field),
     blocks,
     table_cells: race.water_tables.map(table => cells.starting_at(table.at)),
     road_limits: race.roads.map(road => (limit_at(course, road.from), limit_at(course, road.to))),

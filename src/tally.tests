@@ -2,6 +2,7 @@ import sim
 import ./course { Course, Hill, max_length }
 import ./crowding { Stretch }
 import ./fixtures { wave }
+import ./forecasts { of_runners }
 import ./pace { Pace }
 import ./race { Race, WaterTable }
 import ./runners { Runner, fastest_first }
@@ -13,7 +14,7 @@ import ./waves { Plan }
 fn expect_plain_counts(race: Race, runners: [Runner], openings: [Int]) {
   course = Course.new(race.length, race.hills)
   cells = Cells.new(race, course)
-  packs = Packs.new(course, runners)
+  packs = Packs.new(course, of_runners(runners))
   squads = line_up(packs, race.plans[0].releases(packs.seconds))
   starts = race.plans[0].start_times(runners)
   paces = List.filled_by(runners.size, i => Pace.new(course, runners[i], starts[i]))

@@ -1,0 +1,44 @@
+import sim
+import ./sample
+
+fn expect_as_plain(text: Str) {
+  quick = parse_usual(text) else return
+  expect quick == plain_parse(text)
+}
+
+test "the usual lists are read without the plain version" {
+  text = each(
+    sample.entry_list(300, 1),
+    "\u{feff}Name, Fade ,Finish,Bib\r\n\"Doe, \"\"A\"\"\nnn\",25, 3:00 ,A1\r\n\r\nBo,,14:00:01,7",
+    "\"bib\",\"finish\"\n\"é\",\"99:59\"\n\n",
+  )
+  expect parse_usual(text) == plain_parse(text)
+}
+
+test "a repeated bib is found however it's written" {
+  again = each("7", " 7\t", `"7"`, `" 7 "`)
+  expect parse("bib,finish\n7,3:00\n{again},4:00\n") fails runners.EntryError.repeated_bib(_, 3)
+}
+
+test "a list with a few bytes changed is read as the plain version reads it" (changes: u8) {
+  for _ in 0..40 {
+    var bytes = copy sim.one_of([
+      "bib,finish,fade\n1,3:00:59,7\n11,0:01,\n12,10:50,99\n",
+      "x,fade,finish,bib\r\n\"a,\"\"b\",5,\"0:00:01\",\"1\"\r\n,,2:05,\"1\"\"\"\r\n",
+      "finish,bib\n4:00,1\n4:00,11",
+    ]).bytes
+    for _ in 0..=changes % 3 {
+      at = Sim.below(bytes.size)
+      byte = sim.one_of(copy "\",\r\n \t\u{c}\u{0}:0169-+.a".bytes)
+      match Sim.below(3) {
+        0 => bytes[at] = byte
+        1 => bytes.insert(at, byte)
+        else => _ = bytes.remove(at)
+      }
+    }
+
+    text = bytes.utf8_lossy()
+    trace(text)
+    expect_as_plain(text)
+  }
+}
