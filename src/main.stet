@@ -83,7 +83,7 @@ fn print(text: Str) { io.with_stdout(add => add(text)) }
 
 fn print_comparison(race: Race, runners: [Forecast]) -> u8 {
   comparison = outcomes.compare(race, runners) catch e { fail BadInput { message: "{e}" } }
-  print(report.render(race, runners.size, comparison))
+  io.with_stdout(add => report.write(race, runners.size, comparison, add))
   if comparison.recommended is none { exit_no_plan } else { 0 }
 }
 

@@ -13,6 +13,12 @@ fn with_tool(scene: fn()) {
   })
 }
 
+fn rendered(race: Race, field_size: Int, comparison: outcomes.Comparison) -> Text {
+  var bytes = List<u8>()
+  report.write(race, field_size, comparison, piece => bytes.extend(piece))
+  bytes.into_text() else panic("the report isn't UTF-8")
+}
+
 fn refused(message: Str) -> CommandResult {
   CommandResult { exit_code: 2, stderr: "marathon: {message}\n" }
 }
@@ -121,11 +127,11 @@ test "a race file with a digit changed is refused or compared, and never panics"
   source[digits[Int(choice) % digits.size]] = '0' + digit % 10
   race = race_file.parse(source) catch _ { return }
   comparison = outcomes.compare(race, forecasts.parse(three_runners))
-  expect report.render(race, 3, comparison).starts_with("Village Dash: 3 runners")
+  expect rendered(race, 3, comparison).starts_with("Village Dash: 3 runners")
 }
 
 test "a name can't add a line to the report" {
   race = race_file.parse(small_race.replace("Village Dash", `x\nRecommended: late`))
-  text = report.render(race, 3, outcomes.compare(race, forecasts.parse(three_runners)))
+  text = rendered(race, 3, outcomes.compare(race, forecasts.parse(three_runners)))
   expect text.lines().filter(line => line.starts_with("Recommended")) == ["Recommended: split"]
 }

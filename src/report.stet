@@ -1,74 +1,71 @@
 // The comparison, as text for a person to read.
 import printf { replace_control_chars }
 import unicode
+import ./grid { Pen }
 import ./outcomes { Comparison, Outcome }
 import ./race { Race, Road }
 import ./roads { Closure }
 
-pub fn render(race: Race, field_size: Int, comparison: Comparison) -> Text {
+// Passes the report to `add` a piece at a time, since it can be larger than all else in memory.
+pub fn write<E>(race: Race, field_size: Int, comparison: Comparison, add: fn([u8]) fails E) {
   outcomes = comparison.outcomes
-  stretches = race.stretches.map(
-    stretch => "{stretch.name} ({stretch.width.text().without_trailing_zeros()} m)"
-  )
-  tables = race.water_tables.map(table => table.name)
-  roads = race.roads.map(road => road.name)
   runners = "{field_size.with_commas()} {if field_size == 1 { "runner" } else { "runners" }}"
-  sections = [
-    line("{race.name}: {runners} over {race.length.with_commas()} m"),
-    side_by_side("Peak runners per m²", stretches, outcomes, peak_density_cell),
-    side_by_side(
-      "Minutes over {race.comfortable_density} per m²",
-      stretches,
-      outcomes,
-      crowded_minutes_cell,
-    ),
-    side_by_side("Water: peak runners a minute", tables, outcomes, water_cell),
-    side_by_side("Roads close and reopen", roads, outcomes, closure_cell),
-    summary(outcomes),
-    outcomes.map(outcome => breaches(race.roads, outcome)).join(""),
-    verdict(comparison),
-  ]
+  add(line("{race.name}: {runners} over {race.length.with_commas()} m"))
 
-  sections.filter(section => not section.is_empty()).join("\n")
+  plans = outcomes.map(outcome => grid.label(outcome.plan))
+  stretches = race.stretches.map(
+    stretch => grid.label("{stretch.name} ({stretch.width.text().without_trailing_zeros()} m)")
+  )
+  tables = race.water_tables.map(table => grid.label(table.name))
+  roads = race.roads.map(road => grid.label(road.name))
+  crowded = "Minutes over {race.comfortable_density} per m²"
+  grid.write("Peak runners per m²", stretches, plans, outcomes, peak_density_cell, add)
+  grid.write(crowded, stretches, plans, outcomes, crowded_minutes_cell, add)
+  grid.write("Water: peak runners a minute", tables, plans, outcomes, water_cell, add)
+  grid.write("Roads close and reopen", roads, plans, outcomes, closure_cell, add)
+  add("\n{summary(outcomes)}\n")
+
+  var any_breach = false
+  for outcome in outcomes {
+    text = breaches(race.roads, outcome)
+    add(text)
+    any_breach = any_breach or not text.is_empty()
+  }
+
+  if any_breach { add("\n") }
+  add(verdict(comparison))
 }
 
 // Names come from a file, so they mustn't be able to move the cursor or start a line.
 fn line(text: Str) -> Text { "{replace_control_chars(text)}\n" }
 
-// A table with a row for each place, and a column for each plan.
-fn side_by_side(
-  title: Str,
-  places: [Text],
-  outcomes: [Outcome],
-  cell: fn(Outcome, Int) -> Text,
-) -> Text {
-  if places.is_empty() { return "" }
-
-  var rows: List<List<Text>> = [[title] + outcomes.map(outcome => outcome.plan)]
-  for index, place in places {
-    rows.push([place] + outcomes.map(outcome => cell(outcome, index)))
+// A cell is written from right to left.
+fn peak_density_cell(edit pen: Pen, outcome: Outcome, index: Int) {
+  stretch = outcome.stretches[index]
+  if stretch.peak_density != 0 {
+    pen.minute(stretch.peak_at)
+    pen.text(" at ")
   }
 
-  unicode.format_table(rows, [unicode.Align.left] + List.filled(outcomes.size, unicode.Align.right))
+  pen.hundredths(stretch.peak_density.units)
 }
 
-fn peak_density_cell(outcome: Outcome, index: Int) -> Text {
-  stretch = outcome.stretches[index]
-  if stretch.peak_density == 0 { "0.00" } else { "{stretch.peak_density} at {stretch.peak_at}" }
+fn crowded_minutes_cell(edit pen: Pen, outcome: Outcome, index: Int) {
+  pen.number(outcome.stretches[index].crowded_minutes)
 }
 
-fn crowded_minutes_cell(outcome: Outcome, index: Int) -> Text {
-  "{outcome.stretches[index].crowded_minutes}"
-}
-
-fn water_cell(outcome: Outcome, index: Int) -> Text {
+fn water_cell(edit pen: Pen, outcome: Outcome, index: Int) {
   peak = outcome.water_peaks[index]
-  "{peak.runners.with_commas()} at {peak.at}"
+  pen.minute(peak.at)
+  pen.text(" at ")
+  pen.with_commas(peak.runners)
 }
 
-fn closure_cell(outcome: Outcome, index: Int) -> Text {
+fn closure_cell(edit pen: Pen, outcome: Outcome, index: Int) {
   closure = outcome.closures[index]
-  "{closure.closes}-{closure.reopens}"
+  pen.minute(closure.reopens)
+  pen.text("-")
+  pen.minute(closure.closes)
 }
 
 fn summary(outcomes: [Outcome]) -> Text {
@@ -91,6 +88,8 @@ fn summary(outcomes: [Outcome]) -> Text {
 fn breaches(roads: [Road], outcome: Outcome) -> Text {
   var text = ""
   for index, road in roads {
+    if outcome.closures[index].is_permitted(road) { continue }
+
     Closure { closes, reopens } = outcome.closures[index]
     ruled_out = "{outcome.plan} is ruled out: {road.name}"
     if closes < road.permit_from {
