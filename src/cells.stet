@@ -2,7 +2,7 @@
 //
 // A comparison only has to know how many runners are in each cell. The cuts are kept as steps left
 // to run, which is what the pace formula gives, so a runner is never looked up in the hills' table.
-import ./course { Course }
+import ./course { Course, max_steps }
 import ./race { Race }
 
 // A bucket is 8 steps, which is small enough that few have a cut in them.
@@ -16,7 +16,7 @@ pub type Cells {
   pub readonly limits: List<F32>,
   // The cell of a runner whose steps left are exactly at the bottom of each bucket.
   pub readonly by_bucket: List<u32>,
-  start_line: F32,
+  top_bucket: i32,
 }
 
 // A runner has reached `meter` exactly when the pace formula leaves them fewer steps than this.
@@ -39,7 +39,7 @@ pub fn Cells.new(race: Race, course: Course) -> Cells {
 
   var limits = ends.map(meter => limit_at(course, meter))
 
-  // Nobody passes the last cell. A window has at least two cuts, so it needs a second limit.
+  // Nobody passes the last cell. A window's width may be rounded up by two, so it has two limits.
   limits.grow_by(2, -F32.infinity())
 
   var by_bucket = List<u32>(), cell = ends.size
@@ -50,7 +50,7 @@ pub fn Cells.new(race: Race, course: Course) -> Cells {
   }
 
   by_bucket.push(0)
-  Cells { ends, start_line: limits[0], limits, by_bucket }
+  Cells { ends, limits, top_bucket: i32(by_bucket.size - 2), by_bucket }
 }
 
 pub fn Cells.size(self) -> Size { @ends.size + 1 }
@@ -58,27 +58,18 @@ pub fn Cells.size(self) -> Size { @ends.size + 1 }
 // The cell that begins at `meter`, which is one of the cuts.
 pub fn Cells.starting_at(self, meter: Int) -> Int { @ends.partition_point(end => end <= meter) }
 
-// Everyone who's waiting is as good as on the start line, and everyone who's finished on the
-// finish.
-pub inline fn Cells.on_course(self, steps_left: F32) -> F32 {
-  behind = if steps_left > 0.0 { steps_left } else { 0.0 }
-  if behind < @start_line { behind } else { @start_line }
+// A runner's cell is from `by_bucket[bucket + 1]` to `by_bucket[bucket]`. Those who have finished
+// are in the first bucket, and the top one has only those who are waiting.
+pub inline fn Cells.bucket(self, steps_left: F32) -> i32 {
+  min(i32((steps_left * buckets_per_step).to_int_clamped(0, max_steps)), @top_bucket)
 }
 
-// A runner's cell is from `by_bucket[bucket + 1]` to `by_bucket[bucket]`. `steps_left` has to be on
-// the course.
-pub inline fn Cells.bucket(self, steps_left: F32) -> u32 {
-  u32((steps_left * buckets_per_step).to_int_clamped(0, 1 << 24))
-}
-
-pub inline fn Cells.find(self, steps_left: F32, bucket: u32) -> Int {
+pub inline fn Cells.find(self, steps_left: F32, bucket: Int) -> Int {
   // The first step is the only likely one, and takes no branch.
-  var cell = Int(@by_bucket[Int(bucket) + 1])
+  var cell = Int(@by_bucket[bucket + 1])
   cell += Int(steps_left < @limits[cell])
   while steps_left < @limits[cell] { cell += 1 }
   cell
 }
 
-pub fn Cells.cell_of(self, steps_left: F32) -> Int {
-  @find(steps_left, @bucket(@on_course(steps_left)))
-}
+pub fn Cells.cell_of(self, steps_left: F32) -> Int { @find(steps_left, @bucket(steps_left)) }

@@ -28,7 +28,7 @@ fn expect_plain_cell(cells: Cells, course: Course, time: FinishTime, fade: Fade,
     steps_left = left * (pace.final_rate + pace.tiring * left)
     position = pace.position(course, i32(now))
     cell = cells.ends.count(end => position >= end)
-    bucket = cells.bucket(cells.on_course(steps_left))
+    bucket = cells.bucket(steps_left)
     expect cells.find(steps_left, bucket) == cell
     expect cells.by_bucket[bucket + 1] <= cell <= cells.by_bucket[bucket]
   }

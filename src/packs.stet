@@ -11,18 +11,20 @@ pub type Lanes = [F32; pack_size]
 pub data Pack {
   final_rates: Lanes = [0.0; pack_size],
   tirings: Lanes = [0.0; pack_size],
-  seconds: Lanes = [0.0; pack_size],
-  ranks: [i32; pack_size] = [0; pack_size],
   // A bit for each lane that isn't spare.
   filled: u64,
   first_rank: i32,
   last_rank: i32,
+  least_seconds: i32 = 0,
+  most_seconds: i32 = 0,
   least_tiring: F32 = F32.infinity(),
   most_tiring: F32 = 0.0,
   most_final_rate: F32 = 0.0,
   // For this many seconds after a runner finishes, the formula leaves them no steps to run. Later
   // it may turn back up.
   grace: F32 = F32.infinity(),
+  seconds: Lanes = [0.0; pack_size],
+  ranks: [i32; pack_size] = [0; pack_size],
 }
 
 pub type Packs {
@@ -43,7 +45,7 @@ pub fn Packs.new(course: Course, field: [Forecast]) -> Packs {
 
 // These two were found by measuring, and only affect the speed.
 const typical_runners_per_minute = 900
-const drift_divisor = 2500
+const drift_divisor = 2200
 
 // Returns the ranks, in an order that keeps each pack short on the road.
 fn running_order(sorted: [Forecast]) -> List<i32> {
@@ -52,7 +54,7 @@ fn running_order(sorted: [Forecast]) -> List<i32> {
   times = List.filled_by(sorted.size, rank => {
     (seconds, fade) = (sorted[rank].seconds(), sorted[rank].fade())
     queueing = rank * 60 / typical_runners_per_minute
-    i32(queueing + seconds * (200 - fade * 11 / 8) / (400 - 2 * fade))
+    i32(queueing + seconds * (200 - fade * 4 / 3) / (400 - 2 * fade))
   })
 
   var order = List.filled_by(sorted.size, rank => i32(rank))
@@ -102,5 +104,7 @@ fn pack_of(course: Course, sorted: [Forecast], ranks: [i32]) -> Pack {
     pack.grace = min(pack.grace, 0.9 * pace.final_rate / pace.tiring)
   }
 
+  pack.least_seconds = i32(sorted[pack.first_rank].seconds())
+  pack.most_seconds = i32(sorted[pack.last_rank].seconds())
   pack
 }

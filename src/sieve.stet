@@ -9,26 +9,23 @@ import ./packs { Lanes, Pack, pack_size }
 import ./squads { Squad }
 import ./windows { Windows, elapsed, span }
 
-// A window is added to the counts this many cells at a time, so a row needs that many to spare.
-const spare_cells = 8
+// A window is added to the counts this many cells at a time, so a row of those needs some to spare.
+const group_size = 8
 
-// A window of up to 7 cuts has a loop that's unrolled for it. Above 62, lookups are quicker.
-const max_narrow_cuts = 7
-const max_cuts = 62
+// A window of up to 10 cuts has a loop that's unrolled for it. Above 63, lookups are quicker.
+const max_unrolled_cuts = 10
+const max_cuts = 63
 
-// A row has a mask of the squad's members, then a mask for each cut, and then zeros.
-const narrow_row = 8 * 16
-const wide_row = 8 * (max_cuts + 10)
+// A minute's row has a mask for each cut, and then zeros.
+const row_size = 8 * (max_cuts + 1 + group_size)
 
 // The masks are bytes since they're stored 16 bits at a time, and loaded 64 at a time.
-pub type Sieve { narrow: [u8; span * narrow_row], wide: [u8; span * wide_row] }
+pub type Sieve { rows: [u8; span * row_size] }
 
-pub fn Sieve.new() -> Sieve {
-  Sieve { narrow: [0; span * narrow_row], wide: [0; span * wide_row] }
-}
+pub fn Sieve.new() -> Sieve { Sieve { rows: [0; span * row_size] } }
 
-// A bit for each minute whose window is narrow, and for each whose window is wide.
-pub data Sifted { narrow: u32, wide: u32 }
+// A bit for each minute that has masks, and for those of them with more than a group of cells.
+pub data Sifted { all: u32, wide: u32 }
 
 // A squad's paces, which stay in registers. A lane that isn't a member never passes a cut.
 data Paces { lefts: Lanes, final_rates: Lanes, tirings: Lanes }
@@ -58,40 +55,37 @@ pub simd fn Sieve.sift(
   paces = Paces { lefts, final_rates: rates, tirings }
 
   // Taking the minutes in order of width spares a branch that can't be predicted in each.
-  var up_to = [u32(0); max_narrow_cuts + 1]
-  for cuts in 2..=max_narrow_cuts { up_to[cuts] = minutes & windows.no_wider_than(cuts) }
-  @sift_narrow<2>(limits, paces, squad.members, windows, up_to[2])
-  @sift_narrow<3>(limits, paces, squad.members, windows, up_to[3] ^ up_to[2])
-  @sift_narrow<4>(limits, paces, squad.members, windows, up_to[4] ^ up_to[3])
-  @sift_narrow<5>(limits, paces, squad.members, windows, up_to[5] ^ up_to[4])
-  @sift_narrow<6>(limits, paces, squad.members, windows, up_to[6] ^ up_to[5])
-  @sift_narrow<7>(limits, paces, squad.members, windows, up_to[7] ^ up_to[6])
+  var up_to = [u32(0); max_unrolled_cuts + 1]
+  for cuts in 2..=max_unrolled_cuts { up_to[cuts] = minutes & windows.no_wider_than(cuts) }
+  @sift_unrolled<2>(limits, paces, windows, up_to[2])
+  @sift_unrolled<3>(limits, paces, windows, up_to[3] ^ up_to[2])
+  @sift_unrolled<4>(limits, paces, windows, up_to[4] ^ up_to[3])
+  @sift_unrolled<5>(limits, paces, windows, up_to[5] ^ up_to[4])
+  @sift_unrolled<6>(limits, paces, windows, up_to[6] ^ up_to[5])
+  @sift_unrolled<7>(limits, paces, windows, up_to[7] ^ up_to[6])
+  @sift_unrolled<8>(limits, paces, windows, up_to[8] ^ up_to[7])
+  @sift_unrolled<10>(limits, paces, windows, up_to[10] ^ up_to[8])
 
-  wide = minutes & windows.no_wider_than(max_cuts) & ~up_to[7]
-  var rest = wide
+  all = minutes & windows.no_wider_than(max_cuts)
+  var rest = all ^ up_to[10]
   while rest != 0 {
     minute = rest.trailing_zeros()
     rest &= rest - 1
     steps = paces.steps_left(minute)
     first = Int(windows.firsts[minute])
     cuts = Int(windows.cuts[minute])
-    edit row = @wide.chunk(minute, wide_row)
-    row.store_le64(0, squad.members)
-    for cut, limit in limits[first..first + cuts] {
-      store_mask(edit row, 8 + 8 * cut, steps, limit)
-    }
-
-    for k in 0..8 { row.store_le64(8 + 8 * cuts + 8 * k, 0) }
+    edit row = @rows.chunk(minute, row_size)
+    for cut, limit in limits[first..first + cuts] { store_mask(edit row, 8 * cut, steps, limit) }
+    for k in 0..group_size { row.store_le64(8 * (cuts + k), 0) }
   }
 
-  Sifted { narrow: up_to[7], wide }
+  Sifted { all, wide: all ^ up_to[group_size - 1] }
 }
 
-inline fn Sieve.sift_narrow<cuts>(
+inline fn Sieve.sift_unrolled<cuts>(
   edit self,
   limits: [F32],
   paces: Paces,
-  members: u64,
   windows: Windows,
   minutes: u32,
 ) {
@@ -100,16 +94,13 @@ inline fn Sieve.sift_narrow<cuts>(
     minute = rest.trailing_zeros()
     rest &= rest - 1
     steps = paces.steps_left(minute)
-    row = minute * narrow_row
-    for k in 0..8 {
-      @narrow.store_le64(row + 8 * k, if k == 0 { members } else { 0 })
-    }
+    row = minute * row_size
+    last_group = cuts / group_size * group_size
+    for k in 0..group_size { @rows.store_le64(row + 8 * (last_group + k), 0) }
 
     first = Int(windows.firsts[minute])
     window = limits[first..first + cuts]
-    for cut in 0..cuts {
-      store_mask(edit @narrow, row + 8 + 8 * cut, steps, window[cut])
-    }
+    for cut in 0..cuts { store_mask(edit @rows, row + 8 * cut, steps, window[cut]) }
   }
 }
 
@@ -135,35 +126,55 @@ pub inline fn Sieve.add_to(
   self,
   edit counts: [u32],
   width: Size,
+  squad: Squad,
   windows: Windows,
   sifted: Sifted,
 ) {
-  var rest = sifted.narrow
-  while rest != 0 {
-    minute = rest.trailing_zeros()
-    rest &= rest - 1
-    add_cells(edit counts, minute * width + windows.firsts[minute], @narrow, minute * narrow_row)
+  everyone = [u32(squad.members.count_ones()); group_size]
+  if sifted.all == u32.max_value() {
+    for minute in 0..span {
+      add_cells(edit counts, minute * width + windows.firsts[minute], everyone, @passed(minute, 0))
+    }
+  } else {
+    var rest = sifted.all
+    while rest != 0 {
+      minute = rest.trailing_zeros()
+      rest &= rest - 1
+      add_cells(edit counts, minute * width + windows.firsts[minute], everyone, @passed(minute, 0))
+    }
   }
 
-  rest = sifted.wide
+  var rest = sifted.wide
   while rest != 0 {
     minute = rest.trailing_zeros()
     rest &= rest - 1
-    for cell in 0..=Int(windows.cuts[minute]) by spare_cells {
-      first = minute * width + windows.firsts[minute] + cell
-      add_cells(edit counts, first, @wide, minute * wide_row + 8 * cell)
+    var before = @passed(minute, 0)
+    for cut in group_size..=Int(windows.cuts[minute]) by group_size {
+      passed = @passed(minute, cut)
+      add_cells(edit counts, minute * width + windows.firsts[minute] + cut, before, passed)
+      before = passed
     }
   }
 }
 
-// A count can't wrap, since it's at most the size of the field, whose ranks are i32s.
-inline fn add_cells(edit counts: [u32], first: Int, bytes: [u8], at: Int) {
-  edit cells = counts[first..first + spare_cells]
-  row = bytes[at..at + 8 * spare_cells + 8]
-  var runners = [u32(0); spare_cells]
-  for k in 0..spare_cells {
-    runners[k] = u32((row.load_le64(8 * k) & ~row.load_le64(8 * k + 8)).count_ones())
+type Group = [u32; group_size]
+
+// How many runners have passed each cut from `first` on.
+inline fn Sieve.passed(self, minute: Int, first: Int) -> Group {
+  row = @rows[minute * row_size + 8 * first..][..8 * group_size]
+  var passed: Group = [0; group_size]
+  for k in 0..group_size { passed[k] = u32(row.load_le64(8 * k).count_ones()) }
+  passed
+}
+
+// Nothing wraps. Fewer pass each cut than the one before, and a count is at most the size of the
+// field, whose ranks are i32s.
+inline fn add_cells(edit counts: [u32], first: Int, before: Group, passed: Group) {
+  edit cells = counts[first..first + group_size]
+  var entered: Group = [0; group_size]
+  for k in 0..group_size {
+    entered[k] = if k == 0 { before[group_size - 1] } else { passed[k - 1] }
   }
 
-  for k in 0..spare_cells { cells[k] +%= runners[k] }
+  for k in 0..group_size { cells[k] +%= entered[k] -% passed[k] }
 }

@@ -9,22 +9,31 @@ import ./waves { Release }
 pub data Squad {
   // The second at which each lane finishes, and limits on those.
   finishes: Lanes,
-  earliest: i32,
-  latest: i32,
+  earliest: F32,
+  latest: F32,
   pack: u32,
   // A bit for each lane that's in the wave.
   members: u64,
-  // They're all waiting before the minute `from`, and have all finished by the minute `to`.
-  from: i32,
-  to: i32,
-  // The lanes that have the wave's fastest and slowest runners, if they're in this squad.
-  pacers: u64,
+  // One span's end is the next one's opening, so this is kept for it.
+  spread: Spread = Spread { at: -1.0, low: 0.0, high: 0.0 },
 }
 
-pub simd fn line_up(packs: Packs, releases: [Release]) -> List<Squad> {
+// The fewest and the most steps that the formula gives any lane, at one second.
+pub data Spread { at: F32, low: F32, high: F32 }
+
+// A squad's runners are all waiting before the minute `from`, and have all finished by `to`.
+pub data Stay { from: i32, to: i32, runners: u32 }
+
+// A wave's fastest or slowest runner.
+pub data Pacer { squad: Int, lanes: u64 }
+
+// Each span scans the stays, so they're kept apart from their squads.
+pub data Lineup { squads: List<Squad> = [], stays: List<Stay> = [], pacers: List<Pacer> = [] }
+
+pub simd fn line_up(packs: Packs, releases: [Release]) -> Lineup {
   simd512.enable()
-  var squads = List<Squad>()
-  squads.reserve(packs.list.size + packs.list.size / 8)
+  var lineup = Lineup {}
+  lineup.squads.reserve(packs.list.size + packs.list.size / 8)
   for release in releases {
     (fastest, slowest) = (i32(release.from), i32(release.to - 1))
 
@@ -35,9 +44,16 @@ pub simd fn line_up(packs: Packs, releases: [Release]) -> List<Squad> {
     opened = F32(release.opened * 60)
     for index, pack in packs.list {
       if pack.last_rank < fastest or pack.first_rank > slowest { continue }
-      members = pack.filled
-        & masks.bitmask_x64(lane => (pack.ranks[lane] >= fastest) & (pack.ranks[lane] <= slowest))
-      if members == 0 { continue }
+      var members = pack.filled
+      if pack.first_rank <= fastest or pack.last_rank >= slowest {
+        members &= masks.bitmask_x64(lane => fastest <= pack.ranks[lane] <= slowest)
+        if members == 0 { continue }
+        lanes = members
+          & masks.bitmask_x64(lane => (pack.ranks[lane] == fastest) | (pack.ranks[lane] == slowest))
+        if lanes != 0 {
+          lineup.pacers.push(Pacer { squad: lineup.squads.size, lanes })
+        }
+      }
 
       var finishes: Lanes = [0.0; pack_size]
       for lane in 0..pack_size {
@@ -46,23 +62,23 @@ pub simd fn line_up(packs: Packs, releases: [Release]) -> List<Squad> {
         finishes[lane] = opened + F32(queueing) + pack.seconds[lane]
       }
 
-      last = min(pack.last_rank, slowest)
       first_start = release.start(max(pack.first_rank, fastest))
-      last_start = release.start(last)
-      squads.push(Squad {
+      last_start = release.start(min(pack.last_rank, slowest))
+      lineup.squads.push(Squad {
         finishes,
-        earliest: i32(first_start + packs.seconds[pack.first_rank]),
-        latest: i32(last_start + packs.seconds[pack.last_rank]),
+        earliest: F32(first_start + pack.least_seconds),
+        latest: F32(last_start + pack.most_seconds),
         pack: u32(index),
         members,
+      })
+
+      lineup.stays.push(Stay {
         from: i32(first_start / 60 + 1),
-        to: i32((last_start + packs.seconds[last]).ceil_div(60)),
-        pacers: masks.bitmask_x64(
-          lane => (pack.ranks[lane] == fastest) | (pack.ranks[lane] == slowest)
-        ),
+        to: i32((last_start + min(pack.most_seconds, packs.seconds[slowest])).ceil_div(60)),
+        runners: u32(members.count_ones()),
       })
     }
   }
 
-  squads
+  lineup
 }

@@ -12,14 +12,16 @@ test "each runner is in one squad, which has their plain finish" (size: u8) {
     plan = Plan { name: "A", runners_per_minute, waves }
     starts = plan.start_times(runners)
     var ranks = List<Int>()
-    for squad in line_up(packs, plan.releases(packs.seconds)) {
+    lineup = line_up(packs, plan.releases(packs.seconds))
+    for index, squad in lineup.squads {
+      stay = lineup.stays[index]
       for lane, rank in packs.list[squad.pack].ranks {
-        expect F32(squad.earliest) <= squad.finishes[lane] <= F32(squad.latest)
+        expect squad.earliest <= squad.finishes[lane] <= squad.latest
         if (squad.members >> lane) & 1 == 0 { continue }
 
         finish = starts[rank] + runners[rank].finish.seconds
         expect squad.finishes[lane] == F32(finish)
-        expect (squad.from - 1) * 60 <= starts[rank] and finish <= squad.to * 60
+        expect (stay.from - 1) * 60 <= starts[rank] and finish <= stay.to * 60
         ranks.push(rank)
       }
     }

@@ -63,9 +63,9 @@ pub fn Sweeper.new(race: Race, field: [Forecast]) -> Sweeper {
 
 pub fn Sweeper.follow(self, race: Race, plan: Plan) -> Findings {
   releases = plan.releases(@packs.seconds)
-  squads = line_up(@packs, releases)
+  var lineup = line_up(@packs, releases)
   first = releases[0].opened
-  last = Int(squads.map(squad => squad.to).max() else panic("the field isn't empty"))
+  last = Int(lineup.stays.map(stay => stay.to).max() else panic("the field isn't empty"))
 
   uncrowded = StretchOutcome {
     peak_density: 0,
@@ -79,7 +79,7 @@ pub fn Sweeper.follow(self, race: Race, plan: Plan) -> Findings {
   var reached = List.filled(@table_cells.size, 0), fronts = List<F32>(), rears = List<F32>()
   var tally = Tally.new(@cells)
   for opening in first..=last by span {
-    tally.count(@cells, @packs, squads, opening)
+    tally.count(@cells, @packs, edit lineup, opening)
     for index, blocks in @blocks { add_crowds(edit stretches[index], blocks, tally, opening) }
     add_water(edit water_peaks, edit reached, @table_cells, tally, opening)
     fronts.extend(tally.ends.fronts)

@@ -6,7 +6,7 @@ import cpu/simd512
 import ./cells { Cells }
 import ./packs { Lanes, Pack, Packs, pack_size }
 import ./sieve { Sieve }
-import ./squads { Squad }
+import ./squads { Lineup, Squad }
 import ./windows { Ends, Windows, elapsed, greater, lesser, span }
 
 // Rows are read this many cells at a time, and have as many to spare. That's enough for the sieve
@@ -18,6 +18,7 @@ pub type Counts = [u32; span]
 pub type Tally {
   // The second at which the span opens.
   opening: F32 = 0.0,
+  start_line: F32,
   width: Size,
   pub readonly finish_cell: Size,
   // A row of cells for each minute. It's zero outside `from..to`, and in the two cells that are off
@@ -35,6 +36,7 @@ pub type Tally {
 pub fn Tally.new(cells: Cells) -> Tally {
   width = (cells.size() + stride).round_up(stride)
   Tally {
+    start_line: cells.limits[0],
     width,
     finish_cell: cells.size() - 1,
     counts: List.filled(span * width, 0),
@@ -86,28 +88,35 @@ pub inline fn Tally.peak(self, first: Int, end: Int) -> Int {
 // A squad that's on the course, and a bit for each minute that it's there.
 data Visit { squad: u32, minutes: u32 }
 
-pub fn Tally.count(edit self, cells: Cells, packs: Packs, squads: [Squad], first_minute: Int) {
+pub fn Tally.count(edit self, cells: Cells, packs: Packs, edit lineup: Lineup, first_minute: Int) {
   @opening = F32(first_minute * 60)
   @clear()
-  @ends = Ends { fronts: [cells.limits[0]; span], rears: [0.0; span] }
+  @ends = Ends { fronts: [@start_line; span], rears: [0.0; span] }
+
+  // The first to finish and the last to start are pacers, so the ends allow for the squads that
+  // aren't visited. They also leave few others that could be at an end.
+  for pacer in lineup.pacers {
+    squad = lineup.squads[pacer.squad]
+    @find_ends(packs.list[squad.pack], squad, pacer.lanes)
+  }
 
   // The runners who are left out from each minute on, since their whole squad has finished.
-  var retired = [u32(0); span + 1], visits = List<Visit>()
-  for index, squad in squads {
-    from = (squad.from - first_minute).clamp(0, span)
-    to = (squad.to - first_minute).clamp(0, span)
-    retired[to] += u32(squad.members.count_ones())
+  var gone = u32(0), retired = [u32(0); span], visits = List<Visit>()
+  visits.reserve(lineup.stays.size)
+  for index, stay in lineup.stays {
+    if stay.to <= first_minute {
+      gone += stay.runners
+      continue
+    }
+
+    (from, to) = (max(stay.from - first_minute, 0), min(stay.to - first_minute, span))
+    if to < span { retired[to] += stay.runners }
     if from < to {
       visits.push(Visit { squad: u32(index), minutes: u32((1 << to) - (1 << from)) })
     }
-
-    // The first to finish and the last to start are pacers, so the ends allow for the squads that
-    // aren't visited. They also leave few others that could be at an end.
-    if squad.pacers != 0 { @find_ends(packs.list[squad.pack], squad, squad.pacers) }
   }
 
-  @count_visits(cells, packs.list, squads, visits)
-  var gone = u32(0)
+  @count_visits(cells, packs.list, edit lineup.squads, visits)
   for minute in 0..span {
     gone += retired[minute]
     @finished[minute] = gone + replace(edit @counts[minute * @width + @finish_cell], 0)
@@ -142,13 +151,13 @@ simd fn Tally.find_peaks(edit self) {
 }
 
 // Finding a squad's windows is one long chain of instructions, so several are found at once.
-const batch_size = 8
+const batch_size = 16
 
 simd fn Tally.count_visits(
   edit self,
   cells: Cells,
   packs: [Pack],
-  squads: [Squad],
+  edit squads: [Squad],
   visits: [Visit],
 ) {
   simd512.enable()
@@ -156,8 +165,9 @@ simd fn Tally.count_visits(
   var windows = [Windows {}; batch_size]
   for batch in visits.chunks(batch_size) {
     for index, visit in batch {
-      squad = squads[visit.squad]
-      windows[index].find(cells, packs[squad.pack], squad, @opening, @ends)
+      edit squad = squads[visit.squad]
+      pack = packs[squad.pack]
+      windows[index].find(cells, pack, edit squad, @opening, @ends)
     }
 
     for index, visit in batch {
@@ -167,8 +177,8 @@ simd fn Tally.count_visits(
 
       minutes = visit.minutes & windows[index].sound
       sifted = @sieve.sift(cells.limits, pack, squad, @opening, windows[index], minutes)
-      @sieve.add_to(edit @counts, @width, windows[index], sifted)
-      missed = visit.minutes & ~(sifted.narrow | sifted.wide)
+      @sieve.add_to(edit @counts, @width, squad, windows[index], sifted)
+      missed = visit.minutes & ~sifted.all
       if missed != 0 { @count_singly(cells, pack, squad, missed) }
     }
   }
@@ -191,6 +201,15 @@ simd fn Tally.find_ends(edit self, pack: Pack, squad: Squad, lanes: u64) {
     }
   }
 
+  // Nobody is ahead of a runner who has finished, or behind one who's waiting.
+  for edit front in fronts {
+    front = if front > 0.0 { front } else { -F32.infinity() }
+  }
+
+  for edit rear in rears {
+    rear = if rear < @start_line { rear } else { F32.infinity() }
+  }
+
   @ends = Ends { fronts, rears }
 }
 
@@ -203,11 +222,11 @@ simd fn Tally.count_singly(edit self, cells: Cells, pack: Pack, squad: Squad, mi
     minute = rest.trailing_zeros()
     rest &= rest - 1
     now = @opening + elapsed[minute]
-    var steps: Lanes = [0.0; pack_size], buckets = [u32(0); pack_size]
+    var steps: Lanes = [0.0; pack_size], buckets = [i32(0); pack_size]
     for lane in 0..pack_size {
       left = greater(squad.finishes[lane] - now, 0.0)
       steps[lane] = left * (pack.final_rates[lane] + pack.tirings[lane] * left)
-      buckets[lane] = cells.bucket(cells.on_course(steps[lane]))
+      buckets[lane] = cells.bucket(steps[lane])
     }
 
     edit row = @counts.chunk(minute, @width)

@@ -15,12 +15,12 @@ fn expect_plain_counts(race: Race, runners: [Runner], openings: [Int]) {
   course = Course.new(race.length, race.hills)
   cells = Cells.new(race, course)
   packs = Packs.new(course, of_runners(runners))
-  squads = line_up(packs, race.plans[0].releases(packs.seconds))
+  var lineup = line_up(packs, race.plans[0].releases(packs.seconds))
   starts = race.plans[0].start_times(runners)
   paces = List.filled_by(runners.size, i => Pace.new(course, runners[i], starts[i]))
   var tally = Tally.new(cells)
   for opening in openings {
-    tally.count(cells, packs, squads, opening)
+    tally.count(cells, packs, edit lineup, opening)
     first = 1 + Sim.below(cells.size() - 2)
     end = first + Sim.below(min(cells.size() - first, 70))
     for minute in 0..span {
@@ -67,7 +67,8 @@ test "the counts are the plain version's" (size: u8) {
   fades = sim.one_of([1, 5, 100])
   runners = field_of(1 + Int(size), fastest, spread, Sim.below(101 - fades), fades)
   race = race_of(length, tables, sim.one_of([5, 200, 5000]), fastest + Sim.below(spread))
-  expect_plain_counts(race, runners, [Sim.below(10), 10 + Sim.below(40)])
+  opening = Sim.below(10)
+  expect_plain_counts(race, runners, [opening, opening + span, Sim.below(50)])
 }
 
 // Here F32 is at its coarsest, and a squad of equals has no width but the margin for rounding.

@@ -2,7 +2,7 @@
 import masks
 import ./cells { Cells }
 import ./packs { Pack }
-import ./squads { Squad }
+import ./squads { Spread, Squad }
 
 // A plan is followed this many minutes at a time, so that the counts stay in the cache.
 pub const span = 32
@@ -42,17 +42,18 @@ pub inline fn Windows.find(
   edit self,
   cells: Cells,
   pack: Pack,
-  squad: Squad,
+  edit squad: Squad,
   opening: F32,
   ends: Ends,
 ) {
   length = F32(span * 60)
-  (low_before, high_before) = spread(pack, squad, opening)
-  (low_after, high_after) = spread(pack, squad, opening + length)
+  before = if squad.spread.at == opening { squad.spread } else { spread(pack, squad, opening) }
+  after = spread(pack, squad, opening + length)
+  squad.spread = after
 
   // No term here or in the formula is above `largest`, and all of their roundings together come to
   // less than 32 parts in 2^24 of it.
-  longest = (F32(squad.latest) - opening).abs() + (F32(squad.latest) - F32(squad.earliest)) + length
+  longest = (squad.latest - opening).abs() + (squad.latest - squad.earliest) + length
   largest = longest * (pack.most_final_rate + pack.most_tiring * longest)
   margin = largest / 524_288.0
 
@@ -60,21 +61,18 @@ pub inline fn Windows.find(
   for minute in 0..span {
     share = elapsed[minute] / length
     bow = elapsed[minute] * (length - elapsed[minute])
-    lows[minute] = cells.on_course(
-      low_before - margin + (low_after - low_before) * share - pack.most_tiring * bow
-    )
-    highs[minute] = cells.on_course(
-      high_before + margin + (high_after - high_before) * share - pack.least_tiring * bow
-    )
+    lows[minute] = before.low - margin + (after.low - before.low) * share - pack.most_tiring * bow
+    highs[minute] =
+      before.high + margin + (after.high - before.high) * share - pack.least_tiring * bow
   }
 
   @may_pass_ends = masks.bitmask_x32(
     minute => (lows[minute] < ends.fronts[minute]) | (highs[minute] > ends.rears[minute])
   ) != 0
-  sound_for = F32(squad.earliest) - opening + pack.grace
+  sound_for = squad.earliest - opening + pack.grace
   @sound = masks.bitmask_x32(minute => elapsed[minute] <= sound_for)
 
-  var low_buckets = [u32(0); span], high_buckets = [u32(0); span]
+  var low_buckets = [i32(0); span], high_buckets = [i32(0); span]
   for minute in 0..span { low_buckets[minute] = cells.bucket(lows[minute]) }
   for minute in 0..span { high_buckets[minute] = cells.bucket(highs[minute]) + 1 }
   var firsts = [u32(0); span], lasts = [u32(0); span]
@@ -84,9 +82,8 @@ pub inline fn Windows.find(
   @firsts = firsts
 }
 
-// The fewest and the most steps that the formula gives any lane, even before its start or after its
-// finish. There are no NaNs, which `min` and `max` would take twice as long to allow for.
-inline fn spread(pack: Pack, squad: Squad, now: F32) -> (F32, F32) {
+// This uses the bare formula, even before a lane's start or after its finish.
+inline fn spread(pack: Pack, squad: Squad, now: F32) -> Spread {
   var lows = [F32(0); 16], highs = [F32(0); 16]
   for quarter in 0..4 {
     for k in 0..16 {
@@ -104,9 +101,10 @@ inline fn spread(pack: Pack, squad: Squad, now: F32) -> (F32, F32) {
     for k in 0..16 { highs[k] = greater(high[k], high[k ^ width]) }
   }
 
-  (lows[0], highs[0])
+  Spread { at: now, low: lows[0], high: highs[0] }
 }
 
+// There are no NaNs here, which `min` and `max` would take three times as long to allow for.
 pub inline fn lesser(a: F32, b: F32) -> F32 {
   if a < b { a } else { b }
 }
