@@ -81,9 +81,10 @@ fn line_up(race: Race, runners: [Runner], plan_name: Str) -> Field {
 
 fn print(text: Str) { io.with_stdout(add => add(text)) }
 
-fn print_comparison(race: Race, runners: [Forecast]) -> u8 {
+fn print_comparison(race: Race, take runners: List<Forecast>) -> u8 {
+  field_size = runners.size
   comparison = outcomes.compare(race, runners) catch e { fail BadInput { message: "{e}" } }
-  io.with_stdout(add => report.write(race, runners.size, comparison, add))
+  io.with_stdout(add => report.write(race, field_size, comparison, add))
   if comparison.recommended is none { exit_no_plan } else { 0 }
 }
 

@@ -37,7 +37,7 @@ pub data Outcome {
 // `recommended` is an index in `outcomes`, which are in the order of the race's plans.
 pub data Comparison { outcomes: List<Outcome>, recommended: Int? }
 
-pub fn compare(race: Race, entries: [Forecast]) -> Comparison {
+pub fn compare(race: Race, take entries: List<Forecast>) -> Comparison {
   tested claim same as plain_compare
 
   // A plan that overruns a road's closure permit is never recommended.
@@ -72,7 +72,7 @@ fn judge(race: Race, plan: Str, take findings: Findings) -> Outcome {
 
 // The plain version follows each plan's Timeline. No command runs it, but `compare` has to match
 // it.
-fn plain_compare(race: Race, entries: [Forecast]) -> Comparison {
+fn plain_compare(race: Race, take entries: List<Forecast>) -> Comparison {
   // A plan that overruns a road's closure permit is never recommended.
   claim if succeeds and result.recommended is some(best) {
     result.outcomes[best].plan == race.plans[best].name

@@ -1,7 +1,7 @@
 // The field in packs of 64 runners, who stay near each other for the whole race.
-import ./course { Course }
+import cpu/simd512
 import ./forecasts { Forecast }
-import ./pace { Pace }
+import ./radix
 
 pub const pack_size = 64
 
@@ -29,18 +29,19 @@ pub data Pack {
 
 pub type Packs {
   pub readonly list: List<Pack>,
-  // Each runner's expected time, by rank.
-  pub readonly seconds: List<i32>,
+  // The runners by rank, which is fastest first.
+  pub readonly field: List<Forecast>,
 }
 
-pub fn Packs.new(course: Course, field: [Forecast]) -> Packs {
-  var sorted = copy field
-  sorted.sort_by_int(runner => runner.seconds())
-  order = running_order(sorted)
-  Packs {
-    list: order.chunks(pack_size).map(ranks => pack_of(course, sorted, ranks)),
-    seconds: sorted.map(runner => i32(runner.seconds())),
-  }
+// `steps` is the effort of the whole course.
+pub fn Packs.new(steps: F64, take field: List<Forecast>) -> Packs {
+  radix.sort(edit field, runner => runner.seconds())
+  order = running_order(field)
+  list = List.filled_by(order.size.ceil_div(pack_size), index => {
+    pack_of(steps, field, order.chunk_up_to(index, pack_size))
+  })
+
+  Packs { list, field }
 }
 
 // These two were found by measuring, and only affect the speed.
@@ -58,7 +59,7 @@ fn running_order(sorted: [Forecast]) -> List<i32> {
   })
 
   var order = List.filled_by(sorted.size, rank => i32(rank))
-  order.sort_by_int(rank => times[rank])
+  radix.sort(edit order, rank => times[rank])
 
   // Runners with the same time still drift apart if their fades differ. So take a band of packs at
   // a time, as deep as the drift that's left once it's been divided by fade.
@@ -84,27 +85,40 @@ fn running_order(sorted: [Forecast]) -> List<i32> {
   order
 }
 
-fn pack_of(course: Course, sorted: [Forecast], ranks: [i32]) -> Pack {
+simd fn pack_of(steps: F64, sorted: [Forecast], ranks: [i32]) -> Pack {
+  simd512.enable()
+  first_rank = ranks.min() else panic("a pack isn't empty")
+  last_rank = ranks.max() else panic("a pack isn't empty")
   var pack = Pack {
     filled: u64.max_value() >> (pack_size - ranks.size),
-    first_rank: ranks.min() else panic("a pack isn't empty"),
-    last_rank: ranks.max() else panic("a pack isn't empty"),
+    first_rank,
+    last_rank,
+    least_seconds: i32(sorted[first_rank].seconds()),
+    most_seconds: i32(sorted[last_rank].seconds()),
   }
 
+  var fades: Lanes = [0.0; pack_size]
   for lane in 0..pack_size {
     rank = ranks[min(lane, ranks.size - 1)]
-    pace = Pace.new(course, sorted[rank].unnamed_runner(), 0)
-    pack.final_rates[lane] = pace.final_rate
-    pack.tirings[lane] = pace.tiring
-    pack.seconds[lane] = F32(pace.finish)
     pack.ranks[lane] = rank
-    pack.least_tiring = min(pack.least_tiring, pace.tiring)
-    pack.most_tiring = max(pack.most_tiring, pace.tiring)
-    pack.most_final_rate = max(pack.most_final_rate, pace.final_rate)
-    pack.grace = min(pack.grace, 0.9 * pace.final_rate / pace.tiring)
+    (pack.seconds[lane], fades[lane]) = (F32(sorted[rank].seconds()), F32(sorted[rank].fade()))
   }
 
-  pack.least_seconds = i32(sorted[pack.first_rank].seconds())
-  pack.most_seconds = i32(sorted[pack.last_rank].seconds())
+  // These have to round exactly as in `Pace.new`.
+  for lane in 0..pack_size {
+    (seconds, fade) = (F64(pack.seconds[lane]), F64(fades[lane]))
+    mean_rate = steps / seconds
+    swing = mean_rate * fade / (200.0 - fade)
+    pack.final_rates[lane] = F32(mean_rate - swing)
+    pack.tirings[lane] = F32(swing / seconds)
+  }
+
+  for tiring in pack.tirings { pack.least_tiring = min(pack.least_tiring, tiring) }
+  for tiring in pack.tirings { pack.most_tiring = max(pack.most_tiring, tiring) }
+  for rate in pack.final_rates { pack.most_final_rate = max(pack.most_final_rate, rate) }
+  for lane in 0..pack_size {
+    pack.grace = min(pack.grace, 0.9 * pack.final_rates[lane] / pack.tirings[lane])
+  }
+
   pack
 }

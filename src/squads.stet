@@ -74,7 +74,9 @@ pub simd fn line_up(packs: Packs, releases: [Release]) -> Lineup {
 
       lineup.stays.push(Stay {
         from: i32(first_start / 60 + 1),
-        to: i32((last_start + min(pack.most_seconds, packs.seconds[slowest])).ceil_div(60)),
+        to: i32(
+          (last_start + min(Int(pack.most_seconds), packs.field[slowest].seconds())).ceil_div(60)
+        ),
         runners: u32(members.count_ones()),
       })
     }

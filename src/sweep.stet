@@ -36,9 +36,8 @@ pub data Findings {
   closures: List<Closure>,
 }
 
-pub fn Sweeper.new(race: Race, field: [Forecast]) -> Sweeper {
-  course = Course.new(race.length, race.hills)
-  cells = Cells.new(race, course)
+pub fn Sweeper.new(race: Race, take field: List<Forecast>) -> Sweeper {
+  (steps, cells, road_limits) = survey(race)
   blocks = race.stretches.map(stretch => {
     edges = stretch.block_edges()
     List.filled_by(edges.size - 1, i => {
@@ -53,16 +52,23 @@ pub fn Sweeper.new(race: Race, field: [Forecast]) -> Sweeper {
   })
 
   Sweeper {
-    packs: Packs.new(course, field),
+    packs: Packs.new(steps, field),
     blocks,
     table_cells: race.water_tables.map(table => cells.starting_at(table.at)),
-    road_limits: race.roads.map(road => (limit_at(course, road.from), limit_at(course, road.to))),
+    road_limits,
     cells,
   }
 }
 
+// The course's table is dropped here, so that the packs can have its memory.
+fn survey(race: Race) -> (F64, Cells, List<(F32, F32)>) {
+  course = Course.new(race.length, race.hills)
+  road_limits = race.roads.map(road => (limit_at(course, road.from), limit_at(course, road.to)))
+  (course.steps, Cells.new(race, course), road_limits)
+}
+
 pub fn Sweeper.follow(self, race: Race, plan: Plan) -> Findings {
-  releases = plan.releases(@packs.seconds)
+  releases = plan.releases(@packs.field)
   var lineup = line_up(@packs, releases)
   first = releases[0].opened
   last = Int(lineup.stays.map(stay => stay.to).max() else panic("the field isn't empty"))

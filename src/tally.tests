@@ -14,8 +14,8 @@ import ./waves { Plan }
 fn expect_plain_counts(race: Race, runners: [Runner], openings: [Int]) {
   course = Course.new(race.length, race.hills)
   cells = Cells.new(race, course)
-  packs = Packs.new(course, of_runners(runners))
-  var lineup = line_up(packs, race.plans[0].releases(packs.seconds))
+  packs = Packs.new(course.steps, of_runners(runners))
+  var lineup = line_up(packs, race.plans[0].releases(packs.field))
   starts = race.plans[0].start_times(runners)
   paces = List.filled_by(runners.size, i => Pace.new(course, runners[i], starts[i]))
   var tally = Tally.new(cells)

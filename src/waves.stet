@@ -1,4 +1,5 @@
 // A plan for releasing the field, and when it sends each runner over the start line.
+import ./forecasts { Forecast }
 import ./runners { Runner }
 import ./times { FinishTime, Minute, Second, hundred_hours }
 
@@ -79,13 +80,13 @@ pub fn Release.start(self, rank: Int) -> Int {
   @opened * 60 + (@ahead + rank - @from) * 60 / @runners_per_minute
 }
 
-// The same queue as in `start_times`, worked out a wave at a time. `finishes` has the field's
-// expected seconds, fastest first. Waves that take nobody are left out.
-pub fn Plan.releases(self, finishes: [i32]) -> List<Release> {
+// The same queue as in `start_times`, worked out a wave at a time. `field` is fastest first.
+// Waves that take nobody are left out.
+pub fn Plan.releases(self, field: [Forecast]) -> List<Release> {
   var queue = List<(Int, Int, Int)>(), taken = 0
   for wave in @waves {
-    to = finishes.partition_point(
-      seconds => wave.under is not some(limit) or seconds < limit.seconds
+    to = field.partition_point(
+      runner => wave.under is not some(limit) or runner.seconds() < limit.seconds
     )
     if to > taken { queue.push((Int(wave.gun), taken, to)) }
     taken = to

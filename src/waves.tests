@@ -1,4 +1,5 @@
 import ./fixtures { even_runners }
+import ./forecasts { of_runners }
 
 fn starts_of(runners_per_minute: Int, take waves: List<Wave>, times: [Int]) -> List<Second> {
   Plan { name: "A", runners_per_minute, waves }.start_times(even_runners(times))
@@ -61,14 +62,14 @@ test "a wave at a time gives the same starts as a runner at a time" (
   waves = [fixtures.wave(at[0], 3), fixtures.wave(at[1], 5), fixtures.wave(at[2])]
   plan = Plan { name: "A", runners_per_minute: rate, waves }
   sorted = times.map(time => Int(time)).sorted()
-  finishes = sorted.map(time => i32(time))
+  field = of_runners(even_runners(sorted))
   expected = plan.start_times(even_runners(sorted)) catch _ {
-    expect plan.releases(finishes) fails StartsTooLate { .. }
+    expect plan.releases(field) fails StartsTooLate { .. }
     return
   }
 
   var starts: List<Second> = List.filled(times.size, 0)
-  for release in plan.releases(finishes) {
+  for release in plan.releases(field) {
     for rank in release.from..release.to { starts[rank] = i32(release.start(rank)) }
   }
 
