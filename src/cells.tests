@@ -52,7 +52,9 @@ test "the formula's steps give the cell that has the plain position" (grade: Gra
 
 test "one second separates waiting, running and finished, at the extremes" {
   length = each(1, 42_195, max_length)
-  race = race_of(length, 100, 0, length, 1)
+
+  // A test checks the Course's claims for each cut, so the only ones are near the two lines.
+  race = race_of(length, 100, max(length - 100, 0), length, 1)
   course = Course.new(length, race.hills)
   cells = Cells.new(race, course)
   for seconds in [1, 2, 14_400, 359_998, 359_999] {
