@@ -1,4 +1,6 @@
 // Follows a plan from its first start to its last finish, and keeps only what a comparison reports.
+import masks
+import cpu/simd512
 import ./cells { Cells, limit_at }
 import ./course { Course }
 import ./crowding { Density }
@@ -8,7 +10,7 @@ import ./packs { Packs }
 import ./race { Race }
 import ./roads { Closure }
 import ./squads { line_up }
-import ./tally { Tally }
+import ./tally { Counts, Tally }
 import ./windows { span }
 import ./times { Minute }
 import ./waves { Plan }
@@ -82,11 +84,16 @@ pub fn Sweeper.follow(self, race: Race, plan: Plan) -> Findings {
 
   var stretches = List.filled(@blocks.size, uncrowded)
   var water_peaks = List.filled(@table_cells.size, WaterPeak { runners: 0, at: Minute(first) })
-  var reached = List.filled(@table_cells.size, 0), fronts = List<F32>(), rears = List<F32>()
+  var reached = List.filled(@table_cells.size, u32(0)), fronts = List<F32>(), rears = List<F32>()
   var tally = Tally.new(@cells)
   for opening in first..=last by span {
     tally.count(@cells, @packs, edit lineup, opening)
-    for index, blocks in @blocks { add_crowds(edit stretches[index], blocks, tally, opening) }
+    for index, blocks in @blocks {
+      if tally.may_occupy(blocks[0].first_cell, blocks[blocks.size - 1].end_cell) {
+        add_crowds(edit stretches[index], blocks, tally, opening)
+      }
+    }
+
     add_water(edit water_peaks, edit reached, @table_cells, tally, opening)
     fronts.extend(tally.ends.fronts)
     rears.extend(tally.ends.rears)
@@ -105,17 +112,19 @@ pub fn Sweeper.follow(self, race: Race, plan: Plan) -> Findings {
   Findings { last_finish: Minute(last), stretches, water_peaks, closures }
 }
 
-fn add_crowds(edit outcome: StretchOutcome, blocks: [Block], tally: Tally, opening: Int) {
+simd fn add_crowds(edit outcome: StretchOutcome, blocks: [Block], tally: Tally, opening: Int) {
+  simd512.enable()
   var crowded_minutes = u32(0), most = 0, area = 1
   for block in blocks {
     peak = tally.peak(block.first_cell, block.end_cell)
     if peak * area > most * block.area { (most, area) = (peak, block.area) }
     if peak <= block.room { continue }
 
-    for minute, runners in tally.between(block.first_cell, block.end_cell) {
-      outcome.excess += max(runners - block.room, 0)
-      crowded_minutes |= u32(runners > block.room) << minute
-    }
+    (runners, room) = (tally.between(block.first_cell, block.end_cell), u32(block.room))
+    var excess = 0
+    for minute in 0..span { excess += max(runners[minute], room) - room }
+    outcome.excess += excess
+    crowded_minutes |= masks.bitmask_x32(minute => runners[minute] > room)
   }
 
   outcome.crowded_minutes += crowded_minutes.count_ones()
@@ -135,25 +144,31 @@ fn add_crowds(edit outcome: StretchOutcome, blocks: [Block], tally: Tally, openi
 }
 
 // `reached` has how many runners had reached each table by the minute before.
-fn add_water(
+simd fn add_water(
   edit peaks: [WaterPeak],
-  edit reached: [Int],
+  edit reached: [u32],
   tables: [Int],
   tally: Tally,
   opening: Int,
 ) {
+  simd512.enable()
   var beyond = tally.finished, end = tally.finish_cell
   for table, cell in reverse tables {
     passing = tally.between(cell, end)
     for minute in 0..span { beyond[minute] += passing[minute] }
     end = cell
-    for minute, runners in beyond {
-      demand = runners - reached[table]
-      if demand > peaks[table].runners {
-        peaks[table] = WaterPeak { runners: demand, at: Minute(opening + minute) }
-      }
 
-      reached[table] = runners
+    var demands: Counts = [0; span], most = u32(0)
+    for minute in 0..span {
+      demands[minute] = beyond[minute]
+        - if minute == 0 { reached[table] } else { beyond[minute - 1] }
+      most = max(most, demands[minute])
+    }
+
+    reached[table] = beyond[span - 1]
+    if most > peaks[table].runners {
+      soonest = masks.bitmask_x32(minute => demands[minute] == most).trailing_zeros()
+      peaks[table] = WaterPeak { runners: most, at: Minute(opening + soonest) }
     }
   }
 }

@@ -44,15 +44,20 @@ pub fn Tally.new(cells: Cells) -> Tally {
   }
 }
 
+pub fn Tally.may_occupy(self, first: Int, end: Int) -> Bool { first < @to and @from < end }
+
 // The runners in the cells `first..end` at each minute. Those cells have to be on the course.
 pub simd fn Tally.between(self, first: Int, end: Int) -> Counts {
   simd512.enable()
   simd.enable_gathers()
   var runners: Counts = [0; span]
   (from, to) = (max(first, @from), min(end, @to))
-  if to - from <= 2 {
+  if to - from <= 4 {
+    var indexes = [i32(0); span]
+    for minute in 0..span { indexes[minute] = i32(minute) * i32(@width) }
     for cell in from..to {
-      for minute in 0..span { runners[minute] +%= @counts[minute * @width + cell] }
+      column = @counts[cell..]
+      for minute in 0..span { runners[minute] +%= column[indexes[minute]] }
     }
 
     return runners
@@ -60,13 +65,13 @@ pub simd fn Tally.between(self, first: Int, end: Int) -> Counts {
 
   // The sums can't wrap, since they're at most the size of the field.
   whole = (to - from) / stride * stride
+  var kept = [u32(0); stride]
+  kept[..to - from - whole].fill(u32.max_value())
   for minute in 0..span {
     row = @counts[minute * @width + from..][..whole + stride]
+    tail = row[whole..][..stride]
     var sums = [u32(0); stride]
-    for k in 0..stride {
-      sums[k] = if k < to - from - whole { row[whole + k] } else { 0 }
-    }
-
+    for k in 0..stride { sums[k] = tail[k] & kept[k] }
     for at in 0..whole by stride {
       for k in 0..stride { sums[k] +%= row[at + k] }
     }
@@ -123,18 +128,21 @@ pub fn Tally.count(edit self, cells: Cells, packs: Packs, edit lineup: Lineup, f
     @counts[minute * @width] = 0
   }
 
-  @from = cells.cell_of(@ends.rears[0])
+  @from = cells.cell_of(@ends.rears[0]) / stride * stride
   @to = cells.cell_of(@ends.fronts[span - 1]) + 1
   @find_peaks()
 }
 
 simd fn Tally.clear(edit self) {
   simd512.enable()
-  for minute in 0..span {
-    for edit count in @counts.chunk(minute, @width)[@from..@to] { count = 0 }
-  }
+  blank = [u32(0); stride]
+  for first in @from..@to by stride {
+    for minute in 0..span {
+      @counts[minute * @width + first..][..stride].copy_from(blank)
+    }
 
-  @peaks[@from..@to].fill(0)
+    @peaks[first..][..stride].copy_from(blank)
+  }
 }
 
 simd fn Tally.find_peaks(edit self) {
