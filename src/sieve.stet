@@ -27,7 +27,7 @@ pub fn Sieve.new() -> Sieve { Sieve { rows: [0; span * row_size] } }
 // A bit for each minute that has masks, and for those of them with more than a group of cells.
 pub data Sifted { all: u32, wide: u32 }
 
-// A squad's paces, which stay in registers. A lane that isn't a member never passes a cut.
+// A squad's paces, which stay in registers.
 data Paces { lefts: Lanes, final_rates: Lanes, tirings: Lanes }
 
 // Finds the masks for those of `minutes` whose windows aren't too wide.
@@ -45,11 +45,7 @@ pub simd fn Sieve.sift(
   var lefts: Lanes = [0.0; pack_size]
   var rates: Lanes = [0.0; pack_size]
   var tirings: Lanes = [0.0; pack_size]
-  for lane in 0..pack_size {
-    is_member = (squad.members >> lane) & 1 == 1
-    lefts[lane] = if is_member { squad.finishes[lane] - opening } else { F32.infinity() }
-  }
-
+  for lane in 0..pack_size { lefts[lane] = squad.finishes[lane] - opening }
   for lane in 0..pack_size { rates[lane] = pack.final_rates[lane] }
   for lane in 0..pack_size { tirings[lane] = pack.tirings[lane] }
   paces = Paces { lefts, final_rates: rates, tirings }

@@ -4,10 +4,10 @@ import cpu/simd512
 import ./packs { Lanes, Packs, pack_size }
 import ./waves { Release }
 
-// The part of a pack that's in one wave, which is usually all of it. The other lanes start with the
-// nearest runner in the wave, so that they stay close to the squad, and are never counted.
+// The part of a pack that's in one wave, which is usually all of it.
 pub data Squad {
-  // The second at which each lane finishes, and limits on those.
+  // The second at which each member finishes, and limits on those. The other lanes have NaN, which
+  // passes no cut and is nobody's front or rear.
   finishes: Lanes,
   earliest: F32,
   latest: F32,
@@ -57,9 +57,12 @@ pub simd fn line_up(packs: Packs, releases: [Release]) -> Lineup {
 
       var finishes: Lanes = [0.0; pack_size]
       for lane in 0..pack_size {
-        nearest = F64(min(max(pack.ranks[lane], fastest), slowest))
-        queueing = ((nearest * 60.0 + head_start) * interval).floor()
+        queueing = ((F64(pack.ranks[lane]) * 60.0 + head_start) * interval).floor()
         finishes[lane] = opened + F32(queueing) + pack.seconds[lane]
+      }
+
+      for lane in 0..pack_size {
+        finishes[lane] = if (members >> lane) & 1 == 1 { finishes[lane] } else { F32.nan() }
       }
 
       first_start = release.start(max(pack.first_rank, fastest))

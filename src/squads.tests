@@ -18,14 +18,15 @@ test "each runner is in one squad, which has their plain pace" (size: u8) {
     for index, squad in lineup.squads {
       stay = lineup.stays[index]
       for lane, rank in packs.list[squad.pack].ranks {
-        expect squad.earliest <= squad.finishes[lane] <= squad.latest
-        if (squad.members >> lane) & 1 == 0 { continue }
+        expect squad.finishes[lane].is_nan() == ((squad.members >> lane) & 1 == 0)
+        if squad.finishes[lane].is_nan() { continue }
 
         pace = Pace.new(course, runners[rank], starts[rank])
         finish = pace.finish
         expect packs.list[squad.pack].final_rates[lane] == pace.final_rate
         expect packs.list[squad.pack].tirings[lane] == pace.tiring
         expect squad.finishes[lane] == F32(finish)
+        expect squad.earliest <= F32(finish) <= squad.latest
         expect (stay.from - 1) * 60 <= starts[rank] and finish <= stay.to * 60
         ranks.push(rank)
       }

@@ -81,7 +81,8 @@ pub fn Release.start(self, rank: Int) -> Int {
 }
 
 // The same queue as in `start_times`, worked out a wave at a time. `field` is fastest first.
-// Waves that take nobody are left out.
+// Waves that take nobody are left out, and one that follows straight on from the next faster
+// wave is joined to it.
 pub fn Plan.releases(self, field: [Forecast]) -> List<Release> {
   var queue = List<(Int, Int, Int)>(), taken = 0
   for wave in @waves {
@@ -98,7 +99,12 @@ pub fn Plan.releases(self, field: [Forecast]) -> List<Release> {
     if gun > opened + ahead / @runners_per_minute { (opened, ahead) = (gun, 0) }
     release = Release { from, to, opened, ahead, runners_per_minute: @runners_per_minute }
     if release.start(to - 1) >= hundred_hours { fail StartsTooLate { plan: @name } }
-    releases.push(release)
+    if ahead > 0 and releases[releases.size - 1].to == from {
+      releases[releases.size - 1].to = to
+    } else {
+      releases.push(release)
+    }
+
     ahead += to - from
   }
 

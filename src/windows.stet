@@ -84,14 +84,14 @@ pub inline fn Windows.find(
 
 // This uses the bare formula, even before a lane's start or after its finish.
 inline fn spread(pack: Pack, squad: Squad, now: F32) -> Spread {
-  var lows = [F32(0); 16], highs = [F32(0); 16]
+  var lows = [F32.infinity(); 16], highs = [-F32.infinity(); 16]
   for quarter in 0..4 {
     for k in 0..16 {
       lane = 16 * quarter + k
       left = squad.finishes[lane] - now
       steps = left * (pack.final_rates[lane] + pack.tirings[lane] * left)
-      lows[k] = if quarter == 0 { steps } else { lesser(lows[k], steps) }
-      highs[k] = if quarter == 0 { steps } else { greater(highs[k], steps) }
+      lows[k] = lesser(steps, lows[k])
+      highs[k] = greater(steps, highs[k])
     }
   }
 
@@ -104,7 +104,7 @@ inline fn spread(pack: Pack, squad: Squad, now: F32) -> Spread {
   Spread { at: now, low: lows[0], high: highs[0] }
 }
 
-// There are no NaNs here, which `min` and `max` would take three times as long to allow for.
+// These pass over a NaN in `a`, and take a third as long as `min` and `max`.
 pub inline fn lesser(a: F32, b: F32) -> F32 {
   if a < b { a } else { b }
 }
