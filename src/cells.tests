@@ -51,9 +51,9 @@ test "the formula's steps give the cell that has the plain position" (grade: Gra
 }
 
 test "one second separates waiting, running and finished, at the extremes" {
+  // A test may check the Course's claims on each call that's given it, which takes many steps.
+  set_time_limit(120s)
   length = each(1, 42_195, max_length)
-
-  // A test checks the Course's claims for each cut, so the only ones are near the two lines.
   race = race_of(length, 100, max(length - 100, 0), length, 1)
   course = Course.new(length, race.hills)
   cells = Cells.new(race, course)
