@@ -23,7 +23,6 @@ pub data Pack {
   // For this many seconds after a runner finishes, the formula leaves them no steps to run. Later
   // it may turn back up.
   grace: F32 = F32.infinity(),
-  seconds: Lanes = [0.0; pack_size],
   ranks: [i32; pack_size] = [0; pack_size],
 }
 
@@ -97,16 +96,16 @@ simd fn pack_of(steps: F64, sorted: [Forecast], ranks: [i32]) -> Pack {
     most_seconds: i32(sorted[last_rank].seconds()),
   }
 
-  var fades: Lanes = [0.0; pack_size]
+  var times: Lanes = [0.0; pack_size], fades: Lanes = [0.0; pack_size]
   for lane in 0..pack_size {
     rank = ranks[min(lane, ranks.size - 1)]
     pack.ranks[lane] = rank
-    (pack.seconds[lane], fades[lane]) = (F32(sorted[rank].seconds()), F32(sorted[rank].fade()))
+    (times[lane], fades[lane]) = (F32(sorted[rank].seconds()), F32(sorted[rank].fade()))
   }
 
   // These have to round exactly as in `Pace.new`.
   for lane in 0..pack_size {
-    (seconds, fade) = (F64(pack.seconds[lane]), F64(fades[lane]))
+    (seconds, fade) = (F64(times[lane]), F64(fades[lane]))
     mean_rate = steps / seconds
     swing = mean_rate * fade / (200.0 - fade)
     pack.final_rates[lane] = F32(mean_rate - swing)

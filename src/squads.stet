@@ -1,5 +1,6 @@
 // The packs under one plan.
 import masks
+import cpu/simd
 import cpu/simd512
 import ./packs { Lanes, Packs, pack_size }
 import ./waves { Release }
@@ -32,6 +33,7 @@ pub data Lineup { squads: List<Squad> = [], stays: List<Stay> = [], pacers: List
 
 pub simd fn line_up(packs: Packs, releases: [Release]) -> Lineup {
   simd512.enable()
+  simd.enable_gathers()
   var lineup = Lineup {}
   lineup.squads.reserve(packs.list.size + packs.list.size / 8)
   for release in releases {
@@ -57,8 +59,12 @@ pub simd fn line_up(packs: Packs, releases: [Release]) -> Lineup {
 
       var finishes: Lanes = [0.0; pack_size]
       for lane in 0..pack_size {
+        finishes[lane] = F32(i32(packs.field[pack.ranks[lane]].seconds()))
+      }
+
+      for lane in 0..pack_size {
         queueing = ((F64(pack.ranks[lane]) * 60.0 + head_start) * interval).floor()
-        finishes[lane] = opened + F32(queueing) + pack.seconds[lane]
+        finishes[lane] += opened + F32(queueing)
       }
 
       for lane in 0..pack_size {
