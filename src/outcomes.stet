@@ -41,19 +41,22 @@ pub fn compare(race: Race, take entries: List<Forecast>) -> Comparison {
   tested claim same as plain_compare
 
   // A plan that overruns a road's closure permit is never recommended.
-  tested claim if succeeds and result.recommended is some(best) {
+  claim if succeeds and result.recommended is some(best) {
     result.outcomes[best].plan == race.plans[best].name
       and closures_fit_permits(race, result.outcomes[best])
   }
 
-  tested claim if succeeds { is_best_permitted(result.recommended, result.outcomes) }
+  claim if succeeds { is_best_permitted(result.recommended, result.outcomes) }
 
   sweeper = Sweeper.new(race, entries)
-  outcomes = parallel.map(race.plans, plan => judge(race, plan.name, sweeper.follow(race, plan)))
+  findings = parallel.map(race.plans, plan => sweeper.follow(race, plan))
+  var outcomes = List<Outcome>()
+  for index, found in take findings { outcomes.push(judge(race, race.plans[index].name, found)) }
   Comparison { recommended: recommend(outcomes), outcomes }
 }
 
 fn judge(race: Race, plan: Str, take findings: Findings) -> Outcome {
+  require findings.closures.size == race.roads.size
   claim result.plan == plan
   claim result.keeps_permits == closures_fit_permits(race, result)
 
