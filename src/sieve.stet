@@ -2,7 +2,6 @@
 //
 // The squad's steps left are compared with each of the few cuts in its window. That gives a mask of
 // the runners who've passed each cut, and those in a cell are in one mask but not the next.
-import hint
 import masks
 import cpu/simd512
 import ./packs { Lanes, Pack, pack_size }
@@ -40,7 +39,6 @@ pub simd fn Sieve.sift(
   windows: Windows,
   minutes: u32,
 ) -> Sifted {
-  hint.no_inline()
   simd512.enable()
   var lefts: Lanes = [0.0; pack_size]
   var rates: Lanes = [0.0; pack_size]

@@ -1,5 +1,4 @@
 // Places every runner at each minute of a short span, and counts them by cell.
-import hint
 import masks
 import cpu/simd
 import cpu/simd512
@@ -193,7 +192,6 @@ simd fn Tally.count_visits(
 }
 
 simd fn Tally.find_ends(edit self, pack: Pack, squad: Squad, lanes: u64) {
-  hint.no_inline()
   simd512.enable()
   var rest = lanes, fronts = @ends.fronts, rears = @ends.rears
   while rest != 0 {
@@ -223,7 +221,6 @@ simd fn Tally.find_ends(edit self, pack: Pack, squad: Squad, lanes: u64) {
 
 // Looks up each runner's cell, which is quicker for a squad that's strung out.
 simd fn Tally.count_singly(edit self, cells: Cells, pack: Pack, squad: Squad, minutes: u32) {
-  hint.no_inline()
   simd512.enable()
   var rest = minutes
   while rest != 0 {
