@@ -38,6 +38,7 @@ pub data Outcome {
 pub data Comparison { outcomes: List<Outcome>, recommended: Int? }
 
 pub fn compare(race: Race, take entries: List<Forecast>) -> Comparison {
+  require race.is_laid_out()
   tested claim same as plain_compare
 
   // A plan that overruns a road's closure permit is never recommended.
@@ -76,6 +77,8 @@ fn judge(race: Race, plan: Str, take findings: Findings) -> Outcome {
 // The plain version follows each plan's Timeline. No command runs it, but `compare` has to match
 // it.
 fn plain_compare(race: Race, take entries: List<Forecast>) -> Comparison {
+  require race.is_laid_out()
+
   // A plan that overruns a road's closure permit is never recommended.
   claim if succeeds and result.recommended is some(best) {
     result.outcomes[best].plan == race.plans[best].name

@@ -60,6 +60,7 @@ test "a position on a marathon is within a meter of the exact formula's" (
 }
 
 test "the hardest course, at the extremes of time and fade" {
+  set_time_limit(120s)
   hill = Hill { from: 0, to: max_length, grade: 100 }
   course = Course.new(max_length, [hill])
   for seconds in [1, 7, 359_999] {

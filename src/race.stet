@@ -69,6 +69,16 @@ pub fn parse(source: [u8]) -> Race {
   race
 }
 
+// Whether everything is on the course and in order, as it is in any race that `parse` returns.
+pub fn Race.is_laid_out(self) -> Bool {
+  @hills.all(hill => hill.to <= @length)
+    and @stretches.all(stretch => stretch.to <= @length)
+    and @water_tables.all(table => table.at <= @length)
+    and @roads.all(road => road.to <= @length)
+    and @water_tables.is_sorted_by(table => table.at)
+    and every i in 1..@stretches.size { @stretches[i - 1].to <= @stretches[i].from }
+}
+
 fn check_on_course(list: Str, meters: [Meter], length: Length) {
   for meter in meters {
     if meter > length { fail RaceError.past_finish(list, meter) }

@@ -9,6 +9,8 @@ fn refusal(before: Str, after: Str) -> Text {
 test "places may be listed in any order" {
   race = parse(demo.replace(`"at": 5000`, `"at": 42195`))
   expect race.water_tables.map(table => table.at) == [12_500, 21_100, 30_000, 38_000, 42_195]
+  expect race.is_laid_out()
+  expect not Race { ..race, water_tables: race.water_tables.reversed() }.is_laid_out()
 }
 
 test "nothing may be past the finish" {

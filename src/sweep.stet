@@ -11,9 +11,9 @@ import ./race { Race }
 import ./roads { Closure }
 import ./squads { line_up }
 import ./tally { Counts, Tally }
-import ./windows { span }
 import ./times { Minute }
 import ./waves { Plan }
+import ./windows { span }
 
 // A water table cuts a block into more than one cell. `area` is in hundredths of a square meter,
 // and `room` is how many runners are comfortable on it.

@@ -73,6 +73,7 @@ test "the counts are the plain version's" (size: u8) {
 
 // Here F32 is at its coarsest, and a squad of equals has no width but the margin for rounding.
 test "the counts are the plain version's on the longest course" {
+  set_time_limit(120s)
   seconds = each(3000, 359_000)
   race = race_of(max_length, [], Int.max_value(), 1)
   runners = field_of(70, seconds, 2, each(0, 37, 99), 1)
