@@ -11,7 +11,7 @@ SPEC.md leaves these open. Each has the answer that the program gives today.
 ## Rules that always hold
 1. At every moment, the runners waiting, running and finished add up exactly to the field.
 2. Nobody moves backward.
-3. The SIMD loops put every runner on the same whole meter as the plain version does.
+3. The SIMD loops put every runner on the same whole meter as the plain version does. `compare`'s only keeps which block that meter is in, and which water tables and roads it's past.
 4. A plan that overruns a road's closure permit is never recommended.
 5. No road reopens while a runner is on it, or has yet to reach it.
 6. If any plan keeps to the permits, the least crowded of those is recommended.

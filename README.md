@@ -6,7 +6,7 @@
     tmp/marathon sample --runners 40000 > tmp/runners.csv
     tmp/marathon compare demo/race.json tmp/runners.csv
 
-That works out about 90 million positions, in under 0.1 s on four cores. After tables for the stretches, water tables and roads, the report ends:
+That works out about 90 million positions, in about 0.02 s. After tables for the stretches, water tables and roads, the report ends:
 
     Plan          Excess runner-minutes  Peak per m²  Last finish  Permits
     mass-start                  167,740         1.17        16:16  kept
@@ -51,17 +51,25 @@ Waves are listed fastest first. Each has a `gun` time, and takes the remaining r
 - **Slope.** Each 1% uphill makes a meter take 3.3% more effort. Each 1% downhill saves 1.8%, down to -10%.
 - **Crowding.** Each stretch is cut evenly into blocks of at most 50 m. Every minute, the runners that a block has no comfortable room for are added to the plan's *excess runner-minutes*. The lowest total wins.
 
+## Speed
+On four cores with AVX-512, `compare` takes about 0.25 s and 7 MB for 55,000 runners under 200 plans, which is nearly 3 billion positions. With only AVX2 it takes about 0.6 s. test/big-city.sh makes that load.
+
+It still works out the position of every runner on the course at every minute. Runners who stay near each other are put in packs of 64 (src/packs.stet), and a pack can only be in a few blocks at a time (src/windows.stet). So its positions are compared with those blocks' edges in vectors, and counted as bits (src/sieve.stet). A field whose fades vary widely has longer packs, and can take twice the time.
+
+`timeline` and `positions` use a simpler SIMD loop, which lists each runner's meter.
+
 ## What's proved, and what's tested
 Proved, for every run that finishes:
-- At every minute, the runners waiting, running and finished add up exactly to the field.
+- `compare` never recommends a plan whose closures, as it reports them, overrun a permit. If any plans keep their permits, it recommends one of them with the lowest score.
 - Nobody moves backward, and everyone finishes exactly their expected time after they start.
-- The SIMD loop puts every runner on the same whole meter as the plain version, which places one at a time. The two share each runner's pace and the table of the hills.
-- A plan whose closures overrun a permit is never recommended. If any plans keep their permits, one of them with the lowest score is.
-- At no second is a runner on a road before its closing time, and they've all left it in time to clean up before it reopens.
+- At every minute of `timeline`, the runners waiting, running and finished add up exactly to the field.
+- The SIMD loop of `timeline` and `positions` puts every runner on the same whole meter as the plain version, which places one at a time. The two share each runner's pace and the table of the hills.
+- In the plain comparison, which follows each plan's timeline, no runner is on a road at any second before its closing time, and they've all left it in time to clean up before it reopens. No command runs that comparison.
 
 Only tested:
+- `compare` gives the same figures as the plain comparison. So it's only tested that its own SIMD loop counts every runner in the block that has their plain position, and that no runner is on a road outside the closures that it reports.
 - Positions are within about a meter of the exact formula, including for 40,003 runners in the built program.
 - Start times, densities, scores and water demand, and that a closure is no longer than it has to be.
-- Breaking ties, reading the files and printing the results.
+- Breaking ties, reading the files and printing the results. `compare` has a quicker reader and printer, which are tested against plain ones.
 
 Indexes and sums that aren't proved safe are checked as the program runs.
