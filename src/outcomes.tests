@@ -1,7 +1,7 @@
 import sim
 import ./course { Hill, Percent }
 import ./crowding { Stretch }
-import ./fixtures { any_runners, wave }
+import ./fixtures { any_runners, even_runners, wave }
 import ./forecasts { of_runners }
 import ./pace { Pace }
 import ./race { Road, WaterTable }
@@ -34,6 +34,29 @@ test "ties go to the lower peak, then the earlier finish, then the first listed"
   expect recommend([permitted(5, 0.9, 800), permitted(5, 0.8, 900)]) == 1
   expect recommend([permitted(5, 0.9, 900), permitted(5, 0.9, 800)]) == 1
   expect recommend([permitted(5), permitted(5)]) == 0
+}
+
+// A flat kilometer with one road, and a gun at midnight.
+fn kilometer_with(take road: Road) -> Race {
+  plan = Plan { name: "A", runners_per_minute: 1, waves: [wave(0)] }
+  Race { name: "Dash", length: 1000, stretches: [], roads: [road], plans: [plan] }
+}
+
+// At 0:05 this runner has exactly 1,000 steps left, which is the far end of meter 499.
+test "a runner on a road's last meter as its permit ends rules the plan out" {
+  (permit_until, recommended) = each((5, none), (6, some(0)))
+  race = kilometer_with(Road { name: "Road", from: 0, to: 500, permit_until: Minute(permit_until) })
+  comparison = compare(race, of_runners(even_runners([600])))
+  expect comparison.outcomes[0].closures == [Closure { closes: 0, reopens: 6 }]
+  expect comparison.recommended == recommended
+}
+
+test "a road needn't close for a runner who's on the meter before it" {
+  (from, closes) = each((499, 4), (500, 5))
+  race = kilometer_with(Road { name: "Road", from, to: 600, permit_from: 5, permit_until: 60 })
+  outcome = compare(race, of_runners(even_runners([600]))).outcomes[0]
+  expect outcome.closures[0].closes == Minute(closes)
+  expect outcome.keeps_permits == (closes == 5)
 }
 
 // A short, busy race, so that runners often land on the edges of its places.
