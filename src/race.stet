@@ -48,6 +48,8 @@ pub RaceError is Shown {
 
 // The hills, stretches and water tables are returned in the order that a runner meets them.
 pub fn parse(source: [u8]) -> Race {
+  claim if succeeds { result.is_laid_out() }
+
   var race = json.decode_strict<Race>(source)
   race.hills.sort_by(hill => hill.from)
   race.stretches.sort_by(stretch => stretch.from)
@@ -59,6 +61,13 @@ pub fn parse(source: [u8]) -> Race {
   check_on_course("roads", race.roads.map(road => road.to), race.length)
   check_apart("hills", race.hills.map(hill => (hill.from, hill.to)))
   check_apart("stretches", race.stretches.map(stretch => (stretch.from, stretch.to)))
+
+  prove race.hills.all(hill => hill.to <= race.length)
+  prove race.stretches.all(stretch => stretch.to <= race.length)
+  prove race.water_tables.all(table => table.at <= race.length)
+  prove race.roads.all(road => road.to <= race.length)
+  prove race.water_tables.is_sorted_by(table => table.at)
+  prove every i in 1..race.stretches.size { race.stretches[i - 1].to <= race.stretches[i].from }
 
   var names = Set<Text>()
   for plan in race.plans {
@@ -80,6 +89,8 @@ pub fn Race.is_laid_out(self) -> Bool {
 }
 
 fn check_on_course(list: Str, meters: [Meter], length: Length) {
+  claim succeeds == every meter in meters { meter <= length }
+
   for meter in meters {
     if meter > length { fail RaceError.past_finish(list, meter) }
   }
@@ -87,6 +98,8 @@ fn check_on_course(list: Str, meters: [Meter], length: Length) {
 
 // Each span is a start and an end, and they're sorted by their starts.
 fn check_apart(list: Str, spans: [(Meter, Meter)]) {
+  claim succeeds == every i in 1..spans.size { spans[i - 1].1 <= spans[i].0 }
+
   for i in 1..spans.size {
     if spans[i].0 < spans[i - 1].1 { fail RaceError.overlap(list, spans[i].0) }
   }
