@@ -1,4 +1,6 @@
 // A plan for releasing the field, and when it sends each runner over the start line.
+part proofs/waves
+
 import ./forecasts { Forecast }
 import ./runners { Runner }
 import ./times { FinishTime, Minute, Second, hundred_hours }
@@ -38,7 +40,98 @@ pub StartsTooLate is Shown {
   fn text(self) -> LogLine { "plan {@plan} would still be starting runners after 99:59" }
 }
 
+// The rule for starts, which the claims below are about. `times` has each runner's expected time in
+// seconds, in the entry list's order.
+//
+// The line has `runners_per_minute` evenly spaced slots in each minute, counted from midnight. A
+// gun's runners take the next free slots, fastest first.
+pub spec fn Plan.start_of(self, times: [Int], runner: Int) -> Int {
+  require 0 <= runner < times.size
+
+  @slot_of(times, runner) * 60 / @runners_per_minute
+}
+
+spec fn Plan.slot_of(self, times: [Int], runner: Int) -> Int {
+  require 0 <= runner < times.size
+
+  gun = @gun_for(times[runner])
+  @free_slot(times, gun) + @place_in_queue(times, runner) - @called_before(times, gun)
+}
+
+// A runner's gun is that of the first wave whose limit they expect to beat.
+pub spec fn Plan.gun_for(self, time: Int) -> Int {
+  opaque
+
+  claim 0 <= result < hundred_hours / 60
+
+  wave = @waves.first_where(wave => wave.takes(time)) else return 0
+  Int(wave.gun)
+}
+
+spec fn Wave.takes(self, time: Int) -> Bool { @under is not some(limit) or time < limit.seconds }
+
+// The first slot from `minute` on that the runners of earlier guns leave free.
+spec fn Plan.free_slot(self, times: [Int], minute: Int) -> Int {
+  opaque
+
+  claim result >= minute * @runners_per_minute and result >= 0
+
+  if minute <= 0 { return 0 }
+  called = @called_before(times, minute) - @called_before(times, minute - 1)
+  max(minute * @runners_per_minute, @free_slot(times, minute - 1) + called)
+}
+
+spec fn Plan.called_before(self, times: [Int], minute: Int) -> Int {
+  opaque
+  range_list(0, times.size).count(runner => @gun_for(times[runner]) < minute)
+}
+
+spec fn Plan.place_in_queue(self, times: [Int], runner: Int) -> Int {
+  opaque
+
+  require 0 <= runner < times.size
+
+  range_list(0, times.size).count(other => @is_ahead(times, other, runner))
+}
+
+// The queue is in order of gun, then of expected time, and then of the entry list.
+pub spec fn Plan.is_ahead(self, times: [Int], a: Int, b: Int) -> Bool {
+  0 <= a < times.size
+    and 0 <= b < times.size
+    and (@gun_for(times[a]) < @gun_for(times[b])
+      or @gun_for(times[a]) == @gun_for(times[b])
+        and (times[a] < times[b] or times[a] == times[b] and a < b))
+}
+
+pub spec fn times_of(runners: [Runner]) -> List<Int> {
+  claim result.size == runners.size
+  claim every i, runner in runners { result[i] == runner.finish.seconds }
+
+  runners.map(runner => runner.finish.seconds)
+}
+
+// The harm that a queue prevents: nobody jumps the gun or the queue, and the line never lets more
+// than `runners_per_minute` through in 60 seconds.
+pub proof fn starts_are_fair(plan: Plan, times: [Int], a: Int, b: Int) {
+  require plan.is_ahead(times, a, b)
+  claim plan.start_of(times, a) >= 60 * plan.gun_for(times[a])
+  claim plan.start_of(times, b) >= 60 * plan.gun_for(times[b])
+  claim plan.start_of(times, a) <= plan.start_of(times, b)
+  claim if plan.place_in_queue(times, b) - plan.place_in_queue(times, a)
+      >= plan.runners_per_minute {
+    plan.start_of(times, b) >= plan.start_of(times, a) + 60
+  }
+
+  start_is_after_gun(plan, times, a)
+  start_is_after_gun(plan, times, b)
+  ahead_has_lower_place(plan, times, a, b)
+  idle_slots_grow(plan, times, plan.gun_for(times[a]), plan.gun_for(times[b]))
+  slots_are_spaced(plan.slot_of(times, a), plan.slot_of(times, b), plan.runners_per_minute)
+}
+
 fn Plan.wave_of(self, runner: Runner) -> Wave {
+  claim Int(result.gun) == @gun_for(runner.finish.seconds)
+
   @waves.first_where(wave => wave.under is not some(limit) or runner.finish.seconds < limit.seconds)
     else panic("the last wave takes anyone")
 }
@@ -48,15 +141,41 @@ fn Plan.wave_of(self, runner: Runner) -> Wave {
 // There's one queue for the line, ordered by gun and then by expected time. So a wave whose gun
 // fires while another is still crossing has to wait for it.
 pub fn Plan.start_times(self, runners: [Runner]) -> List<Second> {
+  spec times = times_of(runners)
+  claim succeeds == every i in 0..runners.size { @start_of(times, i) < hundred_hours }
+  claim if succeeds {
+    result.size == runners.size and every i, start in result { start == @start_of(times, i) }
+  }
+
   guns = runners.map(runner => Int(@wave_of(runner).gun))
   var queue = List.filled_by(runners.size, index => index)
   queue.sort_by_int(index => guns[index] * hundred_hours + runners[index].finish.seconds)
+  prove every i in 0..runners.size { guns[i] == @gun_for(times[i]) }
+  prove is_permutation(queue, range_list(0, times.size))
+  prove every b in 0..queue.size {
+    every a in 0..b { @is_ahead(times, queue[a], queue[b]) }
+  }
+
+  proof sorted_queue_has_places(self, times, queue)
 
   // The line has been busy since the minute `opened`, and `crossed` runners have gone since then.
   var starts: List<Second> = List.filled(runners.size, 0), opened = 0, crossed = 0
-  for index in queue {
+  for place, index in queue {
+    invariant 0 <= opened and 0 <= crossed and starts.size == runners.size
+    invariant @is_free_after(times, place, opened * @runners_per_minute + crossed)
+    invariant every i in 0..runners.size {
+      if @place_in_queue(times, i) < place {
+        starts[i] == @start_of(times, i) and starts[i] < hundred_hours
+      }
+    }
+
+    proof next_slot(self, times, index, opened * @runners_per_minute + crossed)
+    proof minute_is_later(guns[index], opened, crossed, @runners_per_minute)
     if guns[index] > opened + crossed / @runners_per_minute { (opened, crossed) = (guns[index], 0) }
     start = opened * 60 + crossed * 60 / @runners_per_minute
+    proof second_of_slot(opened, crossed, @runners_per_minute)
+    prove @slot_of(times, index) == opened * @runners_per_minute + crossed
+    prove start == @start_of(times, index)
     if start >= hundred_hours { fail StartsTooLate { plan: @name } }
     starts[index] = i32(start)
     crossed += 1

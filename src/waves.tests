@@ -1,3 +1,4 @@
+import sim
 import ./fixtures { even_runners }
 import ./forecasts { of_runners }
 
@@ -50,6 +51,52 @@ test "nobody jumps the gun, and no minute lets too many through" (
     expect start >= 60 * if times[i] < 4 { fast_gun } else { slow_gun }
     expect starts.count(other => start <= other < start + 60) <= rate
   }
+}
+
+// A line that's worked one slot at a time, and shares no code with the real one.
+fn plain_starts(plan: Plan, times: [Int]) -> List<Int> {
+  guns = times.map(time => {
+    wave = plan.waves.count(wave => wave.under is some(limit) and time >= limit.seconds)
+    Int(plan.waves[wave].gun)
+  })
+
+  rate = plan.runners_per_minute
+  var waiting = List.filled_by(times.size, i => i), starts = List.filled(times.size, 0)
+  var slot = (guns.min() else 0) * rate
+  while waiting.find_min_by(i => (guns[i], times[i], i)) is some(next) {
+    if guns[waiting[next]] * rate <= slot { starts[waiting.remove(next)] = slot * 60 / rate }
+    slot += 1
+  }
+
+  starts
+}
+
+test "any number of waves start as at a line that's worked a slot at a time" (size: u8) {
+  (count, earliest) = (1 + Sim.below(12), sim.one_of([0, 5985]))
+  waves = List.filled_by(
+    count,
+    i => fixtures.wave(
+      earliest + Sim.below(15),
+      if i < count - 1 { 2 * i + 1 + Sim.below(2) } else { none },
+    ),
+  )
+  plan = Plan { name: "A", runners_per_minute: sim.one_of([1, 2, 7, 61]), waves }
+  times = List.filled_by(size % 50, _ => 1 + Sim.below(2 * count))
+  expected = plain_starts(plan, times)
+  if expected.any(start => start >= hundred_hours) {
+    expect plan.start_times(even_runners(times)) fails StartsTooLate { .. }
+    expect plan.releases(of_runners(even_runners(times.sorted()))) fails StartsTooLate { .. }
+    return
+  }
+
+  expect plan.start_times(even_runners(times)).map(start => Int(start)) == expected
+
+  var by_rank = List.filled(times.size, -1)
+  for release in plan.releases(of_runners(even_runners(times.sorted()))) {
+    for rank in release.from..release.to { by_rank[rank] = release.start(rank) }
+  }
+
+  expect by_rank == plain_starts(plan, times.sorted())
 }
 
 test "a wave at a time gives the same starts as a runner at a time" (
