@@ -21,6 +21,15 @@ pub fn Forecast.unnamed_runner(self) -> Runner {
   Runner { bib: "", finish: FinishTime { seconds: @seconds() }, fade: @fade() }
 }
 
+pub spec fn times_of(field: [Forecast]) -> List<Int> {
+  opaque
+
+  claim result.size == field.size
+  claim every i, time in result { time == field[i].seconds() }
+
+  field.map(runner => runner.seconds())
+}
+
 pub fn of_runners(field: [Runner]) -> List<Forecast> {
   field.map(runner => Forecast.new(runner.finish, runner.fade))
 }

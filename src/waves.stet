@@ -16,6 +16,8 @@ pub type Waves = List<Wave>
     "must be listed fastest first, with `under` on every wave but the last"
 
 fn takes_everyone_once(waves: [Wave]) -> Bool {
+  claim if result { waves.size > 0 and waves[waves.size - 1].under is none }
+
   last = waves.last() else return false
   var previous = 0
   for wave in waves[..waves.size - 1] {
@@ -199,25 +201,125 @@ pub fn Release.start(self, rank: Int) -> Int {
   @opened * 60 + (@ahead + rank - @from) * 60 / @runners_per_minute
 }
 
-// The same queue as in `start_times`, worked out a wave at a time. `field` is fastest first.
-// Waves that take nobody are left out, and one that follows straight on from the next faster
-// wave is joined to it.
-pub fn Plan.releases(self, field: [Forecast]) -> List<Release> {
-  var queue = List<(Int, Int, Int)>(), taken = 0
-  for wave in @waves {
+pub spec fn Release.has(self, rank: Int) -> Bool { @from <= rank < @to }
+
+// Each rank is in exactly one release, which starts it when `starts` says. The first release opens
+// the line.
+pub spec fn release_all(releases: [Release], starts: [Int]) -> Bool {
+  (every rank in 0..starts.size { releases.count(release => release.has(rank)) == 1 })
+    and every release in releases {
+      release.follows(starts) and releases[0].opened <= release.opened
+    }
+}
+
+pub spec fn Release.follows(self, starts: [Int]) -> Bool {
+  @from < @to <= starts.size and every rank in @from..@to {
+    starts[rank] == @opened * 60 + (@ahead + rank - @from) * 60 / @runners_per_minute
+      and starts[rank] < hundred_hours
+  }
+}
+
+pub spec fn Plan.starts_of(self, times: [Int]) -> List<Int> {
+  opaque
+
+  claim result.size == times.size
+  claim every runner, start in result { start == @start_of(times, runner) }
+
+  range_list(0, times.size).map(runner => @start_of(times, runner))
+}
+
+pub spec fn is_ascending(times: [Int]) -> Bool {
+  every j in 0..times.size {
+    every i in 0..j { times[i] <= times[j] }
+  }
+}
+
+// A wave's gun, and the ranks that it calls to the line.
+data Call { gun: Int, from: Int, to: Int }
+
+// Waves that take nobody are left out.
+fn Plan.calls(self, field: [Forecast]) -> List<Call> {
+  spec times = forecasts.times_of(field)
+  proved require is_ascending(times)
+  claim @calls_everyone(times, result)
+
+  var calls = List<Call>(), taken = 0
+  for done, wave in @waves {
+    invariant 0 <= taken <= times.size
+    invariant every rank in 0..times.size {
+      (rank < taken) == any earlier in 0..done { @waves[earlier].takes(times[rank]) }
+    }
+
+    invariant every call in calls { @is_call(times, call) and call.to <= taken }
+    invariant every rank in 0..times.size {
+      calls.count(call => call.has(rank)) == Int(rank < taken)
+    }
+
+    invariant are_apart(calls)
+
     to = field.partition_point(
       runner => wave.under is not some(limit) or runner.seconds() < limit.seconds
     )
-    if to > taken { queue.push((Int(wave.gun), taken, to)) }
+    prove every rank in 0..times.size { (rank < to) == wave.takes(times[rank]) }
+    if to <= taken { continue }
+    prove every rank in taken..to { @gun_for(times[rank]) == Int(wave.gun) } by {
+      unfold @gun_for(times[rank])
+    }
+
+    calls.push(Call { gun: Int(wave.gun), from: taken, to })
     taken = to
   }
 
-  queue.sort()
+  prove taken == times.size by {
+    if taken < times.size { prove @waves[@waves.size - 1].takes(times[taken]) }
+  }
+
+  spec unsorted = calls
+  calls.sort_by(call => (call.gun, call.from))
+  prove is_permutation(calls, unsorted)
+  prove are_apart(calls)
+  prove every call in calls { @is_call(times, call) }
+  prove every rank in 0..times.size { calls.count(call => call.has(rank)) == 1 }
+  calls
+}
+
+// The same queue as in `start_times`, worked out a wave at a time. `field` is fastest first.
+// A wave that follows straight on from the next faster one is joined to it.
+pub fn Plan.releases(self, field: [Forecast]) -> List<Release> {
+  spec times = forecasts.times_of(field)
+  proved require is_ascending(times)
+  claim succeeds == every rank in 0..field.size { @start_of(times, rank) < hundred_hours }
+  claim if succeeds { release_all(result, @starts_of(times)) }
+
+  calls = @calls(field)
+  spec starts = @starts_of(times)
   var releases = List<Release>(), opened = 0, ahead = 0
-  for (gun, from, to) in queue {
+  for done, call in calls {
+    invariant 0 <= opened and 0 <= ahead
+    invariant @is_free_after(times, called(calls[..done]), opened * @runners_per_minute + ahead)
+    invariant every rank in 0..times.size {
+      releases.count(release => release.has(rank)) == calls[..done].count(each => each.has(rank))
+    }
+
+    invariant every release in releases {
+      release.follows(starts) and releases[0].opened <= release.opened <= opened
+    }
+
+    invariant ahead == 0
+      or releases.last() is some(last)
+        and last.opened == opened
+        and last.runners_per_minute == @runners_per_minute
+        and last.ahead + last.to - last.from == ahead
+
+    Call { gun, from, to } = call
+    proof call_takes_slots(self, times, calls, done, opened * @runners_per_minute + ahead)
+    proof minute_is_later(gun, opened, ahead, @runners_per_minute)
     if gun > opened + ahead / @runners_per_minute { (opened, ahead) = (gun, 0) }
     release = Release { from, to, opened, ahead, runners_per_minute: @runners_per_minute }
+    proof release_has_starts(self, times, release)
+    prove starts[to - 1] == @start_of(times, to - 1)
     if release.start(to - 1) >= hundred_hours { fail StartsTooLate { plan: @name } }
+    prove release.follows(starts)
     if ahead > 0 and releases[releases.size - 1].to == from {
       releases[releases.size - 1].to = to
     } else {
@@ -225,6 +327,11 @@ pub fn Plan.releases(self, field: [Forecast]) -> List<Release> {
     }
 
     ahead += to - from
+  }
+
+  prove every rank in 0..field.size { starts[rank] < hundred_hours } by {
+    prove releases.count(release => release.has(rank)) == 1
+    prove releases.any(release => release.has(rank))
   }
 
   releases

@@ -190,3 +190,114 @@ proof fn slots_are_spaced(a: Int, b: Int, rate: Int) {
   claim a * 60 / rate <= b * 60 / rate
   claim if b >= a + rate { b * 60 / rate >= a * 60 / rate + 60 }
 }
+
+spec fn Call.has(self, rank: Int) -> Bool { @from <= rank < @to }
+
+spec fn called(calls: [Call]) -> Int { calls.sum(call => call.to - call.from) }
+
+spec fn Plan.is_call(self, times: [Int], call: Call) -> Bool {
+  0 <= call.from < call.to <= times.size
+    and every rank in call.from..call.to { @gun_for(times[rank]) == call.gun }
+}
+
+spec fn are_apart(calls: [Call]) -> Bool {
+  every j in 0..calls.size {
+    every i in 0..j { calls[i].to <= calls[j].from or calls[j].to <= calls[i].from }
+  }
+}
+
+// Each rank is called once, by its own gun, and the calls are in the queue's order.
+spec fn Plan.calls_everyone(self, times: [Int], calls: [Call]) -> Bool {
+  (every call in calls { @is_call(times, call) })
+    and (every rank in 0..times.size { calls.count(call => call.has(rank)) == 1 })
+    and every j in 0..calls.size {
+      every i in 0..j {
+        calls[i].gun < calls[j].gun or calls[i].gun == calls[j].gun and calls[i].to <= calls[j].from
+      }
+    }
+}
+
+proof fn count_of_range(size: Int, from: Int, to: Int) {
+  require 0 <= from <= to, 0 <= size
+  claim range_list(0, size).count(rank => from <= rank < to) == min(to, size) - min(from, size)
+}
+
+proof fn called_is_count(size: Int, calls: [Call]) {
+  require size >= 0, every call in calls { 0 <= call.from <= call.to <= size }
+  claim range_list(0, size).sum(rank => calls.count(call => call.has(rank))) == called(calls)
+
+  if calls.last() is some(last) {
+    rest = calls[..calls.size - 1]
+    called_is_count(size, rest)
+    count_of_range(size, last.from, last.to)
+    prove every rank in 0..size {
+      calls.count(call => call.has(rank))
+        == rest.count(call => call.has(rank)) + Int(last.from <= rank < last.to)
+    }
+  }
+}
+
+proof fn place_in_call(plan: Plan, times: [Int], calls: [Call], done: Int, rank: Int) {
+  require is_ascending(times), plan.calls_everyone(times, calls)
+  require 0 <= done < calls.size, calls[done].has(rank)
+  claim plan.place_in_queue(times, rank) == called(calls[..done]) + rank - calls[done].from
+
+  from = calls[done].from
+  prove every other in 0..times.size {
+    Int(plan.is_ahead(times, other, rank))
+      == calls[..done].count(call => call.has(other)) + Int(from <= other < rank)
+  } by {
+    prove calls.count(call => call.has(other)) == 1
+    prove calls == calls[..done] + [calls[done]] + calls[done + 1..]
+    prove calls[..done].count(call => call.has(other))
+        + Int(calls[done].has(other))
+        + calls[done + 1..].count(call => call.has(other))
+      == 1
+    prove if calls[..done].any(call => call.has(other)) { plan.is_ahead(times, other, rank) }
+    prove if calls[done + 1..].any(call => call.has(other)) {
+      not plan.is_ahead(times, other, rank)
+    }
+  }
+
+  called_is_count(times.size, calls[..done])
+  count_of_range(times.size, from, rank)
+  unfold plan.place_in_queue(times, rank)
+}
+
+proof fn call_takes_slots(plan: Plan, times: [Int], calls: [Call], done: Int, free: Int) {
+  require is_ascending(times), plan.calls_everyone(times, calls), 0 <= done < calls.size
+  require plan.is_free_after(times, called(calls[..done]), free)
+
+  spec call = calls[done]
+  spec first = max(call.gun * plan.runners_per_minute, free)
+  claim every rank in call.from..call.to { plan.slot_of(times, rank) == first + rank - call.from }
+  claim plan.is_free_after(times, called(calls[..done + 1]), first + call.to - call.from)
+
+  prove every rank in call.from..call.to {
+    plan.place_in_queue(times, rank) == called(calls[..done]) + rank - call.from
+  } by {
+    place_in_call(plan, times, calls, done, rank)
+  }
+
+  next_slot(plan, times, call.from, free)
+  prove plan.slot_of(times, call.to - 1) == first + call.to - 1 - call.from
+  prove called(calls[..done + 1]) == plan.place_in_queue(times, call.to - 1) + 1
+}
+
+proof fn release_has_starts(plan: Plan, times: [Int], release: Release) {
+  spec rate = plan.runners_per_minute
+
+  require release.from < release.to <= times.size
+  require every rank in release.from..release.to {
+    plan.slot_of(times, rank) == release.opened * rate + release.ahead + rank - release.from
+  }
+
+  claim every rank in release.from..release.to {
+    plan.start_of(times, rank)
+        == release.opened * 60 + (release.ahead + rank - release.from) * 60 / rate
+      and plan.start_of(times, rank) <= plan.start_of(times, release.to - 1)
+  } by {
+    second_of_slot(release.opened, release.ahead + rank - release.from, rate)
+    slots_are_spaced(plan.slot_of(times, rank), plan.slot_of(times, release.to - 1), rate)
+  }
+}
