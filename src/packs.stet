@@ -2,6 +2,7 @@
 import cpu/simd512
 import ./forecasts { Forecast }
 import ./radix
+import ./waves { is_ascending }
 
 pub const pack_size = 64
 
@@ -30,17 +31,20 @@ pub type Packs {
   pub readonly list: List<Pack>,
   // The runners by rank, which is fastest first.
   pub readonly field: List<Forecast>,
+  // Each rank's place in the entry list.
+  pub readonly entries: ProofOnly<List<Int>>,
 }
+  claim is_ascending(forecasts.times_of(@field))
 
 // `steps` is the effort of the whole course.
 pub fn Packs.new(steps: F64, take field: List<Forecast>) -> Packs {
-  radix.sort(edit field, runner => runner.seconds())
+  entries = radix.sort(edit field, runner => runner.seconds())
   order = running_order(field)
   list = List.filled_by(order.size.ceil_div(pack_size), index => {
     pack_of(steps, field, order.chunk_up_to(index, pack_size))
   })
 
-  Packs { list, field }
+  Packs { list, field, entries }
 }
 
 // These two were found by measuring, and only affect the speed.
@@ -58,7 +62,7 @@ fn running_order(sorted: [Forecast]) -> List<i32> {
   })
 
   var order = List.filled_by(sorted.size, rank => i32(rank))
-  radix.sort(edit order, rank => times[rank])
+  _ = radix.sort(edit order, rank => times[rank])
 
   // Runners with the same time still drift apart if their fades differ. So take a band of packs at
   // a time, as deep as the drift that's left once it's been divided by fade.
