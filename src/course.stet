@@ -48,6 +48,10 @@ pub type Course {
   claim @position_at[0] == @length and @position_at[@position_at.size - 1] == behind_line
   claim every step in 1..@position_at.size - 1 { 0 <= @position_at[step] < @length }
   claim is_descending(@position_at)
+  claim is_effort(@steps) and @steps <= F64(@position_at.size - 2) + 1e-7
+
+// From one meter at its easiest to the longest course at its hardest.
+pub spec fn is_effort(steps: F64) -> Bool { 1.0 <= steps <= 1e7 }
 
 pub spec fn is_descending(positions: [Position]) -> Bool {
   every i in 0..positions.size {

@@ -26,6 +26,8 @@ pub data Crowd {
 
 // The meters at which the stretch's blocks begin, and then the one at which the last ends.
 pub fn Stretch.block_edges(self) -> List<Int> {
+  claim every edge in result { @from <= edge <= @to }
+
   length = @to - @from
   blocks = length.ceil_div(block_length)
   List.filled_by(blocks + 1, index => @from + length * index / blocks)

@@ -8,6 +8,7 @@
 // steps to go. Counting back from the finish leaves nothing to subtract, so rounding can never make
 // that grow as time passes.
 import ./course { Course, Position, behind_line }
+import ./formula { final_rate_of, tiring_of }
 import ./runners { Runner }
 import ./times { Second, hundred_hours }
 
@@ -20,6 +21,11 @@ pub data Pace { start: Second, finish: Second, final_rate: Rate, tiring: Rate }
 pub fn Pace.new(course: Course, runner: Runner, start: Second) -> Pace {
   require start < hundred_hours
   claim result.start == start and result.finish == start + runner.finish.seconds
+  claim identical(
+    result.final_rate,
+    final_rate_of(course.steps, runner.finish.seconds, runner.fade),
+  )
+  claim identical(result.tiring, tiring_of(course.steps, runner.finish.seconds, runner.fade))
 
   seconds = F64(runner.finish.seconds)
   mean_rate = course.steps / seconds

@@ -39,6 +39,8 @@ pub data Findings {
 }
 
 pub fn Sweeper.new(race: Race, take field: List<Forecast>) -> Sweeper {
+  proved require race.is_laid_out()
+
   (steps, cells, road_limits) = survey(race)
   blocks = race.stretches.map(stretch => {
     edges = stretch.block_edges()
@@ -64,6 +66,8 @@ pub fn Sweeper.new(race: Race, take field: List<Forecast>) -> Sweeper {
 
 // The course's table is dropped here, so that the packs can have its memory.
 fn survey(race: Race) -> (F64, Cells, List<(F32, F32)>) {
+  proved require race.is_laid_out()
+
   course = Course.new(race.length, race.hills)
   road_limits = race.roads.map(road => (limit_at(course, road.from), limit_at(course, road.to)))
   (course.steps, Cells.new(race, course), road_limits)
