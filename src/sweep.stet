@@ -2,7 +2,7 @@
 import masks
 import cpu/simd512
 import ./cells { Cells, limit_at }
-import ./course { Course }
+import ./course { Course, is_effort }
 import ./crowding { Density }
 import ./forecasts { Forecast }
 import ./outcomes { StretchOutcome, WaterPeak }
@@ -67,6 +67,7 @@ pub fn Sweeper.new(race: Race, take field: List<Forecast>) -> Sweeper {
 // The course's table is dropped here, so that the packs can have its memory.
 fn survey(race: Race) -> (F64, Cells, List<(F32, F32)>) {
   proved require race.is_laid_out()
+  claim is_effort(result.0)
 
   course = Course.new(race.length, race.hills)
   road_limits = race.roads.map(road => (limit_at(course, road.from), limit_at(course, road.to)))
