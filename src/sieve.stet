@@ -5,7 +5,7 @@
 import masks
 import cpu/simd512
 import ./packs { Lanes, Pack, pack_size }
-import ./squads { Squad }
+import ./squads { Seconds, Squad }
 import ./windows { Windows, elapsed, span }
 
 // A window is added to the counts this many cells at a time, so a row of those needs some to spare.
@@ -27,7 +27,7 @@ pub fn Sieve.new() -> Sieve { Sieve { rows: [0; span * row_size] } }
 pub data Sifted { all: u32, wide: u32 }
 
 // A squad's paces, which stay in registers.
-data Paces { lefts: Lanes, final_rates: Lanes, tirings: Lanes }
+data Paces { lefts: Seconds, final_rates: Lanes, tirings: Lanes }
 
 // Finds the masks for those of `minutes` whose windows aren't too wide.
 pub simd fn Sieve.sift(
@@ -35,15 +35,15 @@ pub simd fn Sieve.sift(
   limits: [F32],
   pack: Pack,
   squad: Squad,
-  opening: F32,
+  opening: i32,
   windows: Windows,
   minutes: u32,
 ) -> Sifted {
   simd512.enable()
-  var lefts: Lanes = [0.0; pack_size]
+  var lefts: Seconds = [0; pack_size]
   var rates: Lanes = [0.0; pack_size]
   var tirings: Lanes = [0.0; pack_size]
-  for lane in 0..pack_size { lefts[lane] = squad.finishes[lane] - opening }
+  for lane in 0..pack_size { lefts[lane] = squad.finishes[lane] -% opening }
   for lane in 0..pack_size { rates[lane] = pack.final_rates[lane] }
   for lane in 0..pack_size { tirings[lane] = pack.tirings[lane] }
   paces = Paces { lefts, final_rates: rates, tirings }
@@ -101,7 +101,7 @@ inline fn Sieve.sift_unrolled<cuts>(
 inline fn Paces.steps_left(self, minute: Int) -> Lanes {
   var steps: Lanes = [0.0; pack_size]
   for lane in 0..pack_size {
-    left = @lefts[lane] - elapsed[minute]
+    left = F32(@lefts[lane] -% elapsed[minute])
     steps[lane] = left * (@final_rates[lane] + @tirings[lane] * left)
   }
 

@@ -1,5 +1,5 @@
 import ./course { Course }
-import ./fixtures { any_runners, wave }
+import ./fixtures { any_runners, lineup_of, wave }
 import ./forecasts { of_runners }
 import ./pace { Pace }
 import ./runners { fastest_first }
@@ -14,19 +14,19 @@ test "each runner is in one squad, which has their plain pace" (size: u8) {
     plan = Plan { name: "A", runners_per_minute, waves }
     starts = plan.start_times(runners)
     var ranks = List<Int>()
-    lineup = line_up(packs, plan.releases(packs.field))
+    lineup = lineup_of(packs, plan)
     for index, squad in lineup.squads {
       stay = lineup.stays[index]
       for lane, rank in packs.list[squad.pack].ranks {
-        expect squad.finishes[lane].is_nan() == ((squad.members >> lane) & 1 == 0)
-        if squad.finishes[lane].is_nan() { continue }
+        expect (squad.finishes[lane] == absent) == ((squad.members >> lane) & 1 == 0)
+        if squad.finishes[lane] == absent { continue }
 
         pace = Pace.new(course, runners[rank], starts[rank])
         finish = pace.finish
         expect packs.list[squad.pack].final_rates[lane] == pace.final_rate
         expect packs.list[squad.pack].tirings[lane] == pace.tiring
-        expect squad.finishes[lane] == F32(finish)
-        expect squad.earliest <= F32(finish) <= squad.latest
+        expect squad.finishes[lane] == finish
+        expect squad.earliest <= finish <= squad.latest
         expect (stay.from - 1) * 60 <= starts[rank] and finish <= stay.to * 60
         ranks.push(rank)
       }

@@ -76,7 +76,7 @@ fn survey(race: Race) -> (F64, Cells, List<(F32, F32)>) {
 
 pub fn Sweeper.follow(self, race: Race, plan: Plan) -> Findings {
   releases = plan.releases(@packs.field)
-  var lineup = line_up(@packs, releases)
+  lineup = line_up(@packs, releases, proof_only(plan.starts_of(forecasts.times_of(@packs.field))))
   first = releases[0].opened
   last = Int(lineup.stays.map(stay => stay.to).max() else panic("the field isn't empty"))
 
@@ -90,9 +90,9 @@ pub fn Sweeper.follow(self, race: Race, plan: Plan) -> Findings {
   var stretches = List.filled(@blocks.size, uncrowded)
   var water_peaks = List.filled(@table_cells.size, WaterPeak { runners: 0, at: Minute(first) })
   var reached = List.filled(@table_cells.size, u32(0)), fronts = List<F32>(), rears = List<F32>()
-  var tally = Tally.new(@cells)
+  var tally = Tally.new(@cells, lineup)
   for opening in first..=last by span {
-    tally.count(@cells, @packs, edit lineup, opening)
+    tally.count(@cells, @packs, lineup, opening)
     for index, blocks in @blocks {
       if tally.may_occupy(blocks[0].first_cell, blocks[blocks.size - 1].end_cell) {
         add_crowds(edit stretches[index], blocks, tally, opening)

@@ -6,7 +6,7 @@ import ./cells { Cells }
 import ./packs { Lanes, Pack, Packs, pack_size }
 import ./sieve { Sieve }
 import ./squads { Lineup, Squad }
-import ./windows { Ends, Windows, elapsed, greater, lesser, span }
+import ./windows { Ends, Spread, Windows, elapsed, greater, lesser, span }
 
 // Rows are read this many cells at a time, and have as many to spare. That's enough for the sieve
 // too.
@@ -16,7 +16,7 @@ pub type Counts = [u32; span]
 
 pub type Tally {
   // The second at which the span opens.
-  opening: F32 = 0.0,
+  opening: i32 = 0,
   start_line: F32,
   width: Size,
   pub readonly finish_cell: Size,
@@ -29,10 +29,12 @@ pub type Tally {
   peaks: List<u32>,
   pub readonly finished: Counts = [0; span],
   pub readonly ends: Ends = Ends { fronts: [0.0; span], rears: [0.0; span] },
+  // One span's end is the next one's opening, so each squad's spread there is kept.
+  spreads: List<Spread>,
   sieve: Sieve = Sieve.new(),
 }
 
-pub fn Tally.new(cells: Cells) -> Tally {
+pub fn Tally.new(cells: Cells, lineup: Lineup) -> Tally {
   width = (cells.size() + stride).round_up(stride)
   Tally {
     start_line: cells.limits[0],
@@ -40,6 +42,7 @@ pub fn Tally.new(cells: Cells) -> Tally {
     finish_cell: cells.size() - 1,
     counts: List.filled(span * width, 0),
     peaks: List.filled(width, 0),
+    spreads: List.filled(lineup.squads.size, Spread { at: -1, low: 0.0, high: 0.0 }),
   }
 }
 
@@ -92,8 +95,8 @@ pub inline fn Tally.peak(self, first: Int, end: Int) -> Int {
 // A squad that's on the course, and a bit for each minute that it's there.
 data Visit { squad: u32, minutes: u32 }
 
-pub fn Tally.count(edit self, cells: Cells, packs: Packs, edit lineup: Lineup, first_minute: Int) {
-  @opening = F32(first_minute * 60)
+pub fn Tally.count(edit self, cells: Cells, packs: Packs, lineup: Lineup, first_minute: Int) {
+  @opening = i32(first_minute * 60)
   @clear()
   @ends = Ends { fronts: [@start_line; span], rears: [0.0; span] }
 
@@ -120,7 +123,7 @@ pub fn Tally.count(edit self, cells: Cells, packs: Packs, edit lineup: Lineup, f
     }
   }
 
-  @count_visits(cells, packs.list, edit lineup.squads, visits)
+  @count_visits(cells, packs.list, lineup.squads, visits)
   for minute in 0..span {
     gone += retired[minute]
     @finished[minute] = gone + replace(edit @counts[minute * @width + @finish_cell], 0)
@@ -164,7 +167,7 @@ simd fn Tally.count_visits(
   edit self,
   cells: Cells,
   packs: [Pack],
-  edit squads: [Squad],
+  squads: [Squad],
   visits: [Visit],
 ) {
   simd512.enable()
@@ -172,9 +175,9 @@ simd fn Tally.count_visits(
   var windows = [Windows {}; batch_size]
   for batch in visits.chunks(batch_size) {
     for index, visit in batch {
-      edit squad = squads[visit.squad]
+      squad = squads[visit.squad]
       pack = packs[squad.pack]
-      windows[index].find(cells, pack, edit squad, @opening, @ends)
+      windows[index].find(cells, pack, squad, edit @spreads[visit.squad], @opening, @ends)
     }
 
     for index, visit in batch {
@@ -200,7 +203,7 @@ simd fn Tally.find_ends(edit self, pack: Pack, squad: Squad, lanes: u64) {
     at_opening = squad.finishes[lane] - @opening
     (rate, tiring) = (pack.final_rates[lane], pack.tirings[lane])
     for minute in 0..span {
-      left = greater(at_opening - elapsed[minute], 0.0)
+      left = F32(max(at_opening -% elapsed[minute], 0))
       steps = left * (rate + tiring * left)
       fronts[minute] = lesser(fronts[minute], steps)
       rears[minute] = greater(rears[minute], steps)
@@ -229,7 +232,7 @@ simd fn Tally.count_singly(edit self, cells: Cells, pack: Pack, squad: Squad, mi
     now = @opening + elapsed[minute]
     var steps: Lanes = [0.0; pack_size], buckets = [i32(0); pack_size]
     for lane in 0..pack_size {
-      left = greater(squad.finishes[lane] - now, 0.0)
+      left = F32(max(squad.finishes[lane] -% now, 0))
       steps[lane] = left * (pack.final_rates[lane] + pack.tirings[lane] * left)
       buckets[lane] = cells.bucket(steps[lane])
     }

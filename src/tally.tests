@@ -1,12 +1,11 @@
 import sim
 import ./course { Course, Hill, max_length }
 import ./crowding { Stretch }
-import ./fixtures { wave }
+import ./fixtures { lineup_of, wave }
 import ./forecasts { of_runners }
 import ./pace { Pace }
 import ./race { Race, WaterTable }
 import ./runners { Runner, fastest_first }
-import ./squads { line_up }
 import ./times { FinishTime }
 import ./waves { Plan }
 
@@ -15,12 +14,12 @@ fn expect_plain_counts(race: Race, runners: [Runner], openings: [Int]) {
   course = Course.new(race.length, race.hills)
   cells = Cells.new(race, course)
   packs = Packs.new(course.steps, of_runners(runners))
-  var lineup = line_up(packs, race.plans[0].releases(packs.field))
+  lineup = lineup_of(packs, race.plans[0])
   starts = race.plans[0].start_times(runners)
   paces = List.filled_by(runners.size, i => Pace.new(course, runners[i], starts[i]))
-  var tally = Tally.new(cells)
+  var tally = Tally.new(cells, lineup)
   for opening in openings {
-    tally.count(cells, packs, edit lineup, opening)
+    tally.count(cells, packs, lineup, opening)
     first = 1 + Sim.below(cells.size() - 2)
     end = first + Sim.below(min(cells.size() - first, 70))
     for minute in 0..span {

@@ -213,7 +213,7 @@ pub spec fn release_all(releases: [Release], starts: [Int]) -> Bool {
 }
 
 pub spec fn Release.follows(self, starts: [Int]) -> Bool {
-  @from < @to <= starts.size and every rank in @from..@to {
+  @from < @to <= starts.size and @ahead <= starts.size and every rank in @from..@to {
     starts[rank] == @opened * 60 + (@ahead + rank - @from) * 60 / @runners_per_minute
       and starts[rank] < hundred_hours
   }
@@ -295,7 +295,7 @@ pub fn Plan.releases(self, field: [Forecast]) -> List<Release> {
   spec starts = @starts_of(times)
   var releases = List<Release>(), opened = 0, ahead = 0
   for done, call in calls {
-    invariant 0 <= opened and 0 <= ahead
+    invariant 0 <= opened and 0 <= ahead <= called(calls[..done])
     invariant @is_free_after(times, called(calls[..done]), opened * @runners_per_minute + ahead)
     invariant every rank in 0..times.size {
       releases.count(release => release.has(rank)) == calls[..done].count(each => each.has(rank))

@@ -2,7 +2,7 @@
 import masks
 import ./cells { Cells }
 import ./packs { Pack }
-import ./squads { Spread, Squad }
+import ./squads { Squad, absent }
 
 // A plan is followed this many minutes at a time, so that the counts stay in the cache.
 pub const span = 32
@@ -10,13 +10,16 @@ pub const span = 32
 pub type ByMinute = [F32; span]
 
 // The seconds from a span's opening to each of its minutes.
-pub const elapsed: ByMinute = elapsed_table()
+pub const elapsed: [i32; span] = elapsed_table()
 
-fn elapsed_table() -> ByMinute {
-  var table: ByMinute = [0.0; span]
-  for minute in 0..span { table[minute] = F32(minute * 60) }
+fn elapsed_table() -> [i32; span] {
+  var table = [i32(0); span]
+  for minute in 0..span { table[minute] = i32(minute * 60) }
   table
 }
+
+// The fewest and the most steps that the formula gives any of a squad's members, at one second.
+pub data Spread { at: i32, low: F32, high: F32 }
 
 // The fewest and the most steps that anyone has left, at each minute.
 pub data Ends { fronts: ByMinute, rears: ByMinute }
@@ -42,25 +45,26 @@ pub inline fn Windows.find(
   edit self,
   cells: Cells,
   pack: Pack,
-  edit squad: Squad,
-  opening: F32,
+  squad: Squad,
+  edit kept: Spread,
+  opening: i32,
   ends: Ends,
 ) {
   length = F32(span * 60)
-  before = if squad.spread.at == opening { squad.spread } else { spread(pack, squad, opening) }
-  after = spread(pack, squad, opening + length)
-  squad.spread = after
+  before = if kept.at == opening { kept } else { spread(pack, squad, opening) }
+  after = spread(pack, squad, opening + span * 60)
+  kept = after
 
   // No term here or in the formula is above `largest`, and all of their roundings together come to
   // less than 32 parts in 2^24 of it.
-  longest = (squad.latest - opening).abs() + (squad.latest - squad.earliest) + length
+  longest = F32(Int(squad.latest - opening).abs() + (squad.latest - squad.earliest)) + length
   largest = longest * (pack.most_final_rate + pack.most_tiring * longest)
   margin = largest / 524_288.0
 
   var lows: ByMinute = [0.0; span], highs: ByMinute = [0.0; span]
   for minute in 0..span {
-    share = elapsed[minute] / length
-    bow = elapsed[minute] * (length - elapsed[minute])
+    share = F32(elapsed[minute]) / length
+    bow = F32(elapsed[minute]) * (length - F32(elapsed[minute]))
     lows[minute] = before.low - margin + (after.low - before.low) * share - pack.most_tiring * bow
     highs[minute] =
       before.high + margin + (after.high - before.high) * share - pack.least_tiring * bow
@@ -69,8 +73,8 @@ pub inline fn Windows.find(
   @may_pass_ends = masks.bitmask_x32(
     minute => (lows[minute] < ends.fronts[minute]) | (highs[minute] > ends.rears[minute])
   ) != 0
-  sound_for = squad.earliest - opening + pack.grace
-  @sound = masks.bitmask_x32(minute => elapsed[minute] <= sound_for)
+  sound_for = F32(squad.earliest - opening) + pack.grace
+  @sound = masks.bitmask_x32(minute => F32(elapsed[minute]) <= sound_for)
 
   var low_buckets = [i32(0); span], high_buckets = [i32(0); span]
   for minute in 0..span { low_buckets[minute] = cells.bucket(lows[minute]) }
@@ -83,15 +87,15 @@ pub inline fn Windows.find(
 }
 
 // This uses the bare formula, even before a lane's start or after its finish.
-inline fn spread(pack: Pack, squad: Squad, now: F32) -> Spread {
+inline fn spread(pack: Pack, squad: Squad, now: i32) -> Spread {
   var lows = [F32.infinity(); 16], highs = [-F32.infinity(); 16]
   for quarter in 0..4 {
     for k in 0..16 {
       lane = 16 * quarter + k
-      left = squad.finishes[lane] - now
+      left = F32(squad.finishes[lane] -% now)
       steps = left * (pack.final_rates[lane] + pack.tirings[lane] * left)
       lows[k] = lesser(steps, lows[k])
-      highs[k] = greater(steps, highs[k])
+      highs[k] = if squad.finishes[lane] == absent { highs[k] } else { greater(steps, highs[k]) }
     }
   }
 
@@ -104,7 +108,7 @@ inline fn spread(pack: Pack, squad: Squad, now: F32) -> Spread {
   Spread { at: now, low: lows[0], high: highs[0] }
 }
 
-// These pass over a NaN in `a`, and take a third as long as `min` and `max`.
+// These take a third as long as `min` and `max`.
 pub inline fn lesser(a: F32, b: F32) -> F32 {
   if a < b { a } else { b }
 }

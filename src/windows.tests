@@ -1,10 +1,9 @@
 import ./course { Course }
-import ./fixtures { wave }
+import ./fixtures { lineup_of, wave }
 import ./forecasts { Forecast }
 import ./pace { Pace }
 import ./packs { Packs }
 import ./race { Race, WaterTable }
-import ./squads { line_up }
 import ./times { FinishTime }
 import ./waves { Plan }
 
@@ -24,10 +23,11 @@ test "a lone runner's window has the cell that they're in" {
   for quarter_hours in 1..=396 {
     forecast = Forecast.new(FinishTime { seconds: quarter_hours * 900 }, 0)
     packs = Packs.new(course.steps, [forecast])
-    var lineup = line_up(packs, plan.releases(packs.field))
+    squad = lineup_of(packs, plan).squads[0]
+    var kept = Spread { at: -1, low: 0.0, high: 0.0 }
     pace = Pace.new(course, forecast.unnamed_runner(), 0)
     for opening in 0..quarter_hours * 15 by span {
-      windows.find(cells, packs.list[0], edit lineup.squads[0], F32(opening * 60), ends)
+      windows.find(cells, packs.list[0], squad, edit kept, i32(opening * 60), ends)
       for minute in 0..span {
         cell = cells.starting_at(pace.position(course, i32((opening + minute) * 60)))
         expect 0 <= cell - Int(windows.firsts[minute]) <= windows.cuts[minute]

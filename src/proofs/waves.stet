@@ -272,6 +272,7 @@ proof fn call_takes_slots(plan: Plan, times: [Int], calls: [Call], done: Int, fr
   spec first = max(call.gun * plan.runners_per_minute, free)
   claim every rank in call.from..call.to { plan.slot_of(times, rank) == first + rank - call.from }
   claim plan.is_free_after(times, called(calls[..done + 1]), first + call.to - call.from)
+  claim called(calls[..done + 1]) <= times.size
 
   prove every rank in call.from..call.to {
     plan.place_in_queue(times, rank) == called(calls[..done]) + rank - call.from

@@ -1,0 +1,82 @@
+// Why each runner is in one squad, with their plain start.
+part of squads
+
+spec fn are_members(pack: Pack, members: u64, fastest: Int, slowest: Int) -> Bool {
+  every lane, rank in pack.ranks {
+    has_bit(members, lane) == (has_bit(pack.filled, lane) and fastest <= rank <= slowest)
+  }
+}
+
+proof fn members_have_ranks(pack: Pack, members: u64, fastest: Int, slowest: Int) {
+  require are_members(pack, members, fastest, slowest)
+  claim every rank: Int {
+    pack.times_in(members, rank)
+      == if fastest <= rank <= slowest { pack.times_in(pack.filled, rank) } else { 0 }
+  } by {
+    unfold pack.times_in(members, rank)
+    unfold pack.times_in(pack.filled, rank)
+  }
+
+  claim if members == 0 {
+    every rank: Int { pack.times_in(members, rank) == 0 }
+  }
+}
+
+proof fn starts_grow(release: Release, starts: [Int], earlier: Int, later: Int) {
+  require release.follows(starts), release.from <= earlier <= later < release.to
+  claim 0 <= starts[earlier] <= starts[later] < hundred_hours
+}
+
+proof fn times_grow(packs: Packs, faster: Int, slower: Int) {
+  require 0 <= faster <= slower < packs.field.size
+  claim packs.field[faster].seconds() <= packs.field[slower].seconds()
+
+  prove forecasts.times_of(packs.field)[faster] <= forecasts.times_of(packs.field)[slower]
+}
+
+// With their whole time or more to go, a runner is behind the start line.
+proof fn waits(packs: Packs, index: Int, lane: Int, left: Int) {
+  require 0 <= index < packs.list.size, 0 <= lane < pack_size
+
+  spec pack = packs.list[index]
+
+  require 0 <= pack.ranks[lane] < packs.field.size
+
+  spec runner = packs.field[pack.ranks[lane]]
+
+  require runner.seconds() <= left <= 4_000_000
+
+  claim steps_with(pack.final_rates[lane], pack.tirings[lane], left) >= start_line_of(packs.steps)
+
+  rates_cross_the_line(packs.steps, runner.seconds(), runner.fade())
+  steps_grow(pack.final_rates[lane], pack.tirings[lane], runner.seconds(), left)
+}
+
+proof fn quotient_is_exact(rank: i32, ahead: Int, rate: Int) {
+  require rank >= 0, -(1 << 31) <= ahead <= 1 << 31, rank + ahead >= 0, 1 <= rate <= Int.max_value()
+
+  spec whole = (ahead + rank) * 60 / rate
+
+  require whole < hundred_hours
+
+  spec queueing = (F64(rank) * 60.0 + (F64(ahead * 60) + 0.5)) * (1.0 / F64(rate))
+  claim queueing.to_int_clamped(0, hundred_hours) == whole
+
+  prove whole * rate <= (ahead + rank) * 60 < whole * rate + rate
+  quotient_is_between(rank, ahead * 60, rate, whole)
+  truncates(queueing, whole)
+}
+
+proof fn quotient_is_between(rank: i32, head: Int, rate: Int, whole: Int) {
+  require rank >= 0,
+    -(1 << 37) <= head <= 1 << 37,
+    1 <= rate <= Int.max_value(),
+    0 <= whole < hundred_hours
+  require whole * rate <= rank * 60 + head < whole * rate + rate
+  claim F64(whole) <= (F64(rank) * 60.0 + (F64(head) + 0.5)) * (1.0 / F64(rate)) < F64(whole + 1)
+}
+
+proof fn truncates(number: F64, whole: Int) {
+  require 0 <= whole < hundred_hours, F64(whole) <= number < F64(whole + 1)
+  claim number.to_int_clamped(0, hundred_hours) == whole
+}
