@@ -49,6 +49,11 @@ pub spec fn Cells.are_on(self, course: Course) -> Bool {
     and every cut, meter in @ends { is_limit(course, meter, @limits[cut]) }
 }
 
+// Everyone has passed a cut before the first, and nobody has passed one after the last.
+pub spec fn Cells.limit(self, cut: Int) -> F32 {
+  if cut < 0 { F32.infinity() } else if cut < @ends.size { @limits[cut] } else { -F32.infinity() }
+}
+
 pub spec fn Cells.has(self, cell: Int, steps: F32) -> Bool {
   0 <= cell <= @ends.size and every cut, limit in @limits { (steps < limit) == (cut < cell) }
 }

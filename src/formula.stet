@@ -90,7 +90,7 @@ pub proof fn steps_grow(final_rate: F32, tiring: F32, less: Int, more: Int) {
   )
 }
 
-proof fn product_grows(a: F32, more_a: F32, b: F32, more_b: F32) {
+pub proof fn product_grows(a: F32, more_a: F32, b: F32, more_b: F32) {
   require 0.0 <= a <= more_a <= 1e7, 0.0 <= b <= more_b <= 1e17
   claim 0.0 <= a * b <= more_a * more_b
 }

@@ -6,7 +6,7 @@ import ./cells { Cells }
 import ./packs { Lanes, Pack, Packs, pack_size }
 import ./sieve { Sieve }
 import ./squads { Lineup, Squad }
-import ./windows { Ends, Spread, Windows, elapsed, greater, lesser, span }
+import ./windows { Ends, Opening, Spread, Windows, elapsed, greater, lesser, span }
 
 // Rows are read this many cells at a time, and have as many to spare. That's enough for the sieve
 // too.
@@ -16,7 +16,7 @@ pub type Counts = [u32; span]
 
 pub type Tally {
   // The second at which the span opens.
-  opening: i32 = 0,
+  opening: Opening = 0,
   start_line: F32,
   width: Size,
   pub readonly finish_cell: Size,
