@@ -9,6 +9,7 @@ import ./times { hundred_hours }
 // The bare formula, which may be given a time before a runner's start or after their finish.
 pub spec fn steps_with(final_rate: F32, tiring: F32, left: Int) -> F32 {
   opaque
+  if not (-(1 << 32) <= left <= 1 << 32) { return 0.0 }  // A proof's numbers have no limit.
   F32(left) * (final_rate + tiring * F32(left))
 }
 

@@ -4,7 +4,7 @@ import cpu/simd
 import cpu/simd512
 import ./cells { Cells }
 import ./packs { Lanes, Pack, Packs, pack_size }
-import ./sieve { Sieve }
+import ./sieve { Scene, Sieve }
 import ./squads { Lineup, Squad }
 import ./windows { Ends, Opening, Spread, Windows, elapsed, greater, lesser, span }
 
@@ -186,8 +186,9 @@ simd fn Tally.count_visits(
       if windows[index].may_pass_ends { @find_ends(pack, squad, squad.members) }
 
       minutes = visit.minutes & windows[index].sound
-      sifted = @sieve.sift(cells.limits, pack, squad, @opening, windows[index], minutes)
-      @sieve.add_to(edit @counts, @width, squad, windows[index], sifted)
+      sifted = @sieve.sift(cells, pack, squad, @opening, windows[index], minutes)
+      spec scene = Scene { cells, pack, squad, opening: @opening }
+      @sieve.add_to(edit @counts, @width, squad, windows[index], sifted, proof_only(scene))
       missed = visit.minutes & ~sifted.all
       if missed != 0 { @count_singly(cells, pack, squad, missed) }
     }
