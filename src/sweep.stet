@@ -90,9 +90,9 @@ pub fn Sweeper.follow(self, race: Race, plan: Plan) -> Findings {
   var stretches = List.filled(@blocks.size, uncrowded)
   var water_peaks = List.filled(@table_cells.size, WaterPeak { runners: 0, at: Minute(first) })
   var reached = List.filled(@table_cells.size, u32(0)), fronts = List<F32>(), rears = List<F32>()
-  var tally = Tally.new(@cells, lineup)
+  var tally = Tally.new(@cells, lineup, proof_only(@packs.list))
   for opening in first..=last by span {
-    tally.count(@cells, @packs, lineup, opening)
+    tally.count(@cells, @packs.list, lineup, opening)
     for index, blocks in @blocks {
       if tally.may_occupy(blocks[0].first_cell, blocks[blocks.size - 1].end_cell) {
         add_crowds(edit stretches[index], blocks, tally, opening)

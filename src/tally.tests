@@ -13,13 +13,13 @@ import ./waves { Plan }
 fn expect_plain_counts(race: Race, runners: [Runner], openings: [Int]) {
   course = Course.new(race.length, race.hills)
   cells = Cells.new(race, course)
-  packs = Packs.new(course.steps, of_runners(runners))
+  packs = packs.Packs.new(course.steps, of_runners(runners))
   lineup = lineup_of(packs, race.plans[0])
   starts = race.plans[0].start_times(runners)
   paces = List.filled_by(runners.size, i => Pace.new(course, runners[i], starts[i]))
-  var tally = Tally.new(cells, lineup)
+  var tally = Tally.new(cells, lineup, proof_only(packs.list))
   for opening in openings {
-    tally.count(cells, packs, lineup, opening)
+    tally.count(cells, packs.list, lineup, opening)
     first = 1 + Sim.below(cells.size() - 2)
     end = first + Sim.below(min(cells.size() - first, 70))
     for minute in 0..span {
