@@ -3,13 +3,15 @@ import parallel
 import ./course { Course }
 import ./crowding { Density }
 import ./field { Field }
+import ./figures { Runners, closure_keeps_road_clear, runners_in }
 import ./forecasts { Forecast }
 import ./race { Race }
 import ./roads { Closure, is_only_used_between }
 import ./runners { fastest_first }
-import ./sweep { Findings, Sweeper }
+import ./sweep { Findings, Sweeper, only_one_follows }
 import ./timeline { Timeline }
 import ./times { Minute }
+import ./waves { Plan }
 
 pub data StretchOutcome {
   peak_density: Density,
@@ -49,17 +51,89 @@ pub fn compare(race: Race, take entries: List<Forecast>) -> Comparison {
 
   claim if succeeds { is_best_permitted(result.recommended, result.outcomes) }
 
+  // Each plan's figures are those of its runners' plain positions.
+  claim if succeeds {
+    result.outcomes.size == race.plans.size and every index, plan in race.plans {
+      if plain_field(race, old entries, plan) returns field {
+        result.outcomes[index].is_of(race, field)
+      }
+    }
+  }
+
+  // The harm that permits prevent: no runner is ever on a road that's open to traffic.
+  claim if succeeds and result.recommended is some(best) {
+    if plain_field(race, old entries, race.plans[best]) returns field {
+      every road in race.roads {
+        is_only_used_between(road, field, road.permit_from, road.permit_until)
+      }
+    }
+  }
+
+  spec listed = entries
   sweeper = Sweeper.new(race, entries)
   findings = parallel.map(race.plans, plan => sweeper.follow(race, plan))
+  spec all_findings = findings
   var outcomes = List<Outcome>()
-  for index, found in take findings { outcomes.push(judge(race, race.plans[index].name, found)) }
+  for index, found in take findings {
+    invariant outcomes.size == index and every done, outcome in outcomes {
+      outcome.reports(race, race.plans[done].name, all_findings[done])
+    }
+
+    outcomes.push(judge(race, race.plans[index].name, found))
+  }
+
+  prove every index, plan in race.plans {
+    if plain_field(race, listed, plan) returns field { outcomes[index].is_of(race, field) }
+  } by {
+    if plain_field(race, listed, plan) returns field {
+      only_one_follows(runners_in(field), sweeper.runners(plan), plan, listed)
+      prove all_findings[index].are_of(race, runners_in(field))
+      prove every i, road in race.roads {
+        is_only_used_between(
+          road,
+          field,
+          outcomes[index].closures[i].closes,
+          outcomes[index].closures[i].reopens,
+        )
+      } by {
+        closure_keeps_road_clear(field, road, outcomes[index].closures[i])
+      }
+    }
+  }
+
   Comparison { recommended: recommend(outcomes), outcomes }
+}
+
+// The field that `positions` places under a plan. Only claims call this.
+fn plain_field(race: Race, entries: [Forecast], plan: Plan) -> Field {
+  claim if succeeds { runners_in(result).follow(plan, entries) }
+  claim if succeeds { Course.new(race.length, race.hills) returns _ }
+  claim if succeeds and Course.new(race.length, race.hills) returns course {
+    identical(result.course, course)
+  }
+
+  runners = entries.map(entry => entry.unnamed_runner())
+  prove waves.times_of(runners) == forecasts.times_of(entries)
+  Field.new(Course.new(race.length, race.hills), runners, plan.start_times(runners))
+}
+
+// Each closure is the shortest that has no runner on the road outside it.
+spec fn Outcome.is_of(self, race: Race, field: Field) -> Bool {
+  @closures.size == race.roads.size and every i, road in race.roads {
+    runners_in(field).need(road, @closures[i])
+      and is_only_used_between(road, field, @closures[i].closes, @closures[i].reopens)
+  }
+}
+
+spec fn Outcome.reports(self, race: Race, plan: Str, findings: Findings) -> Bool {
+  @plan == plan
+    and @keeps_permits == closures_fit_permits(race, self)
+    and @closures == findings.closures
 }
 
 fn judge(race: Race, plan: Str, take findings: Findings) -> Outcome {
   require findings.closures.size == race.roads.size
-  claim result.plan == plan
-  claim result.keeps_permits == closures_fit_permits(race, result)
+  claim result.reports(race, plan, old findings)
 
   Findings { last_finish, stretches, water_peaks, closures } = take findings
   Outcome {

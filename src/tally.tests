@@ -4,6 +4,7 @@ import ./crowding { Stretch }
 import ./fixtures { lineup_of, wave }
 import ./forecasts { of_runners }
 import ./pace { Pace }
+import ./packs { Packs }
 import ./race { Race, WaterTable }
 import ./runners { Runner, fastest_first }
 import ./times { FinishTime }
@@ -13,7 +14,7 @@ import ./waves { Plan }
 fn expect_plain_counts(race: Race, runners: [Runner], openings: [Int]) {
   course = Course.new(race.length, race.hills)
   cells = Cells.new(race, course)
-  packs = packs.Packs.new(course.steps, of_runners(runners))
+  packs = Packs.new(course.steps, of_runners(runners))
   lineup = lineup_of(packs, race.plans[0])
   starts = race.plans[0].start_times(runners)
   paces = List.filled_by(runners.size, i => Pace.new(course, runners[i], starts[i]))

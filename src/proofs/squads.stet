@@ -80,3 +80,86 @@ proof fn truncates(number: F64, whole: Int) {
   require 0 <= whole < hundred_hours, F64(whole) <= number < F64(whole + 1)
   claim number.to_int_clamped(0, hundred_hours) == whole
 }
+
+// Counting the squads' lanes is the same as counting the runners, whatever is asked of them.
+pub proof fn lanes_count_runners(lineup: Lineup, packs: Packs, starts: [Int], f: fn(Int) -> Bool) {
+  require lineup.is_of(packs, starts)
+  claim lineup.squads.sum(squad => members_where(squad, packs.list, f))
+    == range_list(0, starts.size).count(f)
+
+  squads_count_runners(lineup.squads, packs, starts, f)
+}
+
+pub spec fn members_where(squad: Squad, packs: [Pack], f: fn(Int) -> Bool) -> Int {
+  if squad.pack >= packs.size { return 0 }
+  range_list(0, pack_size)
+    .count(lane => has_bit(squad.members, lane) and f(packs[squad.pack].ranks[lane]))
+}
+
+proof fn squads_count_runners(squads: [Squad], packs: Packs, starts: [Int], f: fn(Int) -> Bool) {
+  require every squad in squads { squad.is_of(packs, starts) }
+  claim squads.sum(squad => members_where(squad, packs.list, f))
+    == range_list(0, starts.size)
+      .sum(rank => if f(rank) { times_in(squads, packs.list, rank) } else { 0 })
+  decreases squads.size
+
+  if squads.last() is some(squad) {
+    rest = squads[..squads.size - 1]
+    pack = packs.list[squad.pack]
+    squads_count_runners(rest, packs, starts, f)
+    pack_counts_runners(pack, squad.members, pack_size, starts.size, f)
+    prove every rank in 0..starts.size {
+      times_in(squads, packs.list, rank)
+        == times_in(rest, packs.list, rank) + lanes_with(pack, squad.members, pack_size, rank)
+    } by {
+      unfold pack.times_in(squad.members, rank)
+      unfold lanes_with(pack, squad.members, pack_size, rank)
+    }
+  }
+}
+
+spec fn lanes_with(pack: Pack, members: u64, lanes: Int, rank: Int) -> Int {
+  opaque
+  range_list(0, lanes).count(lane => has_bit(members, lane) and pack.ranks[lane] == rank)
+}
+
+proof fn pack_counts_runners(pack: Pack, members: u64, lanes: Int, size: Int, f: fn(Int) -> Bool) {
+  require 0 <= lanes <= pack_size,
+    every lane, rank in pack.ranks {
+      if has_bit(members, lane) { 0 <= rank < size }
+    }
+
+  claim range_list(0, lanes).count(lane => has_bit(members, lane) and f(pack.ranks[lane]))
+    == range_list(0, size)
+      .sum(rank => if f(rank) { lanes_with(pack, members, lanes, rank) } else { 0 })
+  decreases lanes
+
+  if lanes > 0 {
+    pack_counts_runners(pack, members, lanes - 1, size, f)
+    one_more_lane(pack, members, lanes - 1, max(size, 0), f)
+  } else {
+    prove every rank in 0..size { lanes_with(pack, members, 0, rank) == 0 } by {
+      unfold lanes_with(pack, members, 0, rank)
+    }
+  }
+}
+
+proof fn one_more_lane(pack: Pack, members: u64, lane: Int, size: Int, f: fn(Int) -> Bool) {
+  require 0 <= lane < pack_size, size >= 0
+  claim range_list(0, size)
+      .sum(rank => if f(rank) { lanes_with(pack, members, lane + 1, rank) } else { 0 })
+    == range_list(0, size)
+        .sum(rank => if f(rank) { lanes_with(pack, members, lane, rank) } else { 0 })
+      + Int(has_bit(members, lane) and 0 <= pack.ranks[lane] < size and f(pack.ranks[lane]))
+  decreases size
+
+  if size > 0 {
+    one_more_lane(pack, members, lane, size - 1, f)
+    prove lanes_with(pack, members, lane + 1, size - 1)
+        == lanes_with(pack, members, lane, size - 1)
+          + Int(has_bit(members, lane) and pack.ranks[lane] == size - 1) by {
+      unfold lanes_with(pack, members, lane + 1, size - 1)
+      unfold lanes_with(pack, members, lane, size - 1)
+    }
+  }
+}

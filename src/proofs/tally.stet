@@ -761,3 +761,16 @@ proof fn none_beyond_ends(
     }
   }
 }
+
+pub proof fn all_have_finished(run: Run, minute: Int, limit: F32) {
+  require run.is_sound(), minute >= 0, 0.0 < limit <= run.cells.limits[0]
+  require every stay in run.lineup.stays { stay.to <= minute }
+  claim run.passed(minute * 60, limit) == run.size()
+
+  run_passed_is_count(run, minute * 60, limit)
+  prove every index, squad in run.lineup.squads {
+    run.squad_passed(index, minute * 60, limit) == squad.members.count_ones()
+  } by {
+    idle_squad_passed(run, index, minute, limit)
+  }
+}

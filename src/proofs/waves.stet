@@ -302,3 +302,72 @@ proof fn release_has_starts(plan: Plan, times: [Int], release: Release) {
     slots_are_spaced(plan.slot_of(times, rank), plan.slot_of(times, release.to - 1), rate)
   }
 }
+
+// Sorting the field, with its ties in order, changes nobody's start.
+pub proof fn sorting_keeps_starts(plan: Plan, times: [Int], sorted: [Int], sources: [Int]) {
+  require is_permutation(sources, range_list(0, times.size)),
+    sorted.size == times.size,
+    sources.size == times.size
+  require every rank, source in sources {
+    0 <= source < times.size and sorted[rank] == times[source]
+  }
+
+  require every j in 0..sorted.size {
+    every i in 0..j {
+      sorted[i] < sorted[j] or sorted[i] == sorted[j] and sources[i] < sources[j]
+    }
+  }
+
+  claim every rank, source in sources {
+    plan.start_of(sorted, rank) == plan.start_of(times, source)
+  } by {
+    same_free_slot(plan, times, sorted, plan.gun_for(times[source]))
+    prove every other in 0..times.size {
+      plan.is_ahead(sorted, other, rank) == plan.is_ahead(times, sources[other], source)
+    }
+
+    count_by_source(
+      sources,
+      i => plan.is_ahead(sorted, i, rank),
+      i => plan.is_ahead(times, i, source),
+    )
+    unfold plan.place_in_queue(sorted, rank)
+    unfold plan.place_in_queue(times, source)
+    prove plan.slot_of(sorted, rank) == plan.slot_of(times, source)
+  }
+
+  prove every minute in -1..hundred_hours / 60 {
+    plan.called_before(sorted, minute) == plan.called_before(times, minute)
+  } by {
+    count_by_source(
+      sources,
+      i => 0 <= i < sorted.size and plan.gun_for(sorted[i]) < minute,
+      i => 0 <= i < times.size and plan.gun_for(times[i]) < minute,
+    )
+    unfold plan.called_before(sorted, minute)
+    unfold plan.called_before(times, minute)
+  }
+}
+
+pub proof fn count_by_source(sources: [Int], f: fn(Int) -> Bool, g: fn(Int) -> Bool) {
+  require is_permutation(sources, range_list(0, sources.size)),
+    every i, source in sources { f(i) == g(source) }
+  claim range_list(0, sources.size).count(f) == range_list(0, sources.size).count(g)
+
+  prove every done in 0..=sources.size { range_list(0, done).count(f) == sources[..done].count(g) }
+  prove sources.count(g) == range_list(0, sources.size).count(g)
+}
+
+proof fn same_free_slot(plan: Plan, times: [Int], sorted: [Int], minute: Int) {
+  require minute >= 0,
+    every earlier in 0..=minute {
+      plan.called_before(sorted, earlier) == plan.called_before(times, earlier)
+    }
+
+  claim plan.free_slot(sorted, minute) == plan.free_slot(times, minute)
+  decreases minute
+
+  unfold plan.free_slot(sorted, minute)
+  unfold plan.free_slot(times, minute)
+  if minute > 0 { same_free_slot(plan, times, sorted, minute - 1) }
+}
