@@ -38,6 +38,7 @@ pub type Tally {
   // One span's end is the next one's opening, so each squad's spread there is kept.
   spreads: List<Spread>,
   sieve: Sieve = Sieve.new(),
+  pub readonly run: ProofOnly<Run>,
 }
 
 // The runners of one plan on one course, which is what the claims here are about.
@@ -58,12 +59,14 @@ pub spec fn Run.passed(self, now: Int, limit: F32) -> Int {
 pub spec fn Run.passed_cut(self, now: Int, cut: Int) -> Int { @passed(now, @cells.limit(cut)) }
 
 // The tally was made for this run, and is ready for another span.
-pub spec fn Tally.is_for(self, run: Run) -> Bool { @has_shape_of(run) and @is_trimmed() }
+pub spec fn Tally.is_for(self, run: Run) -> Bool {
+  identical(@run, run) and @has_shape_of(run) and @is_trimmed()
+}
 
 // Each cell on the course has the runners who've passed its start but not its end, and the others
 // are left at zero.
 pub spec fn Tally.is_exact(self, run: Run) -> Bool {
-  @is_for(run) and @has_peaks() and every minute in 0..span {
+  run.is_sound() and @is_for(run) and @has_peaks() and every minute in 0..span {
     run.has_row(@opening + minute * 60, row_of(@counts, @width, minute))
       and @finished[minute] == run.passed_cut(@opening + minute * 60, @finish_cell - 1)
       and run.has_ends(@opening + minute * 60, @ends.fronts[minute], @ends.rears[minute])
@@ -92,52 +95,163 @@ pub fn Tally.new(cells: Cells, lineup: Lineup, packs: ProofOnly<List<Pack>>) -> 
     counts: List.filled(span * width, 0),
     peaks: List.filled(width, 0),
     spreads: List.filled(lineup.squads.size, Spread { at: -1, low: 0.0, high: 0.0 }),
+    run: proof_only(Run { cells, packs, lineup }),
   }
 }
 
-pub fn Tally.may_occupy(self, first: Int, end: Int) -> Bool { first < @to and @from < end }
+// The runners in the cells `first..end`, at one of the span's minutes.
+pub spec fn Tally.in_cells(self, first: Int, end: Int, minute: Int) -> Int {
+  @run.passed_cut(@opening + minute * 60, first - 1)
+    - @run.passed_cut(@opening + minute * 60, end - 1)
+}
+
+// Those who haven't passed the start line, those in the cells and those who have finished add up
+// exactly to the field.
+pub proof fn counts_add_up(tally: Tally, minute: Int) {
+  require tally.is_exact(tally.run), 0 <= minute < span
+
+  spec waiting = tally.run.size() - tally.run.passed_cut(tally.opening + minute * 60, 0)
+  spec running = row_of(tally.counts, tally.width, minute)[1..tally.finish_cell].sum()
+  claim waiting + running + tally.finished[minute] == tally.run.size()
+
+  cells_add_up(tally, 1, tally.finish_cell)
+}
+
+pub fn Tally.may_occupy(self, first: Int, end: Int) -> Bool {
+  proved require @is_exact(@run) and 0 < first <= end <= @finish_cell
+  claim result or every minute in 0..span { @in_cells(first, end, minute) == 0 }
+
+  proof cells_add_up(self, first, end)
+  first < @to and @from < end
+}
 
 // The runners in the cells `first..end` at each minute. Those cells have to be on the course.
 pub simd fn Tally.between(self, first: Int, end: Int) -> Counts {
+  proved require @is_exact(@run) and 0 < first <= end <= @finish_cell
+  claim every minute in 0..span { result[minute] == @in_cells(first, end, minute) }
+
   simd512.enable()
   simd.enable_gathers()
-  var runners: Counts = [0; span]
+  proof cells_add_up(self, first, end)
   (from, to) = (max(first, @from), min(end, @to))
+  if to <= from { return [0; span] }
   if to - from <= 4 {
-    var indexes = [i32(0); span]
-    for minute in 0..span { indexes[minute] = i32(minute) * i32(@width) }
-    for cell in from..to {
-      column = @counts[cell..]
-      for minute in 0..span { runners[minute] +%= column[indexes[minute]] }
-    }
+    add_columns(@counts, @width, from, to)
+  } else {
+    add_rows(@counts, @width, from, to)
+  }
+}
 
-    return runners
+// These two have the same sums. They can't wrap, since they're at most the size of the field.
+inline fn add_columns(counts: [u32], width: Size, from: Int, to: Int) -> Counts {
+  proved require counts.size == span * width and 0 <= from <= to <= width
+  claim every minute in 0..span {
+    result[minute] == row_of(counts, width, minute)[from..to].sum() % (1 << 32)
   }
 
-  // The sums can't wrap, since they're at most the size of the field.
-  whole = (to - from) / stride * stride
-  var kept = [u32(0); stride]
-  kept[..to - from - whole].fill(u32.max_value())
-  for minute in 0..span {
-    row = @counts[minute * @width + from..][..whole + stride]
-    tail = row[whole..][..stride]
-    var sums = [u32(0); stride]
-    for k in 0..stride { sums[k] = tail[k] & kept[k] }
-    for at in 0..whole by stride {
-      for k in 0..stride { sums[k] +%= row[at + k] }
+  var runners: Counts = [0; span], indexes = [i32(0); span]
+  for minute in 0..span { indexes[minute] = i32(minute) * i32(width) }
+  for cell in from..to {
+    invariant every minute in 0..span {
+      runners[minute] == row_of(counts, width, minute)[from..cell].sum() % (1 << 32)
     }
 
-    var total = u32(0)
-    for k in 0..stride { total +%= sums[k] }
-    runners[minute] = total
+    column = counts[cell..]
+    for minute in 0..span {
+      invariant every each in 0..span {
+        runners[each]
+          == row_of(counts, width, each)[from..if each < minute { cell + 1 } else { cell }].sum()
+            % (1 << 32)
+      }
+
+      spec row = row_of(counts, width, minute)
+      prove indexes[minute] == minute * width and counts[cell + minute * width] == row[cell]
+      prove row[from..cell + 1].sum() == row[from..cell].sum() + row[cell]
+        and row[from..cell].sum() >= 0
+      runners[minute] +%= column[indexes[minute]]
+    }
   }
 
   runners
 }
 
+inline fn add_rows(counts: [u32], width: Size, from: Int, to: Int) -> Counts {
+  proved require counts.size == span * width and 0 <= from <= to <= width
+  claim every minute in 0..span {
+    result[minute] == row_of(counts, width, minute)[from..to].sum() % (1 << 32)
+  }
+
+  whole = (to - from) / stride * stride
+  var runners: Counts = [0; span], kept = [u32(0); stride]
+  kept[..to - from - whole].fill(u32.max_value())
+  for minute in 0..span {
+    invariant every done in 0..minute {
+      runners[done] == row_of(counts, width, done)[from..to].sum() % (1 << 32)
+    }
+
+    row = counts[minute * width + from..][..whole + stride]
+    prove row[..to - from] == row_of(counts, width, minute)[from..to]
+    runners[minute] = add_up(row, whole, kept, proof_only(to - from))
+  }
+
+  runners
+}
+
+// Adds up the first `size` cells, which are `whole` and then the lanes that are `kept`.
+inline fn add_up(row: [u32], whole: Int, kept: [u32; stride], size: ProofOnly<Int>) -> u32 {
+  proved require size >= 0 and whole == size / stride * stride and row.size == whole + stride
+  proved require every k in 0..stride {
+    kept[k] == if whole + k < size { u32.max_value() } else { 0 }
+  }
+
+  claim result == row[..size].sum() % (1 << 32)
+
+  tail = row[whole..][..stride]
+  var sums = [u32(0); stride]
+  for k in 0..stride { sums[k] = tail[k] & kept[k] }
+  prove every k in 0..stride {
+    sums[k] == if whole + k < size { row[whole + k] } else { 0 }
+  }
+
+  prove sums[..size - whole] == row[whole..size] and sums[size - whole..].sum() == 0
+  prove sums.sum() == row[whole..size].sum()
+  for group in 0..whole / stride {
+    invariant sums.sum() % (1 << 32)
+      == (row[whole..size].sum() + row[..group * stride].sum()) % (1 << 32)
+
+    spec before = sums
+    for k in 0..stride { sums[k] +%= row[group * stride + k] }
+    proof wrapped_sums_add(sums, before, row[group * stride..group * stride + stride])
+    prove row[..group * stride + stride].sum()
+      == row[..group * stride].sum() + row[group * stride..group * stride + stride].sum()
+  }
+
+  var total = u32(0)
+  for k in 0..stride {
+    invariant total == sums[..k].sum() % (1 << 32)
+
+    total +%= sums[k]
+  }
+
+  prove row[..size].sum() == row[..whole].sum() + row[whole..size].sum()
+  total
+}
+
 // The most that `between` has at any minute.
 pub inline fn Tally.peak(self, first: Int, end: Int) -> Int {
-  if end == first + 1 { return @peaks[first] }
+  proved require @is_exact(@run) and 0 < first <= end <= @finish_cell
+  claim result >= 0 and every minute in 0..span { 0 <= @in_cells(first, end, minute) <= result }
+  claim result == 0 or any minute in 0..span { @in_cells(first, end, minute) == result }
+
+  if end == first + 1 {
+    proof cells_add_up(self, first, end)
+    prove every minute in 0..span {
+      @in_cells(first, end, minute) == row_of(@counts, @width, minute)[first]
+    }
+
+    return @peaks[first]
+  }
+
   @between(first, end).max() else panic("a span isn't empty")
 }
 

@@ -774,3 +774,52 @@ pub proof fn all_have_finished(run: Run, minute: Int, limit: F32) {
     idle_squad_passed(run, index, minute, limit)
   }
 }
+
+// Sums of cells.
+
+proof fn wrapped_sums_add(sums: [u32], a: [u32], b: [u32]) {
+  require a.size == sums.size,
+    b.size == sums.size,
+    every k, sum in sums { sum == (a[k] + b[k]) % (1 << 32) }
+  claim sums.sum() % (1 << 32) == (a.sum() + b.sum()) % (1 << 32)
+  decreases sums.size
+
+  if sums.size > 0 {
+    wrapped_sums_add(sums[..sums.size - 1], a[..sums.size - 1], b[..sums.size - 1])
+  }
+}
+
+proof fn row_adds_up(run: Run, now: Int, row: [u32], first: Int, end: Int) {
+  require run.has_row(now, row), 0 < first <= end <= run.cells.ends.size <= row.size
+  claim row[first..end].sum() == run.passed_cut(now, first - 1) - run.passed_cut(now, end - 1)
+  decreases end
+
+  unfold run.has_row(now, row)
+  if first < end { row_adds_up(run, now, row, first, end - 1) }
+}
+
+proof fn cells_add_up(tally: Tally, first: Int, end: Int) {
+  require tally.is_exact(tally.run), 0 < first <= end <= tally.finish_cell
+
+  spec from = max(first, tally.from)
+  spec to = min(end, tally.to)
+  claim every minute in 0..span {
+    0 <= tally.in_cells(first, end, minute) < 1 << 31
+      and tally.in_cells(first, end, minute)
+        == row_of(tally.counts, tally.width, minute)[first..end].sum()
+      and tally.in_cells(first, end, minute)
+        == if from < to { row_of(tally.counts, tally.width, minute)[from..to].sum() } else { 0 }
+  } by {
+    (now, row) = (tally.opening + minute * 60, row_of(tally.counts, tally.width, minute))
+    row_adds_up(tally.run, now, row, first, end)
+    run_passed_is_count(tally.run, now, tally.run.cells.limit(first - 1))
+    run_passed_is_count(tally.run, now, tally.run.cells.limit(end - 1))
+    if from < to {
+      prove row[first..from].sum() == 0 and row[to..end].sum() == 0
+      prove row[first..end].sum()
+        == row[first..from].sum() + row[from..to].sum() + row[to..end].sum()
+    } else {
+      prove row[first..end].sum() == 0
+    }
+  }
+}
