@@ -5,6 +5,7 @@
 part proofs/cells
 
 import ./course { Course, is_effort, max_steps }
+import ./crowding { Stretch }
 import ./formula { start_line_of, steps_grow, steps_left, steps_with, takes }
 import ./pace { Pace }
 import ./race { Race }
@@ -24,6 +25,9 @@ pub type Cells {
   top_bucket: i32,
 }
   claim @ends.size >= 2 and are_limits(@limits, @ends.size)
+  claim every later in 0..@ends.size {
+    every cut in 0..later { @ends[cut] < @ends[later] }
+  }
   claim @top_bucket == bucket_of(@limits[0]) + 1 and @by_bucket.size == @top_bucket + 2
   claim every bucket, cell in @by_bucket { counts_limits(@limits, @ends.size, bucket, cell) }
 
@@ -43,9 +47,6 @@ pub spec fn Cells.are_on(self, course: Course) -> Bool {
   @ends[0] == 0
     and @ends[@ends.size - 1] == course.length
     and @limits[0] == start_line_of(course.steps)
-    and (every later in 0..@ends.size {
-      every cut in 0..later { @ends[cut] < @ends[later] }
-    })
     and every cut, meter in @ends { is_limit(course, meter, @limits[cut]) }
 }
 
@@ -109,20 +110,34 @@ pub fn limit_at(course: Course, meter: Int) -> F32 {
   min(limit, start_line_of(course.steps))
 }
 
+pub spec fn has_edges(ends: [Int], stretch: Stretch) -> Bool {
+  every block in 0..=stretch.blocks() { ends.has(stretch.edge(block)) }
+}
+
 pub fn Cells.new(race: Race, course: Course) -> Cells {
   proved require race.is_laid_out() and course.length == race.length
   claim result.are_on(course)
+  claim every stretch in race.stretches { has_edges(result.ends, stretch) }
+  claim every table in race.water_tables { result.ends.has(table.at) }
 
   var ends: List<Int> = [0, race.length]
-  for stretch in race.stretches {
+  for done, stretch in race.stretches {
+    invariant every each in 0..done { has_edges(ends, race.stretches[each]) }
     invariant ends.has(0)
       and ends.has(race.length)
       and every end in ends { 0 <= end <= race.length }
 
-    ends.append(stretch.block_edges())
+    edges = stretch.block_edges()
+    prove every block in 0..=stretch.blocks() {
+      edges[block] == stretch.edge(block) and edges.has(stretch.edge(block))
+    }
+
+    ends.append(edges)
   }
 
-  for table in race.water_tables {
+  for done, table in race.water_tables {
+    invariant every stretch in race.stretches { has_edges(ends, stretch) }
+    invariant every each in 0..done { ends.has(race.water_tables[each].at) }
     invariant ends.has(0)
       and ends.has(race.length)
       and every end in ends { 0 <= end <= race.length }
@@ -132,6 +147,8 @@ pub fn Cells.new(race: Race, course: Course) -> Cells {
 
   ends.sort()
   ends.dedup()
+  prove every stretch in race.stretches { has_edges(ends, stretch) }
+  prove every table in race.water_tables { ends.has(table.at) }
   prove ends.has(0) and ends.has(race.length) and every end in ends { 0 <= end <= race.length }
   prove every later in 0..ends.size {
     every cut in 0..later { ends[cut] < ends[later] }
@@ -192,7 +209,15 @@ fn count_by_bucket(limits: [F32], cuts: Size, buckets: Int) -> List<u32> {
 pub fn Cells.size(self) -> Size { @ends.size + 1 }
 
 // The cell that begins at `meter`, which is one of the cuts.
-pub fn Cells.starting_at(self, meter: Int) -> Int { @ends.partition_point(end => end <= meter) }
+pub fn Cells.starting_at(self, meter: Int) -> Int {
+  claim if @ends.has(meter) { @begins(result, meter) }
+
+  @ends.partition_point(end => end <= meter)
+}
+
+pub spec fn Cells.begins(self, cell: Int, meter: Int) -> Bool {
+  0 < cell <= @ends.size and @ends[cell - 1] == meter
+}
 
 inline fn bucket_of(steps_left: F32) -> i32 {
   i32((steps_left * buckets_per_step).to_int_clamped(0, max_steps))

@@ -24,12 +24,42 @@ pub data Crowd {
   excess: Int = 0,
 }
 
+pub spec fn Stretch.blocks(self) -> Int {
+  opaque
+
+  claim 1 <= result <= @to - @from
+
+  (@to - @from).ceil_div(block_length)
+}
+
+// The meter at which a block begins. The blocks are as even as whole meters allow.
+pub spec fn Stretch.edge(self, block: Int) -> Int {
+  opaque
+
+  claim if 0 <= block <= @blocks() { @from <= result <= @to }
+
+  @from + (@to - @from) * block / @blocks()
+}
+
+pub proof fn edges_rise(stretch: Stretch) {
+  claim stretch.edge(0) == stretch.from and stretch.edge(stretch.blocks()) == stretch.to
+  claim every block in 0..stretch.blocks() { stretch.edge(block) < stretch.edge(block + 1) } by {
+    unfold stretch.edge(block)
+    unfold stretch.edge(block + 1)
+  }
+
+  unfold stretch.edge(0)
+  unfold stretch.edge(stretch.blocks())
+}
+
 // The meters at which the stretch's blocks begin, and then the one at which the last ends.
 pub fn Stretch.block_edges(self) -> List<Int> {
+  claim result.size == @blocks() + 1 and every block, edge in result { edge == @edge(block) }
   claim every edge in result { @from <= edge <= @to }
 
   length = @to - @from
   blocks = length.ceil_div(block_length)
+  prove blocks == @blocks()
   List.filled_by(blocks + 1, index => @from + length * index / blocks)
 }
 

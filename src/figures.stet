@@ -2,14 +2,19 @@
 //
 // Nothing here runs. `compare` is proved to report what these say.
 import ./course { Course }
+import ./crowding { ComfortLimit, Stretch }
 import ./field { Field }
 import ./forecasts { Forecast }
 import ./formula { final_rate_of, tiring_of }
+import ./outcomes { StretchOutcome, WaterPeak }
 import ./pace { Pace, never_moves_backward }
 import ./race { Road }
 import ./roads { Closure, is_only_used_between }
 import ./times { Second, hundred_hours }
 import ./waves { Plan }
+
+// No runner finishes as late as this minute.
+pub const last_minute = 12_100
 
 // A field under one plan, in the entry list's order.
 pub spec data Runners { course: Course, paces: List<Pace> }
@@ -47,6 +52,105 @@ pub spec fn Runners.reached(self, meter: Int, minute: Int) -> Int {
   claim 0 <= result <= @paces.size
 
   @paces.count(pace => pace.position(@course, second_at(minute)) >= meter)
+}
+
+pub spec fn Runners.in_block(self, stretch: Stretch, block: Int, minute: Int) -> Int {
+  opaque
+
+  claim result >= 0
+
+  @paces.count(
+    pace => stretch.edge(block)
+      <= pace.position(@course, second_at(minute))
+      < stretch.edge(block + 1)
+  )
+}
+
+// In hundredths of a square meter.
+pub spec fn area_of(stretch: Stretch, block: Int) -> Int {
+  opaque
+  (stretch.edge(block + 1) - stretch.edge(block)) * stretch.width.units
+}
+
+// In hundredths of a runner per square meter, rounded up.
+pub spec fn density_of(runners: Int, area: Int) -> Int {
+  opaque
+
+  claim if runners == 0 { result == 0 }
+
+  if area > 0 { (runners * 10_000).ceil_div(area) } else { 0 }
+}
+
+pub spec fn Runners.density(self, stretch: Stretch, block: Int, minute: Int) -> Int {
+  density_of(@in_block(stretch, block, minute), area_of(stretch, block))
+}
+
+pub spec fn room_in(stretch: Stretch, block: Int, limit: ComfortLimit) -> Int {
+  opaque
+  max(area_of(stretch, block), 0) * limit.units / 10_000
+}
+
+// The runners that the stretch's first `blocks` blocks have no comfortable room for.
+pub spec fn Runners.excess(
+  self,
+  stretch: Stretch,
+  limit: ComfortLimit,
+  blocks: Int,
+  minute: Int,
+) -> Int {
+  opaque
+
+  claim result >= 0 and (blocks > 0 or result == 0)
+
+  if blocks <= 0 { return 0 }
+  @excess(stretch, limit, blocks - 1, minute)
+    + max(@in_block(stretch, blocks - 1, minute) - room_in(stretch, blocks - 1, limit), 0)
+}
+
+// These are the stretch's figures for the minutes before `until`.
+pub spec fn Runners.crowd(
+  self,
+  stretch: Stretch,
+  limit: ComfortLimit,
+  outcome: StretchOutcome,
+  until: Int,
+) -> Bool {
+  opaque
+  outcome.excess
+      == range_list(0, until).sum(minute => @excess(stretch, limit, stretch.blocks(), minute))
+    and outcome.crowded_minutes
+      == range_list(0, until).count(minute => @excess(stretch, limit, stretch.blocks(), minute) > 0)
+    and @peak_at(stretch, outcome.peak_density.units, Int(outcome.peak_at), until)
+}
+
+// No block is ever denser than `peak`. Unless that's zero, one first reaches it at the minute `at`.
+pub spec fn Runners.peak_at(self, stretch: Stretch, peak: Int, at: Int, until: Int) -> Bool {
+  opaque
+  peak >= 0
+    and (peak == 0
+      or 0 <= at < until
+        and any block in 0..stretch.blocks() { @density(stretch, block, at) == peak })
+    and every minute in 0..until {
+      every block in 0..stretch.blocks() {
+        @density(stretch, block, minute) <= if peak > 0 and minute < at { peak - 1 } else { peak }
+      }
+    }
+}
+
+// The runners who reach `meter` in the minute that ends at `minute`.
+pub spec fn Runners.demand(self, meter: Int, minute: Int) -> Int {
+  @reached(meter, minute) - @reached(meter, minute - 1)
+}
+
+pub spec fn Runners.drink(self, meter: Int, peak: WaterPeak, until: Int) -> Bool {
+  opaque
+  peak.runners >= 0
+    and (peak.runners == 0
+      or 0 <= Int(peak.at) < until and @demand(meter, Int(peak.at)) == peak.runners)
+    and every minute in 0..until {
+      @demand(meter, minute)
+        <= if peak.runners > 0 and minute < Int(peak.at) { peak.runners - 1 } else { peak.runners }
+    }
 }
 
 // A road closes at the last whole minute before anyone reaches it, and its cleanup begins at the

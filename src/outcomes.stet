@@ -3,12 +3,12 @@ import parallel
 import ./course { Course }
 import ./crowding { Density }
 import ./field { Field }
-import ./figures { Runners, closure_keeps_road_clear, runners_in }
+import ./figures { closure_keeps_road_clear, last_minute, runners_in }
 import ./forecasts { Forecast }
 import ./race { Race }
 import ./roads { Closure, is_only_used_between }
 import ./runners { fastest_first }
-import ./sweep { Findings, Sweeper, only_one_follows }
+import ./sweep { Findings, Sweeper, are_crowds, are_water_peaks, only_one_follows }
 import ./timeline { Timeline }
 import ./times { Minute }
 import ./waves { Plan }
@@ -117,18 +117,26 @@ fn plain_field(race: Race, entries: [Forecast], plan: Plan) -> Field {
   Field.new(Course.new(race.length, race.hills), runners, plan.start_times(runners))
 }
 
-// Each closure is the shortest that has no runner on the road outside it.
+// The crowds, the water and the closures are as figures.stet defines them, and no runner is on a
+// road outside its closure.
 spec fn Outcome.is_of(self, race: Race, field: Field) -> Bool {
-  @closures.size == race.roads.size and every i, road in race.roads {
-    runners_in(field).need(road, @closures[i])
-      and is_only_used_between(road, field, @closures[i].closes, @closures[i].reopens)
-  }
+  are_crowds(@stretches, race, runners_in(field), last_minute)
+    and @excess == @stretches.sum(stretch => stretch.excess)
+    and are_water_peaks(@water_peaks, race.water_tables, runners_in(field), last_minute)
+    and @closures.size == race.roads.size
+    and every i, road in race.roads {
+      runners_in(field).need(road, @closures[i])
+        and is_only_used_between(road, field, @closures[i].closes, @closures[i].reopens)
+    }
 }
 
 spec fn Outcome.reports(self, race: Race, plan: Str, findings: Findings) -> Bool {
   @plan == plan
     and @keeps_permits == closures_fit_permits(race, self)
     and @closures == findings.closures
+    and @stretches == findings.stretches
+    and @water_peaks == findings.water_peaks
+    and @excess == @stretches.sum(stretch => stretch.excess)
 }
 
 fn judge(race: Race, plan: Str, take findings: Findings) -> Outcome {

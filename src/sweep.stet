@@ -1,18 +1,18 @@
 // Follows a plan from its first start to its last finish, and keeps only what a comparison reports.
-part proofs/sweep
+part proofs/sweep, proofs/crowds
 
 import masks
 import cpu/simd512
-import ./cells { Cells, is_limit, limit_at, limit_decides }
+import ./cells { Cells, has_edges, is_limit, limit_at, limit_decides }
 import ./course { Course, is_effort }
-import ./crowding { Density }
-import ./figures { Runners, second_at }
+import ./crowding { ComfortLimit, Density, Stretch, edges_rise }
+import ./figures { Runners, area_of, density_of, last_minute, room_in, second_at }
 import ./forecasts { Forecast }
 import ./formula { final_rate_of, rates_cross_the_line, start_line_of, tiring_of }
 import ./outcomes { StretchOutcome, WaterPeak }
 import ./pace { Pace }
 import ./packs { Packs, pack_size }
-import ./race { Race, Road }
+import ./race { Race, Road, WaterTable }
 import ./roads { Closure }
 import ./sieve { ones_are_lanes }
 import ./squads { Squad, lanes_count_runners, line_up, members_where }
@@ -40,11 +40,17 @@ pub type Sweeper {
 }
 
 pub spec fn Sweeper.is_for(self, race: Race) -> Bool {
-  @course.length == race.length
+  race.is_laid_out()
+    and @course.length == race.length
     and @cells.are_on(@course)
     and are_road_limits(@road_limits, race, @course)
     and identical(@packs.steps, @course.steps)
     and @packs.are_of(@entries)
+    and are_tables(@table_cells, @cells, race.water_tables)
+    and @blocks.size == race.stretches.size
+    and every index, stretch in race.stretches {
+      are_blocks(@blocks[index], @cells, stretch, race.comfortable_density)
+    }
 }
 
 spec fn are_road_limits(limits: [(F32, F32)], race: Race, course: Course) -> Bool {
@@ -65,7 +71,30 @@ pub data Findings {
 
 pub spec fn Findings.are_of(self, race: Race, runners: Runners) -> Bool {
   @closures.size == race.roads.size
-    and every index, road in race.roads { runners.need(road, @closures[index]) }
+    and (every index, road in race.roads { runners.need(road, @closures[index]) })
+    and are_crowds(@stretches, race, runners, last_minute)
+    and are_water_peaks(@water_peaks, race.water_tables, runners, last_minute)
+}
+
+pub spec fn are_crowds(
+  outcomes: [StretchOutcome],
+  race: Race,
+  runners: Runners,
+  until: Int,
+) -> Bool {
+  outcomes.size == race.stretches.size and every index, stretch in race.stretches {
+    runners.crowd(stretch, race.comfortable_density, outcomes[index], until)
+  }
+}
+
+pub spec fn are_water_peaks(
+  peaks: [WaterPeak],
+  tables: [WaterTable],
+  runners: Runners,
+  until: Int,
+) -> Bool {
+  peaks.size == tables.size
+    and every index, table in tables { runners.drink(table.at, peaks[index], until) }
 }
 
 pub fn Sweeper.new(race: Race, take field: List<Forecast>) -> Sweeper {
@@ -74,28 +103,44 @@ pub fn Sweeper.new(race: Race, take field: List<Forecast>) -> Sweeper {
   claim if Course.new(race.length, race.hills) returns course { identical(result.course, course) }
 
   (steps, cells, road_limits, course) = survey(race)
-  blocks = race.stretches.map(stretch => {
-    edges = stretch.block_edges()
-    List.filled_by(edges.size - 1, i => {
-      area = (edges[i + 1] - edges[i]) * stretch.width.units
-      Block {
-        first_cell: cells.starting_at(edges[i]),
-        end_cell: cells.starting_at(edges[i + 1]),
-        area,
-        room: area * race.comfortable_density.units / 10_000,
-      }
-    })
-  })
-
+  blocks = race.stretches.map(stretch => blocks_of(cells, stretch, race.comfortable_density))
+  table_cells = race.water_tables.map(table => cells.starting_at(table.at))
+  proof tables_are_in_order(table_cells, cells, race.water_tables)
   Sweeper {
     packs: Packs.new(steps, field),
     blocks,
-    table_cells: race.water_tables.map(table => cells.starting_at(table.at)),
+    table_cells,
     road_limits,
     cells,
     course,
     entries: proof_only(old field),
   }
+}
+
+fn blocks_of(cells: Cells, stretch: Stretch, limit: ComfortLimit) -> List<Block> {
+  claim if has_edges(cells.ends, stretch) { are_blocks(result, cells, stretch, limit) }
+
+  edges = stretch.block_edges()
+  blocks = List.filled_by(edges.size - 1, i => {
+    area = (edges[i + 1] - edges[i]) * stretch.width.units
+    Block {
+      first_cell: cells.starting_at(edges[i]),
+      end_cell: cells.starting_at(edges[i + 1]),
+      area,
+      room: area * limit.units / 10_000,
+    }
+  })
+
+  proof edges_rise(stretch)
+  prove every i, block in blocks {
+    if has_edges(cells.ends, stretch) { block.is_on(cells, stretch, limit, i) }
+  } by {
+    prove cells.ends.has(stretch.edge(i)) and cells.ends.has(stretch.edge(i + 1))
+    unfold area_of(stretch, i)
+    unfold room_in(stretch, i, limit)
+  }
+
+  blocks
 }
 
 // The course's table is dropped here, so that the packs can have its memory.
@@ -106,6 +151,8 @@ fn survey(race: Race) -> (F64, Cells, List<(F32, F32)>, ProofOnly<Course>) {
     and identical(result.0, result.3.steps)
     and is_effort(result.0)
   claim result.1.are_on(result.3) and are_road_limits(result.2, race, result.3)
+  claim every stretch in race.stretches { has_edges(result.1.ends, stretch) }
+  claim every table in race.water_tables { result.1.ends.has(table.at) }
 
   course = Course.new(race.length, race.hills)
   road_limits = race.roads.map(road => (limit_at(course, road.from), limit_at(course, road.to)))
@@ -147,23 +194,54 @@ pub fn Sweeper.follow(self, race: Race, plan: Plan) -> Findings {
   var reached = List.filled(@table_cells.size, u32(0)), fronts = List<F32>(), rears = List<F32>()
   var tally = Tally.new(@cells, lineup, proof_only(@packs.list))
   var opening: Int = first
+  proof nothing_before(race, runners, uncrowded, first, last)
   while opening <= last {
     invariant first <= opening <= max(first, last + span) and tally.is_for(run)
     invariant fronts.size == opening - first and has_ends(run, fronts, rears, first)
+    invariant are_crowds(stretches, race, runners, opening)
+    invariant are_water_peaks(water_peaks, race.water_tables, runners, opening)
+    invariant have_reached(reached, race.water_tables, runners, opening - 1)
 
     tally.count(@cells, @packs.list, lineup, opening)
     for index, blocks in @blocks {
+      invariant stretches.size == race.stretches.size and every each, stretch in race.stretches {
+        runners.crowd(
+          stretch,
+          race.comfortable_density,
+          stretches[each],
+          if each < index { opening + span } else { opening },
+        )
+      }
+
+      spec place = Place {
+        runners,
+        stretch: race.stretches[index],
+        limit: race.comfortable_density,
+      }
+
+      proof blocks_have_runners(place, blocks, tally, opening)
       if tally.may_occupy(blocks[0].first_cell, blocks[blocks.size - 1].end_cell) {
-        add_crowds(edit stretches[index], blocks, tally, opening)
+        add_crowds(edit stretches[index], blocks, tally, opening, proof_only(place))
+      } else {
+        proof stretch_is_empty(place, stretches[index], opening, opening + span)
       }
     }
 
-    add_water(edit water_peaks, edit reached, @table_cells, tally, opening)
+    add_water(
+      edit water_peaks,
+      edit reached,
+      @table_cells,
+      tally,
+      opening,
+      proof_only(runners),
+      proof_only(race.water_tables),
+    )
     fronts.extend(tally.ends.fronts)
     rears.extend(tally.ends.rears)
     opening += span
   }
 
+  proof nothing_after(race, runners, stretches, water_peaks, first, last, opening)
   known: ProofOnly<(Run, Runners, Int)> = proof_only((run, runners, last))
   closures = List.filled_by(race.roads.size, index => {
     closure(race.roads[index], @road_limits[index], fronts, rears, first, known)
@@ -203,63 +281,168 @@ fn closure(
   Closure { closes: Minute(reached - 1), reopens: Minute(cleared + road.cleanup_minutes) }
 }
 
-simd fn add_crowds(edit outcome: StretchOutcome, blocks: [Block], tally: Tally, opening: Int) {
+simd fn add_crowds(
+  edit outcome: StretchOutcome,
+  blocks: [Block],
+  tally: Tally,
+  opening: Int,
+  place: ProofOnly<Place>,
+) {
+  proved require place.is_counted(blocks, tally, opening) and place.has(outcome, opening)
+  claim place.has(outcome, opening + span)
+
   simd512.enable()
-  var crowded_minutes = u32(0), most = 0, area = 1
-  for block in blocks {
+  var crowded_minutes = u32(0), excess = 0, most = 0, area = 1
+  for index, block in blocks {
+    invariant excess == range_list(0, span).sum(minute => place.excess(index, opening + minute))
+    invariant every minute in 0..span {
+      has_bit32(crowded_minutes, minute) == (place.excess(index, opening + minute) > 0)
+    }
+
+    invariant most >= 0 and area > 0 and place.peaks_at(density_of(most, area), index, opening)
+
     peak = tally.peak(block.first_cell, block.end_cell)
+    prove every minute in 0..span {
+      tally.in_cells(block.first_cell, block.end_cell, minute)
+        == place.in_block(index, opening + minute)
+    }
+
+    proof denser_block_peaks(place, index, opening, peak, most, area)
     if peak * area > most * block.area { (most, area) = (peak, block.area) }
+    proof excess_adds(place, index, opening, block.room)
     if peak <= block.room { continue }
 
     (runners, room) = (tally.between(block.first_cell, block.end_cell), u32(block.room))
-    var excess = 0
-    for minute in 0..span { excess += max(runners[minute], room) - room }
-    outcome.excess += excess
-    crowded_minutes |= masks.bitmask_x32(minute => runners[minute] > room)
+    var over = 0
+    for minute in 0..span {
+      invariant over == range_list(0, minute)
+        .sum(each => max(place.in_block(index, opening + each) - block.room, 0))
+
+      over += max(runners[minute], room) - room
+    }
+
+    excess += over
+    crowded = masks.bitmask_x32(minute => runners[minute] > room)
+    prove every minute in 0..span {
+      has_bit32(crowded_minutes | crowded, minute)
+        == (has_bit32(crowded_minutes, minute) or runners[minute] > room)
+    }
+
+    crowded_minutes |= crowded
   }
 
+  outcome.excess += excess
   outcome.crowded_minutes += crowded_minutes.count_ones()
-  if most * 10_000 <= outcome.peak_density.units * area { return }
+  proof density_is_least(most, area, outcome.peak_density.units)
+  if most * 10_000 > outcome.peak_density.units * area {
+    density = (most * 10_000).ceil_div(area)
+    prove density == density_of(most, area) by { unfold density_of(most, area) }
+    soonest = first_minute_at(density, blocks, tally, proof_only(opening), place)
+    (outcome.peak_density, outcome.peak_at) = (Density.units(density), Minute(opening + soonest))
+    proof peak_rises(place, old outcome, opening, density, soonest)
+  } else {
+    proof peak_stays(place, old outcome, opening, density_of(most, area))
+  }
 
-  // A density is rounded up, so fewer runners may have reached it sooner, in any of the blocks.
-  density = (most * 10_000).ceil_div(area)
+  proof span_adds_crowds(place, old outcome, outcome, opening, crowded_minutes)
+}
+
+// A density is rounded up, so fewer runners than at the peak may have reached it sooner, in any of
+// the blocks.
+inline fn first_minute_at(
+  density: Int,
+  blocks: [Block],
+  tally: Tally,
+  opening: ProofOnly<Int>,
+  place: ProofOnly<Place>,
+) -> Int {
+  proved require place.is_counted(blocks, tally, opening) and density > 0
+  claim place.is_first_at(density, blocks.size, opening, result)
+
   var soonest = span
-  for block in blocks {
+  for index, block in blocks {
+    invariant place.is_first_at(density, index, opening, soonest)
+
     too_few = (density - 1) * block.area / 10_000
+    prove every minute in 0..span {
+      (place.density(index, opening + minute) >= density)
+        == (tally.in_cells(block.first_cell, block.end_cell, minute) > too_few)
+    } by {
+      density_is_least(place.in_block(index, opening + minute), block.area, density - 1)
+    }
+
     if tally.peak(block.first_cell, block.end_cell) <= too_few { continue }
     column = tally.between(block.first_cell, block.end_cell)
     soonest = min(soonest, column.find_where(runners => runners > too_few) else panic("it peaks"))
   }
 
-  (outcome.peak_density, outcome.peak_at) = (Density.units(density), Minute(opening + soonest))
+  soonest
 }
 
 // `reached` has how many runners had reached each table by the minute before.
 simd fn add_water(
   edit peaks: [WaterPeak],
   edit reached: [u32],
-  tables: [Int],
+  cells: [Int],
   tally: Tally,
   opening: Int,
+  runners: ProofOnly<Runners>,
+  tables: ProofOnly<List<WaterTable>>,
 ) {
+  proved require is_tally_of(tally, runners, opening) and are_tables(cells, tally.run.cells, tables)
+  proved require are_water_peaks(peaks, tables, runners, opening)
+    and have_reached(reached, tables, runners, opening - 1)
+  claim are_water_peaks(peaks, tables, runners, opening + span)
+    and have_reached(reached, tables, runners, opening + span - 1)
+
   simd512.enable()
   var beyond = tally.finished, end = tally.finish_cell
-  for table, cell in reverse tables {
+  for table, cell in reverse cells {
+    invariant 0 < end <= tally.finish_cell and every earlier in 0..table { cells[earlier] <= end }
+    invariant every minute in 0..span {
+      beyond[minute] == tally.run.passed_cut(tally.opening + minute * 60, end - 1)
+    }
+
+    invariant peaks.size == tables.size
+      and reached.size == tables.size
+      and every each, peak in peaks {
+        runners.drink(tables[each].at, peak, if each < table { opening } else { opening + span })
+          and reached[each] == runners.reached(
+            tables[each].at,
+            if each < table { opening - 1 } else { opening + span - 1 },
+          )
+      }
+
     passing = tally.between(cell, end)
     for minute in 0..span { beyond[minute] += passing[minute] }
     end = cell
+    spec meter = tables[table].at
+    proof cut_is_meter(tally, runners, opening, cell, meter)
+    prove every minute in 0..span { beyond[minute] == runners.reached(meter, opening + minute) }
 
     var demands: Counts = [0; span], most = u32(0)
     for minute in 0..span {
+      invariant every done in 0..minute {
+        demands[done] == runners.demand(meter, opening + done) and demands[done] <= most
+      }
+
+      invariant most == 0 or any done in 0..minute { demands[done] == most }
+
       demands[minute] = beyond[minute]
         - if minute == 0 { reached[table] } else { beyond[minute - 1] }
       most = max(most, demands[minute])
     }
 
     reached[table] = beyond[span - 1]
+    spec before = peaks[table]
     if most > peaks[table].runners {
-      soonest = masks.bitmask_x32(minute => demands[minute] == most).trailing_zeros()
+      proof unfold runners.drink(meter, before, opening)
+      at_most = masks.bitmask_x32(minute => demands[minute] == most)
+      soonest = at_most.trailing_zeros()
+      proof lowest_bit(at_most)
       peaks[table] = WaterPeak { runners: most, at: Minute(opening + soonest) }
     }
+
+    proof span_adds_water(runners, meter, before, peaks[table], opening, demands)
   }
 }

@@ -1,9 +1,6 @@
 // Why what's counted in lanes and steps is true of the runners and their meters.
 part of sweep
 
-// No runner finishes as late as this minute.
-const last_minute = 12_100
-
 // The run has as many runners past each meter's limit as the plain version has at that meter or
 // beyond it.
 spec fn is_run_of(run: Run, runners: Runners) -> Bool {
