@@ -153,6 +153,14 @@ pub spec fn Runners.drink(self, meter: Int, peak: WaterPeak, until: Int) -> Bool
     }
 }
 
+pub spec fn Runners.finish_by(self, minute: Int) -> Bool {
+  @reached(@course.length, minute) == @paces.size
+}
+
+pub spec fn Runners.last_finish_at(self, minute: Int) -> Bool {
+  @finish_by(minute) and not @finish_by(minute - 1)
+}
+
 // A road closes at the last whole minute before anyone reaches it, and its cleanup begins at the
 // first when everyone has left it.
 pub spec fn Runners.need(self, road: Road, closure: Closure) -> Bool {

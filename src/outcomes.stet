@@ -51,6 +51,10 @@ pub fn compare(race: Race, take entries: List<Forecast>) -> Comparison {
 
   claim if succeeds { is_best_permitted(result.recommended, result.outcomes) }
 
+  // Only a plan that would start someone too late is refused.
+  claim succeeds
+    == every plan in race.plans { plan.starts_in_time(forecasts.times_of(old entries)) }
+
   // Each plan's figures are those of its runners' plain positions.
   claim if succeeds {
     result.outcomes.size == race.plans.size and every index, plan in race.plans {
@@ -117,11 +121,11 @@ fn plain_field(race: Race, entries: [Forecast], plan: Plan) -> Field {
   Field.new(Course.new(race.length, race.hills), runners, plan.start_times(runners))
 }
 
-// The crowds, the water and the closures are as figures.stet defines them, and no runner is on a
-// road outside its closure.
+// The figures are as figures.stet defines them, and no runner is on a road outside its closure.
 spec fn Outcome.is_of(self, race: Race, field: Field) -> Bool {
   are_crowds(@stretches, race, runners_in(field), last_minute)
-    and @excess == @stretches.sum(stretch => stretch.excess)
+    and @sums_up_stretches()
+    and runners_in(field).last_finish_at(Int(@last_finish))
     and are_water_peaks(@water_peaks, race.water_tables, runners_in(field), last_minute)
     and @closures.size == race.roads.size
     and every i, road in race.roads {
@@ -130,13 +134,20 @@ spec fn Outcome.is_of(self, race: Race, field: Field) -> Bool {
     }
 }
 
+spec fn Outcome.sums_up_stretches(self) -> Bool {
+  @excess == @stretches.sum(stretch => stretch.excess)
+    and (every stretch in @stretches { stretch.peak_density <= @peak_density })
+    and (@peak_density == 0 or any stretch in @stretches { stretch.peak_density == @peak_density })
+}
+
 spec fn Outcome.reports(self, race: Race, plan: Str, findings: Findings) -> Bool {
   @plan == plan
     and @keeps_permits == closures_fit_permits(race, self)
     and @closures == findings.closures
+    and @last_finish == findings.last_finish
     and @stretches == findings.stretches
     and @water_peaks == findings.water_peaks
-    and @excess == @stretches.sum(stretch => stretch.excess)
+    and @sums_up_stretches()
 }
 
 fn judge(race: Race, plan: Str, take findings: Findings) -> Outcome {

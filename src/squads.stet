@@ -99,7 +99,16 @@ pub spec fn Lineup.is_sound(self, packs: [Pack], start_line: F32) -> Bool {
 // Each runner is in exactly one lane, and finishes their expected time after their start.
 pub spec fn Lineup.is_of(self, packs: Packs, starts: [Int]) -> Bool {
   (every squad in @squads { squad.is_of(packs, starts) })
-    and every rank in 0..starts.size { times_in(@squads, packs.list, rank) == 1 }
+    and (every rank in 0..starts.size { times_in(@squads, packs.list, rank) == 1 })
+    and every stay in @stays { is_a_finish(stay.to, packs, starts) }
+}
+
+// Some runner finishes in the minute that ends then.
+pub spec fn is_a_finish(minute: Int, packs: Packs, starts: [Int]) -> Bool {
+  opaque
+  starts.size == packs.field.size and any rank in 0..starts.size {
+    (starts[rank] + packs.field[rank].seconds()).ceil_div(60) == minute
+  }
 }
 
 pub spec fn Squad.is_of(self, packs: Packs, starts: [Int]) -> Bool {
@@ -133,6 +142,7 @@ pub simd fn line_up(packs: Packs, releases: [Release], starts: ProofOnly<List<In
   for done, release in releases {
     invariant lineup.is_sound(packs.list, start_line)
     invariant every squad in lineup.squads { squad.is_of(packs, starts) }
+    invariant every stay in lineup.stays { is_a_finish(stay.to, packs, starts) }
     invariant every rank in 0..starts.size {
       times_in(lineup.squads, packs.list, rank) == releases[..done].count(each => each.has(rank))
     }
@@ -141,6 +151,7 @@ pub simd fn line_up(packs: Packs, releases: [Release], starts: ProofOnly<List<In
     for index, pack in packs.list {
       invariant lineup.is_sound(packs.list, start_line)
       invariant every squad in lineup.squads { squad.is_of(packs, starts) }
+      invariant every stay in lineup.stays { is_a_finish(stay.to, packs, starts) }
       invariant every rank in 0..starts.size {
         times_in(lineup.squads, packs.list, rank)
           == releases[..done].count(each => each.has(rank))
@@ -198,6 +209,7 @@ inline fn squad_of(
   claim result.0.pack == index and result.0.members == members and result.0.is_of(packs, starts)
   claim result.0.is_sound(packs.list[index], start_line)
   claim result.1.covers(result.0, packs.list[index], start_line)
+    and is_a_finish(result.1.to, packs, starts)
 
   pack = packs.list[index]
   var finishes: Seconds = [0; pack_size]

@@ -15,7 +15,7 @@ import ./packs { Packs, pack_size }
 import ./race { Race, Road, WaterTable }
 import ./roads { Closure }
 import ./sieve { ones_are_lanes }
-import ./squads { Squad, lanes_count_runners, line_up, members_where }
+import ./squads { Squad, is_a_finish, lanes_count_runners, line_up, members_where }
 import ./tally { Counts, Run, Tally, all_have_finished }
 import ./times { Minute, hundred_hours }
 import ./waves { Plan, Release, count_by_source, release_all, sorting_keeps_starts }
@@ -72,6 +72,7 @@ pub data Findings {
 pub spec fn Findings.are_of(self, race: Race, runners: Runners) -> Bool {
   @closures.size == race.roads.size
     and (every index, road in race.roads { runners.need(road, @closures[index]) })
+    and runners.last_finish_at(Int(@last_finish))
     and are_crowds(@stretches, race, runners, last_minute)
     and are_water_peaks(@water_peaks, race.water_tables, runners, last_minute)
 }
@@ -162,11 +163,13 @@ fn survey(race: Race) -> (F64, Cells, List<(F32, F32)>, ProofOnly<Course>) {
 pub fn Sweeper.follow(self, race: Race, plan: Plan) -> Findings {
   spec runners = @runners(plan)
   proved require @is_for(race)
+  claim succeeds == plan.starts_in_time(forecasts.times_of(@entries))
   claim if succeeds {
     runners.follow(plan, @entries) and result.are_of(race, runners)
   }
 
   spec starts = plan.starts_of(forecasts.times_of(@packs.field))
+  proof ranks_keep_starts(plan, @packs, @entries)
   releases = plan.releases(@packs.field)
   lineup = line_up(@packs, releases, proof_only(starts))
   first = releases[0].opened
@@ -179,6 +182,7 @@ pub fn Sweeper.follow(self, race: Race, plan: Plan) -> Findings {
     run_has_plain_positions(run, runners, @packs, starts)
     prove 0 <= last <= 2 * hundred_hours / 60 and every stay in lineup.stays { stay.to <= last }
     race_lasts(run, runners, first, last)
+    someone_is_last(runners, @packs, starts, first, last)
     prove runners.paces.size > 0 and first < hundred_hours / 60
   }
 

@@ -53,6 +53,10 @@ pub spec fn Plan.start_of(self, times: [Int], runner: Int) -> Int {
   @slot_of(times, runner) * 60 / @runners_per_minute
 }
 
+pub spec fn Plan.starts_in_time(self, times: [Int]) -> Bool {
+  every runner in 0..times.size { @start_of(times, runner) < hundred_hours }
+}
+
 spec fn Plan.slot_of(self, times: [Int], runner: Int) -> Int {
   require 0 <= runner < times.size
 
@@ -144,7 +148,7 @@ fn Plan.wave_of(self, runner: Runner) -> Wave {
 // fires while another is still crossing has to wait for it.
 pub fn Plan.start_times(self, runners: [Runner]) -> List<Second> {
   spec times = times_of(runners)
-  claim succeeds == every i in 0..runners.size { @start_of(times, i) < hundred_hours }
+  claim succeeds == @starts_in_time(times)
   claim if succeeds {
     result.size == runners.size and every i, start in result { start == @start_of(times, i) }
   }
@@ -288,7 +292,7 @@ fn Plan.calls(self, field: [Forecast]) -> List<Call> {
 pub fn Plan.releases(self, field: [Forecast]) -> List<Release> {
   spec times = forecasts.times_of(field)
   proved require is_ascending(times)
-  claim succeeds == every rank in 0..field.size { @start_of(times, rank) < hundred_hours }
+  claim succeeds == @starts_in_time(times)
   claim if succeeds { release_all(result, @starts_of(times)) }
 
   calls = @calls(field)

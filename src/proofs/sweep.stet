@@ -65,6 +65,9 @@ proof fn ranks_keep_starts(plan: Plan, packs: Packs, entries: [Forecast]) {
     prove range_list(0, entries.size)[entry] == entry
   }
 
+  claim plan.starts_in_time(forecasts.times_of(packs.field))
+    == plan.starts_in_time(forecasts.times_of(entries))
+
   sorting_keeps_starts(
     plan,
     forecasts.times_of(entries),
@@ -358,5 +361,23 @@ proof fn ends_are_runners(
   } by {
     unfold run.has_ends((first + index) * 60, front, rears[index])
     passed_is_reached(run, runners, meter, limit, first + index)
+  }
+}
+
+proof fn someone_is_last(runners: Runners, packs: Packs, starts: [Int], first: Int, last: Int) {
+  require has_ranked_paces(runners, packs, starts), is_a_finish(last, packs, starts)
+  require runs_between(runners, first, last), 0 <= last <= last_minute
+  claim runners.last_finish_at(last)
+
+  unfold runs_between(runners, first, last)
+  unfold is_a_finish(last, packs, starts)
+  prove every rank in 0..starts.size {
+    if (starts[rank] + packs.field[rank].seconds()).ceil_div(60) == last {
+      not runners.finish_by(last - 1)
+    }
+  } by {
+    pace = runners.paces[packs.entries[rank]]
+    prove pace.position(runners.course, second_at(last - 1)) < runners.course.length
+    unfold runners.reached(runners.course.length, last - 1)
   }
 }
