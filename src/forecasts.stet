@@ -2,7 +2,7 @@
 // it.
 import csv
 import ./runners { Fade, Runner, default_fade }
-import ./times { FinishTime, hundred_hours }
+import ./times { FinishTime, hundred_hours, sixtieths, small_number, spelled_seconds }
 
 // A runner's expected time and fade, in four bytes.
 pub type Forecast { bits: u32 } where 128 <= bits < hundred_hours * 128 and bits % 128 <= 99
@@ -114,6 +114,8 @@ inline fn find_cell(bytes: [u8], at: Int) -> (Int, Int, Int)? {
 
 // Reads a number of one or two digits.
 inline fn read_small(cell: [u8]) -> Fade? {
+  claim (result else -1) == small_number(cell)
+
   match cell {
     [ones] if ones.is_digit() => ones - '0'
     [tens, ones] if tens.is_digit() and ones.is_digit() => (tens - '0') * 10 + (ones - '0')
@@ -121,7 +123,10 @@ inline fn read_small(cell: [u8]) -> Fade? {
   }
 }
 
+// `FinishTime.read` is proved to read the same times.
 inline fn read_finish(cell: [u8]) -> Int? {
+  claim (result else 0) == max(spelled_seconds(cell), 0) and result != 0
+
   if cell.size is not 4 | 5 | 7 | 8 { return none }
   colon = if cell.size is 4 | 7 { 1 } else { 2 }
   var seconds = (try read_small(cell[..colon])) * 3600 + (try read_sixtieths(cell[colon..])) * 60
@@ -131,34 +136,69 @@ inline fn read_finish(cell: [u8]) -> Int? {
 
 // Reads a colon and two digits.
 inline fn read_sixtieths(text: [u8]) -> Int? {
+  require text.size >= 3
+  claim (result else -1) == sixtieths(text[..3]) and (result else 0) >= 0
+
   number = try read_small(text[1..3])
   if text[0] == ':' and number < 60 { number } else { none }
 }
 
 // A hash table of the bibs so far, which keeps just 32 more bits of each one's hash.
 type Bibs { slots: List<u32> }
+  claim @slots.size >= max_probes
 
 // Bibs that were chosen to collide go to the plain version, and can't make this slow.
 const max_probes = 256
 
-fn Bibs.new(most: Int) -> Bibs { Bibs { slots: List.filled(2 * most + max_probes, 0) } }
+fn Bibs.new(most: Size) -> Bibs { Bibs { slots: List.filled(2 * most + max_probes, 0) } }
+
+// Whether a search for this hash would find it.
+spec fn Bibs.has(self, hash: u64) -> Bool {
+  home = home_of(hash, @slots.size)
+  any at in home..home + max_probes {
+    @slots[at] == tag_of(hash) and every earlier in home..at { @slots[earlier] != 0 }
+  }
+}
 
 // Returns true only if the bib isn't blank, and is certainly new.
 inline fn Bibs.add(edit self, bib: [u8]) -> Bool {
+  claim if result {
+    bib.size > 0 and not (old self).has(hash_of(bib)) and @has(hash_of(bib))
+  }
+
+  claim every hash: u64 {
+    if (old self).has(hash) { @has(hash) }
+  }
+
   if bib.is_empty() { return false }
 
-  var hash = u64(0xcbf2_9ce4_8422_2325)
-  for byte in bib { hash = (hash ^ byte) *% 0x100_0000_01b3 }
-  hash = (hash ^ (hash >> 32)) *% 0x9e37_79b9_7f4a_7c15
-  tag = u32.wrap(hash) | 1
-  home = Int(hash.mul_high(u64(@slots.size - max_probes)))
-  for edit slot in @slots[home..home + max_probes] {
-    if slot == tag { return false }
-    if slot == 0 {
-      slot = tag
+  hash = hash_of(bib)
+  (home, tag) = (home_of(hash, @slots.size), tag_of(hash))
+  for at in home..home + max_probes {
+    invariant @slots == old @slots
+      and every earlier in home..at { @slots[earlier] != 0 and @slots[earlier] != tag }
+
+    if @slots[at] == tag { return false }
+    if @slots[at] == 0 {
+      @slots[at] = tag
       return true
     }
   }
 
   false
+}
+
+inline fn hash_of(bib: [u8]) -> u64 {
+  var hash = u64(0xcbf2_9ce4_8422_2325)
+  for byte in bib { hash = (hash ^ byte) *% 0x100_0000_01b3 }
+  (hash ^ (hash >> 32)) *% 0x9e37_79b9_7f4a_7c15
+}
+
+inline fn tag_of(hash: u64) -> u32 { u32.wrap(hash) | 1 }
+
+inline fn home_of(hash: u64, slots: Size) -> Int {
+  require slots >= max_probes
+  claim 0 <= result <= slots - max_probes
+
+  Int(hash.mul_high(u64(slots - max_probes)))
 }

@@ -42,3 +42,53 @@ test "a list with a few bytes changed is read as the plain version reads it" (ch
     expect_as_plain(text)
   }
 }
+
+test "what the quick reader leaves alone is still read, or refused" {
+  expect parse("bib,finish,fade\n1,3:00,007\n") == [Forecast.new(FinishTime { seconds: 10_800 }, 7)]
+  text = each(
+    "bib,finish\n",
+    "bib,finish, BIB\n1,3:00,2\n",
+    "bib,finish\n ,3:00\n",
+    "bib,finish\n1,0:00:00\n",
+    "bib,finish\n1,3:60\n",
+    "bib,finish\n1,3.00\n",
+    "bib,finish,fade\n1,3:00,100\n",
+  )
+  expect parse_usual(text) is none
+  expect parse(text) fails _
+}
+
+test "bibs that crowd one place in the table go to the plain version" {
+  slots = 2 * (max_probes + 3) + max_probes
+  var text = "bib,finish\n", rows = 0, bib = 0
+  while rows <= max_probes {
+    bib += 1
+    if home_of(hash_of("{bib}"), slots) == 0 {
+      text.add("{bib},3:00\n")
+      rows += 1
+    }
+  }
+
+  text.add("\n")
+  expect parse_usual(text) is none
+  expect parse(text).size == rows
+}
+
+// Splitting rows and cells isn't proved, so this tries every short way to write a second row's bib
+// or another column, at the start, in the middle and at the end of a row.
+test "every short cell is read as the plain version reads it" {
+  set_time_limit(120s)
+  (before, after) = each(
+    ("bib,finish\n1,3:00\n", ",4:00\n"),
+    ("finish,bib\n3:00,\"\"\"\"\n4:00,", ""),
+    ("bib,x,finish\n1,", ",3:00"),
+    ("bib,finish,fade\n1,3:00,", ""),
+    ("", "bib,finish\n1,3:00\n"),
+    ("bib,finish,", "\n1,3:00,2\n"),
+  )
+  var cells: List<Text> = [""]
+  for _ in 0..5 {
+    cells = cells.flat_map(cell => ["1", ",", "\"", " ", "\r", "\n"].map(next => "{cell}{next}"))
+    for cell in cells { expect_as_plain("{before}{cell}{after}") }
+  }
+}

@@ -7,8 +7,41 @@ pub type Second = i32 where 0 <= it <= 1_000_000
 // Hours are written with at most two digits, so every written time is less than this.
 pub const hundred_hours = 100 * 3600
 
+// The number that one or two digits spell, or -1.
+pub spec fn small_number(text: [u8]) -> Int {
+  if not text.all(byte => byte.is_digit()) { return -1 }
+  if text.size == 1 {
+    text[0] - '0'
+  } else if text.size == 2 {
+    (text[0] - '0') * 10 + (text[1] - '0')
+  } else {
+    -1
+  }
+}
+
+// The number below 60 that a colon and two digits spell, or -1.
+pub spec fn sixtieths(text: [u8]) -> Int {
+  if text.size == 3 and text[0] == ':' and small_number(text[1..]) < 60 {
+    small_number(text[1..])
+  } else {
+    -1
+  }
+}
+
+// The seconds that H:MM or H:MM:SS spells, with one or two digits for the hours, or -1.
+pub spec fn spelled_seconds(text: [u8]) -> Int {
+  if text.size is not 4 | 5 | 7 | 8 { return -1 }
+  colon = text.size % 3
+  (hours, minutes) = (small_number(text[..colon]), sixtieths(text[colon..colon + 3]))
+  seconds = if text.size >= 7 { sixtieths(text[colon + 3..]) } else { 0 }
+  if hours < 0 or minutes < 0 or seconds < 0 { -1 } else { hours * 3600 + minutes * 60 + seconds }
+}
+
 // Reads H:MM or H:MM:SS, and returns the seconds.
 fn read_seconds(text: Str) -> Int? {
+  claim if spelled_seconds(text) >= 0 { result == spelled_seconds(text) }
+
+  proof if spelled_seconds(text) >= 0 { time_has_parts(text) }
   parts = text.split(':').list()
   if parts.size is not 2 | 3 or parts[0].size > 2 { return none }
   hours = try parts[0].parse_digits(10)
@@ -17,7 +50,28 @@ fn read_seconds(text: Str) -> Int? {
   Int(hours) * 3600 + minutes * 60 + seconds
 }
 
+proof fn time_has_parts(text: [u8]) {
+  require spelled_seconds(text) >= 0
+
+  spec colon = text.size % 3
+  spec hours = text[..colon]
+  spec minutes = text[colon + 1..colon + 3]
+  claim text.parts(':')
+    == if text.size >= 7 { [hours, minutes, text[colon + 4..]] } else { [hours, minutes] }
+  claim hours.parse_digits(10) == small_number(hours)
+
+  parts_join(hours, ':', minutes)
+  if text.size >= 7 {
+    prove text == hours + [':'] + minutes + [':'] + text[colon + 4..]
+    parts_join(hours + [':'] + minutes, ':', text[colon + 4..])
+  } else {
+    prove text == hours + [':'] + minutes
+  }
+}
+
 fn read_sixtieths(text: Str) -> Int? {
+  claim if text.size == 2 and 0 <= small_number(text) < 60 { result == small_number(text) }
+
   number = try text.parse_digits(10)
   if text.size == 2 and number < 60 { Int(number) } else { none }
 }
@@ -55,6 +109,10 @@ pub FinishTime is FromText {
   misfit = "must be a finish time such as 3:45 or 3:45:30"
 
   fn read(text: Str) -> FinishTime? {
+    claim if spelled_seconds(text) > 0 {
+      result is some(time) and time.seconds == spelled_seconds(text)
+    }
+
     seconds = try read_seconds(text)
     if seconds > 0 { FinishTime { seconds } } else { none }
   }
