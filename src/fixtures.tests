@@ -31,3 +31,30 @@ pub fn lineup_of(packs: Packs, plan: Plan) -> Lineup {
   spec starts = plan.starts_of(forecasts.times_of(packs.field))
   line_up(packs, plan.releases(packs.field), proof_only(starts))
 }
+
+// A line that's worked one slot at a time, and shares no code with the real one.
+pub fn plain_starts(plan: Plan, times: [Int]) -> List<Int> {
+  guns = times.map(time => {
+    wave = plan.waves.count(wave => wave.under is some(limit) and time >= limit.seconds)
+    Int(plan.waves[wave].gun)
+  })
+
+  rate = plan.runners_per_minute
+  var waiting = List.filled_by(times.size, i => i), starts = List.filled(times.size, 0)
+  var slot = (guns.min() else 0) * rate
+  while waiting.find_min_by(i => (guns[i], times[i], i)) is some(next) {
+    if guns[waiting[next]] * rate <= slot { starts[waiting.remove(next)] = slot * 60 / rate }
+    slot += 1
+  }
+
+  starts
+}
+
+// From one wave to twelve, whose limits are `step` apart and whose guns fire in any order.
+pub fn any_waves(first_limit: Int, step: Int, last_gun: Int) -> List<Wave> {
+  count = 1 + Sim.below(12)
+  List.filled_by(
+    count,
+    i => wave(Sim.below(last_gun + 1), if i < count - 1 { first_limit + i * step } else { none }),
+  )
+}

@@ -1,7 +1,7 @@
 import sim
 import ./course { Hill, Percent }
 import ./crowding { Stretch }
-import ./fixtures { any_runners, even_runners, wave }
+import ./fixtures { any_runners, any_waves, even_runners, plain_starts, wave }
 import ./forecasts { of_runners }
 import ./pace { Pace }
 import ./race { Road, WaterTable }
@@ -85,7 +85,7 @@ fn any_road(from: Int, to: Int) -> Road {
 }
 
 fn any_plan(name: Str) -> Plan {
-  waves = [wave(Sim.below(6), under: 300), wave(Sim.below(6))]
+  waves = any_waves(sim.one_of([50, 300]), 50, 5)
   Plan { name, runners_per_minute: 2 + Sim.below(20), waves }
 }
 
@@ -93,8 +93,8 @@ fn any_plan(name: Str) -> Plan {
 // fits in.
 fn plain_outcome(race: Race, runners: [Runner], plan: Plan) -> Outcome {
   course = Course.new(race.length, race.hills)
-  starts = plan.start_times(runners)
-  paces = List.filled_by(runners.size, i => Pace.new(course, runners[i], starts[i]))
+  starts = plain_starts(plan, runners.map(runner => runner.finish.seconds))
+  paces = List.filled_by(runners.size, i => Pace.new(course, runners[i], i32(starts[i])))
   minutes =
     List.filled_by(30, minute => paces.map(pace => Int(pace.position(course, i32(minute * 60)))))
   stretches =
@@ -203,7 +203,7 @@ fn any_long_race() -> Race {
     plans: List.filled_by(2, i => Plan {
       name: "{i}",
       runners_per_minute: sim.one_of([3, 47, 600, Int.max_value()]),
-      waves: [wave(Sim.below(40), 1200), wave(Sim.below(40), 1230), wave(Sim.below(40))],
+      waves: any_waves(sim.one_of([1140, 1200]), sim.one_of([1, 30]), 39),
     }),
   }
 }

@@ -1,5 +1,5 @@
 import sim
-import ./fixtures { even_runners }
+import ./fixtures { even_runners, plain_starts }
 import ./forecasts { of_runners }
 
 fn starts_of(runners_per_minute: Int, take waves: List<Wave>, times: [Int]) -> List<Second> {
@@ -51,24 +51,6 @@ test "nobody jumps the gun, and no minute lets too many through" (
     expect start >= 60 * if times[i] < 4 { fast_gun } else { slow_gun }
     expect starts.count(other => start <= other < start + 60) <= rate
   }
-}
-
-// A line that's worked one slot at a time, and shares no code with the real one.
-fn plain_starts(plan: Plan, times: [Int]) -> List<Int> {
-  guns = times.map(time => {
-    wave = plan.waves.count(wave => wave.under is some(limit) and time >= limit.seconds)
-    Int(plan.waves[wave].gun)
-  })
-
-  rate = plan.runners_per_minute
-  var waiting = List.filled_by(times.size, i => i), starts = List.filled(times.size, 0)
-  var slot = (guns.min() else 0) * rate
-  while waiting.find_min_by(i => (guns[i], times[i], i)) is some(next) {
-    if guns[waiting[next]] * rate <= slot { starts[waiting.remove(next)] = slot * 60 / rate }
-    slot += 1
-  }
-
-  starts
 }
 
 test "any number of waves start as at a line that's worked a slot at a time" (size: u8) {
