@@ -128,19 +128,12 @@ pub fn Cells.new(race: Race, course: Course) -> Cells {
       and every end in ends { 0 <= end <= race.length }
 
     edges = stretch.block_edges()
-    prove every block in 0..=stretch.blocks() {
-      edges[block] == stretch.edge(block) and edges.has(stretch.edge(block))
-    }
 
     ends.append(edges)
   }
 
-  for done, table in race.water_tables {
+  for table in race.water_tables {
     invariant every stretch in race.stretches { has_edges(ends, stretch) }
-    invariant every each in 0..done { ends.has(race.water_tables[each].at) }
-    invariant ends.has(0)
-      and ends.has(race.length)
-      and every end in ends { 0 <= end <= race.length }
 
     ends.push(table.at)
   }
@@ -171,7 +164,6 @@ pub fn Cells.new(race: Race, course: Course) -> Cells {
 
   // Nobody passes the last cell. A window's width may be rounded up by two, so it has two limits.
   limits.grow_by(2, -F32.infinity())
-  prove are_limits(limits, ends.size)
 
   top_bucket = bucket_of(limits[0]) + 1
   Cells { by_bucket: count_by_bucket(limits, ends.size, top_bucket + 2), ends, limits, top_bucket }
@@ -184,14 +176,11 @@ fn count_by_bucket(limits: [F32], cuts: Size, buckets: Int) -> List<u32> {
 
   prove every later in 0..cuts {
     every cut in 0..later { bucket_of(limits[later]) <= bucket_of(limits[cut]) }
-  } by {
-    buckets_grow(limits[later], limits[cut])
   }
 
   var by_bucket = List<u32>(), cell = cuts
   for bucket in 0..buckets {
     invariant by_bucket.size == bucket and 0 <= cell <= cuts
-    invariant every done, count in by_bucket { counts_limits(limits, cuts, done, count) }
     invariant every cut in cell..cuts { bucket_of(limits[cut]) < bucket }
 
     while cell > 0 and bucket_of(limits[cell - 1]) < bucket {
@@ -239,7 +228,6 @@ pub proof fn bucket_has_cell(cells: Cells, steps: F32) {
       and (cut < cells.by_bucket[bucket] or steps >= limit)
   } by {
     if limit <= steps { buckets_grow(limit, steps) } else { buckets_grow(steps, limit) }
-    buckets_grow(limit, cells.limits[0])
   }
 }
 

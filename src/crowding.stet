@@ -43,13 +43,7 @@ pub spec fn Stretch.edge(self, block: Int) -> Int {
 
 pub proof fn edges_rise(stretch: Stretch) {
   claim stretch.edge(0) == stretch.from and stretch.edge(stretch.blocks()) == stretch.to
-  claim every block in 0..stretch.blocks() { stretch.edge(block) < stretch.edge(block + 1) } by {
-    unfold stretch.edge(block)
-    unfold stretch.edge(block + 1)
-  }
-
-  unfold stretch.edge(0)
-  unfold stretch.edge(stretch.blocks())
+  claim every block in 0..stretch.blocks() { stretch.edge(block) < stretch.edge(block + 1) }
 }
 
 // The meters at which the stretch's blocks begin, and then the one at which the last ends.
@@ -59,7 +53,6 @@ pub fn Stretch.block_edges(self) -> List<Int> {
 
   length = @to - @from
   blocks = length.ceil_div(block_length)
-  prove blocks == @blocks()
   List.filled_by(blocks + 1, index => @from + length * index / blocks)
 }
 

@@ -179,7 +179,6 @@ pub proof fn closure_keeps_road_clear(field: Field, road: Road, closure: Closure
   (closes, cleared) = (Int(closure.closes), Int(closure.reopens) - road.cleanup_minutes)
   runners = runners_in(field)
   unfold runners.reached(road.from, closes)
-  unfold runners.reached(road.to, cleared)
   prove every runner in 0..field.size() {
     every now: Second {
       (now > closes * 60 or field.position(runner, now) < road.from)
@@ -189,7 +188,6 @@ pub proof fn closure_keeps_road_clear(field: Field, road: Road, closure: Closure
     pace = runners.paces[runner]
     prove identical(pace, field.pace(runner))
     prove pace.position(field.course, second_at(closes)) < road.from
-    prove pace.position(field.course, second_at(cleared)) >= road.to
     if now <= closes * 60 {
       never_moves_backward(pace, field.course, now, second_at(closes))
     }

@@ -175,9 +175,6 @@ inline fn Bibs.add(edit self, bib: [u8]) -> Bool {
   hash = hash_of(bib)
   (home, tag) = (home_of(hash, @slots.size), tag_of(hash))
   for at in home..home + max_probes {
-    invariant @slots == old @slots
-      and every earlier in home..at { @slots[earlier] != 0 and @slots[earlier] != tag }
-
     if @slots[at] == tag { return false }
     if @slots[at] == 0 {
       @slots[at] = tag

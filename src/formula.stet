@@ -50,23 +50,6 @@ pub proof fn rates_cross_the_line(steps: F64, seconds: Int, fade: Int) {
   spec final_rate = final_rate_of(steps, seconds, fade)
   spec tiring = tiring_of(steps, seconds, fade)
   claim takes(final_rate, tiring, seconds, start_line_of(steps))
-
-  prove are_rates(final_rate, tiring) by {
-    unfold final_rate_of(steps, seconds, fade)
-    unfold tiring_of(steps, seconds, fade)
-  }
-
-  prove start_line_of(steps) <= steps_with(final_rate, tiring, seconds) by {
-    unfold final_rate_of(steps, seconds, fade)
-    unfold tiring_of(steps, seconds, fade)
-    unfold steps_with(final_rate, tiring, seconds)
-  }
-
-  prove steps_with(final_rate, tiring, seconds - 1) < start_line_of(steps) by {
-    unfold final_rate_of(steps, seconds, fade)
-    unfold tiring_of(steps, seconds, fade)
-    unfold steps_with(final_rate, tiring, seconds - 1)
-  }
 }
 
 pub proof fn steps_grow(final_rate: F32, tiring: F32, less: Int, more: Int) {

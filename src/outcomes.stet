@@ -91,7 +91,6 @@ pub fn compare(race: Race, take entries: List<Forecast>) -> Comparison {
   } by {
     if plain_field(race, listed, plan) returns field {
       only_one_follows(runners_in(field), sweeper.runners(plan), plan, listed)
-      prove all_findings[index].are_of(race, runners_in(field))
       prove every i, road in race.roads {
         is_only_used_between(
           road,
@@ -117,7 +116,6 @@ fn plain_field(race: Race, entries: [Forecast], plan: Plan) -> Field {
   }
 
   runners = entries.map(entry => entry.unnamed_runner())
-  prove waves.times_of(runners) == forecasts.times_of(entries)
   Field.new(Course.new(race.length, race.hills), runners, plan.start_times(runners))
 }
 

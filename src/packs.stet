@@ -105,10 +105,6 @@ pub fn Packs.new(steps: F64, take field: List<Forecast>) -> Packs {
     pack_of(steps, field, order.chunk_up_to(index, pack_size))
   })
 
-  prove every index, pack in list {
-    pack.has_ranks(order[index * pack_size..min(index * pack_size + pack_size, order.size)])
-  }
-
   prove every rank in 0..field.size { list.sum(pack => pack.times_in(pack.filled, rank)) == 1 } by {
     packs_have_order(list, order, list.size, rank)
   }
@@ -182,13 +178,6 @@ simd fn pack_of(steps: F64, sorted: [Forecast], ranks: [i32]) -> Pack {
 
   var times = [i32(0); pack_size], fades = [i32(0); pack_size]
   for lane in 0..pack_size {
-    invariant every done in 0..lane {
-      pack.ranks[done] == ranks[min(done, ranks.size - 1)]
-        and 0 <= pack.ranks[done] < sorted.size
-        and times[done] == sorted[pack.ranks[done]].seconds()
-        and fades[done] == sorted[pack.ranks[done]].fade()
-    }
-
     rank = ranks[min(lane, ranks.size - 1)]
     pack.ranks[lane] = rank
     (times[lane], fades[lane]) = (i32(sorted[rank].seconds()), i32(sorted[rank].fade()))
@@ -205,9 +194,7 @@ simd fn pack_of(steps: F64, sorted: [Forecast], ranks: [i32]) -> Pack {
     swing = mean_rate * F64(fades[lane]) / F64(200 - fades[lane])
     pack.final_rates[lane] = F32(mean_rate - swing)
     pack.tirings[lane] = F32(swing / seconds)
-    prove 0 <= fades[lane] <= 99
     prove identical(pack.final_rates[lane], final_rate_of(steps, times[lane], fades[lane]))
-    prove identical(pack.tirings[lane], tiring_of(steps, times[lane], fades[lane]))
   }
 
   prove every lane in 0..pack_size { are_rates(pack.final_rates[lane], pack.tirings[lane]) } by {
@@ -215,7 +202,6 @@ simd fn pack_of(steps: F64, sorted: [Forecast], ranks: [i32]) -> Pack {
   }
 
   pack.find_extremes()
-  proof low_bits_are_filled(ranks.size)
   pack
 }
 
@@ -240,7 +226,6 @@ inline fn Pack.find_extremes(edit self) {
     invariant not grace.is_nan()
     invariant every done in 0..lane { grace <= grace_of(@final_rates[done], @tirings[done]) }
 
-    prove grace_of(@final_rates[lane], @tirings[lane]) >= 0.0
     grace = min(grace, grace_of(@final_rates[lane], @tirings[lane]))
   }
 

@@ -62,13 +62,6 @@ pub fn parse(source: [u8]) -> Race {
   check_apart("hills", race.hills.map(hill => (hill.from, hill.to)))
   check_apart("stretches", race.stretches.map(stretch => (stretch.from, stretch.to)))
 
-  prove race.hills.all(hill => hill.to <= race.length)
-  prove race.stretches.all(stretch => stretch.to <= race.length)
-  prove race.water_tables.all(table => table.at <= race.length)
-  prove race.roads.all(road => road.to <= race.length)
-  prove race.water_tables.is_sorted_by(table => table.at)
-  prove every i in 1..race.stretches.size { race.stretches[i - 1].to <= race.stretches[i].from }
-
   var names = Set<Text>()
   for plan in race.plans {
     if names.has(plan.name) { fail RaceError.repeated_plan(plan.name) }

@@ -108,7 +108,6 @@ pub simd fn Sieve.sift(
   for lane in 0..pack_size { rates[lane] = pack.final_rates[lane] }
   for lane in 0..pack_size { tirings[lane] = pack.tirings[lane] }
   paces = Paces { lefts, final_rates: rates, tirings }
-  prove paces.are_of(scene)
 
   // Taking the minutes in order of width spares a branch that can't be predicted in each.
   var done = u32(0)
@@ -122,9 +121,6 @@ pub simd fn Sieve.sift(
   @sift_unrolled<max_unrolled_cuts>(limits, paces, windows, minutes, edit done, proof_only(scene))
 
   all = minutes & windows.no_wider_than(max_cuts)
-  prove every minute in 0..span {
-    has_bit32(all, minute) == (has_bit32(minutes, minute) and windows.cuts[minute] <= max_cuts)
-  }
 
   var rest = all & ~done
   while rest != 0 {
@@ -172,9 +168,6 @@ inline fn Sieve.sift_unrolled<cuts>(
   claim @has_rows(scene, windows, done)
 
   narrow = minutes & windows.no_wider_than(cuts)
-  prove every minute in 0..span {
-    has_bit32(narrow, minute) == (has_bit32(minutes, minute) and windows.cuts[minute] <= cuts)
-  }
 
   var rest = narrow & ~done
   while rest != 0 {
@@ -212,9 +205,6 @@ inline fn sift_narrow<cuts>(
   first = Int(windows.firsts[minute])
   window = limits[first..first + cuts]
   for cut in 0..cuts {
-    invariant every each in 0..cut { ones_at(row, each) == scene.passed(minute, first + each) }
-    invariant every each in cuts..last_group + group_size { ones_at(row, each) == 0 }
-
     store_mask(edit row, cut, steps, window[cut])
     proof bare_steps_pass(scene, windows, minute, steps, first + cut)
   }
@@ -238,8 +228,6 @@ inline fn sift_wide(
   first = Int(windows.firsts[minute])
   cuts = Int(windows.cuts[minute])
   for cut, limit in limits[first..first + cuts] {
-    invariant every each in 0..cut { ones_at(row, each) == scene.passed(minute, first + each) }
-
     store_mask(edit row, cut, steps, limit)
     proof bare_steps_pass(scene, windows, minute, steps, first + cut)
   }
@@ -254,16 +242,8 @@ inline fn Paces.steps_left(self, minute: Int, scene: ProofOnly<Scene>) -> Lanes 
 
   var steps: Lanes = [0.0; pack_size]
   for lane in 0..pack_size {
-    invariant every done in 0..lane {
-      identical(
-        steps[done],
-        steps_with(@final_rates[done], @tirings[done], @lefts[done] - minute * 60),
-      )
-    }
-
     left = F32(@lefts[lane] -% elapsed[minute])
     steps[lane] = left * (@final_rates[lane] + @tirings[lane] * left)
-    proof unfold steps_with(@final_rates[lane], @tirings[lane], @lefts[lane] - minute * 60)
   }
 
   steps
@@ -285,13 +265,9 @@ inline fn store_mask(edit row: Row, cut: Int, steps: Lanes, limit: F32) {
 
     bits = masks.bitmask_x16(k => steps[16 * vector + k] < limit)
     row.store_le16(8 * cut + 2 * vector, bits)
-    prove every k in 0..16 {
-      has_bit(row[8 * cut + 2 * vector + k / 8], k % 8) == has_bit(bits, k)
-    }
   }
 
   proof mask_has_lanes(row, cut, steps, limit)
-  proof other_masks_stay(row, old row, cut, cut + 1)
 }
 
 inline fn clear_group(edit row: Row, first: Int) {
@@ -309,9 +285,7 @@ inline fn clear_group(edit row: Row, first: Int) {
   }
 
   proof other_masks_stay(row, old row, first, first + group_size)
-  prove every cut in first..first + group_size { ones_at(row, cut) == 0 } by {
-    unfold ones_at(row, cut)
-  }
+  prove every cut in first..first + group_size { ones_at(row, cut) == 0 }
 }
 
 // This is a pass of its own, since a wide load has to wait for narrow stores that are recent.
@@ -354,7 +328,6 @@ pub inline fn Sieve.add_to(
   } else {
     var rest = sifted.all
     while rest != 0 {
-      invariant are_added(scene, counts, old counts, width, ends)
       invariant every each in 0..span {
         ends[each]
             == if has_bit32(sifted.all, each) and not has_bit32(rest, each) {
@@ -381,13 +354,8 @@ pub inline fn Sieve.add_to(
     }
   }
 
-  prove every each in 0..span {
-    ends[each] == if has_bit32(sifted.all, each) { windows.firsts[each] + group_size } else { 0 }
-  }
-
   var rest = sifted.wide
   while rest != 0 {
-    invariant are_added(scene, counts, old counts, width, ends)
     invariant every each in 0..span {
       if has_bit32(rest, each) {
         has_bit32(sifted.wide, each) and ends[each] == windows.firsts[each] + group_size
@@ -402,9 +370,7 @@ pub inline fn Sieve.add_to(
     spec others = ends
     var before = @passed(minute, 0)
     for group in 1..Int(windows.cuts[minute]) / group_size + 1 {
-      invariant are_added(scene, counts, old counts, width, ends)
       invariant ends == others.with_item_at(minute, windows.firsts[minute] + group * group_size)
-      invariant before[group_size - 1] == ones_at(@rows[minute], group * group_size - 1)
 
       before = @add_group(
         edit counts,
@@ -442,14 +408,7 @@ inline fn Sieve.passed(self, minute: Int, group: Int) -> Group {
 
   bytes = @rows[minute][8 * group_size * group..][..8 * group_size]
   var passed: Group = [0; group_size]
-  for k in 0..group_size {
-    invariant every done in 0..k {
-      passed[done] == ones_at(@rows[minute], group * group_size + done)
-    }
-
-    passed[k] = u32(bytes.load_le64(8 * k).count_ones())
-    proof unfold ones_at(@rows[minute], group * group_size + k)
-  }
+  for k in 0..group_size { passed[k] = u32(bytes.load_le64(8 * k).count_ones()) }
 
   passed
 }
@@ -483,10 +442,7 @@ inline fn Sieve.add_group(
   claim are_added(scene, counts, original, width, ends.with_item_at(minute, first + group_size))
   claim result[group_size - 1] == ones_at(@rows[minute], group * group_size + group_size - 1)
 
-  proof unfold is_row(@rows[minute], scene, windows, minute)
   passed = @passed(minute, group)
-  prove every k in 0..group_size { passed[k] == scene.passed(minute, first + k) }
-  prove before[group_size - 1] == scene.passed(minute, first - 1)
   add_cells(
     edit counts,
     minute * width + windows.firsts[minute] + group * group_size,
@@ -495,12 +451,6 @@ inline fn Sieve.add_group(
   )
   proof none_outside_row(@rows[minute], scene, windows, minute)
   proof rows_are_apart(counts, old counts, width, minute, first, first + group_size)
-  prove every k in 0..group_size {
-    row_of(counts, width, minute)[first + k]
-      == (
-        row_of(old counts, width, minute)[first + k] + scene.in_cell(minute, first + k) + (1 << 32)
-      ) % (1 << 32)
-  }
 
   proof group_is_added(
     scene,

@@ -140,8 +140,6 @@ pub simd fn line_up(packs: Packs, releases: [Release], starts: ProofOnly<List<In
   var lineup = Lineup {}
   lineup.squads.reserve(packs.list.size + packs.list.size / 8)
   for done, release in releases {
-    invariant lineup.is_sound(packs.list, start_line)
-    invariant every squad in lineup.squads { squad.is_of(packs, starts) }
     invariant every stay in lineup.stays { is_a_finish(stay.to, packs, starts) }
     invariant every rank in 0..starts.size {
       times_in(lineup.squads, packs.list, rank) == releases[..done].count(each => each.has(rank))
@@ -151,7 +149,6 @@ pub simd fn line_up(packs: Packs, releases: [Release], starts: ProofOnly<List<In
     for index, pack in packs.list {
       invariant lineup.is_sound(packs.list, start_line)
       invariant every squad in lineup.squads { squad.is_of(packs, starts) }
-      invariant every stay in lineup.stays { is_a_finish(stay.to, packs, starts) }
       invariant every rank in 0..starts.size {
         times_in(lineup.squads, packs.list, rank)
           == releases[..done].count(each => each.has(rank))
@@ -168,7 +165,6 @@ pub simd fn line_up(packs: Packs, releases: [Release], starts: ProofOnly<List<In
       if pack.first_rank <= fastest or pack.last_rank >= slowest {
         lanes = members
           & masks.bitmask_x64(lane => (pack.ranks[lane] == fastest) | (pack.ranks[lane] == slowest))
-        prove lanes & members == lanes
         if lanes != 0 {
           lineup.pacers.push(Pacer { squad: lineup.squads.size, lanes })
         }
@@ -214,8 +210,6 @@ inline fn squad_of(
   pack = packs.list[index]
   var finishes: Seconds = [0; pack_size]
   for lane in 0..pack_size {
-    invariant every done in 0..lane { finishes[done] == packs.field[pack.ranks[done]].seconds() }
-
     finishes[lane] = i32(packs.field[pack.ranks[lane]].seconds())
   }
 
@@ -269,12 +263,10 @@ inline fn squad_of(
     }
   } by {
     starts_grow(release, starts, first, rank)
-    starts_grow(release, starts, rank, last)
     times_grow(packs, pack.first_rank, rank)
     times_grow(packs, rank, last)
   }
 
-  proof times_grow(packs, pack.first_rank, last)
   proof times_grow(packs, last, pack.last_rank)
   prove every lane in 0..pack_size {
     steps_with(pack.final_rates[lane], pack.tirings[lane], hundred_hours) >= start_line
@@ -308,13 +300,8 @@ inline fn starts_of(
   opened = i32(release.opened * 60)
   var seconds: Seconds = [0; pack_size]
   for lane in 0..pack_size {
-    invariant every done in 0..lane {
-      if release.has(ranks[done]) { seconds[done] == starts[ranks[done]] }
-    }
-
     queueing = (F64(ranks[lane]) * 60.0 + head_start) * interval
     proof if release.has(ranks[lane]) {
-      prove starts[ranks[lane]] < hundred_hours
       quotient_is_exact(ranks[lane], release.ahead - release.from, release.runners_per_minute)
     }
 

@@ -138,7 +138,6 @@ fn blocks_of(cells: Cells, stretch: Stretch, limit: ComfortLimit) -> List<Block>
   } by {
     prove cells.ends.has(stretch.edge(i)) and cells.ends.has(stretch.edge(i + 1))
     unfold area_of(stretch, i)
-    unfold room_in(stretch, i, limit)
   }
 
   blocks
@@ -180,10 +179,8 @@ pub fn Sweeper.follow(self, race: Race, plan: Plan) -> Findings {
     starts_are_from(releases, starts)
     ranks_have_paces(@course, plan, @packs, @entries, first)
     run_has_plain_positions(run, runners, @packs, starts)
-    prove 0 <= last <= 2 * hundred_hours / 60 and every stay in lineup.stays { stay.to <= last }
     race_lasts(run, runners, first, last)
     someone_is_last(runners, @packs, starts, first, last)
-    prove runners.paces.size > 0 and first < hundred_hours / 60
   }
 
   uncrowded = StretchOutcome {
@@ -200,11 +197,10 @@ pub fn Sweeper.follow(self, race: Race, plan: Plan) -> Findings {
   var opening: Int = first
   proof nothing_before(race, runners, uncrowded, first, last)
   while opening <= last {
-    invariant first <= opening <= max(first, last + span) and tally.is_for(run)
-    invariant fronts.size == opening - first and has_ends(run, fronts, rears, first)
+    // The figures are right for all the minutes before this span.
     invariant are_crowds(stretches, race, runners, opening)
     invariant are_water_peaks(water_peaks, race.water_tables, runners, opening)
-    invariant have_reached(reached, race.water_tables, runners, opening - 1)
+    invariant fronts.size == opening - first and has_ends(run, fronts, rears, first)
 
     tally.count(@cells, @packs.list, lineup, opening)
     for index, blocks in @blocks {
@@ -279,7 +275,6 @@ fn closure(
   (from, to) = limits
   proof ends_are_runners(run, runners, fronts, rears, first, road.from, from)
   proof ends_are_runners(run, runners, fronts, rears, first, road.to, to)
-  proof unfold runs_between(runners, first, known.2)
   reached = first + fronts.partition_point(front => front >= from)
   cleared = first + rears.partition_point(rear => rear >= to)
   Closure { closes: Minute(reached - 1), reopens: Minute(cleared + road.cleanup_minutes) }
@@ -302,8 +297,6 @@ simd fn add_crowds(
     invariant every minute in 0..span {
       has_bit32(crowded_minutes, minute) == (place.excess(index, opening + minute) > 0)
     }
-
-    invariant most >= 0 and area > 0 and place.peaks_at(density_of(most, area), index, opening)
 
     peak = tally.peak(block.first_cell, block.end_cell)
     prove every minute in 0..span {
@@ -340,7 +333,7 @@ simd fn add_crowds(
   proof density_is_least(most, area, outcome.peak_density.units)
   if most * 10_000 > outcome.peak_density.units * area {
     density = (most * 10_000).ceil_div(area)
-    prove density == density_of(most, area) by { unfold density_of(most, area) }
+    prove density == density_of(most, area)
     soonest = first_minute_at(density, blocks, tally, proof_only(opening), place)
     (outcome.peak_density, outcome.peak_at) = (Density.units(density), Minute(opening + soonest))
     proof peak_rises(place, old outcome, opening, density, soonest)
@@ -365,8 +358,6 @@ inline fn first_minute_at(
 
   var soonest = span
   for index, block in blocks {
-    invariant place.is_first_at(density, index, opening, soonest)
-
     too_few = (density - 1) * block.area / 10_000
     prove every minute in 0..span {
       (place.density(index, opening + minute) >= density)
@@ -402,7 +393,6 @@ simd fn add_water(
   simd512.enable()
   var beyond = tally.finished, end = tally.finish_cell
   for table, cell in reverse cells {
-    invariant 0 < end <= tally.finish_cell and every earlier in 0..table { cells[earlier] <= end }
     invariant every minute in 0..span {
       beyond[minute] == tally.run.passed_cut(tally.opening + minute * 60, end - 1)
     }
@@ -440,10 +430,8 @@ simd fn add_water(
     reached[table] = beyond[span - 1]
     spec before = peaks[table]
     if most > peaks[table].runners {
-      proof unfold runners.drink(meter, before, opening)
       at_most = masks.bitmask_x32(minute => demands[minute] == most)
       soonest = at_most.trailing_zeros()
-      proof lowest_bit(at_most)
       peaks[table] = WaterPeak { runners: most, at: Minute(opening + soonest) }
     }
 

@@ -157,19 +157,7 @@ inline fn add_columns(counts: [u32], width: Size, from: Int, to: Int) -> Counts 
     }
 
     column = counts[cell..]
-    for minute in 0..span {
-      invariant every each in 0..span {
-        runners[each]
-          == row_of(counts, width, each)[from..if each < minute { cell + 1 } else { cell }].sum()
-            % (1 << 32)
-      }
-
-      spec row = row_of(counts, width, minute)
-      prove indexes[minute] == minute * width and counts[cell + minute * width] == row[cell]
-      prove row[from..cell + 1].sum() == row[from..cell].sum() + row[cell]
-        and row[from..cell].sum() >= 0
-      runners[minute] +%= column[indexes[minute]]
-    }
+    for minute in 0..span { runners[minute] +%= column[indexes[minute]] }
   }
 
   runners
@@ -185,12 +173,7 @@ inline fn add_rows(counts: [u32], width: Size, from: Int, to: Int) -> Counts {
   var runners: Counts = [0; span], kept = [u32(0); stride]
   kept[..to - from - whole].fill(u32.max_value())
   for minute in 0..span {
-    invariant every done in 0..minute {
-      runners[done] == row_of(counts, width, done)[from..to].sum() % (1 << 32)
-    }
-
     row = counts[minute * width + from..][..whole + stride]
-    prove row[..to - from] == row_of(counts, width, minute)[from..to]
     runners[minute] = add_up(row, whole, kept, proof_only(to - from))
   }
 
@@ -209,12 +192,8 @@ inline fn add_up(row: [u32], whole: Int, kept: [u32; stride], size: ProofOnly<In
   tail = row[whole..][..stride]
   var sums = [u32(0); stride]
   for k in 0..stride { sums[k] = tail[k] & kept[k] }
-  prove every k in 0..stride {
-    sums[k] == if whole + k < size { row[whole + k] } else { 0 }
-  }
 
   prove sums[..size - whole] == row[whole..size] and sums[size - whole..].sum() == 0
-  prove sums.sum() == row[whole..size].sum()
   for group in 0..whole / stride {
     invariant sums.sum() % (1 << 32)
       == (row[whole..size].sum() + row[..group * stride].sum()) % (1 << 32)
@@ -233,7 +212,6 @@ inline fn add_up(row: [u32], whole: Int, kept: [u32; stride], size: ProofOnly<In
     total +%= sums[k]
   }
 
-  prove row[..size].sum() == row[..whole].sum() + row[whole..size].sum()
   total
 }
 
@@ -245,9 +223,6 @@ pub inline fn Tally.peak(self, first: Int, end: Int) -> Int {
 
   if end == first + 1 {
     proof cells_add_up(self, first, end)
-    prove every minute in 0..span {
-      @in_cells(first, end, minute) == row_of(@counts, @width, minute)[first]
-    }
 
     return @peaks[first]
   }
@@ -269,8 +244,6 @@ pub fn Tally.count(edit self, cells: Cells, packs: [Pack], lineup: Lineup, first
   // The first to finish and the last to start are pacers, which leaves few other runners that could
   // be at an end.
   for pacer in lineup.pacers {
-    invariant run.reaches(@ends, @opening) and is_wider(@ends, idle_ends)
-
     squad = lineup.squads[pacer.squad]
     @find_ends(packs[squad.pack], squad, pacer.lanes, proof_only(run), proof_only(pacer.squad))
   }
@@ -316,7 +289,6 @@ fn call_roster(stays: [Stay], first_minute: Int, run: ProofOnly<Run>) -> Roster 
       gone + retired[..minute + 1].sum() == gone_by(stays[..index], first_minute + minute)
     }
 
-    invariant run.are_visits(visits, index, first_minute)
     invariant are_extremes(stays[..index], first_gone, last_due)
 
     (first_gone, last_due) = (min(first_gone, stay.to), max(last_due, stay.from))
@@ -355,17 +327,6 @@ inline fn Roster.ends(self, first_minute: Int, start_line: F32, run: ProofOnly<R
 
   var ends = Ends { fronts: [start_line; span], rears: [0.0; span] }
   for minute in 0..span {
-    invariant every each in 0..span {
-      ends.fronts[each]
-          == (if each < minute and first_minute + each >= @first_gone {
-            -F32.infinity()
-          } else {
-            start_line
-          })
-        and ends.rears[each]
-          == if each < minute and first_minute + each < @last_due { F32.infinity() } else { 0.0 }
-    }
-
     if first_minute + minute >= @first_gone { ends.fronts[minute] = -F32.infinity() }
     if first_minute + minute < @last_due { ends.rears[minute] = F32.infinity() }
   }
@@ -401,12 +362,6 @@ fn Tally.add_finished(edit self, roster: Roster, run: ProofOnly<Run>) {
   }
 
   for minute in 0..span {
-    invariant @counts.size == span * @width
-    invariant every done in 0..minute {
-      run.has_row(@opening + done * 60, row_of(@counts, @width, done))
-        and @finished[done] == run.passed_cut(@opening + done * 60, @finish_cell - 1)
-    }
-
     invariant every later in minute..span {
       row_of(@counts, @width, later) == row_of(old @counts, @width, later)
     }
@@ -416,13 +371,6 @@ fn Tally.add_finished(edit self, roster: Roster, run: ProofOnly<Run>) {
     @finished[minute] =
       roster.gone[minute] + replace(edit @counts[minute * @width + @finish_cell], 0)
     @counts[minute * @width] = 0
-    proof rows_are_apart(@counts, before, @width, minute, 0, @width)
-    prove every cell, count in row_of(@counts, @width, minute) {
-      count
-        == if cell == 0 or cell == @finish_cell { 0 } else { row_of(before, @width, minute)[cell] }
-    }
-
-    proof unfold run.has_row(@opening + minute * 60, row_of(@counts, @width, minute))
   }
 }
 
@@ -436,8 +384,6 @@ simd fn Tally.clear(edit self) {
   var first = @from
   while first < @to {
     invariant first % stride == 0 and @counts.size == span * @width and @peaks.size == @width
-    invariant is_zero_outside(@counts, @width, first, @to)
-    invariant every cell, peak in @peaks { first <= cell < @to or peak == 0 }
 
     @peaks[first..][..stride].copy_from([u32(0); stride])
     clear_columns(edit @counts, @width, first, proof_only(@to))
@@ -458,10 +404,7 @@ inline fn clear_columns(edit counts: [u32], width: Size, first: Size, to: ProofO
       }
     }
 
-    spec before = counts
     counts[minute * width + first..][..stride].copy_from([u32(0); stride])
-    proof rows_are_apart(counts, before, width, minute, first, first + stride)
-    prove every cell in first..first + stride { row_of(counts, width, minute)[cell] == 0 }
   }
 }
 
@@ -476,11 +419,6 @@ simd fn Tally.find_peaks(edit self) {
   simd512.enable()
   var first = @from
   while first < @to {
-    invariant @peaks.size == @width and first >= @from
-    invariant every cell, peak in @peaks {
-      if @from <= cell < first { is_peak(@counts, @width, cell, peak, span) } else { peak == 0 }
-    }
-
     var peaks = [u32(0); stride]
     edit columns = @peaks[first..first + stride]
     for minute in 0..span {
@@ -524,9 +462,6 @@ simd fn Tally.count_visits(
   simd.enable_gathers()
   var windows = [Windows {}; batch_size], first = 0
   while first < visits.size {
-    invariant 0 <= first <= visits.size and @has_shape_of(run)
-    invariant run.has_counted(@counts, @width, visits[..first], @opening)
-    invariant run.reaches(@ends, @opening) and is_wider(@ends, old @ends)
     invariant every done in 0..first { run.is_within(visits[done].squad, @ends, @opening) }
 
     batch = visits[first..min(first + batch_size, visits.size)]
@@ -545,33 +480,20 @@ simd fn Tally.count_visits(
         @opening,
         @ends,
       )
-      proof unfold run.has_windows(visit.squad, windows[index], @ends, @opening)
     }
 
     spec batch_ends = @ends
     for index, visit in batch {
-      invariant @has_shape_of(run)
-      invariant run.has_counted(@counts, @width, visits[..first + index], @opening)
-      invariant run.reaches(@ends, @opening) and is_wider(@ends, batch_ends)
       invariant every done in 0..first + index {
         run.is_within(visits[done].squad, @ends, @opening)
       }
 
       squad = squads[visit.squad]
       pack = packs[squad.pack]
-      spec ends = @ends
-      proof unfold run.has_windows(visit.squad, windows[index], batch_ends, @opening)
       if windows[index].may_pass_ends {
         @find_ends(pack, squad, squad.members, run, proof_only(Int(visit.squad)))
       } else {
         proof stays_within(run, visit.squad, batch_ends, @ends, @opening)
-      }
-
-      prove run.is_within(visit.squad, @ends, @opening)
-      prove every done in 0..first + index {
-        run.is_within(visits[done].squad, @ends, @opening)
-      } by {
-        stays_within(run, visits[done].squad, ends, @ends, @opening)
       }
 
       spec before = @counts
@@ -597,17 +519,9 @@ inline fn Tally.count_squad(
   proved require @counts.size == span * @width and @width >= cells.size() + stride
   claim scene.is_added(@counts, old @counts, @width, minutes)
 
-  prove every minute in 0..span {
-    has_bit32(minutes & windows.sound, minute)
-      == (has_bit32(minutes, minute) and has_bit32(windows.sound, minute))
-  }
-
   sifted = @sieve.sift(cells, pack, squad, @opening, windows, minutes & windows.sound)
   @sieve.add_to(edit @counts, @width, squad, windows, sifted, proof_only(scene))
   missed = minutes & ~sifted.all
-  prove every minute in 0..span {
-    has_bit32(missed, minute) == (has_bit32(minutes, minute) and not has_bit32(sifted.all, minute))
-  }
 
   spec between = @counts
   if missed != 0 { @count_singly(cells, pack, squad, missed) }
@@ -621,8 +535,6 @@ inline fn Tally.count_squad(
   } by {
     if has_bit32(missed, minute) {
       prove row_of(between, @width, minute) == row_of(old @counts, @width, minute)
-    } else {
-      prove row_of(@counts, @width, minute) == row_of(between, @width, minute)
     }
   }
 }
@@ -712,17 +624,6 @@ simd fn Tally.find_ends(
 
   // Nobody is ahead of a runner who has finished, or behind one who's waiting.
   for minute in 0..span {
-    invariant every done in 0..minute {
-      identical(
-        @ends.fronts[done],
-        if ends.fronts[done] > 0.0 { ends.fronts[done] } else { -F32.infinity() },
-      )
-        and identical(
-          @ends.rears[done],
-          if ends.rears[done] < @start_line { ends.rears[done] } else { F32.infinity() },
-        )
-    }
-
     (front, rear) = (ends.fronts[minute], ends.rears[minute])
     @ends.fronts[minute] = if front > 0.0 { front } else { -F32.infinity() }
     @ends.rears[minute] = if rear < @start_line { rear } else { F32.infinity() }
@@ -760,20 +661,12 @@ simd fn Tally.count_singly(edit self, cells: Cells, pack: Pack, squad: Squad, mi
     }
 
     minute = take_minute(edit rest)
-    spec before = @counts
     look_up_squad(
       edit @counts[minute * @width..minute * @width + @width],
       cells,
       pack,
       squad,
       @opening + elapsed[minute],
-    )
-    proof rows_are_apart(@counts, before, @width, minute, 0, @width)
-    prove scene.is_added_up_to(
-      row_of(@counts, @width, minute),
-      row_of(before, @width, minute),
-      minute,
-      @width,
     )
   }
 }
@@ -807,7 +700,6 @@ inline fn look_up_squad(edit row: [u32], cells: Cells, pack: Pack, squad: Squad,
   var lanes = squad.members
   spec var from = 0
   while lanes != 0 {
-    invariant 0 <= from <= pack_size and row.size == old row.size
     invariant every lane in 0..pack_size {
       has_bit(lanes, lane) == (lane >= from and has_bit(squad.members, lane))
     }

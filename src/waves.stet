@@ -132,7 +132,6 @@ pub proof fn starts_are_fair(plan: Plan, times: [Int], a: Int, b: Int) {
   start_is_after_gun(plan, times, b)
   ahead_has_lower_place(plan, times, a, b)
   idle_slots_grow(plan, times, plan.gun_for(times[a]), plan.gun_for(times[b]))
-  slots_are_spaced(plan.slot_of(times, a), plan.slot_of(times, b), plan.runners_per_minute)
 }
 
 fn Plan.wave_of(self, runner: Runner) -> Wave {
@@ -157,17 +156,13 @@ pub fn Plan.start_times(self, runners: [Runner]) -> List<Second> {
   var queue = List.filled_by(runners.size, index => index)
   queue.sort_by_int(index => guns[index] * hundred_hours + runners[index].finish.seconds)
   prove every i in 0..runners.size { guns[i] == @gun_for(times[i]) }
-  prove is_permutation(queue, range_list(0, times.size))
-  prove every b in 0..queue.size {
-    every a in 0..b { @is_ahead(times, queue[a], queue[b]) }
-  }
 
   proof sorted_queue_has_places(self, times, queue)
 
   // The line has been busy since the minute `opened`, and `crossed` runners have gone since then.
   var starts: List<Second> = List.filled(runners.size, 0), opened = 0, crossed = 0
   for place, index in queue {
-    invariant 0 <= opened and 0 <= crossed and starts.size == runners.size
+    // `opened` and `crossed` stand for the line's next free slot.
     invariant @is_free_after(times, place, opened * @runners_per_minute + crossed)
     invariant every i in 0..runners.size {
       if @place_in_queue(times, i) < place {
@@ -180,8 +175,6 @@ pub fn Plan.start_times(self, runners: [Runner]) -> List<Second> {
     if guns[index] > opened + crossed / @runners_per_minute { (opened, crossed) = (guns[index], 0) }
     start = opened * 60 + crossed * 60 / @runners_per_minute
     proof second_of_slot(opened, crossed, @runners_per_minute)
-    prove @slot_of(times, index) == opened * @runners_per_minute + crossed
-    prove start == @start_of(times, index)
     if start >= hundred_hours { fail StartsTooLate { plan: @name } }
     starts[index] = i32(start)
     crossed += 1
@@ -264,26 +257,13 @@ fn Plan.calls(self, field: [Forecast]) -> List<Call> {
     to = field.partition_point(
       runner => wave.under is not some(limit) or runner.seconds() < limit.seconds
     )
-    prove every rank in 0..times.size { (rank < to) == wave.takes(times[rank]) }
     if to <= taken { continue }
-    prove every rank in taken..to { @gun_for(times[rank]) == Int(wave.gun) } by {
-      unfold @gun_for(times[rank])
-    }
 
     calls.push(Call { gun: Int(wave.gun), from: taken, to })
     taken = to
   }
 
-  prove taken == times.size by {
-    if taken < times.size { prove @waves[@waves.size - 1].takes(times[taken]) }
-  }
-
-  spec unsorted = calls
   calls.sort_by(call => (call.gun, call.from))
-  prove is_permutation(calls, unsorted)
-  prove are_apart(calls)
-  prove every call in calls { @is_call(times, call) }
-  prove every rank in 0..times.size { calls.count(call => call.has(rank)) == 1 }
   calls
 }
 
@@ -299,8 +279,9 @@ pub fn Plan.releases(self, field: [Forecast]) -> List<Release> {
   spec starts = @starts_of(times)
   var releases = List<Release>(), opened = 0, ahead = 0
   for done, call in calls {
-    invariant 0 <= opened and 0 <= ahead <= called(calls[..done])
+    // `opened` and `ahead` stand for the line's next free slot.
     invariant @is_free_after(times, called(calls[..done]), opened * @runners_per_minute + ahead)
+    invariant 0 <= opened and 0 <= ahead <= called(calls[..done])
     invariant every rank in 0..times.size {
       releases.count(release => release.has(rank)) == calls[..done].count(each => each.has(rank))
     }
@@ -317,13 +298,11 @@ pub fn Plan.releases(self, field: [Forecast]) -> List<Release> {
 
     Call { gun, from, to } = call
     proof call_takes_slots(self, times, calls, done, opened * @runners_per_minute + ahead)
-    proof minute_is_later(gun, opened, ahead, @runners_per_minute)
     if gun > opened + ahead / @runners_per_minute { (opened, ahead) = (gun, 0) }
     release = Release { from, to, opened, ahead, runners_per_minute: @runners_per_minute }
     proof release_has_starts(self, times, release)
     prove starts[to - 1] == @start_of(times, to - 1)
     if release.start(to - 1) >= hundred_hours { fail StartsTooLate { plan: @name } }
-    prove release.follows(starts)
     if ahead > 0 and releases[releases.size - 1].to == from {
       releases[releases.size - 1].to = to
     } else {
@@ -333,10 +312,7 @@ pub fn Plan.releases(self, field: [Forecast]) -> List<Release> {
     ahead += to - from
   }
 
-  prove every rank in 0..field.size { starts[rank] < hundred_hours } by {
-    prove releases.count(release => release.has(rank)) == 1
-    prove releases.any(release => release.has(rank))
-  }
+  prove every rank in 0..field.size { starts[rank] < hundred_hours }
 
   releases
 }

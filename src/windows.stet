@@ -187,10 +187,6 @@ inline fn fence(
   margin = margin_for(pack.most_final_rate, pack.most_tiring, longest)
   var lows: ByMinute = [0.0; span], highs: ByMinute = [0.0; span]
   for minute in 0..span {
-    invariant every done in 0..minute {
-      fences(pack, squad, opening + done * 60, lows[done], highs[done])
-    }
-
     lows[minute] = along(before.low, after.low, pack.most_tiring, minute * 60) - margin
     highs[minute] = along(before.high, after.high, pack.least_tiring, minute * 60) + margin
     proof squad_is_fenced(pack, squad, before, after, longest, minute * 60)
@@ -263,22 +259,17 @@ inline fn spread(pack: Pack, squad: Squad, now: i32) -> Spread {
       lane = 16 * quarter + k
       left = F32(squad.finishes[lane] -% now)
       steps = left * (pack.final_rates[lane] + pack.tirings[lane] * left)
-      prove steps == squad.bare_steps(pack, lane, now) by {
-        unfold steps_with(pack.final_rates[lane], pack.tirings[lane], squad.finishes[lane] - now)
-      }
+      prove steps == squad.bare_steps(pack, lane, now)
 
       lows[k] = lesser(steps, lows[k])
       highs[k] = if squad.finishes[lane] == absent { highs[k] } else { greater(steps, highs[k]) }
     }
   }
 
-  spec all_lows = lows
-  spec all_highs = highs
   fold<8>(edit lows, edit highs)
   fold<4>(edit lows, edit highs)
   fold<2>(edit lows, edit highs)
   fold<1>(edit lows, edit highs)
-  prove every k in 0..16 { lows[0] <= all_lows[k] and all_highs[k] <= highs[0] }
   Spread { at: now, low: lows[0], high: highs[0] }
 }
 

@@ -25,7 +25,6 @@ proof fn steps_to_are(course: Course, meter: Int, steps: Int) {
 
   running = course.position_at[1..course.position_at.size - 1]
   prove running[..steps].count(position => position >= meter) == steps
-  prove running[steps..].count(position => position >= meter) == 0
 }
 
 proof fn limit_is_exact(course: Course, meter: Int, steps: Int) {
@@ -49,9 +48,6 @@ proof fn truncation_decides(left: F32, steps: Int, last: Int) {
   require 0.0 <= left <= 1e7, left < F32(last + 1), 0 < steps <= last + 1 <= max_steps
   require F32(steps).to_int_clamped(0, max_steps) == steps
   claim (left < F32(steps)) == (left.to_int_clamped(0, last) < steps)
-
-  prove left.to_int_clamped(0, max_steps) <= last
-  prove left.to_int_clamped(0, last) == left.to_int_clamped(0, max_steps)
 }
 
 proof fn limits_fall(course: Course, nearer: Int, further: Int) {
@@ -68,10 +64,6 @@ proof fn limits_fall(course: Course, nearer: Int, further: Int) {
 proof fn first_limit_is_start_line(course: Course) {
   claim limit_of(course, 0) == start_line_of(course.steps)
   claim 0.5 <= start_line_of(course.steps) <= 1e7
-
-  steps_to_are(course, 0, course.position_at.size - 2)
-  prove 0.5 <= start_line_of(course.steps) <= F32(course.position_at.size - 2)
-  unfold limit_of(course, 0)
 }
 
 spec fn counts_limits(limits: [F32], cuts: Int, bucket: Int, count: Int) -> Bool {

@@ -26,8 +26,6 @@ proof fn tables_are_in_order(table_cells: [Int], cells: Cells, tables: [WaterTab
     every index, cell in table_cells { cells.begins(cell, tables[index].at) }
   require every index in 1..tables.size { tables[index - 1].at <= tables[index].at }
   claim are_tables(table_cells, cells, tables)
-
-  prove every index in 1..tables.size { table_cells[index - 1] <= table_cells[index] }
 }
 
 spec fn have_reached(reached: [u32], tables: [WaterTable], runners: Runners, minute: Int) -> Bool {
@@ -44,8 +42,6 @@ proof fn cut_is_meter(tally: Tally, runners: Runners, opening: Int, cell: Int, m
   claim every minute in 0..span {
     tally.run.passed_cut(tally.opening + minute * 60, cell - 1)
       == runners.reached(meter, opening + minute)
-  } by {
-    passed_is_reached(tally.run, runners, meter, tally.run.cells.limits[cell - 1], opening + minute)
   }
 }
 
@@ -92,13 +88,6 @@ proof fn block_is_between(runners: Runners, stretch: Stretch, block: Int, minute
       - runners.reached(stretch.edge(block + 1), minute)
   claim runners.in_block(stretch, block, minute)
     <= runners.reached(stretch.from, minute) - runners.reached(stretch.to, minute)
-
-  edges_rise(stretch)
-  unfold runners.in_block(stretch, block, minute)
-  unfold runners.reached(stretch.edge(block), minute)
-  unfold runners.reached(stretch.edge(block + 1), minute)
-  unfold runners.reached(stretch.from, minute)
-  unfold runners.reached(stretch.to, minute)
 }
 
 proof fn blocks_have_runners(place: Place, blocks: [Block], tally: Tally, opening: Int) {
@@ -115,7 +104,6 @@ proof fn blocks_have_runners(place: Place, blocks: [Block], tally: Tally, openin
         - place.runners.reached(place.stretch.to, minute)
   }
 
-  edges_rise(place.stretch)
   cut_is_meter(tally, place.runners, opening, first, place.stretch.from)
   cut_is_meter(tally, place.runners, opening, end, place.stretch.to)
   prove every index, block in blocks {
@@ -135,11 +123,7 @@ proof fn no_excess(place: Place, blocks: Int, minute: Int) {
   claim place.excess(blocks, minute) == 0
   decreases blocks
 
-  if blocks > 0 {
-    no_excess(place, blocks - 1, minute)
-    unfold place.runners.excess(place.stretch, place.limit, blocks, minute)
-    unfold room_in(place.stretch, blocks - 1, place.limit)
-  }
+  if blocks > 0 { no_excess(place, blocks - 1, minute) }
 }
 
 // Minutes with nobody on a stretch don't change its figures.
@@ -160,20 +144,7 @@ proof fn stretch_is_empty(place: Place, outcome: StretchOutcome, from: Int, to: 
     }
 
     no_excess(place, place.stretch.blocks(), to - 1)
-    unfold place.runners.crowd(place.stretch, place.limit, outcome, to - 1)
     unfold place.runners.crowd(place.stretch, place.limit, outcome, to)
-    unfold place.runners.peak_at(
-      place.stretch,
-      outcome.peak_density.units,
-      Int(outcome.peak_at),
-      to - 1,
-    )
-    unfold place.runners.peak_at(
-      place.stretch,
-      outcome.peak_density.units,
-      Int(outcome.peak_at),
-      to,
-    )
   }
 }
 
@@ -192,8 +163,6 @@ proof fn nothing_before(
   claim every stretch in race.stretches {
     runners.crowd(stretch, race.comfortable_density, uncrowded, first)
   } by {
-    unfold runners.crowd(stretch, race.comfortable_density, uncrowded, 0)
-    unfold runners.peak_at(stretch, 0, Int(uncrowded.peak_at), 0)
     stretch_is_empty(
       Place { runners, stretch, limit: race.comfortable_density },
       uncrowded,
@@ -205,11 +174,7 @@ proof fn nothing_before(
   claim every table in race.water_tables {
     runners.drink(table.at, WaterPeak { runners: 0, at: Minute(first) }, first)
       and runners.reached(table.at, first - 1) == 0
-  } by {
-    unfold runners.drink(table.at, WaterPeak { runners: 0, at: Minute(first) }, first)
   }
-
-  unfold runs_between(runners, first, last)
 }
 
 proof fn nothing_after(
@@ -230,7 +195,6 @@ proof fn nothing_after(
   claim are_crowds(stretches, race, runners, last_minute)
     and are_water_peaks(peaks, race.water_tables, runners, last_minute)
 
-  unfold runs_between(runners, first, last)
   prove every index, stretch in race.stretches {
     runners.crowd(stretch, race.comfortable_density, stretches[index], last_minute)
   } by {
@@ -241,13 +205,6 @@ proof fn nothing_after(
       last_minute,
     )
   }
-
-  prove every index, table in race.water_tables {
-    runners.drink(table.at, peaks[index], last_minute)
-  } by {
-    unfold runners.drink(table.at, peaks[index], until)
-    unfold runners.drink(table.at, peaks[index], last_minute)
-  }
 }
 
 proof fn excess_adds(place: Place, block: Int, opening: Int, room: Int) {
@@ -256,8 +213,6 @@ proof fn excess_adds(place: Place, block: Int, opening: Int, room: Int) {
     place.excess(block + 1, opening + minute)
       == place.excess(block, opening + minute)
         + max(place.in_block(block, opening + minute) - room, 0)
-  } by {
-    unfold place.runners.excess(place.stretch, place.limit, block + 1, opening + minute)
   }
 
   claim range_list(0, span).sum(minute => place.excess(block + 1, opening + minute))
@@ -297,8 +252,6 @@ proof fn density_is_least(runners: Int, area: Int, density: Int) {
   claim if density >= 0 {
     (density_of(runners, area) <= density) == (runners <= density * area / 10_000)
   }
-
-  unfold density_of(runners, area)
 }
 
 proof fn density_grows(fewer: Int, area: Int, more: Int, other_area: Int) {
@@ -306,10 +259,7 @@ proof fn density_grows(fewer: Int, area: Int, more: Int, other_area: Int) {
   claim density_of(fewer, area) <= density_of(more, other_area)
 
   density = density_of(more, other_area)
-  density_is_least(more, other_area, density)
-  density_is_least(fewer, area, density)
   prove more * 10_000 * area <= density * other_area * area
-  prove fewer * 10_000 * other_area <= density * area * other_area
 }
 
 proof fn denser_block_peaks(
@@ -347,13 +297,7 @@ proof fn denser_block_peaks(
 
   prove every minute in opening..opening + span {
     place.density(block, minute) <= density_of(peak, its_area)
-  } by {
-    prove place.in_block(block, opening + (minute - opening)) <= peak
-    density_grows(place.in_block(block, minute), its_area, peak, its_area)
   }
-
-  unfold place.peaks_at(density_of(most, area), block, opening)
-  unfold place.peaks_at(density, block + 1, opening)
 }
 
 proof fn peak_stays(place: Place, outcome: StretchOutcome, opening: Int, density: Int) {
@@ -364,11 +308,6 @@ proof fn peak_stays(place: Place, outcome: StretchOutcome, opening: Int, density
     density <= peak
 
   claim place.runners.peak_at(place.stretch, peak, Int(outcome.peak_at), opening + span)
-
-  unfold place.runners.crowd(place.stretch, place.limit, outcome, opening)
-  unfold place.peaks_at(density, place.stretch.blocks(), opening)
-  unfold place.runners.peak_at(place.stretch, peak, Int(outcome.peak_at), opening)
-  unfold place.runners.peak_at(place.stretch, peak, Int(outcome.peak_at), opening + span)
 }
 
 proof fn peak_rises(
@@ -388,18 +327,6 @@ proof fn peak_rises(
   require place.is_first_at(density, blocks, opening, soonest)
 
   claim place.runners.peak_at(place.stretch, density, opening + soonest, opening + span)
-
-  unfold place.runners.crowd(place.stretch, place.limit, outcome, opening)
-  unfold place.peaks_at(density, blocks, opening)
-  unfold place.runners.peak_at(place.stretch, peak, Int(outcome.peak_at), opening)
-  prove every block in 0..blocks {
-    every minute in opening..opening + soonest { place.density(block, minute) < density }
-  } by {
-    prove place.density(block, opening + (minute - opening)) < density
-  }
-
-  prove soonest < span
-  unfold place.runners.peak_at(place.stretch, density, opening + soonest, opening + span)
 }
 
 proof fn minutes_add(place: Place, opening: Int, minutes: Int) {
@@ -454,14 +381,6 @@ proof fn ones_are_minutes(mask: u32) {
   claim mask.count_ones() == range_list(0, span).count(minute => has_bit32(mask, minute))
 }
 
-proof fn lowest_bit(mask: u32) {
-  claim every minute in 0..span {
-    if has_bit32(mask, minute) {
-      mask.trailing_zeros() <= minute and has_bit32(mask, mask.trailing_zeros())
-    }
-  }
-}
-
 proof fn span_adds_water(
   runners: Runners,
   meter: Int,
@@ -484,11 +403,4 @@ proof fn span_adds_water(
       and every minute in 0..soonest { demands[minute] < after.runners }
 
   claim runners.drink(meter, after, opening + span)
-
-  prove every minute in opening..opening + span {
-    runners.demand(meter, minute) == demands[minute - opening]
-  }
-
-  unfold runners.drink(meter, before, opening)
-  unfold runners.drink(meter, after, opening + span)
 }

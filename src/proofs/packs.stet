@@ -7,13 +7,6 @@ spec fn Pack.has_ranks(self, ranks: [i32]) -> Bool {
     and every lane in 0..pack_size { has_bit(@filled, lane) == (lane < ranks.size) }
 }
 
-proof fn low_bits_are_filled(size: Int) {
-  require 0 < size <= pack_size
-  claim every lane in 0..pack_size {
-    has_bit(u64.max_value() >> (pack_size - size), lane) == (lane < size)
-  }
-}
-
 proof fn lanes_have_ranks(pack: Pack, ranks: [i32], lanes: Int, rank: Int) {
   require pack.has_ranks(ranks), 0 <= lanes <= pack_size
   claim range_list(0, lanes).count(lane => has_bit(pack.filled, lane) and pack.ranks[lane] == rank)
@@ -38,7 +31,6 @@ proof fn packs_have_order(list: [Pack], order: [i32], done: Int, rank: Int) {
     pack = list[done - 1]
     ranks = order[(done - 1) * pack_size..min(done * pack_size, order.size)]
     lanes_have_ranks(pack, ranks, pack_size, rank)
-    prove pack.times_in(pack.filled, rank) == ranks.count(each => each == rank)
   }
 }
 
@@ -46,7 +38,6 @@ proof fn order_is_sources(order: [i32], sources: [Int]) {
   require order.size == sources.size, every i, rank in order { rank == sources[i] }
   require is_permutation(sources, range_list(0, order.size))
   claim every rank in 0..order.size { order.count(each => each == rank) == 1 } by {
-    prove range_list(0, order.size).count(each => each == rank) == 1
     prove order.count(each => each == rank) == sources.count(each => each == rank)
   }
 }
@@ -55,15 +46,9 @@ proof fn grace_holds(final_rate: F32, tiring: F32, grace: F32) {
   require are_rates(final_rate, tiring), grace <= grace_of(final_rate, tiring)
   claim is_grace(final_rate, tiring, grace)
 
-  longest = grace_of(final_rate, tiring)
-  prove 0.0 <= longest <= 1e30
-  prove final_rate + tiring * -longest >= 0.0 by { cases tiring < 1e-20 }
   prove every left in -4_000_000..=0 {
     if F32(left) >= -grace { steps_with(final_rate, tiring, left) <= 0.0 }
   } by {
-    prove -longest <= F32(left) <= 0.0
-    prove tiring * F32(left) >= tiring * -longest
     prove final_rate + tiring * F32(left) >= 0.0
-    unfold steps_with(final_rate, tiring, left)
   }
 }

@@ -27,10 +27,7 @@ proof fn places_are_ordered(keys: [Int]) {
     }
   } by {
     below_next(keys, keys[a])
-    prove keys[..a].count(key => key == keys[a]) < keys.count(key => key == keys[a])
-    if keys[a] < keys[b] {
-      prove below(keys, keys[a] + 1) <= below(keys, keys[b])
-    } else {
+    if keys[a] < keys[b] {} else {
       prove keys[..a].count(key => key == keys[a]) < keys[..b].count(key => key == keys[a])
     }
   }
@@ -57,9 +54,6 @@ proof fn every_place_is_taken(keys: [Int], sources: [Int]) {
     0,
     keys.size,
   )
-  prove every place, source in sources {
-    0 <= source < keys.size and place_of(keys, source) == place
-  }
 
   distinct_indexes(sources)
 }
@@ -71,16 +65,7 @@ proof fn distinct_indexes(indexes: [Int]) {
   pigeonhole_in_range(indexes, index => index, 0, indexes.size)
   prove every index in 0..indexes.size {
     indexes.count_of(index) == 1 and range_list(0, indexes.size).count_of(index) == 1
-  } by {
-    prove range_list(0, indexes.size)[index] == index
-    counted_once(indexes, index)
-    counted_once(range_list(0, indexes.size), index)
   }
-}
-
-proof fn counted_once(items: [Int], item: Int) {
-  require items.all_distinct(each => each)
-  claim items.count_of(item) == Int(items.has(item))
 }
 
 proof fn rearranged_twice(first: [Int], second: [Int], both: [Int]) {
@@ -89,9 +74,6 @@ proof fn rearranged_twice(first: [Int], second: [Int], both: [Int]) {
   require both.size == first.size, second.size == first.size
   require every i, from in second { 0 <= from < first.size and both[i] == first[from] }
   claim is_permutation(both, range_list(0, first.size))
-
-  prove first.all_distinct(index => index)
-  prove second.all_distinct(index => index)
 
   distinct_indexes(both)
 }
@@ -107,9 +89,4 @@ proof fn digit_decides(a: Size, b: Size, shift: Int) {
     ((a >> shift) % digits == (b >> shift) % digits) == (a >> shift == b >> shift)
       and if (a >> shift) % digits < (b >> shift) % digits { a < b }
   }
-
-  prove a >> (shift + digit_bits) == (a >> shift) / digits
-  prove b >> (shift + digit_bits) == (b >> shift) / digits
-
-  if b <= a { shift_keeps_order(b, a, shift) }
 }

@@ -90,9 +90,6 @@ proof fn mask_has_lanes(row: Row, cut: Int, steps: Lanes, limit: F32) {
 
   mask = row.load_le64(8 * cut)
   loaded_word_has_bytes(row, 8 * cut)
-  prove every lane in 0..pack_size {
-    has_bit(mask, lane) == has_bit(byte_of(mask, lane / 8), lane % 8)
-  }
 
   prove every lane in 0..pack_size { has_bit(mask, lane) == (steps[lane] < limit) }
   ones_are_lanes(mask)
@@ -103,8 +100,6 @@ proof fn other_masks_stay(row: Row, before: Row, from: Int, to: Int) {
   require every at in 0..row_size { 8 * from <= at < 8 * to or row[at] == before[at] }
   claim every cut in 0..row_masks {
     from <= cut < to or ones_at(row, cut) == ones_at(before, cut)
-  } by {
-    prove row.load_le64(8 * cut) == before.load_le64(8 * cut)
   }
 }
 
@@ -146,14 +141,6 @@ proof fn none_outside_window(scene: Scene, windows: Windows, minute: Int, cut: I
   claim if cut >= windows.firsts[minute] + windows.cuts[minute] { scene.passed(minute, cut) == 0 }
 
   now = scene.opening + minute * 60
-  unfold is_window(
-    scene.cells,
-    scene.pack,
-    scene.squad,
-    now,
-    windows.firsts[minute],
-    windows.cuts[minute],
-  )
   unfold scene.squad.passed(scene.pack, now, scene.cells.limit(cut))
   ones_are_lanes(scene.squad.members)
   if cut < windows.firsts[minute] {
@@ -180,8 +167,6 @@ proof fn row_is_whole(row: Row, scene: Scene, windows: Windows, minute: Int, cut
   } by {
     none_outside_window(scene, windows, minute, first + cut)
   }
-
-  unfold is_row(row, scene, windows, minute)
 }
 
 proof fn none_outside_row(row: Row, scene: Scene, windows: Windows, minute: Int) {
@@ -191,7 +176,6 @@ proof fn none_outside_row(row: Row, scene: Scene, windows: Windows, minute: Int)
       scene.in_cell(minute, cell) == 0
     }
   } by {
-    unfold is_row(row, scene, windows, minute)
     none_outside_window(scene, windows, minute, cell - 1)
     none_outside_window(scene, windows, minute, cell)
   }
@@ -216,8 +200,6 @@ pub proof fn rows_are_apart(
 
   claim every other in 0..span {
     other == minute or row_of(counts, width, other) == row_of(before, width, other)
-  } by {
-    prove other * width + width <= minute * width or minute * width + width <= other * width
   }
 
   claim every cell in 0..width {
@@ -228,10 +210,7 @@ pub proof fn rows_are_apart(
 pub proof fn in_cell_is_count(scene: Scene, minute: Int, cell: Int) {
   claim 0 <= scene.in_cell(minute, cell) <= pack_size
 
-  now = scene.opening + minute * 60
   prove scene.cells.limit(cell) <= scene.cells.limit(cell - 1)
-  unfold scene.squad.passed(scene.pack, now, scene.cells.limit(cell))
-  unfold scene.squad.passed(scene.pack, now, scene.cells.limit(cell - 1))
 }
 
 proof fn group_is_added(
@@ -255,13 +234,4 @@ proof fn group_is_added(
   }
 
   claim scene.is_added_up_to(row, original, minute, first + group_size)
-
-  prove every cell in first..first + group_size {
-    row[cell] == (original[cell] + scene.in_cell(minute, cell)) % (1 << 32)
-  } by {
-    in_cell_is_count(scene, minute, cell)
-    prove before[cell] == original[cell]
-    prove row[first + (cell - first)]
-      == (original[cell] + scene.in_cell(minute, cell) + (1 << 32)) % (1 << 32)
-  }
 }

@@ -12,9 +12,6 @@ proof fn members_have_ranks(pack: Pack, members: u64, fastest: Int, slowest: Int
   claim every rank: Int {
     pack.times_in(members, rank)
       == if fastest <= rank <= slowest { pack.times_in(pack.filled, rank) } else { 0 }
-  } by {
-    unfold pack.times_in(members, rank)
-    unfold pack.times_in(pack.filled, rank)
   }
 
   claim if members == 0 {
@@ -30,8 +27,6 @@ proof fn starts_grow(release: Release, starts: [Int], earlier: Int, later: Int) 
 proof fn times_grow(packs: Packs, faster: Int, slower: Int) {
   require 0 <= faster <= slower < packs.field.size
   claim packs.field[faster].seconds() <= packs.field[slower].seconds()
-
-  prove forecasts.times_of(packs.field)[faster] <= forecasts.times_of(packs.field)[slower]
 }
 
 // With their whole time or more to go, a runner is behind the start line.
@@ -62,9 +57,7 @@ proof fn quotient_is_exact(rank: i32, ahead: Int, rate: Int) {
   spec queueing = (F64(rank) * 60.0 + (F64(ahead * 60) + 0.5)) * (1.0 / F64(rate))
   claim queueing.to_int_clamped(0, hundred_hours) == whole
 
-  prove whole * rate <= (ahead + rank) * 60 < whole * rate + rate
   quotient_is_between(rank, ahead * 60, rate, whole)
-  truncates(queueing, whole)
 }
 
 proof fn quotient_is_between(rank: i32, head: Int, rate: Int, whole: Int) {
@@ -74,11 +67,6 @@ proof fn quotient_is_between(rank: i32, head: Int, rate: Int, whole: Int) {
     0 <= whole < hundred_hours
   require whole * rate <= rank * 60 + head < whole * rate + rate
   claim F64(whole) <= (F64(rank) * 60.0 + (F64(head) + 0.5)) * (1.0 / F64(rate)) < F64(whole + 1)
-}
-
-proof fn truncates(number: F64, whole: Int) {
-  require 0 <= whole < hundred_hours, F64(whole) <= number < F64(whole + 1)
-  claim number.to_int_clamped(0, hundred_hours) == whole
 }
 
 // Counting the squads' lanes is the same as counting the runners, whatever is asked of them.
@@ -137,10 +125,6 @@ proof fn pack_counts_runners(pack: Pack, members: u64, lanes: Int, size: Int, f:
   if lanes > 0 {
     pack_counts_runners(pack, members, lanes - 1, size, f)
     one_more_lane(pack, members, lanes - 1, max(size, 0), f)
-  } else {
-    prove every rank in 0..size { lanes_with(pack, members, 0, rank) == 0 } by {
-      unfold lanes_with(pack, members, 0, rank)
-    }
   }
 }
 
@@ -156,10 +140,7 @@ proof fn one_more_lane(pack: Pack, members: u64, lane: Int, size: Int, f: fn(Int
   if size > 0 {
     one_more_lane(pack, members, lane, size - 1, f)
     prove lanes_with(pack, members, lane + 1, size - 1)
-        == lanes_with(pack, members, lane, size - 1)
-          + Int(has_bit(members, lane) and pack.ranks[lane] == size - 1) by {
-      unfold lanes_with(pack, members, lane + 1, size - 1)
-      unfold lanes_with(pack, members, lane, size - 1)
-    }
+      == lanes_with(pack, members, lane, size - 1)
+        + Int(has_bit(members, lane) and pack.ranks[lane] == size - 1)
   }
 }

@@ -29,8 +29,6 @@ proof fn passed_is_reached(run: Run, runners: Runners, meter: Int, limit: F32, m
     is_limit(runners.course, meter, limit),
     0 <= minute <= last_minute
   claim run.passed(minute * 60, limit) == runners.reached(meter, minute)
-
-  unfold is_run_of(run, runners)
 }
 
 // The pace of the runner who has this rank.
@@ -61,9 +59,7 @@ proof fn ranks_keep_starts(plan: Plan, packs: Packs, entries: [Forecast]) {
     starts[rank] == plan.start_of(forecasts.times_of(entries), entry)
   }
 
-  claim every entry in 0..entries.size { packs.entries.has(entry) } by {
-    prove range_list(0, entries.size)[entry] == entry
-  }
+  claim every entry in 0..entries.size { packs.entries.has(entry) }
 
   claim plan.starts_in_time(forecasts.times_of(packs.field))
     == plan.starts_in_time(forecasts.times_of(entries))
@@ -122,9 +118,6 @@ spec fn plain_pace(steps: F64, runner: Forecast, start: Int) -> Pace {
 pub proof fn only_one_follows(a: Runners, b: Runners, plan: Plan, entries: [Forecast]) {
   require identical(a.course, b.course), a.follow(plan, entries), b.follow(plan, entries)
   claim identical(a, b)
-
-  prove every runner in 0..entries.size { identical(a.paces[runner], b.paces[runner]) }
-  prove identical(a.paces, b.paces)
 }
 
 proof fn starts_are_from(releases: [Release], starts: [Int]) {
@@ -133,7 +126,6 @@ proof fn starts_are_from(releases: [Release], starts: [Int]) {
     releases.size > 0 and releases[0].opened * 60 <= start < hundred_hours
   } by {
     prove releases.count(release => release.has(rank)) == 1
-    prove releases.any(release => release.has(rank))
   }
 }
 
@@ -156,8 +148,6 @@ proof fn ranks_have_paces(
   ranks_keep_starts(plan, packs, entries)
   prove every runner in 0..entries.size {
     first * 60 <= plan.start_of(forecasts.times_of(entries), runner) < hundred_hours
-  } by {
-    prove packs.entries.has(runner)
   }
 }
 
@@ -199,8 +189,6 @@ proof fn lane_has_plain_position(
   rank = pack.ranks[lane]
   (runner, pace) = (packs.field[rank], runners.paces[packs.entries[rank]])
   prove is_pace_of(pace, packs.steps, runner, starts[rank])
-  prove identical(pack.final_rates[lane], pace.final_rate)
-    and identical(pack.tirings[lane], pace.tiring)
   rates_cross_the_line(packs.steps, runner.seconds(), runner.fade())
   limit_decides(runners.course, meter, limit, pace, second_at(minute))
 }
@@ -236,8 +224,6 @@ proof fn lanes_have_plain_positions(
     } by {
       lane_has_plain_position(runners, packs, starts, squad, lane, meter, limit, minute)
     }
-
-    unfold squad.passed(pack, minute * 60, limit)
   }
 
   lanes_count_runners(
@@ -247,15 +233,12 @@ proof fn lanes_have_plain_positions(
     rank => rank_has_reached(runners, packs, rank, meter, minute),
   )
   unfold run.passed(minute * 60, limit)
-  prove run.passed(minute * 60, limit) == range_list(0, starts.size)
-    .count(rank => rank_has_reached(runners, packs, rank, meter, minute))
   count_by_source(
     packs.entries,
     rank => rank_has_reached(runners, packs, rank, meter, minute),
     entry => entry_has_reached(runners, entry, meter, minute),
   )
   entries_have_reached(runners, runners.paces.size, meter, minute)
-  unfold runners.reached(meter, minute)
 }
 
 proof fn entries_have_reached(runners: Runners, done: Int, meter: Int, minute: Int) {
@@ -284,8 +267,6 @@ proof fn run_has_plain_positions(run: Run, runners: Runners, packs: Packs, start
   }
 
   lanes_count_runners(run.lineup, packs, starts, _ => true)
-  prove run.size() == runners.paces.size
-  prove run.is_sound()
   prove every minute in 0..=last_minute {
     every meter in 0..=runners.course.length {
       every limit: F32 {
@@ -297,8 +278,6 @@ proof fn run_has_plain_positions(run: Run, runners: Runners, packs: Packs, start
   } by {
     lanes_have_plain_positions(run, runners, packs, starts, meter, limit, minute)
   }
-
-  unfold is_run_of(run, runners)
 }
 
 // Everyone is waiting up to the minute `first`, and has finished from `last` on.
@@ -324,17 +303,12 @@ proof fn race_lasts(run: Run, runners: Runners, first: Int, last: Int) {
         and (minute < last or runners.reached(meter, minute) == runners.paces.size)
     }
   } by {
-    unfold runners.reached(meter, minute)
     if minute >= last {
       finish_line = run.cells.limits[run.cells.ends.size - 1]
       all_have_finished(run, minute, finish_line)
       passed_is_reached(run, runners, runners.course.length, finish_line, minute)
-      unfold runners.reached(runners.course.length, minute)
-      prove runners.reached(runners.course.length, minute) <= runners.reached(meter, minute)
     }
   }
-
-  unfold runs_between(runners, first, last)
 }
 
 spec fn has_ends(run: Run, fronts: [F32], rears: [F32], first: Int) -> Bool {
@@ -358,9 +332,6 @@ proof fn ends_are_runners(
   claim every index, front in fronts {
     (front >= limit) == (runners.reached(meter, first + index) == 0)
       and (rears[index] >= limit) == (runners.reached(meter, first + index) < runners.paces.size)
-  } by {
-    unfold run.has_ends((first + index) * 60, front, rears[index])
-    passed_is_reached(run, runners, meter, limit, first + index)
   }
 }
 
@@ -368,16 +339,4 @@ proof fn someone_is_last(runners: Runners, packs: Packs, starts: [Int], first: I
   require has_ranked_paces(runners, packs, starts), is_a_finish(last, packs, starts)
   require runs_between(runners, first, last), 0 <= last <= last_minute
   claim runners.last_finish_at(last)
-
-  unfold runs_between(runners, first, last)
-  unfold is_a_finish(last, packs, starts)
-  prove every rank in 0..starts.size {
-    if (starts[rank] + packs.field[rank].seconds()).ceil_div(60) == last {
-      not runners.finish_by(last - 1)
-    }
-  } by {
-    pace = runners.paces[packs.entries[rank]]
-    prove pace.position(runners.course, second_at(last - 1)) < runners.course.length
-    unfold runners.reached(runners.course.length, last - 1)
-  }
 }

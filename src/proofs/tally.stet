@@ -74,28 +74,12 @@ spec fn Run.passed_among(self, squads: Int, now: Int, limit: F32) -> Int {
   }
 }
 
-proof fn passed_by_squad(run: Run, squads: Int, now: Int, limit: F32) {
-  require 0 <= squads <= run.lineup.squads.size
-  claim run.passed_among(squads, now, limit)
-    == run.lineup.squads[..squads].sum(squad => if squad.pack < run.packs.size {
-      squad.passed(run.packs[squad.pack], now, limit)
-    } else {
-      0
-    })
-
-  decreases squads
-
-  unfold run.passed_among(squads, now, limit)
-  if squads > 0 { passed_by_squad(run, squads - 1, now, limit) }
-}
-
 proof fn steps_are_finite(pack: Pack, squad: Squad, start_line: F32, lane: Int, now: Int) {
   require squad.is_sound(pack, start_line), 0 <= lane < pack_size, -60 <= now
   claim 0.0 <= squad.steps(pack, lane, now) < F32.infinity()
 
   left = max(squad.finishes[lane] - now, 0)
   steps_grow(pack.final_rates[lane], pack.tirings[lane], left, left)
-  unfold steps_with(pack.final_rates[lane], pack.tirings[lane], left)
 }
 
 proof fn squad_passed_is_count(squad: Squad, pack: Pack, now: Int, limit: F32) {
@@ -138,7 +122,6 @@ proof fn passed_is_count(run: Run, squads: Int, now: Int, limit: F32) {
 
   decreases squads
 
-  unfold run.passed_among(squads, now, limit)
   if squads > 0 {
     passed_is_count(run, squads - 1, now, limit)
     squad = run.lineup.squads[squads - 1]
@@ -158,9 +141,7 @@ proof fn run_passed_is_count(run: Run, now: Int, limit: F32) {
     run.squad_passed(index, now, limit) == squads[index].members.count_ones()
   }
 
-  passed_by_squad(run, squads.size, now, limit)
   passed_is_count(run, squads.size, now, limit)
-  unfold run.passed(now, limit)
 }
 
 // More runners have passed a higher limit, or at a later time.
@@ -306,8 +287,6 @@ proof fn squad_is_skipped(run: Run, visits: [Visit], index: Int, first_minute: I
     is_idle(run.lineup.stays[index], first_minute)
   claim run.are_visits(visits, index + 1, first_minute)
 
-  unfold run.are_visits(visits, index, first_minute)
-  unfold run.are_visits(visits, index + 1, first_minute)
   prove every minute in 0..span {
     every cut in 0..run.cells.ends.size {
       run.visited(visits, first_minute * 60, minute, cut)
@@ -380,7 +359,6 @@ proof fn visited_falls(run: Run, visits: [Visit], opening: Opening, minute: Int,
       squad = run.lineup.squads[visit.squad]
       pack = run.packs[squad.pack]
       in_cell_is_count(Scene { cells: run.cells, pack, squad, opening }, minute, cell)
-      squad_passed_is_count(squad, pack, opening + minute * 60, run.cells.limit(cell))
     }
   }
 }
@@ -413,17 +391,8 @@ proof fn visit_is_counted(
         ) % (1 << 32)
     }
   } by {
-    unfold run.has_counted_row(row_of(before, width, minute), visits[..done], opening, minute)
     visited_falls(run, visits[..done], opening, minute, cell)
     in_cell_is_count(scene, minute, cell)
-    so_far = run.visited(visits[..done], opening, minute, cell - 1)
-      - run.visited(visits[..done], opening, minute, cell)
-    added = if has_bit32(visits[done].minutes, minute) { scene.in_cell(minute, cell) } else { 0 }
-    prove row_of(before, width, minute)[cell] == so_far % (1 << 32)
-    prove count == (so_far % (1 << 32) + added) % (1 << 32)
-    prove run.visited(visits[..done + 1], opening, minute, cell - 1)
-        - run.visited(visits[..done + 1], opening, minute, cell)
-      == so_far + added
   }
 }
 
@@ -444,21 +413,10 @@ proof fn counts_dont_wrap(run: Run, roster: Roster, opening: Opening, minute: In
         count == run.passed_cut(now, cell - 1) - run.passed_cut(now, cell)
       }
   } by {
-    unfold run.has_counted_row(row, roster.visits, opening, minute)
-    unfold run.are_visits(roster.visits, run.lineup.stays.size, opening / 60)
     visited_falls(run, roster.visits, opening, minute, cell)
     visited_falls(run, roster.visits, opening, minute, cell - 1)
     run_passed_is_count(run, now, run.cells.limit(cell - 1))
     run_passed_is_count(run, now, run.cells.limit(cell))
-    prove if cell <= finish_cell {
-      run.visited(roster.visits, opening, minute, cell - 1) + roster.gone[minute]
-        == run.passed_cut(now, cell - 1)
-    }
-
-    prove if cell < finish_cell {
-      run.visited(roster.visits, opening, minute, cell) + roster.gone[minute]
-        == run.passed_cut(now, cell)
-    }
   }
 }
 
@@ -497,10 +455,6 @@ proof fn next_lane(
     cell >= 0
   claim lanes_in(cells, pack, squad, now, cell, lane + 1)
     == lanes_in(cells, pack, squad, now, cell, from) + Int(cell == found)
-
-  no_lanes(cells, pack, squad, now, cell, from, lane)
-  prove (squad.steps(pack, lane, now) < cells.limit(cell - 1)) == (cell <= found)
-  prove (squad.steps(pack, lane, now) < cells.limit(cell)) == (cell < found)
 }
 
 proof fn all_lanes(cells: Cells, pack: Pack, squad: Squad, now: Int, cell: Int, from: Int) {
@@ -509,9 +463,6 @@ proof fn all_lanes(cells: Cells, pack: Pack, squad: Squad, now: Int, cell: Int, 
     == squad.passed(pack, now, cells.limit(cell - 1)) - squad.passed(pack, now, cells.limit(cell))
 
   no_lanes(cells, pack, squad, now, cell, from, pack_size)
-  prove cells.limit(cell) <= cells.limit(cell - 1)
-  unfold squad.passed(pack, now, cells.limit(cell - 1))
-  unfold squad.passed(pack, now, cells.limit(cell))
 }
 
 // The ends.
@@ -565,9 +516,6 @@ spec fn Run.has_windows(self, index: Int, windows: Windows, ends: Ends, opening:
 proof fn stays_within(run: Run, index: Int, ends: Ends, wider: Ends, opening: Int) {
   require run.is_within(index, ends, opening), is_wider(wider, ends)
   claim run.is_within(index, wider, opening)
-
-  unfold run.is_within(index, ends, opening)
-  unfold run.is_within(index, wider, opening)
 }
 
 proof fn runner_is_reached(run: Run, index: Int, lane: Int, now: Int) {
@@ -587,11 +535,7 @@ proof fn runner_is_reached(run: Run, index: Int, lane: Int, now: Int) {
   } by {
     squad_passed_is_count(squad, pack, now, limit)
     run_passed_is_count(run, now, limit)
-    prove run.squad_passed(index, now, limit) == squad.passed(pack, now, limit)
   }
-
-  unfold run.reaches_front(now, steps)
-  unfold run.reaches_rear(now, steps)
 }
 
 proof fn ends_may_be_infinite(run: Run, now: Int, front: F32, rear: F32) {
@@ -602,11 +546,6 @@ proof fn ends_may_be_infinite(run: Run, now: Int, front: F32, rear: F32) {
   claim if run.reaches_rear(now, rear) and rear >= run.cells.limits[0] {
     run.reaches_rear(now, F32.infinity())
   }
-
-  unfold run.reaches_front(now, front)
-  unfold run.reaches_rear(now, rear)
-  unfold run.reaches_front(now, -F32.infinity())
-  unfold run.reaches_rear(now, F32.infinity())
 }
 
 proof fn idle_ends_are_reached(
@@ -635,9 +574,6 @@ proof fn idle_ends_are_reached(
     run_passed_is_count(run, minute * 60, limit)
     prove run.lineup.squads[index].members.count_ones() > 0
   }
-
-  unfold run.reaches_front(minute * 60, front)
-  unfold run.reaches_rear(minute * 60, rear)
 }
 
 proof fn squad_is_between_ends(
@@ -656,7 +592,6 @@ proof fn squad_is_between_ends(
   require every visit in roster.visits { run.is_within(visit.squad, ends, first_minute * 60) }
   claim run.is_within(index, ends, first_minute * 60)
 
-  unfold run.are_visits(roster.visits, run.lineup.stays.size, first_minute)
   squad = run.lineup.squads[index]
   pack = run.packs[squad.pack]
   if is_idle(run.lineup.stays[index], first_minute) {
@@ -702,7 +637,6 @@ proof fn minute_has_ends(run: Run, ends: Ends, opening: Int, minute: Int) {
   claim run.has_ends(now, ends.fronts[minute], ends.rears[minute])
 
   (front, rear) = (ends.fronts[minute], ends.rears[minute])
-  unfold run.reaches_front(now, front)
   unfold run.reaches_rear(now, rear)
   prove every limit: F32 {
     if 0.0 < limit <= run.cells.limits[0] {
@@ -719,8 +653,6 @@ proof fn minute_has_ends(run: Run, ends: Ends, opening: Int, minute: Int) {
       squad_passed_is_count(squad, run.packs[squad.pack], now, limit)
     }
   }
-
-  unfold run.has_ends(now, front, rear)
 }
 
 // No cell behind the span's first rear or ahead of its last front has anyone in it.
@@ -750,7 +682,6 @@ proof fn none_beyond_ends(
     run_passed_is_count(run, now, end)
     passed_grows(run, squads, now, now, end, start)
     if cell < rear_cell {
-      prove run.has_ends(opening, ends.fronts[0], ends.rears[0])
       unfold run.has_ends(opening, ends.fronts[0], ends.rears[0])
       run_passed_is_count(run, opening, end)
       passed_grows(run, squads, opening, now, end, end)
@@ -794,7 +725,6 @@ proof fn row_adds_up(run: Run, now: Int, row: [u32], first: Int, end: Int) {
   claim row[first..end].sum() == run.passed_cut(now, first - 1) - run.passed_cut(now, end - 1)
   decreases end
 
-  unfold run.has_row(now, row)
   if first < end { row_adds_up(run, now, row, first, end - 1) }
 }
 
@@ -815,11 +745,8 @@ proof fn cells_add_up(tally: Tally, first: Int, end: Int) {
     run_passed_is_count(tally.run, now, tally.run.cells.limit(first - 1))
     run_passed_is_count(tally.run, now, tally.run.cells.limit(end - 1))
     if from < to {
-      prove row[first..from].sum() == 0 and row[to..end].sum() == 0
       prove row[first..end].sum()
         == row[first..from].sum() + row[from..to].sum() + row[to..end].sum()
-    } else {
-      prove row[first..end].sum() == 0
     }
   }
 }

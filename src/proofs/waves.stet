@@ -9,14 +9,6 @@ spec fn Plan.is_free_after(self, times: [Int], gone: Int, slot: Int) -> Bool {
   }
 }
 
-proof fn count_at_most(size: Int, f: fn(Int) -> Bool, g: fn(Int) -> Bool) {
-  require every i in 0..size {
-    if f(i) { g(i) }
-  }
-
-  claim range_list(0, size).count(f) <= range_list(0, size).count(g)
-}
-
 proof fn count_less(size: Int, f: fn(Int) -> Bool, g: fn(Int) -> Bool, extra: Int) {
   require every i in 0..size {
     if f(i) { g(i) }
@@ -26,7 +18,7 @@ proof fn count_less(size: Int, f: fn(Int) -> Bool, g: fn(Int) -> Bool, extra: In
   claim range_list(0, size).count(f) < range_list(0, size).count(g)
   decreases size
 
-  if extra == size - 1 { count_at_most(size - 1, f, g) } else { count_less(size - 1, f, g, extra) }
+  if extra == size - 1 {} else { count_less(size - 1, f, g, extra) }
 }
 
 proof fn ahead_has_lower_place(plan: Plan, times: [Int], a: Int, b: Int) {
@@ -49,12 +41,6 @@ proof fn place_is_by_gun(plan: Plan, times: [Int], runner: Int, minute: Int) {
       i => 0 <= i < times.size and plan.gun_for(times[i]) < minute,
       runner,
     )
-  } else {
-    count_at_most(
-      times.size,
-      i => 0 <= i < times.size and plan.gun_for(times[i]) < minute,
-      i => plan.is_ahead(times, i, runner),
-    )
   }
 }
 
@@ -68,7 +54,6 @@ proof fn sorted_queue_has_places(plan: Plan, times: [Int], queue: [Int]) {
   claim every place, runner in queue {
     0 <= runner < times.size and plan.place_in_queue(times, runner) == place
   } by {
-    prove queue[..place].count(i => plan.is_ahead(times, i, runner)) == place
     prove queue[place..].count(i => plan.is_ahead(times, i, runner)) == 0
     prove queue.count(i => plan.is_ahead(times, i, runner)) == place
   }
@@ -92,10 +77,7 @@ proof fn quiet_minutes(plan: Plan, times: [Int], from: Int, to: Int) {
   claim plan.free_slot(times, to) == max(to * plan.runners_per_minute, plan.free_slot(times, from))
   decreases to - from
 
-  if from < to {
-    quiet_minutes(plan, times, from, to - 1)
-    unfold plan.free_slot(times, to)
-  }
+  if from < to { quiet_minutes(plan, times, from, to - 1) }
 }
 
 // The next runner takes the next slot, unless they have to wait for their gun.
@@ -108,12 +90,7 @@ proof fn next_slot(plan: Plan, times: [Int], runner: Int, free: Int) {
   gun = plan.gun_for(times[runner])
   place = plan.place_in_queue(times, runner)
   if place == 0 {
-    prove every minute in 0..=gun { plan.called_before(times, minute) == 0 } by {
-      place_is_by_gun(plan, times, runner, minute)
-    }
-
-    quiet_minutes(plan, times, 0, gun)
-    unfold plan.free_slot(times, 0)
+    prove every minute in 0..=gun { plan.called_before(times, minute) == 0 }
   } else {
     prove every last in 0..times.size {
       if plan.place_in_queue(times, last) == place - 1 {
@@ -133,19 +110,15 @@ proof fn slot_follows(plan: Plan, times: [Int], last: Int, runner: Int) {
     == max(plan.gun_for(times[runner]) * plan.runners_per_minute, plan.slot_of(times, last) + 1)
 
   (earlier, gun) = (plan.gun_for(times[last]), plan.gun_for(times[runner]))
-  place_is_by_gun(plan, times, last, earlier)
   place_is_by_gun(plan, times, runner, earlier)
   if earlier < gun {
     prove every minute in earlier + 1..=gun {
       plan.called_before(times, minute) == plan.place_in_queue(times, runner)
     } by {
       place_is_by_gun(plan, times, last, minute)
-      place_is_by_gun(plan, times, runner, minute)
     }
 
     quiet_minutes(plan, times, earlier + 1, gun)
-    unfold plan.free_slot(times, earlier + 1)
-    prove (earlier + 1) * plan.runners_per_minute <= gun * plan.runners_per_minute
   }
 }
 
@@ -163,14 +136,6 @@ proof fn start_is_after_gun(plan: Plan, times: [Int], runner: Int) {
   require 0 <= runner < times.size
   claim plan.slot_of(times, runner) >= plan.gun_for(times[runner]) * plan.runners_per_minute
   claim plan.start_of(times, runner) >= 60 * plan.gun_for(times[runner])
-
-  gun = plan.gun_for(times[runner])
-  place_is_by_gun(plan, times, runner, gun)
-  second_of_slot(
-    gun,
-    plan.slot_of(times, runner) - gun * plan.runners_per_minute,
-    plan.runners_per_minute,
-  )
 }
 
 proof fn idle_slots_grow(plan: Plan, times: [Int], from: Int, to: Int) {
@@ -179,16 +144,7 @@ proof fn idle_slots_grow(plan: Plan, times: [Int], from: Int, to: Int) {
     <= plan.free_slot(times, to) - plan.called_before(times, to)
   decreases to - from
 
-  if from < to {
-    idle_slots_grow(plan, times, from, to - 1)
-    unfold plan.free_slot(times, to)
-  }
-}
-
-proof fn slots_are_spaced(a: Int, b: Int, rate: Int) {
-  require 0 <= a <= b, rate >= 1
-  claim a * 60 / rate <= b * 60 / rate
-  claim if b >= a + rate { b * 60 / rate >= a * 60 / rate + 60 }
+  if from < to { idle_slots_grow(plan, times, from, to - 1) }
 }
 
 spec fn Call.has(self, rank: Int) -> Bool { @from <= rank < @to }
@@ -230,10 +186,6 @@ proof fn called_is_count(size: Int, calls: [Call]) {
     rest = calls[..calls.size - 1]
     called_is_count(size, rest)
     count_of_range(size, last.from, last.to)
-    prove every rank in 0..size {
-      calls.count(call => call.has(rank))
-        == rest.count(call => call.has(rank)) + Int(last.from <= rank < last.to)
-    }
   }
 }
 
@@ -247,13 +199,6 @@ proof fn place_in_call(plan: Plan, times: [Int], calls: [Call], done: Int, rank:
     Int(plan.is_ahead(times, other, rank))
       == calls[..done].count(call => call.has(other)) + Int(from <= other < rank)
   } by {
-    prove calls.count(call => call.has(other)) == 1
-    prove calls == calls[..done] + [calls[done]] + calls[done + 1..]
-    prove calls[..done].count(call => call.has(other))
-        + Int(calls[done].has(other))
-        + calls[done + 1..].count(call => call.has(other))
-      == 1
-    prove if calls[..done].any(call => call.has(other)) { plan.is_ahead(times, other, rank) }
     prove if calls[done + 1..].any(call => call.has(other)) {
       not plan.is_ahead(times, other, rank)
     }
@@ -261,7 +206,6 @@ proof fn place_in_call(plan: Plan, times: [Int], calls: [Call], done: Int, rank:
 
   called_is_count(times.size, calls[..done])
   count_of_range(times.size, from, rank)
-  unfold plan.place_in_queue(times, rank)
 }
 
 proof fn call_takes_slots(plan: Plan, times: [Int], calls: [Call], done: Int, free: Int) {
@@ -282,7 +226,6 @@ proof fn call_takes_slots(plan: Plan, times: [Int], calls: [Call], done: Int, fr
 
   next_slot(plan, times, call.from, free)
   prove plan.slot_of(times, call.to - 1) == first + call.to - 1 - call.from
-  prove called(calls[..done + 1]) == plan.place_in_queue(times, call.to - 1) + 1
 }
 
 proof fn release_has_starts(plan: Plan, times: [Int], release: Release) {
@@ -297,9 +240,6 @@ proof fn release_has_starts(plan: Plan, times: [Int], release: Release) {
     plan.start_of(times, rank)
         == release.opened * 60 + (release.ahead + rank - release.from) * 60 / rate
       and plan.start_of(times, rank) <= plan.start_of(times, release.to - 1)
-  } by {
-    second_of_slot(release.opened, release.ahead + rank - release.from, rate)
-    slots_are_spaced(plan.slot_of(times, rank), plan.slot_of(times, release.to - 1), rate)
   }
 }
 
@@ -322,30 +262,12 @@ pub proof fn sorting_keeps_starts(plan: Plan, times: [Int], sorted: [Int], sourc
     plan.start_of(sorted, rank) == plan.start_of(times, source)
   } by {
     same_free_slot(plan, times, sorted, plan.gun_for(times[source]))
-    prove every other in 0..times.size {
-      plan.is_ahead(sorted, other, rank) == plan.is_ahead(times, sources[other], source)
-    }
 
     count_by_source(
       sources,
       i => plan.is_ahead(sorted, i, rank),
       i => plan.is_ahead(times, i, source),
     )
-    unfold plan.place_in_queue(sorted, rank)
-    unfold plan.place_in_queue(times, source)
-    prove plan.slot_of(sorted, rank) == plan.slot_of(times, source)
-  }
-
-  prove every minute in -1..hundred_hours / 60 {
-    plan.called_before(sorted, minute) == plan.called_before(times, minute)
-  } by {
-    count_by_source(
-      sources,
-      i => 0 <= i < sorted.size and plan.gun_for(sorted[i]) < minute,
-      i => 0 <= i < times.size and plan.gun_for(times[i]) < minute,
-    )
-    unfold plan.called_before(sorted, minute)
-    unfold plan.called_before(times, minute)
   }
 }
 
@@ -353,9 +275,6 @@ pub proof fn count_by_source(sources: [Int], f: fn(Int) -> Bool, g: fn(Int) -> B
   require is_permutation(sources, range_list(0, sources.size)),
     every i, source in sources { f(i) == g(source) }
   claim range_list(0, sources.size).count(f) == range_list(0, sources.size).count(g)
-
-  prove every done in 0..=sources.size { range_list(0, done).count(f) == sources[..done].count(g) }
-  prove sources.count(g) == range_list(0, sources.size).count(g)
 }
 
 proof fn same_free_slot(plan: Plan, times: [Int], sorted: [Int], minute: Int) {
@@ -367,7 +286,5 @@ proof fn same_free_slot(plan: Plan, times: [Int], sorted: [Int], minute: Int) {
   claim plan.free_slot(sorted, minute) == plan.free_slot(times, minute)
   decreases minute
 
-  unfold plan.free_slot(sorted, minute)
-  unfold plan.free_slot(times, minute)
   if minute > 0 { same_free_slot(plan, times, sorted, minute - 1) }
 }

@@ -6,8 +6,6 @@ spec fn is_bare(steps: F32) -> Bool { -max_bare_steps <= steps <= max_bare_steps
 proof fn formula_is_bare(final_rate: F32, tiring: F32, left: Int) {
   require are_rates(final_rate, tiring), -4_000_000 <= left <= 4_000_000
   claim is_bare(steps_with(final_rate, tiring, left))
-
-  unfold steps_with(final_rate, tiring, left)
 }
 
 spec fn spread_so_far(
@@ -119,10 +117,7 @@ proof fn along_grows(
 
   (gone, to_go) = (F32(seconds), F32(span_seconds - seconds))
   (share, rest) = (gone / F32(span_seconds), to_go / F32(span_seconds))
-  prove 0.0 <= share <= 2.0 and 0.0 <= rest <= 2.0 and 0.0 <= gone * to_go <= 4e6
-  prove before * rest <= higher_before * rest
   prove after * share <= higher_after * share
-  prove before * rest + after * share <= higher_before * rest + higher_after * share
   prove less_tiring * (gone * to_go) <= tiring * (gone * to_go)
 }
 
@@ -142,10 +137,7 @@ proof fn margin_grows(
     <= 1e20
 
   (less, more) = (F32(seconds), F32(longest))
-  prove 0.0 <= less <= more
   formula.product_grows(less, more, tiring, most_tiring)
-  prove 0.0 <= final_rate + tiring * less <= most_rate + most_tiring * more
-  formula.product_grows(less, more, final_rate + tiring * less, most_rate + most_tiring * more)
 }
 
 proof fn margin_widens(low: F32, high: F32, margin: F32, wider: F32) {
@@ -196,8 +188,6 @@ proof fn squad_is_fenced(
     margin_widens(low, along(first, last, tiring, seconds), own_margin, margin)
     margin_widens(along(first, last, tiring, seconds), high, own_margin, margin)
   }
-
-  prove has_bit(squad.members, masks.first_set_bit(squad.members))
 }
 
 proof fn finisher_has_no_steps(pack: Pack, squad: Squad, start_line: F32, lane: Int, now: Int) {
@@ -215,9 +205,7 @@ proof fn finisher_has_no_steps(pack: Pack, squad: Squad, start_line: F32, lane: 
 
   left = squad.finishes[lane] - now
   steps_grow(pack.final_rates[lane], pack.tirings[lane], max(left, 0), max(left, 0))
-  formula_is_bare(pack.final_rates[lane], pack.tirings[lane], max(left, 0))
   prove F32(squad.earliest - now) <= F32(left)
-  unfold is_grace(pack.final_rates[lane], pack.tirings[lane], pack.grace)
 }
 
 proof fn fence_is_window(
