@@ -59,17 +59,30 @@ It still works out the position of every runner on the course at every minute. R
 `timeline` and `positions` use a simpler SIMD loop, which lists each runner's meter.
 
 ## What's proved, and what's tested
-Proved, for every run that finishes:
-- `compare` never recommends a plan whose closures, as it reports them, overrun a permit. If any plans keep their permits, it recommends one of them with the lowest score.
+A runner's *plain position* is the meter that `Pace.position` gives, one runner at a time. These are proved, for every run that finishes.
+
+Of `compare`:
+- It never recommends a plan that overruns a permit. Under the plan that it recommends, no runner is on a road at any second before its permit begins, and they've all left it in time to clean up before the permit ends.
+- If any plans keep their permits, it recommends one of them with the lowest score.
+- Under every plan, each closure is the shortest in whole minutes that has no runner on the road outside it.
+- Its SIMD loop counts each runner exactly once at every minute: as waiting, as finished, or in the part of the course that has their plain position. That covers F32's rounding, packs that are split between waves, and counts that could wrap.
+- Its scores, crowded minutes, peak densities, peak water demand, the times of those peaks and the last finish are what counting the plain positions gives. src/figures.stet defines each one.
+- It refuses a race and a field only if a plan would still be starting runners after 99:59. Any race file that's accepted has its places on the course and in order, as `compare` requires.
+
+Of the model and the other commands:
 - Nobody moves backward, and everyone finishes exactly their expected time after they start.
+- Start times follow one rule, `Plan.start_of`, whether they're worked out by runner or by wave. Nobody starts before their gun or out of turn, and the line never lets more than `runners_per_minute` through in 60 seconds.
 - At every minute of `timeline`, the runners waiting, running and finished add up exactly to the field.
-- The SIMD loop of `timeline` and `positions` puts every runner on the same whole meter as the plain version, which places one at a time. The two share each runner's pace and the table of the hills.
-- In the plain comparison, which follows each plan's timeline, no runner is on a road at any second before its closing time, and they've all left it in time to clean up before it reopens. No command runs that comparison.
+- The SIMD loop of `timeline` and `positions` puts every runner on their plain position.
+
+The proofs begin with the race and the runners as they were read, and end with the figures before they're printed. Every command shares the formula for a runner's pace and the table of the hills, so a mistake in those would be in the plain position too.
 
 Only tested:
-- `compare` gives the same figures as the plain comparison. So it's only tested that its own SIMD loop counts every runner in the block that has their plain position, and that no runner is on a road outside the closures that it reports.
 - Positions are within about a meter of the exact formula, including for 40,003 runners in the built program.
-- Start times, densities, scores and water demand, and that a closure is no longer than it has to be.
-- Breaking ties, reading the files and printing the results. `compare` has a quicker reader and printer, which are tested against plain ones.
+- The densities and water demand that `timeline` prints.
+- Breaking ties between plans, and that `compare` as a whole gives what following each plan's timeline does.
+- Reading the files and printing the results. `compare` has a quicker reader and printer, which are tested against plain ones. Parts of that reader are proved: any time that it accepts means the same to the plain one, it reads a fade's digits rightly, and its table never accepts the same bib twice. How it splits rows and cells, and puts those parts together, isn't.
 
-Indexes and sums that aren't proved safe are checked as the program runs.
+Checked as the program runs:
+- That an F32 holds each cut's count of steps exactly, which the proofs of `compare` rest on.
+- Indexes and sums that aren't proved safe. A failed check stops the program, and it isn't proved that none can fail.
