@@ -64,8 +64,8 @@ A runner's *plain position* is the meter that `Pace.position` gives, one runner 
 Of `compare`:
 - It never recommends a plan that overruns a permit. Under the plan that it recommends, no runner is on a road at any second before its permit begins, and they've all left it in time to clean up before the permit ends.
 - If any plans keep their permits, it recommends one of them with the lowest score.
-- Under every plan, each closure is the shortest in whole minutes that has no runner on the road outside it.
-- Its SIMD loop counts each runner exactly once at every minute: as waiting, as finished, or in the part of the course that has their plain position. That covers F32's rounding, packs that are split between waves, and counts that could wrap.
+- Under every plan, each closure is the shortest in whole minutes that has no runner on the road outside it, and leaves time to clean up.
+- Its SIMD loop counts each runner who has started exactly once at every minute, as finished or in the part of the course that has their plain position. So with those who are waiting, they add up exactly to the field. That covers F32's rounding, packs that are split between waves, and counts that could wrap.
 - Its scores, crowded minutes, peak densities, peak water demand, the times of those peaks and the last finish are what counting the plain positions gives. src/figures.stet defines each one.
 - It refuses a race and a field only if a plan would still be starting runners after 99:59. Any race file that's accepted has its places on the course and in order, as `compare` requires.
 

@@ -75,7 +75,7 @@ pub fn compare(race: Race, take entries: List<Forecast>) -> Comparison {
 
   spec listed = entries
   sweeper = Sweeper.new(race, entries)
-  findings = parallel.map(race.plans, plan => sweeper.follow(race, plan))
+  findings = follow_plans(sweeper, race)
   spec all_findings = findings
   var outcomes = List<Outcome>()
   for index, found in take findings {
@@ -105,6 +105,27 @@ pub fn compare(race: Race, take entries: List<Forecast>) -> Comparison {
   }
 
   Comparison { recommended: recommend(outcomes), outcomes }
+}
+
+fn follow_plans(sweeper: Sweeper, race: Race) -> List<Findings> {
+  proved require sweeper.is_for(race)
+  claim succeeds
+    == every plan in race.plans { plan.starts_in_time(forecasts.times_of(sweeper.entries)) }
+  claim if succeeds {
+    result.size == race.plans.size and every index, plan in race.plans {
+      sweeper.runners(plan).follow(plan, sweeper.entries)
+        and result[index].are_of(race, sweeper.runners(plan))
+    }
+  }
+
+  // This step spares the prover a long search.
+  prove every plan in race.plans {
+    if sweeper.follow(race, plan) fails _ {
+      not plan.starts_in_time(forecasts.times_of(sweeper.entries))
+    }
+  }
+
+  parallel.map(race.plans, plan => sweeper.follow(race, plan))
 }
 
 // The field that `positions` places under a plan. Only claims call this.

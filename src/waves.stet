@@ -54,6 +54,7 @@ pub spec fn Plan.start_of(self, times: [Int], runner: Int) -> Int {
 }
 
 pub spec fn Plan.starts_in_time(self, times: [Int]) -> Bool {
+  opaque
   every runner in 0..times.size { @start_of(times, runner) < hundred_hours }
 }
 
