@@ -28,6 +28,7 @@ pub spec fn runners_in(field: Field) -> Runners {
 
 // These are the paces that `Field.new` would have for the plan's start times.
 pub spec fn Runners.follow(self, plan: Plan, entries: [Forecast]) -> Bool {
+  opaque
   @paces.size == entries.size and every runner, pace in @paces {
     pace.start == plan.start_of(forecasts.times_of(entries), runner)
       and pace.finish == pace.start + entries[runner].seconds()

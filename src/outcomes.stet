@@ -118,13 +118,6 @@ fn follow_plans(sweeper: Sweeper, race: Race) -> List<Findings> {
     }
   }
 
-  // This step spares the prover a long search.
-  prove every plan in race.plans {
-    if sweeper.follow(race, plan) fails _ {
-      not plan.starts_in_time(forecasts.times_of(sweeper.entries))
-    }
-  }
-
   parallel.map(race.plans, plan => sweeper.follow(race, plan))
 }
 

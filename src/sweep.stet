@@ -40,6 +40,7 @@ pub type Sweeper {
 }
 
 pub spec fn Sweeper.is_for(self, race: Race) -> Bool {
+  opaque
   race.is_laid_out()
     and @course.length == race.length
     and @cells.are_on(@course)
@@ -70,6 +71,10 @@ pub data Findings {
 }
 
 pub spec fn Findings.are_of(self, race: Race, runners: Runners) -> Bool {
+  opaque
+
+  claim if result { @closures.size == race.roads.size }
+
   @closures.size == race.roads.size
     and (every index, road in race.roads { runners.need(road, @closures[index]) })
     and runners.last_finish_at(Int(@last_finish))
@@ -168,6 +173,7 @@ pub fn Sweeper.follow(self, race: Race, plan: Plan) -> Findings {
   }
 
   spec starts = plan.starts_of(forecasts.times_of(@packs.field))
+  proof unfold @is_for(race)
   proof ranks_keep_starts(plan, @packs, @entries)
   releases = plan.releases(@packs.field)
   lineup = line_up(@packs, releases, proof_only(starts))
