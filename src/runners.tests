@@ -10,6 +10,12 @@ test "columns are found by name, and others are ignored" {
   ]
 }
 
+test "two columns that are ignored may have the same heading" {
+  again = each("Phone", " phone")
+  expect parse("bib,Phone,finish,{again}\n1,555-0100,3:00,555-0199\n")
+    == [Runner { bib: "1", finish: FinishTime { seconds: 10_800 }, fade: 10 }]
+}
+
 expect parse("bib,finish\n1,3:00\n")[0].fade == 10
 
 test "a mistake is reported with its line" {
