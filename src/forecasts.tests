@@ -1,4 +1,5 @@
 import sim
+import ./fixtures { any_runners }
 import ./sample
 
 fn expect_as_plain(text: Str) {
@@ -13,6 +14,42 @@ test "the usual lists are read without the plain version" {
     "\"bib\",\"finish\"\n\"é\",\"99:59\"\n\n",
   )
   expect parse_usual(text) == plain_parse(text)
+}
+
+// Each column is its heading and then its cells.
+fn csv_of(columns: [List<Text>]) -> Text {
+  var writer = csv.Writer.for_programs(',', line_ending: sim.one_of([csv.LineEnding.lf, :crlf]))
+  for row in 0..columns[0].size { writer.write_row(columns.map(column => column[row])) }
+  writer.take_text()
+}
+
+test "other columns change nothing, whatever they're called or hold" (others: u8, odd: Text) {
+  field = any_runners(1 + Sim.below(3), 20_000)
+  var columns: List<List<Text>> = [
+    [" Bib"] + field.map(runner => runner.bib),
+    ["FINISH"] + field.map(runner => "{runner.finish}"),
+    ["fade "] + field.map(runner => "{runner.fade}"),
+  ]
+  texts: List<Text> = [
+    "",
+    " ",
+    "Phone",
+    " phone",
+    "1",
+    "4:00",
+    "old bib",
+    "a,\"b\"",
+    "two\nlines",
+    "é{odd}",
+  ]
+  for _ in 0..others % 8 {
+    other = List.filled_by(1 + field.size, _ => sim.one_of(texts))
+    columns.insert(Sim.below(columns.size + 1), other)
+  }
+
+  text = csv_of(columns)
+  expect runners.parse(text) == field
+  expect parse(text) == of_runners(field)
 }
 
 test "a repeated bib is found however it's written" {
