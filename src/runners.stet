@@ -24,9 +24,34 @@ pub EntryError is Shown {
   }
 }
 
+// A heading may be in either case, and have spaces around it.
+pub fn column_name(heading: Str) -> Text { heading.trim().lower_ascii() }
+
 pub fn parse(text: Str) -> List<Runner> {
+  read_rows(text) catch csv.ParseError { kind: :duplicate_column, .. } {
+    read_rows(number_other_columns(text))
+  }
+}
+
+// The library refuses any heading that's repeated, even of a column that isn't read. So this puts
+// a number before each of those, and leaves every row on its line.
+fn number_other_columns(text: Str) -> Text {
+  var header = csv.reader(text, ','), changes = List<csv.Change>()
+  _ = header.next()
+  own_names = csv.column_names<Row>()
+  for column, heading in header.row {
+    if own_names.has(column_name(heading)) { continue }
+    changes.push(:set(header.row_number, column, "{column + 1}: {heading}"))
+  }
+
+  csv.with_changes(text, csv.Writer.for_programs(','), changes) catch csv.MissingRow { .. } {
+    panic("the header was just read")
+  }
+}
+
+fn read_rows(text: Str) -> List<Runner> {
   var reader = csv.named_reader(text, ','), runners = List<Runner>(), bibs = Set<Text>()
-  reader.rename_columns(name => name.trim().lower_ascii())
+  reader.rename_columns(column_name)
   while reader.next() {
     row = reader.decode<Row>(csv.RecordOptions { allow_missing: ["fade"], trim_cells: true })
     if bibs.has(row.bib) { fail EntryError.repeated_bib(row.bib, reader.line) }

@@ -16,6 +16,12 @@ test "two columns that are ignored may have the same heading" {
     == [Runner { bib: "1", finish: FinishTime { seconds: 10_800 }, fade: 10 }]
 }
 
+test "a column that's read can't be there twice" {
+  again = each("bib", " Finish", "FADE")
+  expect refusal("bib,finish,fade,x,x,{again}\n1,3:00,5,,,5\n")
+    == "two columns have the same name, on line 1"
+}
+
 expect parse("bib,finish\n1,3:00\n")[0].fade == 10
 
 test "a mistake is reported with its line" {
@@ -25,4 +31,6 @@ test "a mistake is reported with its line" {
     == "finish: must be a finish time such as 3:45 or 3:45:30, on line 2"
   expect refusal("bib,finish,fade\n1,3:00,100\n") == "fade: must be 0 to 99, on line 2"
   expect refusal("bib,finish\n,3:00\n") == "bib: can't be blank, on line 2"
+  expect refusal("\u{feff}\n\"a\nb\",bib,finish,\"a\nb\"\n,,3:00,\n")
+    == "bib: can't be blank, on line 5"
 }
