@@ -51,6 +51,14 @@ pub fn compare(race: Race, take entries: List<Forecast>) -> Comparison {
 
   claim if succeeds { is_best_permitted(result.recommended, result.outcomes) }
 
+  // Each plan is reported under its own name, and is ruled out only if it breaks a permit.
+  claim if succeeds {
+    result.outcomes.size == race.plans.size and every index, outcome in result.outcomes {
+      outcome.plan == race.plans[index].name
+        and outcome.keeps_permits == closures_fit_permits(race, outcome)
+    }
+  }
+
   // Only a plan that would start someone too late is refused.
   claim succeeds
     == every plan in race.plans { plan.starts_in_time(forecasts.times_of(old entries)) }
