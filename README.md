@@ -23,16 +23,16 @@ Two more commands print CSV about one plan: its figures for each minute, and eve
     tmp/marathon timeline demo/race.json tmp/runners.csv --plan three-waves
     tmp/marathon positions demo/race.json tmp/runners.csv --plan three-waves --at 09:30
 
-The exit code is 1 if every plan breaks a permit, 2 for bad input, and 3 if output was lost.
+The exit code is 1 if every plan breaks a permit, 2 for bad input, and 3 if output was lost. A closed pipe, as with `| head`, ends the program with 141.
 
 ## Input
-**The runners** are a CSV file. `finish` is the expected time from line to line, as H:MM or H:MM:SS. `fade` is the percentage of their opening speed that the runner has lost by the finish, from 0 to 99. It's 10 if the cell is empty or the column is missing. Other columns are ignored.
+**The runners** are a CSV file in UTF-8. `finish` is the expected time from line to line, as H:MM or H:MM:SS. `fade` is the percentage of their opening speed that the runner has lost by the finish, from 0 to 99. It's 10 if the cell is empty or the column is missing. Other columns are ignored, even one headed `fade %`.
 
     bib,finish,fade
     101,3:12:30,6
     102,4:45,
 
-**The race** is a JSON file such as [demo/race.json](demo/race.json). Places are whole meters from the start line, and times are HH:MM.
+**The race** is a JSON file such as [demo/race.json](demo/race.json). Places are whole meters from the start line, and times are HH:MM on a 24-hour clock. The hours count on past midnight, so the gun after one at 23:30 is at 24:10, and not 00:10.
 
 | Field | Holds |
 |-|-|
@@ -49,7 +49,7 @@ Waves are listed fastest first. Each has a `gun` time, and takes the remaining r
 ## The model
 - **Pace.** A runner's effort falls steadily with time, by their fade, and they finish in exactly their expected time. Runners don't affect one another, so a high density shows where a jam would form, and not how it would spread.
 - **Slope.** Each 1% uphill makes a meter take 3.3% more effort. Each 1% downhill saves 1.8%, down to -10%.
-- **Crowding.** Each stretch is cut evenly into blocks of at most 50 m. Every minute, the runners that a block has no comfortable room for are added to the plan's *excess runner-minutes*. The lowest total wins.
+- **Crowding.** Each stretch is cut evenly into blocks of at most 50 m. Every minute, the runners that a block has no comfortable room for are added to the plan's *excess runner-minutes*. The lowest total wins. Nothing is counted between the minutes, so a wave that takes less than a minute to pass a short stretch can be missed there altogether.
 
 ## Speed
 On four cores with AVX-512, `compare` takes about 0.25 s and 7 MB for 55,000 runners under 200 plans, which is nearly 3 billion positions. With only AVX2 it takes about 0.6 s. test/big-city.sh makes that load.
@@ -63,11 +63,11 @@ A runner's *plain position* is the meter that `Pace.position` gives, one runner 
 
 Of `compare`:
 - It never recommends a plan that overruns a permit. Under the plan that it recommends, no runner is on a road at any second before its permit begins, and they've all left it in time to clean up before the permit ends.
-- If any plans keep their permits, it recommends one of them with the lowest score.
+- It rules a plan out only for breaking a permit. If any plans keep theirs, it recommends one of them with the lowest score.
 - Under every plan, each closure is the shortest in whole minutes that has no runner on the road outside it, and leaves time to clean up.
 - Its SIMD loop counts each runner who has started exactly once at every minute, as finished or in the part of the course that has their plain position. So with those who are waiting, they add up exactly to the field. That covers F32's rounding, packs that are split between waves, and counts that could wrap.
 - Its scores, crowded minutes, peak densities, peak water demand, the times of those peaks and the last finish are what counting the plain positions gives. src/figures.stet defines each one.
-- It refuses a race and a field only if a plan would still be starting runners after 99:59. Any race file that's accepted has its places on the course and in order, as `compare` requires.
+- It refuses a race and a field only if a plan would still be starting runners after 99:59. Any race file that's accepted has everything on the course, and its stretches and water tables in order, as `compare` requires.
 
 Of the model and the other commands:
 - Nobody moves backward, and everyone finishes exactly their expected time after they start.
@@ -79,7 +79,8 @@ The proofs begin with the race and the runners as they were read, and end with t
 
 Only tested:
 - Positions are within about a meter of the exact formula, including for 40,003 runners in the built program.
-- The densities and water demand that `timeline` prints.
+- The densities and water demand that `timeline` prints, and each of its three counts taken alone.
+- That `timeline` and `positions` follow the plan that's named, and show the right minutes.
 - Breaking ties between plans, and that `compare` as a whole gives what following each plan's timeline does.
 - Reading the files and printing the results. `compare` has a quicker reader and printer, which are tested against plain ones. Parts of that reader are proved: any time that it accepts means the same to the plain one, it reads a fade's digits rightly, and its table never accepts the same bib twice. How it splits rows and cells, and puts those parts together, isn't.
 
