@@ -135,3 +135,96 @@ test "a name can't add a line to the report" {
   text = rendered(race, 3, outcomes.compare(race, forecasts.parse(three_runners)))
   expect text.lines().filter(line => line.starts_with("Recommended")) == ["Recommended: split"]
 }
+
+// Every command refuses the files with this message, whichever of the `plans` it's asked for.
+fn expect_all_refuse(plans: [Str], message: Str) {
+  expect run_command("compare race runners") == refused(message)
+  for plan in plans {
+    expect run_command("timeline race runners --plan {plan}") == refused(message)
+    expect run_command("positions race runners --plan {plan} --at 08:05") == refused(message)
+  }
+}
+
+fn write_night_race(second_gun: Str) {
+  write_file("runners", "bib,finish\n1,3:00\n2,5:00\n")
+  write_file(
+    "race",
+    """
+      \{"name": "Night", "stretches": [],
+       "roads": [\{"name": "Park", "from": 36000, "to": 42195, "permit_until": "29:00"}],
+       "plans": [
+        \{"name": "mass", "runners_per_minute": 60, "waves": [\{"gun": "23:30"}]},
+        \{"name": "two", "runners_per_minute": 60,
+         "waves": [\{"gun": "23:30", "under": "4:00"}, \{"gun": "{second_gun}"}]}]}
+      """,
+  )
+}
+
+// A kilometer with nothing on it. Each plan is its name and its waves, as JSON has them.
+fn write_small_race(plans: [(Str, Str)]) {
+  listed = plans.map(((name, waves)) => {
+    "\{\"name\": \"{name}\", \"runners_per_minute\": 60, \"waves\": [{waves}]}"
+  })
+
+  start = `{"name": "Small", "length": 1000, "stretches": [], "roads": [], "plans": `
+  write_file("race", "{start}[{listed.join(", ")}]}")
+}
+
+fn guns_refusal(earliest: Str, latest: Str) -> Text {
+  "race: \"plans\": the guns at {earliest} and {latest} are more than 10 hours apart. "
+    + "The hours count on past noon and midnight, as in 13:00 and 24:10"
+}
+
+test "a gun after midnight is refused as 00:10, and overruns the permit as 24:10" with scenarios {
+  with_tool(() => {
+    write_night_race("00:10")
+    expect_all_refuse(["mass", "two"], guns_refusal("00:10 (plan two)", "23:30 (plan mass)"))
+
+    write_night_race("24:10")
+    result = run_command("compare race runners")
+    expect result.exit_code == 0
+    expect result.stdout == """
+      Night: 2 runners over 42,195 m
+
+      Roads close and reopen         mass          two
+      Park                    26:02-28:31  26:02-29:10
+
+      Plan  Excess runner-minutes  Peak per m²  Last finish  Permits
+      mass                      0         0.00        28:31  kept
+      two                       0         0.00        29:10  BROKEN
+
+      two is ruled out: Park reopens at 29:10, and its permit ends at 29:00.
+
+      Recommended: mass
+
+      """
+  })
+}
+
+test "a gun after noon is refused as 1:00" with scenarios {
+  with_tool(() => {
+    write_small_race([("noon", `{"gun": "12:30", "under": "0:06"}, {"gun": "1:00"}`)])
+    expect_all_refuse(["noon"], guns_refusal("01:00 (plan noon)", "12:30 (plan noon)"))
+  })
+}
+
+test "a gun counts even if it's in another plan, and its wave takes nobody" with scenarios {
+  with_tool(() => {
+    write_file("runners", "bib,finish,fade\n1,0:10,50\n2,0:25,0\n")
+    write_small_race([
+      ("morning", `{"gun": "08:00"}`),
+      ("evening", `{"gun": "18:01", "under": "0:05"}, {"gun": "17:00"}`),
+    ])
+    message = guns_refusal("08:00 (plan morning)", "18:01 (plan evening)")
+    expect_all_refuse(["morning", "evening"], message)
+  })
+}
+
+test "guns may be exactly 10 hours apart, in any order" with scenarios {
+  with_tool(() => {
+    write_file("runners", "bib,finish,fade\n1,0:10,50\n2,0:23,0\n")
+    write_small_race([("slow first", `{"gun": "18:00", "under": "0:15"}, {"gun": "08:00"}`)])
+    expect run_command(`positions race runners --plan "slow first" --at 08:06`)
+      == CommandResult { stdout: "bib,state,meter\n1,waiting,0\n2,running,260\n" }
+  })
+}
