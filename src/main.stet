@@ -14,6 +14,14 @@ import ./sample
 import ./timeline { Timeline }
 import ./times { Minute }
 
+// No command prints anything for a race file whose guns are more than 10 hours apart.
+claim before io.with_stdout(_) {
+  race_file.parse never failed
+    and every race_file.parse(_) returned race { race_file.guns_are_within_ten_hours(race.plans) }
+}
+
+claim never uses Console except [io.with_stdout, cli.read, cli.report]
+
 // Compares plans for starting a marathon by how badly they crowd the course.
 type Command =
   // report crowding, water demand and road closures, and recommend a plan

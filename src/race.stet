@@ -49,6 +49,7 @@ pub RaceError is Shown {
 // The hills, stretches and water tables are returned in the order that a runner meets them.
 pub fn parse(source: [u8]) -> Race {
   claim if succeeds { result.is_laid_out() }
+  claim if succeeds { guns_are_within_ten_hours(result.plans) }
 
   var race = json.decode_strict<Race>(source)
   race.hills.sort_by(hill => hill.from)
@@ -79,6 +80,16 @@ pub fn Race.is_laid_out(self) -> Bool {
     and @roads.all(road => road.to <= @length)
     and @water_tables.is_sorted_by(table => table.at)
     and every i in 1..@stretches.size { @stretches[i - 1].to <= @stretches[i].from }
+}
+
+pub spec fn guns_are_within_ten_hours(plans: [Plan]) -> Bool {
+  every plan in plans {
+    every other_plan in plans {
+      every wave in plan.waves {
+        every other in other_plan.waves { Int(wave.gun) - Int(other.gun) <= 10 * 60 }
+      }
+    }
+  }
 }
 
 fn check_on_course(list: Str, meters: [Meter], length: Length) {

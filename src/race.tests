@@ -1,3 +1,5 @@
+import sim
+
 const demo: [u8] = embed "../demo/race.json"
 
 // What's said of the demo race, once `before` is replaced with `after` in it.
@@ -34,4 +36,42 @@ test "a bad value is reported with its place in the file" {
   expect refusal("1500", "0") == `"plans[0].runners_per_minute": must be at least 1`
   expect refusal("4:50", "3:50").starts_with(`"plans[1].waves": must be listed fastest first`)
   expect refusal("cleanup_minutes", "cleanup").ends_with("Did you mean cleanup_minutes?")
+}
+
+// What's said of a race with these plans. Each is its name, as JSON has it, and its guns.
+fn plans_refusal(plans: [(Text, List<Minute>)]) -> Text {
+  listed = plans.map(((name, guns)) => {
+    waves = List.filled_by(guns.size, i => {
+      under = if i < guns.size - 1 { ", \"under\": \"{i + 1}:00\"" } else { "" }
+      "\{\"gun\": \"{guns[i]}\"{under}}"
+    })
+
+    "\{\"name\": {name}, \"runners_per_minute\": 1, \"waves\": [{waves.join(", ")}]}"
+  })
+
+  source = "\{\"name\": \"\", \"stretches\": [], \"roads\": [], \"plans\": [{listed.join(", ")}]}"
+  _ = parse(source) catch e { return "{e}" }
+  "accepted"
+}
+
+// The guns are drawn from a few times, so that they often tie and are often near the limit.
+test "guns are refused just if they span over 10 hours, and the first plans are named" (size: u8) {
+  start = sim.one_of([0, 480, 1410, 4799])
+  any_gun = [0, 1, 300, 600, 601, 1200].map(minutes => Minute(start + minutes))
+  plans = List.filled_by(1 + size % 4, i => {
+    ("\"p{i}\"", List.filled_by(1 + Sim.below(3), _ => sim.one_of(any_gun)))
+  })
+
+  guns = plans.flat_map(plan => plan.1).sorted()
+  (earliest, latest) = (guns[0], guns[guns.size - 1])
+  if latest - earliest <= 600 {
+    expect plans_refusal(plans) == "accepted"
+  } else {
+    ends = [earliest, latest].map(gun => {
+      first = plans.find_where(plan => plan.1.has(gun)) else panic("the gun is in a plan")
+      "{gun} (plan p{first})"
+    })
+
+    expect plans_refusal(plans).contains("{ends[0]} and {ends[1]} are more than 10 hours apart")
+  }
 }
