@@ -32,7 +32,7 @@ The exit code is 1 if every plan breaks a permit, 2 for bad input, and 3 if outp
     101,3:12:30,6
     102,4:45,
 
-**The race** is a JSON file such as [demo/race.json](demo/race.json). Places are whole meters from the start line, and times are HH:MM on a 24-hour clock. The hours count on past midnight, so the gun after one at 23:30 is at 24:10, and not 00:10.
+**The race** is a JSON file such as [demo/race.json](demo/race.json). Places are whole meters from the start line, and times are HH:MM on a 24-hour clock. The hours count on past noon and midnight, so the gun after one at 12:30 is at 13:00, and not 1:00, and the gun after one at 23:30 is at 24:10, and not 00:10.
 
 | Field | Holds |
 |-|-|
@@ -45,6 +45,8 @@ The exit code is 1 if every plan breaks a permit, 2 for bad input, and 3 if outp
 | `plans` | Each has a `name`, the `runners_per_minute` that cross the start line, and `waves`. |
 
 Waves are listed fastest first. Each has a `gun` time, and takes the remaining runners who expect to finish `under` a time. The last has no `under`, and takes the rest.
+
+A race file is refused if its earliest and latest guns are more than 10 hours apart. Every gun of every plan counts, even if its wave takes nobody. Within the 10 hours, guns may fire in any order. So a time that's miswritten but leaves the guns within 10 hours isn't caught, and permit times aren't checked this way.
 
 ## The model
 - **Pace.** A runner's effort falls steadily with time, by their fade, and they finish in exactly their expected time. Runners don't affect one another, so a high density shows where a jam would form, and not how it would spread.
@@ -61,13 +63,16 @@ It still works out the position of every runner on the course at every minute. R
 ## What's proved, and what's tested
 A runner's *plain position* is the meter that `Pace.position` gives, one runner at a time. These are proved, for every run that finishes.
 
+Of every command:
+- Nothing is printed on standard output for a race file that has two guns more than 10 hours apart. The check of the guns refuses no other race.
+
 Of `compare`:
 - It never recommends a plan that overruns a permit. Under the plan that it recommends, no runner is on a road at any second before its permit begins, and they've all left it in time to clean up before the permit ends.
 - It rules a plan out only for breaking a permit. If any plans keep theirs, it recommends one of them with the lowest score.
 - Under every plan, each closure is the shortest in whole minutes that has no runner on the road outside it, and leaves time to clean up.
 - Its SIMD loop counts each runner who has started exactly once at every minute, as finished or in the part of the course that has their plain position. So with those who are waiting, they add up exactly to the field. That covers F32's rounding, packs that are split between waves, and counts that could wrap.
 - Its scores, crowded minutes, peak densities, peak water demand, the times of those peaks and the last finish are what counting the plain positions gives. src/figures.stet defines each one.
-- It refuses a race and a field only if a plan would still be starting runners after 99:59. Any race file that's accepted has everything on the course, and its stretches and water tables in order, as `compare` requires.
+- Once the files are read, it refuses a race and a field only if a plan would still be starting runners after 99:59. Any race file that's accepted has everything on the course, and its stretches and water tables in order, as `compare` requires.
 
 Of the model and the other commands:
 - Nobody moves backward, and everyone finishes exactly their expected time after they start.

@@ -31,10 +31,16 @@ pub data Race {
 
 Race is Json
 
+// Guns that are further apart than this were likely miswritten, as 00:10 is for 24:10.
+const max_gun_hours = 10
+
+pub data Gun { at: Minute, plan: Text }
+
 pub type RaceError =
   | past_finish(list: Text, meter: Meter)
   | overlap(list: Text, meter: Meter)
   | repeated_plan(name: Text)
+  | guns_far_apart(earliest: Gun, latest: Gun)
 
 pub RaceError is Shown {
   fn text(self) -> LogLine {
@@ -42,6 +48,12 @@ pub RaceError is Shown {
       :past_finish(list, meter) => "{list}: meter {meter} is past the finish"
       :overlap(list, meter) => "{list}: two of them overlap at meter {meter}"
       :repeated_plan(name) => "\"plans\": two of them are named {name}"
+      :guns_far_apart(earliest, latest) => {
+        var line: LogLine = "\"plans\": the guns at {earliest.at} (plan {earliest.plan})"
+        line.add(" and {latest.at} (plan {latest.plan}) are more than {max_gun_hours} hours apart.")
+        line.add(" The hours count on past noon and midnight, as in 13:00 and 24:10")
+        line
+      }
     }
   }
 }
@@ -69,6 +81,7 @@ pub fn parse(source: [u8]) -> Race {
     names.add(plan.name)
   }
 
+  check_guns(race.plans)
   race
 }
 
@@ -106,5 +119,18 @@ fn check_apart(list: Str, spans: [(Meter, Meter)]) {
 
   for i in 1..spans.size {
     if spans[i].0 < spans[i - 1].1 { fail RaceError.overlap(list, spans[i].0) }
+  }
+}
+
+fn check_guns(plans: [Plan]) {
+  claim succeeds == guns_are_within_ten_hours(plans)
+
+  // In a tie, these give the plan that's listed first.
+  first = plans.min_by(plan => plan.earliest_gun()) else return
+  last = plans.max_by(plan => plan.latest_gun()) else return
+  earliest = Gun { at: first.earliest_gun(), plan: first.name }
+  latest = Gun { at: last.latest_gun(), plan: last.name }
+  if latest.at - earliest.at > Minute(max_gun_hours * 60) {
+    fail RaceError.guns_far_apart(earliest, latest)
   }
 }

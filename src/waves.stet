@@ -36,6 +36,14 @@ pub data Plan {
   waves: Waves,
 }
 
+pub fn Plan.earliest_gun(self) -> Minute {
+  @waves.map(wave => wave.gun).min() else panic("a plan has a wave")
+}
+
+pub fn Plan.latest_gun(self) -> Minute {
+  @waves.map(wave => wave.gun).max() else panic("a plan has a wave")
+}
+
 pub data StartsTooLate { plan: Text }
 
 pub StartsTooLate is Shown {
