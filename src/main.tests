@@ -228,3 +228,28 @@ test "guns may be exactly 10 hours apart, in any order" with scenarios {
       == CommandResult { stdout: "bib,state,meter\n1,waiting,0\n2,running,260\n" }
   })
 }
+
+fn fade_refusal(heading: Str) -> Text {
+  "runners: a column is headed \"{heading}\", but the fade column must be headed `fade`"
+}
+
+test "a fade column under another heading is refused" with scenarios {
+  with_tool(() => {
+    write_small_race([("all", `{"gun": "08:00"}`)])
+    write_file("runners", "bib,finish,fade %\n1,0:10,50\n2,0:25,0\n")
+    expect_all_refuse(["all"], fade_refusal("fade %"))
+
+    write_file("runners", "bib,Expected_FADE,finish\n1,50,0:10\n")
+    expect_all_refuse(["all"], fade_refusal("Expected_FADE"))
+  })
+}
+
+test "beside a fade column, another heading with that word is ignored" with scenarios {
+  with_tool(() => {
+    write_small_race([("all", `{"gun": "08:00"}`)])
+    write_file("runners", "bib,fade %,finish, Fade \n1,10,0:10,50\n")
+    expect run_command("positions race runners --plan all --at 08:05")
+      == CommandResult { stdout: "bib,state,meter\n1,running,583\n" }
+    expect run_command("compare race runners").exit_code == 0
+  })
+}
