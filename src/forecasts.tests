@@ -52,6 +52,46 @@ test "other columns change nothing, whatever they're called or hold" (others: u8
   expect parse(text) == of_runners(field)
 }
 
+// A heading that has the word in any mix of capitals, and other text on one side or both.
+fn any_near_fade() -> Text {
+  word = ["f", "a", "d", "e"].map(letter => sim.one_of([letter.upper_ascii(), letter])).join("")
+  (before, after) =
+    sim.one_of([("", " %"), (" ", "s "), ("é_", ""), ("un", "d"), ("\"", "\", a\\b")])
+  "{before}{word}{after}"
+}
+
+test "the default fade is only given if no heading has that word" (others: u8, has_fade: Bool) {
+  var columns: List<List<Text>> = [["bib", "1"], ["finish", "3:00"]], near = List<Text>()
+  for _ in 0..others % 5 {
+    if Sim.below(3) == 0 {
+      near.push(any_near_fade())
+      columns.push([near[near.size - 1], "50"])
+    } else {
+      columns.insert(Sim.below(columns.size + 1), [sim.one_of(["", "fad", "fa de", "a\nb"]), "50"])
+    }
+  }
+
+  if has_fade {
+    columns.insert(Sim.below(columns.size + 1), [sim.one_of(["fade", " FADE "]), "7"])
+  }
+
+  text = sim.one_of(["", "\n", "\u{feff}"]) + csv_of(columns)
+  if not has_fade and near.first() is some(heading) {
+    message = "a column is headed \"{heading}\", but the fade column must be headed `fade`"
+    expect refusal_by(() => _ = runners.parse(text)) == message
+    expect refusal_by(() => _ = parse(text)) == message
+  } else {
+    fade = if has_fade { 7 } else { 10 }
+    expect runners.parse(text).map(runner => runner.fade) == [fade]
+    expect parse(text).map(runner => runner.fade()) == [fade]
+  }
+}
+
+fn refusal_by<E: Shown>(reading: fn() fails E) -> Text {
+  reading() catch e { return "{e}" }
+  "accepted"
+}
+
 test "a repeated bib is found however it's written" {
   again = each("7", " 7\t", `"7"`, `" 7 "`)
   expect parse("bib,finish\n7,3:00\n{again},4:00\n") fails runners.EntryError.repeated_bib(_, 3)
