@@ -4,7 +4,6 @@
 SPEC.md leaves these open. Each has the answer that the program gives today.
 
 - **Is once a minute often enough to count a crowd?** Crowds are counted only as each minute begins, and guns fire on the minute too. So short waves can all miss a short stretch near the start, and the worse plan is then recommended with no warning. Take the sample's 40,000 runners, and a stretch 6 m wide from meter 5 to 45. Waves of 1,000 every two minutes, at 2,400 a minute, show a peak of 0.00 per m², and beat a steady 504 a minute, which shows 0.74. Counted every 5 seconds, their peaks are 3.21 and 0.75. With the stretch at 200 m or at three places beyond, the steady plan won either way. Counting more often would change every score, and take longer in proportion.
-- **Should a heading that's nearly `fade` be refused?** One such as `fade %` is ignored, and everyone gets the default with no warning. In the demo, that lowers the recommended plan's peak from 0.82 to 0.75.
 - **How does slope change a pace?** Each 1% uphill makes a meter 3.3% harder, and each 1% downhill makes it 1.8% easier, down to -10%. That's a coaches' rule of thumb, and wasn't fitted to any race.
 - **How bad is a crowd?** A plan is scored by the runners above a comfortable density, added up over the minutes. So a long, mild squeeze can score worse than a short, severe one. The peak density is reported beside it.
 - **What overruns a permit?** Reopening after it ends, counting the time to clean up. A runner who may reach the road before its permit begins rules a plan out too.
@@ -18,11 +17,13 @@ SPEC.md leaves these open. Each has the answer that the program gives today.
 5. No road reopens while a runner is on it, or has yet to reach it.
 6. If any plan keeps to the permits, the least crowded of those is recommended.
 7. No figures are ever printed for a race file whose guns are more than 10 hours apart.
+8. `compare`, `timeline` and `positions` accept and refuse the same entry lists.
 
 ## Other rules
 - A wave crosses the start line fastest first, and equal times go in the entry list's order.
 - A wave waits for one with an earlier gun to clear the line.
 - When guns are too far apart, the message gives the earliest and the latest, each with the first listed plan that has it.
+- A heading may be in capitals, and have spaces around it. When a list is refused for a heading that contains "fade", the message gives the first one as it was written.
 - A runner is waiting up to and including the second that they start, and has finished from the second that they finish.
 - A stretch or a road includes its `from` meter, and not its `to`.
 - Water tables and roads miss nobody, even between the minutes.

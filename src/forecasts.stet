@@ -47,6 +47,7 @@ fn parse_usual(text: Str) -> List<Forecast>? {
   (header, some(body)) = text.cut('\n') else return none
   var reader = csv.named_reader(text[..header.size + 1], ',') catch _ { return none }
   reader.rename_columns(runners.column_name) catch _ { return none }
+  runners.check_fade_heading(reader.names) catch _ { return none }
   bib_column = try reader.names.find("bib")
   finish_column = try reader.names.find("finish")
   fade_column = reader.names.find("fade") else -1

@@ -1,5 +1,6 @@
 // The entry list, which is a CSV file with a row for each runner.
 import csv
+import system
 import ./times { FinishTime }
 
 // The percentage of their opening speed that a runner has lost by the finish.
@@ -13,13 +14,17 @@ data Row { bib: Text where not it.is_empty(), "can't be blank", finish: FinishTi
 
 Row is csv.Csv
 
-pub type EntryError = no_runners | repeated_bib(bib: Text, line: Int)
+pub type EntryError = no_runners | repeated_bib(bib: Text, line: Int) | misnamed_fade(heading: Text)
 
 pub EntryError is Shown {
   fn text(self) -> LogLine {
     match self {
       :no_runners => "there are no runners"
       :repeated_bib(bib, line) => "bib: {bib} is listed twice, on line {line}"
+      // A plain LogLine would escape any quotes or backslashes in the heading.
+      :misnamed_fade(heading) => system.unquoted_line(
+        "a column is headed \"{heading}\", but the fade column must be headed `fade`"
+      )
     }
   }
 }
@@ -27,17 +32,26 @@ pub EntryError is Shown {
 // A heading may be in either case, and have spaces around it.
 pub fn column_name(heading: Str) -> Text { heading.trim().lower_ascii() }
 
+// Without this, a column such as `fade %` would be ignored, and everyone would get the default.
+pub fn check_fade_heading(headings: [Text]) {
+  if headings.any(heading => column_name(heading) == "fade") { return }
+  near = headings.first_where(heading => column_name(heading).contains("fade")) else return
+  fail EntryError.misnamed_fade(near)
+}
+
 pub fn parse(text: Str) -> List<Runner> {
+  var header = csv.reader(text, ',')
+  _ = header.next()
+  check_fade_heading(header.row)
   read_rows(text) catch csv.ParseError { kind: :duplicate_column, .. } {
-    read_rows(number_other_columns(text))
+    read_rows(number_other_columns(text, header))
   }
 }
 
 // The library refuses any heading that's repeated, even of a column that isn't read. So this puts
 // a number before each of those, and leaves every row on its line.
-fn number_other_columns(text: Str) -> Text {
-  var header = csv.reader(text, ','), changes = List<csv.Change>()
-  _ = header.next()
+fn number_other_columns(text: Str, header: csv.Reader) -> Text {
+  var changes = List<csv.Change>()
   own_names = csv.column_names<Row>()
   for column, heading in header.row {
     if own_names.has(column_name(heading)) { continue }
