@@ -253,3 +253,16 @@ test "beside a fade column, another heading with that word is ignored" with scen
     expect run_command("compare race runners").exit_code == 0
   })
 }
+
+test "a plan's name can't end with a space, or be empty" with scenarios {
+  (name, why) =
+    each(("mass-start ", "can't begin or end with a space or a tab"), ("", "can't be empty"))
+  with_tool(() => {
+    write_file("runners", "bib,finish,fade\n1,0:10,50\n2,0:25,0\n")
+    write_small_race([
+      ("mass-start", `{"gun": "08:00"}`),
+      (name, `{"gun": "08:00", "under": "0:15"}, {"gun": "08:05"}`),
+    ])
+    expect_all_refuse(["mass-start", "'{name}'"], "race: \"plans[1].name\": {why}")
+  })
+}
