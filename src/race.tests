@@ -75,3 +75,23 @@ test "guns are refused just if they span over 10 hours, and the first plans are 
     expect plans_refusal(plans).contains("{ends[0]} and {ends[1]} are more than 10 hours apart")
   }
 }
+
+// A report pads its names with spaces, so it can't show a blank at either end of one.
+test "a plan's name is accepted just if a report shows all of it" (size: u8) {
+  names = List.filled_by(1 + size % 3, _ => {
+    List.filled_by(Sim.below(5), _ => sim.one_of(["a", "b", "é", " ", "\t"])).join("")
+  })
+
+  said = plans_refusal(names.map(name => (json.quote(name), [Minute(480)])))
+  if names.find_where(name => name.is_blank() or name.trim() != name) is some(unclear) {
+    expect said.starts_with("\"plans[{unclear}].name\": can't ")
+  } else {
+    expect (said == "accepted") == (Set.of(names).size == names.size)
+  }
+}
+
+test "the rule for a plan's name goes no further" {
+  expect refusal("five-waves", each(`\nfive`, `five\u00a0`)) == "accepted"
+  other = each("Harbor City Marathon", "Canal path", "Halfway", "Park Drive")
+  expect refusal(other, each("", " a", `a\t`)) == "accepted"
+}
