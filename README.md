@@ -48,6 +48,8 @@ Waves are listed fastest first. Each has a `gun` time, and takes the remaining r
 
 A race file is refused if its earliest and latest guns are more than 10 hours apart. Every gun of every plan counts, even if its wave takes nobody. Within the 10 hours, guns may fire in any order. So a time that's miswritten but leaves the guns within 10 hours isn't caught, and permit times aren't checked this way.
 
+A plan's name is refused if it's empty, or if it begins or ends with a space or a tab. Spaces inside it are fine, and the names of other things aren't checked.
+
 ## The model
 - **Pace.** A runner's effort falls steadily with time, by their fade, and they finish in exactly their expected time. Runners don't affect one another, so a high density shows where a jam would form, and not how it would spread.
 - **Slope.** Each 1% uphill makes a meter take 3.3% more effort. Each 1% downhill saves 1.8%, down to -10%.

@@ -29,8 +29,15 @@ fn takes_everyone_once(waves: [Wave]) -> Bool {
   last.under is none
 }
 
+const blanks = ascii_set(" \t")
+
+// A report couldn't show these, so two plans could look alike in it.
+pub type PlanName = Text
+  where not it.is_empty(), "can't be empty",
+    it.trim_chars(blanks) == it, "can't begin or end with a space or a tab"
+
 pub data Plan {
-  name: Text,
+  name: PlanName,
   // How quickly the start line lets runners through.
   runners_per_minute: Int where it >= 1,
   waves: Waves,
