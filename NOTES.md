@@ -1,13 +1,7 @@
 # Notes
 
 ## Open questions
-SPEC.md leaves these open. Each has the answer that the program gives today.
-
-- **Is once a minute often enough to count a crowd?** Crowds are counted only as each minute begins, and guns fire on the minute too. So short waves can all miss a short stretch near the start, and the worse plan is then recommended with no warning. Take the sample's 40,000 runners, and a stretch 6 m wide from meter 5 to 45. Waves of 1,000 every two minutes, at 2,400 a minute, show a peak of 0.00 per m², and beat a steady 504 a minute, which shows 0.74. Counted every 5 seconds, their peaks are 3.21 and 0.75. With the stretch at 200 m or at three places beyond, the steady plan won either way. Counting more often would change every score, and take longer in proportion.
-- **How does slope change a pace?** Each 1% uphill makes a meter 3.3% harder, and each 1% downhill makes it 1.8% easier, down to -10%. That's a coaches' rule of thumb, and wasn't fitted to any race.
-- **How bad is a crowd?** A plan is scored by the runners above a comfortable density, added up over the minutes. So a long, mild squeeze can score worse than a short, severe one. The peak density is reported beside it.
-- **What overruns a permit?** Reopening after it ends, counting the time to clean up. A runner who may reach the road before its permit begins rules a plan out too.
-- **What if every plan breaks a permit?** None is recommended.
+- **Should other blanks at the end of a plan's name be refused too?** Only spaces and tabs are. So a name that's pasted with a no-break space after it is accepted, and looks in the report like the same name without one.
 
 ## Rules that always hold
 1. At every moment, the runners waiting, running and finished add up exactly to the field.
@@ -31,6 +25,7 @@ SPEC.md leaves these open. Each has the answer that the program gives today.
 - The last finish is rounded up to a whole minute.
 - A peak is given at the first time that it's reached. Water demand is for the minute that ends then.
 - A road closes at the last whole minute before the leader reaches it. Its cleanup begins at the first whole minute when everyone has left it. It doesn't reopen between waves.
+- A plan overruns a permit if the road reopens after the permit ends, counting the time to clean up. A runner who may reach the road before its permit begins rules a plan out too.
 - Between plans with the same score, the lower peak density wins, then the earlier last finish, then the one listed first.
 - Hours count on past midnight, up to 99:59. A plan that would still be starting runners after that is bad input.
 - Also refused: an empty field, a blank or repeated bib, a second `bib`, `finish` or `fade` column, a repeated plan name, an unknown JSON field, anything past the finish, and hills or stretches that overlap. Roads may overlap.

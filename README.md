@@ -23,7 +23,7 @@ Two more commands print CSV about one plan: its figures for each minute, and eve
     tmp/marathon timeline demo/race.json tmp/runners.csv --plan three-waves
     tmp/marathon positions demo/race.json tmp/runners.csv --plan three-waves --at 09:30
 
-The exit code is 1 if every plan breaks a permit, 2 for bad input, and 3 if output was lost. A closed pipe, as with `| head`, ends the program with 141.
+If every plan breaks a permit, none is recommended and the exit code is 1. It's 2 for bad input, and 3 if output was lost. A closed pipe, as with `| head`, ends the program with 141.
 
 ## Input
 **The runners** are a CSV file in UTF-8. `finish` is the expected time from line to line, as H:MM or H:MM:SS. `fade` is the percentage of their opening speed that the runner has lost by the finish, from 0 to 99. It's 10 if the cell is empty or the column is missing. Other columns are ignored. But a list with no `fade` column is refused if another heading contains "fade", in capitals or not, as `fade %` does.
@@ -52,8 +52,8 @@ A plan's name is refused if it's empty, or if it begins or ends with a space or 
 
 ## The model
 - **Pace.** A runner's effort falls steadily with time, by their fade, and they finish in exactly their expected time. Runners don't affect one another, so a high density shows where a jam would form, and not how it would spread.
-- **Slope.** Each 1% uphill makes a meter take 3.3% more effort. Each 1% downhill saves 1.8%, down to -10%.
-- **Crowding.** Each stretch is cut evenly into blocks of at most 50 m. Every minute, the runners that a block has no comfortable room for are added to the plan's *excess runner-minutes*. The lowest total wins. Nothing is counted between the minutes, so a wave that takes less than a minute to pass a short stretch can be missed there altogether.
+- **Slope.** Each 1% uphill makes a meter take 3.3% more effort. Each 1% downhill saves 1.8%, down to -10%. That's a coaches' rule of thumb, and wasn't fitted to any race.
+- **Crowding.** Each stretch is cut evenly into blocks of at most 50 m. Every minute, the runners that a block has no comfortable room for are added to the plan's *excess runner-minutes*. The lowest total wins, so a long, mild squeeze can score worse than a short, severe one. Nothing is counted between the minutes, so a wave that takes less than a minute to pass a short stretch can be missed there altogether.
 
 ## Speed
 On four cores with AVX-512, `compare` takes about 0.25 s and 7 MB for 55,000 runners under 200 plans, which is nearly 3 billion positions. With only AVX2 it takes about 0.6 s. test/big-city.sh makes that load.
@@ -89,6 +89,8 @@ Only tested:
 - The densities and water demand that `timeline` prints, and each of its three counts taken alone.
 - That `timeline` and `positions` follow the plan that's named, and show the right minutes.
 - Breaking ties between plans, and that `compare` as a whole gives what following each plan's timeline does.
+- Which guns and plans a refusal names, and the refusals of a fade heading or a plan's name.
+- That `compare`, `timeline` and `positions` accept and refuse the same entry lists.
 - Reading the files and printing the results. `compare` has a quicker reader and printer, which are tested against plain ones. Parts of that reader are proved: any time that it accepts means the same to the plain one, it reads a fade's digits rightly, and its table never accepts the same bib twice. How it splits rows and cells, and puts those parts together, isn't.
 
 Checked as the program runs:
