@@ -2,7 +2,8 @@
 import json { Json }
 import ./course { Hill, Length, Meter }
 import ./crowding { ComfortLimit, Stretch }
-import ./times { Minute, hundred_hours }
+import ./cutoffs { Cutoff }
+import ./times { FinishTime, Minute, hundred_hours }
 import ./waves { Plan }
 
 pub data WaterTable { name: Text, at: Meter }
@@ -15,6 +16,8 @@ pub data Road {
   permit_until: Minute,
   // How long the road stays closed after the last runner has left it.
   cleanup_minutes: Int where 0 <= it < hundred_hours / 60 = 0,
+  // Whether the road can reopen beside runners who have been moved.
+  sidewalk: Bool = false,
 } where from < to, "must end after it starts"
 
 pub data Race {
@@ -26,6 +29,9 @@ pub data Race {
   water_tables: List<WaterTable> = [],
   // This has no default, so that forgetting the permits can't pass every plan.
   roads: List<Road>,
+  // Everyone who expects to take this long or less is promised the road.
+  time_limit: FinishTime? = none,
+  cutoffs: List<Cutoff> = [],
   plans: List<Plan> where not it.is_empty(), "needs at least one plan",
 }
 
@@ -39,7 +45,8 @@ pub data Gun { at: Minute, plan: Text }
 pub type RaceError =
   | past_finish(list: Text, meter: Meter)
   | overlap(list: Text, meter: Meter)
-  | repeated_plan(name: Text)
+  | repeated_name(list: Text, name: Text)
+  | no_time_limit
   | guns_far_apart(earliest: Gun, latest: Gun)
 
 pub RaceError is Shown {
@@ -47,7 +54,8 @@ pub RaceError is Shown {
     match self {
       :past_finish(list, meter) => "{list}: meter {meter} is past the finish"
       :overlap(list, meter) => "{list}: two of them overlap at meter {meter}"
-      :repeated_plan(name) => "\"plans\": two of them are named {name}"
+      :repeated_name(list, name) => "{list}: two of them are named {name}"
+      :no_time_limit => "\"time_limit\": a race with `cutoffs` must have one"
       :guns_far_apart(earliest, latest) => {
         var line: LogLine = "\"plans\": the guns at {earliest.at} (plan {earliest.plan})"
         line.add(" and {latest.at} (plan {latest.plan}) are more than {max_gun_hours} hours apart.")
@@ -72,18 +80,17 @@ pub fn parse(source: [u8]) -> Race {
   check_on_course("stretches", race.stretches.map(stretch => stretch.to), race.length)
   check_on_course("water_tables", race.water_tables.map(table => table.at), race.length)
   check_on_course("roads", race.roads.map(road => road.to), race.length)
+  check_on_course("cutoffs", race.cutoffs.map(cutoff => cutoff.at), race.length)
   check_apart("hills", race.hills.map(hill => (hill.from, hill.to)))
   check_apart("stretches", race.stretches.map(stretch => (stretch.from, stretch.to)))
-
-  var names = Set<Text>()
-  for plan in race.plans {
-    if names.has(plan.name) { fail RaceError.repeated_plan(plan.name) }
-    names.add(plan.name)
-  }
-
+  check_names("plans", race.plans.map(plan => plan.name))
+  check_names("cutoffs", race.cutoffs.map(cutoff => cutoff.name))
+  if race.has_cutoffs() and race.time_limit is none { fail RaceError.no_time_limit }
   check_guns(race.plans)
   race
 }
+
+pub fn Race.has_cutoffs(self) -> Bool { not @cutoffs.is_empty() }
 
 // Whether everything is on the course and in order, as it is in any race that `parse` returns.
 pub fn Race.is_laid_out(self) -> Bool {
@@ -91,6 +98,7 @@ pub fn Race.is_laid_out(self) -> Bool {
     and @stretches.all(stretch => stretch.to <= @length)
     and @water_tables.all(table => table.at <= @length)
     and @roads.all(road => road.to <= @length)
+    and @cutoffs.all(cutoff => cutoff.at <= @length)
     and @water_tables.is_sorted_by(table => table.at)
     and every i in 1..@stretches.size { @stretches[i - 1].to <= @stretches[i].from }
 }
@@ -119,6 +127,14 @@ fn check_apart(list: Str, spans: [(Meter, Meter)]) {
 
   for i in 1..spans.size {
     if spans[i].0 < spans[i - 1].1 { fail RaceError.overlap(list, spans[i].0) }
+  }
+}
+
+fn check_names(list: Str, names: [Text]) {
+  var seen = Set<Text>()
+  for name in names {
+    if seen.has(name) { fail RaceError.repeated_name(list, name) }
+    seen.add(name)
   }
 }
 

@@ -95,3 +95,54 @@ test "the rule for a plan's name goes no further" {
   other = each("Harbor City Marathon", "Canal path", "Halfway", "Park Drive")
   expect refusal(other, each("", " a", `a\t`)) == "accepted"
 }
+
+// What's said of the demo race with these fields added.
+fn fields_refusal(fields: Str) -> Text { refusal(`"plans"`, "{fields}, \"plans\"") }
+
+// The same, with a time limit and two cut-offs in which `before` is replaced with `after`.
+fn cutoffs_refusal(before: Str, after: Str) -> Text {
+  fields = `"time_limit": "6:30:15", "cutoffs": [{"name": "Gate", "at": 1, "time": "12:10"}, `
+    + `{"name": "End", "at": 42195, "after_last_start": "7:00"}]`
+  fields_refusal(fields.replace(before, after))
+}
+
+test "a cut-off is from meter 1 to the finish" {
+  expect cutoffs_refusal("42195", each("1", "42195")) == "accepted"
+  expect cutoffs_refusal("42195", "42196") == `"cutoffs": meter 42196 is past the finish`
+  expect cutoffs_refusal("42195", each("0", "1.5")).starts_with(`"cutoffs[1].at": `)
+}
+
+test "a cut-off has exactly one kind of time, in whole minutes" {
+  expect cutoffs_refusal(
+    `, "time": "12:10"`,
+    each("", `, "time": "12:10", "after_last_start": "0:50"`),
+  ) == "\"cutoffs[0]\": must have exactly one of `time` and `after_last_start`"
+  expect cutoffs_refusal("12:10", "12:10:30")
+    == `"cutoffs[0].time": must be a time of day such as 08:30`
+  expect cutoffs_refusal("7:00", "7:00:30")
+    == `"cutoffs[1].after_last_start": must be hours and minutes such as 2:30`
+}
+
+test "a cut-off's name follows the rules for a plan's" {
+  expect cutoffs_refusal("End", "") == `"cutoffs[1].name": can't be empty`
+  expect cutoffs_refusal("End", each(" End", `End\t`))
+    == `"cutoffs[1].name": can't begin or end with a space or a tab`
+  expect cutoffs_refusal("End", "Gate") == `"cutoffs": two of them are named Gate`
+  expect cutoffs_refusal("End", each("mass-start", `Gate\u00a0`)) == "accepted"
+}
+
+test "cut-offs need a time limit, unless their list is empty" {
+  expect cutoffs_refusal(`"time_limit": "6:30:15", `, "")
+    == "\"time_limit\": a race with `cutoffs` must have one"
+  expect cutoffs_refusal("6:30:15", "0:00").starts_with(`"time_limit": must be a finish time`)
+  expect fields_refusal(each(`"cutoffs": []`, `"time_limit": "6:30"`)) == "accepted"
+  expect fields_refusal(`"cutoffs": null`).starts_with(`"cutoffs": `)
+}
+
+test "a road's sidewalk is true or false" {
+  value = each("true", "false", `"true"`, "1", "null")
+  said = refusal(`"to": 14000`, "\"to\": 14000, \"sidewalk\": {value}")
+  expect said.starts_with(
+    if value is "true" | "false" { "accepted" } else { `"roads[1].sidewalk": ` }
+  )
+}

@@ -96,6 +96,25 @@ pub Minute is FromText {
 
 pub fn Minute.first_second(self) -> Second { i32(Int(self) * 60) }
 
+// A minute that can be written in a race file.
+pub type TimeOfDay = Minute where 0 <= it < Minute(hundred_hours / 60)
+
+// How long after the last start a cut-off comes.
+pub data Delay { minutes: Int where 0 <= it < hundred_hours / 60 }
+
+pub Delay is Shown {
+  fn text(self) -> Text { "{@minutes / 60}:{(@minutes % 60).zero_pad(2)}" }
+}
+
+pub Delay is FromText {
+  misfit = "must be hours and minutes such as 2:30"
+
+  fn read(text: Str) -> Delay? {
+    seconds = try read_seconds(text)
+    if text.count(":") == 1 { Delay { minutes: seconds / 60 } } else { none }
+  }
+}
+
 // How long a runner takes from the start line to the finish line.
 pub data FinishTime { seconds: Int where 0 < it < hundred_hours }
 

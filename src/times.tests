@@ -7,10 +7,15 @@ expect FinishTime.read("3:45") == FinishTime { seconds: 13_500 }
 expect FinishTime.read("99:59:59") == FinishTime { seconds: 359_999 }
 expect FinishTime.read("0:00:00") is none
 
+expect Delay.read("0:00") == Delay { minutes: 0 }
+expect Delay.read("99:59") == Delay { minutes: 5999 }
+expect Delay.read("0:50:00") is none
+
 test "a malformed time is refused" {
   text = each("", "8", ":30", "8:5", "8:60", "8:00:60", "100:00", "-1:00", "1:00:00:00", "8.30")
   expect Minute.read(text) is none
   expect FinishTime.read(text) is none
+  expect Delay.read(text) is none
 }
 
 test "a finish time reads back as it's printed" (time: FinishTime) {

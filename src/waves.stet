@@ -3,10 +3,10 @@ part proofs/waves
 
 import ./forecasts { Forecast }
 import ./runners { Runner }
-import ./times { FinishTime, Minute, Second, hundred_hours }
+import ./times { FinishTime, Minute, Second, TimeOfDay, hundred_hours }
 
 pub data Wave {
-  gun: Minute where 0 <= it < Minute(hundred_hours / 60),
+  gun: TimeOfDay,
   // The wave takes the runners who expect to beat this time, and aren't in a faster wave.
   under: FinishTime?,
 }
@@ -31,13 +31,13 @@ fn takes_everyone_once(waves: [Wave]) -> Bool {
 
 const blanks = ascii_set(" \t")
 
-// A report couldn't show these, so two plans could look alike in it.
-pub type PlanName = Text
+// A report couldn't show these, so two plans or two cut-offs could look alike in it.
+pub type Name = Text
   where not it.is_empty(), "can't be empty",
     it.trim_chars(blanks) == it, "can't begin or end with a space or a tab"
 
 pub data Plan {
-  name: PlanName,
+  name: Name,
   // How quickly the start line lets runners through.
   runners_per_minute: Int where it >= 1,
   waves: Waves,
