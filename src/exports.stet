@@ -1,9 +1,12 @@
 // The CSV that the commands print.
 import csv
-import ./course { Length, Position, behind_line }
+import ./course { behind_line }
+import ./cutoffs { find_moves }
+import ./field { Field }
 import ./race { Race }
 import ./runners { Runner }
 import ./timeline { Timeline }
+import ./times { Minute }
 
 pub fn timeline_csv(race: Race, timeline: Timeline) -> Text {
   var writer = csv.Writer.for_people(',', line_ending: :lf)
@@ -27,18 +30,32 @@ pub fn timeline_csv(race: Race, timeline: Timeline) -> Text {
   writer.take_text()
 }
 
-pub fn positions_csv(runners: [Runner], positions: [Position], length: Length) -> Text {
-  require positions.size == runners.size
+pub fn positions_csv(race: Race, runners: [Runner], field: Field, at: Minute) -> Text {
+  require field.size() == runners.size
 
   var writer = csv.Writer.for_people(',', line_ending: :lf)
-  writer.write_row(["bib", "state", "meter"])
-  for i, position in positions {
+  for title in ["bib", "state", "meter"] { writer.write_cell(title) }
+  if race.has_cutoffs() { writer.write_cell("moved_by") }
+  writer.end_row()
+
+  moves = find_moves(race.cutoffs, field)
+  for i, position in field.positions(at.first_second()) {
+    writer.write_cell(runners[i].bib)
     if position == behind_line {
-      writer.write_row([runners[i].bib, "waiting", "0"])
+      writer.write_cell("waiting")
+      writer.write_cell("0")
     } else {
-      state = if position == length { "finished" } else { "running" }
-      writer.write_row([runners[i].bib, state, "{position}"])
+      writer.write_cell(if position == race.length { "finished" } else { "running" })
+      writer.write_cell("{position}")
     }
+
+    if moves[i] is some(move) and move.minute <= at {
+      writer.write_cell(race.cutoffs[move.cutoff].name)
+    } else if race.has_cutoffs() {
+      writer.write_cell("")
+    }
+
+    writer.end_row()
   }
 
   writer.take_text()

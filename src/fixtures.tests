@@ -1,10 +1,11 @@
-// Short ways for tests to write runners and waves.
+// Short ways for tests to write runners, waves and cut-offs.
 import sim
+import ./cutoffs { Cutoff }
 import ./forecasts
 import ./packs { Packs }
 import ./runners { Runner }
 import ./squads { Lineup, line_up }
-import ./times { FinishTime, Minute }
+import ./times { Delay, FinishTime, Minute }
 import ./waves { Plan, Wave }
 
 // Runners who hold an even pace, by their finish times in seconds.
@@ -57,4 +58,12 @@ pub fn any_waves(first_limit: Int, step: Int, last_gun: Int) -> List<Wave> {
     count,
     i => wave(Sim.below(last_gun + 1), if i < count - 1 { first_limit + i * step } else { none }),
   )
+}
+
+pub fn cutoff_at(at: Int, minute: Int) -> Cutoff {
+  Cutoff { name: "Gate", at, time: Minute(minute), after_last_start: none }
+}
+
+pub fn cutoff_after(at: Int, minutes: Int) -> Cutoff {
+  Cutoff { name: "Sweep", at, time: none, after_last_start: Delay { minutes } }
 }

@@ -102,8 +102,8 @@ fn print_timeline(race: Race, runners: [Runner], options: TimelineOptions) {
 }
 
 fn print_positions(race: Race, runners: [Runner], options: PositionsOptions) {
-  positions = line_up(race, runners, options.plan).positions(options.at.first_second())
-  print(exports.positions_csv(runners, positions, race.length))
+  field = line_up(race, runners, options.plan)
+  print(exports.positions_csv(race, runners, field, options.at))
 }
 
 fn run(command: Command) -> u8 {

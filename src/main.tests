@@ -266,3 +266,62 @@ test "a plan's name can't end with a space, or be empty" with scenarios {
     expect_all_refuse(["mass-start", "'{name}'"], "race: \"plans[1].name\": {why}")
   })
 }
+
+// Runners A, B, C and so on, who hold an even pace.
+fn write_even_runners(finishes: [Str]) {
+  rows = List.filled_by(finishes.size, i => "{Char(u8('A' + i))},{finishes[i]},0\n")
+  write_file("runners", "bib,finish,fade\n{rows.join("")}")
+}
+
+fn write_race(fields: [Str]) { write_file("race", "\{{fields.join(", ")}}") }
+
+const one_a_minute =
+  `"plans": [{"name": "p", "runners_per_minute": 1, "waves": [{"gun": "08:00"}]}]`
+
+test "positions names the cut-off that moved a runner, from its minute on" with scenarios {
+  with_tool(() => {
+    write_even_runners(["0:04", "0:08", "0:11", "0:15", "0:16"])
+    write_race([
+      `"name": "Dash", "length": 1025, "time_limit": "0:08", "stretches": [], "roads": []`,
+      `"cutoffs": [{"name": "Later", "at": 1025, "time": "08:05"}`,
+      `{"name": "Near", "at": 100, "time": "08:04"}, {"name": "Far", "at": 384, "time": "08:04"}]`,
+      one_a_minute,
+    ])
+    expect run_command("positions race runners --plan p --at 08:04") == CommandResult {
+      stdout: """
+        bib,state,meter,moved_by
+        A,finished,1025,
+        B,running,384,
+        C,running,186,Far
+        D,running,68,Near
+        E,waiting,0,Near
+
+        """,
+    }
+
+    before = run_command("positions race runners --plan p --at 08:03").stdout
+    expect before.count(",\n") == 5
+    after = run_command("positions race runners --plan p --at 09:00").stdout
+    expect after.contains("A,finished,1025,\nB,finished,1025,Later\nC,finished,1025,Far\n")
+  })
+}
+
+// The ticket's town, whose runners cover 300, 200, 150, 100 and 50 meters a minute.
+fn write_town(fields: [Str]) {
+  write_even_runners(["0:20", "0:30", "0:40", "1:00", "2:00"])
+  write_race([`"name": "Town", "length": 6000, "stretches": []`, fields.join(", ")])
+}
+
+test "every command refuses cut-offs with no time limit, or with two times" with scenarios {
+  with_tool(() => {
+    sweep = `"roads": [], "cutoffs": [{"name": "Sweep", "at": 6000, "after_last_start": "0:50"`
+    write_town([sweep + "}]", one_a_minute])
+    expect_all_refuse(["p"], "race: \"time_limit\": a race with `cutoffs` must have one")
+
+    write_town([`"time_limit": "0:45"`, sweep, `"time": "09:00"}]`, one_a_minute])
+    expect_all_refuse(
+      ["p"],
+      "race: \"cutoffs[0]\": must have exactly one of `time` and `after_last_start`",
+    )
+  })
+}
