@@ -11,6 +11,7 @@ import ./times { Minute }
 pub fn timeline_csv(race: Race, timeline: Timeline) -> Text {
   var writer = csv.Writer.for_people(',', line_ending: :lf)
   for title in ["time", "waiting", "running", "finished"] { writer.write_cell(title) }
+  if race.has_cutoffs() { writer.write_cell("moved") }
   for stretch in race.stretches { writer.write_cell("density: {stretch.name}") }
   for table in race.water_tables { writer.write_cell("water: {table.name}") }
   writer.end_row()
@@ -19,6 +20,7 @@ pub fn timeline_csv(race: Race, timeline: Timeline) -> Text {
     heads = snapshot.heads
     writer.write_cell("{snapshot.minute}")
     for count in [heads.waiting, heads.running, heads.finished] { writer.write_cell("{count}") }
+    if race.has_cutoffs() { writer.write_cell("{snapshot.moved}") }
     for crowd in snapshot.crowds { writer.write_cell("{crowd.density}") }
     for table in 0..race.water_tables.size {
       writer.write_cell("{timeline.water_demand(index, table)}")

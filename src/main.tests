@@ -306,7 +306,36 @@ test "positions names the cut-off that moved a runner, from its minute on" with 
   })
 }
 
-// The ticket's town, whose runners cover 300, 200, 150, 100 and 50 meters a minute.
+test "timeline counts everyone who has been moved so far" with scenarios {
+  with_tool(() => {
+    write_even_runners(["0:02", "0:03", "0:04", "0:05"])
+    write_race([
+      `"name": "Dash", "length": 512, "time_limit": "0:02", "roads": []`,
+      `"stretches": [{"name": "Lane", "from": 90, "to": 140, "width": 1}]`,
+      `"water_tables": [{"name": "Tap", "at": 300}]`,
+      `"cutoffs": [{"name": "Late", "at": 400, "time": "08:03"}`,
+      `{"name": "Early", "at": 100, "time": "08:02"}]`,
+      one_a_minute,
+    ])
+    expect run_command("timeline race runners --plan p") == CommandResult {
+      stdout: """
+        time,waiting,running,finished,moved,density: Lane,water: Tap
+        08:00,4,0,0,0,0.00,0
+        08:01,3,1,0,0,0.00,0
+        08:02,2,1,1,2,0.00,1
+        08:03,1,2,1,3,0.02,1
+        08:04,0,2,2,3,0.02,0
+        08:05,0,2,2,3,0.00,1
+        08:06,0,1,3,3,0.00,1
+        08:07,0,1,3,3,0.00,0
+        08:08,0,0,4,3,0.00,0
+
+        """,
+    }
+  })
+}
+
+// Six kilometers, whose runners cover 300, 200, 150, 100 and 50 meters a minute.
 fn write_town(fields: [Str]) {
   write_even_runners(["0:20", "0:30", "0:40", "1:00", "2:00"])
   write_race([`"name": "Town", "length": 6000, "stretches": []`, fields.join(", ")])

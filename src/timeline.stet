@@ -2,6 +2,7 @@
 import parallel
 import ./census { Headcount, Spread }
 import ./crowding { Crowd }
+import ./cutoffs { find_moves }
 import ./field { Field, nobody_moves_backward }
 import ./race { Race, WaterTable }
 import ./times { Minute, Second }
@@ -10,6 +11,8 @@ import ./times { Minute, Second }
 pub data Snapshot {
   minute: Minute,
   heads: Headcount,
+  // How many runners have been moved to the sidewalk so far, even if they've since finished.
+  moved: Int,
   spread: Spread,
   // There's one for each of the race's stretches.
   crowds: List<Crowd>,
@@ -37,14 +40,18 @@ pub type Timeline { pub readonly field: Field, pub readonly snapshots: List<Snap
 pub fn Timeline.new(race: Race, take field: Field) -> Timeline {
   claim identical(result.field, old field)
 
+  moved_at = find_moves(race.cutoffs, field).filter_map(move => move?.minute)
+
   // Runners don't affect one another, so no minute depends on the one before it.
   (first, last) = field.minutes()
-  snapshots =
-    parallel.filled_by(Int(last - first) + 1, i => take_snapshot(race, field, first + Minute(i)))
+  snapshots = parallel.filled_by(
+    Int(last - first) + 1,
+    i => take_snapshot(race, field, moved_at, first + Minute(i)),
+  )
   Timeline { field, snapshots }
 }
 
-fn take_snapshot(race: Race, field: Field, minute: Minute) -> Snapshot {
+fn take_snapshot(race: Race, field: Field, moved_at: [Minute], minute: Minute) -> Snapshot {
   claim result.heads.waiting + result.heads.running + result.heads.finished == field.size()
   claim result.bounds(field)
 
@@ -56,6 +63,7 @@ fn take_snapshot(race: Race, field: Field, minute: Minute) -> Snapshot {
   Snapshot {
     minute,
     heads,
+    moved: moved_at.count(at => at <= minute),
     spread: census.find_spread(positions, length),
     crowds: race.stretches.map(stretch => stretch.crowd(by_meter, race.comfortable_density)),
     reached_tables: count_reached(race.water_tables, by_meter, heads),
