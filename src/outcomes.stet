@@ -2,6 +2,7 @@
 import parallel
 import ./course { Course }
 import ./crowding { Density }
+import ./cutoffs { find_moves }
 import ./field { Field }
 import ./figures { closure_keeps_road_clear, last_minute, runners_in }
 import ./forecasts { Forecast }
@@ -23,7 +24,10 @@ pub data StretchOutcome {
 // The most runners to reach a water table in one minute, and when that minute ends.
 pub data WaterPeak { runners: Int, at: Minute }
 
-// The lists are in the order of the race's stretches, water tables and roads.
+// How many runners a cut-off moves, and how many of those were promised the road.
+pub data CutoffOutcome { at: Minute, moved: Int, promised: Int }
+
+// The lists are in the order of the race's stretches, water tables, roads and cut-offs.
 pub data Outcome {
   plan: Text,
   // The runners that there's no comfortable room for, added up over every stretch and minute.
@@ -33,6 +37,7 @@ pub data Outcome {
   stretches: List<StretchOutcome>,
   water_peaks: List<WaterPeak>,
   closures: List<Closure>,
+  cutoffs: List<CutoffOutcome>,
   keeps_permits: Bool,
 }
 
@@ -174,7 +179,7 @@ fn judge(race: Race, plan: Str, take findings: Findings) -> Outcome {
   require findings.closures.size == race.roads.size
   claim result.reports(race, plan, old findings)
 
-  Findings { last_finish, stretches, water_peaks, closures } = take findings
+  Findings { last_finish, stretches, water_peaks, closures, cutoffs } = take findings
   Outcome {
     plan,
     excess: stretches.sum(stretch => stretch.excess),
@@ -182,6 +187,7 @@ fn judge(race: Race, plan: Str, take findings: Findings) -> Outcome {
     last_finish,
     stretches,
     water_peaks,
+    cutoffs,
     keeps_permits: every i, road in race.roads { closures[i].is_permitted(road) },
     closures,
   }
@@ -238,6 +244,7 @@ fn assess(race: Race, plan: Str, timeline: Timeline) -> Outcome {
     last_finish: timeline.snapshots[timeline.snapshots.size - 1].minute,
     stretches,
     water_peaks: List.filled_by(race.water_tables.size, table => water_peak(timeline, table)),
+    cutoffs: assess_cutoffs(race, timeline.field),
     keeps_permits: every i, road in race.roads { closures[i].is_permitted(road) },
     closures,
   }
@@ -258,6 +265,23 @@ fn water_peak(timeline: Timeline, table: Int) -> WaterPeak {
   demands = List.filled_by(timeline.snapshots.size, index => timeline.water_demand(index, table))
   peak = demands.find_max_by(demand => demand) else panic("a timeline isn't empty")
   WaterPeak { runners: demands[peak], at: timeline.snapshots[peak].minute }
+}
+
+fn assess_cutoffs(race: Race, field: Field) -> List<CutoffOutcome> {
+  var outcomes = race.cutoffs.map(cutoff => CutoffOutcome {
+    at: cutoff.minute(field.last_start()),
+    moved: 0,
+    promised: 0,
+  })
+
+  for runner, found in find_moves(race.cutoffs, field) {
+    move = found else continue
+    pace = field.pace(runner)
+    outcomes[move.cutoff].moved += 1
+    if race.promises_road(pace.finish - pace.start) { outcomes[move.cutoff].promised += 1 }
+  }
+
+  outcomes
 }
 
 // The choice is the least crowded plan that keeps its permits, and is none only if no plan does.

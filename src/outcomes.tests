@@ -1,7 +1,10 @@
 import sim
 import ./course { Hill, Percent }
 import ./crowding { Stretch }
-import ./fixtures { any_runners, any_waves, even_runners, plain_starts, wave }
+import ./cutoffs { Cutoff }
+import ./fixtures {
+  any_runners, any_waves, cutoff_after, cutoff_at, even_runners, plain_starts, wave,
+}
 import ./forecasts { of_runners }
 import ./pace { Pace }
 import ./race { Road, WaterTable }
@@ -18,6 +21,7 @@ fn permitted(excess: Int, peak_density: Density = 1, last_finish: Minute = 900) 
     stretches: [],
     water_peaks: [],
     closures: [],
+    cutoffs: [],
     keeps_permits: true,
   }
 }
@@ -74,6 +78,8 @@ fn any_race() -> Race {
     ],
     water_tables: [0, middle, middle, length].map(at => WaterTable { name: "Water", at }),
     roads: [any_road(Sim.below(middle), middle), any_road(Sim.below(length), length)],
+    time_limit: FinishTime { seconds: 1 + Sim.below(600) },
+    cutoffs: any_cutoffs(length, 12),
     plans: List.filled_by(3, i => any_plan("{i}")),
   }
 }
@@ -82,6 +88,14 @@ fn any_road(from: Int, to: Int) -> Road {
   permit_from = Minute(Sim.below(3))
   permit_until = Minute(8 + Sim.below(20))
   Road { name: "Road", from, to, permit_from, permit_until, cleanup_minutes: Sim.below(3) }
+}
+
+// They come in any order, and may be before the first start or after the last finish.
+fn any_cutoffs(length: Int, minutes: Int) -> List<Cutoff> {
+  List.filled_by(Sim.below(5), _ => {
+    at = sim.one_of([1, length, 1 + Sim.below(length), 1 + Sim.below(length)])
+    sim.one_of([cutoff_at(at, Sim.below(minutes)), cutoff_after(at, Sim.below(minutes / 3))])
+  })
 }
 
 fn any_plan(name: Str) -> Plan {
@@ -97,6 +111,7 @@ fn plain_outcome(race: Race, runners: [Runner], plan: Plan) -> Outcome {
   paces = List.filled_by(runners.size, i => Pace.new(course, runners[i], i32(starts[i])))
   minutes =
     List.filled_by(30, minute => paces.map(pace => Int(pace.position(course, i32(minute * 60)))))
+  (cutoffs, _) = plain_cutoffs(race, runners, starts, minutes)
   stretches =
     race.stretches.map(stretch => plain_stretch(stretch, race.comfortable_density, minutes))
   closures = race.roads.map(road => Closure {
@@ -115,7 +130,37 @@ fn plain_outcome(race: Race, runners: [Runner], plan: Plan) -> Outcome {
       closures[i].closes >= road.permit_from and closures[i].reopens <= road.permit_until
     },
     closures,
+    cutoffs,
   }
+}
+
+// Acts the cut-offs out as the clock comes to them. Also returns when each runner was moved.
+fn plain_cutoffs(
+  race: Race,
+  runners: [Runner],
+  starts: [Int],
+  minutes: [List<Int>],
+) -> (List<CutoffOutcome>, Map<Int, Int>) {
+  var all_started = 0, moved_at = Map<Int, Int>()
+  while starts.any(start => start > all_started * 60) { all_started += 1 }
+  var outcomes = race.cutoffs.map(_ => CutoffOutcome { at: -1, moved: 0, promised: 0 })
+  for minute, positions in minutes {
+    for index, cutoff in race.cutoffs {
+      is_due =
+        cutoff.time == Minute(minute) or cutoff.after_last_start?.minutes == minute - all_started
+      if not is_due { continue }
+
+      outcomes[index].at = Minute(minute)
+      for i, runner in runners {
+        if positions[i] >= cutoff.at or moved_at.has(i) { continue }
+        moved_at[i] = minute
+        outcomes[index].moved += 1
+        outcomes[index].promised += Int(runner.finish.seconds <= (race.time_limit?.seconds else 0))
+      }
+    }
+  }
+
+  (outcomes, moved_at)
 }
 
 fn when_reached(meter: Int, runners: Int, minutes: [List<Int>]) -> Minute {
@@ -200,6 +245,8 @@ fn any_long_race() -> Race {
       to = 1 + Sim.below(length)
       any_road(Sim.below(to), to)
     }),
+    time_limit: FinishTime { seconds: sim.one_of([1199, 1200, 1230]) },
+    cutoffs: any_cutoffs(length, 70),
     plans: List.filled_by(2, i => Plan {
       name: "{i}",
       runners_per_minute: sim.one_of([3, 47, 600, Int.max_value()]),

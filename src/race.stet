@@ -92,6 +92,11 @@ pub fn parse(source: [u8]) -> Race {
 
 pub fn Race.has_cutoffs(self) -> Bool { not @cutoffs.is_empty() }
 
+// Whether a runner who expects to take this many seconds is promised the road.
+pub fn Race.promises_road(self, seconds: Int) -> Bool {
+  @time_limit is some(limit) and seconds <= limit.seconds
+}
+
 // Whether everything is on the course and in order, as it is in any race that `parse` returns.
 pub fn Race.is_laid_out(self) -> Bool {
   @hills.all(hill => hill.to <= @length)

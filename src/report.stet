@@ -18,11 +18,13 @@ pub fn write<E>(race: Race, field_size: Int, comparison: Comparison, add: fn([u8
   )
   tables = race.water_tables.map(table => grid.label(table.name))
   roads = race.roads.map(road => grid.label(road.name))
+  cutoffs = race.cutoffs.map(cutoff => grid.label(cutoff.name))
   crowded = "Minutes over {race.comfortable_density} per m²"
   grid.write("Peak runners per m²", stretches, plans, outcomes, peak_density_cell, add)
   grid.write(crowded, stretches, plans, outcomes, crowded_minutes_cell, add)
   grid.write("Water: peak runners a minute", tables, plans, outcomes, water_cell, add)
   grid.write("Roads close and reopen", roads, plans, outcomes, closure_cell, add)
+  grid.write("Moved to the sidewalk", cutoffs, plans, outcomes, cutoff_cell, add)
   add("\n{summary(outcomes)}\n")
 
   var any_breach = false
@@ -66,6 +68,13 @@ fn closure_cell(edit pen: Pen, outcome: Outcome, index: Int) {
   pen.minute(closure.reopens)
   pen.text("-")
   pen.minute(closure.closes)
+}
+
+fn cutoff_cell(edit pen: Pen, outcome: Outcome, index: Int) {
+  cutoff = outcome.cutoffs[index]
+  pen.minute(cutoff.at)
+  pen.text(" at ")
+  pen.with_commas(cutoff.moved)
 }
 
 fn summary(outcomes: [Outcome]) -> Text {

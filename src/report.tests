@@ -1,7 +1,8 @@
 import sim
 import ./crowding { Density, Stretch }
-import ./fixtures { wave }
-import ./outcomes { StretchOutcome, WaterPeak }
+import ./cutoffs { Cutoff }
+import ./fixtures { cutoff_at, wave }
+import ./outcomes { CutoffOutcome, StretchOutcome, WaterPeak }
 import ./race { WaterTable }
 import ./times { Minute }
 import ./waves { Plan }
@@ -14,6 +15,7 @@ fn plain_render(race: Race, field_size: Int, comparison: Comparison) -> Text {
   )
   tables = race.water_tables.map(table => table.name)
   roads = race.roads.map(road => road.name)
+  cutoffs: List<Text> = race.cutoffs.map(cutoff => cutoff.name)
   runners = "{field_size.with_commas()} {if field_size == 1 { "runner" } else { "runners" }}"
   sections = [
     line("{race.name}: {runners} over {race.length.with_commas()} m"),
@@ -26,6 +28,7 @@ fn plain_render(race: Race, field_size: Int, comparison: Comparison) -> Text {
     ),
     plain_side_by_side("Water: peak runners a minute", tables, outcomes, plain_water_cell),
     plain_side_by_side("Roads close and reopen", roads, outcomes, plain_closure_cell),
+    plain_side_by_side("Moved to the sidewalk", cutoffs, outcomes, plain_cutoff_cell),
     summary(outcomes),
     outcomes.map(outcome => plain_breaches(race.roads, outcome)).join(""),
     verdict(comparison),
@@ -68,6 +71,11 @@ fn plain_water_cell(outcome: Outcome, index: Int) -> Text {
 fn plain_closure_cell(outcome: Outcome, index: Int) -> Text {
   closure = outcome.closures[index]
   "{closure.closes}-{closure.reopens}"
+}
+
+fn plain_cutoff_cell(outcome: Outcome, index: Int) -> Text {
+  cutoff = outcome.cutoffs[index]
+  "{cutoff.moved.with_commas()} at {cutoff.at}"
 }
 
 fn plain_breaches(roads: [Road], outcome: Outcome) -> Text {
@@ -114,6 +122,10 @@ test "the report is the plain version's" (places: u8, plans: u8) {
       permit_from: any_minute(),
       permit_until: any_minute(),
     }),
+    cutoffs: List.filled_by(places / 27 % 3, _ => Cutoff {
+      ..cutoff_at(1, 0),
+      name: "({any_name()})",
+    }),
     plans: [Plan { name: "unused", runners_per_minute: 1, waves: [wave(0)] }],
   }
 
@@ -130,6 +142,11 @@ test "the report is the plain version's" (places: u8, plans: u8) {
     }),
     water_peaks: race.water_tables.map(_ => WaterPeak { runners: any_number(), at: any_minute() }),
     closures: race.roads.map(_ => Closure { closes: any_minute(), reopens: any_minute() }),
+    cutoffs: race.cutoffs.map(_ => CutoffOutcome {
+      at: any_minute(),
+      moved: any_number(),
+      promised: any_number(),
+    }),
     keeps_permits: false,
   })
 

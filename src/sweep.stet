@@ -1,5 +1,5 @@
 // Follows a plan from its first start to its last finish, and keeps only what a comparison reports.
-part proofs/sweep, proofs/crowds
+part stragglers, proofs/sweep, proofs/crowds
 
 import masks
 import cpu/simd512
@@ -9,16 +9,16 @@ import ./crowding { ComfortLimit, Density, Stretch, edges_rise }
 import ./figures { Runners, area_of, density_of, last_minute, room_in, second_at }
 import ./forecasts { Forecast }
 import ./formula { final_rate_of, rates_cross_the_line, start_line_of, tiring_of }
-import ./outcomes { StretchOutcome, WaterPeak }
+import ./outcomes { CutoffOutcome, StretchOutcome, WaterPeak }
 import ./pace { Pace }
-import ./packs { Packs, pack_size }
+import ./packs { Lanes, Pack, Packs, pack_size }
 import ./race { Race, Road, WaterTable }
 import ./roads { Closure }
 import ./sieve { ones_are_lanes }
-import ./squads { Squad, is_a_finish, lanes_count_runners, line_up, members_where }
+import ./squads { Lineup, Squad, is_a_finish, lanes_count_runners, line_up, members_where }
 import ./tally { Counts, Run, Tally, all_have_finished }
 import ./times { Minute, hundred_hours }
-import ./waves { Plan, Release, count_by_source, release_all, sorting_keeps_starts }
+import ./waves { Plan, Release, count_by_source, last_start_of, release_all, sorting_keeps_starts }
 import ./windows { span }
 
 // A water table cuts a block into more than one cell. `area` is in hundredths of a square meter,
@@ -35,6 +35,10 @@ pub type Sweeper {
   table_cells: List<Int>,
   // The limits, in steps left, at each road's two ends.
   road_limits: List<(F32, F32)>,
+  // The limit at each cut-off's meter.
+  cutoff_limits: List<F32>,
+  // The runners of the ranks below this are promised the road.
+  promised_ranks: i32,
   pub readonly course: ProofOnly<Course>,
   pub readonly entries: ProofOnly<List<Forecast>>,
 }
@@ -68,6 +72,7 @@ pub data Findings {
   stretches: List<StretchOutcome>,
   water_peaks: List<WaterPeak>,
   closures: List<Closure>,
+  cutoffs: List<CutoffOutcome>,
 }
 
 pub spec fn Findings.are_of(self, race: Race, runners: Runners) -> Bool {
@@ -108,15 +113,20 @@ pub fn Sweeper.new(race: Race, take field: List<Forecast>) -> Sweeper {
   claim result.is_for(race) and identical(result.entries, old field)
   claim if Course.new(race.length, race.hills) returns course { identical(result.course, course) }
 
-  (steps, cells, road_limits, course) = survey(race)
+  (steps, cells, road_limits, cutoff_limits, course) = survey(race)
   blocks = race.stretches.map(stretch => blocks_of(cells, stretch, race.comfortable_density))
   table_cells = race.water_tables.map(table => cells.starting_at(table.at))
   proof tables_are_in_order(table_cells, cells, race.water_tables)
+  packs = Packs.new(steps, field)
   Sweeper {
-    packs: Packs.new(steps, field),
+    promised_ranks: i32(
+      packs.field.partition_point(runner => race.promises_road(runner.seconds()))
+    ),
+    packs,
     blocks,
     table_cells,
     road_limits,
+    cutoff_limits,
     cells,
     course,
     entries: proof_only(old field),
@@ -149,19 +159,20 @@ fn blocks_of(cells: Cells, stretch: Stretch, limit: ComfortLimit) -> List<Block>
 }
 
 // The course's table is dropped here, so that the packs can have its memory.
-fn survey(race: Race) -> (F64, Cells, List<(F32, F32)>, ProofOnly<Course>) {
+fn survey(race: Race) -> (F64, Cells, List<(F32, F32)>, List<F32>, ProofOnly<Course>) {
   proved require race.is_laid_out()
-  claim if Course.new(race.length, race.hills) returns course { identical(result.3, course) }
-  claim result.3.length == race.length
-    and identical(result.0, result.3.steps)
+  claim if Course.new(race.length, race.hills) returns course { identical(result.4, course) }
+  claim result.4.length == race.length
+    and identical(result.0, result.4.steps)
     and is_effort(result.0)
-  claim result.1.are_on(result.3) and are_road_limits(result.2, race, result.3)
+  claim result.1.are_on(result.4) and are_road_limits(result.2, race, result.4)
   claim every stretch in race.stretches { has_edges(result.1.ends, stretch) }
   claim every table in race.water_tables { result.1.ends.has(table.at) }
 
   course = Course.new(race.length, race.hills)
   road_limits = race.roads.map(road => (limit_at(course, road.from), limit_at(course, road.to)))
-  (course.steps, Cells.new(race, course), road_limits, proof_only(course))
+  cutoff_limits = race.cutoffs.map(cutoff => limit_at(course, cutoff.at))
+  (course.steps, Cells.new(race, course), road_limits, cutoff_limits, proof_only(course))
 }
 
 pub fn Sweeper.follow(self, race: Race, plan: Plan) -> Findings {
@@ -249,11 +260,12 @@ pub fn Sweeper.follow(self, race: Race, plan: Plan) -> Findings {
 
   proof nothing_after(race, runners, stretches, water_peaks, first, last, opening)
   known: ProofOnly<(Run, Runners, Int)> = proof_only((run, runners, last))
+  cutoffs = @apply_cutoffs(race, lineup, last_start_of(releases))
   closures = List.filled_by(race.roads.size, index => {
     closure(race.roads[index], @road_limits[index], fronts, rears, first, known)
   })
 
-  Findings { last_finish: Minute(last), stretches, water_peaks, closures }
+  Findings { last_finish: Minute(last), stretches, water_peaks, closures, cutoffs }
 }
 
 // `fronts` and `rears` have each minute from `first` on. Nobody moves backward, so they're in

@@ -214,6 +214,10 @@ pub fn Release.start(self, rank: Int) -> Int {
   @opened * 60 + (@ahead + rank - @from) * 60 / @runners_per_minute
 }
 
+pub fn last_start_of(releases: [Release]) -> Int {
+  releases.map(release => release.start(release.to - 1)).max() else panic("the field isn't empty")
+}
+
 pub spec fn Release.has(self, rank: Int) -> Bool { @from <= rank < @to }
 
 // Each rank is in exactly one release, which starts it when `starts` says. The first release opens
