@@ -341,6 +341,33 @@ fn write_town(fields: [Str]) {
   write_race([`"name": "Town", "length": 6000, "stretches": []`, fields.join(", ")])
 }
 
+test "a plan that moves a promised runner is ruled out, though its permits are kept"
+    with scenarios {
+  with_tool(() => {
+    gate = `"roads": [], "cutoffs": [{"name": "Gate", "at": 6000, "time": "09:02"}]`
+    write_town([`"time_limit": "0:59:59"`, gate, one_a_minute])
+    expect run_command("compare race runners").stdout.ends_with("kept\n\nRecommended: p\n")
+
+    write_town([`"time_limit": "1:00"`, gate, one_a_minute])
+    result = run_command("compare race runners")
+    expect result.exit_code == 1
+    expect result.stdout == """
+      Town: 5 runners over 6,000 m
+
+      Moved to the sidewalk           p
+      Gate                   2 at 09:02
+
+      Plan  Excess runner-minutes  Peak per m²  Last finish  Moved  Permits  Time limit
+      p                         0         0.00        10:04      2  kept     BROKEN
+
+      p is ruled out: Gate moves 1 who would finish within the time limit.
+
+      No plan is recommended: each one breaks a permit or the time limit.
+
+      """
+  })
+}
+
 test "every command refuses cut-offs with no time limit, or with two times" with scenarios {
   with_tool(() => {
     sweep = `"roads": [], "cutoffs": [{"name": "Sweep", "at": 6000, "after_last_start": "0:50"`

@@ -41,6 +41,10 @@ pub data Outcome {
   keeps_permits: Bool,
 }
 
+pub fn Outcome.moved(self) -> Int { @cutoffs.sum(cutoff => cutoff.moved) }
+
+pub fn Outcome.keeps_time_limit(self) -> Bool { @cutoffs.all(cutoff => cutoff.promised == 0) }
+
 // `recommended` is an index in `outcomes`, which are in the order of the race's plans.
 pub data Comparison { outcomes: List<Outcome>, recommended: Int? }
 
@@ -56,7 +60,7 @@ pub fn compare(race: Race, take entries: List<Forecast>) -> Comparison {
 
   claim if succeeds { is_best_permitted(result.recommended, result.outcomes) }
 
-  // Each plan is reported under its own name, and is ruled out only if it breaks a permit.
+  // Each plan is reported under its own name, and is said to break a permit only if it does.
   claim if succeeds {
     result.outcomes.size == race.plans.size and every index, outcome in result.outcomes {
       outcome.plan == race.plans[index].name
@@ -284,12 +288,16 @@ fn assess_cutoffs(race: Race, field: Field) -> List<CutoffOutcome> {
   outcomes
 }
 
-// The choice is the least crowded plan that keeps its permits, and is none only if no plan does.
+// The choice is the least crowded plan that isn't ruled out, and is none only if they all are.
 spec fn is_best_permitted(choice: Int?, outcomes: [Outcome]) -> Bool {
-  best = choice else return every outcome in outcomes { not outcome.keeps_permits }
-  0 <= best < outcomes.size and outcomes[best].keeps_permits and every other in outcomes {
-    not other.keeps_permits or outcomes[best].excess <= other.excess
+  best = choice else return every outcome in outcomes { not outcome.is_allowed() }
+  0 <= best < outcomes.size and outcomes[best].is_allowed() and every other in outcomes {
+    not other.is_allowed() or outcomes[best].excess <= other.excess
   }
+}
+
+spec fn Outcome.is_allowed(self) -> Bool {
+  @keeps_permits and every cutoff in @cutoffs { cutoff.promised == 0 }
 }
 
 fn recommend(outcomes: [Outcome]) -> Int? {
@@ -297,7 +305,7 @@ fn recommend(outcomes: [Outcome]) -> Int? {
 
   var best: Int? = none
   for index, outcome in outcomes {
-    if not outcome.keeps_permits { continue }
+    if not (outcome.keeps_permits and outcome.keeps_time_limit()) { continue }
     if best is not some(leader) or outcome.is_better_than(outcomes[leader]) { best = index }
   }
 
@@ -305,5 +313,6 @@ fn recommend(outcomes: [Outcome]) -> Int? {
 }
 
 fn Outcome.is_better_than(self, other: Outcome) -> Bool {
-  (@excess, @peak_density, @last_finish) < (other.excess, other.peak_density, other.last_finish)
+  (@excess, @moved(), @peak_density, @last_finish)
+    < (other.excess, other.moved(), other.peak_density, other.last_finish)
 }

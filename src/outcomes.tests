@@ -40,6 +40,24 @@ test "ties go to the lower peak, then the earlier finish, then the first listed"
   expect recommend([permitted(5), permitted(5)]) == 0
 }
 
+fn moving(take outcome: Outcome, moved: [Int], promised: Int = 0) -> Outcome {
+  Outcome {
+    ..outcome,
+    cutoffs: moved.map(count => CutoffOutcome { at: 0, moved: count, promised }),
+  }
+}
+
+test "the least crowded plan loses if it moves a runner who was promised the road" {
+  expect recommend([moving(permitted(0), [1], promised: 1), moving(permitted(9), [50])]) == 1
+  expect recommend([moving(permitted(0), [1], promised: 1), overrunning(1)]) is none
+}
+
+test "the total moved counts after the score, and before the peak" {
+  expect recommend([moving(permitted(6), [0]), moving(permitted(5), [9])]) == 1
+  expect recommend([moving(permitted(5, 0.8), [2, 2]), moving(permitted(5, 0.9), [3, 0])]) == 1
+  expect recommend([moving(permitted(5, 0.9), [1, 2]), moving(permitted(5, 0.8), [3, 0])]) == 1
+}
+
 // A flat kilometer with one road, and a gun at midnight.
 fn kilometer_with(take road: Road) -> Race {
   plan = Plan { name: "A", runners_per_minute: 1, waves: [wave(0)] }

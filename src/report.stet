@@ -1,6 +1,7 @@
 // The comparison, as text for a person to read.
 import printf { replace_control_chars }
 import unicode
+import ./cutoffs { Cutoff }
 import ./grid { Pen }
 import ./outcomes { Comparison, Outcome }
 import ./race { Race, Road }
@@ -25,17 +26,17 @@ pub fn write<E>(race: Race, field_size: Int, comparison: Comparison, add: fn([u8
   grid.write("Water: peak runners a minute", tables, plans, outcomes, water_cell, add)
   grid.write("Roads close and reopen", roads, plans, outcomes, closure_cell, add)
   grid.write("Moved to the sidewalk", cutoffs, plans, outcomes, cutoff_cell, add)
-  add("\n{summary(outcomes)}\n")
+  add("\n{summary(race, outcomes)}\n")
 
   var any_breach = false
   for outcome in outcomes {
-    text = breaches(race.roads, outcome)
+    text = breaches(race.roads, outcome) + broken_promises(race.cutoffs, outcome)
     add(text)
     any_breach = any_breach or not text.is_empty()
   }
 
   if any_breach { add("\n") }
-  add(verdict(comparison))
+  add(verdict(race, comparison))
 }
 
 // Names come from a file, so they mustn't be able to move the cursor or start a line.
@@ -77,21 +78,33 @@ fn cutoff_cell(edit pen: Pen, outcome: Outcome, index: Int) {
   pen.with_commas(cutoff.moved)
 }
 
-fn summary(outcomes: [Outcome]) -> Text {
-  var rows: List<List<Text>> = [
-    ["Plan", "Excess runner-minutes", "Peak per m²", "Last finish", "Permits"],
-  ]
-  for outcome in outcomes {
-    rows.push([
-      outcome.plan,
-      outcome.excess.with_commas(),
-      "{outcome.peak_density}",
-      "{outcome.last_finish}",
-      if outcome.keeps_permits { "kept" } else { "BROKEN" },
-    ])
+fn summary(race: Race, outcomes: [Outcome]) -> Text {
+  var titles: List<Text> = ["Plan", "Excess runner-minutes", "Peak per m²", "Last finish"]
+  var alignments: List<unicode.Align> = [:left, :right, :right, :right]
+  if race.has_cutoffs() {
+    titles += ["Moved", "Permits", "Time limit"]
+    alignments.push(:right)
+  } else {
+    titles.push("Permits")
   }
 
-  unicode.format_table(rows, [:left, :right, :right, :right])
+  unicode.format_table([titles] + outcomes.map(outcome => summary_row(race, outcome)), alignments)
+}
+
+fn summary_row(race: Race, outcome: Outcome) -> List<Text> {
+  figures: List<Text> = [
+    outcome.plan,
+    outcome.excess.with_commas(),
+    "{outcome.peak_density}",
+    "{outcome.last_finish}",
+  ]
+  permits = kept_or_broken(outcome.keeps_permits)
+  if not race.has_cutoffs() { return figures + [permits] }
+  figures + [outcome.moved().with_commas(), permits, kept_or_broken(outcome.keeps_time_limit())]
+}
+
+fn kept_or_broken(is_kept: Bool) -> Text {
+  if is_kept { "kept" } else { "BROKEN" }
 }
 
 fn breaches(roads: [Road], outcome: Outcome) -> Text {
@@ -115,8 +128,21 @@ fn breaches(roads: [Road], outcome: Outcome) -> Text {
   text
 }
 
-fn verdict(comparison: Comparison) -> Text {
-  best =
-    comparison.recommended else return line("No plan is recommended: each one breaks a permit.")
+fn broken_promises(cutoffs: [Cutoff], outcome: Outcome) -> Text {
+  var text = ""
+  for index, cutoff in cutoffs {
+    promised = outcome.cutoffs[index].promised
+    if promised == 0 { continue }
+
+    moves = "{cutoff.name} moves {promised.with_commas()}"
+    text += line("{outcome.plan} is ruled out: {moves} who would finish within the time limit.")
+  }
+
+  text
+}
+
+fn verdict(race: Race, comparison: Comparison) -> Text {
+  rules = if race.has_cutoffs() { "a permit or the time limit" } else { "a permit" }
+  best = comparison.recommended else return line("No plan is recommended: each one breaks {rules}.")
   line("Recommended: {comparison.outcomes[best].plan}")
 }

@@ -29,9 +29,14 @@ fn plain_render(race: Race, field_size: Int, comparison: Comparison) -> Text {
     plain_side_by_side("Water: peak runners a minute", tables, outcomes, plain_water_cell),
     plain_side_by_side("Roads close and reopen", roads, outcomes, plain_closure_cell),
     plain_side_by_side("Moved to the sidewalk", cutoffs, outcomes, plain_cutoff_cell),
-    summary(outcomes),
-    outcomes.map(outcome => plain_breaches(race.roads, outcome)).join(""),
-    verdict(comparison),
+    summary(race, outcomes),
+    outcomes
+      .map(
+        outcome => plain_breaches(race.roads, outcome)
+          + plain_broken_promises(race.cutoffs, outcome)
+      )
+      .join(""),
+    verdict(race, comparison),
   ]
 
   sections.filter(section => not section.is_empty()).join("\n")
@@ -91,6 +96,20 @@ fn plain_breaches(roads: [Road], outcome: Outcome) -> Text {
 
     if reopens > road.permit_until {
       text += line("{ruled_out} reopens at {reopens}, and its permit ends at {road.permit_until}.")
+    }
+  }
+
+  text
+}
+
+fn plain_broken_promises(cutoffs: [Cutoff], outcome: Outcome) -> Text {
+  var text = ""
+  for index, found in outcome.cutoffs {
+    ruled_out = "{outcome.plan} is ruled out: {cutoffs[index].name}"
+    if found.promised > 0 {
+      text += line(
+        "{ruled_out} moves {found.promised.with_commas()} who would finish within the time limit."
+      )
     }
   }
 
