@@ -381,3 +381,151 @@ test "every command refuses cut-offs with no time limit, or with two times" with
     )
   })
 }
+
+test "a cut-off reopens a road with a sidewalk, and not one without" with scenarios {
+  with_tool(() => {
+    write_even_runners(["0:20", "0:30", "0:32", "1:00", "2:00"])
+    write_race([
+      `"name": "Town", "length": 6000, "time_limit": "1:00"`,
+      `"stretches": [{"name": "Lane", "from": 160, "to": 210, "width": 0.05}]`,
+      `"roads": [{"name": "Bridge", "from": 510, "to": 1010, "permit_until": "08:40"`,
+      `"cleanup_minutes": 5}`,
+      `{"name": "Park", "from": 4010, "to": 6000, "permit_until": "09:15"`,
+      `"cleanup_minutes": 10, "sidewalk": true}]`,
+      `"cutoffs": [{"name": "Finish", "at": 6000, "time": "09:02"}`,
+      `{"name": "Gate", "at": 1010, "time": "08:15"}]`,
+      `"plans": [{"name": "quick", "runners_per_minute": 60, "waves": [{"gun": "08:00"}]}`,
+      `{"name": "slow", "runners_per_minute": 1, "waves": [{"gun": "08:00"}]}]`,
+    ])
+    result = run_command("compare race runners")
+    expect result.exit_code == 0
+    expect result.stdout == """
+      Town: 5 runners over 6,000 m
+
+      Peak runners per m²          quick           slow
+      Lane (0.05 m)        0.80 at 08:01  0.40 at 08:02
+
+      Minutes over 0.50 per m²  quick  slow
+      Lane (0.05 m)                 1     0
+
+      Roads close and reopen        quick         slow
+      Bridge                  08:01-08:26  08:01-08:30
+      Park                    08:13-09:11  08:13-09:12
+
+      Moved to the sidewalk       quick        slow
+      Finish                 0 at 09:02  1 at 09:02
+      Gate                   1 at 08:15  1 at 08:15
+
+      Plan   Excess runner-minutes  Peak per m²  Last finish  Moved  Permits  Time limit
+      quick                      1         0.80        10:01      1  kept     kept
+      slow                       0         0.40        10:04      2  kept     BROKEN
+
+      slow is ruled out: Finish moves 1 who would finish within the time limit.
+
+      Recommended: quick
+
+      """
+  })
+}
+
+test "a cut-off may follow the last start, and moving fewer breaks a tie" with scenarios {
+  with_tool(() => {
+    write_even_runners(["0:20", "0:30", "0:40", "1:00", "2:00"])
+    write_race([
+      `"name": "Town", "length": 6000, "time_limit": "0:45", "stretches": []`,
+      `"roads": [{"name": "Park", "from": 4010, "to": 6000, "permit_until": "09:40"`,
+      `"cleanup_minutes": 10, "sidewalk": true}]`,
+      `"cutoffs": [{"name": "Sweep", "at": 6000, "after_last_start": "0:50"}]`,
+      `"plans": [{"name": "mass", "runners_per_minute": 60, "waves": [{"gun": "08:00"}]}`,
+      `{"name": "walkers-later", "runners_per_minute": 60`,
+      `"waves": [{"gun": "08:00", "under": "1:30"}, {"gun": "08:11"}]}]`,
+    ])
+    result = run_command("compare race runners")
+    expect result.exit_code == 0
+    expect result.stdout == """
+      Town: 5 runners over 6,000 m
+
+      Roads close and reopen         mass  walkers-later
+      Park                    08:13-09:01    08:13-09:11
+
+      Moved to the sidewalk        mass  walkers-later
+      Sweep                  2 at 08:51     1 at 09:01
+
+      Plan           Excess runner-minutes  Peak per m²  Last finish  Moved  Permits  Time limit
+      mass                               0         0.00        10:01      2  kept     kept
+      walkers-later                      0         0.00        10:11      1  kept     kept
+
+      Recommended: walkers-later
+
+      """
+  })
+}
+
+test "a plan's broken permits are listed before its broken promises" with scenarios {
+  with_tool(() => {
+    write_even_runners(["0:20", "0:30", "0:40", "1:00", "2:00"])
+    write_race([
+      `"name": "Town", "length": 6000, "time_limit": "0:40", "stretches": []`,
+      `"roads": [{"name": "Bridge", "from": 510, "to": 1010, "permit_until": "08:40"`,
+      `"cleanup_minutes": 5, "sidewalk": false}`,
+      `{"name": "Park", "from": 4010, "to": 6000, "permit_until": "09:00"`,
+      `"cleanup_minutes": 10, "sidewalk": true}]`,
+      `"cutoffs": [{"name": "Gate", "at": 1010, "time": "08:31"}]`,
+      `"plans": [{"name": "early", "runners_per_minute": 60, "waves": [{"gun": "08:00"}]}`,
+      `{"name": "late", "runners_per_minute": 60, "waves": [{"gun": "08:30"}]}]`,
+    ])
+    result = run_command("compare race runners")
+    expect result.exit_code == 1
+    expect result.stdout == """
+      Town: 5 runners over 6,000 m
+
+      Roads close and reopen        early         late
+      Bridge                  08:01-08:26  08:31-08:56
+      Park                    08:13-10:11  08:43-08:53
+
+      Moved to the sidewalk       early        late
+      Gate                   0 at 08:31  5 at 08:31
+
+      Plan   Excess runner-minutes  Peak per m²  Last finish  Moved  Permits  Time limit
+      early                      0         0.00        10:01      0  BROKEN   kept
+      late                       0         0.00        10:31      5  BROKEN   BROKEN
+
+      early is ruled out: Park reopens at 10:11, and its permit ends at 09:00.
+      late is ruled out: Bridge reopens at 08:56, and its permit ends at 08:40.
+      late is ruled out: Gate moves 3 who would finish within the time limit.
+
+      No plan is recommended: each one breaks a permit or the time limit.
+
+      """
+  })
+}
+
+test "without cut-offs, a time limit and a sidewalk change nothing" with scenarios {
+  with_tool(() => {
+    write_even_runners(["0:20", "0:30", "0:40", "1:00", "2:00"])
+    write_race([
+      `"name": "Town", "length": 6000, "time_limit": "1:00", "stretches": []`,
+      `"roads": [{"name": "Park", "from": 4010, "to": 6000, "permit_until": "10:12"`,
+      `"cleanup_minutes": 10, "sidewalk": true}], "cutoffs": []`,
+      `"plans": [{"name": "quick", "runners_per_minute": 60, "waves": [{"gun": "08:00"}]}`,
+      `{"name": "slow", "runners_per_minute": 1, "waves": [{"gun": "08:00"}]}]`,
+    ])
+    result = run_command("compare race runners")
+    expect result.exit_code == 0
+    expect result.stdout == """
+      Town: 5 runners over 6,000 m
+
+      Roads close and reopen        quick         slow
+      Park                    08:13-10:11  08:13-10:14
+
+      Plan   Excess runner-minutes  Peak per m²  Last finish  Permits
+      quick                      0         0.00        10:01  kept
+      slow                       0         0.00        10:04  BROKEN
+
+      slow is ruled out: Park reopens at 10:14, and its permit ends at 10:12.
+
+      Recommended: quick
+
+      """
+  })
+}

@@ -2,7 +2,7 @@
 import parallel
 import ./course { Course }
 import ./crowding { Density }
-import ./cutoffs { find_moves }
+import ./cutoffs { Move, find_moves }
 import ./field { Field }
 import ./figures { closure_keeps_road_clear, last_minute, runners_in }
 import ./forecasts { Forecast }
@@ -240,7 +240,8 @@ fn assess(race: Race, plan: Str, timeline: Timeline) -> Outcome {
   }
 
   stretches = List.filled_by(race.stretches.size, stretch => assess_stretch(timeline, stretch))
-  closures = race.roads.map(road => roads.closure(road, timeline))
+  moves = find_moves(race.cutoffs, timeline.field)
+  closures = race.roads.map(road => roads.closure(road, timeline, moves))
   Outcome {
     plan,
     excess: stretches.sum(stretch => stretch.excess),
@@ -248,7 +249,7 @@ fn assess(race: Race, plan: Str, timeline: Timeline) -> Outcome {
     last_finish: timeline.snapshots[timeline.snapshots.size - 1].minute,
     stretches,
     water_peaks: List.filled_by(race.water_tables.size, table => water_peak(timeline, table)),
-    cutoffs: assess_cutoffs(race, timeline.field),
+    cutoffs: assess_cutoffs(race, timeline.field, moves),
     keeps_permits: every i, road in race.roads { closures[i].is_permitted(road) },
     closures,
   }
@@ -271,14 +272,14 @@ fn water_peak(timeline: Timeline, table: Int) -> WaterPeak {
   WaterPeak { runners: demands[peak], at: timeline.snapshots[peak].minute }
 }
 
-fn assess_cutoffs(race: Race, field: Field) -> List<CutoffOutcome> {
+fn assess_cutoffs(race: Race, field: Field, moves: [Move?]) -> List<CutoffOutcome> {
   var outcomes = race.cutoffs.map(cutoff => CutoffOutcome {
     at: cutoff.minute(field.last_start()),
     moved: 0,
     promised: 0,
   })
 
-  for runner, found in find_moves(race.cutoffs, field) {
+  for runner, found in moves {
     move = found else continue
     pace = field.pace(runner)
     outcomes[move.cutoff].moved += 1

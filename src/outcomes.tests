@@ -105,7 +105,15 @@ fn any_race() -> Race {
 fn any_road(from: Int, to: Int) -> Road {
   permit_from = Minute(Sim.below(3))
   permit_until = Minute(8 + Sim.below(20))
-  Road { name: "Road", from, to, permit_from, permit_until, cleanup_minutes: Sim.below(3) }
+  Road {
+    name: "Road",
+    from,
+    to,
+    permit_from,
+    permit_until,
+    cleanup_minutes: Sim.below(3),
+    sidewalk: Sim.below(3) > 0,
+  }
 }
 
 // They come in any order, and may be before the first start or after the last finish.
@@ -129,14 +137,10 @@ fn plain_outcome(race: Race, runners: [Runner], plan: Plan) -> Outcome {
   paces = List.filled_by(runners.size, i => Pace.new(course, runners[i], i32(starts[i])))
   minutes =
     List.filled_by(30, minute => paces.map(pace => Int(pace.position(course, i32(minute * 60)))))
-  (cutoffs, _) = plain_cutoffs(race, runners, starts, minutes)
+  (cutoffs, moved_at) = plain_cutoffs(race, runners, starts, minutes)
   stretches =
     race.stretches.map(stretch => plain_stretch(stretch, race.comfortable_density, minutes))
-  closures = race.roads.map(road => Closure {
-    closes: when_reached(road.from, 1, minutes) - 1,
-    reopens: when_reached(road.to, runners.size, minutes) + Minute(road.cleanup_minutes),
-  })
-
+  closures = race.roads.map(road => plain_closure(road, minutes, moved_at))
   Outcome {
     plan: plan.name,
     excess: stretches[0].excess + stretches[1].excess,
@@ -179,6 +183,23 @@ fn plain_cutoffs(
   }
 
   (outcomes, moved_at)
+}
+
+fn plain_closure(road: Road, minutes: [List<Int>], moved_at: Map<Int, Int>) -> Closure {
+  closes = when_reached(road.from, 1, minutes) - 1
+  var cleared = closes
+  for runner in 0..minutes[0].size {
+    left = when_reached(road.to, 1, minutes.map(positions => [positions[runner]]))
+    gone = if road.sidewalk and moved_at.get(runner) is some(moved) {
+      min(left, Minute(moved))
+    } else {
+      left
+    }
+
+    cleared = max(cleared, gone)
+  }
+
+  Closure { closes, reopens: cleared + Minute(road.cleanup_minutes) }
 }
 
 fn when_reached(meter: Int, runners: Int, minutes: [List<Int>]) -> Minute {

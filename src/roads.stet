@@ -1,4 +1,5 @@
 // When a road has to be closed, and whether its permit allows that.
+import ./cutoffs { Move }
 import ./field { Field }
 import ./race { Road }
 import ./timeline { Timeline }
@@ -19,14 +20,26 @@ pub spec fn is_only_used_between(road: Road, field: Field, from: Minute, until: 
 }
 
 // A gap between two waves doesn't reopen the road, since the rear includes those who are waiting.
-pub fn closure(road: Road, timeline: Timeline) -> Closure {
+pub fn closure(road: Road, timeline: Timeline, moves: [Move?]) -> Closure {
   claim is_only_used_between(road, timeline.field, result.closes, result.reopens)
 
   unreached = timeline.snapshots.last_where(snapshot => snapshot.spread.front < road.from)
     else panic("everyone is waiting in the first snapshot")
-  cleared = timeline.snapshots.first_where(snapshot => snapshot.spread.rear >= road.to)
-    else panic("everyone has finished in the last snapshot")
+  cleared = timeline.snapshots.first_where(snapshot => {
+    snapshot.spread.rear >= road.to
+      or road.sidewalk
+        and snapshot.minute >= unreached.minute
+        and are_past_or_moved(timeline.field, moves, road.to, snapshot.minute)
+  }) else panic("everyone has finished in the last snapshot")
+
   Closure { closes: unreached.minute, reopens: cleared.minute + Minute(road.cleanup_minutes) }
+}
+
+fn are_past_or_moved(field: Field, moves: [Move?], meter: Int, minute: Minute) -> Bool {
+  every runner in 0..field.size() {
+    moves[runner] is some(move) and move.minute <= minute
+      or field.pace(runner).position(field.course, minute.first_second()) >= meter
+  }
 }
 
 pub fn Closure.is_permitted(self, road: Road) -> Bool {

@@ -1,5 +1,6 @@
 import ./course { Course }
-import ./fixtures { even_runners, wave }
+import ./cutoffs { Cutoff, find_moves }
+import ./fixtures { cutoff_at, even_runners, wave }
 import ./race { Race }
 import ./waves { Plan }
 
@@ -8,13 +9,11 @@ fn road(from: Int, to: Int, cleanup_minutes: Int = 0) -> Road {
 }
 
 // Two runners, who each take 10 minutes for 1,001 meters.
-fn closure_for(road: Road, starts: [Second]) -> Closure {
+fn closure_for(road: Road, starts: [Second], cutoffs: [Cutoff] = []) -> Closure {
   plan = Plan { name: "unused", runners_per_minute: 1, waves: [wave(0)] }
   race = Race { name: "Dash", length: 1001, stretches: [], roads: [], plans: [plan] }
-  closure(
-    road,
-    Timeline.new(race, Field.new(Course.new(1001, []), even_runners([600, 600]), starts)),
-  )
+  field = Field.new(Course.new(1001, []), even_runners([600, 600]), starts)
+  closure(road, Timeline.new(race, field), find_moves(cutoffs, field))
 }
 
 test "a closure is rounded outward to whole minutes" {
@@ -24,6 +23,19 @@ test "a closure is rounded outward to whole minutes" {
 
 test "a road stays closed for a runner who hasn't started, and then to clean up" {
   expect closure_for(road(0, 450, 7), [0, 3600]) == Closure { closes: 0, reopens: 72 }
+}
+
+test "only a road with a sidewalk stops waiting for a runner who's moved" {
+  (sidewalk, minute, reopens) = each((false, 20, 72), (true, 20, 27), (true, 2, 12), (true, 66, 72))
+  street = Road { ..road(0, 450, 7), sidewalk }
+  cutoffs = [cutoff_at(1001, 67), cutoff_at(100, minute)]
+  expect closure_for(street, [0, 3600], cutoffs) == Closure { closes: 0, reopens: Minute(reopens) }
+}
+
+test "a road closes even if everyone has been moved, and its cleanup begins then" {
+  street = Road { ..road(250, 450, 7), sidewalk: true }
+  expect closure_for(street, [600, 660], [cutoff_at(1001, each(0, 11, 12))])
+    == Closure { closes: 12, reopens: 19 }
 }
 
 test "a closure may fill its permit, but not take a minute more" {

@@ -19,7 +19,7 @@ import ./squads { Lineup, Squad, is_a_finish, lanes_count_runners, line_up, memb
 import ./tally { Counts, Run, Tally, all_have_finished }
 import ./times { Minute, hundred_hours }
 import ./waves { Plan, Release, count_by_source, last_start_of, release_all, sorting_keeps_starts }
-import ./windows { span }
+import ./windows { greater, span }
 
 // A water table cuts a block into more than one cell. `area` is in hundredths of a square meter,
 // and `room` is how many runners are comfortable on it.
@@ -260,9 +260,12 @@ pub fn Sweeper.follow(self, race: Race, plan: Plan) -> Findings {
 
   proof nothing_after(race, runners, stretches, water_peaks, first, last, opening)
   known: ProofOnly<(Run, Runners, Int)> = proof_only((run, runners, last))
-  cutoffs = @apply_cutoffs(race, lineup, last_start_of(releases))
+  var unmoved_rears = copy rears
+  cutoffs = @apply_cutoffs(race, lineup, last_start_of(releases), first, edit unmoved_rears)
   closures = List.filled_by(race.roads.size, index => {
-    closure(race.roads[index], @road_limits[index], fronts, rears, first, known)
+    road = race.roads[index]
+    awaited = if road.sidewalk { unmoved_rears[..] } else { rears[..] }
+    closure(road, @road_limits[index], fronts, awaited, first, known)
   })
 
   Findings { last_finish: Minute(last), stretches, water_peaks, closures, cutoffs }
@@ -293,9 +296,9 @@ fn closure(
   (from, to) = limits
   proof ends_are_runners(run, runners, fronts, rears, first, road.from, from)
   proof ends_are_runners(run, runners, fronts, rears, first, road.to, to)
-  reached = first + fronts.partition_point(front => front >= from)
+  closes = first + fronts.partition_point(front => front >= from) - 1
   cleared = first + rears.partition_point(rear => rear >= to)
-  Closure { closes: Minute(reached - 1), reopens: Minute(cleared + road.cleanup_minutes) }
+  Closure { closes: Minute(closes), reopens: Minute(max(cleared, closes) + road.cleanup_minutes) }
 }
 
 simd fn add_crowds(
