@@ -49,7 +49,12 @@ pub fn Field.minutes(self) -> (Minute, Minute) {
   (Minute(first_start / 60), Minute(last_finish.ceil_div(60)))
 }
 
-pub fn Field.last_start(self) -> Second { @starts.max() else panic("the field isn't empty") }
+pub fn Field.last_start(self) -> Second {
+  claim every runner in 0..@size() { @pace(runner).start <= result }
+  claim any runner in 0..@size() { @pace(runner).start == result }
+
+  @starts.max() else panic("the field isn't empty")
+}
 
 pub fn Field.pace(self, runner: Int) -> Pace {
   require 0 <= runner < @size()

@@ -3,6 +3,7 @@
 // Nothing here runs. `compare` is proved to report what these say.
 import ./course { Course }
 import ./crowding { ComfortLimit, Stretch }
+import ./cutoffs { Cutoff }
 import ./field { Field }
 import ./forecasts { Forecast }
 import ./formula { final_rate_of, tiring_of }
@@ -160,6 +161,63 @@ pub spec fn Runners.finish_by(self, minute: Int) -> Bool {
 
 pub spec fn Runners.last_finish_at(self, minute: Int) -> Bool {
   @finish_by(minute) and not @finish_by(minute - 1)
+}
+
+pub spec fn Runners.last_start(self) -> Int { latest_start(@paces) }
+
+spec fn latest_start(paces: [Pace]) -> Int {
+  claim every pace in paces { pace.start <= result }
+  claim result >= 0 and (paces.size == 0 or any pace in paces { pace.start == result })
+
+  last = paces.last() else return 0
+  max(latest_start(paces[..paces.size - 1]), Int(last.start))
+}
+
+pub spec fn Runners.minute_of(self, cutoff: Cutoff) -> Int {
+  opaque
+  if cutoff.time is some(time) { return Int(time) }
+  (@last_start() + 59) / 60 + (cutoff.after_last_start?.minutes else 0)
+}
+
+pub spec fn Runners.is_short_of(self, runner: Int, meter: Int, minute: Int) -> Bool {
+  opaque
+  0 <= runner < @paces.size and @paces[runner].position(@course, second_at(minute)) < meter
+}
+
+pub spec fn Runners.misses(self, runner: Int, cutoff: Cutoff) -> Bool {
+  @is_short_of(runner, cutoff.at, @minute_of(cutoff))
+}
+
+// Whether a runner has been moved at `minute` or before it.
+pub spec fn Runners.is_moved(self, runner: Int, cutoffs: [Cutoff], minute: Int) -> Bool {
+  opaque
+  any cutoff in cutoffs { @minute_of(cutoff) <= minute and @misses(runner, cutoff) }
+}
+
+// Whether a runner misses a cut-off before `minute`, or one at it that's listed before `index`.
+pub spec fn Runners.is_moved_before(
+  self,
+  runner: Int,
+  cutoffs: [Cutoff],
+  minute: Int,
+  index: Int,
+) -> Bool {
+  opaque
+  any other, cutoff in cutoffs {
+    comes_before(@minute_of(cutoff), other, minute, index) and @misses(runner, cutoff)
+  }
+}
+
+pub spec fn comes_before(minute: Int, index: Int, other_minute: Int, other_index: Int) -> Bool {
+  minute < other_minute or minute == other_minute and index < other_index
+}
+
+// A runner is moved by the earliest cut-off that they miss, or in a tie the first listed.
+pub spec fn Runners.is_moved_by(self, runner: Int, cutoffs: [Cutoff], index: Int) -> Bool {
+  opaque
+  0 <= index < cutoffs.size
+    and @misses(runner, cutoffs[index])
+    and not @is_moved_before(runner, cutoffs, @minute_of(cutoffs[index]), index)
 }
 
 // A road closes at the last whole minute before anyone reaches it, and its cleanup begins at the
