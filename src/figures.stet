@@ -7,9 +7,9 @@ import ./cutoffs { Cutoff }
 import ./field { Field }
 import ./forecasts { Forecast }
 import ./formula { final_rate_of, tiring_of }
-import ./outcomes { StretchOutcome, WaterPeak }
+import ./outcomes { CutoffOutcome, StretchOutcome, WaterPeak }
 import ./pace { Pace, never_moves_backward }
-import ./race { Road }
+import ./race { Race, Road }
 import ./roads { Closure, is_only_used_between }
 import ./times { Second, hundred_hours }
 import ./waves { Plan }
@@ -218,6 +218,79 @@ pub spec fn Runners.is_moved_by(self, runner: Int, cutoffs: [Cutoff], index: Int
   0 <= index < cutoffs.size
     and @misses(runner, cutoffs[index])
     and not @is_moved_before(runner, cutoffs, @minute_of(cutoffs[index]), index)
+}
+
+pub spec fn Runners.is_promised(self, runner: Int, race: Race) -> Bool {
+  opaque
+  0 <= runner < @paces.size
+    and race.time_limit is some(limit)
+    and @paces[runner].finish - @paces[runner].start <= limit.seconds
+}
+
+pub spec fn Runners.are_cut_off(self, race: Race, index: Int, outcome: CutoffOutcome) -> Bool {
+  opaque
+  everyone = range_list(0, @paces.size)
+  0 <= index < race.cutoffs.size
+    and Int(outcome.at) == @minute_of(race.cutoffs[index])
+    and outcome.moved == everyone.count(runner => @is_moved_by(runner, race.cutoffs, index))
+    and outcome.promised == everyone.count(
+      runner => @is_moved_by(runner, race.cutoffs, index) and @is_promised(runner, race)
+    )
+}
+
+pub spec fn are_cutoff_outcomes(outcomes: [CutoffOutcome], race: Race, runners: Runners) -> Bool {
+  outcomes.size == race.cutoffs.size
+    and every index, outcome in outcomes { runners.are_cut_off(race, index, outcome) }
+}
+
+// Everyone who was promised the road has reached each cut-off by its minute.
+pub spec fn Runners.keep_promised_road(self, race: Race) -> Bool {
+  opaque
+  every runner in 0..@paces.size {
+    every cutoff in race.cutoffs { not (@is_promised(runner, race) and @misses(runner, cutoff)) }
+  }
+}
+
+// A runner who misses any cut-off has an earliest one, which would have counted them.
+pub proof fn promise_is_kept(runners: Runners, race: Race, outcomes: [CutoffOutcome]) {
+  require are_cutoff_outcomes(outcomes, race, runners)
+  claim runners.keep_promised_road(race) == every outcome in outcomes { outcome.promised == 0 }
+
+  cutoffs = race.cutoffs
+  prove every index, outcome in outcomes {
+    (outcome.promised == 0) == every runner in 0..runners.paces.size {
+      not (runners.is_moved_by(runner, cutoffs, index) and runners.is_promised(runner, race))
+    }
+  } by {
+    unfold runners.are_cut_off(race, index, outcome)
+  }
+
+  prove every runner in 0..runners.paces.size {
+    every cutoff in cutoffs {
+      if runners.misses(runner, cutoff) {
+        0 <= runners.first_missed(runner, cutoffs) < cutoffs.size
+          and runners.is_moved_by(runner, cutoffs, runners.first_missed(runner, cutoffs))
+      }
+    }
+  }
+
+  unfold runners.keep_promised_road(race)
+}
+
+// The index of the earliest cut-off that a runner misses, or -1.
+spec fn Runners.first_missed(self, runner: Int, cutoffs: [Cutoff]) -> Int {
+  claim result == -1 or 0 <= result < cutoffs.size and @misses(runner, cutoffs[result])
+  claim every other, cutoff in cutoffs {
+    if @misses(runner, cutoff) {
+      0 <= result < cutoffs.size
+        and not comes_before(@minute_of(cutoff), other, @minute_of(cutoffs[result]), result)
+    }
+  }
+
+  last = cutoffs.last() else return -1
+  earlier = @first_missed(runner, cutoffs[..cutoffs.size - 1])
+  is_first = earlier == -1 or @minute_of(last) < @minute_of(cutoffs[earlier])
+  if @misses(runner, last) and is_first { cutoffs.size - 1 } else { earlier }
 }
 
 // A road closes at the last whole minute before anyone reaches it, and its cleanup begins at the

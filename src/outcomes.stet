@@ -4,7 +4,9 @@ import ./course { Course }
 import ./crowding { Density }
 import ./cutoffs { Move, find_moves }
 import ./field { Field }
-import ./figures { closure_keeps_road_clear, last_minute, runners_in }
+import ./figures {
+  are_cutoff_outcomes, closure_keeps_road_clear, last_minute, promise_is_kept, runners_in,
+}
 import ./forecasts { Forecast }
 import ./race { Race }
 import ./roads { Closure, is_only_used_between }
@@ -90,6 +92,13 @@ pub fn compare(race: Race, take entries: List<Forecast>) -> Comparison {
     }
   }
 
+  // A recommended plan never moves a runner who was promised the road.
+  claim if succeeds and result.recommended is some(best) {
+    if plain_field(race, old entries, race.plans[best]) returns field {
+      runners_in(field).keep_promised_road(race)
+    }
+  }
+
   spec listed = entries
   sweeper = Sweeper.new(race, entries)
   findings = follow_plans(sweeper, race)
@@ -108,6 +117,7 @@ pub fn compare(race: Race, take entries: List<Forecast>) -> Comparison {
   } by {
     if plain_field(race, listed, plan) returns field {
       only_one_follows(runners_in(field), sweeper.runners(plan), plan, listed)
+      promise_is_kept(runners_in(field), race, outcomes[index].cutoffs)
       prove every i, road in race.roads {
         is_only_used_between(
           road,
@@ -156,6 +166,9 @@ spec fn Outcome.is_of(self, race: Race, field: Field) -> Bool {
     and @sums_up_stretches()
     and runners_in(field).last_finish_at(Int(@last_finish))
     and are_water_peaks(@water_peaks, race.water_tables, runners_in(field), last_minute)
+    and are_cutoff_outcomes(@cutoffs, race, runners_in(field))
+    and runners_in(field).keep_promised_road(race)
+      == (every cutoff in @cutoffs { cutoff.promised == 0 })
     and @closures.size == race.roads.size
     and every i, road in race.roads {
       runners_in(field).need(road, @closures[i])
@@ -173,6 +186,7 @@ spec fn Outcome.reports(self, race: Race, plan: Str, findings: Findings) -> Bool
   @plan == plan
     and @keeps_permits == closures_fit_permits(race, self)
     and @closures == findings.closures
+    and @cutoffs == findings.cutoffs
     and @last_finish == findings.last_finish
     and @stretches == findings.stretches
     and @water_peaks == findings.water_peaks

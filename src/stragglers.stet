@@ -10,15 +10,33 @@ fn Sweeper.apply_cutoffs(
   last_start: Int,
   first: Int,
   edit rears: [F32],
+  roll: ProofOnly<Roll>,
 ) -> List<CutoffOutcome> {
+  proved require @has_roll(roll, race, lineup)
+  proved require last_start == roll.runners.last_start() and last_start < hundred_hours
+  claim are_cutoff_outcomes(result, race, roll.runners)
+
   minutes = race.cutoffs.map(cutoff => Int(cutoff.minute(last_start)))
+  prove are_minutes(minutes, roll.runners, race.cutoffs)
   var outcomes = List.filled(minutes.size, CutoffOutcome { at: 0, moved: 0, promised: 0 })
 
   // For each squad, a bit for each member who hasn't been moved.
   var on_road = lineup.squads.map(squad => squad.members)
   order = earliest_first(minutes)
   for turn, cutoff in order {
-    outcomes[cutoff] = @move_stragglers(edit on_road, lineup, cutoff, minutes[cutoff])
+    invariant if turn == 0 {
+      on_road == lineup.squads.map(squad => squad.members)
+    } else {
+      roll.are_on_road(on_road, race.cutoffs, minutes[order[turn - 1]], order[turn - 1] + 1)
+    }
+
+    invariant outcomes.size == minutes.size and every done in 0..turn {
+      roll.runners.are_cut_off(race, order[done], outcomes[order[done]])
+    }
+
+    proof turn_comes(roll, on_road, race.cutoffs, minutes, order, turn)
+    outcomes[cutoff] =
+      @move_stragglers(edit on_road, lineup, cutoff, minutes[cutoff], proof_only(race), roll)
 
     // A cut-off may come before the first start, or after the last finish.
     from = max(minutes[cutoff] - first, 0)
@@ -38,6 +56,8 @@ fn Sweeper.apply_cutoffs(
 
 // Returns the indexes of `minutes`. In a tie, the first listed comes first.
 fn earliest_first(minutes: [Int]) -> List<Int> {
+  claim is_earliest_first(result, minutes)
+
   var order = List.filled_by(minutes.size, index => index)
   order.sort_by(index => (minutes[index], index))
   order
@@ -49,22 +69,45 @@ simd fn Sweeper.move_stragglers(
   lineup: Lineup,
   cutoff: Int,
   minute: Int,
+  race: ProofOnly<Race>,
+  roll: ProofOnly<Roll>,
 ) -> CutoffOutcome {
+  spec cutoffs = race.cutoffs
+  spec runners = roll.runners
+  proved require @has_roll(roll, race, lineup) and 0 <= cutoff < cutoffs.size
+  proved require minute == runners.minute_of(cutoffs[cutoff]) and 0 <= minute <= last_minute
+  proved require roll.are_on_road(on_road, cutoffs, minute, cutoff)
+  claim roll.are_on_road(on_road, cutoffs, minute, cutoff + 1)
+  claim runners.are_cut_off(race, cutoff, result)
+
   simd512.enable()
   (limit, promised_ranks) = (@cutoff_limits[cutoff], @promised_ranks)
   var moved = 0, promised = 0
   for index, squad in lineup.squads {
+    invariant on_road.size == lineup.squads.size and every each, mask in on_road {
+      roll.is_on_road(mask, each, cutoffs, minute, if each < index { cutoff + 1 } else { cutoff })
+    }
+
+    invariant roll.has_counts(race, cutoff, index, moved, promised)
+
     pack = @packs.list[squad.pack]
     steps = steps_at(pack, squad, minute)
-    stragglers = on_road[index] & ~masks.bitmask_x64(lane => steps[lane] < limit)
-    if stragglers == 0 { continue }
+    safe = masks.bitmask_x64(lane => steps[lane] < limit)
+    within_limit = masks.bitmask_x64(lane => pack.ranks[lane] < promised_ranks)
+    stragglers = on_road[index] & ~safe
+    proof {
+      steps_are_of_roll(roll, index, minute, steps)
+      stragglers_are_moved(roll, cutoffs, cutoff, limit, index, on_road[index], safe)
+      ranks_are_promised(roll, race, promised_ranks, index)
+      squad_is_counted(roll, race, cutoff, index, moved, promised, stragglers, within_limit)
+    }
 
-    on_road[index] &= ~stragglers
+    on_road[index] &= safe
     moved += stragglers.count_ones()
-    wronged = stragglers & masks.bitmask_x64(lane => pack.ranks[lane] < promised_ranks)
-    promised += wronged.count_ones()
+    promised += (stragglers & within_limit).count_ones()
   }
 
+  proof all_are_counted(roll, race, cutoff, CutoffOutcome { at: Minute(minute), moved, promised })
   CutoffOutcome { at: Minute(minute), moved, promised }
 }
 
@@ -96,11 +139,21 @@ inline fn furthest_back(rear: F32, steps: Lanes, lanes: u64) -> F32 {
 }
 
 inline fn steps_at(pack: Pack, squad: Squad, minute: Int) -> Lanes {
+  proved require 0 <= minute <= last_minute and every finish in squad.finishes { finish >= 0 }
+  claim every lane, steps in result { identical(steps, squad.steps(pack, lane, minute * 60)) }
+
   now = i32(minute * 60)
   var steps: Lanes = [0.0; pack_size]
   for lane in 0..pack_size {
+    invariant every done in 0..lane { identical(steps[done], squad.steps(pack, done, minute * 60)) }
+
     left = F32(max(squad.finishes[lane] -% now, 0))
     steps[lane] = left * (pack.final_rates[lane] + pack.tirings[lane] * left)
+    proof unfold steps_with(
+      pack.final_rates[lane],
+      pack.tirings[lane],
+      max(squad.finishes[lane] - minute * 60, 0),
+    )
   }
 
   steps

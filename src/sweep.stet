@@ -1,14 +1,17 @@
 // Follows a plan from its first start to its last finish, and keeps only what a comparison reports.
-part stragglers, proofs/sweep, proofs/crowds
+part stragglers, proofs/sweep, proofs/crowds, proofs/stragglers
 
 import masks
 import cpu/simd512
 import ./cells { Cells, has_edges, is_limit, limit_at, limit_decides }
 import ./course { Course, is_effort }
 import ./crowding { ComfortLimit, Density, Stretch, edges_rise }
-import ./figures { Runners, area_of, density_of, last_minute, room_in, second_at }
+import ./cutoffs { Cutoff }
+import ./figures {
+  Runners, are_cutoff_outcomes, comes_before, area_of, density_of, last_minute, room_in, second_at,
+}
 import ./forecasts { Forecast }
-import ./formula { final_rate_of, rates_cross_the_line, start_line_of, tiring_of }
+import ./formula { final_rate_of, rates_cross_the_line, start_line_of, steps_with, tiring_of }
 import ./outcomes { CutoffOutcome, StretchOutcome, WaterPeak }
 import ./pace { Pace }
 import ./packs { Lanes, Pack, Packs, pack_size }
@@ -49,6 +52,8 @@ pub spec fn Sweeper.is_for(self, race: Race) -> Bool {
     and @course.length == race.length
     and @cells.are_on(@course)
     and are_road_limits(@road_limits, race, @course)
+    and are_cutoff_limits(@cutoff_limits, race, @course)
+    and are_promised(@packs.field, race, @promised_ranks)
     and identical(@packs.steps, @course.steps)
     and @packs.are_of(@entries)
     and are_tables(@table_cells, @cells, race.water_tables)
@@ -61,6 +66,18 @@ pub spec fn Sweeper.is_for(self, race: Race) -> Bool {
 spec fn are_road_limits(limits: [(F32, F32)], race: Race, course: Course) -> Bool {
   limits.size == race.roads.size and every index, road in race.roads {
     is_limit(course, road.from, limits[index].0) and is_limit(course, road.to, limits[index].1)
+  }
+}
+
+spec fn are_cutoff_limits(limits: [F32], race: Race, course: Course) -> Bool {
+  limits.size == race.cutoffs.size
+    and every index, cutoff in race.cutoffs { is_limit(course, cutoff.at, limits[index]) }
+}
+
+spec fn are_promised(field: [Forecast], race: Race, ranks: Int) -> Bool {
+  opaque
+  every rank, runner in field {
+    (rank < ranks) == (race.time_limit is some(limit) and runner.seconds() <= limit.seconds)
   }
 }
 
@@ -82,6 +99,7 @@ pub spec fn Findings.are_of(self, race: Race, runners: Runners) -> Bool {
 
   @closures.size == race.roads.size
     and (every index, road in race.roads { runners.need(road, @closures[index]) })
+    and are_cutoff_outcomes(@cutoffs, race, runners)
     and runners.last_finish_at(Int(@last_finish))
     and are_crowds(@stretches, race, runners, last_minute)
     and are_water_peaks(@water_peaks, race.water_tables, runners, last_minute)
@@ -119,9 +137,7 @@ pub fn Sweeper.new(race: Race, take field: List<Forecast>) -> Sweeper {
   proof tables_are_in_order(table_cells, cells, race.water_tables)
   packs = Packs.new(steps, field)
   Sweeper {
-    promised_ranks: i32(
-      packs.field.partition_point(runner => race.promises_road(runner.seconds()))
-    ),
+    promised_ranks: count_promised(packs, race),
     packs,
     blocks,
     table_cells,
@@ -131,6 +147,18 @@ pub fn Sweeper.new(race: Race, take field: List<Forecast>) -> Sweeper {
     course,
     entries: proof_only(old field),
   }
+}
+
+fn count_promised(packs: Packs, race: Race) -> i32 {
+  claim are_promised(packs.field, race, result)
+
+  prove every slower in 0..packs.field.size {
+    every faster in 0..slower {
+      packs.field[faster].seconds() <= packs.field[slower].seconds()
+    }
+  }
+
+  i32(packs.field.partition_point(runner => race.promises_road(runner.seconds())))
 }
 
 fn blocks_of(cells: Cells, stretch: Stretch, limit: ComfortLimit) -> List<Block> {
@@ -166,6 +194,7 @@ fn survey(race: Race) -> (F64, Cells, List<(F32, F32)>, List<F32>, ProofOnly<Cou
     and identical(result.0, result.4.steps)
     and is_effort(result.0)
   claim result.1.are_on(result.4) and are_road_limits(result.2, race, result.4)
+  claim are_cutoff_limits(result.3, race, result.4)
   claim every stretch in race.stretches { has_edges(result.1.ends, stretch) }
   claim every table in race.water_tables { result.1.ends.has(table.at) }
 
@@ -260,8 +289,12 @@ pub fn Sweeper.follow(self, race: Race, plan: Plan) -> Findings {
 
   proof nothing_after(race, runners, stretches, water_peaks, first, last, opening)
   known: ProofOnly<(Run, Runners, Int)> = proof_only((run, runners, last))
+  last_start = last_start_of(releases, proof_only(starts))
+  spec roll = Roll { runners, packs: @packs, starts, lineup }
+  proof last_rank_starts_last(runners, @packs, starts, last_start)
+  prove roll.is_sound() and roll.promises(race, @promised_ranks)
   var unmoved_rears = copy rears
-  cutoffs = @apply_cutoffs(race, lineup, last_start_of(releases), first, edit unmoved_rears)
+  cutoffs = @apply_cutoffs(race, lineup, last_start, first, edit unmoved_rears, proof_only(roll))
   closures = List.filled_by(race.roads.size, index => {
     road = race.roads[index]
     awaited = if road.sidewalk { unmoved_rears[..] } else { rears[..] }

@@ -214,7 +214,21 @@ pub fn Release.start(self, rank: Int) -> Int {
   @opened * 60 + (@ahead + rank - @from) * 60 / @runners_per_minute
 }
 
-pub fn last_start_of(releases: [Release]) -> Int {
+pub fn last_start_of(releases: [Release], starts: ProofOnly<List<Int>>) -> Int {
+  proved require release_all(releases, starts)
+  claim starts.has(result) and every start in starts { start <= result }
+  claim result < hundred_hours
+
+  prove every release in releases { release.start(release.to - 1) == starts[release.to - 1] }
+  prove every rank, start in starts {
+    any release in releases { start <= starts[release.to - 1] }
+  } by {
+    prove releases.count(release => release.has(rank)) == 1
+    prove every release in releases {
+      if release.has(rank) { start <= starts[release.to - 1] }
+    }
+  }
+
   releases.map(release => release.start(release.to - 1)).max() else panic("the field isn't empty")
 }
 
