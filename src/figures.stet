@@ -181,6 +181,9 @@ pub spec fn Runners.minute_of(self, cutoff: Cutoff) -> Int {
 
 pub spec fn Runners.is_short_of(self, runner: Int, meter: Int, minute: Int) -> Bool {
   opaque
+
+  claim if result { 0 <= runner < @paces.size }
+
   0 <= runner < @paces.size and @paces[runner].position(@course, second_at(minute)) < meter
 }
 
@@ -293,28 +296,94 @@ spec fn Runners.first_missed(self, runner: Int, cutoffs: [Cutoff]) -> Int {
   if @misses(runner, last) and is_first { cutoffs.size - 1 } else { earlier }
 }
 
+// Whether anyone who hasn't been moved is still short of `meter`.
+pub spec fn Runners.are_awaited(self, meter: Int, cutoffs: [Cutoff], minute: Int) -> Bool {
+  opaque
+  any runner in 0..@paces.size {
+    @is_short_of(runner, meter, minute) and not @is_moved(runner, cutoffs, minute)
+  }
+}
+
+pub spec fn Runners.have_cleared(self, road: Road, cutoffs: [Cutoff], minute: Int) -> Bool {
+  if road.sidewalk {
+    not @are_awaited(road.to, cutoffs, minute)
+  } else {
+    @reached(road.to, minute) == @paces.size
+  }
+}
+
 // A road closes at the last whole minute before anyone reaches it, and its cleanup begins at the
-// first when everyone has left it.
-pub spec fn Runners.need(self, road: Road, closure: Closure) -> Bool {
+// first from then on when everyone has cleared it.
+pub spec fn Runners.need(self, road: Road, cutoffs: [Cutoff], closure: Closure) -> Bool {
   cleared = Int(closure.reopens) - road.cleanup_minutes
   @reached(road.from, Int(closure.closes)) == 0
     and @reached(road.from, Int(closure.closes) + 1) > 0
-    and @reached(road.to, cleared) == @paces.size
-    and @reached(road.to, cleared - 1) < @paces.size
+    and cleared >= Int(closure.closes)
+    and @have_cleared(road, cutoffs, cleared)
+    and (not @have_cleared(road, cutoffs, cleared - 1)
+      or road.sidewalk and cleared == Int(closure.closes))
+}
+
+pub proof fn each_has_cleared(runners: Runners, road: Road, cutoffs: [Cutoff], minute: Int) {
+  claim runners.have_cleared(road, cutoffs, minute) == every runner, pace in runners.paces {
+    pace.position(runners.course, second_at(minute)) >= road.to
+      or road.sidewalk and runners.is_moved(runner, cutoffs, minute)
+  }
+
+  claim if runners.reached(road.to, minute) == runners.paces.size {
+    runners.have_cleared(road, cutoffs, minute)
+  }
+
+  prove every runner, pace in runners.paces {
+    runners.is_short_of(runner, road.to, minute)
+      == (pace.position(runners.course, second_at(minute)) < road.to)
+  }
+
+  unfold runners.reached(road.to, minute)
+  unfold runners.are_awaited(road.to, cutoffs, minute)
+}
+
+pub proof fn road_stays_clear(
+  runners: Runners,
+  road: Road,
+  cutoffs: [Cutoff],
+  earlier: Int,
+  later: Int,
+) {
+  require earlier <= later, runners.have_cleared(road, cutoffs, earlier)
+  claim runners.have_cleared(road, cutoffs, later)
+
+  each_has_cleared(runners, road, cutoffs, earlier)
+  prove every runner, pace in runners.paces {
+    pace.position(runners.course, second_at(later)) >= road.to
+      or road.sidewalk and runners.is_moved(runner, cutoffs, later)
+  } by {
+    never_moves_backward(pace, runners.course, second_at(earlier), second_at(later))
+  }
+
+  each_has_cleared(runners, road, cutoffs, later)
 }
 
 // Nobody moves backward, so such a closure covers the seconds between the minutes too.
-pub proof fn closure_keeps_road_clear(field: Field, road: Road, closure: Closure) {
-  require runners_in(field).need(road, closure)
-  claim is_only_used_between(road, field, closure.closes, closure.reopens)
+pub proof fn closure_keeps_road_clear(
+  field: Field,
+  road: Road,
+  cutoffs: [Cutoff],
+  closure: Closure,
+) {
+  require runners_in(field).need(road, cutoffs, closure)
+  claim is_only_used_between(road, field, cutoffs, closure.closes, closure.reopens)
 
   (closes, cleared) = (Int(closure.closes), Int(closure.reopens) - road.cleanup_minutes)
   runners = runners_in(field)
   unfold runners.reached(road.from, closes)
+  each_has_cleared(runners, road, cutoffs, cleared)
   prove every runner in 0..field.size() {
     every now: Second {
       (now > closes * 60 or field.position(runner, now) < road.from)
-        and (now < cleared * 60 or field.position(runner, now) >= road.to)
+        and (now < cleared * 60
+          or field.position(runner, now) >= road.to
+          or road.sidewalk and runners.is_moved(runner, cutoffs, now / 60))
     }
   } by {
     pace = runners.paces[runner]

@@ -2,7 +2,7 @@
 import parallel
 import ./course { Course }
 import ./crowding { Density }
-import ./cutoffs { Move, find_moves }
+import ./cutoffs { Cutoff, Move, find_moves }
 import ./field { Field }
 import ./figures {
   are_cutoff_outcomes, closure_keeps_road_clear, last_minute, promise_is_kept, runners_in,
@@ -87,7 +87,7 @@ pub fn compare(race: Race, take entries: List<Forecast>) -> Comparison {
   claim if succeeds and result.recommended is some(best) {
     if plain_field(race, old entries, race.plans[best]) returns field {
       every road in race.roads {
-        is_only_used_between(road, field, road.permit_from, road.permit_until)
+        is_only_used_between(road, field, race.cutoffs, road.permit_from, road.permit_until)
       }
     }
   }
@@ -122,11 +122,12 @@ pub fn compare(race: Race, take entries: List<Forecast>) -> Comparison {
         is_only_used_between(
           road,
           field,
+          race.cutoffs,
           outcomes[index].closures[i].closes,
           outcomes[index].closures[i].reopens,
         )
       } by {
-        closure_keeps_road_clear(field, road, outcomes[index].closures[i])
+        closure_keeps_road_clear(field, road, race.cutoffs, outcomes[index].closures[i])
       }
     }
   }
@@ -171,8 +172,14 @@ spec fn Outcome.is_of(self, race: Race, field: Field) -> Bool {
       == (every cutoff in @cutoffs { cutoff.promised == 0 })
     and @closures.size == race.roads.size
     and every i, road in race.roads {
-      runners_in(field).need(road, @closures[i])
-        and is_only_used_between(road, field, @closures[i].closes, @closures[i].reopens)
+      runners_in(field).need(road, race.cutoffs, @closures[i])
+        and is_only_used_between(
+          road,
+          field,
+          race.cutoffs,
+          @closures[i].closes,
+          @closures[i].reopens,
+        )
     }
 }
 
@@ -249,13 +256,14 @@ fn assess(race: Race, plan: Str, timeline: Timeline) -> Outcome {
   // The harm that permits prevent: no runner is ever on a road that's open to traffic.
   claim if result.keeps_permits {
     every road in race.roads {
-      is_only_used_between(road, timeline.field, road.permit_from, road.permit_until)
+      is_only_used_between(road, timeline.field, race.cutoffs, road.permit_from, road.permit_until)
     }
   }
 
   stretches = List.filled_by(race.stretches.size, stretch => assess_stretch(timeline, stretch))
   moves = find_moves(race.cutoffs, timeline.field)
-  closures = race.roads.map(road => roads.closure(road, timeline, moves))
+  cutoffs: ProofOnly<List<Cutoff>> = proof_only(race.cutoffs)
+  closures = race.roads.map(road => roads.closure(road, timeline, moves, cutoffs))
   Outcome {
     plan,
     excess: stretches.sum(stretch => stretch.excess),

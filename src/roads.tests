@@ -13,7 +13,7 @@ fn closure_for(road: Road, starts: [Second], cutoffs: [Cutoff] = []) -> Closure 
   plan = Plan { name: "unused", runners_per_minute: 1, waves: [wave(0)] }
   race = Race { name: "Dash", length: 1001, stretches: [], roads: [], plans: [plan] }
   field = Field.new(Course.new(1001, []), even_runners([600, 600]), starts)
-  closure(road, Timeline.new(race, field), find_moves(cutoffs, field))
+  closure(road, Timeline.new(race, field), find_moves(cutoffs, field), proof_only(cutoffs))
 }
 
 test "a closure is rounded outward to whole minutes" {

@@ -14,7 +14,10 @@ fn Sweeper.apply_cutoffs(
 ) -> List<CutoffOutcome> {
   proved require @has_roll(roll, race, lineup)
   proved require last_start == roll.runners.last_start() and last_start < hundred_hours
+  proved require 0 <= first and first + rears.size <= last_minute
+  proved require are_early_rears(roll.runners, race.cutoffs, rears, first)
   claim are_cutoff_outcomes(result, race, roll.runners)
+  claim are_unmoved_rears(roll.runners, race.cutoffs, rears, first, last_minute)
 
   minutes = race.cutoffs.map(cutoff => Int(cutoff.minute(last_start)))
   prove are_minutes(minutes, roll.runners, race.cutoffs)
@@ -23,7 +26,21 @@ fn Sweeper.apply_cutoffs(
   // For each squad, a bit for each member who hasn't been moved.
   var on_road = lineup.squads.map(squad => squad.members)
   order = earliest_first(minutes)
+  prove every index, cutoff in race.cutoffs {
+    roll.runners.minute_of(cutoff) >= minute_of_turn(minutes, order, 0)
+  } by {
+    prove order.has(index)
+  }
+
+  proof unfold are_early_rears(roll.runners, race.cutoffs, rears, first)
   for turn, cutoff in order {
+    invariant are_unmoved_rears(
+      roll.runners,
+      race.cutoffs,
+      rears,
+      first,
+      minute_of_turn(minutes, order, turn),
+    )
     invariant if turn == 0 {
       on_road == lineup.squads.map(squad => squad.members)
     } else {
@@ -46,8 +63,14 @@ fn Sweeper.apply_cutoffs(
       rears.size
     }
 
-    if from < to {
-      find_rears(edit rears[from..to], first + from, @packs.list, lineup, on_road)
+    if from >= to { continue }
+
+    find_rears(edit rears[from..to], first + from, @packs.list, lineup, on_road, roll)
+    prove every index in from..to {
+      is_unmoved_rear(roll.runners, race.cutoffs, first + index, rears[index])
+    } by {
+      prove identical(rears[index], rears[from..to][index - from])
+      turn_has_rear(roll, on_road, race.cutoffs, minutes, order, turn, first + index, rears[index])
     }
   }
 
@@ -112,25 +135,72 @@ simd fn Sweeper.move_stragglers(
 }
 
 // Finds the most steps that anyone who's `on_road` has left, at each minute from `first` on.
-simd fn find_rears(edit rears: [F32], first: Int, packs: [Pack], lineup: Lineup, on_road: [u64]) {
+simd fn find_rears(
+  edit rears: [F32],
+  first: Int,
+  packs: [Pack],
+  lineup: Lineup,
+  on_road: [u64],
+  roll: ProofOnly<Roll>,
+) {
+  proved require roll.is_sound()
+    and identical(packs, roll.packs.list)
+    and identical(lineup, roll.lineup)
+  proved require roll.are_members(on_road) and 0 <= first and first + rears.size <= last_minute
+  claim every minute, rear in rears { roll.is_rear(on_road, 0, first + minute, rear) }
+
   simd512.enable()
   rears.fill(0.0)
 
   // The last to start are usually at the rear, so in this order few others move it back.
   for index, squad in reverse lineup.squads {
-    if on_road[index] == 0 { continue }
+    invariant every minute, rear in rears { roll.is_rear(on_road, index, first + minute, rear) }
+
+    // By this minute, they've all been moved or have finished.
+    gone = if on_road[index] == 0 { 0 } else { lineup.stays[index].to - first }
+    prove every minute, rear in rears {
+      if minute >= gone { roll.is_rear(on_road, index, first + minute, rear) }
+    } by {
+      rear_stays(roll, on_road, index, first + minute, rear)
+    }
 
     pack = packs[squad.pack]
-    for minute in 0..min(lineup.stays[index].to - first, rears.size) {
-      steps = steps_at(pack, squad, first + minute)
-      rears[minute] = furthest_back(rears[minute], steps, on_road[index])
+    for minute in 0..min(gone, rears.size) {
+      invariant every each, rear in rears {
+        roll.is_rear(
+          on_road,
+          if minute <= each < gone { index + 1 } else { index },
+          first + each,
+          rear,
+        )
+      }
+
+      (steps, before) = (steps_at(pack, squad, first + minute), rears[minute])
+      rears[minute] = furthest_back(before, steps, on_road[index])
+      proof steps_are_of_roll(roll, index, first + minute, steps)
+      proof rear_moves_back(roll, on_road, index, first + minute, steps, before, rears[minute])
     }
   }
 }
 
 inline fn furthest_back(rear: F32, steps: Lanes, lanes: u64) -> F32 {
+  proved require rear >= 0.0
+  claim is_furthest_back(result, rear, steps, lanes)
+
   var most = rear, behind = lanes & masks.bitmask_x64(lane => steps[lane] > rear)
   while behind != 0 {
+    invariant most >= rear
+    invariant every lane in 0..pack_size {
+      if has_bit(behind, lane) {
+        has_bit(lanes, lane)
+      } else {
+        not (has_bit(lanes, lane) and steps[lane] > most)
+      }
+    }
+
+    invariant most == rear
+      or any lane in 0..pack_size { has_bit(lanes, lane) and steps[lane] == most }
+
     most = greater(steps[masks.first_set_bit(behind)], most)
     behind = masks.clear_first_set_bit(behind)
   }

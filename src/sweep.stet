@@ -1,5 +1,5 @@
 // Follows a plan from its first start to its last finish, and keeps only what a comparison reports.
-part stragglers, proofs/sweep, proofs/crowds, proofs/stragglers
+part stragglers, proofs/sweep, proofs/crowds, proofs/stragglers, proofs/rears
 
 import masks
 import cpu/simd512
@@ -8,10 +8,13 @@ import ./course { Course, is_effort }
 import ./crowding { ComfortLimit, Density, Stretch, edges_rise }
 import ./cutoffs { Cutoff }
 import ./figures {
-  Runners, are_cutoff_outcomes, comes_before, area_of, density_of, last_minute, room_in, second_at,
+  Runners, are_cutoff_outcomes, comes_before, each_has_cleared, road_stays_clear, area_of,
+  density_of, last_minute, room_in, second_at,
 }
 import ./forecasts { Forecast }
-import ./formula { final_rate_of, rates_cross_the_line, start_line_of, steps_with, tiring_of }
+import ./formula {
+  final_rate_of, rates_cross_the_line, start_line_of, steps_grow, steps_with, tiring_of,
+}
 import ./outcomes { CutoffOutcome, StretchOutcome, WaterPeak }
 import ./pace { Pace }
 import ./packs { Lanes, Pack, Packs, pack_size }
@@ -98,7 +101,7 @@ pub spec fn Findings.are_of(self, race: Race, runners: Runners) -> Bool {
   claim if result { @closures.size == race.roads.size }
 
   @closures.size == race.roads.size
-    and (every index, road in race.roads { runners.need(road, @closures[index]) })
+    and (every index, road in race.roads { runners.need(road, race.cutoffs, @closures[index]) })
     and are_cutoff_outcomes(@cutoffs, race, runners)
     and runners.last_finish_at(Int(@last_finish))
     and are_crowds(@stretches, race, runners, last_minute)
@@ -288,34 +291,35 @@ pub fn Sweeper.follow(self, race: Race, plan: Plan) -> Findings {
   }
 
   proof nothing_after(race, runners, stretches, water_peaks, first, last, opening)
-  known: ProofOnly<(Run, Runners, Int)> = proof_only((run, runners, last))
+  known: ProofOnly<(Run, Runners, Int, List<Cutoff>)> =
+    proof_only((run, runners, last, race.cutoffs))
   last_start = last_start_of(releases, proof_only(starts))
   spec roll = Roll { runners, packs: @packs, starts, lineup }
   proof last_rank_starts_last(runners, @packs, starts, last_start)
   prove roll.is_sound() and roll.promises(race, @promised_ranks)
+  proof ends_are_early_rears(run, runners, race.cutoffs, fronts, rears, first)
   var unmoved_rears = copy rears
   cutoffs = @apply_cutoffs(race, lineup, last_start, first, edit unmoved_rears, proof_only(roll))
   closures = List.filled_by(race.roads.size, index => {
-    road = race.roads[index]
-    awaited = if road.sidewalk { unmoved_rears[..] } else { rears[..] }
-    closure(road, @road_limits[index], fronts, awaited, first, known)
+    closure(race.roads[index], @road_limits[index], fronts, rears, unmoved_rears, first, known)
   })
 
   Findings { last_finish: Minute(last), stretches, water_peaks, closures, cutoffs }
 }
 
-// `fronts` and `rears` have each minute from `first` on. Nobody moves backward, so they're in
-// order.
+// The lists have each minute from `first` on. Nobody moves backward, so they're in order.
 fn closure(
   road: Road,
   limits: (F32, F32),
   fronts: [F32],
   rears: [F32],
+  unmoved_rears: [F32],
   first: Int,
-  known: ProofOnly<(Run, Runners, Int)>,
+  known: ProofOnly<(Run, Runners, Int, List<Cutoff>)>,
 ) -> Closure {
   spec run = known.0
   spec runners = known.1
+  spec cutoffs = known.3
   proved require is_run_of(run, runners)
     and runners.paces.size > 0
     and has_ends(run, fronts, rears, first)
@@ -324,13 +328,22 @@ fn closure(
   proved require runs_between(runners, first, known.2)
     and 0 <= first
     and known.2 < first + fronts.size <= last_minute
-  claim runners.need(road, result)
+  proved require unmoved_rears.size == rears.size
+    and are_unmoved_rears(runners, cutoffs, unmoved_rears, first, last_minute)
+  claim runners.need(road, cutoffs, result)
 
   (from, to) = limits
   proof ends_are_runners(run, runners, fronts, rears, first, road.from, from)
   proof ends_are_runners(run, runners, fronts, rears, first, road.to, to)
+  awaited = if road.sidewalk { unmoved_rears } else { rears }
+  prove every index, rear in awaited {
+    (rear >= to) == not runners.have_cleared(road, cutoffs, first + index)
+  }
+
+  proof each_has_cleared(runners, road, cutoffs, first + rears.size - 1)
   closes = first + fronts.partition_point(front => front >= from) - 1
-  cleared = first + rears.partition_point(rear => rear >= to)
+  cleared = first + awaited.partition_point(rear => rear >= to)
+  proof road_stays_clear(runners, road, cutoffs, cleared, max(cleared, closes))
   Closure { closes: Minute(closes), reopens: Minute(max(cleared, closes) + road.cleanup_minutes) }
 }
 
