@@ -65,7 +65,6 @@ fn find_move(cutoffs: [Cutoff], field: Field, runner: Int, last_start: Int) -> M
 
     minute = cutoff.minute(last_start)
     prove Int(minute) == runners.minute_of(cutoff)
-    proof unfold runners.is_short_of(runner, cutoff.at, Int(minute))
     if earliest is some(move) and move.minute <= minute { continue }
     if field.pace(runner).position(field.course, minute.first_second()) < cutoff.at {
       earliest = Move { cutoff: index, minute }

@@ -264,8 +264,6 @@ pub proof fn promise_is_kept(runners: Runners, race: Race, outcomes: [CutoffOutc
     (outcome.promised == 0) == every runner in 0..runners.paces.size {
       not (runners.is_moved_by(runner, cutoffs, index) and runners.is_promised(runner, race))
     }
-  } by {
-    unfold runners.are_cut_off(race, index, outcome)
   }
 
   prove every runner in 0..runners.paces.size {
@@ -276,8 +274,6 @@ pub proof fn promise_is_kept(runners: Runners, race: Race, outcomes: [CutoffOutc
       }
     }
   }
-
-  unfold runners.keep_promised_road(race)
 }
 
 // The index of the earliest cut-off that a runner misses, or -1.
@@ -333,14 +329,6 @@ pub proof fn each_has_cleared(runners: Runners, road: Road, cutoffs: [Cutoff], m
   claim if runners.reached(road.to, minute) == runners.paces.size {
     runners.have_cleared(road, cutoffs, minute)
   }
-
-  prove every runner, pace in runners.paces {
-    runners.is_short_of(runner, road.to, minute)
-      == (pace.position(runners.course, second_at(minute)) < road.to)
-  }
-
-  unfold runners.reached(road.to, minute)
-  unfold runners.are_awaited(road.to, cutoffs, minute)
 }
 
 pub proof fn road_stays_clear(
@@ -353,15 +341,12 @@ pub proof fn road_stays_clear(
   require earlier <= later, runners.have_cleared(road, cutoffs, earlier)
   claim runners.have_cleared(road, cutoffs, later)
 
-  each_has_cleared(runners, road, cutoffs, earlier)
   prove every runner, pace in runners.paces {
     pace.position(runners.course, second_at(later)) >= road.to
       or road.sidewalk and runners.is_moved(runner, cutoffs, later)
   } by {
     never_moves_backward(pace, runners.course, second_at(earlier), second_at(later))
   }
-
-  each_has_cleared(runners, road, cutoffs, later)
 }
 
 // Nobody moves backward, so such a closure covers the seconds between the minutes too.

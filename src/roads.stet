@@ -49,8 +49,6 @@ pub fn closure(
   }) else panic("everyone has finished in the last snapshot")
 
   spec field = timeline.field
-  prove cleared.spread.rear >= road.to
-    or road.sidewalk and are_past_or_moved(field, moves, road.to, cleared.minute)
   prove every runner in 0..field.size() {
     every now: Second {
       if now >= Int(cleared.minute) * 60 and field.position(runner, now) < road.to {
@@ -58,7 +56,6 @@ pub fn closure(
       }
     }
   } by {
-    prove cleared.spread.rear < road.to
     never_moves_backward(field.pace(runner), field.course, second_at(Int(cleared.minute)), now)
     prove moves[runner] is some(move) and move.minute <= cleared.minute
   }

@@ -20,7 +20,6 @@ fn Sweeper.apply_cutoffs(
   claim are_unmoved_rears(roll.runners, race.cutoffs, rears, first, last_minute)
 
   minutes = race.cutoffs.map(cutoff => Int(cutoff.minute(last_start)))
-  prove are_minutes(minutes, roll.runners, race.cutoffs)
   var outcomes = List.filled(minutes.size, CutoffOutcome { at: 0, moved: 0, promised: 0 })
 
   // For each squad, a bit for each member who hasn't been moved.
@@ -32,7 +31,6 @@ fn Sweeper.apply_cutoffs(
     prove order.has(index)
   }
 
-  proof unfold are_early_rears(roll.runners, race.cutoffs, rears, first)
   for turn, cutoff in order {
     invariant are_unmoved_rears(
       roll.runners,
@@ -41,11 +39,6 @@ fn Sweeper.apply_cutoffs(
       first,
       minute_of_turn(minutes, order, turn),
     )
-    invariant if turn == 0 {
-      on_road == lineup.squads.map(squad => squad.members)
-    } else {
-      roll.are_on_road(on_road, race.cutoffs, minutes[order[turn - 1]], order[turn - 1] + 1)
-    }
 
     invariant outcomes.size == minutes.size and every done in 0..turn {
       roll.runners.are_cut_off(race, order[done], outcomes[order[done]])
@@ -69,7 +62,6 @@ fn Sweeper.apply_cutoffs(
     prove every index in from..to {
       is_unmoved_rear(roll.runners, race.cutoffs, first + index, rears[index])
     } by {
-      prove identical(rears[index], rears[from..to][index - from])
       turn_has_rear(roll, on_road, race.cutoffs, minutes, order, turn, first + index, rears[index])
     }
   }
@@ -111,6 +103,7 @@ simd fn Sweeper.move_stragglers(
       roll.is_on_road(mask, each, cutoffs, minute, if each < index { cutoff + 1 } else { cutoff })
     }
 
+    // The counts are right for the squads so far.
     invariant roll.has_counts(race, cutoff, index, moved, promised)
 
     pack = @packs.list[squad.pack]
@@ -177,7 +170,6 @@ simd fn find_rears(
 
       (steps, before) = (steps_at(pack, squad, first + minute), rears[minute])
       rears[minute] = furthest_back(before, steps, on_road[index])
-      proof steps_are_of_roll(roll, index, first + minute, steps)
       proof rear_moves_back(roll, on_road, index, first + minute, steps, before, rears[minute])
     }
   }
@@ -189,7 +181,6 @@ inline fn furthest_back(rear: F32, steps: Lanes, lanes: u64) -> F32 {
 
   var most = rear, behind = lanes & masks.bitmask_x64(lane => steps[lane] > rear)
   while behind != 0 {
-    invariant most >= rear
     invariant every lane in 0..pack_size {
       if has_bit(behind, lane) {
         has_bit(lanes, lane)
@@ -215,15 +206,8 @@ inline fn steps_at(pack: Pack, squad: Squad, minute: Int) -> Lanes {
   now = i32(minute * 60)
   var steps: Lanes = [0.0; pack_size]
   for lane in 0..pack_size {
-    invariant every done in 0..lane { identical(steps[done], squad.steps(pack, done, minute * 60)) }
-
     left = F32(max(squad.finishes[lane] -% now, 0))
     steps[lane] = left * (pack.final_rates[lane] + pack.tirings[lane] * left)
-    proof unfold steps_with(
-      pack.final_rates[lane],
-      pack.tirings[lane],
-      max(squad.finishes[lane] - minute * 60, 0),
-    )
   }
 
   steps

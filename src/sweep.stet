@@ -155,12 +155,6 @@ pub fn Sweeper.new(race: Race, take field: List<Forecast>) -> Sweeper {
 fn count_promised(packs: Packs, race: Race) -> i32 {
   claim are_promised(packs.field, race, result)
 
-  prove every slower in 0..packs.field.size {
-    every faster in 0..slower {
-      packs.field[faster].seconds() <= packs.field[slower].seconds()
-    }
-  }
-
   i32(packs.field.partition_point(runner => race.promises_road(runner.seconds())))
 }
 

@@ -224,9 +224,6 @@ pub fn last_start_of(releases: [Release], starts: ProofOnly<List<Int>>) -> Int {
     any release in releases { start <= starts[release.to - 1] }
   } by {
     prove releases.count(release => release.has(rank)) == 1
-    prove every release in releases {
-      if release.has(rank) { start <= starts[release.to - 1] }
-    }
   }
 
   releases.map(release => release.start(release.to - 1)).max() else panic("the field isn't empty")

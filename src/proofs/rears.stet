@@ -53,8 +53,6 @@ proof fn steps_run_out(roll: Roll, index: Int, lane: Int, minute: Int) {
   claim roll.steps(index, lane, minute) >= 0.0
   claim if minute >= roll.lineup.stays[index].to { roll.steps(index, lane, minute) == 0.0 }
 
-  unfold roll.is_sound()
-  unfold roll.steps(index, lane, minute)
   squad = roll.lineup.squads[index]
   (pack, left) = (roll.packs.list[squad.pack], max(squad.finishes[lane] - minute * 60, 0))
   steps_grow(pack.final_rates[lane], pack.tirings[lane], left, left)
@@ -142,11 +140,6 @@ proof fn rear_is_unmoved(
 
   claim is_unmoved_rear(runners, cutoffs, minute, rear)
 
-  prove every runner: Int {
-    runners.is_moved_before(runner, cutoffs, since, index)
-      == runners.is_moved(runner, cutoffs, minute)
-  }
-
   prove every meter in 0..=runners.course.length {
     every limit: F32 {
       if is_limit(runners.course, meter, limit) {
@@ -194,7 +187,6 @@ proof fn rear_decides(
     lane_is_runner(roll, squad, lane, meter, limit, minute)
   }
 
-  unfold roll.is_rear(on_road, 0, minute, rear)
   prove every runner in 0..runners.paces.size {
     if runners.is_short_of(runner, meter, minute)
         and not runners.is_moved(runner, cutoffs, minute) {
@@ -203,8 +195,6 @@ proof fn rear_decides(
   } by {
     runner_has_lane(roll, runner)
   }
-
-  unfold runners.are_awaited(meter, cutoffs, minute)
 }
 
 // The rears from the minute `first` on are right for the minutes before `until`.
@@ -234,15 +224,6 @@ proof fn everyone_is_awaited(runners: Runners, cutoffs: [Cutoff], meter: Int, mi
   require every cutoff in cutoffs { runners.minute_of(cutoff) > minute }
   claim runners.are_awaited(meter, cutoffs, minute)
     == (runners.reached(meter, minute) < runners.paces.size)
-
-  prove every runner, pace in runners.paces {
-    not runners.is_moved(runner, cutoffs, minute)
-      and runners.is_short_of(runner, meter, minute)
-        == (pace.position(runners.course, second_at(minute)) < meter)
-  }
-
-  unfold runners.reached(meter, minute)
-  unfold runners.are_awaited(meter, cutoffs, minute)
 }
 
 proof fn ends_are_early_rears(
@@ -300,12 +281,6 @@ proof fn turn_has_rear(
   require minutes[order[turn]] <= minute < minute_of_turn(minutes, order, turn + 1)
   require roll.is_rear(on_road, 0, minute, rear)
   claim is_unmoved_rear(roll.runners, cutoffs, minute, rear)
-
-  prove every index, other in minutes {
-    comes_before(other, index, minutes[order[turn]], order[turn] + 1) == (other <= minute)
-  } by {
-    prove order.has(index)
-  }
 
   rear_is_unmoved(roll, on_road, cutoffs, minutes[order[turn]], order[turn] + 1, minute, rear)
 }

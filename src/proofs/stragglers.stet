@@ -56,8 +56,6 @@ proof fn steps_are_of_roll(roll: Roll, index: Int, minute: Int, steps: Lanes) {
 
   claim every lane in 0..pack_size {
     if roll.has(index, lane) { identical(steps[lane], roll.steps(index, lane, minute)) }
-  } by {
-    unfold roll.steps(index, lane, minute)
   }
 }
 
@@ -77,10 +75,6 @@ proof fn lane_is_runner(roll: Roll, squad: Int, lane: Int, meter: Int, limit: F3
     limit,
     minute,
   )
-  unfold roll.steps(squad, lane, minute)
-  unfold roll.runner(squad, lane)
-  unfold roll.entry(roll.rank(squad, lane))
-  unfold roll.runners.is_short_of(roll.runner(squad, lane), meter, minute)
 }
 
 // How many runners of the first `squads` squads pass a test.
@@ -111,7 +105,6 @@ proof fn roll_counts_runners(roll: Roll, f: fn(Int) -> Bool) {
   require roll.is_sound()
   claim roll.count(roll.lineup.squads.size, f) == range_list(0, roll.runners.paces.size).count(f)
 
-  unfold roll.is_sound()
   lanes_count_runners(roll.lineup, roll.packs, roll.starts, rank => f(roll.entry(rank)))
   count_by_source(roll.packs.entries, rank => f(roll.entry(rank)), f)
 }
@@ -191,15 +184,6 @@ proof fn stragglers_are_moved(
   } by {
     lane_is_runner(roll, squad, lane, cutoffs[cutoff].at, limit, minute)
   }
-
-  prove every runner: Int {
-    runners.is_moved_before(runner, cutoffs, minute, cutoff + 1)
-      == (runners.is_moved_before(runner, cutoffs, minute, cutoff)
-        or runners.misses(runner, cutoffs[cutoff]))
-  }
-
-  unfold roll.is_on_road(on_road, squad, cutoffs, minute, cutoff)
-  unfold roll.is_on_road(on_road & safe, squad, cutoffs, minute, cutoff + 1)
 }
 
 proof fn ranks_are_promised(roll: Roll, race: Race, promised_ranks: Int, squad: Int) {
@@ -209,9 +193,6 @@ proof fn ranks_are_promised(roll: Roll, race: Race, promised_ranks: Int, squad: 
       (roll.rank(squad, lane) < promised_ranks)
         == roll.runners.is_promised(roll.runner(squad, lane), race)
     }
-  } by {
-    unfold roll.runner(squad, lane)
-    unfold roll.entry(roll.rank(squad, lane))
   }
 }
 
@@ -321,29 +302,10 @@ proof fn turn_comes(
   }
 
   claim roll.are_on_road(on_road, cutoffs, minutes[order[turn]], order[turn])
-
-  (runners, next) = (roll.runners, order[turn])
-  prove every index, minute in minutes {
-    comes_before(minute, index, minutes[next], next)
-      == (turn > 0 and comes_before(minute, index, minutes[order[turn - 1]], order[turn - 1] + 1))
-  } by {
-    prove order.has(index)
-  }
-
-  prove every runner: Int {
-    runners.is_moved_before(runner, cutoffs, minutes[next], next)
-      == (turn > 0
-        and runners.is_moved_before(runner, cutoffs, minutes[order[turn - 1]], order[turn - 1] + 1))
-  }
 }
 
 proof fn last_rank_starts_last(runners: Runners, packs: Packs, starts: [Int], last: Int) {
   require has_ranked_paces(runners, packs, starts)
   require starts.has(last), every start in starts { start <= last }
   claim last == runners.last_start()
-
-  prove every entry, pace in runners.paces { pace.start <= last } by {
-    prove range_list(0, packs.field.size)[entry] == entry
-    prove packs.entries.has(entry)
-  }
 }
