@@ -1,6 +1,6 @@
 # Crowding along a marathon
 
-`marathon` places every runner on the course minute by minute, under each of several plans for starting in waves. It reports crowding, peak demand at the water tables and when roads can reopen, and recommends the least crowded plan that keeps to the road permits.
+`marathon` places every runner on the course minute by minute, under each of several plans for starting in waves. It reports crowding, peak demand at the water tables and when roads can reopen, and recommends the least crowded plan that keeps to the road permits and, if the race has [cut-offs](#cut-offs), to its time limit.
 
     stet build -o tmp/marathon
     tmp/marathon sample --runners 40000 > tmp/runners.csv
@@ -23,7 +23,7 @@ Two more commands print CSV about one plan: its figures for each minute, and eve
     tmp/marathon timeline demo/race.json tmp/runners.csv --plan three-waves
     tmp/marathon positions demo/race.json tmp/runners.csv --plan three-waves --at 09:30
 
-If every plan breaks a permit, none is recommended and the exit code is 1. It's 2 for bad input, and 3 if output was lost. A closed pipe, as with `| head`, ends the program with 141.
+If every plan is ruled out, none is recommended and the exit code is 1. It's 2 for bad input, and 3 if output was lost. A closed pipe, as with `| head`, ends the program with 141.
 
 ## Input
 **The runners** are a CSV file in UTF-8. `finish` is the expected time from line to line, as H:MM or H:MM:SS. `fade` is the percentage of their opening speed that the runner has lost by the finish, from 0 to 99. It's 10 if the cell is empty or the column is missing. Other columns are ignored. But a list with no `fade` column is refused if another heading contains "fade", in capitals or not, as `fade %` does.
@@ -41,14 +41,55 @@ If every plan breaks a permit, none is recommended and the exit code is 1. It's 
 | `hills` | Optional. Each has `from`, `to` and a `grade` in percent, negative downhill. The rest is flat. |
 | `stretches` | Where crowding is measured. Each has a `name`, `from`, `to` and a `width` in meters. |
 | `water_tables` | Optional. Each has a `name` and `at`. |
-| `roads` | Each has a `name`, `from`, `to` and `permit_until`, and may have `permit_from` and `cleanup_minutes`. |
+| `roads` | Each has a `name`, `from`, `to` and `permit_until`, and may have `permit_from`, `cleanup_minutes` and `sidewalk`, which is false if it's left out. |
+| `time_limit` | Written like `finish`. It's optional, unless there are cut-offs. |
+| `cutoffs` | Optional. Each has a `name`, a meter `at` from 1 to the length, and exactly one of `time` (HH:MM) and `after_last_start` (H:MM). |
 | `plans` | Each has a `name`, the `runners_per_minute` that cross the start line, and `waves`. |
 
 Waves are listed fastest first. Each has a `gun` time, and takes the remaining runners who expect to finish `under` a time. The last has no `under`, and takes the rest.
 
-A race file is refused if its earliest and latest guns are more than 10 hours apart. Every gun of every plan counts, even if its wave takes nobody. Within the 10 hours, guns may fire in any order. So a time that's miswritten but leaves the guns within 10 hours isn't caught, and permit times aren't checked this way.
+A race file is refused if its earliest and latest guns are more than 10 hours apart. Every gun of every plan counts, even if its wave takes nobody. Within the 10 hours, guns may fire in any order. So a time that's miswritten but leaves the guns within 10 hours isn't caught, and the times of permits and cut-offs aren't checked this way.
 
-A plan's name is refused if it's empty, or if it begins or ends with a space or a tab. Spaces inside it are fine, and the names of other things aren't checked.
+A plan's or a cut-off's name is refused if it's empty, if it's repeated in its list, or if it begins or ends with a space or a tab. Spaces inside it are fine, and the names of other things aren't checked.
+
+## Cut-offs
+Without cut-offs, every road waits for the last runner, so one walker of 9:30 rules out all four of the demo's plans. [demo/cutoffs.json](demo/cutoffs.json) is the same race, with `"sidewalk": true` on two of its roads, and these:
+
+    "time_limit": "7:00",
+    "cutoffs": [
+      {"name": "Old Town", "at": 14000, "time": "12:10"},
+      {"name": "Finish", "at": 42195, "after_last_start": "7:00"}
+    ],
+
+To try it with that walker:
+
+    tmp/marathon sample --runners 40000 > tmp/with-walker.csv
+    echo 'walker,9:30,' >> tmp/with-walker.csv
+    tmp/marathon compare demo/cutoffs.json tmp/with-walker.csv
+
+The report now ends:
+
+    Moved to the sidewalk   mass-start  three-waves   five-waves  slow-trickle
+    Old Town                0 at 12:10   0 at 12:10   1 at 12:10  743 at 12:10
+    Finish                 89 at 15:27  86 at 16:04  86 at 16:23    0 at 17:14
+
+    Plan          Excess runner-minutes  Peak per m²  Last finish  Moved  Permits  Time limit
+    mass-start                  167,740         1.17        17:57     89  kept     kept
+    three-waves                  46,463         0.82        18:34     86  kept     kept
+    five-waves                    5,676         0.66        18:53     87  kept     kept
+    slow-trickle                      0         0.41        19:44    743  BROKEN   BROKEN
+
+    ...
+    slow-trickle is ruled out: Old Town moves 651 who would finish within the time limit.
+
+    Recommended: five-waves
+
+- **When.** A cut-off's `time` is the same in every plan. `after_last_start` counts from when the plan's last runner crosses the start line, rounded up to a whole minute.
+- **Who is moved.** At that minute, everyone short of its meter is moved to the sidewalk, wherever they are, even if they're still waiting. A runner on that meter is safe. A runner is moved once, by the earliest cut-off that they miss, or in a tie the first listed. They keep their start and pace, so they still count toward crowding, water and the last finish.
+- **Roads** close as they do without cut-offs. One with a sidewalk begins its cleanup at the first whole minute when everyone has left it or been moved, but never before it closes. One without still waits for everybody.
+- **The promise.** Everyone whose expected time is the `time_limit` or less is promised the road, and a plan that moves any of them is ruled out. Between plans with the same score, the one that moves fewer wins.
+
+With cut-offs, `timeline` gains a `moved` column, which counts everyone moved up to and including that minute, even if they've since finished. `positions` gains `moved_by`, which has the cut-off's name from its minute on. With none, or an empty list, `time_limit` and `sidewalk` change nothing.
 
 ## The model
 - **Pace.** A runner's effort falls steadily with time, by their fade, and they finish in exactly their expected time. Runners don't affect one another, so a high density shows where a jam would form, and not how it would spread.
@@ -60,6 +101,8 @@ On four cores with AVX-512, `compare` takes about 0.25 s and 7 MB for 55,000 run
 
 It still works out the position of every runner on the course at every minute. Runners who stay near each other are put in packs of 64 (src/packs.stet), and a pack can only be in a few blocks at a time (src/windows.stet). So its positions are compared with those blocks' edges in vectors, and counted as bits (src/sieve.stet). A field whose fades vary widely has longer packs, and can take twice the time.
 
+Cut-offs are applied to the same packs (src/stragglers.stet). Six of them add about 30% to the time for that load, however many roads have sidewalks, and up to about 70% for a race with no stretches to measure.
+
 `timeline` and `positions` use a simpler SIMD loop, which lists each runner's meter.
 
 ## What's proved, and what's tested
@@ -69,11 +112,12 @@ Of every command:
 - Nothing is printed on standard output for a race file that has two guns more than 10 hours apart. The check of the guns refuses no other race.
 
 Of `compare`:
-- It never recommends a plan that overruns a permit. Under the plan that it recommends, no runner is on a road at any second before its permit begins, and they've all left it in time to clean up before the permit ends.
-- It rules a plan out only for breaking a permit. If any plans keep theirs, it recommends one of them with the lowest score.
-- Under every plan, each closure is the shortest in whole minutes that has no runner on the road outside it, and leaves time to clean up.
+- It never recommends a plan that overruns a permit. Under the plan that it recommends, no runner is on a road at any second before its permit begins, and they've all left it, or been moved if it has a sidewalk, in time to clean up before the permit ends.
+- Under the plan that it recommends, nobody who was promised the road misses any cut-off.
+- It rules a plan out only for breaking a permit or that promise. If any plans keep both, it recommends one of them with the lowest score.
+- Under every plan, each closure is the shortest in whole minutes that has no runner on the road outside it, and leaves time to clean up. The one exception is that a road with a sidewalk doesn't wait to reopen for those who have been moved.
 - Its SIMD loop counts each runner who has started exactly once at every minute, as finished or in the part of the course that has their plain position. So with those who are waiting, they add up exactly to the field. That covers F32's rounding, packs that are split between waves, and counts that could wrap.
-- Its scores, crowded minutes, peak densities, peak water demand, the times of those peaks and the last finish are what counting the plain positions gives. src/figures.stet defines each one.
+- Its scores, crowded minutes, peak densities, peak water demand, the times of those peaks, the last finish, and each cut-off's minute and counts are what counting the plain positions gives. src/figures.stet defines each one.
 - Once the files are read, it refuses a race and a field only if a plan would still be starting runners after 99:59. Any race file that's accepted has everything on the course, and its stretches and water tables in order, as `compare` requires.
 
 Of the model and the other commands:
@@ -81,6 +125,7 @@ Of the model and the other commands:
 - Start times follow one rule, `Plan.start_of`, whether they're worked out by runner or by wave. Nobody starts before their gun or out of turn, and the line never lets more than `runners_per_minute` through in 60 seconds.
 - At every minute of `timeline`, the runners waiting, running and finished add up exactly to the field.
 - The SIMD loop of `timeline` and `positions` puts every runner on their plain position.
+- The cut-off that those two find for a runner is the earliest that the runner misses, or in a tie the first listed. Turning that into the `moved` and `moved_by` columns is only tested.
 
 The proofs begin with the race and the runners as they were read, and end with the figures before they're printed. Every command shares the formula for a runner's pace and the table of the hills, so a mistake in those would be in the plain position too.
 
@@ -88,8 +133,9 @@ Only tested:
 - Positions are within about a meter of the exact formula, including for 40,003 runners in the built program.
 - The densities and water demand that `timeline` prints, and each of its three counts taken alone.
 - That `timeline` and `positions` follow the plan that's named, and show the right minutes.
+- That a race without cut-offs prints none of their tables or columns. Speed is only measured by hand.
 - Breaking ties between plans, and that `compare` as a whole gives what following each plan's timeline does.
-- Which guns and plans a refusal names, and the refusals of a fade heading or a plan's name.
+- Which guns and plans a refusal names, and the refusals of a fade heading, a name, a time limit, a sidewalk or a cut-off.
 - That `compare`, `timeline` and `positions` accept and refuse the same entry lists.
 - Reading the files and printing the results. `compare` has a quicker reader and printer, which are tested against plain ones. Parts of that reader are proved: any time that it accepts means the same to the plain one, it reads a fade's digits rightly, and its table never accepts the same bib twice. How it splits rows and cells, and puts those parts together, isn't.
 
