@@ -234,7 +234,12 @@ fn plain_compare(race: Race, take entries: List<Forecast>) -> Comparison {
   course = Course.new(race.length, race.hills)
   sorted = fastest_first(entries.map(entry => entry.unnamed_runner()))
   var outcomes = List<Outcome>()
-  for plan in race.plans {
+  for index, plan in race.plans {
+    invariant outcomes.size == index and every done, outcome in outcomes {
+      outcome.plan == race.plans[done].name
+        and outcome.keeps_permits == closures_fit_permits(race, outcome)
+    }
+
     field = Field.new(course, sorted, plan.start_times(sorted))
     outcomes.push(assess(race, plan.name, Timeline.new(race, field)))
   }
