@@ -1,19 +1,21 @@
 # Notes
 
 ## Open questions
-None.
+- What should happen when the announced plan is ruled out, as it can be by one late entry? By its score alone it would often stay, but rule 4 forbids that. So `compare` changes to its usual choice whatever the margin, even if that scores worse, and ends with `(instead of …)`. If every plan is ruled out, it recommends none.
 
 ## Rules that always hold
 1. At every moment, the runners waiting, running and finished add up exactly to the field.
 2. Nobody moves backward.
 3. The SIMD loops put every runner on the same whole meter as the plain version does. `compare`'s only keeps which block that meter is in, and which water tables and roads it's past.
-4. A plan that overruns a road's closure permit, or moves a runner who was promised the road, is never recommended.
+4. A plan that overruns a road's closure permit, or moves a runner who was promised the road, is never recommended, even if it's the announced plan.
 5. No road reopens while a runner is on it, or has yet to reach it, unless it has a sidewalk and that runner has been moved.
-6. If any plan keeps to the permits and the time limit, the least crowded of those is recommended.
+6. If any plan keeps to the permits and the time limit, the least crowded of those is recommended, unless the announced plan keeps to them too and scores no more than `change_margin` above it. Then the announced plan is.
 7. No figures are ever printed for a race file whose guns are more than 10 hours apart.
 8. `compare`, `timeline` and `positions` accept and refuse the same entry lists.
 9. A runner is moved at most once, by the earliest cut-off that they miss, and keeps their start and pace.
 10. Without cut-offs, `time_limit` and `sidewalk` change no answer, and cost no time.
+11. The recommended plan never scores more than `change_margin` above the one that would be recommended with nothing announced.
+12. `announced` and `change_margin` change only which plan is recommended, on the last line of `compare`'s report. A race without them gets the usual choice.
 
 ## Other rules
 - A wave crosses the start line fastest first, and equal times go in the entry list's order.
@@ -28,7 +30,8 @@ None.
 - A peak is given at the first time that it's reached. Water demand is for the minute that ends then.
 - A road closes at the last whole minute before the leader reaches it. Its cleanup begins at the first whole minute when everyone has left it, or has been moved if it has a sidewalk, but never before it closes. It doesn't reopen between waves.
 - A plan overruns a permit if the road reopens after the permit ends, counting the time to clean up. A runner who may reach the road before its permit begins rules a plan out too.
-- Between plans with the same score, the one that moves fewer wins, then the lower peak density, then the earlier last finish, then the one listed first.
+- Between plans with the same score, the one that moves fewer wins, then the lower peak density, then the earlier last finish, then the one listed first. None of those displaces the announced plan.
+- `announced` and `change_margin` can't be `null`. The margin is written in plain digits, as the file's other whole numbers are, and has to fit in a signed 64-bit integer.
 - A runner who has been moved still closes a road by reaching it, even one with a sidewalk.
 - A cut-off's `time` is read as a gun's is, and may be before the first gun or after the last finish. Its `after_last_start` is from 0:00 to 99:59, with no seconds.
 - A wave that takes nobody doesn't count toward a plan's last start.
