@@ -529,3 +529,44 @@ test "without cut-offs, a time limit and a sidewalk change nothing" with scenari
       """
   })
 }
+
+// Six runners and a narrow lane, where the plans quick, steady and slow score 5, 2 and 0. They
+// reopen the bridge at 08:10, 08:11 and 08:15.
+fn write_lane_race(fields: Str, permit_until: Str = "09:00") {
+  write_even_runners(["0:10:00"; 6])
+  write_race([
+    `"name": "Town", "length": 1000`,
+    fields,
+    `"stretches": [{"name": "Lane", "from": 160, "to": 210, "width": 0.05}]`,
+    `"roads": [{"name": "Bridge", "from": 510, "to": 950`,
+    "\"permit_until\": \"{permit_until}\"}]",
+    `"plans": [{"name": "quick", "runners_per_minute": 60, "waves": [{"gun": "08:00"}]}`,
+    `{"name": "steady", "runners_per_minute": 6, "waves": [{"gun": "08:00"}]}`,
+    `{"name": "slow", "runners_per_minute": 1, "waves": [{"gun": "08:00"}]}]`,
+  ])
+}
+
+test "every command refuses a bad announcement or margin" with scenarios {
+  (fields, message) = each(
+    (`"announced": "Quick"`, `"announced": no plan is named Quick`),
+    (`"change_margin": 0`, "\"change_margin\": only a race with `announced` may have one"),
+    (`"announced": "quick", "change_margin": -1`, `"change_margin": must be at least 0`),
+  )
+  with_tool(() => {
+    write_lane_race(fields)
+    expect_all_refuse(["quick"], "race: {message}")
+  })
+}
+
+test "an announcement changes nothing in timeline or positions" with scenarios {
+  command =
+    each("timeline race runners --plan steady", "positions race runners --plan steady --at 08:02")
+  with_tool(() => {
+    write_lane_race(`"hills": []`)
+    unannounced = run_command(command)
+    expect unannounced.exit_code == 0
+
+    write_lane_race(`"announced": "quick", "change_margin": 5`)
+    expect run_command(command) == unannounced
+  })
+}

@@ -20,6 +20,9 @@ pub data Road {
   sidewalk: Bool = false,
 } where from < to, "must end after it starts"
 
+// A number of excess runner-minutes.
+pub type Margin = Int where it >= 0
+
 pub data Race {
   name: Text,
   length: Length = 42_195,
@@ -33,6 +36,11 @@ pub data Race {
   time_limit: FinishTime? = none,
   cutoffs: List<Cutoff> = [],
   plans: List<Plan> where not it.is_empty(), "needs at least one plan",
+  // The name of the plan whose start times have gone out to the runners. This and the margin are
+  // doubly optional, so that a null isn't taken for a field that was left out.
+  announced: Text?? = none,
+  // Another plan has to save more than this to replace the announced one.
+  change_margin: Margin?? = none,
 }
 
 Race is Json
@@ -47,6 +55,9 @@ pub type RaceError =
   | overlap(list: Text, meter: Meter)
   | repeated_name(list: Text, name: Text)
   | no_time_limit
+  | null_field(field: Text)
+  | unknown_announced(name: Text)
+  | margin_without_announced
   | guns_far_apart(earliest: Gun, latest: Gun)
 
 pub RaceError is Shown {
@@ -56,6 +67,9 @@ pub RaceError is Shown {
       :overlap(list, meter) => "{list}: two of them overlap at meter {meter}"
       :repeated_name(list, name) => "{list}: two of them are named {name}"
       :no_time_limit => "\"time_limit\": a race with `cutoffs` must have one"
+      :null_field(field) => "{field}: can't be null"
+      :unknown_announced(name) => "\"announced\": no plan is named {name}"
+      :margin_without_announced => "\"change_margin\": only a race with `announced` may have one"
       :guns_far_apart(earliest, latest) => {
         var line: LogLine = "\"plans\": the guns at {earliest.at} (plan {earliest.plan})"
         line.add(" and {latest.at} (plan {latest.plan}) are more than {max_gun_hours} hours apart.")
@@ -87,6 +101,7 @@ pub fn parse(source: [u8]) -> Race {
   check_names("cutoffs", race.cutoffs.map(cutoff => cutoff.name))
   if race.has_cutoffs() and race.time_limit is none { fail RaceError.no_time_limit }
   check_guns(race.plans)
+  check_announcement(race)
   race
 }
 
@@ -95,6 +110,12 @@ pub fn Race.has_cutoffs(self) -> Bool { not @cutoffs.is_empty() }
 // Whether a runner who expects to take this many seconds is promised the road.
 pub fn Race.promises_road(self, seconds: Int) -> Bool {
   @time_limit is some(limit) and seconds <= limit.seconds
+}
+
+// The announced plan's index in `plans`.
+pub fn Race.announced_plan(self) -> Int? {
+  name = try try @announced
+  @plans.find_where(plan => plan.name == name)
 }
 
 // Whether everything is on the course and in order, as it is in any race that `parse` returns.
@@ -153,5 +174,16 @@ fn check_guns(plans: [Plan]) {
   latest = Gun { at: last.latest_gun(), plan: last.name }
   if latest.at - earliest.at > Minute(max_gun_hours * 60) {
     fail RaceError.guns_far_apart(earliest, latest)
+  }
+}
+
+fn check_announcement(race: Race) {
+  if race.announced is some(none) { fail RaceError.null_field("announced") }
+  if race.change_margin is some(none) { fail RaceError.null_field("change_margin") }
+
+  if race.announced is some(some(name)) {
+    if race.announced_plan() is none { fail RaceError.unknown_announced(name) }
+  } else if race.change_margin is not none {
+    fail RaceError.margin_without_announced
   }
 }

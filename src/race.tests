@@ -146,3 +146,31 @@ test "a road's sidewalk is true or false" {
     if value is "true" | "false" { "accepted" } else { `"roads[1].sidewalk": ` }
   )
 }
+
+test "the announced plan is named exactly" {
+  expect fields_refusal(`"announced": "five-waves"`) == "accepted"
+  name = each("Five-waves", "five", "five-waves ", "", "Old Town")
+  expect fields_refusal("\"announced\": \"{name}\"").starts_with(`"announced": no plan is named `)
+  value = each("null", "1", "true", `["five-waves"]`)
+  expect fields_refusal("\"announced\": {value}").starts_with(`"announced": `)
+}
+
+fn margin_refusal(value: Str) -> Text {
+  fields_refusal("\"announced\": \"five-waves\", \"change_margin\": {value}")
+}
+
+test "a margin is a whole number from 0 up" {
+  expect margin_refusal(each("0", "300", "{Int.max_value()}")) == "accepted"
+  expect margin_refusal(each("-1", "0.5", `"300"`, "true", "null", "[300]"))
+    .starts_with(`"change_margin": `)
+}
+
+test "a margin needs an announced plan, even if it's 0" {
+  expect fields_refusal(each(`"change_margin": 0`, `"change_margin": 300`))
+    == "\"change_margin\": only a race with `announced` may have one"
+  expect fields_refusal(`"change_margin": null`).starts_with(`"change_margin": `)
+}
+
+test "a null time limit is still one that was left out" {
+  expect fields_refusal(`"time_limit": null`) == "accepted"
+}
