@@ -570,3 +570,113 @@ test "an announcement changes nothing in timeline or positions" with scenarios {
     expect run_command(command) == unannounced
   })
 }
+
+const lane_figures = """
+  Town: 6 runners over 1,000 m
+
+  Peak runners per m²          quick         steady           slow
+  Lane (0.05 m)        2.40 at 08:02  1.20 at 08:02  0.40 at 08:02
+
+  Minutes over 0.50 per m²  quick  steady  slow
+  Lane (0.05 m)                 1       1     0
+
+  Roads close and reopen        quick       steady         slow
+  Bridge                  08:05-08:10  08:05-08:11  08:05-08:15
+
+  Plan    Excess runner-minutes  Peak per m²  Last finish  Permits
+  quick                       5         2.40        08:11  kept
+  steady                      2         1.20        08:11  kept
+  slow                        0         0.40        08:15
+  """
+
+test "the last line says whether compare stays with the announced plan" with scenarios {
+  (fields, verdict) = each(
+    (`"announced": "quick", "change_margin": 5`, "quick (as announced)"),
+    (`"announced": "quick", "change_margin": 4`, "slow (instead of quick)"),
+    (`"announced": "steady"`, "slow (instead of steady)"),
+    (`"announced": "slow"`, "slow (as announced)"),
+  )
+  with_tool(() => {
+    write_lane_race(fields)
+    expect run_command("compare race runners")
+      == CommandResult { stdout: "{lane_figures}  kept\n\nRecommended: {verdict}\n" }
+  })
+}
+
+test "a plan that's ruled out neither displaces the announced one, nor stays" with scenarios {
+  (announced, verdict) =
+    each(("quick", "quick (as announced)"), ("slow", "steady (instead of slow)"))
+  breach = "slow is ruled out: Bridge reopens at 08:15, and its permit ends at 08:12."
+  with_tool(() => {
+    write_lane_race("\"announced\": \"{announced}\", \"change_margin\": 3", permit_until: "08:12")
+    expect run_command("compare race runners")
+      == CommandResult { stdout: "{lane_figures}  BROKEN\n\n{breach}\n\nRecommended: {verdict}\n" }
+  })
+}
+
+test "if every plan is ruled out, the announced one isn't recommended either" with scenarios {
+  with_tool(() => {
+    write_lane_race(`"announced": "quick", "change_margin": 100`, permit_until: "08:09")
+    result = run_command("compare race runners")
+    expect result.exit_code == 1
+    expect result.stdout.ends_with("\nNo plan is recommended: each one breaks a permit.\n")
+  })
+}
+
+test "the announced plan may move more runners, but none who were promised the road"
+    with scenarios {
+  with_tool(() => {
+    write_even_runners(["0:10:00"; 6])
+    fields = [
+      `"name": "Town", "length": 1000, "announced": "late start"`,
+      `"cutoffs": [{"name": "Gate", "at": 510, "time": "08:11"}]`,
+      `"stretches": [{"name": "Lane", "from": 160, "to": 210, "width": 0.05}]`,
+      `"roads": [{"name": "Bridge", "from": 510, "to": 950, "permit_until": "09:00"}]`,
+      `"plans": [{"name": "slow", "runners_per_minute": 1, "waves": [{"gun": "08:00"}]}`,
+      `{"name": "late start", "runners_per_minute": 1, "waves": [{"gun": "08:03"}]}]`,
+    ].join(", ")
+    write_race([fields, `"time_limit": "0:09"`])
+    expect run_command("compare race runners") == CommandResult {
+      stdout: """
+        Town: 6 runners over 1,000 m
+
+        Peak runners per m²           slow     late start
+        Lane (0.05 m)        0.40 at 08:02  0.40 at 08:05
+
+        Minutes over 0.50 per m²  slow  late start
+        Lane (0.05 m)                0           0
+
+        Roads close and reopen         slow   late start
+        Bridge                  08:05-08:15  08:08-08:18
+
+        Moved to the sidewalk        slow  late start
+        Gate                   0 at 08:11  3 at 08:11
+
+        Plan        Excess runner-minutes  Peak per m²  Last finish  Moved  Permits  Time limit
+        slow                            0         0.40        08:15      0  kept     kept
+        late start                      0         0.40        08:18      3  kept     kept
+
+        Recommended: late start (as announced)
+
+        """,
+    }
+
+    write_race([fields, `"time_limit": "0:10"`])
+    expect run_command("compare race runners").stdout
+      .ends_with("\nRecommended: slow (instead of late start)\n")
+  })
+}
+
+test "an announced plan's name can't add a line to the report" with scenarios {
+  with_tool(() => {
+    name = `"x\nRecommended: late"`
+    write_file(
+      "race",
+      small_race.replace(`"together"`, name).replace(`"plans"`, "\"announced\": {name}, \"plans\""),
+    )
+    verdicts = run_command("compare race runners").stdout
+      .lines()
+      .filter(line => line.starts_with("Recommended"))
+    expect verdicts.size == 1 and verdicts[0].starts_with("Recommended: split (instead of x")
+  })
+}

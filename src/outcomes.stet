@@ -60,7 +60,7 @@ pub fn compare(race: Race, take entries: List<Forecast>) -> Comparison {
       and closures_fit_permits(race, result.outcomes[best])
   }
 
-  claim if succeeds { is_best_permitted(result.recommended, result.outcomes) }
+  claim if succeeds { is_right_choice(result.recommended, race, result.outcomes) }
 
   // Each plan is reported under its own name, and is said to break a permit only if it does.
   claim if succeeds {
@@ -132,7 +132,7 @@ pub fn compare(race: Race, take entries: List<Forecast>) -> Comparison {
     }
   }
 
-  Comparison { recommended: recommend(outcomes), outcomes }
+  Comparison { recommended: stay_or_change(race, outcomes), outcomes }
 }
 
 fn follow_plans(sweeper: Sweeper, race: Race) -> List<Findings> {
@@ -229,7 +229,7 @@ fn plain_compare(race: Race, take entries: List<Forecast>) -> Comparison {
       and closures_fit_permits(race, result.outcomes[best])
   }
 
-  claim if succeeds { is_best_permitted(result.recommended, result.outcomes) }
+  claim if succeeds { is_right_choice(result.recommended, race, result.outcomes) }
 
   course = Course.new(race.length, race.hills)
   sorted = fastest_first(entries.map(entry => entry.unnamed_runner()))
@@ -244,7 +244,17 @@ fn plain_compare(race: Race, take entries: List<Forecast>) -> Comparison {
     outcomes.push(assess(race, plan.name, Timeline.new(race, field)))
   }
 
-  Comparison { recommended: recommend(outcomes), outcomes }
+  Comparison { recommended: plain_stay_or_change(race, outcomes), outcomes }
+}
+
+fn plain_stay_or_change(race: Race, outcomes: [Outcome]) -> Int? {
+  require outcomes.size == race.plans.size
+
+  usual = try recommend(outcomes)
+  announced = race.announced_plan() else return usual
+  is_ruled_out = not outcomes[announced].keeps_permits or not outcomes[announced].keeps_time_limit()
+  saves_enough = i128(outcomes[usual].excess) + race.margin() < outcomes[announced].excess
+  if is_ruled_out or saves_enough { usual } else { announced }
 }
 
 spec fn closures_fit_permits(race: Race, outcome: Outcome) -> Bool {
@@ -316,6 +326,21 @@ fn assess_cutoffs(race: Race, field: Field, moves: [Move?]) -> List<CutoffOutcom
   outcomes
 }
 
+// The announced plan stays, unless it's ruled out, or a plan that isn't saves more than the margin.
+spec fn is_right_choice(choice: Int?, race: Race, outcomes: [Outcome]) -> Bool {
+  announced = race.announced_plan() else return is_best_permitted(choice, outcomes)
+  stays = announced < outcomes.size and is_within_margin(outcomes[announced], race, outcomes)
+  if stays { choice == announced } else { is_best_permitted(choice, outcomes) }
+}
+
+// Whether the plan isn't ruled out, and scores at most the margin above any other that isn't.
+spec fn is_within_margin(outcome: Outcome, race: Race, outcomes: [Outcome]) -> Bool {
+  margin = if race.change_margin is some(some(given)) { given } else { 0 }
+  outcome.is_allowed() and every other in outcomes {
+    not other.is_allowed() or outcome.excess <= other.excess + margin
+  }
+}
+
 // The choice is the least crowded plan that isn't ruled out, and is none only if they all are.
 spec fn is_best_permitted(choice: Int?, outcomes: [Outcome]) -> Bool {
   best = choice else return every outcome in outcomes { not outcome.is_allowed() }
@@ -328,12 +353,27 @@ spec fn Outcome.is_allowed(self) -> Bool {
   @keeps_permits and every cutoff in @cutoffs { cutoff.promised == 0 }
 }
 
+fn Outcome.is_ruled_out(self) -> Bool { not (@keeps_permits and @keeps_time_limit()) }
+
+fn stay_or_change(race: Race, outcomes: [Outcome]) -> Int? {
+  require outcomes.size == race.plans.size
+  claim is_right_choice(result, race, outcomes)
+
+  best = try recommend(outcomes)
+  announced = race.announced_plan() else return best
+  if outcomes[announced].is_ruled_out() { return best }
+
+  saving = outcomes[announced].excess - outcomes[best].excess
+  if saving > race.margin() { best } else { announced }
+}
+
+// The plan to recommend when nothing has been announced.
 fn recommend(outcomes: [Outcome]) -> Int? {
   claim is_best_permitted(result, outcomes)
 
   var best: Int? = none
   for index, outcome in outcomes {
-    if not (outcome.keeps_permits and outcome.keeps_time_limit()) { continue }
+    if outcome.is_ruled_out() { continue }
     if best is not some(leader) or outcome.is_better_than(outcomes[leader]) { best = index }
   }
 

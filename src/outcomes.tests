@@ -58,6 +58,46 @@ test "the total moved counts after the score, and before the peak" {
   expect recommend([moving(permitted(5, 0.9), [1, 2]), moving(permitted(5, 0.8), [3, 0])]) == 1
 }
 
+// The choice among these outcomes, when the one at `announced` has been announced.
+fn choice_after(announced: Int, margin: Int, outcomes: [Outcome]) -> Int? {
+  plans = List.filled_by(outcomes.size, i => Plan {
+    name: "{i}",
+    runners_per_minute: 1,
+    waves: [wave(0)],
+  })
+
+  race = Race { name: "Dash", stretches: [], roads: [], plans }
+  stay_or_change(announcing(race, announced, margin), outcomes)
+}
+
+fn announcing(race: Race, plan: Int, margin: Int) -> Race {
+  Race { ..race, announced: some(some(race.plans[plan].name)), change_margin: some(some(margin)) }
+}
+
+test "the announced plan stays unless the best saves more than the margin" {
+  (margin, choice) = each((0, 2), (299, 2), (300, 0), (Int.max_value(), 0))
+  expect choice_after(0, margin, [permitted(5300), permitted(5100), permitted(5000)]) == choice
+}
+
+test "no way of breaking a tie displaces the announced plan" {
+  announced = moving(permitted(5, 0.9, 900), [3])
+  rival = each(
+    moving(permitted(5, 0.9, 900), [2]),
+    moving(permitted(5, 0.8, 900), [3]),
+    moving(permitted(5, 0.9, 800), [3]),
+    announced,
+  )
+  expect recommend([rival, announced]) == 0
+  expect choice_after(1, 0, [rival, announced]) == 1
+}
+
+test "an announced plan that's ruled out never stays, whatever it scores" {
+  announced = each(overrunning(0), moving(permitted(0), [1], promised: 1))
+  margin = each(0, Int.max_value())
+  expect choice_after(0, margin, [announced, permitted(9), permitted(5)]) == 2
+  expect choice_after(0, margin, [announced, overrunning(5)]) is none
+}
+
 // A flat kilometer with one road, and a gun at midnight.
 fn kilometer_with(take road: Road) -> Race {
   plan = Plan { name: "A", runners_per_minute: 1, waves: [wave(0)] }
@@ -253,6 +293,21 @@ test "every figure matches a plain model's" (size: u8) {
   runners = any_runners(1 + size % 20, 600)
   expect compare(race, of_runners(runners)).outcomes
     == race.plans.map(plan => plain_outcome(race, runners, plan))
+}
+
+test "an announcement changes no figure, and costs at most the margin" (size: u8) {
+  race = any_race()
+  runners = of_runners(any_runners(1 + size % 20, 600))
+  (announced, margin) = (Sim.below(race.plans.size), Sim.below(sim.one_of([1, 5, 50])))
+  before = compare(race, runners)
+  after = compare(announcing(race, announced, margin), runners)
+  expect after == plain_compare(announcing(race, announced, margin), runners)
+  expect after.outcomes == before.outcomes
+  expect after.recommended == before.recommended or after.recommended == announced
+  if after.recommended is some(chosen) {
+    usual = before.recommended else panic("every plan was ruled out")
+    expect after.outcomes[chosen].excess <= before.outcomes[usual].excess + margin
+  }
 }
 
 // Blocks of every length, with tables inside them and gaps between the stretches.

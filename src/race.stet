@@ -118,6 +118,10 @@ pub fn Race.announced_plan(self) -> Int? {
   @plans.find_where(plan => plan.name == name)
 }
 
+pub fn Race.margin(self) -> Margin {
+  if @change_margin is some(some(margin)) { margin } else { 0 }
+}
+
 // Whether everything is on the course and in order, as it is in any race that `parse` returns.
 pub fn Race.is_laid_out(self) -> Bool {
   @hills.all(hill => hill.to <= @length)

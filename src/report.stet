@@ -144,5 +144,8 @@ fn broken_promises(cutoffs: [Cutoff], outcome: Outcome) -> Text {
 fn verdict(race: Race, comparison: Comparison) -> Text {
   rules = if race.has_cutoffs() { "a permit or the time limit" } else { "a permit" }
   best = comparison.recommended else return line("No plan is recommended: each one breaks {rules}.")
-  line("Recommended: {comparison.outcomes[best].plan}")
+  recommended = "Recommended: {comparison.outcomes[best].plan}"
+  announced = race.announced_plan() else return line(recommended)
+  if best == announced { return line("{recommended} (as announced)") }
+  line("{recommended} (instead of {race.plans[announced].name})")
 }
