@@ -62,6 +62,14 @@ pub fn compare(race: Race, take entries: List<Forecast>) -> Comparison {
 
   claim if succeeds { is_right_choice(result.recommended, race, result.outcomes) }
 
+  // The harm in staying: the recommended plan is never worse than another by more than the margin.
+  claim if succeeds and result.recommended is some(best) {
+    is_within_margin(result.outcomes[best], race, result.outcomes)
+  }
+
+  // With nothing announced, the usual choice stands, however it broke a tie.
+  claim if succeeds and race.announced is none { result.recommended == recommend(result.outcomes) }
+
   // Each plan is reported under its own name, and is said to break a permit only if it does.
   claim if succeeds {
     result.outcomes.size == race.plans.size and every index, outcome in result.outcomes {
@@ -358,6 +366,7 @@ fn Outcome.is_ruled_out(self) -> Bool { not (@keeps_permits and @keeps_time_limi
 fn stay_or_change(race: Race, outcomes: [Outcome]) -> Int? {
   require outcomes.size == race.plans.size
   claim is_right_choice(result, race, outcomes)
+  claim result == recommend(outcomes) or result == race.announced_plan()
 
   best = try recommend(outcomes)
   announced = race.announced_plan() else return best

@@ -114,6 +114,11 @@ pub fn Race.promises_road(self, seconds: Int) -> Bool {
 
 // The announced plan's index in `plans`.
 pub fn Race.announced_plan(self) -> Int? {
+  claim match result {
+    some(index) => @announced == some(some(@plans[index].name))
+    none => every plan in @plans { @announced != some(some(plan.name)) }
+  }
+
   name = try try @announced
   @plans.find_where(plan => plan.name == name)
 }
