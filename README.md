@@ -1,6 +1,6 @@
 # Crowding along a marathon
 
-`marathon` places every runner on the course minute by minute, under each of several plans for starting in waves. It reports crowding, peak demand at the water tables and when roads can reopen, and recommends the least crowded plan that keeps to the road permits and, if the race has [cut-offs](#cut-offs), to its time limit.
+`marathon` places every runner on the course minute by minute, under each of several plans for starting in waves. It reports crowding, peak demand at the water tables and when roads can reopen, and recommends the least crowded plan that keeps to the road permits and, if the race has [cut-offs](#cut-offs), to its time limit. Once you've [announced a plan](#an-announced-plan), it can stay with that one unless another is much better.
 
     stet build -o tmp/marathon
     tmp/marathon sample --runners 40000 > tmp/runners.csv
@@ -45,6 +45,8 @@ If every plan is ruled out, none is recommended and the exit code is 1. It's 2 f
 | `time_limit` | Written like `finish`. It's optional, unless there are cut-offs. |
 | `cutoffs` | Optional. Each has a `name`, a meter `at` from 1 to the length, and exactly one of `time` (HH:MM) and `after_last_start` (H:MM). |
 | `plans` | Each has a `name`, the `runners_per_minute` that cross the start line, and `waves`. |
+| `announced` | Optional. The exact name of the plan whose start times have gone out to the runners. |
+| `change_margin` | A whole number of excess runner-minutes, from 0 up, or 0 if it's left out. It's refused without `announced`. |
 
 Waves are listed fastest first. Each has a `gun` time, and takes the remaining runners who expect to finish `under` a time. The last has no `under`, and takes the rest.
 
@@ -91,6 +93,24 @@ The report now ends:
 
 With cut-offs, `timeline` gains a `moved` column, which counts everyone moved up to and including that minute, even if they've since finished. `positions` gains `moved_by`, which has the cut-off's name from its minute on. With none, or an empty list, `time_limit` and `sidewalk` change nothing.
 
+## An announced plan
+Two similar plans can trade places each time the entry list changes. Once the start times have gone out, say which plan they're from, and how many excess runner-minutes aren't worth a change:
+
+    "announced": "three-waves",
+    "change_margin": 500,
+
+`compare` makes its usual choice, and changes to it only if its score is lower than the announced plan's by more than the margin. Saving exactly the margin isn't enough, and nor is winning a tie. The report's last line says which happened, and nothing else that any command prints is affected.
+
+With those two lines in the example of cut-offs above, five-waves saves 40,787, so the report ends:
+
+    Recommended: five-waves (instead of three-waves)
+
+With a margin of 40787 or more, it stays. The line is the same when the announced plan is the usual choice too:
+
+    Recommended: three-waves (as announced)
+
+**An announced plan that's ruled out never stays,** whatever the margin. If it overruns a permit or moves a runner who was promised the road, `compare` changes to its usual choice, even if that's more crowded. If every plan is ruled out, it recommends none.
+
 ## The model
 - **Pace.** A runner's effort falls steadily with time, by their fade, and they finish in exactly their expected time. Runners don't affect one another, so a high density shows where a jam would form, and not how it would spread.
 - **Slope.** Each 1% uphill makes a meter take 3.3% more effort. Each 1% downhill saves 1.8%, down to -10%. That's a coaches' rule of thumb, and wasn't fitted to any race.
@@ -114,7 +134,9 @@ Of every command:
 Of `compare`:
 - It never recommends a plan that overruns a permit. Under the plan that it recommends, no runner is on a road at any second before its permit begins, and they've all left it, or been moved if it has a sidewalk, in time to clean up before the permit ends.
 - Under the plan that it recommends, nobody who was promised the road misses any cut-off.
-- It rules a plan out only for breaking a permit or that promise. If any plans keep both, it recommends one of them with the lowest score.
+- It rules a plan out only for breaking a permit or that promise. If any plans keep both, it recommends one of them.
+- That's the announced plan, if it keeps both and no other that does scores lower by more than the margin. Otherwise it's one with the lowest score. So it never scores more than the margin above any plan that keeps both.
+- With nothing announced, it recommends its usual choice. How that choice breaks ties is only tested.
 - Under every plan, each closure is the shortest in whole minutes that has no runner on the road outside it, and leaves time to clean up. The one exception is that a road with a sidewalk doesn't wait to reopen for those who have been moved.
 - Its SIMD loop counts each runner who has started exactly once at every minute, as finished or in the part of the course that has their plain position. So with those who are waiting, they add up exactly to the field. That covers F32's rounding, packs that are split between waves, and counts that could wrap.
 - Its scores, crowded minutes, peak densities, peak water demand, the times of those peaks, the last finish, and each cut-off's minute and counts are what counting the plain positions gives. src/figures.stet defines each one.
@@ -135,7 +157,8 @@ Only tested:
 - That `timeline` and `positions` follow the plan that's named, and show the right minutes.
 - That a race without cut-offs prints none of their tables or columns. Speed is only measured by hand.
 - Breaking ties between plans, and that `compare` as a whole gives what following each plan's timeline does.
-- Which guns and plans a refusal names, and the refusals of a fade heading, a name, a time limit, a sidewalk or a cut-off.
+- Which guns and plans a refusal names, and the refusals of a fade heading, a name, a time limit, a sidewalk, a cut-off, an announced plan or a margin.
+- The words of the report's last line, and that announcing a plan changes no other line, and nothing in `timeline` or `positions`.
 - That `compare`, `timeline` and `positions` accept and refuse the same entry lists.
 - Reading the files and printing the results. `compare` has a quicker reader and printer, which are tested against plain ones. Parts of that reader are proved: any time that it accepts means the same to the plain one, it reads a fade's digits rightly, and its table never accepts the same bib twice. How it splits rows and cells, and puts those parts together, isn't.
 
