@@ -87,7 +87,7 @@ The report now ends:
     Recommended: five-waves
 
 - **When.** A cut-off's `time` is the same in every plan. `after_last_start` counts from when the plan's last runner crosses the start line, rounded up to a whole minute.
-- **Who is moved.** At that minute, everyone short of its meter is moved to the sidewalk, wherever they are, even if they're still waiting. A runner on that meter is safe. A runner is moved once, by the earliest cut-off that they miss, or in a tie the first listed. They keep their start and pace, so they still count toward crowding, water and the last finish.
+- **Who is moved.** At that minute, everyone short of its meter is moved to the sidewalk, wherever they are, even if they're still waiting. A runner whom `positions` shows on that meter is safe. A runner is moved once, by the earliest cut-off that they miss, or in a tie the first listed. They keep their start and pace, so they still count toward crowding, water and the last finish.
 - **Roads** close as they do without cut-offs. One with a sidewalk begins its cleanup at the first whole minute when everyone has left it or been moved, but never before it closes. One without still waits for everybody.
 - **The promise.** Everyone whose expected time is the `time_limit` or less is promised the road, and a plan that moves any of them is ruled out. Between plans with the same score, the one that moves fewer wins.
 
@@ -126,42 +126,46 @@ Cut-offs are applied to the same packs (src/stragglers.stet). Six of them add ab
 `timeline` and `positions` use a simpler SIMD loop, which lists each runner's meter.
 
 ## What's proved, and what's tested
-A runner's *plain position* is the meter that `Pace.position` gives, one runner at a time. These are proved, for every run that finishes.
+The proofs begin with the race and the runners as they were read, and end with the figures before they're printed. They say what's true whenever the program gives an answer.
 
-Of every command:
+Wherever they speak of a runner's place, they mean the *plain position*: the whole meter that `Pace.position` works out, one runner at a time. Every command shares its formula for pace and its table of the hills, so the proofs wouldn't catch a mistake in those. **It's only tested that this is within about a meter of the exact formula, and that meter can matter.** A runner who would be exactly at a cut-off or at the end of a road can be placed one meter short. They're then moved, or keep the road closed for another minute, and either can rule a plan out.
+
+Proved of every command:
 - Nothing is printed on standard output for a race file that has two guns more than 10 hours apart. The check of the guns refuses no other race.
 
-Of `compare`:
-- It never recommends a plan that overruns a permit. Under the plan that it recommends, no runner is on a road at any second before its permit begins, and they've all left it, or been moved if it has a sidewalk, in time to clean up before the permit ends.
-- Under the plan that it recommends, nobody who was promised the road misses any cut-off.
-- It rules a plan out only for breaking a permit or that promise. If any plans keep both, it recommends one of them.
-- That's the announced plan, if it keeps both and no other that does scores lower by more than the margin. Otherwise it's one with the lowest score. So it never scores more than the margin above any plan that keeps both.
-- With nothing announced, it recommends its usual choice. How that choice breaks ties is only tested.
-- Under every plan, each closure is the shortest in whole minutes that has no runner on the road outside it, and leaves time to clean up. The one exception is that a road with a sidewalk doesn't wait to reopen for those who have been moved.
-- Its SIMD loop counts each runner who has started exactly once at every minute, as finished or in the part of the course that has their plain position. So with those who are waiting, they add up exactly to the field. That covers F32's rounding, packs that are split between waves, and counts that could wrap.
-- Its scores, crowded minutes, peak densities, peak water demand, the times of those peaks, the last finish, and each cut-off's minute and counts are what counting the plain positions gives. src/figures.stet defines each one.
-- Once the files are read, it refuses a race and a field only if a plan would still be starting runners after 99:59. Any race file that's accepted has everything on the course, and its stretches and water tables in order, as `compare` requires.
+Proved of the plan that `compare` recommends:
+- It never overruns a permit. No runner is on a road at any second before its permit begins. They've all left it, or been moved if it has a sidewalk, in time to clean up before the permit ends.
+- Nobody who was promised the road misses any cut-off.
+- A plan is ruled out only for breaking a permit or that promise. If any plans are left, one of them is recommended.
+- With nothing announced, it has the lowest score of those that are left.
+- An announced plan stays if it isn't ruled out, and no plan that's left scores lower by more than the margin. Otherwise the recommended plan has the lowest score of those that are left. Either way, it's never more than the margin above that lowest score.
 
-Of the model and the other commands:
+Proved of `compare`'s figures, under every plan:
+- A road is closed for the fewest whole minutes that cover every runner on it, and then the cleanup. A road with a sidewalk doesn't wait to reopen for those who have been moved.
+- At every minute, each runner who has started is counted exactly once, as finished or in the part of the course where they are. So with those who are waiting, they add up exactly to the field.
+- Scores, crowded minutes, peak densities, peak water demand, the times of those peaks, the last finish, and each cut-off's minute and counts are what you'd get by counting the runners one by one at each whole minute. src/figures.stet defines each one.
+- Once the files have been accepted, `compare` refuses them only if a plan would still be starting runners after 99:59.
+
+Proved of the model and the other commands:
 - Nobody moves backward, and everyone finishes exactly their expected time after they start.
-- Start times follow one rule, `Plan.start_of`, whether they're worked out by runner or by wave. Nobody starts before their gun or out of turn, and the line never lets more than `runners_per_minute` through in 60 seconds.
-- At every minute of `timeline`, the runners waiting, running and finished add up exactly to the field.
+- Every command works out start times by the same rule. Nobody starts before their gun or out of turn, and the line never lets more than `runners_per_minute` through in 60 seconds.
+- At every minute of `timeline`, the runners waiting, running and finished add up exactly to the field that it follows. That this is the whole entry list is only tested.
 - The SIMD loop of `timeline` and `positions` puts every runner on their plain position.
 - The cut-off that those two find for a runner is the earliest that the runner misses, or in a tie the first listed. Turning that into the `moved` and `moved_by` columns is only tested.
 
-The proofs begin with the race and the runners as they were read, and end with the figures before they're printed. Every command shares the formula for a runner's pace and the table of the hills, so a mistake in those would be in the plain position too.
-
 Only tested:
-- Positions are within about a meter of the exact formula, including for 40,003 runners in the built program.
+- Reading the files, including the refusals of a fade heading, a name, a time limit, a sidewalk, a cut-off, an announced plan or a margin, and which guns and plans a refusal names.
+- That `compare`, `timeline` and `positions` accept and refuse the same entry lists. `compare` has a quicker reader, which is tested against the other two's. Only its handling of a time, a fade's digits and a repeated bib is proved.
+- Printing the results, including the exit code and the report's last line, which names the recommended plan and says whether it's the announced one.
+- Which plan wins between equal scores, unless the announced plan stays.
+- That `compare` as a whole gives what following each plan's timeline does.
 - The densities and water demand that `timeline` prints, and each of its three counts taken alone.
 - That `timeline` and `positions` follow the plan that's named, and show the right minutes.
-- That a race without cut-offs prints none of their tables or columns. Speed is only measured by hand.
-- Breaking ties between plans, and that `compare` as a whole gives what following each plan's timeline does.
-- Which guns and plans a refusal names, and the refusals of a fade heading, a name, a time limit, a sidewalk, a cut-off, an announced plan or a margin.
-- The words of the report's last line, and that announcing a plan changes no other line, and nothing in `timeline` or `positions`.
-- That `compare`, `timeline` and `positions` accept and refuse the same entry lists.
-- Reading the files and printing the results. `compare` has a quicker reader and printer, which are tested against plain ones. Parts of that reader are proved: any time that it accepts means the same to the plain one, it reads a fade's digits rightly, and its table never accepts the same bib twice. How it splits rows and cells, and puts those parts together, isn't.
+- That a race without cut-offs prints none of their tables or columns.
+- That announcing a plan changes only the report's last line, and nothing in `timeline` or `positions`.
+
+Speed is only measured by hand.
 
 Checked as the program runs:
-- That an F32 holds each cut's count of steps exactly, which the proofs of `compare` rest on.
+- That the places where `compare` counts runners lose nothing to rounding when they're stored as F32s. Its proofs rest on that.
 - Indexes and sums that aren't proved safe. A failed check stops the program, and it isn't proved that none can fail.
