@@ -28,3 +28,41 @@ README.md or NOTES.md allows each of these, but each could hurt a user.
 3. **A crowd between the minutes can be missed altogether.** The owner has accepted this before. Take the sample's 40,000, and a stretch 4 m wide from meter 5 to 45. Forty waves of about 1,000, two minutes apart at 2,000 a minute, show a peak of 0.00 and are recommended. A steady 500 a minute, which is a quarter of that flow, shows 1.11 and loses.
 4. **An announced plan that's ruled out is dropped, whatever the margin.** In demo/race.json, announcing five-waves (5,676) with a margin of 1,000,000 gives three-waves (46,463), and the report names the broken permit. That follows SPEC.md, and is still the open question in NOTES.md.
 5. **Two plans can look alike,** which the owner has also accepted. If the demo's three-waves is renamed "mass-start" with a no-break space after it, the last line seems to recommend the most crowded plan.
+
+## 2027-01-09, a second review, at e96c544
+**No bug was found.** It's the same code as above, so this looked where that review didn't. All of it was run through the built program.
+
+### What was tried
+- **Other processors and core counts.** 4,000 generated races gave the same report from the usual build, from one with `--no-avx512` on one core, and from a `--dev` build on three. So did 160 of them from the usual build under valgrind, which hides AVX-512. ARM wasn't tried.
+- **Fields that fill many packs.** Those races had 63 to 20,000 runners, times from 1 second to 99:59:59, fades of 0 and 99 side by side, up to 71 waves, and courses from 1 m to 1,000 km. Nothing panicked. For one plan in each, `compare`'s peaks, crowded minutes, water and last finish agreed with `timeline`. Its first road's closure and its cut-offs' counts agreed with `positions`, where they came before 99:59.
+- **Changes that shouldn't matter.** Shifting every time of day, even past midnight, only shifted the report. Shuffling the hills, stretches and water tables, adding a flat hill, and crowding the bridge with water tables changed no score.
+- **The command line:** odd values of `--at`, `--plan` and `--seed`, repeated options, swapped files, a folder, and the program's own output as its input.
+- **What other programs write:** 35 entry lists with lone CRs, byte-order marks, semicolons, a second header, or bibs that look like formulas, and about 70 race files with exponents, extra decimals, nulls, repeated keys or invisible names. None was misread, apart from item 2 below. As a guard for spreadsheets, `positions` prints the bib `-A` as `'-A`, which README.md doesn't mention.
+- **Other large shapes:** 16,000 columns, notes of 200 lines in every row, 42,196 water tables, 42,195 roads, and the big city with wild fades or with one time for everyone. Nothing took a second.
+
+### For the owner to decide
+These are in addition to the five above. README.md or NOTES.md allows each, but each could hurt a user.
+
+1. **Sorting the entry list can change the recommended plan.** Equal times cross the line in the list's order, as NOTES.md says. That matters when entrants give round times, and the list is sorted by fade. Round the sample's times to the nearest quarter hour, and compare both orders under demo/cutoffs.json:
+
+       tmp/marathon sample | awk -F, 'NR > 1 { split($2, t, ":")
+         m = int((t[1] * 3600 + t[2] * 60 + t[3]) / 900 + 0.5) * 15
+         printf "%s,%d:%02d,%s\n", $1, m / 60, m % 60, $3 }' > tmp/rows
+       (echo bib,finish,fade; cat tmp/rows) > tmp/by-bib.csv
+       (echo bib,finish,fade; sort -s -t, -k3,3n tmp/rows) > tmp/by-fade.csv
+
+   | Order | three-waves | five-waves | Peak of five-waves | Recommended |
+   |-|-|-|-|-|
+   | By bib | 127,221 | 58,957 | 0.89 | five-waves |
+   | By fade | 672,929 | 693,680 | 13.68 | three-waves |
+
+   With times rounded to five minutes, five-waves wins in both orders, but scores 6,866 or 208,371. With times to the second, it's 5,676 or 5,712. README.md doesn't say that the order matters. Should the same runners get the same answer in any order?
+2. **A time in minutes and seconds is read as hours, and a plan that breaks a permit can then be recommended.** README.md asks for H:MM or H:MM:SS, but a 10 km list usually has `35:30` beside `1:05:00`. Take those two runners, and this race:
+
+       {"name": "Ten", "length": 10000, "stretches": [], "time_limit": "1:30",
+        "roads": [{"name": "Quay", "from": 8000, "to": 10000, "sidewalk": true,
+          "permit_from": "08:45", "permit_until": "10:00"}],
+        "cutoffs": [{"name": "End", "at": 10000, "after_last_start": "1:30"}],
+        "plans": [{"name": "a", "runners_per_minute": 60, "waves": [{"gun": "08:00"}]}]}
+
+   The winner is taken for a walker of 35 hours, and is moved to the sidewalk. So Quay closes at 08:51, and the plan is recommended. The only hint is a last finish of 43:31. With `0:35:30`, Quay must close at 08:28, and the plan is ruled out. Should a time so far over the time limit be refused, or get a warning?
