@@ -244,6 +244,18 @@ test "a fade column under another heading is refused" with scenarios {
   })
 }
 
+test "a list separated by semicolons is told that it has no bib column" with scenarios {
+  (header, row) = each(("bib;finish", "1;0:10"), ("bib;finish;fade", "1;0:10;5"))
+  with_tool(() => {
+    write_small_race([("all", `{"gun": "08:00"}`)])
+    write_file("runners", "{header}\n{row}\n")
+    expect_all_refuse(
+      ["all"],
+      "runners: bib: there's no column with this name (no field matches '{header}'), on line 2",
+    )
+  })
+}
+
 test "beside a fade column, another heading with that word is ignored" with scenarios {
   with_tool(() => {
     write_small_race([("all", `{"gun": "08:00"}`)])
