@@ -87,6 +87,26 @@ test "the default fade is only given if no heading has that word" (others: u8, h
   }
 }
 
+// Each list is refused as it would be if its headings had another word in place of "fade".
+test "a list that lacks a bib or a finish column isn't blamed for its fade heading" (rows: u8) {
+  separator = sim.one_of([",", ",", ";", "\t", "|", " "])
+  var columns: List<(Str, Str)> = [(sim.one_of(["fade %", "my fade", "fades"]), "5")]
+  for column in [(" Bib", "1"), ("FINISH", "3:00"), ("bibs", "1"), ("x", ""), ("x", "")] {
+    if Sim.below(2) == 0 { columns.insert(Sim.below(columns.size + 1), column) }
+  }
+
+  headings = columns.map(column => column.0)
+  if separator == "," and headings.has(" Bib") and headings.has("FINISH") { return }
+
+  row = columns.map(column => column.1).join(separator)
+  text = "{headings.join(separator)}\n" + "{row}\n".repeat(rows % 2)
+  message =
+    refusal_by(() => _ = runners.parse(text.replace("fade", "wilt"))).replace("wilt", "fade")
+  expect message != "accepted"
+  expect refusal_by(() => _ = runners.parse(text)) == message
+  expect refusal_by(() => _ = parse(text)) == message
+}
+
 fn refusal_by<E: Shown>(reading: fn() fails E) -> Text {
   reading() catch e { return "{e}" }
   "accepted"
