@@ -21,7 +21,7 @@
 - A wave crosses the start line fastest first, and equal times go in the entry list's order.
 - A wave waits for one with an earlier gun to clear the line.
 - When guns are too far apart, the message gives the earliest and the latest, each with the first listed plan that has it.
-- A heading may be in capitals, and have spaces around it. When a list is refused for a heading that contains "fade", the message gives the first one as it was written.
+- A heading may be in capitals, and have spaces around it. When a list is refused for a heading that contains "fade", the message gives the first one as it was written. A list that lacks a `bib` or a `finish` column is never refused for that.
 - A runner is waiting up to and including the second that they start, and has finished from the second that they finish.
 - A stretch or a road includes its `from` meter, and not its `to`.
 - Water tables and roads miss nobody, even between the minutes.

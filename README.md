@@ -26,7 +26,7 @@ Two more commands print CSV about one plan: its figures for each minute, and eve
 If every plan is ruled out, none is recommended and the exit code is 1. It's 2 for bad input, and 3 if output was lost. A closed pipe, as with `| head`, ends the program with 141.
 
 ## Input
-**The runners** are a CSV file in UTF-8. `finish` is the expected time from line to line, as H:MM or H:MM:SS. `fade` is the percentage of their opening speed that the runner has lost by the finish, from 0 to 99. It's 10 if the cell is empty or the column is missing. Other columns are ignored. But a list with no `fade` column is refused if another heading contains "fade", in capitals or not, as `fade %` does.
+**The runners** are a CSV file in UTF-8. `finish` is the expected time from line to line, as H:MM or H:MM:SS. `fade` is the percentage of their opening speed that the runner has lost by the finish, from 0 to 99. It's 10 if the cell is empty or the column is missing. Other columns are ignored. But a list that has `bib` and `finish` columns and no `fade` column is refused if another heading contains "fade", in capitals or not, as `fade %` does.
 
     bib,finish,fade
     101,3:12:30,6

@@ -33,8 +33,10 @@ pub EntryError is Shown {
 pub fn column_name(heading: Str) -> Text { heading.trim().lower_ascii() }
 
 // Without this, a column such as `fade %` would be ignored, and everyone would get the default.
+// A list without its bibs or its finishes has a worse fault, which reading its rows will find.
 pub fn check_fade_heading(headings: [Text]) {
-  if headings.any(heading => column_name(heading) == "fade") { return }
+  names = headings.map(column_name)
+  if names.has("fade") or not names.has("bib") or not names.has("finish") { return }
   near = headings.first_where(heading => column_name(heading).contains("fade")) else return
   fail EntryError.misnamed_fade(near)
 }
