@@ -692,3 +692,47 @@ test "an announced plan's name can't add a line to the report" with scenarios {
     expect verdicts.size == 1 and verdicts[0].starts_with("Recommended: split (instead of x")
   })
 }
+
+// A flat 10,000 m, with one plan whose waves are as JSON has them.
+fn write_ten(fields: [Str], waves: Str = `{"gun": "08:00"}`) {
+  write_race([
+    `"name": "Ten", "length": 10000, "stretches": []`,
+    fields.join(", "),
+    "\"plans\": [\{\"name\": \"a\", \"runners_per_minute\": 60, \"waves\": [{waves}]}]",
+  ])
+}
+
+const write_it_in_full = "must be a finish time such as 3:45 or 3:45:30. "
+  + "From 13:00 up, write hours, minutes and seconds, as in 0:35:30 or 13:00:00"
+
+test "a finish of 35:30 is refused, and as 0:35:30 it rules the plan out" with scenarios {
+  with_tool(() => {
+    write_ten([
+      `"roads": [{"name": "Quay", "from": 8000, "to": 10000, "sidewalk": true`,
+      `"permit_from": "08:45", "permit_until": "10:00"}], "time_limit": "1:30"`,
+      `"cutoffs": [{"name": "End", "at": 10000, "after_last_start": "1:30"}]`,
+    ])
+    write_file("runners", "bib,finish\n1,35:30\n2,1:05:00\n")
+    expect_all_refuse(["a"], "runners: finish: {write_it_in_full}, on line 2")
+
+    write_file("runners", "bib,finish\n1,0:35:30\n2,1:05:00\n")
+    result = run_command("compare race runners")
+    expect result.exit_code == 1
+    expect result.stdout.contains("Quay must close at 08:28, and its permit begins at 08:45.")
+  })
+}
+
+test "a wave's limit or the time limit is refused if it may be minutes and seconds" with scenarios {
+  time = each("13:00", "105:30")
+  with_tool(() => {
+    write_file("runners", "bib,finish\n1,0:35:30\n2,1:05:00\n")
+    write_ten(
+      [`"roads": []`],
+      `{"gun": "08:00", "under": "?"}, {"gun": "08:10"}`.replace("?", time),
+    )
+    expect_all_refuse(["a"], "race: \"plans[0].waves[0].under\": {write_it_in_full}")
+
+    write_ten([`"roads": []`, "\"time_limit\": \"{time}\""])
+    expect_all_refuse(["a"], "race: \"time_limit\": {write_it_in_full}")
+  })
+}
