@@ -2,7 +2,7 @@
 // it.
 import csv
 import ./runners { Fade, Runner, default_fade }
-import ./times { FinishTime, hundred_hours, sixtieths, small_number, spelled_seconds }
+import ./times { FinishTime, hundred_hours, sixtieths, small_number, spelled_finish }
 
 // A runner's expected time and fade, in four bytes.
 pub type Forecast { bits: u32 } where 128 <= bits < hundred_hours * 128 and bits % 128 <= 99
@@ -126,7 +126,7 @@ inline fn read_small(cell: [u8]) -> Fade? {
 
 // `FinishTime.read` is proved to read the same times.
 inline fn read_finish(cell: [u8]) -> Int? {
-  claim (result else 0) == max(spelled_seconds(cell), 0) and result != 0
+  claim (result else 0) == max(spelled_finish(cell), 0) and result != 0
 
   if cell.size is not 4 | 5 | 7 | 8 { return none }
   colon = if cell.size is 4 | 7 { 1 } else { 2 }

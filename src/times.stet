@@ -37,6 +37,17 @@ pub spec fn spelled_seconds(text: [u8]) -> Int {
   if hours < 0 or minutes < 0 or seconds < 0 { -1 } else { hours * 3600 + minutes * 60 + seconds }
 }
 
+// The same for a finish time, which is never zero. With one colon and 13 or more before it, the
+// text may well be minutes and seconds, so it spells none.
+pub spec fn spelled_finish(text: [u8]) -> Int {
+  seconds = spelled_seconds(text)
+  if seconds <= 0 or text.size < 7 and small_number(text[..text.size % 3]) >= 13 {
+    -1
+  } else {
+    seconds
+  }
+}
+
 // Reads H:MM or H:MM:SS, and returns the seconds.
 fn read_seconds(text: Str) -> Int? {
   claim if spelled_seconds(text) >= 0 { result == spelled_seconds(text) }
@@ -128,9 +139,12 @@ pub FinishTime is FromText {
   misfit = "must be a finish time such as 3:45 or 3:45:30"
 
   fn read(text: Str) -> FinishTime? {
-    claim if spelled_seconds(text) > 0 {
-      result is some(time) and time.seconds == spelled_seconds(text)
+    claim if spelled_finish(text) > 0 {
+      result is some(time) and time.seconds == spelled_finish(text)
     }
+
+    // Nobody is taken to need 13 hours or more, unless their time has all three parts.
+    claim if result is some(time) and time.seconds >= 13 * 3600 { text.bytes.parts(':').size == 3 }
 
     seconds = try read_seconds(text)
     if seconds > 0 { FinishTime { seconds } } else { none }
