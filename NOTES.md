@@ -16,6 +16,7 @@
 10. Without cut-offs, `time_limit` and `sidewalk` change no answer, and cost no time.
 11. The recommended plan never scores more than `change_margin` above the one that would be recommended with nothing announced.
 12. `announced` and `change_margin` change only which plan is recommended, on the last line of `compare`'s report. A race without them gets the usual choice.
+13. No `finish`, `under` or `time_limit` is read as 13 hours or more unless it's written with hours, minutes and seconds.
 
 ## Other rules
 - A wave crosses the start line fastest first, and equal times go in the entry list's order.

@@ -26,7 +26,7 @@ Two more commands print CSV about one plan: its figures for each minute, and eve
 If every plan is ruled out, none is recommended and the exit code is 1. It's 2 for bad input, and 3 if output was lost. A closed pipe, as with `| head`, ends the program with 141.
 
 ## Input
-**The runners** are a CSV file in UTF-8. `finish` is the expected time from line to line, as H:MM or H:MM:SS. `fade` is the percentage of their opening speed that the runner has lost by the finish, from 0 to 99. It's 10 if the cell is empty or the column is missing. Other columns are ignored. But a list that has `bib` and `finish` columns and no `fade` column is refused if another heading contains "fade", in capitals or not, as `fade %` does.
+**The runners** are a CSV file in UTF-8. `finish` is the expected time from line to line, as H:MM or H:MM:SS. H:MM only goes up to `12:59`. From `13:00` up it may be minutes and seconds, and is refused, so write `0:35:30` or `35:30:00`. `fade` is the percentage of their opening speed that the runner has lost by the finish, from 0 to 99. It's 10 if the cell is empty or the column is missing. Other columns are ignored. But a list that has `bib` and `finish` columns and no `fade` column is refused if another heading contains "fade", in capitals or not, as `fade %` does.
 
     bib,finish,fade
     101,3:12:30,6
@@ -48,7 +48,7 @@ If every plan is ruled out, none is recommended and the exit code is 1. It's 2 f
 | `announced` | Optional. The exact name of the plan whose start times have gone out to the runners. |
 | `change_margin` | A whole number of excess runner-minutes, from 0 up, or 0 if it's left out. It's refused without `announced`. |
 
-Waves are listed fastest first. Each has a `gun` time, and takes the remaining runners who expect to finish `under` a time. The last has no `under`, and takes the rest.
+Waves are listed fastest first. Each has a `gun` time, and takes the remaining runners who expect to finish `under` a time, which is written like `finish`. The last has no `under`, and takes the rest.
 
 A race file is refused if its earliest and latest guns are more than 10 hours apart. Every gun of every plan counts, even if its wave takes nobody. Within the 10 hours, guns may fire in any order. So a time that's miswritten but leaves the guns within 10 hours isn't caught, and the times of permits and cut-offs aren't checked this way.
 

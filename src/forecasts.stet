@@ -2,7 +2,9 @@
 // it.
 import csv
 import ./runners { Fade, Runner, default_fade }
-import ./times { FinishTime, hundred_hours, sixtieths, small_number, spelled_finish }
+import ./times {
+  FinishTime, hundred_hours, sixtieths, small_number, spelled_finish, thirteen_hours,
+}
 
 // A runner's expected time and fade, in four bytes.
 pub type Forecast { bits: u32 } where 128 <= bits < hundred_hours * 128 and bits % 128 <= 99
@@ -132,6 +134,7 @@ inline fn read_finish(cell: [u8]) -> Int? {
   colon = if cell.size is 4 | 7 { 1 } else { 2 }
   var seconds = (try read_small(cell[..colon])) * 3600 + (try read_sixtieths(cell[colon..])) * 60
   if cell.size >= 7 { seconds += try read_sixtieths(cell[colon + 3..]) }
+  if seconds >= thirteen_hours and cell.size < 7 { return none }
   if seconds > 0 { seconds } else { none }
 }
 

@@ -11,7 +11,7 @@ test "the usual lists are read without the plain version" {
   text = each(
     sample.entry_list(300, 1),
     "\u{feff}Name, Fade ,Finish,Bib\r\n\"Doe, \"\"A\"\"\nnn\",25, 3:00 ,A1\r\n\r\nBo,,14:00:01,7",
-    "\"bib\",\"finish\"\n\"é\",\"99:59\"\n\n",
+    "\"bib\",\"finish\"\n\"é\",\"12:59\"\n2,99:59:00\n\n",
   )
   expect parse_usual(text) == plain_parse(text)
 }
@@ -148,6 +148,7 @@ test "what the quick reader leaves alone is still read, or refused" {
     "bib,finish\n ,3:00\n",
     "bib,finish\n1,0:00:00\n",
     "bib,finish\n1,3:60\n",
+    "bib,finish\n1,13:00\n",
     "bib,finish\n1,3.00\n",
     "bib,finish,fade\n1,3:00,100\n",
   )

@@ -28,7 +28,8 @@ test "a mistake is reported with its line" {
   expect refusal(each("", "bib,finish\n")) == "there are no runners"
   expect refusal("bib,finish\nA,3:00\nA,4:00\n") == "bib: A is listed twice, on line 3"
   expect refusal("bib,finish\n1,soon\n")
-    == "finish: must be a finish time such as 3:45 or 3:45:30, on line 2"
+    == "finish: must be a finish time such as 3:45 or 3:45:30. "
+      + "From 13:00 up, write hours, minutes and seconds, as in 0:35:30 or 13:00:00, on line 2"
   expect refusal("bib,finish,fade\n1,3:00,100\n") == "fade: must be 0 to 99, on line 2"
   expect refusal("bib,finish\n,3:00\n") == "bib: can't be blank, on line 2"
   expect refusal("\u{feff}\n\"a\nb\",bib,finish,\"a\nb\"\n,,3:00,\n")

@@ -126,6 +126,9 @@ pub Delay is FromText {
   }
 }
 
+// A finish time this long has to be written with its seconds, since 13:00 may be a 5 km's minutes.
+pub const thirteen_hours = 13 * 3600
+
 // How long a runner takes from the start line to the finish line.
 pub data FinishTime { seconds: Int where 0 < it < hundred_hours }
 
@@ -136,7 +139,8 @@ pub FinishTime is Shown {
 }
 
 pub FinishTime is FromText {
-  misfit = "must be a finish time such as 3:45 or 3:45:30"
+  misfit = "must be a finish time such as 3:45 or 3:45:30. "
+    + "From 13:00 up, write hours, minutes and seconds, as in 0:35:30 or 13:00:00"
 
   fn read(text: Str) -> FinishTime? {
     claim if spelled_finish(text) > 0 {
@@ -147,6 +151,7 @@ pub FinishTime is FromText {
     claim if result is some(time) and time.seconds >= 13 * 3600 { text.bytes.parts(':').size == 3 }
 
     seconds = try read_seconds(text)
+    if seconds >= thirteen_hours and text.size < "H:MM:SS".size { return none }
     if seconds > 0 { FinishTime { seconds } } else { none }
   }
 }

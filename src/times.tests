@@ -7,6 +7,19 @@ expect FinishTime.read("3:45") == FinishTime { seconds: 13_500 }
 expect FinishTime.read("99:59:59") == FinishTime { seconds: 359_999 }
 expect FinishTime.read("0:00:00") is none
 
+test "a finish time needs its seconds from 13 hours up, and no other time does" {
+  for hours in 0..100 {
+    for minutes in [1, 59] {
+      (text, total) = ("{hours}:{minutes.zero_pad(2)}", hours * 60 + minutes)
+      time = FinishTime { seconds: total * 60 }
+      expect FinishTime.read(text) == if hours <= 12 { some(time) } else { none }
+      expect FinishTime.read("{text}:00") == time
+      expect Minute.read(text) == Minute(total)
+      expect Delay.read(text) == Delay { minutes: total }
+    }
+  }
+}
+
 expect Delay.read("0:00") == Delay { minutes: 0 }
 expect Delay.read("99:59") == Delay { minutes: 5999 }
 expect Delay.read("0:50:00") is none

@@ -4,7 +4,7 @@
 set -eu
 awk 'BEGIN {
   print "bib,finish,fade"
-  for (i = 0; i < 4097; i++) { quarters = 1 + i % 396; printf "%d,%d:%02d,0\n", i, quarters / 4, quarters % 4 * 15 }
+  for (i = 0; i < 4097; i++) { quarters = 1 + i % 396; printf "%d,%d:%02d:00,0\n", i, quarters / 4, quarters % 4 * 15 }
 }' > runners.csv
 
 # Every other 12 m is a stretch with no comfortable room, so the score counts each runner on one.
