@@ -736,3 +736,55 @@ test "a wave's limit or the time limit is refused if it may be minutes and secon
     expect_all_refuse(["a"], "race: \"time_limit\": {write_it_in_full}")
   })
 }
+
+test "a pacer who's exactly at a cut-off isn't moved, and has left the road" with scenarios {
+  with_tool(() => {
+    write_even_runners(["1:40"])
+    write_ten([
+      `"roads": [{"name": "Quay", "from": 4050, "to": 5000, "permit_until": "08:50"}]`,
+      `"time_limit": "1:40", "cutoffs": [{"name": "Half", "at": 5000, "after_last_start": "0:50"}]`,
+    ])
+    expect run_command("positions race runners --plan a --at 08:50")
+      == CommandResult { stdout: "bib,state,meter,moved_by\nA,running,5000,\n" }
+    expect run_command("compare race runners") == CommandResult {
+      stdout: """
+        Ten: 1 runner over 10,000 m
+
+        Roads close and reopen            a
+        Quay                    08:40-08:50
+
+        Moved to the sidewalk           a
+        Half                   0 at 08:50
+
+        Plan  Excess runner-minutes  Peak per m²  Last finish  Moved  Permits  Time limit
+        a                         0         0.00        09:40      0  kept     kept
+
+        Recommended: a
+
+        """,
+    }
+  })
+}
+
+test "a runner who's exactly on a meter is shown there, with a hill, a fade or a long time"
+    with scenarios {
+  (course, rows, at, places) = each(
+    (
+      `"length": 1567, "hills": [{"from": 0, "to": 100, "grade": 10}]`,
+      "1,0:10,0\n2,0:10,40\n3,0:20,0\n",
+      "08:05",
+      "1,running,767\n2,running,867\n3,running,367\n",
+    ),
+    (`"length": 7790`, "1,12:59,0\n2,13:00:00,0\n", "14:30", "1,running,3900\n2,running,3895\n"),
+  )
+  with_tool(() => {
+    write_file("runners", "bib,finish,fade\n{rows}")
+    write_race([
+      `"name": "Short", "stretches": [], "roads": []`,
+      course,
+      `"plans": [{"name": "a", "runners_per_minute": 1000, "waves": [{"gun": "08:00"}]}]`,
+    ])
+    expect run_command("positions race runners --plan a --at {at}")
+      == CommandResult { stdout: "bib,state,meter\n{places}" }
+  })
+}
