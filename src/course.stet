@@ -8,6 +8,9 @@
 pub const max_length = 1_000_000
 pub const max_steps = 1 << 24
 
+// Up to this length, nobody is placed short of a meter that they've reached.
+pub const max_exact_length = 100_000
+
 // A distance from the start line.
 pub type Meter = Int where 0 <= it <= max_length
 pub type Length = Int where 1 <= it <= max_length
@@ -28,6 +31,17 @@ type Cost = Int where step_cost <= it <= 9 * step_cost
 fn cost_of_meter(grade: Grade) -> Cost {
   tenths = grade.units
   flat_cost + if tenths >= 0 { 33 * tenths } else { 18 * max(tenths, -100) }
+}
+
+// The cost of the course from `meter` to its finish.
+pub spec fn cost_from(meter: Int, length: Int, hills: [Hill]) -> Int {
+  if meter >= length { 0 } else { cost_at(meter, hills) + cost_from(meter + 1, length, hills) }
+}
+
+spec fn cost_at(meter: Int, hills: [Hill]) -> Int {
+  hill = hills.last() else return flat_cost
+  if hill.from <= meter < hill.to { return cost_of_meter(hill.grade) }
+  cost_at(meter, hills[..hills.size - 1])
 }
 
 // The whole meters that a runner has covered, or `behind_line`. It's the course's length once

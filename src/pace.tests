@@ -1,5 +1,5 @@
 import sim
-import ./course { Grade, Hill, max_length }
+import ./course { Grade, Hill, Percent, max_length }
 import ./runners { Fade }
 import ./times { FinishTime }
 
@@ -56,6 +56,48 @@ test "a position on a marathon is within a meter of the exact formula's" (
 
     // Dropping the fraction loses up to a meter, and F32 up to 5 cm.
     expect (F64(pace.position(course, i32(now))) - exact).abs() <= 1.05
+  }
+}
+
+// Hills over some or all of the course, each as its meters and its cost in 10,000ths of a flat one.
+fn any_slopes(length: Int) -> (List<Hill>, List<(Int, Int)>) {
+  var hills = List<Hill>(), slopes = List<(Int, Int)>(), from = 0
+  while from < length {
+    to = min(length, from + 1 + Sim.below(sim.one_of([10, length, 10 * length])))
+    tenths = sim.one_of([0, -100, 1000, 1000, Sim.below(2001) - 1000])
+    hills.push(Hill { from, to, grade: Percent.units(tenths) })
+    slopes.push((to - from, 10_000 + max(33 * tenths, 0) - 18 * (-tenths).clamp(0, 100)))
+    from = to
+  }
+
+  (hills, slopes)
+}
+
+// The whole meters that the model gives, worked forward from the start with no rounding.
+fn exact_meter(slopes: [(Int, Int)], seconds: Int, fade: Fade, elapsed: Int) -> Int {
+  whole = i128(slopes.sum(((meters, cost)) => meters * cost))
+  made = whole * elapsed * (200 * seconds - fade * elapsed) / ((200 - fade) * seconds * seconds)
+  var effort = Int(made), covered = 0
+  for (meters, cost) in slopes {
+    if effort < meters * cost { return covered + effort / cost }
+    (effort, covered) = (effort - meters * cost, covered + meters)
+  }
+
+  covered
+}
+
+// Round figures put a runner exactly on a meter, and long, steep courses have the most rounding.
+test "up to 100 km, a runner is on the exact formula's meter or the next" (_run: u8) {
+  set_time_limit(120s)
+  length = sim.one_of([1000, 10_000, 100_000, 1 + Sim.below(sim.one_of([50, 100_000]))])
+  (hills, slopes) = any_slopes(length)
+  course = Course.new(length, hills)
+  for _ in 0..200 {
+    seconds = sim.one_of([600 * (1 + Sim.below(599)), 1 + Sim.below(359_999)])
+    fade = sim.one_of([0, 40, 99, Sim.below(100)])
+    now = max(1, sim.one_of([seconds * Sim.below(11) / 10, Sim.below(seconds), Sim.below(9)]))
+    exact = exact_meter(slopes, seconds, fade, min(now, seconds))
+    expect exact <= pace_of(course, seconds, fade).position(course, i32(now)) <= exact + 1
   }
 }
 

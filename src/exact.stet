@@ -1,0 +1,36 @@
+// The pace formula with no rounding, and how near the plain position keeps to it.
+//
+// Nothing here runs.
+import ./course { Course, Hill, Length, cost_from, max_exact_length }
+import ./pace { Pace }
+import ./runners { Runner }
+import ./times { Second, hundred_hours }
+
+// Whether a runner is at `meter` or beyond it, `elapsed` seconds after their start.
+//
+// Their effort falls steadily by the share f. So after the share t of their time, they've made
+// (t - f t² / 2) / (1 - f / 2) of the whole effort.
+spec fn has_reached(runner: Runner, elapsed: Int, meter: Int, length: Int, hills: [Hill]) -> Bool {
+  (seconds, fade) = (runner.finish.seconds, runner.fade)
+  whole = cost_from(0, length, hills)
+  elapsed >= seconds
+    or whole * (elapsed * (200 * seconds - fade * elapsed))
+      >= (whole - cost_from(meter, length, hills)) * ((200 - fade) * seconds * seconds)
+}
+
+// Nobody is placed short of a meter that they've reached, or more than a meter ahead.
+pub proof fn is_never_short(
+  length: Length,
+  hills: [Hill],
+  runner: Runner,
+  start: Second,
+  now: Second,
+  meter: Int,
+) {
+  require length <= max_exact_length, 0 < meter <= length, start < hundred_hours, start < now
+  claim if Course.new(length, hills) returns course {
+    is_shown_there = Pace.new(course, runner, start).position(course, now) >= meter
+    (is_shown_there or not has_reached(runner, now - start, meter, length, hills))
+      and (not is_shown_there or has_reached(runner, now - start, meter - 1, length, hills))
+  }
+}
