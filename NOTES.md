@@ -17,6 +17,7 @@
 11. The recommended plan never scores more than `change_margin` above the one that would be recommended with nothing announced.
 12. `announced` and `change_margin` change only which plan is recommended, on the last line of `compare`'s report. A race without them gets the usual choice.
 13. No `finish`, `under` or `time_limit` is read as 13 hours or more unless it's written with hours, minutes and seconds.
+14. On a course of up to 100 km, nobody is placed short of a whole meter that the exact formula says they've reached, or more than a meter ahead. So a cut-off never moves a runner who has reached its meter by its minute.
 
 ## Other rules
 - A wave crosses the start line fastest first, and equal times go in the entry list's order.

@@ -9,9 +9,9 @@
 That works out about 90 million positions, in about 0.02 s. After tables for the stretches, water tables and roads, the report ends:
 
     Plan          Excess runner-minutes  Peak per m²  Last finish  Permits
-    mass-start                  167,740         1.17        16:16  kept
-    three-waves                  46,463         0.82        16:53  kept
-    five-waves                    5,676         0.66        17:12  BROKEN
+    mass-start                  167,734         1.17        16:16  kept
+    three-waves                  46,464         0.82        16:53  kept
+    five-waves                    5,671         0.66        17:12  BROKEN
     slow-trickle                      0         0.41        18:03  BROKEN
 
     five-waves is ruled out: Park Drive reopens at 17:42, and its permit ends at 17:30.
@@ -76,9 +76,9 @@ The report now ends:
     Finish                 89 at 15:27  86 at 16:04  86 at 16:23    0 at 17:14
 
     Plan          Excess runner-minutes  Peak per m²  Last finish  Moved  Permits  Time limit
-    mass-start                  167,740         1.17        17:57     89  kept     kept
-    three-waves                  46,463         0.82        18:34     86  kept     kept
-    five-waves                    5,676         0.66        18:53     87  kept     kept
+    mass-start                  167,734         1.17        17:57     89  kept     kept
+    three-waves                  46,464         0.82        18:34     86  kept     kept
+    five-waves                    5,671         0.66        18:53     87  kept     kept
     slow-trickle                      0         0.41        19:44    743  BROKEN   BROKEN
 
     ...
@@ -101,11 +101,11 @@ Two similar plans can trade places each time the entry list changes. Once the st
 
 `compare` makes its usual choice, and changes to it only if its score is lower than the announced plan's by more than the margin. Saving exactly the margin isn't enough, and nor is winning a tie. The report's last line says which happened, and nothing else that any command prints is affected.
 
-With those two lines in the example of cut-offs above, five-waves saves 40,787, so the report ends:
+With those two lines in the example of cut-offs above, five-waves saves 40,793, so the report ends:
 
     Recommended: five-waves (instead of three-waves)
 
-With a margin of 40787 or more, it stays. The line is the same when the announced plan is the usual choice too:
+With a margin of 40793 or more, it stays. The line is the same when the announced plan is the usual choice too:
 
     Recommended: three-waves (as announced)
 
@@ -114,6 +114,7 @@ With a margin of 40787 or more, it stays. The line is the same when the announce
 ## The model
 - **Pace.** A runner's effort falls steadily with time, by their fade, and they finish in exactly their expected time. Runners don't affect one another, so a high density shows where a jam would form, and not how it would spread.
 - **Slope.** Each 1% uphill makes a meter take 3.3% more effort. Each 1% downhill saves 1.8%, down to -10%. That's a coaches' rule of thumb, and wasn't fitted to any race.
+- **Whole meters.** On a course of up to 100 km, nobody is placed short of a whole meter that the exact formula says they've reached, so a runner who's exactly at a cut-off is safe. They may be placed up to a meter ahead. On a longer course, they're within about a meter either way.
 - **Crowding.** Each stretch is cut evenly into blocks of at most 50 m. Every minute, the runners that a block has no comfortable room for are added to the plan's *excess runner-minutes*. The lowest total wins, so a long, mild squeeze can score worse than a short, severe one. Nothing is counted between the minutes, so a wave that takes less than a minute to pass a short stretch can be missed there altogether.
 
 ## Speed

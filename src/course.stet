@@ -52,7 +52,7 @@ pub const behind_line = -1
 
 pub type Course {
   pub readonly length: Length,
-  // The effort of the whole course.
+  // The effort of the whole course, less any head start.
   pub readonly steps: F64,
   // A runner's position, by the step that they're on, counting back from the finish. The first
   // entry is for those who have finished, and the last for those who are waiting.
@@ -73,6 +73,11 @@ pub spec fn is_descending(positions: [Position]) -> Bool {
   }
 }
 
+// The pace formula rounds at most six times in F32, each by one part in 2^24. Taking a little more
+// than that off the effort means that a runner always has fewer steps left than they should, as the
+// table needs of one who's exactly on a meter. On a longer course it could put them meters ahead.
+const head_start = 3.6e-7
+
 // The hills have to lie within the course, which is flat everywhere else.
 pub fn Course.new(length: Length, hills: [Hill]) -> Course {
   claim result.length == length
@@ -91,5 +96,6 @@ pub fn Course.new(length: Length, hills: [Hill]) -> Course {
   }
 
   position_at.push(behind_line)
-  Course { length, steps: F64(cost_to_finish) / F64(step_cost), position_at }
+  share = if length <= max_exact_length { 1.0 - head_start } else { 1.0 }
+  Course { length, steps: F64(cost_to_finish) / F64(step_cost) * share, position_at }
 }

@@ -104,19 +104,20 @@ fn kilometer_with(take road: Road) -> Race {
   Race { name: "Dash", length: 1000, stretches: [], roads: [road], plans: [plan] }
 }
 
-// At 0:05 this runner has exactly 1,000 steps left, which is the far end of meter 499.
+// At 0:05 a runner of 601 seconds is on meter 499, and one of 600 has just reached 500.
 test "a runner on a road's last meter as its permit ends rules the plan out" {
-  (permit_until, recommended) = each((5, none), (6, some(0)))
+  (seconds, permit_until, reopens, recommended) =
+    each((601, 5, 6, none), (601, 6, 6, some(0)), (600, 5, 5, some(0)))
   race = kilometer_with(Road { name: "Road", from: 0, to: 500, permit_until: Minute(permit_until) })
-  comparison = compare(race, of_runners(even_runners([600])))
-  expect comparison.outcomes[0].closures == [Closure { closes: 0, reopens: 6 }]
+  comparison = compare(race, of_runners(even_runners([seconds])))
+  expect comparison.outcomes[0].closures == [Closure { closes: 0, reopens: Minute(reopens) }]
   expect comparison.recommended == recommended
 }
 
 test "a road needn't close for a runner who's on the meter before it" {
-  (from, closes) = each((499, 4), (500, 5))
+  (seconds, from, closes) = each((601, 499, 4), (601, 500, 5), (600, 500, 4), (600, 501, 5))
   race = kilometer_with(Road { name: "Road", from, to: 600, permit_from: 5, permit_until: 60 })
-  outcome = compare(race, of_runners(even_runners([600]))).outcomes[0]
+  outcome = compare(race, of_runners(even_runners([seconds]))).outcomes[0]
   expect outcome.closures[0].closes == Minute(closes)
   expect outcome.keeps_permits == (closes == 5)
 }

@@ -23,7 +23,10 @@ test "a runner who loses half their speed covers 7/12 of the course in half the 
 test "a runner is slower on a climb" {
   // The first kilometer is worth 1,330 flat meters, and the runner does one of those a second.
   course = Course.new(2000, [Hill { from: 0, to: 1000, grade: 10 }])
-  expect pace_of(course, 2330, 0).position(course, 1000) == 751
+  expect pace_of(course, 2330, 0).position(course, 999) == 751
+
+  // This is 751.88 m, which is less than a step from the next meter.
+  expect pace_of(course, 2330, 0).position(course, 1000) == 752
 }
 
 // The model as README.md words it, worked forward from the start in F64 and with no table.

@@ -14,6 +14,6 @@ check() {
 }
 
 check three-waves 500 'five-waves (instead of three-waves)'
-check three-waves 40786 'five-waves (instead of three-waves)'
-check three-waves 40787 'three-waves (as announced)'
+check three-waves 40792 'five-waves (instead of three-waves)'
+check three-waves 40793 'three-waves (as announced)'
 check slow-trickle 9223372036854775807 'five-waves (instead of slow-trickle)'

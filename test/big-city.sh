@@ -6,5 +6,5 @@ awk -f "$(dirname "$0")/../demo/city-race.awk" > race.json
 "$PROGRAM" compare race.json runners.csv > report
 grep -qx 'Recommended: plan-158' report
 
-# This is the report that came of following each plan's Timeline, before any tuning.
-test "$(cksum < report)" = "1419809012 614500"
+# This is the report that comes of following each plan's Timeline, as `plain_compare` does.
+test "$(cksum < report)" = "1035059754 614500"

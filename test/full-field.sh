@@ -21,7 +21,7 @@ awk -F, '
 ' timeline.csv
 
 # Here everyone starts with the gun, and the first 10 km are worth 11,650 flat meters. Each runner
-# has to be within a meter of the exact formula, and never behind where they were.
+# has to be on the exact formula's meter or the next, and never behind where they were.
 cat > climb.json <<JSON
 {"name": "Climb", "hills": [{"from": 0, "to": 10000, "grade": 5}], "stretches": [], "roads": [],
  "plans": [{"name": "all", "runners_per_minute": 9999999, "waves": [{"gun": "00:00"}]}]}
@@ -38,7 +38,7 @@ awk -F, '
     if (share > 1) share = 1
     effort = 43845 * (share - fade * share * share / 2) / (1 - fade / 2)
     exact = effort < 11650 ? effort / 1.165 : effort - 1650
-    if (meter > exact + 1.05 || meter < exact - 1.05 || meter < previous[bib]) {
+    if (meter > exact + 1 || meter < int(exact) || meter < previous[bib]) {
       print "misplaced, as the formula gives " exact ": " $0; bad = 1
     }
     previous[bib] = meter
