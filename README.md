@@ -129,7 +129,7 @@ Cut-offs are applied to the same packs (src/stragglers.stet). Six of them add ab
 ## What's proved, and what's tested
 The proofs begin with the race and the runners as they were read, and end with the figures before they're printed. They say what's true whenever the program gives an answer.
 
-Wherever they speak of a runner's place, they mean the *plain position*: the whole meter that `Pace.position` works out, one runner at a time. Every command shares its formula for pace and its table of the hills, so the proofs wouldn't catch a mistake in those. **It's only tested that this is within about a meter of the exact formula, and that meter can matter.** A runner who would be exactly at a cut-off or at the end of a road can be placed one meter short. They're then moved, or keep the road closed for another minute, and either can rule a plan out.
+Wherever they speak of a runner's place, they mean the *plain position*: the whole meter that `Pace.position` works out, one runner at a time. **On a course of up to 100 km, it's proved that this is never short of a whole meter that the exact formula has reached, and never more than a meter ahead.** So a cut-off there never moves a runner who has reached its meter by its minute. src/exact.stet has that formula. It shares the cost of a slope with the program, so that cost is only tested, and so is being within about a meter on a longer course.
 
 Proved of every command:
 - Nothing is printed on standard output for a race file that has two guns more than 10 hours apart. The check of the guns refuses no other race.

@@ -23,7 +23,7 @@ pub data Hill { from: Meter, to: Meter, grade: Grade } where from < to, "must en
 
 // Costs are fine enough for every grade's to be a whole number.
 const flat_cost = 10_000
-const step_cost = flat_cost / 2
+pub const step_cost = flat_cost / 2
 type Cost = Int where step_cost <= it <= 9 * step_cost
 
 // Each 1% uphill adds 3.3% to the cost of a meter. Each 1% downhill saves 1.8%, until at -10%
@@ -35,10 +35,17 @@ fn cost_of_meter(grade: Grade) -> Cost {
 
 // The cost of the course from `meter` to its finish.
 pub spec fn cost_from(meter: Int, length: Int, hills: [Hill]) -> Int {
+  claim result >= 0
+  claim if meter <= length {
+    8200 * (length - meter) <= result <= 43_000 * (length - meter)
+  }
+
   if meter >= length { 0 } else { cost_at(meter, hills) + cost_from(meter + 1, length, hills) }
 }
 
 spec fn cost_at(meter: Int, hills: [Hill]) -> Int {
+  claim 8200 <= result <= 43_000
+
   hill = hills.last() else return flat_cost
   if hill.from <= meter < hill.to { return cost_of_meter(hill.grade) }
   cost_at(meter, hills[..hills.size - 1])
@@ -73,23 +80,53 @@ pub spec fn is_descending(positions: [Position]) -> Bool {
   }
 }
 
+// The table and the effort are those of these hills.
+pub spec fn Course.is_over(self, hills: [Hill]) -> Bool {
+  opaque
+  whole = cost_from(0, @length, hills)
+  step_cost <= whole <= 43_000 * @length
+    and (@length > max_exact_length or @steps == F64(whole) / F64(step_cost) * (1.0 - head_start))
+    and @position_at.size == 2 + whole.ceil_div(step_cost)
+    and every meter in 0..=@length {
+      ends_at(@position_at, meter, cost_from(meter, @length, hills))
+    }
+}
+
+// The steps that begin less than `cost` from the finish are the ones at `meter` or beyond it.
+pub spec fn ends_at(position_at: [Position], meter: Int, cost: Int) -> Bool {
+  every step in 0..position_at.size - 1 {
+    (position_at[1 + step] >= meter) == (step * step_cost < cost)
+  }
+}
+
 // The pace formula rounds at most six times in F32, each by one part in 2^24. Taking a little more
 // than that off the effort means that a runner always has fewer steps left than they should, as the
 // table needs of one who's exactly on a meter. On a longer course it could put them meters ahead.
-const head_start = 3.6e-7
+pub const head_start = 3.6e-7
 
 // The hills have to lie within the course, which is flat everywhere else.
 pub fn Course.new(length: Length, hills: [Hill]) -> Course {
-  claim result.length == length
+  claim result.length == length and result.is_over(hills)
 
   var costs: List<Cost> = List.filled(length, flat_cost)
-  for hill in hills { costs[hill.from..hill.to].fill(cost_of_meter(hill.grade)) }
+  for done, hill in hills {
+    invariant costs.size == length
+    invariant every meter, cost in costs { cost == cost_at(meter, hills[..done]) }
+
+    costs[hill.from..hill.to].fill(cost_of_meter(hill.grade))
+  }
 
   var position_at: List<Position> = [i32(length)], cost_to_finish = 0
   for meter in reverse 0..length {
     invariant step_cost * (length - meter) <= cost_to_finish <= 9 * step_cost * (length - meter)
     invariant position_at.size == 1 + cost_to_finish.ceil_div(step_cost)
     invariant position_at[0] == length and is_descending(position_at)
+    invariant cost_to_finish == cost_from(meter, length, hills)
+    invariant every step in 1..position_at.size { meter <= position_at[step] < length }
+    invariant every later in meter..=length {
+      cost_from(later, length, hills) <= cost_to_finish
+        and ends_at(position_at, later, cost_from(later, length, hills))
+    }
 
     cost_to_finish += costs[meter]
     position_at.grow_to(1 + cost_to_finish.ceil_div(step_cost), i32(meter))

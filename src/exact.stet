@@ -1,7 +1,12 @@
 // The pace formula with no rounding, and how near the plain position keeps to it.
 //
 // Nothing here runs.
-import ./course { Course, Hill, Length, cost_from, max_exact_length }
+part proofs/exact
+
+import ./course {
+  Course, Hill, Length, cost_from, ends_at, head_start, max_exact_length, step_cost,
+}
+import ./formula { final_rate_of, steps_with, tiring_of }
 import ./pace { Pace }
 import ./runners { Runner }
 import ./times { Second, hundred_hours }
@@ -32,5 +37,30 @@ pub proof fn is_never_short(
     is_shown_there = Pace.new(course, runner, start).position(course, now) >= meter
     (is_shown_there or not has_reached(runner, now - start, meter, length, hills))
       and (not is_shown_there or has_reached(runner, now - start, meter - 1, length, hills))
+  }
+
+  if Course.new(length, hills) returns course {
+    (seconds, fade) = (runner.finish.seconds, runner.fade)
+    left = start + seconds - now
+    if left > 0 {
+      unfold course.is_over(hills)
+      whole = cost_from(0, length, hills)
+      (rest, before) = (cost_from(meter, length, hills), cost_from(meter - 1, length, hills))
+      cost = cost_left(whole, seconds, fade, left)
+      cost_decides(runner, left, meter, length, hills)
+      cost_decides(runner, left, meter - 1, length, hills)
+
+      pace = Pace.new(course, runner, start)
+      last = course.position_at.size - 3
+      step_is_near(whole, seconds, fade, left, last)
+      unfold steps_with(pace.final_rate, pace.tiring, left)
+      step = steps_with(pace.final_rate, pace.tiring, left).to_int_clamped(0, last)
+      prove step * step_cost < cost <= step * step_cost + 8200
+      prove ends_at(course.position_at, meter, rest)
+      prove (pace.position(course, now) >= meter) == (step * step_cost < rest)
+
+      // Even the easiest meter costs more than a step and all of the rounding.
+      prove before >= rest + 8200
+    }
   }
 }
