@@ -788,3 +788,55 @@ test "a runner who's exactly on a meter is shown there, with a hill, a fade or a
       == CommandResult { stdout: "bib,state,meter\n{places}" }
   })
 }
+
+test "equal times start in order of bib, and positions keeps the list's order" with scenarios {
+  with_tool(() => {
+    write_race([`"name": "Short", "length": 1000, "stretches": [], "roads": []`, one_a_minute])
+    write_file(
+      "runners",
+      "bib,finish,fade\n10,0:10,0\nB,0:10,0\n\" A\",0:10,0\n777,0:08,0\n9,0:10,0\n",
+    )
+    expect run_command("positions race runners --plan p --at 08:05") == CommandResult {
+      stdout: """
+        bib,state,meter
+        10,running,100
+        B,running,200
+        A,running,300
+        777,running,625
+        9,running,400
+
+        """,
+    }
+  })
+}
+
+test "the first bib leads, and closes the road, wherever it's listed" with scenarios {
+  rows = each("1,0:10,50\n2,0:10,0\n", "2,0:10,0\n1,0:10,50\n")
+  with_tool(() => {
+    write_file("runners", "bib,finish,fade\n{rows}")
+    write_race([
+      `"name": "Short", "length": 1000, "stretches": []`,
+      `"roads": [{"name": "Quay", "from": 620, "to": 950`,
+      `"permit_from": "08:06", "permit_until": "09:00"}]`,
+      `"plans": [{"name": "a", "runners_per_minute": 1, "waves": [{"gun": "08:00"}]}`,
+      `{"name": "b", "runners_per_minute": 1, "waves": [{"gun": "08:01"}]}]`,
+    ])
+    expect run_command("compare race runners") == CommandResult {
+      stdout: """
+        Short: 2 runners over 1,000 m
+
+        Roads close and reopen            a            b
+        Quay                    08:05-08:11  08:06-08:12
+
+        Plan  Excess runner-minutes  Peak per m²  Last finish  Permits
+        a                         0         0.00        08:11  BROKEN
+        b                         0         0.00        08:12  kept
+
+        a is ruled out: Quay must close at 08:05, and its permit begins at 08:06.
+
+        Recommended: b
+
+        """,
+    }
+  })
+}
