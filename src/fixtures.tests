@@ -67,3 +67,30 @@ pub fn cutoff_at(at: Int, minute: Int) -> Cutoff {
 pub fn cutoff_after(at: Int, minutes: Int) -> Cutoff {
   Cutoff { name: "Sweep", at, time: none, after_last_start: Delay { minutes } }
 }
+
+// Different bibs, in the order that equal times start in. They often share a long beginning.
+pub fn any_bibs(most: Int) -> List<Text> {
+  var letters: List<Text> = ["0", "9", "A", "a", "é", "1 1", "1,"], bibs = Set<Text>()
+  if Sim.below(4) == 0 { letters.push("\"") }
+  stem = sim.one_of(["", "", "WAVE-2", "HARBOR-2027-A"])
+  for _ in 0..=Sim.below(most) {
+    ending = List.filled_by(1 + Sim.below(4), _ => sim.one_of(letters)).join("")
+    bibs.add(sim.one_of([stem, stem, "HARBOR-2026-B"]) + ending)
+  }
+
+  bibs.keys().sorted().sorted_by(bib => bib.size)
+}
+
+// The numbers below `count`, in any order.
+pub fn any_order(count: Int) -> List<Int> {
+  var order = List<Int>()
+  for index in 0..count { order.insert(index - Sim.below(index + 1), index) }
+  order
+}
+
+// The text as a cell of CSV, with or without spaces and quotes around it.
+pub fn any_cell(text: Str) -> Text {
+  padded = sim.one_of(["", " ", "\t"]) + text + sim.one_of(["", "  "])
+  if not text.has('"') and not text.has(',') and Sim.below(2) == 0 { return padded }
+  "\"{padded.replace("\"", "\"\"")}\""
+}

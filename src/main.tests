@@ -1,5 +1,8 @@
 // These run the real main on a race that's small enough to work out by hand.
+import csv
+import sim
 import server/scenarios { CommandResult, run_command, write_file }
+import ./fixtures { any_bibs, any_cell, any_order }
 
 const small_race: [u8] = embed "../test/small-race.json"
 
@@ -838,5 +841,37 @@ test "the first bib leads, and closes the road, wherever it's listed" with scena
 
         """,
     }
+  })
+}
+
+// What compare and timeline print for these rows, and each row's place.
+fn answers_for(rows: [Text]) -> (CommandResult, CommandResult, List<List<Text>>) {
+  write_file("runners", "bib,finish,fade\n{rows.join("\n")}")
+  var places = List<List<Text>>()
+  var reader =
+    csv.named_reader(run_command("positions race runners --plan p --at 08:04").stdout, ',')
+  while reader.next() { places.push(copy reader.row[1..]) }
+  (run_command("compare race runners"), run_command("timeline race runners --plan p"), places)
+}
+
+test "runners in any order get the answers of a list that's numbered in order of bib" (_run: u8)
+    with scenarios {
+  set_time_limit(120s)
+  bibs = any_bibs(12)
+  entries = bibs.map(_ => "{sim.one_of(["0:05", "0:05:00", "0:06"])},{Sim.below(100)}")
+  order = any_order(bibs.size)
+  rows = order.map(i => "{any_cell(bibs[i])},{entries[i]}")
+  with_tool(() => {
+    write_race([
+      `"name": "Dash", "length": 300, "time_limit": "0:05", "comfortable_density": 0.01`,
+      `"stretches": [{"name": "Lane", "from": 20, "to": 280, "width": 1}]`,
+      `"roads": [{"name": "Quay", "from": 160, "to": 230, "permit_until": "09:00"}]`,
+      `"cutoffs": [{"name": "Gate", "at": 140, "time": "08:03"}]`,
+      `"plans": [{"name": "p", "runners_per_minute": 3, "waves": [{"gun": "08:00"}]}]`,
+    ])
+    (comparison, timeline, places) =
+      answers_for(List.filled_by(bibs.size, i => "{i + 1},{entries[i]}"))
+    expect timeline.exit_code == 0 and places.size == bibs.size
+    expect answers_for(rows) == (comparison, timeline, order.map(i => places[i]))
   })
 }
