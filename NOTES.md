@@ -18,9 +18,9 @@
 12. `announced` and `change_margin` change only which plan is recommended, on the last line of `compare`'s report. A race without them gets the usual choice.
 13. No `finish`, `under` or `time_limit` is read as 13 hours or more unless it's written with hours, minutes and seconds.
 14. On a course of up to 100 km, nobody is placed short of a whole meter that the exact formula says they've reached, or more than a meter ahead. So a cut-off never moves a runner who has reached its meter by its minute.
+15. The same runners get the same report, the same timeline and the same places, in whatever order they're listed.
 
 ## Other rules
-- A wave crosses the start line fastest first, and equal times go in the entry list's order.
 - A wave waits for one with an earlier gun to clear the line.
 - When guns are too far apart, the message gives the earliest and the latest, each with the first listed plan that has it.
 - A heading may be in capitals, and have spaces around it. When a list is refused for a heading that contains "fade", the message gives the first one as it was written. A list that lacks a `bib` or a `finish` column is never refused for that.

@@ -50,6 +50,8 @@ If every plan is ruled out, none is recommended and the exit code is 1. It's 2 f
 
 Waves are listed fastest first. Each has a `gun` time, and takes the remaining runners who expect to finish `under` a time, which is written like `finish`. The last has no `under`, and takes the rest.
 
+A wave crosses the start line fastest first, and equal times go in order of bib. The bib with fewer bytes goes first, and bibs of one length go in order of their bytes, so 9, A, B, 10. Spaces and quotes around a cell don't count. So the entry list's order changes no answer, though `positions` prints its rows in that order.
+
 A race file is refused if its earliest and latest guns are more than 10 hours apart. Every gun of every plan counts, even if its wave takes nobody. Within the 10 hours, guns may fire in any order. So a time that's miswritten but leaves the guns within 10 hours isn't caught, and the times of permits and cut-offs aren't checked this way.
 
 A plan's or a cut-off's name is refused if it's empty, if it's repeated in its list, or if it begins or ends with a space or a tab. Spaces inside it are fine, and the names of other things aren't checked.
@@ -118,7 +120,7 @@ With a margin of 40793 or more, it stays. The line is the same when the announce
 - **Crowding.** Each stretch is cut evenly into blocks of at most 50 m. Every minute, the runners that a block has no comfortable room for are added to the plan's *excess runner-minutes*. The lowest total wins, so a long, mild squeeze can score worse than a short, severe one. Nothing is counted between the minutes, so a wave that takes less than a minute to pass a short stretch can be missed there altogether.
 
 ## Speed
-On four cores with AVX-512, `compare` takes about 0.25 s and 7 MB for 55,000 runners under 200 plans, which is nearly 3 billion positions. With only AVX2 it takes about 0.6 s. test/big-city.sh makes that load.
+On four cores with AVX-512, `compare` takes about 0.25 s and 8 MB for 55,000 runners under 200 plans, which is nearly 3 billion positions. With only AVX2 it takes about 0.6 s. test/big-city.sh makes that load. A list that isn't in order of bib takes about 2 ms and 1 MB more.
 
 It still works out the position of every runner on the course at every minute. Runners who stay near each other are put in packs of 64 (src/packs.stet), and a pack can only be in a few blocks at a time (src/windows.stet). So its positions are compared with those blocks' edges in vectors, and counted as bits (src/sieve.stet). A field whose fades vary widely has longer packs, and can take twice the time.
 
@@ -150,13 +152,15 @@ Proved of `compare`'s figures, under every plan:
 Proved of the model and the other commands:
 - Nobody moves backward, and everyone finishes exactly their expected time after they start.
 - Every command works out start times by the same rule. Nobody starts before their gun or out of turn, and the line never lets more than `runners_per_minute` through in 60 seconds.
+- `timeline` and `positions` rank every runner in the list once, fastest first and then by bib. `compare` uses the same sort of the bibs, whose answer is checked as the program runs.
 - At every minute of `timeline`, the runners waiting, running and finished add up exactly to the field that it follows. That this is the whole entry list is only tested.
 - The SIMD loop of `timeline` and `positions` puts every runner on their plain position.
 - The cut-off that those two find for a runner is the earliest that the runner misses, or in a tie the first listed. Turning that into the `moved` and `moved_by` columns is only tested.
 
 Only tested:
 - Reading the files, including the refusals of a fade heading, a name, a time limit, a sidewalk, a cut-off, an announced plan or a margin, and which guns and plans a refusal names.
-- That `compare`, `timeline` and `positions` accept and refuse the same entry lists. `compare` has a quicker reader, which is tested against the other two's. Only its handling of a time, a fade's digits and a repeated bib is proved.
+- That `compare`, `timeline` and `positions` accept and refuse the same entry lists. `compare` has a quicker reader, which is tested against the other two's. Only its handling of a time and a fade's digits is proved.
+- That the entry list's order changes no answer, and that `positions` gives each row its own runner's place.
 - Printing the results, including the exit code and the report's last line, which names the recommended plan and says whether it's the announced one.
 - Which plan wins between equal scores, unless the announced plan stays.
 - That `compare` as a whole gives what following each plan's timeline does.
@@ -169,4 +173,5 @@ Speed is only measured by hand.
 
 Checked as the program runs:
 - That the places where `compare` counts runners lose nothing to rounding when they're stored as F32s. Its proofs rest on that.
+- That the bibs have been sorted into order, with none blank or repeated. That any other list passes this check is only tested.
 - Indexes and sums that aren't proved safe. A failed check stops the program, and it isn't proved that none can fail.

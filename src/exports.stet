@@ -32,8 +32,18 @@ pub fn timeline_csv(race: Race, timeline: Timeline) -> Text {
   writer.take_text()
 }
 
-pub fn positions_csv(race: Race, runners: [Runner], field: Field, at: Minute) -> Text {
-  require field.size() == runners.size
+// The rows are in the order of `runners`. `order` has the index there of each runner in the field.
+pub fn positions_csv(
+  race: Race,
+  runners: [Runner],
+  order: [Int],
+  field: Field,
+  at: Minute,
+) -> Text {
+  require field.size() == runners.size, order.size == runners.size
+
+  var ranks = List.filled(runners.size, 0)
+  for rank, index in order { ranks[index] = rank }
 
   var writer = csv.Writer.for_people(',', line_ending: :lf)
   for title in ["bib", "state", "meter"] { writer.write_cell(title) }
@@ -41,8 +51,10 @@ pub fn positions_csv(race: Race, runners: [Runner], field: Field, at: Minute) ->
   writer.end_row()
 
   moves = find_moves(race.cutoffs, field)
-  for i, position in field.positions(at.first_second()) {
-    writer.write_cell(runners[i].bib)
+  positions = field.positions(at.first_second())
+  for index, rank in ranks {
+    position = positions[rank]
+    writer.write_cell(runners[index].bib)
     if position == behind_line {
       writer.write_cell("waiting")
       writer.write_cell("0")
@@ -51,7 +63,7 @@ pub fn positions_csv(race: Race, runners: [Runner], field: Field, at: Minute) ->
       writer.write_cell("{position}")
     }
 
-    if moves[i] is some(move) and move.minute <= at {
+    if moves[rank] is some(move) and move.minute <= at {
       writer.write_cell(race.cutoffs[move.cutoff].name)
     } else if race.has_cutoffs() {
       writer.write_cell("")

@@ -17,7 +17,7 @@ import ./waves { Plan }
 // No runner finishes as late as this minute.
 pub const last_minute = 12_100
 
-// A field under one plan, in the entry list's order.
+// A field under one plan, with equal times in order of bib.
 pub spec data Runners { course: Course, paces: List<Pace> }
 
 pub spec fn runners_in(field: Field) -> Runners {

@@ -1,6 +1,7 @@
-// The entry list without its bibs, which is all that a comparison needs, and a quick way to read
-// it.
+// The entry list in order of bib and without the bibs, which is all that a comparison needs, and a
+// quick way to read it.
 import csv
+import ./bibs { order_of }
 import ./runners { Fade, Runner, default_fade }
 import ./times {
   FinishTime, hundred_hours, sixtieths, small_number, spelled_finish, thirteen_hours,
@@ -42,7 +43,10 @@ pub fn parse(text: Str) -> List<Forecast> {
   parse_usual(text) else plain_parse(text)
 }
 
-fn plain_parse(text: Str) -> List<Forecast> { of_runners(runners.parse(text)) }
+fn plain_parse(text: Str) -> List<Forecast> {
+  field = runners.parse(text)
+  of_runners(runners.bib_order(field).map(index => field[index]))
+}
 
 // Returns none for any mistake, and for what's rare, so that the plain version decides those.
 fn parse_usual(text: Str) -> List<Forecast>? {
@@ -56,7 +60,9 @@ fn parse_usual(text: Str) -> List<Forecast>? {
 
   bytes = body.bytes
   most_rows = body.count("\n") + 1
-  var forecasts = List<Forecast>(), bibs = Bibs.new(most_rows), at = 0
+  var forecasts = List<Forecast>(), bibs = List<[u8]>(), at = 0
+  var with_quotes = List<(Int, List<u8>)>()
+  bibs.reserve(most_rows)
   forecasts.reserve(most_rows)
   while at < bytes.size {
     if bytes[at] is '\r' | '\n' {
@@ -74,7 +80,12 @@ fn parse_usual(text: Str) -> List<Forecast>? {
       (from, to, next) = try find_cell(bytes, at)
       at = next
       if column == bib_column {
-        if not bibs.add(bytes[from..to]) { return none }
+        bib = bytes[from..to]
+        if bytes.get(next - 1) == '"' and bib.has('"') {
+          with_quotes.push((bibs.size, bib.replace(`""`, `"`)))
+        }
+
+        bibs.push(bib)
       } else if column == finish_column {
         seconds = try read_finish(bytes[from..to])
       } else if column == fade_column and from < to {
@@ -86,7 +97,11 @@ fn parse_usual(text: Str) -> List<Forecast>? {
     if at < bytes.size { at = try after_line_end(bytes, at) }
   }
 
-  if forecasts.is_empty() { none } else { forecasts }
+  if forecasts.is_empty() { return none }
+
+  // A quote that was written twice only counts once toward its bib's length.
+  for (row, bib) in with_quotes { bibs[row] = bib }
+  (try order_of(bibs)).map(row => forecasts[row])
 }
 
 inline fn after_line_end(bytes: [u8], at: Int) -> Int? {
@@ -95,7 +110,7 @@ inline fn after_line_end(bytes: [u8], at: Int) -> Int? {
 }
 
 // Returns where the cell at `at` begins and ends, inside any quotes and spaces, and what follows
-// it. Doubled quotes stay doubled, which doesn't change whether two bibs are the same.
+// it. Doubled quotes stay doubled.
 inline fn find_cell(bytes: [u8], at: Int) -> (Int, Int, Int)? {
   var from = at, to = at, next = at
   if bytes.get(at) == '"' {
@@ -145,61 +160,4 @@ inline fn read_sixtieths(text: [u8]) -> Int? {
 
   number = try read_small(text[1..3])
   if text[0] == ':' and number < 60 { number } else { none }
-}
-
-// A hash table of the bibs so far, which keeps just 32 more bits of each one's hash.
-type Bibs { slots: List<u32> }
-  claim @slots.size >= max_probes
-
-// Bibs that were chosen to collide go to the plain version, and can't make this slow.
-const max_probes = 256
-
-fn Bibs.new(most: Size) -> Bibs { Bibs { slots: List.filled(2 * most + max_probes, 0) } }
-
-// Whether a search for this hash would find it.
-spec fn Bibs.has(self, hash: u64) -> Bool {
-  home = home_of(hash, @slots.size)
-  any at in home..home + max_probes {
-    @slots[at] == tag_of(hash) and every earlier in home..at { @slots[earlier] != 0 }
-  }
-}
-
-// Returns true only if the bib isn't blank, and is certainly new.
-inline fn Bibs.add(edit self, bib: [u8]) -> Bool {
-  claim if result {
-    bib.size > 0 and not (old self).has(hash_of(bib)) and @has(hash_of(bib))
-  }
-
-  claim every hash: u64 {
-    if (old self).has(hash) { @has(hash) }
-  }
-
-  if bib.is_empty() { return false }
-
-  hash = hash_of(bib)
-  (home, tag) = (home_of(hash, @slots.size), tag_of(hash))
-  for at in home..home + max_probes {
-    if @slots[at] == tag { return false }
-    if @slots[at] == 0 {
-      @slots[at] = tag
-      return true
-    }
-  }
-
-  false
-}
-
-inline fn hash_of(bib: [u8]) -> u64 {
-  var hash = u64(0xcbf2_9ce4_8422_2325)
-  for byte in bib { hash = (hash ^ byte) *% 0x100_0000_01b3 }
-  (hash ^ (hash >> 32)) *% 0x9e37_79b9_7f4a_7c15
-}
-
-inline fn tag_of(hash: u64) -> u32 { u32.wrap(hash) | 1 }
-
-inline fn home_of(hash: u64, slots: Size) -> Int {
-  require slots >= max_probes
-  claim 0 <= result <= slots - max_probes
-
-  Int(hash.mul_high(u64(slots - max_probes)))
 }

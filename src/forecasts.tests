@@ -1,5 +1,5 @@
 import sim
-import ./fixtures { any_runners }
+import ./fixtures { any_bibs, any_cell, any_order, any_runners }
 import ./sample
 
 fn expect_as_plain(text: Str) {
@@ -156,20 +156,13 @@ test "what the quick reader leaves alone is still read, or refused" {
   expect parse(text) fails _
 }
 
-test "bibs that crowd one place in the table go to the plain version" {
-  slots = 2 * (max_probes + 3) + max_probes
-  var text = "bib,finish\n", rows = 0, bib = 0
-  while rows <= max_probes {
-    bib += 1
-    if home_of(hash_of("{bib}"), slots) == 0 {
-      text.add("{bib},3:00\n")
-      rows += 1
-    }
-  }
-
-  text.add("\n")
-  expect parse_usual(text) is none
-  expect parse(text).size == rows
+test "the quick reader puts runners in order of bib, however those are written" (size: u8) {
+  bibs = any_bibs(1 + Int(size))
+  field = any_runners(bibs.size, 20_000)
+  rows = any_order(bibs.size).map(i => "{any_cell(bibs[i])},{field[i].finish},{field[i].fade}\n")
+  text = "bib,finish,fade\n{rows.join("")}"
+  expect parse_usual(text) == of_runners(field)
+  expect plain_parse(text) == of_runners(field)
 }
 
 // Splitting rows and cells isn't proved, so this tries every short way to write a second row's bib

@@ -9,7 +9,7 @@ import ./forecasts { Forecast }
 import ./outcomes
 import ./race as race_file { Race }
 import ./report
-import ./runners as entry_list { Runner, fastest_first }
+import ./runners as entry_list { Runner, ranking }
 import ./sample
 import ./timeline { Timeline }
 import ./times { Minute }
@@ -77,14 +77,17 @@ fn read_forecasts(file: cli.File) -> List<Forecast> {
   forecasts.parse(text) catch e { fail BadInput { message: "{file}: {e}" } }
 }
 
-fn line_up(race: Race, runners: [Runner], plan_name: Str) -> Field {
+// The field is fastest first. Also returns each of its runners' index in the entry list.
+fn line_up(race: Race, listed: [Runner], plan_name: Str) -> (Field, List<Int>) {
   plan = race.plans.first_where(plan => plan.name == plan_name) else {
     names = race.plans.map(plan => plan.name).join(", ")
     fail BadInput { message: "no plan is named {plan_name}. The race has {names}" }
   }
 
+  order = ranking(listed)
+  runners = order.map(index => listed[index])
   starts = plan.start_times(runners) catch e { fail BadInput { message: "{e}" } }
-  Field.new(Course.new(race.length, race.hills), runners, starts)
+  (Field.new(Course.new(race.length, race.hills), runners, starts), order)
 }
 
 fn print(text: Str) { io.with_stdout(add => add(text)) }
@@ -97,13 +100,13 @@ fn print_comparison(race: Race, take runners: List<Forecast>) -> u8 {
 }
 
 fn print_timeline(race: Race, runners: [Runner], options: TimelineOptions) {
-  timeline = Timeline.new(race, line_up(race, fastest_first(runners), options.plan))
-  print(exports.timeline_csv(race, timeline))
+  (field, _) = line_up(race, runners, options.plan)
+  print(exports.timeline_csv(race, Timeline.new(race, field)))
 }
 
 fn print_positions(race: Race, runners: [Runner], options: PositionsOptions) {
-  field = line_up(race, runners, options.plan)
-  print(exports.positions_csv(race, runners, field, options.at))
+  (field, order) = line_up(race, runners, options.plan)
+  print(exports.positions_csv(race, runners, order, field, options.at))
 }
 
 fn run(command: Command) -> u8 {

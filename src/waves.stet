@@ -58,7 +58,7 @@ pub StartsTooLate is Shown {
 }
 
 // The rule for starts, which the claims below are about. `times` has each runner's expected time in
-// seconds, in the entry list's order.
+// seconds, with equal times in order of bib.
 //
 // The line has `runners_per_minute` evenly spaced slots in each minute, counted from midnight. A
 // gun's runners take the next free slots, fastest first.
@@ -116,7 +116,7 @@ spec fn Plan.place_in_queue(self, times: [Int], runner: Int) -> Int {
   range_list(0, times.size).count(other => @is_ahead(times, other, runner))
 }
 
-// The queue is in order of gun, then of expected time, and then of the entry list.
+// The queue is in order of gun, then of expected time, and then of bib.
 pub spec fn Plan.is_ahead(self, times: [Int], a: Int, b: Int) -> Bool {
   0 <= a < times.size
     and 0 <= b < times.size
@@ -157,7 +157,8 @@ fn Plan.wave_of(self, runner: Runner) -> Wave {
     else panic("the last wave takes anyone")
 }
 
-// Returns when each runner crosses the start line, in the entry list's order.
+// Returns when each runner crosses the start line. Those with equal times have to be given in order
+// of bib.
 //
 // There's one queue for the line, ordered by gun and then by expected time. So a wave whose gun
 // fires while another is still crossing has to wait for it.

@@ -6,7 +6,7 @@ fn starts_of(runners_per_minute: Int, take waves: List<Wave>, times: [Int]) -> L
   Plan { name: "A", runners_per_minute, waves }.start_times(even_runners(times))
 }
 
-test "a wave crosses fastest first, and ties go in the entry list's order" {
+test "a wave crosses fastest first, and ties go in order of bib" {
   expect starts_of(6, [fixtures.wave(1)], [900, 700, 900, 800]) == [80, 60, 90, 70]
 }
 

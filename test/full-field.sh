@@ -45,3 +45,22 @@ awk -F, '
   }
   END { exit bad || NR != 6 * 40003 }
 ' placed.csv
+
+# Entrants give round times, and the list may be sorted by anything.
+awk -F, 'NR > 1 {
+  split($2, finish, ":")
+  minutes = int((finish[1] * 3600 + finish[2] * 60 + finish[3]) / 900 + 0.5) * 15
+  printf "%s,%d:%02d,%s\n", $1, minutes / 60, minutes % 60, $3
+}' runners.csv > by-bib
+sort -s -t, -k3,3n by-bib > by-fade
+race="$(dirname "$0")/../demo/cutoffs.json"
+for order in by-bib by-fade; do
+  { echo bib,finish,fade; cat "$order"; } > runners.csv
+  {
+    "$PROGRAM" compare "$race" runners.csv
+    "$PROGRAM" timeline "$race" runners.csv --plan five-waves
+    "$PROGRAM" positions "$race" runners.csv --plan five-waves --at 11:00 | sort
+  } > "$order.answers"
+done
+grep -qx 'Recommended: five-waves' by-fade.answers
+cmp by-bib.answers by-fade.answers
