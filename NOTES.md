@@ -1,7 +1,7 @@
 # Notes
 
 ## Open questions
-- What should happen when the announced plan is ruled out, as it can be by one late entry? By its score alone it would often stay, but rule 4 forbids that. So `compare` changes to its usual choice whatever the margin, even if that scores worse, and ends with `(instead of …)`. If every plan is ruled out, it recommends none.
+None.
 
 ## Rules that always hold
 1. At every moment, the runners waiting, running and finished add up exactly to the field.

@@ -23,6 +23,8 @@ Two more commands print CSV about one plan: its figures for each minute, and eve
     tmp/marathon timeline demo/race.json tmp/runners.csv --plan three-waves
     tmp/marathon positions demo/race.json tmp/runners.csv --plan three-waves --at 09:30
 
+To guard spreadsheets, `positions` puts a `'` before a bib that could be taken for a formula, so it prints `-A` as `'-A`.
+
 If every plan is ruled out, none is recommended and the exit code is 1. It's 2 for bad input, and 3 if output was lost. A closed pipe, as with `| head`, ends the program with 141.
 
 ## Input

@@ -875,3 +875,11 @@ test "runners in any order get the answers of a list that's numbered in order of
     expect answers_for(rows) == (comparison, timeline, order.map(i => places[i]))
   })
 }
+
+test "positions guards a bib that a spreadsheet would take for a formula" with scenarios {
+  with_tool(() => {
+    write_file("runners", "bib,finish\n-A,0:10\n")
+    expect run_command("positions race runners --plan split --at 07:00").stdout
+      == "bib,state,meter\n\"'-A\",\"waiting\",\"0\"\n"
+  })
+}
