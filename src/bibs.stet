@@ -65,11 +65,7 @@ fn sorted_indexes(bibs: [[u8]]) -> List<Int> {
       var to = from + 1
       while to < end and order[to].key == order[from].key { to += 1 }
       if to - from > 1 and word * word_size < bibs[order[from].index].size {
-        for at in from..to {
-          invariant has_each_index(order, bibs.size)
-
-          order[at].key = word_of(bibs[order[at].index], word)
-        }
+        for at in from..to { order[at].key = word_of(bibs[order[at].index], word) }
 
         unsorted.push((from, to, word + 1))
       }

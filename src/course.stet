@@ -9,7 +9,7 @@ pub const max_length = 1_000_000
 pub const max_steps = 1 << 24
 
 // Up to this length, nobody is placed short of a meter that they've reached.
-pub const max_exact_length = 100_000
+const max_exact_length = 100_000
 
 // A distance from the start line.
 pub type Meter = Int where 0 <= it <= max_length
@@ -44,7 +44,7 @@ pub spec fn cost_from(meter: Int, length: Int, hills: [Hill]) -> Int {
 }
 
 spec fn cost_at(meter: Int, hills: [Hill]) -> Int {
-  claim 8200 <= result <= 43_000
+  claim 8200 <= result <= 43_000  // These are the costs at -10% and at 100%.
 
   hill = hills.last() else return flat_cost
   if hill.from <= meter < hill.to { return cost_of_meter(hill.grade) }
@@ -110,7 +110,6 @@ pub fn Course.new(length: Length, hills: [Hill]) -> Course {
 
   var costs: List<Cost> = List.filled(length, flat_cost)
   for done, hill in hills {
-    invariant costs.size == length
     invariant every meter, cost in costs { cost == cost_at(meter, hills[..done]) }
 
     costs[hill.from..hill.to].fill(cost_of_meter(hill.grade))

@@ -3,9 +3,7 @@
 // Nothing here runs.
 part proofs/exact
 
-import ./course {
-  Course, Hill, Length, cost_from, ends_at, head_start, max_exact_length, step_cost,
-}
+import ./course { Course, Hill, Length, cost_from, ends_at, head_start, step_cost }
 import ./formula { final_rate_of, steps_with, tiring_of }
 import ./pace { Pace }
 import ./runners { Runner }
@@ -32,7 +30,7 @@ pub proof fn is_never_short(
   now: Second,
   meter: Int,
 ) {
-  require length <= max_exact_length, 0 < meter <= length, start < hundred_hours, start < now
+  require length <= 100_000, 0 < meter <= length, start < hundred_hours, start < now
   claim if Course.new(length, hills) returns course {
     is_shown_there = Pace.new(course, runner, start).position(course, now) >= meter
     (is_shown_there or not has_reached(runner, now - start, meter, length, hills))
@@ -46,17 +44,16 @@ pub proof fn is_never_short(
       unfold course.is_over(hills)
       whole = cost_from(0, length, hills)
       (rest, before) = (cost_from(meter, length, hills), cost_from(meter - 1, length, hills))
-      cost = cost_left(whole, seconds, fade, left)
       cost_decides(runner, left, meter, length, hills)
       cost_decides(runner, left, meter - 1, length, hills)
 
       pace = Pace.new(course, runner, start)
       last = course.position_at.size - 3
       step_is_near(whole, seconds, fade, left, last)
-      unfold steps_with(pace.final_rate, pace.tiring, left)
       step = steps_with(pace.final_rate, pace.tiring, left).to_int_clamped(0, last)
-      prove step * step_cost < cost <= step * step_cost + 8200
-      prove ends_at(course.position_at, meter, rest)
+
+      // The runner's step begins less than the easiest meter before their exact place.
+      prove step * step_cost < cost_left(whole, seconds, fade, left) <= step * step_cost + 8200
       prove (pace.position(course, now) >= meter) == (step * step_cost < rest)
 
       // Even the easiest meter costs more than a step and all of the rounding.

@@ -32,8 +32,8 @@ proof fn cost_decides(runner: Runner, left: Int, meter: Int, length: Int, hills:
   claim has_reached(runner, seconds - left, meter, length, hills)
     == (cost_left(whole, seconds, runner.fade, left) <= cost_from(meter, length, hills))
 
+  // The effort that's been made and the effort that's left add up to the whole.
   (fade, elapsed) = (runner.fade, seconds - left)
-  parts_fit(seconds, fade, left)
   prove elapsed * (200 * seconds - fade * elapsed)
     == parts(seconds, fade) - parts_left(seconds, fade, left)
   ceiling_decides(
@@ -42,7 +42,6 @@ proof fn cost_decides(runner: Runner, left: Int, meter: Int, length: Int, hills:
     parts(seconds, fade),
     cost_from(meter, length, hills),
   )
-  unfold cost_left(whole, seconds, fade, left)
 }
 
 proof fn ceiling_decides(whole: Int, part: Int, all: Int, rest: Int) {
