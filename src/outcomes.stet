@@ -154,7 +154,10 @@ fn follow_plans(sweeper: Sweeper, race: Race) -> List<Findings> {
     }
   }
 
-  parallel.map(race.plans, plan => sweeper.follow(race, plan))
+  parallel.map(race.plans, plan => {
+    prove race.plans.has(plan)
+    sweeper.follow(race, plan)
+  })
 }
 
 // The field that `positions` places under a plan. Only claims call this.
