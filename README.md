@@ -154,7 +154,7 @@ Proved of `compare`'s figures, under every plan:
 Proved of the model and the other commands:
 - Nobody moves backward, and everyone finishes exactly their expected time after they start.
 - Every command works out start times by the same rule. Nobody starts before their gun or out of turn, and the line never lets more than `runners_per_minute` through in 60 seconds.
-- `timeline` and `positions` rank every runner in the list once, fastest first and then by bib. `compare` uses the same sort of the bibs, whose answer is checked as the program runs.
+- The ranking that `timeline` and `positions` start runners by has everyone once, fastest first and then in order of bib. That rests on a check of the sorted bibs as the program runs. That `compare` puts its runners in the same order is only tested.
 - At every minute of `timeline`, the runners waiting, running and finished add up exactly to the field that it follows. That this is the whole entry list is only tested.
 - The SIMD loop of `timeline` and `positions` puts every runner on their plain position.
 - The cut-off that those two find for a runner is the earliest that the runner misses, or in a tie the first listed. Turning that into the `moved` and `moved_by` columns is only tested.
