@@ -166,7 +166,7 @@ spec fn entry_has_reached(runners: Runners, entry: Int, meter: Int, minute: Int)
     and runners.paces[entry].position(runners.course, second_at(minute)) >= meter
 }
 
-// Rule 3, for one lane.
+// One lane is past a meter's limit just if its runner's plain position has reached that meter.
 proof fn lane_has_plain_position(
   runners: Runners,
   packs: Packs,
