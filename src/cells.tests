@@ -1,22 +1,18 @@
 import sim
 import ./course { Grade, Hill, max_length }
 import ./crowding { Stretch }
-import ./fixtures { wave }
+import ./fixtures { bare_race }
 import ./pace { Pace }
 import ./race { WaterTable }
 import ./runners { Fade, Runner }
 import ./times { FinishTime }
-import ./waves { Plan }
 
 fn race_of(length: Int, grade: Grade, from: Int, to: Int, table_at: Int) -> Race {
   Race {
-    name: "Dash",
-    length,
+    ..bare_race(length),
     hills: [Hill { from: 0, to, grade }],
     stretches: [Stretch { name: "Bridge", from, to, width: 1 }],
     water_tables: [WaterTable { name: "Pump", at: table_at }],
-    roads: [],
-    plans: [Plan { name: "unused", runners_per_minute: 1, waves: [wave(0)] }],
   }
 }
 

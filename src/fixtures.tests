@@ -1,12 +1,25 @@
-// Short ways for tests to write runners, waves and cut-offs.
+// Short ways for tests to write races, runners, waves and cut-offs, and to catch a refusal.
 import sim
 import ./cutoffs { Cutoff }
 import ./forecasts
 import ./packs { Packs }
+import ./race { Race }
 import ./runners { Runner }
 import ./squads { Lineup, line_up }
 import ./times { Delay, FinishTime, Minute }
 import ./waves { Plan, Wave }
+
+// The message that `reading` fails with, or "accepted".
+pub fn refusal_of<T, E: Shown>(reading: fn() -> T fails E) -> Text {
+  _ = reading() catch e { return "{e}" }
+  "accepted"
+}
+
+// A flat course with nothing on it, and one plan that starts a runner a minute from midnight.
+pub fn bare_race(length: Int = 1000) -> Race {
+  plan = Plan { name: "A", runners_per_minute: 1, waves: [wave(0)] }
+  Race { name: "Dash", length, stretches: [], roads: [], plans: [plan] }
+}
 
 // Runners who hold an even pace, by their finish times in seconds.
 pub fn even_runners(times: [Int]) -> List<Runner> {

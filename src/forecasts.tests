@@ -1,5 +1,5 @@
 import sim
-import ./fixtures { any_bibs, any_cell, any_order, any_runners }
+import ./fixtures { any_bibs, any_cell, any_order, any_runners, refusal_of }
 import ./sample
 
 fn expect_as_plain(text: Str) {
@@ -78,8 +78,8 @@ test "the default fade is only given if no heading has that word" (others: u8, h
   text = sim.one_of(["", "\n", "\u{feff}"]) + csv_of(columns)
   if not has_fade and near.first() is some(heading) {
     message = "a column is headed \"{heading}\", but the fade column must be headed `fade`"
-    expect refusal_by(() => _ = runners.parse(text)) == message
-    expect refusal_by(() => _ = parse(text)) == message
+    expect refusal_of(() => runners.parse(text)) == message
+    expect refusal_of(() => parse(text)) == message
   } else {
     fade = if has_fade { 7 } else { 10 }
     expect runners.parse(text).map(runner => runner.fade) == [fade]
@@ -100,16 +100,10 @@ test "a list that lacks a bib or a finish column isn't blamed for its fade headi
 
   row = columns.map(column => column.1).join(separator)
   text = "{headings.join(separator)}\n" + "{row}\n".repeat(rows % 2)
-  message =
-    refusal_by(() => _ = runners.parse(text.replace("fade", "wilt"))).replace("wilt", "fade")
+  message = refusal_of(() => runners.parse(text.replace("fade", "wilt"))).replace("wilt", "fade")
   expect message != "accepted"
-  expect refusal_by(() => _ = runners.parse(text)) == message
-  expect refusal_by(() => _ = parse(text)) == message
-}
-
-fn refusal_by<E: Shown>(reading: fn() fails E) -> Text {
-  reading() catch e { return "{e}" }
-  "accepted"
+  expect refusal_of(() => runners.parse(text)) == message
+  expect refusal_of(() => parse(text)) == message
 }
 
 test "a repeated bib is found however it's written" {

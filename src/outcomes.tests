@@ -3,7 +3,7 @@ import ./course { Hill, Percent }
 import ./crowding { Stretch }
 import ./cutoffs { Cutoff }
 import ./fixtures {
-  any_runners, any_waves, cutoff_after, cutoff_at, even_runners, plain_starts, wave,
+  any_runners, any_waves, bare_race, cutoff_after, cutoff_at, even_runners, plain_starts, wave,
 }
 import ./forecasts { of_runners }
 import ./pace { Pace }
@@ -66,7 +66,7 @@ fn choice_after(announced: Int, margin: Int, outcomes: [Outcome]) -> Int? {
     waves: [wave(0)],
   })
 
-  race = Race { name: "Dash", stretches: [], roads: [], plans }
+  race = Race { ..bare_race(), plans }
   stay_or_change(announcing(race, announced, margin), outcomes)
 }
 
@@ -98,11 +98,8 @@ test "an announced plan that's ruled out never stays, whatever it scores" {
   expect choice_after(0, margin, [announced, overrunning(5)]) is none
 }
 
-// A flat kilometer with one road, and a gun at midnight.
-fn kilometer_with(take road: Road) -> Race {
-  plan = Plan { name: "A", runners_per_minute: 1, waves: [wave(0)] }
-  Race { name: "Dash", length: 1000, stretches: [], roads: [road], plans: [plan] }
-}
+// The gun is at midnight.
+fn kilometer_with(take road: Road) -> Race { Race { ..bare_race(1000), roads: [road] } }
 
 // At 0:05 a runner of 601 seconds is on meter 499, and one of 600 has just reached 500.
 test "a runner on a road's last meter as its permit ends rules the plan out" {

@@ -1,11 +1,11 @@
 import sim
+import ./fixtures { refusal_of }
 
 const demo: [u8] = embed "../demo/race.json"
 
 // What's said of the demo race, once `before` is replaced with `after` in it.
-fn refusal(before: Str, after: Str) -> Text {
-  _ = parse(demo.replace(before, after)) catch e { return "{e}" }
-  "accepted"
+fn demo_refusal(before: Str, after: Str) -> Text {
+  refusal_of(() => parse(demo.replace(before, after)))
 }
 
 test "places may be listed in any order" {
@@ -16,26 +16,27 @@ test "places may be listed in any order" {
 }
 
 test "nothing may be past the finish" {
-  expect refusal(`"to": 22000`, `"to": 42196`) == `"hills": meter 42196 is past the finish`
-  expect refusal("26500", "42196") == `"stretches": meter 42196 is past the finish`
-  expect refusal("38000", "42196") == `"water_tables": meter 42196 is past the finish`
-  expect refusal("14000", "42196") == `"roads": meter 42196 is past the finish`
+  expect demo_refusal(`"to": 22000`, `"to": 42196`) == `"hills": meter 42196 is past the finish`
+  expect demo_refusal("26500", "42196") == `"stretches": meter 42196 is past the finish`
+  expect demo_refusal("38000", "42196") == `"water_tables": meter 42196 is past the finish`
+  expect demo_refusal("14000", "42196") == `"roads": meter 42196 is past the finish`
 }
 
 test "a meter has one slope and one width" {
-  expect refusal("18500", "19001") == `"hills": two of them overlap at meter 19000`
-  expect refusal("11200", "3999") == `"stretches": two of them overlap at meter 3999`
+  expect demo_refusal("18500", "19001") == `"hills": two of them overlap at meter 19000`
+  expect demo_refusal("11200", "3999") == `"stretches": two of them overlap at meter 3999`
 }
 
-expect refusal("five-waves", "three-waves") == `"plans": two of them are named three-waves`
+expect demo_refusal("five-waves", "three-waves") == `"plans": two of them are named three-waves`
 
 test "a bad value is reported with its place in the file" {
-  expect refusal("7.5", "0") == `"stretches[1].width": must be more than 0 and at most 10000`
-  expect refusal("14000", "10000") == `"roads[1]": must end after it starts`
-  expect refusal("10:45", "noon") == `"roads[0].permit_until": must be a time of day such as 08:30`
-  expect refusal("1500", "0") == `"plans[0].runners_per_minute": must be at least 1`
-  expect refusal("4:50", "3:50").starts_with(`"plans[1].waves": must be listed fastest first`)
-  expect refusal("cleanup_minutes", "cleanup").ends_with("Did you mean cleanup_minutes?")
+  expect demo_refusal("7.5", "0") == `"stretches[1].width": must be more than 0 and at most 10000`
+  expect demo_refusal("14000", "10000") == `"roads[1]": must end after it starts`
+  expect demo_refusal("10:45", "noon")
+    == `"roads[0].permit_until": must be a time of day such as 08:30`
+  expect demo_refusal("1500", "0") == `"plans[0].runners_per_minute": must be at least 1`
+  expect demo_refusal("4:50", "3:50").starts_with(`"plans[1].waves": must be listed fastest first`)
+  expect demo_refusal("cleanup_minutes", "cleanup").ends_with("Did you mean cleanup_minutes?")
 }
 
 // What's said of a race with these plans. Each is its name, as JSON has it, and its guns.
@@ -50,8 +51,7 @@ fn plans_refusal(plans: [(Text, List<Minute>)]) -> Text {
   })
 
   source = "\{\"name\": \"\", \"stretches\": [], \"roads\": [], \"plans\": [{listed.join(", ")}]}"
-  _ = parse(source) catch e { return "{e}" }
-  "accepted"
+  refusal_of(() => parse(source))
 }
 
 // The guns are drawn from a few times, so that they often tie and are often near the limit.
@@ -91,13 +91,13 @@ test "a plan's name is accepted just if a report shows all of it" (size: u8) {
 }
 
 test "the rule for a plan's name goes no further" {
-  expect refusal("five-waves", each(`\nfive`, `five\u00a0`)) == "accepted"
+  expect demo_refusal("five-waves", each(`\nfive`, `five\u00a0`)) == "accepted"
   other = each("Harbor City Marathon", "Canal path", "Halfway", "Park Drive")
-  expect refusal(other, each("", " a", `a\t`)) == "accepted"
+  expect demo_refusal(other, each("", " a", `a\t`)) == "accepted"
 }
 
 // What's said of the demo race with these fields added.
-fn fields_refusal(fields: Str) -> Text { refusal(`"plans"`, "{fields}, \"plans\"") }
+fn fields_refusal(fields: Str) -> Text { demo_refusal(`"plans"`, "{fields}, \"plans\"") }
 
 // The same, with a time limit and two cut-offs in which `before` is replaced with `after`.
 fn cutoffs_refusal(before: Str, after: Str) -> Text {
@@ -141,7 +141,7 @@ test "cut-offs need a time limit, unless their list is empty" {
 
 test "a road's sidewalk is true or false" {
   value = each("true", "false", `"true"`, "1", "null")
-  said = refusal(`"to": 14000`, "\"to\": 14000, \"sidewalk\": {value}")
+  said = demo_refusal(`"to": 14000`, "\"to\": 14000, \"sidewalk\": {value}")
   expect said.starts_with(
     if value is "true" | "false" { "accepted" } else { `"roads[1].sidewalk": ` }
   )

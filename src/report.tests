@@ -1,11 +1,10 @@
 import sim
 import ./crowding { Density, Stretch }
 import ./cutoffs { Cutoff }
-import ./fixtures { cutoff_at, wave }
+import ./fixtures { bare_race, cutoff_at }
 import ./outcomes { CutoffOutcome, StretchOutcome, WaterPeak }
 import ./race { WaterTable }
 import ./times { Minute }
-import ./waves { Plan }
 
 // The plain version makes a Text of every cell, and leaves the layout to the library.
 fn plain_render(race: Race, field_size: Int, comparison: Comparison) -> Text {
@@ -126,6 +125,7 @@ fn any_minute() -> Minute { Minute(Sim.below(sim.one_of([60, 1440, 18_000]))) }
 
 test "the report is the plain version's" (places: u8, plans: u8) {
   race = Race {
+    ..bare_race(),
     name: any_name(),
     stretches: List.filled_by(places % 3, _ => Stretch {
       name: any_name(),
@@ -145,7 +145,6 @@ test "the report is the plain version's" (places: u8, plans: u8) {
       ..cutoff_at(1, 0),
       name: "({any_name()})",
     }),
-    plans: [Plan { name: "unused", runners_per_minute: 1, waves: [wave(0)] }],
   }
 
   outcomes = List.filled_by(1 + plans % 3, _ => Outcome {

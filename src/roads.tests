@@ -1,8 +1,6 @@
 import ./course { Course }
 import ./cutoffs { Cutoff, find_moves }
-import ./fixtures { cutoff_at, even_runners, wave }
-import ./race { Race }
-import ./waves { Plan }
+import ./fixtures { bare_race, cutoff_at, even_runners }
 
 fn road(from: Int, to: Int, cleanup_minutes: Int = 0) -> Road {
   Road { name: "High Street", from, to, permit_from: 10, permit_until: 20, cleanup_minutes }
@@ -10,10 +8,13 @@ fn road(from: Int, to: Int, cleanup_minutes: Int = 0) -> Road {
 
 // Two runners, who each take 10 minutes for 1,001 meters.
 fn closure_for(road: Road, starts: [Second], cutoffs: [Cutoff] = []) -> Closure {
-  plan = Plan { name: "unused", runners_per_minute: 1, waves: [wave(0)] }
-  race = Race { name: "Dash", length: 1001, stretches: [], roads: [], plans: [plan] }
   field = Field.new(Course.new(1001, []), even_runners([600, 600]), starts)
-  closure(road, Timeline.new(race, field), find_moves(cutoffs, field), proof_only(cutoffs))
+  closure(
+    road,
+    Timeline.new(bare_race(1001), field),
+    find_moves(cutoffs, field),
+    proof_only(cutoffs),
+  )
 }
 
 test "a closure is rounded outward to whole minutes" {
