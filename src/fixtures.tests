@@ -1,4 +1,5 @@
 // Short ways for tests to write races, runners, waves and cut-offs, and to catch a refusal.
+import json
 import sim
 import ./cutoffs { Cutoff }
 import ./forecasts
@@ -19,6 +20,24 @@ pub fn refusal_of<T, E: Shown>(reading: fn() -> T fails E) -> Text {
 pub fn bare_race(length: Int = 1000) -> Race {
   plan = Plan { name: "A", runners_per_minute: 1, waves: [wave(0)] }
   Race { name: "Dash", length, stretches: [], roads: [], plans: [plan] }
+}
+
+// Only the fields that a race file must have.
+const bare_file = `
+  {"name": "Short", "stretches": [], "roads": [],
+   "plans": [{"name": "p", "runners_per_minute": 1, "waves": [{"gun": "08:00"}]}]}
+  `
+
+// A race file. Each layer is a whole JSON object, whose fields replace those of `bare_file` and of
+// the layers before it.
+pub fn race_file_of(layers: [Str]) -> Text {
+  var file = json.parse(bare_file).tree()
+  for layer in layers {
+    fields = json.parse(layer)
+    for field in fields.root().entries() { _ = file.put(field.name, field.value.tree()) }
+  }
+
+  file.json()
 }
 
 // Runners who hold an even pace, by their finish times in seconds.

@@ -1,17 +1,17 @@
-// These run the real main on a race that's small enough to work out by hand.
+// These run the real main on races that are small enough to work out by hand.
 import csv
 import sim
 import server/scenarios { CommandResult, run_command, write_file }
-import ./fixtures { any_bibs, any_cell, any_order }
+import ./fixtures { any_bibs, any_cell, any_order, race_file_of }
 
-const small_race: [u8] = embed "../test/small-race.json"
+const village_dash: Str = embed "../test/village-dash.json"
 
 // They cover 240, 200 and 100 meters a minute.
 const three_runners = "bib,finish,fade\nslow,0:10,0\nfast,0:04:10,0\nsteady,0:05,0\n"
 
 fn with_tool(scene: fn()) {
   scenarios.run(main, autostart: false, files: [("runners", three_runners)], () => {
-    write_file("race", small_race)
+    write_race([village_dash])
     scene()
   })
 }
@@ -60,10 +60,7 @@ test "compare reports every plan, and recommends one" with scenarios {
 
 test "if every plan breaks a permit, none is recommended" with scenarios {
   with_tool(() => {
-    write_file(
-      "race",
-      small_race.replace(`"permit_until"`, `"permit_from": "08:02", "permit_until"`),
-    )
+    write_race([village_dash.replace(`"permit_until"`, `"permit_from": "08:02", "permit_until"`)])
     result = run_command("compare race runners")
     expect result.exit_code == 1
     expect result.stdout.contains(
@@ -125,7 +122,7 @@ test "a race file with a digit changed is refused or compared, and never panics"
   choice: u16,
   digit: u8,
 ) {
-  var source = copy small_race
+  var source = copy village_dash.bytes
   digits = List.filled_by(source.size, index => index).filter(index => source[index].is_digit())
   source[digits[Int(choice) % digits.size]] = '0' + digit % 10
   race = race_file.parse(source) catch _ { return }
@@ -134,7 +131,7 @@ test "a race file with a digit changed is refused or compared, and never panics"
 }
 
 test "a name can't add a line to the report" {
-  race = race_file.parse(small_race.replace("Village Dash", `x\nRecommended: late`))
+  race = race_file.parse(village_dash.replace("Village Dash", `x\nRecommended: late`))
   text = rendered(race, 3, outcomes.compare(race, forecasts.parse(three_runners)))
   expect text.lines().filter(line => line.starts_with("Recommended")) == ["Recommended: split"]
 }
@@ -148,30 +145,17 @@ fn expect_all_refuse(plans: [Str], message: Str) {
   }
 }
 
-fn write_night_race(second_gun: Str) {
-  write_file("runners", "bib,finish\n1,3:00\n2,5:00\n")
-  write_file(
-    "race",
-    """
-      \{"name": "Night", "stretches": [],
-       "roads": [\{"name": "Park", "from": 36000, "to": 42195, "permit_until": "29:00"}],
-       "plans": [
-        \{"name": "mass", "runners_per_minute": 60, "waves": [\{"gun": "23:30"}]},
-        \{"name": "two", "runners_per_minute": 60,
-         "waves": [\{"gun": "23:30", "under": "4:00"}, \{"gun": "{second_gun}"}]}]}
-      """,
-  )
-}
+const kilometer = `{"length": 1000}`
 
-// A kilometer with nothing on it. Each plan is its name and its waves, as JSON has them.
-fn write_small_race(plans: [(Str, Str)]) {
-  listed = plans.map(((name, waves)) => {
-    "\{\"name\": \"{name}\", \"runners_per_minute\": 60, \"waves\": [{waves}]}"
-  })
-
-  start = `{"name": "Small", "length": 1000, "stretches": [], "roads": [], "plans": `
-  write_file("race", "{start}[{listed.join(", ")}]}")
-}
+// The second gun is left to be filled in.
+const night = `
+  {"name": "Night",
+   "roads": [{"name": "Park", "from": 36000, "to": 42195, "permit_until": "29:00"}],
+   "plans": [
+    {"name": "mass", "runners_per_minute": 60, "waves": [{"gun": "23:30"}]},
+    {"name": "two", "runners_per_minute": 60,
+     "waves": [{"gun": "23:30", "under": "4:00"}, {"gun": "?"}]}]}
+  `
 
 fn guns_refusal(earliest: Str, latest: Str) -> Text {
   "race: \"plans\": the guns at {earliest} and {latest} are more than 10 hours apart. "
@@ -180,10 +164,11 @@ fn guns_refusal(earliest: Str, latest: Str) -> Text {
 
 test "a gun after midnight is refused as 00:10, and overruns the permit as 24:10" with scenarios {
   with_tool(() => {
-    write_night_race("00:10")
+    write_file("runners", "bib,finish\n1,3:00\n2,5:00\n")
+    write_race([night.replace("?", "00:10")])
     expect_all_refuse(["mass", "two"], guns_refusal("00:10 (plan two)", "23:30 (plan mass)"))
 
-    write_night_race("24:10")
+    write_race([night.replace("?", "24:10")])
     result = run_command("compare race runners")
     expect result.exit_code == 0
     expect result.stdout == """
@@ -206,7 +191,13 @@ test "a gun after midnight is refused as 00:10, and overruns the permit as 24:10
 
 test "a gun after noon is refused as 1:00" with scenarios {
   with_tool(() => {
-    write_small_race([("noon", `{"gun": "12:30", "under": "0:06"}, {"gun": "1:00"}`)])
+    write_race([
+      kilometer,
+      `
+        {"plans": [{"name": "noon", "runners_per_minute": 60,
+          "waves": [{"gun": "12:30", "under": "0:06"}, {"gun": "1:00"}]}]}
+        `,
+    ])
     expect_all_refuse(["noon"], guns_refusal("01:00 (plan noon)", "12:30 (plan noon)"))
   })
 }
@@ -214,9 +205,14 @@ test "a gun after noon is refused as 1:00" with scenarios {
 test "a gun counts even if it's in another plan, and its wave takes nobody" with scenarios {
   with_tool(() => {
     write_file("runners", "bib,finish,fade\n1,0:10,50\n2,0:25,0\n")
-    write_small_race([
-      ("morning", `{"gun": "08:00"}`),
-      ("evening", `{"gun": "18:01", "under": "0:05"}, {"gun": "17:00"}`),
+    write_race([
+      kilometer,
+      `
+        {"plans": [
+          {"name": "morning", "runners_per_minute": 60, "waves": [{"gun": "08:00"}]},
+          {"name": "evening", "runners_per_minute": 60,
+           "waves": [{"gun": "18:01", "under": "0:05"}, {"gun": "17:00"}]}]}
+        `,
     ])
     message = guns_refusal("08:00 (plan morning)", "18:01 (plan evening)")
     expect_all_refuse(["morning", "evening"], message)
@@ -226,7 +222,13 @@ test "a gun counts even if it's in another plan, and its wave takes nobody" with
 test "guns may be exactly 10 hours apart, in any order" with scenarios {
   with_tool(() => {
     write_file("runners", "bib,finish,fade\n1,0:10,50\n2,0:23,0\n")
-    write_small_race([("slow first", `{"gun": "18:00", "under": "0:15"}, {"gun": "08:00"}`)])
+    write_race([
+      kilometer,
+      `
+        {"plans": [{"name": "slow first", "runners_per_minute": 60,
+          "waves": [{"gun": "18:00", "under": "0:15"}, {"gun": "08:00"}]}]}
+        `,
+    ])
     expect run_command(`positions race runners --plan "slow first" --at 08:06`)
       == CommandResult { stdout: "bib,state,meter\n1,waiting,0\n2,running,260\n" }
   })
@@ -238,22 +240,22 @@ fn fade_refusal(heading: Str) -> Text {
 
 test "a fade column under another heading is refused" with scenarios {
   with_tool(() => {
-    write_small_race([("all", `{"gun": "08:00"}`)])
+    write_race([kilometer])
     write_file("runners", "bib,finish,fade %\n1,0:10,50\n2,0:25,0\n")
-    expect_all_refuse(["all"], fade_refusal("fade %"))
+    expect_all_refuse(["p"], fade_refusal("fade %"))
 
     write_file("runners", "bib,Expected_FADE,finish\n1,50,0:10\n")
-    expect_all_refuse(["all"], fade_refusal("Expected_FADE"))
+    expect_all_refuse(["p"], fade_refusal("Expected_FADE"))
   })
 }
 
 test "a list separated by semicolons is told that it has no bib column" with scenarios {
   (header, row) = each(("bib;finish", "1;0:10"), ("bib;finish;fade", "1;0:10;5"))
   with_tool(() => {
-    write_small_race([("all", `{"gun": "08:00"}`)])
+    write_race([kilometer])
     write_file("runners", "{header}\n{row}\n")
     expect_all_refuse(
-      ["all"],
+      ["p"],
       "runners: bib: there's no column with this name (no field matches '{header}'), on line 2",
     )
   })
@@ -261,9 +263,9 @@ test "a list separated by semicolons is told that it has no bib column" with sce
 
 test "beside a fade column, another heading with that word is ignored" with scenarios {
   with_tool(() => {
-    write_small_race([("all", `{"gun": "08:00"}`)])
+    write_race([kilometer])
     write_file("runners", "bib,fade %,finish, Fade \n1,10,0:10,50\n")
-    expect run_command("positions race runners --plan all --at 08:05")
+    expect run_command("positions race runners --plan p --at 08:05")
       == CommandResult { stdout: "bib,state,meter\n1,running,583\n" }
     expect run_command("compare race runners").exit_code == 0
   })
@@ -274,10 +276,13 @@ test "a plan's name can't end with a space, or be empty" with scenarios {
     each(("mass-start ", "can't begin or end with a space or a tab"), ("", "can't be empty"))
   with_tool(() => {
     write_file("runners", "bib,finish,fade\n1,0:10,50\n2,0:25,0\n")
-    write_small_race([
-      ("mass-start", `{"gun": "08:00"}`),
-      (name, `{"gun": "08:00", "under": "0:15"}, {"gun": "08:05"}`),
-    ])
+    plans = `
+      {"plans": [
+        {"name": "mass-start", "runners_per_minute": 60, "waves": [{"gun": "08:00"}]},
+        {"name": "?", "runners_per_minute": 60,
+         "waves": [{"gun": "08:00", "under": "0:15"}, {"gun": "08:05"}]}]}
+      `
+    write_race([kilometer, plans.replace("?", name)])
     expect_all_refuse(["mass-start", "'{name}'"], "race: \"plans[1].name\": {why}")
   })
 }
@@ -288,19 +293,18 @@ fn write_even_runners(finishes: [Str]) {
   write_file("runners", "bib,finish,fade\n{rows.join("")}")
 }
 
-fn write_race(fields: [Str]) { write_file("race", "\{{fields.join(", ")}}") }
-
-const one_a_minute =
-  `"plans": [{"name": "p", "runners_per_minute": 1, "waves": [{"gun": "08:00"}]}]`
+fn write_race(layers: [Str]) { write_file("race", race_file_of(layers)) }
 
 test "positions names the cut-off that moved a runner, from its minute on" with scenarios {
   with_tool(() => {
     write_even_runners(["0:04", "0:08", "0:11", "0:15", "0:16"])
     write_race([
-      `"name": "Dash", "length": 1025, "time_limit": "0:08", "stretches": [], "roads": []`,
-      `"cutoffs": [{"name": "Later", "at": 1025, "time": "08:05"}`,
-      `{"name": "Near", "at": 100, "time": "08:04"}, {"name": "Far", "at": 384, "time": "08:04"}]`,
-      one_a_minute,
+      `
+        {"length": 1025, "time_limit": "0:08", "cutoffs": [
+          {"name": "Later", "at": 1025, "time": "08:05"},
+          {"name": "Near", "at": 100, "time": "08:04"},
+          {"name": "Far", "at": 384, "time": "08:04"}]}
+        `,
     ])
     expect run_command("positions race runners --plan p --at 08:04") == CommandResult {
       stdout: """
@@ -325,12 +329,14 @@ test "timeline counts everyone who has been moved so far" with scenarios {
   with_tool(() => {
     write_even_runners(["0:02", "0:03", "0:04", "0:05"])
     write_race([
-      `"name": "Dash", "length": 512, "time_limit": "0:02", "roads": []`,
-      `"stretches": [{"name": "Lane", "from": 90, "to": 140, "width": 1}]`,
-      `"water_tables": [{"name": "Tap", "at": 300}]`,
-      `"cutoffs": [{"name": "Late", "at": 400, "time": "08:03"}`,
-      `{"name": "Early", "at": 100, "time": "08:02"}]`,
-      one_a_minute,
+      `
+        {"length": 512, "time_limit": "0:02",
+         "stretches": [{"name": "Lane", "from": 90, "to": 140, "width": 1}],
+         "water_tables": [{"name": "Tap", "at": 300}],
+         "cutoffs": [
+          {"name": "Late", "at": 400, "time": "08:03"},
+          {"name": "Early", "at": 100, "time": "08:02"}]}
+        `,
     ])
     expect run_command("timeline race runners --plan p") == CommandResult {
       stdout: """
@@ -350,20 +356,20 @@ test "timeline counts everyone who has been moved so far" with scenarios {
   })
 }
 
-// Six kilometers, whose runners cover 300, 200, 150, 100 and 50 meters a minute.
-fn write_town(fields: [Str]) {
-  write_even_runners(["0:20", "0:30", "0:40", "1:00", "2:00"])
-  write_race([`"name": "Town", "length": 6000, "stretches": []`, fields.join(", ")])
-}
+const town = `{"name": "Town", "length": 6000}`
+
+// In the town, they cover 300, 200, 150, 100 and 50 meters a minute.
+const town_finishes: [Str] = ["0:20", "0:30", "0:40", "1:00", "2:00"]
 
 test "a plan that moves a promised runner is ruled out, though its permits are kept"
     with scenarios {
   with_tool(() => {
-    gate = `"roads": [], "cutoffs": [{"name": "Gate", "at": 6000, "time": "09:02"}]`
-    write_town([`"time_limit": "0:59:59"`, gate, one_a_minute])
+    write_even_runners(town_finishes)
+    gate = `{"cutoffs": [{"name": "Gate", "at": 6000, "time": "09:02"}]}`
+    write_race([town, gate, `{"time_limit": "0:59:59"}`])
     expect run_command("compare race runners").stdout.ends_with("kept\n\nRecommended: p\n")
 
-    write_town([`"time_limit": "1:00"`, gate, one_a_minute])
+    write_race([town, gate, `{"time_limit": "1:00"}`])
     result = run_command("compare race runners")
     expect result.exit_code == 1
     expect result.stdout == """
@@ -385,11 +391,17 @@ test "a plan that moves a promised runner is ruled out, though its permits are k
 
 test "every command refuses cut-offs with no time limit, or with two times" with scenarios {
   with_tool(() => {
-    sweep = `"roads": [], "cutoffs": [{"name": "Sweep", "at": 6000, "after_last_start": "0:50"`
-    write_town([sweep + "}]", one_a_minute])
+    write_even_runners(town_finishes)
+    write_race([town, `{"cutoffs": [{"name": "Sweep", "at": 6000, "after_last_start": "0:50"}]}`])
     expect_all_refuse(["p"], "race: \"time_limit\": a race with `cutoffs` must have one")
 
-    write_town([`"time_limit": "0:45"`, sweep, `"time": "09:00"}]`, one_a_minute])
+    write_race([
+      town,
+      `
+        {"time_limit": "0:45",
+         "cutoffs": [{"name": "Sweep", "at": 6000, "after_last_start": "0:50", "time": "09:00"}]}
+        `,
+    ])
     expect_all_refuse(
       ["p"],
       "race: \"cutoffs[0]\": must have exactly one of `time` and `after_last_start`",
@@ -401,16 +413,22 @@ test "a cut-off reopens a road with a sidewalk, and not one without" with scenar
   with_tool(() => {
     write_even_runners(["0:20", "0:30", "0:32", "1:00", "2:00"])
     write_race([
-      `"name": "Town", "length": 6000, "time_limit": "1:00"`,
-      `"stretches": [{"name": "Lane", "from": 160, "to": 210, "width": 0.05}]`,
-      `"roads": [{"name": "Bridge", "from": 510, "to": 1010, "permit_until": "08:40"`,
-      `"cleanup_minutes": 5}`,
-      `{"name": "Park", "from": 4010, "to": 6000, "permit_until": "09:15"`,
-      `"cleanup_minutes": 10, "sidewalk": true}]`,
-      `"cutoffs": [{"name": "Finish", "at": 6000, "time": "09:02"}`,
-      `{"name": "Gate", "at": 1010, "time": "08:15"}]`,
-      `"plans": [{"name": "quick", "runners_per_minute": 60, "waves": [{"gun": "08:00"}]}`,
-      `{"name": "slow", "runners_per_minute": 1, "waves": [{"gun": "08:00"}]}]`,
+      town,
+      `
+        {"time_limit": "1:00",
+         "stretches": [{"name": "Lane", "from": 160, "to": 210, "width": 0.05}],
+         "roads": [
+          {"name": "Bridge", "from": 510, "to": 1010, "permit_until": "08:40",
+           "cleanup_minutes": 5},
+          {"name": "Park", "from": 4010, "to": 6000, "permit_until": "09:15",
+           "cleanup_minutes": 10, "sidewalk": true}],
+         "cutoffs": [
+          {"name": "Finish", "at": 6000, "time": "09:02"},
+          {"name": "Gate", "at": 1010, "time": "08:15"}],
+         "plans": [
+          {"name": "quick", "runners_per_minute": 60, "waves": [{"gun": "08:00"}]},
+          {"name": "slow", "runners_per_minute": 1, "waves": [{"gun": "08:00"}]}]}
+        `,
     ])
     result = run_command("compare race runners")
     expect result.exit_code == 0
@@ -445,15 +463,19 @@ test "a cut-off reopens a road with a sidewalk, and not one without" with scenar
 
 test "a cut-off may follow the last start, and moving fewer breaks a tie" with scenarios {
   with_tool(() => {
-    write_even_runners(["0:20", "0:30", "0:40", "1:00", "2:00"])
+    write_even_runners(town_finishes)
     write_race([
-      `"name": "Town", "length": 6000, "time_limit": "0:45", "stretches": []`,
-      `"roads": [{"name": "Park", "from": 4010, "to": 6000, "permit_until": "09:40"`,
-      `"cleanup_minutes": 10, "sidewalk": true}]`,
-      `"cutoffs": [{"name": "Sweep", "at": 6000, "after_last_start": "0:50"}]`,
-      `"plans": [{"name": "mass", "runners_per_minute": 60, "waves": [{"gun": "08:00"}]}`,
-      `{"name": "walkers-later", "runners_per_minute": 60`,
-      `"waves": [{"gun": "08:00", "under": "1:30"}, {"gun": "08:11"}]}]`,
+      town,
+      `
+        {"time_limit": "0:45",
+         "roads": [{"name": "Park", "from": 4010, "to": 6000, "permit_until": "09:40",
+          "cleanup_minutes": 10, "sidewalk": true}],
+         "cutoffs": [{"name": "Sweep", "at": 6000, "after_last_start": "0:50"}],
+         "plans": [
+          {"name": "mass", "runners_per_minute": 60, "waves": [{"gun": "08:00"}]},
+          {"name": "walkers-later", "runners_per_minute": 60,
+           "waves": [{"gun": "08:00", "under": "1:30"}, {"gun": "08:11"}]}]}
+        `,
     ])
     result = run_command("compare race runners")
     expect result.exit_code == 0
@@ -478,16 +500,21 @@ test "a cut-off may follow the last start, and moving fewer breaks a tie" with s
 
 test "a plan's broken permits are listed before its broken promises" with scenarios {
   with_tool(() => {
-    write_even_runners(["0:20", "0:30", "0:40", "1:00", "2:00"])
+    write_even_runners(town_finishes)
     write_race([
-      `"name": "Town", "length": 6000, "time_limit": "0:40", "stretches": []`,
-      `"roads": [{"name": "Bridge", "from": 510, "to": 1010, "permit_until": "08:40"`,
-      `"cleanup_minutes": 5, "sidewalk": false}`,
-      `{"name": "Park", "from": 4010, "to": 6000, "permit_until": "09:00"`,
-      `"cleanup_minutes": 10, "sidewalk": true}]`,
-      `"cutoffs": [{"name": "Gate", "at": 1010, "time": "08:31"}]`,
-      `"plans": [{"name": "early", "runners_per_minute": 60, "waves": [{"gun": "08:00"}]}`,
-      `{"name": "late", "runners_per_minute": 60, "waves": [{"gun": "08:30"}]}]`,
+      town,
+      `
+        {"time_limit": "0:40",
+         "roads": [
+          {"name": "Bridge", "from": 510, "to": 1010, "permit_until": "08:40",
+           "cleanup_minutes": 5, "sidewalk": false},
+          {"name": "Park", "from": 4010, "to": 6000, "permit_until": "09:00",
+           "cleanup_minutes": 10, "sidewalk": true}],
+         "cutoffs": [{"name": "Gate", "at": 1010, "time": "08:31"}],
+         "plans": [
+          {"name": "early", "runners_per_minute": 60, "waves": [{"gun": "08:00"}]},
+          {"name": "late", "runners_per_minute": 60, "waves": [{"gun": "08:30"}]}]}
+        `,
     ])
     result = run_command("compare race runners")
     expect result.exit_code == 1
@@ -517,13 +544,17 @@ test "a plan's broken permits are listed before its broken promises" with scenar
 
 test "without cut-offs, a time limit and a sidewalk change nothing" with scenarios {
   with_tool(() => {
-    write_even_runners(["0:20", "0:30", "0:40", "1:00", "2:00"])
+    write_even_runners(town_finishes)
     write_race([
-      `"name": "Town", "length": 6000, "time_limit": "1:00", "stretches": []`,
-      `"roads": [{"name": "Park", "from": 4010, "to": 6000, "permit_until": "10:12"`,
-      `"cleanup_minutes": 10, "sidewalk": true}], "cutoffs": []`,
-      `"plans": [{"name": "quick", "runners_per_minute": 60, "waves": [{"gun": "08:00"}]}`,
-      `{"name": "slow", "runners_per_minute": 1, "waves": [{"gun": "08:00"}]}]`,
+      town,
+      `
+        {"time_limit": "1:00", "cutoffs": [],
+         "roads": [{"name": "Park", "from": 4010, "to": 6000, "permit_until": "10:12",
+          "cleanup_minutes": 10, "sidewalk": true}],
+         "plans": [
+          {"name": "quick", "runners_per_minute": 60, "waves": [{"gun": "08:00"}]},
+          {"name": "slow", "runners_per_minute": 1, "waves": [{"gun": "08:00"}]}]}
+        `,
     ])
     result = run_command("compare race runners")
     expect result.exit_code == 0
@@ -545,30 +576,28 @@ test "without cut-offs, a time limit and a sidewalk change nothing" with scenari
   })
 }
 
-// Six runners and a narrow lane, where the plans quick, steady and slow score 5, 2 and 0. They
-// reopen the bridge at 08:10, 08:11 and 08:15.
-fn write_lane_race(fields: Str, permit_until: Str = "09:00") {
-  write_even_runners(["0:10:00"; 6])
-  write_race([
-    `"name": "Town", "length": 1000`,
-    fields,
-    `"stretches": [{"name": "Lane", "from": 160, "to": 210, "width": 0.05}]`,
-    `"roads": [{"name": "Bridge", "from": 510, "to": 950`,
-    "\"permit_until\": \"{permit_until}\"}]",
-    `"plans": [{"name": "quick", "runners_per_minute": 60, "waves": [{"gun": "08:00"}]}`,
-    `{"name": "steady", "runners_per_minute": 6, "waves": [{"gun": "08:00"}]}`,
-    `{"name": "slow", "runners_per_minute": 1, "waves": [{"gun": "08:00"}]}]`,
-  ])
-}
+const six_equals: [Str] = ["0:10:00"; 6]
+
+// With `six_equals`, the plans score 5, 2 and 0, and reopen the bridge at 08:10, 08:11 and 08:15.
+const narrow_lane = `
+  {"name": "Town", "length": 1000,
+   "stretches": [{"name": "Lane", "from": 160, "to": 210, "width": 0.05}],
+   "roads": [{"name": "Bridge", "from": 510, "to": 950, "permit_until": "09:00"}],
+   "plans": [
+    {"name": "quick", "runners_per_minute": 60, "waves": [{"gun": "08:00"}]},
+    {"name": "steady", "runners_per_minute": 6, "waves": [{"gun": "08:00"}]},
+    {"name": "slow", "runners_per_minute": 1, "waves": [{"gun": "08:00"}]}]}
+  `
 
 test "every command refuses a bad announcement or margin" with scenarios {
   (fields, message) = each(
-    (`"announced": "Quick"`, `"announced": no plan is named Quick`),
-    (`"change_margin": 0`, "\"change_margin\": only a race with `announced` may have one"),
-    (`"announced": "quick", "change_margin": -1`, `"change_margin": must be at least 0`),
+    (`{"announced": "Quick"}`, `"announced": no plan is named Quick`),
+    (`{"change_margin": 0}`, "\"change_margin\": only a race with `announced` may have one"),
+    (`{"announced": "quick", "change_margin": -1}`, `"change_margin": must be at least 0`),
   )
   with_tool(() => {
-    write_lane_race(fields)
+    write_even_runners(six_equals)
+    write_race([narrow_lane, fields])
     expect_all_refuse(["quick"], "race: {message}")
   })
 }
@@ -577,11 +606,12 @@ test "an announcement changes nothing in timeline or positions" with scenarios {
   command =
     each("timeline race runners --plan steady", "positions race runners --plan steady --at 08:02")
   with_tool(() => {
-    write_lane_race(`"hills": []`)
+    write_even_runners(six_equals)
+    write_race([narrow_lane, `{"hills": []}`])
     unannounced = run_command(command)
     expect unannounced.exit_code == 0
 
-    write_lane_race(`"announced": "quick", "change_margin": 5`)
+    write_race([narrow_lane, `{"announced": "quick", "change_margin": 5}`])
     expect run_command(command) == unannounced
   })
 }
@@ -606,13 +636,14 @@ const lane_figures = """
 
 test "the last line says whether compare stays with the announced plan" with scenarios {
   (fields, verdict) = each(
-    (`"announced": "quick", "change_margin": 5`, "quick (as announced)"),
-    (`"announced": "quick", "change_margin": 4`, "slow (instead of quick)"),
-    (`"announced": "steady"`, "slow (instead of steady)"),
-    (`"announced": "slow"`, "slow (as announced)"),
+    (`{"announced": "quick", "change_margin": 5}`, "quick (as announced)"),
+    (`{"announced": "quick", "change_margin": 4}`, "slow (instead of quick)"),
+    (`{"announced": "steady"}`, "slow (instead of steady)"),
+    (`{"announced": "slow"}`, "slow (as announced)"),
   )
   with_tool(() => {
-    write_lane_race(fields)
+    write_even_runners(six_equals)
+    write_race([narrow_lane, fields])
     expect run_command("compare race runners")
       == CommandResult { stdout: "{lane_figures}  kept\n\nRecommended: {verdict}\n" }
   })
@@ -623,7 +654,11 @@ test "a plan that's ruled out neither displaces the announced one, nor stays" wi
     each(("quick", "quick (as announced)"), ("slow", "steady (instead of slow)"))
   breach = "slow is ruled out: Bridge reopens at 08:15, and its permit ends at 08:12."
   with_tool(() => {
-    write_lane_race("\"announced\": \"{announced}\", \"change_margin\": 3", permit_until: "08:12")
+    write_even_runners(six_equals)
+    write_race([
+      narrow_lane.replace("09:00", "08:12"),
+      `{"announced": "?", "change_margin": 3}`.replace("?", announced),
+    ])
     expect run_command("compare race runners")
       == CommandResult { stdout: "{lane_figures}  BROKEN\n\n{breach}\n\nRecommended: {verdict}\n" }
   })
@@ -631,7 +666,11 @@ test "a plan that's ruled out neither displaces the announced one, nor stays" wi
 
 test "if every plan is ruled out, the announced one isn't recommended either" with scenarios {
   with_tool(() => {
-    write_lane_race(`"announced": "quick", "change_margin": 100`, permit_until: "08:09")
+    write_even_runners(six_equals)
+    write_race([
+      narrow_lane.replace("09:00", "08:09"),
+      `{"announced": "quick", "change_margin": 100}`,
+    ])
     result = run_command("compare race runners")
     expect result.exit_code == 1
     expect result.stdout.ends_with("\nNo plan is recommended: each one breaks a permit.\n")
@@ -641,16 +680,14 @@ test "if every plan is ruled out, the announced one isn't recommended either" wi
 test "the announced plan may move more runners, but none who were promised the road"
     with scenarios {
   with_tool(() => {
-    write_even_runners(["0:10:00"; 6])
-    fields = [
-      `"name": "Town", "length": 1000, "announced": "late start"`,
-      `"cutoffs": [{"name": "Gate", "at": 510, "time": "08:11"}]`,
-      `"stretches": [{"name": "Lane", "from": 160, "to": 210, "width": 0.05}]`,
-      `"roads": [{"name": "Bridge", "from": 510, "to": 950, "permit_until": "09:00"}]`,
-      `"plans": [{"name": "slow", "runners_per_minute": 1, "waves": [{"gun": "08:00"}]}`,
-      `{"name": "late start", "runners_per_minute": 1, "waves": [{"gun": "08:03"}]}]`,
-    ].join(", ")
-    write_race([fields, `"time_limit": "0:09"`])
+    write_even_runners(six_equals)
+    late_start = `
+      {"announced": "late start", "cutoffs": [{"name": "Gate", "at": 510, "time": "08:11"}],
+       "plans": [
+        {"name": "slow", "runners_per_minute": 1, "waves": [{"gun": "08:00"}]},
+        {"name": "late start", "runners_per_minute": 1, "waves": [{"gun": "08:03"}]}]}
+      `
+    write_race([narrow_lane, late_start, `{"time_limit": "0:09"}`])
     expect run_command("compare race runners") == CommandResult {
       stdout: """
         Town: 6 runners over 1,000 m
@@ -676,7 +713,7 @@ test "the announced plan may move more runners, but none who were promised the r
         """,
     }
 
-    write_race([fields, `"time_limit": "0:10"`])
+    write_race([narrow_lane, late_start, `{"time_limit": "0:10"}`])
     expect run_command("compare race runners").stdout
       .ends_with("\nRecommended: slow (instead of late start)\n")
   })
@@ -685,10 +722,7 @@ test "the announced plan may move more runners, but none who were promised the r
 test "an announced plan's name can't add a line to the report" with scenarios {
   with_tool(() => {
     name = `"x\nRecommended: late"`
-    write_file(
-      "race",
-      small_race.replace(`"together"`, name).replace(`"plans"`, "\"announced\": {name}, \"plans\""),
-    )
+    write_race([village_dash.replace(`"together"`, name), `{"announced": ?}`.replace("?", name)])
     verdicts = run_command("compare race runners").stdout
       .lines()
       .filter(line => line.starts_with("Recommended"))
@@ -696,24 +730,24 @@ test "an announced plan's name can't add a line to the report" with scenarios {
   })
 }
 
-// A flat 10,000 m, with one plan whose waves are as JSON has them.
-fn write_ten(fields: [Str], waves: Str = `{"gun": "08:00"}`) {
-  write_race([
-    `"name": "Ten", "length": 10000, "stretches": []`,
-    fields.join(", "),
-    "\"plans\": [\{\"name\": \"a\", \"runners_per_minute\": 60, \"waves\": [{waves}]}]",
-  ])
-}
+const ten_kilometers = `
+  {"name": "Ten", "length": 10000,
+   "plans": [{"name": "a", "runners_per_minute": 60, "waves": [{"gun": "08:00"}]}]}
+  `
 
 const write_it_in_full = "must be a finish time such as 3:45 or 3:45:30. "
   + "From 13:00 up, write hours, minutes and seconds, as in 0:35:30 or 13:00:00"
 
 test "a finish of 35:30 is refused, and as 0:35:30 it rules the plan out" with scenarios {
   with_tool(() => {
-    write_ten([
-      `"roads": [{"name": "Quay", "from": 8000, "to": 10000, "sidewalk": true`,
-      `"permit_from": "08:45", "permit_until": "10:00"}], "time_limit": "1:30"`,
-      `"cutoffs": [{"name": "End", "at": 10000, "after_last_start": "1:30"}]`,
+    write_race([
+      ten_kilometers,
+      `
+        {"time_limit": "1:30",
+         "roads": [{"name": "Quay", "from": 8000, "to": 10000, "sidewalk": true,
+          "permit_from": "08:45", "permit_until": "10:00"}],
+         "cutoffs": [{"name": "End", "at": 10000, "after_last_start": "1:30"}]}
+        `,
     ])
     write_file("runners", "bib,finish\n1,35:30\n2,1:05:00\n")
     expect_all_refuse(["a"], "runners: finish: {write_it_in_full}, on line 2")
@@ -729,13 +763,14 @@ test "a wave's limit or the time limit is refused if it may be minutes and secon
   time = each("13:00", "105:30")
   with_tool(() => {
     write_file("runners", "bib,finish\n1,0:35:30\n2,1:05:00\n")
-    write_ten(
-      [`"roads": []`],
-      `{"gun": "08:00", "under": "?"}, {"gun": "08:10"}`.replace("?", time),
-    )
+    plans = `
+      {"plans": [{"name": "a", "runners_per_minute": 60,
+        "waves": [{"gun": "08:00", "under": "?"}, {"gun": "08:10"}]}]}
+      `
+    write_race([ten_kilometers, plans.replace("?", time)])
     expect_all_refuse(["a"], "race: \"plans[0].waves[0].under\": {write_it_in_full}")
 
-    write_ten([`"roads": []`, "\"time_limit\": \"{time}\""])
+    write_race([ten_kilometers, `{"time_limit": "?"}`.replace("?", time)])
     expect_all_refuse(["a"], "race: \"time_limit\": {write_it_in_full}")
   })
 }
@@ -743,9 +778,13 @@ test "a wave's limit or the time limit is refused if it may be minutes and secon
 test "a pacer who's exactly at a cut-off isn't moved, and has left the road" with scenarios {
   with_tool(() => {
     write_even_runners(["1:40"])
-    write_ten([
-      `"roads": [{"name": "Quay", "from": 4050, "to": 5000, "permit_until": "08:50"}]`,
-      `"time_limit": "1:40", "cutoffs": [{"name": "Half", "at": 5000, "after_last_start": "0:50"}]`,
+    write_race([
+      ten_kilometers,
+      `
+        {"time_limit": "1:40",
+         "roads": [{"name": "Quay", "from": 4050, "to": 5000, "permit_until": "08:50"}],
+         "cutoffs": [{"name": "Half", "at": 5000, "after_last_start": "0:50"}]}
+        `,
     ])
     expect run_command("positions race runners --plan a --at 08:50")
       == CommandResult { stdout: "bib,state,meter,moved_by\nA,running,5000,\n" }
@@ -773,19 +812,18 @@ test "a runner who's exactly on a meter is shown there, with a hill, a fade or a
     with scenarios {
   (course, rows, at, places) = each(
     (
-      `"length": 1567, "hills": [{"from": 0, "to": 100, "grade": 10}]`,
+      `{"length": 1567, "hills": [{"from": 0, "to": 100, "grade": 10}]}`,
       "1,0:10,0\n2,0:10,40\n3,0:20,0\n",
       "08:05",
       "1,running,767\n2,running,867\n3,running,367\n",
     ),
-    (`"length": 7790`, "1,12:59,0\n2,13:00:00,0\n", "14:30", "1,running,3900\n2,running,3895\n"),
+    (`{"length": 7790}`, "1,12:59,0\n2,13:00:00,0\n", "14:30", "1,running,3900\n2,running,3895\n"),
   )
   with_tool(() => {
     write_file("runners", "bib,finish,fade\n{rows}")
     write_race([
-      `"name": "Short", "stretches": [], "roads": []`,
       course,
-      `"plans": [{"name": "a", "runners_per_minute": 1000, "waves": [{"gun": "08:00"}]}]`,
+      `{"plans": [{"name": "a", "runners_per_minute": 1000, "waves": [{"gun": "08:00"}]}]}`,
     ])
     expect run_command("positions race runners --plan a --at {at}")
       == CommandResult { stdout: "bib,state,meter\n{places}" }
@@ -794,7 +832,7 @@ test "a runner who's exactly on a meter is shown there, with a hill, a fade or a
 
 test "equal times start in order of bib, and positions keeps the list's order" with scenarios {
   with_tool(() => {
-    write_race([`"name": "Short", "length": 1000, "stretches": [], "roads": []`, one_a_minute])
+    write_race([kilometer])
     write_file(
       "runners",
       "bib,finish,fade\n10,0:10,0\nB,0:10,0\n\" A\",0:10,0\n777,0:08,0\n9,0:10,0\n",
@@ -818,11 +856,14 @@ test "the first bib leads, and closes the road, wherever it's listed" with scena
   with_tool(() => {
     write_file("runners", "bib,finish,fade\n{rows}")
     write_race([
-      `"name": "Short", "length": 1000, "stretches": []`,
-      `"roads": [{"name": "Quay", "from": 620, "to": 950`,
-      `"permit_from": "08:06", "permit_until": "09:00"}]`,
-      `"plans": [{"name": "a", "runners_per_minute": 1, "waves": [{"gun": "08:00"}]}`,
-      `{"name": "b", "runners_per_minute": 1, "waves": [{"gun": "08:01"}]}]`,
+      kilometer,
+      `
+        {"roads": [{"name": "Quay", "from": 620, "to": 950,
+          "permit_from": "08:06", "permit_until": "09:00"}],
+         "plans": [
+          {"name": "a", "runners_per_minute": 1, "waves": [{"gun": "08:00"}]},
+          {"name": "b", "runners_per_minute": 1, "waves": [{"gun": "08:01"}]}]}
+        `,
     ])
     expect run_command("compare race runners") == CommandResult {
       stdout: """
@@ -863,11 +904,13 @@ test "runners in any order get the answers of a list that's numbered in order of
   rows = order.map(i => "{any_cell(bibs[i])},{entries[i]}")
   with_tool(() => {
     write_race([
-      `"name": "Dash", "length": 300, "time_limit": "0:05", "comfortable_density": 0.01`,
-      `"stretches": [{"name": "Lane", "from": 20, "to": 280, "width": 1}]`,
-      `"roads": [{"name": "Quay", "from": 160, "to": 230, "permit_until": "09:00"}]`,
-      `"cutoffs": [{"name": "Gate", "at": 140, "time": "08:03"}]`,
-      `"plans": [{"name": "p", "runners_per_minute": 3, "waves": [{"gun": "08:00"}]}]`,
+      `
+        {"length": 300, "time_limit": "0:05", "comfortable_density": 0.01,
+         "stretches": [{"name": "Lane", "from": 20, "to": 280, "width": 1}],
+         "roads": [{"name": "Quay", "from": 160, "to": 230, "permit_until": "09:00"}],
+         "cutoffs": [{"name": "Gate", "at": 140, "time": "08:03"}],
+         "plans": [{"name": "p", "runners_per_minute": 3, "waves": [{"gun": "08:00"}]}]}
+        `,
     ])
     (comparison, timeline, places) =
       answers_for(List.filled_by(bibs.size, i => "{i + 1},{entries[i]}"))

@@ -1,5 +1,5 @@
 import sim
-import ./fixtures { refusal_of }
+import ./fixtures { race_file_of, refusal_of }
 
 const demo: [u8] = embed "../demo/race.json"
 
@@ -50,7 +50,7 @@ fn plans_refusal(plans: [(Text, List<Minute>)]) -> Text {
     "\{\"name\": {name}, \"runners_per_minute\": 1, \"waves\": [{waves.join(", ")}]}"
   })
 
-  source = "\{\"name\": \"\", \"stretches\": [], \"roads\": [], \"plans\": [{listed.join(", ")}]}"
+  source = race_file_of([json.object().raw_list("plans", listed).finish()])
   refusal_of(() => parse(source))
 }
 
