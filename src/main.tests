@@ -81,6 +81,96 @@ test "compare reports every plan, and recommends one" with scenarios {
   })
 }
 
+test "compare follows hills and fades, and reports places in the course's order" with scenarios {
+  with_tool(() => {
+    write_file(
+      "runners",
+      "bib,finish,fade\n1,0:06:40,0\n2,0:06:50,5\n3,0:07:00,20\n"
+        + "4,0:07:10,10\n5,0:10:00,0\n6,0:10:10,30\n",
+    )
+    write_race([
+      `
+        {"name": "Hills", "length": 1200, "comfortable_density": 0.02, "time_limit": null,
+         "hills": [{"from": 700, "to": 900, "grade": -15}, {"from": 100, "to": 300, "grade": 6.5}],
+         "stretches": [
+          {"name": "Quay", "from": 600, "to": 720, "width": 1.5},
+          {"name": "Arch", "from": 130, "to": 181, "width": 1}],
+         "water_tables": [{"name": "End", "at": 1200}, {"name": "Pump", "at": 450}],
+         "roads": [{"name": "Hill Road", "from": 250, "to": 950, "permit_until": "08:30",
+          "cleanup_minutes": 5}],
+         "plans": [
+          {"name": "mass", "runners_per_minute": 60, "waves": [{"gun": "08:00"}]},
+          {"name": "two", "runners_per_minute": 3,
+           "waves": [{"gun": "08:00", "under": "0:08"}, {"gun": "08:05"}]}]}
+        `,
+    ])
+    expect run_command("compare race runners") == CommandResult {
+      stdout: """
+        Hills: 6 runners over 1,200 m
+
+        Peak runners per m²           mass            two
+        Arch (1 m)           0.16 at 08:01  0.04 at 08:01
+        Quay (1.5 m)         0.04 at 08:04  0.04 at 08:11
+
+        Minutes over 0.02 per m²  mass  two
+        Arch (1 m)                   1    2
+        Quay (1.5 m)                 1    1
+
+        Water: peak runners a minute        mass         two
+        Pump                          4 at 08:03  3 at 08:04
+        End                           2 at 08:07  2 at 08:08
+
+        Roads close and reopen         mass          two
+        Hill Road               08:01-08:13  08:01-08:19
+
+        Plan  Excess runner-minutes  Peak per m²  Last finish  Permits
+        mass                      5         0.16        08:11  kept
+        two                       3         0.04        08:16  kept
+
+        Recommended: two
+
+        """,
+    }
+  })
+}
+
+test "equal scores go to the lower peak, the earlier finish and the first listed" with scenarios {
+  with_tool(() => {
+    write_even_runners(["0:10:00"; 3])
+    write_race([
+      kilometer,
+      `
+        {"name": "Ties", "stretches": [{"name": "Lane", "from": 160, "to": 210, "width": 1}],
+         "plans": [
+          {"name": "bunched", "runners_per_minute": 60, "waves": [{"gun": "08:00"}]},
+          {"name": "late", "runners_per_minute": 1, "waves": [{"gun": "08:05"}]},
+          {"name": "first", "runners_per_minute": 1, "waves": [{"gun": "08:00"}]},
+          {"name": "second", "runners_per_minute": 1, "waves": [{"gun": "08:00"}]}]}
+        `,
+    ])
+    expect run_command("compare race runners") == CommandResult {
+      stdout: """
+        Ties: 3 runners over 1,000 m
+
+        Peak runners per m²        bunched           late          first         second
+        Lane (1 m)           0.06 at 08:02  0.02 at 08:07  0.02 at 08:02  0.02 at 08:02
+
+        Minutes over 0.50 per m²  bunched  late  first  second
+        Lane (1 m)                      0     0      0       0
+
+        Plan     Excess runner-minutes  Peak per m²  Last finish  Permits
+        bunched                      0         0.06        08:11  kept
+        late                         0         0.02        08:17  kept
+        first                        0         0.02        08:12  kept
+        second                       0         0.02        08:12  kept
+
+        Recommended: first
+
+        """,
+    }
+  })
+}
+
 test "if every plan breaks a permit, none is recommended" with scenarios {
   with_tool(() => {
     write_race([village_dash.replace(`"permit_until"`, `"permit_from": "08:02", "permit_until"`)])
@@ -116,6 +206,35 @@ test "timeline runs from the first start to the last finish" with scenarios {
       08:10,0,0,3,0.00,0
 
       """
+  })
+}
+
+test "timeline counts on past midnight, while a wave waits for the line" with scenarios {
+  with_tool(() => {
+    write_even_runners(["0:02:10", "0:02:20", "0:02:30", "0:03:20", "0:03:30"])
+    write_race([
+      `
+        {"length": 500, "stretches": [{"name": "Lane", "from": 100, "to": 200, "width": 2}],
+         "water_tables": [{"name": "Tap", "at": 260}],
+         "plans": [{"name": "p", "runners_per_minute": 1,
+          "waves": [{"gun": "23:58", "under": "0:03"}, {"gun": "23:59"}]}]}
+        `,
+    ])
+    expect run_command("timeline race runners --plan p") == CommandResult {
+      stdout: """
+        time,waiting,running,finished,density: Lane,water: Tap
+        23:58,5,0,0,0.00,0
+        23:59,4,1,0,0.00,0
+        24:00,3,2,0,0.00,1
+        24:01,2,2,1,0.00,1
+        24:02,1,2,2,0.01,1
+        24:03,0,2,3,0.01,1
+        24:04,0,2,3,0.00,1
+        24:05,0,1,4,0.00,0
+        24:06,0,0,5,0.00,0
+
+        """,
+    }
   })
 }
 

@@ -38,6 +38,8 @@ test "every command refuses a bad announcement or margin" with scenarios {
     (`{"announced": "Quick"}`, `"announced": no plan is named Quick`),
     (`{"change_margin": 0}`, "\"change_margin\": only a race with `announced` may have one"),
     (`{"announced": "quick", "change_margin": -1}`, `"change_margin": must be at least 0`),
+    (`{"announced": null}`, `"announced": can't be null`),
+    (`{"announced": "quick", "change_margin": null}`, `"change_margin": can't be null`),
   )
   with_tool(() => {
     write_even_runners(six_equals)

@@ -89,6 +89,17 @@ test "guns may be exactly 10 hours apart, in any order" with scenarios {
   })
 }
 
+test "a plan that would still be starting runners after 99:59 is refused" with scenarios {
+  with_tool(() => {
+    write_file("runners", "bib,finish\n1,0:10\n2,0:10\n3,0:10\n")
+    write_race([
+      kilometer,
+      `{"plans": [{"name": "p", "runners_per_minute": 2, "waves": [{"gun": "99:59"}]}]}`,
+    ])
+    expect_all_refuse(["p"], "plan p would still be starting runners after 99:59")
+  })
+}
+
 test "a plan's name can't end with a space, or be empty" with scenarios {
   (name, why) =
     each(("mass-start ", "can't begin or end with a space or a tab"), ("", "can't be empty"))
@@ -179,5 +190,13 @@ test "a list separated by semicolons is told that it has no bib column" with sce
       ["p"],
       "runners: bib: there's no column with this name (no field matches '{header}'), on line 2",
     )
+  })
+}
+
+test "a bib is repeated even if it's quoted the second time" with scenarios {
+  with_tool(() => {
+    write_race([kilometer])
+    write_file("runners", "bib,finish\n12,0:10\n7,0:11\n\"12\",0:12\n")
+    expect_all_refuse(["p"], "runners: bib: 12 is listed twice, on line 4")
   })
 }

@@ -26,6 +26,26 @@ test "equal times start in order of bib, and positions keeps the list's order" w
   })
 }
 
+test "a spreadsheet's list starts in order of bib, without the spaces in its cells" with scenarios {
+  with_tool(() => {
+    write_race([kilometer])
+    write_file(
+      "runners",
+      "\u{feff}Name, Fade ,Finish,Bib\r\n\"Doe, Ann\",,0:10,HARBOR-2027-10\r\n"
+        + "Bo,0,0:10:00,\" HARBOR-2027-9 \"\r\n\r\nCy,40,0:05,7\r\n",
+    )
+    expect run_command("positions race runners --plan p --at 08:05") == CommandResult {
+      stdout: """
+        bib,state,meter
+        HARBOR-2027-10,running,311
+        HARBOR-2027-9,running,400
+        7,finished,1000
+
+        """,
+    }
+  })
+}
+
 test "the first bib leads, and closes the road, wherever it's listed" with scenarios {
   rows = each("1,0:10,50\n2,0:10,0\n", "2,0:10,0\n1,0:10,50\n")
   with_tool(() => {
