@@ -1,20 +1,16 @@
 // Sums up what happens under each plan, and recommends one.
 import parallel
-import ./course { Course }
 import ./crowding { Density }
-import ./cutoffs { Cutoff, Move, find_moves }
 import ./field { Field }
 import ./figures {
   are_cutoff_outcomes, closure_keeps_road_clear, last_minute, promise_is_kept, runners_in,
 }
 import ./forecasts { Forecast }
+import ./plain { plain_compare, plain_field }
 import ./race { Race }
 import ./roads { Closure, is_only_used_between }
-import ./runners { fastest_first }
 import ./sweep { Findings, Sweeper, are_crowds, are_water_peaks, only_one_follows }
-import ./timeline { Timeline }
 import ./times { Minute }
-import ./waves { Plan }
 
 pub data StretchOutcome {
   peak_density: Density,
@@ -160,18 +156,6 @@ fn follow_plans(sweeper: Sweeper, race: Race) -> List<Findings> {
   })
 }
 
-// The field that `positions` places under a plan. Only claims call this.
-fn plain_field(race: Race, entries: [Forecast], plan: Plan) -> Field {
-  claim if succeeds { runners_in(result).follow(plan, entries) }
-  claim if succeeds { Course.new(race.length, race.hills) returns _ }
-  claim if succeeds and Course.new(race.length, race.hills) returns course {
-    identical(result.course, course)
-  }
-
-  runners = entries.map(entry => entry.unnamed_runner())
-  Field.new(Course.new(race.length, race.hills), runners, plan.start_times(runners))
-}
-
 // The figures are as figures.stet defines them, and no runner is on a road outside its closure.
 spec fn Outcome.is_of(self, race: Race, field: Field) -> Bool {
   are_crowds(@stretches, race, runners_in(field), last_minute)
@@ -229,116 +213,15 @@ fn judge(race: Race, plan: Str, take findings: Findings) -> Outcome {
   }
 }
 
-// The plain version follows each plan's Timeline. No command runs it, but `compare` has to match
-// it.
-fn plain_compare(race: Race, take entries: List<Forecast>) -> Comparison {
-  require race.is_laid_out()
-
-  // A plan that overruns a road's closure permit is never recommended.
-  claim if succeeds and result.recommended is some(best) {
-    result.outcomes[best].plan == race.plans[best].name
-      and closures_fit_permits(race, result.outcomes[best])
-  }
-
-  claim if succeeds { is_right_choice(result.recommended, race, result.outcomes) }
-
-  course = Course.new(race.length, race.hills)
-  sorted = fastest_first(entries.map(entry => entry.unnamed_runner()))
-  var outcomes = List<Outcome>()
-  for index, plan in race.plans {
-    invariant outcomes.size == index and every done, outcome in outcomes {
-      outcome.plan == race.plans[done].name
-        and outcome.keeps_permits == closures_fit_permits(race, outcome)
-    }
-
-    field = Field.new(course, sorted, plan.start_times(sorted))
-    outcomes.push(assess(race, plan.name, Timeline.new(race, field)))
-  }
-
-  Comparison { recommended: plain_stay_or_change(race, outcomes), outcomes }
-}
-
-fn plain_stay_or_change(race: Race, outcomes: [Outcome]) -> Int? {
-  require outcomes.size == race.plans.size
-
-  usual = try recommend(outcomes)
-  announced = race.announced_plan() else return usual
-  is_ruled_out = not outcomes[announced].keeps_permits or not outcomes[announced].keeps_time_limit()
-  saves_enough = i128(outcomes[usual].excess) + race.margin() < outcomes[announced].excess
-  if is_ruled_out or saves_enough { usual } else { announced }
-}
-
-spec fn closures_fit_permits(race: Race, outcome: Outcome) -> Bool {
+pub spec fn closures_fit_permits(race: Race, outcome: Outcome) -> Bool {
   outcome.closures.size == race.roads.size and every i, road in race.roads {
     outcome.closures[i].closes >= road.permit_from
       and outcome.closures[i].reopens <= road.permit_until
   }
 }
 
-fn assess(race: Race, plan: Str, timeline: Timeline) -> Outcome {
-  claim result.plan == plan
-  claim result.keeps_permits == closures_fit_permits(race, result)
-
-  // The harm that permits prevent: no runner is ever on a road that's open to traffic.
-  claim if result.keeps_permits {
-    every road in race.roads {
-      is_only_used_between(road, timeline.field, race.cutoffs, road.permit_from, road.permit_until)
-    }
-  }
-
-  stretches = List.filled_by(race.stretches.size, stretch => assess_stretch(timeline, stretch))
-  moves = find_moves(race.cutoffs, timeline.field)
-  cutoffs: ProofOnly<List<Cutoff>> = proof_only(race.cutoffs)
-  closures = race.roads.map(road => roads.closure(road, timeline, moves, cutoffs))
-  Outcome {
-    plan,
-    excess: stretches.sum(stretch => stretch.excess),
-    peak_density: stretches.map(stretch => stretch.peak_density).max() else 0,
-    last_finish: timeline.snapshots[timeline.snapshots.size - 1].minute,
-    stretches,
-    water_peaks: List.filled_by(race.water_tables.size, table => water_peak(timeline, table)),
-    cutoffs: assess_cutoffs(race, timeline.field, moves),
-    keeps_permits: every i, road in race.roads { closures[i].is_permitted(road) },
-    closures,
-  }
-}
-
-fn assess_stretch(timeline: Timeline, stretch: Int) -> StretchOutcome {
-  crowds = timeline.snapshots.map(snapshot => snapshot.crowds[stretch])
-  peak = crowds.find_max_by(crowd => crowd.density) else panic("a timeline isn't empty")
-  StretchOutcome {
-    peak_density: crowds[peak].density,
-    peak_at: timeline.snapshots[peak].minute,
-    crowded_minutes: crowds.count(crowd => crowd.excess > 0),
-    excess: crowds.sum(crowd => crowd.excess),
-  }
-}
-
-fn water_peak(timeline: Timeline, table: Int) -> WaterPeak {
-  demands = List.filled_by(timeline.snapshots.size, index => timeline.water_demand(index, table))
-  peak = demands.find_max_by(demand => demand) else panic("a timeline isn't empty")
-  WaterPeak { runners: demands[peak], at: timeline.snapshots[peak].minute }
-}
-
-fn assess_cutoffs(race: Race, field: Field, moves: [Move?]) -> List<CutoffOutcome> {
-  var outcomes = race.cutoffs.map(cutoff => CutoffOutcome {
-    at: cutoff.minute(field.last_start()),
-    moved: 0,
-    promised: 0,
-  })
-
-  for runner, found in moves {
-    move = found else continue
-    pace = field.pace(runner)
-    outcomes[move.cutoff].moved += 1
-    if race.promises_road(pace.finish - pace.start) { outcomes[move.cutoff].promised += 1 }
-  }
-
-  outcomes
-}
-
 // The announced plan stays, unless it's ruled out, or a plan that isn't saves more than the margin.
-spec fn is_right_choice(choice: Int?, race: Race, outcomes: [Outcome]) -> Bool {
+pub spec fn is_right_choice(choice: Int?, race: Race, outcomes: [Outcome]) -> Bool {
   announced = race.announced_plan() else return is_best_permitted(choice, outcomes)
   stays = announced < outcomes.size and is_within_margin(outcomes[announced], race, outcomes)
   if stays { choice == announced } else { is_best_permitted(choice, outcomes) }
@@ -380,7 +263,7 @@ fn stay_or_change(race: Race, outcomes: [Outcome]) -> Int? {
 }
 
 // The plan to recommend when nothing has been announced.
-fn recommend(outcomes: [Outcome]) -> Int? {
+pub fn recommend(outcomes: [Outcome]) -> Int? {
   claim is_best_permitted(result, outcomes)
 
   var best: Int? = none

@@ -1,5 +1,5 @@
 import sim
-import ./course { Hill, Percent }
+import ./course { Course, Hill, Percent }
 import ./crowding { Stretch }
 import ./cutoffs { Cutoff }
 import ./fixtures {
@@ -167,25 +167,25 @@ fn any_plan(name: Str) -> Plan {
   Plan { name, runners_per_minute: 2 + Sim.below(20), waves }
 }
 
-// Scans every runner's plain position for each figure, over a fixed span that any generated race
-// fits in.
-fn plain_outcome(race: Race, runners: [Runner], plan: Plan) -> Outcome {
+// A model that's simpler still than the plain version. It scans every runner's plain position for
+// each figure, over a fixed span that any generated race fits in.
+fn model_outcome(race: Race, runners: [Runner], plan: Plan) -> Outcome {
   course = Course.new(race.length, race.hills)
   starts = plain_starts(plan, runners.map(runner => runner.finish.seconds))
   paces = List.filled_by(runners.size, i => Pace.new(course, runners[i], i32(starts[i])))
   minutes =
     List.filled_by(30, minute => paces.map(pace => Int(pace.position(course, i32(minute * 60)))))
-  (cutoffs, moved_at) = plain_cutoffs(race, runners, starts, minutes)
+  (cutoffs, moved_at) = model_cutoffs(race, runners, starts, minutes)
   stretches =
-    race.stretches.map(stretch => plain_stretch(stretch, race.comfortable_density, minutes))
-  closures = race.roads.map(road => plain_closure(road, minutes, moved_at))
+    race.stretches.map(stretch => model_stretch(stretch, race.comfortable_density, minutes))
+  closures = race.roads.map(road => model_closure(road, minutes, moved_at))
   Outcome {
     plan: plan.name,
     excess: stretches[0].excess + stretches[1].excess,
     peak_density: max(stretches[0].peak_density, stretches[1].peak_density),
     last_finish: when_reached(race.length, runners.size, minutes),
     stretches,
-    water_peaks: race.water_tables.map(table => plain_water_peak(table.at, minutes)),
+    water_peaks: race.water_tables.map(table => model_water_peak(table.at, minutes)),
     keeps_permits: every i, road in race.roads {
       closures[i].closes >= road.permit_from and closures[i].reopens <= road.permit_until
     },
@@ -195,7 +195,7 @@ fn plain_outcome(race: Race, runners: [Runner], plan: Plan) -> Outcome {
 }
 
 // Acts the cut-offs out as the clock comes to them. Also returns when each runner was moved.
-fn plain_cutoffs(
+fn model_cutoffs(
   race: Race,
   runners: [Runner],
   starts: [Int],
@@ -223,7 +223,7 @@ fn plain_cutoffs(
   (outcomes, moved_at)
 }
 
-fn plain_closure(road: Road, minutes: [List<Int>], moved_at: Map<Int, Int>) -> Closure {
+fn model_closure(road: Road, minutes: [List<Int>], moved_at: Map<Int, Int>) -> Closure {
   closes = when_reached(road.from, 1, minutes) - 1
   var cleared = closes
   for runner in 0..minutes[0].size {
@@ -246,7 +246,7 @@ fn when_reached(meter: Int, runners: Int, minutes: [List<Int>]) -> Minute {
   Minute(minute else panic("the race outlasted the span"))
 }
 
-fn plain_stretch(stretch: Stretch, limit: Density, minutes: [List<Int>]) -> StretchOutcome {
+fn model_stretch(stretch: Stretch, limit: Density, minutes: [List<Int>]) -> StretchOutcome {
   length = stretch.to - stretch.from
   blocks = (length + 49) / 50
   var outcome = StretchOutcome { peak_density: 0, peak_at: 0, crowded_minutes: 0, excess: 0 }
@@ -272,7 +272,7 @@ fn plain_stretch(stretch: Stretch, limit: Density, minutes: [List<Int>]) -> Stre
   outcome
 }
 
-fn plain_water_peak(meter: Int, minutes: [List<Int>]) -> WaterPeak {
+fn model_water_peak(meter: Int, minutes: [List<Int>]) -> WaterPeak {
   var peak = WaterPeak { runners: 0, at: 0 }
   for minute in 1..minutes.size {
     var runners = 0
@@ -290,7 +290,7 @@ test "every figure matches a plain model's" (size: u8) {
   race = any_race()
   runners = any_runners(1 + size % 20, 600)
   expect compare(race, of_runners(runners)).outcomes
-    == race.plans.map(plan => plain_outcome(race, runners, plan))
+    == race.plans.map(plan => model_outcome(race, runners, plan))
 }
 
 test "an announcement changes no figure, and costs at most the margin" (size: u8) {

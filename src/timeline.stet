@@ -13,6 +13,7 @@ pub data Snapshot {
   heads: Headcount,
   // How many runners have been moved to the sidewalk so far, even if they've since finished.
   moved: Int,
+  // Only the plain version of `compare` reads this, to close its roads.
   spread: Spread,
   // There's one for each of the race's stretches.
   crowds: List<Crowd>,
