@@ -22,6 +22,10 @@ pub fn bare_race(length: Int = 1000) -> Race {
   Race { name: "Dash", length, stretches: [], roads: [], plans: [plan] }
 }
 
+pub fn announcing(race: Race, plan: Int, margin: Int) -> Race {
+  Race { ..race, announced: some(some(race.plans[plan].name)), change_margin: some(some(margin)) }
+}
+
 // Only the fields that a race file must have.
 const bare_file = `
   {"name": "Short", "stretches": [], "roads": [],

@@ -1,5 +1,7 @@
-// Sums up what happens under each plan, and recommends one.
+// `compare`, which sums up what happens under each plan. sweep.stet follows the plans, and
+// choice.stet picks the one to recommend.
 import parallel
+import ./choice { is_right_choice, is_within_margin, recommend, stay_or_change }
 import ./crowding { Density }
 import ./field { Field }
 import ./figures {
@@ -113,7 +115,7 @@ pub fn compare(race: Race, take entries: List<Forecast>) -> Comparison {
       outcome.reports(race, race.plans[done].name, all_findings[done])
     }
 
-    outcomes.push(judge(race, race.plans[index].name, found))
+    outcomes.push(sum_up(race, race.plans[index].name, found))
   }
 
   prove every index, plan in race.plans {
@@ -156,6 +158,24 @@ fn follow_plans(sweeper: Sweeper, race: Race) -> List<Findings> {
   })
 }
 
+fn sum_up(race: Race, plan: Str, take findings: Findings) -> Outcome {
+  require findings.closures.size == race.roads.size
+  claim result.reports(race, plan, old findings)
+
+  Findings { last_finish, stretches, water_peaks, closures, cutoffs } = take findings
+  Outcome {
+    plan,
+    excess: stretches.sum(stretch => stretch.excess),
+    peak_density: stretches.map(stretch => stretch.peak_density).max() else 0,
+    last_finish,
+    stretches,
+    water_peaks,
+    cutoffs,
+    keeps_permits: every i, road in race.roads { closures[i].is_permitted(road) },
+    closures,
+  }
+}
+
 // The figures are as figures.stet defines them, and no runner is on a road outside its closure.
 spec fn Outcome.is_of(self, race: Race, field: Field) -> Bool {
   are_crowds(@stretches, race, runners_in(field), last_minute)
@@ -195,87 +215,9 @@ spec fn Outcome.reports(self, race: Race, plan: Str, findings: Findings) -> Bool
     and @sums_up_stretches()
 }
 
-fn judge(race: Race, plan: Str, take findings: Findings) -> Outcome {
-  require findings.closures.size == race.roads.size
-  claim result.reports(race, plan, old findings)
-
-  Findings { last_finish, stretches, water_peaks, closures, cutoffs } = take findings
-  Outcome {
-    plan,
-    excess: stretches.sum(stretch => stretch.excess),
-    peak_density: stretches.map(stretch => stretch.peak_density).max() else 0,
-    last_finish,
-    stretches,
-    water_peaks,
-    cutoffs,
-    keeps_permits: every i, road in race.roads { closures[i].is_permitted(road) },
-    closures,
-  }
-}
-
 pub spec fn closures_fit_permits(race: Race, outcome: Outcome) -> Bool {
   outcome.closures.size == race.roads.size and every i, road in race.roads {
     outcome.closures[i].closes >= road.permit_from
       and outcome.closures[i].reopens <= road.permit_until
   }
-}
-
-// The announced plan stays, unless it's ruled out, or a plan that isn't saves more than the margin.
-pub spec fn is_right_choice(choice: Int?, race: Race, outcomes: [Outcome]) -> Bool {
-  announced = race.announced_plan() else return is_best_permitted(choice, outcomes)
-  stays = announced < outcomes.size and is_within_margin(outcomes[announced], race, outcomes)
-  if stays { choice == announced } else { is_best_permitted(choice, outcomes) }
-}
-
-// Whether the plan isn't ruled out, and scores at most the margin above any other that isn't.
-spec fn is_within_margin(outcome: Outcome, race: Race, outcomes: [Outcome]) -> Bool {
-  margin = if race.change_margin is some(some(given)) { given } else { 0 }
-  outcome.is_allowed() and every other in outcomes {
-    not other.is_allowed() or outcome.excess <= other.excess + margin
-  }
-}
-
-// The choice is the least crowded plan that isn't ruled out, and is none only if they all are.
-spec fn is_best_permitted(choice: Int?, outcomes: [Outcome]) -> Bool {
-  best = choice else return every outcome in outcomes { not outcome.is_allowed() }
-  0 <= best < outcomes.size and outcomes[best].is_allowed() and every other in outcomes {
-    not other.is_allowed() or outcomes[best].excess <= other.excess
-  }
-}
-
-spec fn Outcome.is_allowed(self) -> Bool {
-  @keeps_permits and every cutoff in @cutoffs { cutoff.promised == 0 }
-}
-
-fn Outcome.is_ruled_out(self) -> Bool { not (@keeps_permits and @keeps_time_limit()) }
-
-fn stay_or_change(race: Race, outcomes: [Outcome]) -> Int? {
-  require outcomes.size == race.plans.size
-  claim is_right_choice(result, race, outcomes)
-  claim result == recommend(outcomes) or result == race.announced_plan()
-
-  best = try recommend(outcomes)
-  announced = race.announced_plan() else return best
-  if outcomes[announced].is_ruled_out() { return best }
-
-  saving = outcomes[announced].excess - outcomes[best].excess
-  if saving > race.margin() { best } else { announced }
-}
-
-// The plan to recommend when nothing has been announced.
-pub fn recommend(outcomes: [Outcome]) -> Int? {
-  claim is_best_permitted(result, outcomes)
-
-  var best: Int? = none
-  for index, outcome in outcomes {
-    if outcome.is_ruled_out() { continue }
-    if best is not some(leader) or outcome.is_better_than(outcomes[leader]) { best = index }
-  }
-
-  best
-}
-
-fn Outcome.is_better_than(self, other: Outcome) -> Bool {
-  (@excess, @moved(), @peak_density, @last_finish)
-    < (other.excess, other.moved(), other.peak_density, other.last_finish)
 }

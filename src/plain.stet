@@ -2,6 +2,7 @@
 //
 // No command runs anything here. It's what the claims and the tests hold `compare` to, so keep it
 // apart from that code, however alike they look.
+import ./choice { is_right_choice, recommend }
 import ./course { Course }
 import ./cutoffs { Cutoff, Move, are_moves, find_moves }
 import ./field { Field }
@@ -9,7 +10,6 @@ import ./figures { runners_in, second_at }
 import ./forecasts { Forecast }
 import ./outcomes {
   Comparison, CutoffOutcome, Outcome, StretchOutcome, WaterPeak, closures_fit_permits,
-  is_right_choice, recommend,
 }
 import ./pace { never_moves_backward }
 import ./race { Race, Road }
