@@ -13,7 +13,7 @@ pub fn stay_or_change(race: Race, outcomes: [Outcome]) -> Int? {
   if is_ruled_out(outcomes[announced]) { return best }
 
   saving = outcomes[announced].excess - outcomes[best].excess
-  if saving > race.margin() { best } else { announced }
+  if saving > race.change_margin { best } else { announced }
 }
 
 // The plan to recommend when nothing has been announced.
@@ -47,9 +47,8 @@ pub spec fn is_right_choice(choice: Int?, race: Race, outcomes: [Outcome]) -> Bo
 
 // Whether the plan isn't ruled out, and scores at most the margin above any other that isn't.
 pub spec fn is_within_margin(outcome: Outcome, race: Race, outcomes: [Outcome]) -> Bool {
-  margin = if race.change_margin is some(some(given)) { given } else { 0 }
   is_allowed(outcome) and every other in outcomes {
-    not is_allowed(other) or outcome.excess <= other.excess + margin
+    not is_allowed(other) or outcome.excess <= other.excess + race.change_margin
   }
 }
 

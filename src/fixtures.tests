@@ -18,12 +18,24 @@ pub fn refusal_of<T, E: Shown>(reading: fn() -> T fails E) -> Text {
 
 // A flat course with nothing on it, and one plan that starts a runner a minute from midnight.
 pub fn bare_race(length: Int = 1000) -> Race {
-  plan = Plan { name: "A", runners_per_minute: 1, waves: [wave(0)] }
-  Race { name: "Dash", length, stretches: [], roads: [], plans: [plan] }
+  Race {
+    name: "Dash",
+    length,
+    comfortable_density: 0.5,
+    hills: [],
+    stretches: [],
+    water_tables: [],
+    roads: [],
+    time_limit: none,
+    cutoffs: [],
+    plans: [Plan { name: "A", runners_per_minute: 1, waves: [wave(0)] }],
+    announced: none,
+    change_margin: 0,
+  }
 }
 
 pub fn announcing(race: Race, plan: Int, margin: Int) -> Race {
-  Race { ..race, announced: some(some(race.plans[plan].name)), change_margin: some(some(margin)) }
+  Race { ..race, announced: race.plans[plan].name, change_margin: margin }
 }
 
 // Only the fields that a race file must have.

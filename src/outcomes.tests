@@ -39,8 +39,7 @@ fn any_race() -> Race {
   length = 3 + Sim.below(200)
   middle = 1 + Sim.below(length - 1)
   Race {
-    name: "Generated",
-    length,
+    ..bare_race(length),
     comfortable_density: Density.units(1 + Sim.below(8)),
     hills: [Hill { from: Sim.below(middle), to: middle, grade: Percent(Sim.below(41) - 20) }],
     stretches: [
@@ -242,8 +241,7 @@ fn any_long_race() -> Race {
 
   tables = List.filled_by(Sim.below(9), _ => Sim.below(length + 1)).sorted()
   Race {
-    name: "Generated",
-    length,
+    ..bare_race(length),
     comfortable_density: Density.units(1 + Sim.below(40)),
     hills,
     stretches,

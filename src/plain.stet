@@ -64,7 +64,7 @@ fn plain_stay_or_change(race: Race, outcomes: [Outcome]) -> Int? {
   usual = try recommend(outcomes)
   announced = race.announced_plan() else return usual
   is_ruled_out = not outcomes[announced].keeps_permits or not outcomes[announced].keeps_time_limit()
-  saves_enough = i128(outcomes[usual].excess) + race.margin() < outcomes[announced].excess
+  saves_enough = i128(outcomes[usual].excess) + race.change_margin < outcomes[announced].excess
   if is_ruled_out or saves_enough { usual } else { announced }
 }
 

@@ -23,7 +23,28 @@ pub data Road {
 // A number of excess runner-minutes.
 pub type Margin = Int where it >= 0
 
+pub type Plans = List<Plan> where not it.is_empty(), "needs at least one plan"
+
 pub data Race {
+  name: Text,
+  length: Length,
+  comfortable_density: ComfortLimit,
+  hills: List<Hill>,
+  stretches: List<Stretch>,
+  water_tables: List<WaterTable>,
+  roads: List<Road>,
+  // Everyone who expects to take this long or less is promised the road.
+  time_limit: FinishTime?,
+  cutoffs: List<Cutoff>,
+  plans: Plans,
+  // The name of the plan whose start times have gone out to the runners.
+  announced: Text?,
+  // Another plan has to save more than this to replace the announced one.
+  change_margin: Margin,
+}
+
+// A race as it's written, with what may be left out.
+data RaceFile {
   name: Text,
   length: Length = 42_195,
   comfortable_density: ComfortLimit = 0.5,
@@ -32,18 +53,15 @@ pub data Race {
   water_tables: List<WaterTable> = [],
   // This has no default, so that forgetting the permits can't pass every plan.
   roads: List<Road>,
-  // Everyone who expects to take this long or less is promised the road.
   time_limit: FinishTime? = none,
   cutoffs: List<Cutoff> = [],
-  plans: List<Plan> where not it.is_empty(), "needs at least one plan",
-  // The name of the plan whose start times have gone out to the runners. This and the margin are
-  // doubly optional, so that a null isn't taken for a field that was left out.
+  plans: Plans,
+  // These are doubly optional, so that a null isn't taken for a field that was left out.
   announced: Text?? = none,
-  // Another plan has to save more than this to replace the announced one.
   change_margin: Margin?? = none,
 }
 
-Race is Json
+RaceFile is Json
 
 // Guns that are further apart than this were likely miswritten, as 00:10 is for 24:10.
 const max_gun_hours = 10
@@ -85,7 +103,22 @@ pub fn parse(source: [u8]) -> Race {
   claim if succeeds { result.is_laid_out() }
   claim if succeeds { guns_are_within_ten_hours(result.plans) }
 
-  var race = json.decode_strict<Race>(source)
+  file = json.decode_strict<RaceFile>(source)
+  var race = Race {
+    name: take file.name,
+    length: file.length,
+    comfortable_density: file.comfortable_density,
+    hills: take file.hills,
+    stretches: take file.stretches,
+    water_tables: take file.water_tables,
+    roads: take file.roads,
+    time_limit: file.time_limit,
+    cutoffs: take file.cutoffs,
+    plans: take file.plans,
+    announced: file.announced else none,
+    change_margin: if file.change_margin is some(some(margin)) { margin } else { 0 },
+  }
+
   race.hills.sort_by(hill => hill.from)
   race.stretches.sort_by(stretch => stretch.from)
   race.water_tables.sort_by(table => table.at)
@@ -101,7 +134,7 @@ pub fn parse(source: [u8]) -> Race {
   check_names("cutoffs", race.cutoffs.map(cutoff => cutoff.name))
   if race.has_cutoffs() and race.time_limit is none { fail RaceError.no_time_limit }
   check_guns(race.plans)
-  check_announcement(race)
+  check_announcement(race, file.announced, file.change_margin)
   race
 }
 
@@ -115,16 +148,12 @@ pub fn Race.promises_road(self, seconds: Int) -> Bool {
 // The announced plan's index in `plans`.
 pub fn Race.announced_plan(self) -> Int? {
   claim match result {
-    some(index) => @announced == some(some(@plans[index].name))
-    none => every plan in @plans { @announced != some(some(plan.name)) }
+    some(index) => @announced == some(@plans[index].name)
+    none => every plan in @plans { @announced != some(plan.name) }
   }
 
-  name = try try @announced
+  name = try @announced
   @plans.find_where(plan => plan.name == name)
-}
-
-pub fn Race.margin(self) -> Margin {
-  if @change_margin is some(some(margin)) { margin } else { 0 }
 }
 
 // Whether everything is on the course and in order, as it is in any race that `parse` returns.
@@ -186,13 +215,14 @@ fn check_guns(plans: [Plan]) {
   }
 }
 
-fn check_announcement(race: Race) {
-  if race.announced is some(none) { fail RaceError.null_field("announced") }
-  if race.change_margin is some(none) { fail RaceError.null_field("change_margin") }
+// `announced` and `margin` are as the file has them.
+fn check_announcement(race: Race, announced: Text??, margin: Margin??) {
+  if announced is some(none) { fail RaceError.null_field("announced") }
+  if margin is some(none) { fail RaceError.null_field("change_margin") }
 
-  if race.announced is some(some(name)) {
+  if race.announced is some(name) {
     if race.announced_plan() is none { fail RaceError.unknown_announced(name) }
-  } else if race.change_margin is not none {
+  } else if margin is not none {
     fail RaceError.margin_without_announced
   }
 }

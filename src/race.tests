@@ -165,6 +165,13 @@ test "a margin is a whole number from 0 up" {
     .starts_with(`"change_margin": `)
 }
 
+test "a null isn't blamed until the rest of the race is sound" {
+  expect fields_refusal(`"announced": null, "cutoffs": [{"name": "A", "at": 1, "time": "9:00"}]`)
+    .starts_with(`"time_limit": `)
+  expect fields_refusal(`"announced": "none", "change_margin": null`)
+    == `"change_margin": can't be null`
+}
+
 test "a margin needs an announced plan, even if it's 0" {
   expect fields_refusal(each(`"change_margin": 0`, `"change_margin": 300`))
     == "\"change_margin\": only a race with `announced` may have one"

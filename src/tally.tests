@@ -1,7 +1,7 @@
 import sim
 import ./course { Course, Hill, max_length }
 import ./crowding { Stretch }
-import ./fixtures { lineup_of, wave }
+import ./fixtures { bare_race, lineup_of, wave }
 import ./forecasts { of_runners }
 import ./pace { Pace }
 import ./packs { Packs }
@@ -41,12 +41,10 @@ fn expect_plain_counts(race: Race, runners: [Runner], openings: [Int]) {
 
 fn race_of(length: Int, tables: [Int], runners_per_minute: Int, under: Int) -> Race {
   Race {
-    name: "Generated",
-    length,
+    ..bare_race(length),
     hills: [Hill { from: 0, to: length.ceil_div(3), grade: 7 }],
     stretches: [Stretch { name: "All", from: 0, to: length, width: 1 }],
     water_tables: tables.map(at => WaterTable { name: "Water", at }),
-    roads: [],
     plans: [Plan { name: "A", runners_per_minute, waves: [wave(0, under), wave(9)] }],
   }
 }
