@@ -2,9 +2,8 @@
 import csv
 import ./course { behind_line }
 import ./cutoffs { find_moves }
-import ./field { Field }
 import ./race { Race }
-import ./runners { Runner }
+import ./start_list { StartList }
 import ./timeline { Timeline }
 import ./times { Minute }
 
@@ -32,29 +31,18 @@ pub fn timeline_csv(race: Race, timeline: Timeline) -> Text {
   writer.take_text()
 }
 
-// The rows are in the order of `runners`. `order` has the index there of each runner in the field.
-pub fn positions_csv(
-  race: Race,
-  runners: [Runner],
-  order: [Int],
-  field: Field,
-  at: Minute,
-) -> Text {
-  require field.size() == runners.size, order.size == runners.size
-
-  var ranks = List.filled(runners.size, 0)
-  for rank, index in order { ranks[index] = rank }
-
+// The rows are in the order of the entry list.
+pub fn positions_csv(race: Race, start_list: StartList, at: Minute) -> Text {
   var writer = csv.Writer.for_people(',', line_ending: :lf)
   for title in ["bib", "state", "meter"] { writer.write_cell(title) }
   if race.has_cutoffs() { writer.write_cell("moved_by") }
   writer.end_row()
 
-  moves = find_moves(race.cutoffs, field)
-  positions = field.positions(at.first_second())
-  for index, rank in ranks {
+  moves = find_moves(race.cutoffs, start_list.field)
+  positions = start_list.field.positions(at.first_second())
+  for index, rank in start_list.ranks {
     position = positions[rank]
-    writer.write_cell(runners[index].bib)
+    writer.write_cell(start_list.listed[index].bib)
     if position == behind_line {
       writer.write_cell("waiting")
       writer.write_cell("0")

@@ -72,6 +72,10 @@ pub fn any_runners(count: Int, slowest_seconds: Int) -> List<Runner> {
   })
 }
 
+pub fn fastest_first(runners: [Runner]) -> List<Runner> {
+  runners.sorted_by(runner => runner.finish.seconds)
+}
+
 pub fn wave(gun: Int, under: Int? = none) -> Wave {
   Wave { gun: Minute(gun), under: under.map(seconds => FinishTime { seconds }) }
 }

@@ -3,6 +3,7 @@
 import csv
 import ./bibs { order_of }
 import ./runners { Fade, Runner, default_fade }
+import ./start_list { bib_order }
 import ./times {
   FinishTime, hundred_hours, sixtieths, small_number, spelled_finish, thirteen_hours,
 }
@@ -45,7 +46,7 @@ pub fn parse(text: Str) -> List<Forecast> {
 
 fn plain_parse(text: Str) -> List<Forecast> {
   field = runners.parse(text)
-  of_runners(runners.bib_order(field).map(index => field[index]))
+  of_runners(bib_order(field).map(index => field[index]))
 }
 
 // Returns none for any mistake, and for what's rare, so that the plain version decides those.

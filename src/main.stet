@@ -2,15 +2,14 @@
 import cli
 import io
 import system
-import ./course { Course }
 import ./exports
-import ./field { Field }
 import ./forecasts { Forecast }
 import ./outcomes
 import ./race as race_file { Race }
 import ./report
-import ./runners as entry_list { Runner, ranking }
+import ./runners as entry_list { Runner }
 import ./sample
+import ./start_list { StartList }
 import ./timeline { Timeline }
 import ./times { Minute }
 
@@ -77,17 +76,13 @@ fn read_forecasts(file: cli.File) -> List<Forecast> {
   forecasts.parse(text) catch e { fail BadInput { message: "{file}: {e}" } }
 }
 
-// The field is fastest first. Also returns each of its runners' index in the entry list.
-fn line_up(race: Race, listed: [Runner], plan_name: Str) -> (Field, List<Int>) {
+fn start_list_for(race: Race, listed: [Runner], plan_name: Str) -> StartList {
   plan = race.plans.first_where(plan => plan.name == plan_name) else {
     names = race.plans.map(plan => plan.name).join(", ")
     fail BadInput { message: "no plan is named {plan_name}. The race has {names}" }
   }
 
-  order = ranking(listed)
-  runners = order.map(index => listed[index])
-  starts = plan.start_times(runners) catch e { fail BadInput { message: "{e}" } }
-  (Field.new(Course.new(race.length, race.hills), runners, starts), order)
+  StartList.new(race, plan, listed) catch e { fail BadInput { message: "{e}" } }
 }
 
 fn print(text: Str) { io.with_stdout(add => add(text)) }
@@ -100,13 +95,13 @@ fn print_comparison(race: Race, take runners: List<Forecast>) -> u8 {
 }
 
 fn print_timeline(race: Race, runners: [Runner], options: TimelineOptions) {
-  (field, _) = line_up(race, runners, options.plan)
-  print(exports.timeline_csv(race, Timeline.new(race, field)))
+  start_list = start_list_for(race, runners, options.plan)
+  print(exports.timeline_csv(race, Timeline.new(race, take start_list.field)))
 }
 
 fn print_positions(race: Race, runners: [Runner], options: PositionsOptions) {
-  (field, order) = line_up(race, runners, options.plan)
-  print(exports.positions_csv(race, runners, order, field, options.at))
+  start_list = start_list_for(race, runners, options.plan)
+  print(exports.positions_csv(race, start_list, options.at))
 }
 
 fn run(command: Command) -> u8 {

@@ -77,7 +77,7 @@ pub type Packs {
   pub readonly list: List<Pack>,
   // The runners by rank, which is fastest first.
   pub readonly field: List<Forecast>,
-  // Each rank's place in the entry list.
+  // Each rank's index among the runners that `Packs.new` was given, which are in order of bib.
   pub readonly entries: ProofOnly<List<Int>>,
 }
   claim is_ascending(forecasts.times_of(@field))
@@ -85,7 +85,7 @@ pub type Packs {
   claim every pack in @list { pack.is_from(@steps, @field) and pack.is_bounded() }
   claim every rank in 0..@field.size { @list.sum(pack => pack.times_in(pack.filled, rank)) == 1 }
 
-// The field is the entry list, fastest first and with ties in the order that they had.
+// The field is `entries`, fastest first and with ties in the order that they had.
 pub spec fn Packs.are_of(self, entries: [Forecast]) -> Bool {
   radix.is_rearranged(@field, entries, @entries) and every j in 0..@field.size {
     every i in 0..j {

@@ -14,7 +14,6 @@ import ./outcomes {
 import ./pace { never_moves_backward }
 import ./race { Race, Road }
 import ./roads { Closure, is_only_used_between }
-import ./runners { fastest_first }
 import ./timeline { Timeline }
 import ./times { Minute, Second }
 import ./waves { Plan }
@@ -43,7 +42,7 @@ pub fn plain_compare(race: Race, take entries: List<Forecast>) -> Comparison {
   claim if succeeds { is_right_choice(result.recommended, race, result.outcomes) }
 
   course = Course.new(race.length, race.hills)
-  sorted = fastest_first(entries.map(entry => entry.unnamed_runner()))
+  runners = entries.map(entry => entry.unnamed_runner())
   var outcomes = List<Outcome>()
   for index, plan in race.plans {
     invariant outcomes.size == index and every done, outcome in outcomes {
@@ -51,7 +50,7 @@ pub fn plain_compare(race: Race, take entries: List<Forecast>) -> Comparison {
         and outcome.keeps_permits == closures_fit_permits(race, outcome)
     }
 
-    field = Field.new(course, sorted, plan.start_times(sorted))
+    field = Field.new(course, runners, plan.start_times(runners))
     outcomes.push(plain_outcome(race, plan.name, Timeline.new(race, field)))
   }
 

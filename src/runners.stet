@@ -1,7 +1,6 @@
 // The entry list, which is a CSV file with a row for each runner.
 import csv
 import system
-import ./bibs { is_before, order_of }
 import ./times { FinishTime }
 
 // The percentage of their opening speed that a runner has lost by the finish.
@@ -78,37 +77,4 @@ fn read_rows(text: Str) -> List<Runner> {
 
   if runners.is_empty() { fail EntryError.no_runners }
   runners
-}
-
-// Returns the runners' indexes, in order of bib.
-pub fn bib_order(runners: [Runner]) -> List<Int> {
-  order_of(runners.map(runner => runner.bib.bytes))
-    else panic("a blank or repeated bib was refused")
-}
-
-// Returns the runners' indexes, fastest first and with equal times in order of bib.
-//
-// A timeline is about twice as quick in this order, since neighbors in the list are then near each
-// other on the course. That suits both the cache and the branch predictor.
-pub fn ranking(runners: [Runner]) -> List<Int> {
-  claim result.size == runners.size and every index in 0..runners.size { result.has(index) }
-  claim every j in 0..result.size {
-    every i in 0..j { runners[result[i]].is_ahead_of(runners[result[j]]) }
-  }
-
-  var order = bib_order(runners)
-  order.sort_by_int(index => runners[index].finish.seconds)
-  order
-}
-
-spec fn Runner.is_ahead_of(self, other: Runner) -> Bool {
-  @finish.seconds < other.finish.seconds
-    or @finish.seconds == other.finish.seconds and is_before(@bib.bytes, other.bib.bytes)
-}
-
-// The sort is stable, so nobody's start changes.
-pub fn fastest_first(runners: [Runner]) -> List<Runner> {
-  var sorted = copy runners
-  sorted.sort_by_int(runner => runner.finish.seconds)
-  sorted
 }

@@ -1,8 +1,7 @@
 import ./course { Course }
-import ./fixtures { any_runners, lineup_of, wave }
+import ./fixtures { any_runners, fastest_first, lineup_of, wave }
 import ./forecasts { of_runners }
 import ./pace { Pace }
-import ./runners { fastest_first }
 import ./waves { Plan }
 
 test "each runner is in one squad, which has their plain pace" (size: u8) {

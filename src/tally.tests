@@ -1,12 +1,12 @@
 import sim
 import ./course { Course, Hill, max_length }
 import ./crowding { Stretch }
-import ./fixtures { bare_race, lineup_of, wave }
+import ./fixtures { bare_race, fastest_first, lineup_of, wave }
 import ./forecasts { of_runners }
 import ./pace { Pace }
 import ./packs { Packs }
 import ./race { Race, WaterTable }
-import ./runners { Runner, fastest_first }
+import ./runners { Runner }
 import ./times { FinishTime }
 import ./waves { Plan }
 
