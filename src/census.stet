@@ -21,9 +21,9 @@ pub simd fn count_heads(positions: [Position], length: Length) -> Headcount {
 }
 
 // The positions of the last runner and the leader.
-pub data Spread { rear: Position, front: Position }
+pub data Extent { rear: Position, front: Position }
 
-pub simd fn find_spread(positions: [Position], length: Length) -> Spread {
+pub simd fn find_extent(positions: [Position], length: Length) -> Extent {
   claim every position in positions { result.rear <= position <= result.front }
 
   var rear = i32(length), front = i32(behind_line)
@@ -32,7 +32,7 @@ pub simd fn find_spread(positions: [Position], length: Length) -> Spread {
     front = max(front, position)
   }
 
-  Spread { rear, front }
+  Extent { rear, front }
 }
 
 // Returns the number of runners on each meter of the course.

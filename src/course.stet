@@ -59,7 +59,7 @@ pub const behind_line = -1
 
 pub type Course {
   pub readonly length: Length,
-  // The effort of the whole course, less any head start.
+  // The effort of the whole course, less any allowance for rounding.
   pub readonly steps: F64,
   // A runner's position, by the step that they're on, counting back from the finish. The first
   // entry is for those who have finished, and the last for those who are waiting.
@@ -85,7 +85,8 @@ pub spec fn Course.is_over(self, hills: [Hill]) -> Bool {
   opaque
   whole = cost_from(0, @length, hills)
   step_cost <= whole <= 43_000 * @length
-    and (@length > max_exact_length or @steps == F64(whole) / F64(step_cost) * (1.0 - head_start))
+    and (@length > max_exact_length
+      or @steps == F64(whole) / F64(step_cost) * (1.0 - rounding_allowance))
     and @position_at.size == 2 + whole.ceil_div(step_cost)
     and every meter in 0..=@length {
       ends_at(@position_at, meter, cost_from(meter, @length, hills))
@@ -102,7 +103,7 @@ pub spec fn ends_at(position_at: [Position], meter: Int, cost: Int) -> Bool {
 // The pace formula rounds at most six times in F32, each by one part in 2^24. Taking a little more
 // than that off the effort means that a runner always has fewer steps left than they should, as the
 // table needs of one who's exactly on a meter. On a longer course it could put them meters ahead.
-pub const head_start = 3.6e-7
+pub const rounding_allowance = 3.6e-7
 
 // The hills have to lie within the course, which is flat everywhere else.
 pub fn Course.new(length: Length, hills: [Hill]) -> Course {
@@ -132,6 +133,6 @@ pub fn Course.new(length: Length, hills: [Hill]) -> Course {
   }
 
   position_at.push(behind_line)
-  share = if length <= max_exact_length { 1.0 - head_start } else { 1.0 }
+  share = if length <= max_exact_length { 1.0 - rounding_allowance } else { 1.0 }
   Course { length, steps: F64(cost_to_finish) / F64(step_cost) * share, position_at }
 }

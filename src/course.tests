@@ -3,18 +3,18 @@ fn steps_in_a_kilometer(grade: Grade) -> F64 {
 }
 
 test "a climb costs more than the same descent saves" {
-  expect steps_in_a_kilometer(0) == 2000.0 * (1.0 - head_start)
-  expect steps_in_a_kilometer(5) == 2330.0 * (1.0 - head_start)
-  expect steps_in_a_kilometer(-5) == 1820.0 * (1.0 - head_start)
+  expect steps_in_a_kilometer(0) == 2000.0 * (1.0 - rounding_allowance)
+  expect steps_in_a_kilometer(5) == 2330.0 * (1.0 - rounding_allowance)
+  expect steps_in_a_kilometer(-5) == 1820.0 * (1.0 - rounding_allowance)
 }
 
 test "a descent steeper than 10% is no more help" {
-  expect steps_in_a_kilometer(-10) == 1640.0 * (1.0 - head_start)
-  expect steps_in_a_kilometer(-100) == 1640.0 * (1.0 - head_start)
+  expect steps_in_a_kilometer(-10) == 1640.0 * (1.0 - rounding_allowance)
+  expect steps_in_a_kilometer(-100) == 1640.0 * (1.0 - rounding_allowance)
 }
 
 test "only a course of up to 100 km gives a head start" {
-  expect Course.new(100_000, []).steps == 200_000.0 * (1.0 - head_start)
+  expect Course.new(100_000, []).steps == 200_000.0 * (1.0 - rounding_allowance)
   expect Course.new(100_001, []).steps == 200_002.0
 }
 

@@ -3,7 +3,7 @@
 // Nothing here runs.
 part proofs/exact
 
-import ./course { Course, Hill, Length, cost_from, ends_at, head_start, step_cost }
+import ./course { Course, Hill, Length, cost_from, ends_at, rounding_allowance, step_cost }
 import ./formula { final_rate_of, steps_with, tiring_of }
 import ./pace { Pace }
 import ./runners { Runner }

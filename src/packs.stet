@@ -78,7 +78,7 @@ pub type Packs {
   // The runners by rank, which is fastest first.
   pub readonly field: List<Forecast>,
   // Each rank's index among the runners that `Packs.new` was given, which are in order of bib.
-  pub readonly entries: ProofOnly<List<Int>>,
+  pub readonly sources: ProofOnly<List<Int>>,
 }
   claim is_ascending(forecasts.times_of(@field))
   claim is_effort(@steps) and @field.size < 1 << 31
@@ -87,9 +87,9 @@ pub type Packs {
 
 // The field is `entries`, fastest first and with ties in the order that they had.
 pub spec fn Packs.are_of(self, entries: [Forecast]) -> Bool {
-  radix.is_rearranged(@field, entries, @entries) and every j in 0..@field.size {
+  radix.is_rearranged(@field, entries, @sources) and every j in 0..@field.size {
     every i in 0..j {
-      @field[i].seconds() < @field[j].seconds() or @entries[i] < @entries[j]
+      @field[i].seconds() < @field[j].seconds() or @sources[i] < @sources[j]
     }
   }
 }
@@ -99,7 +99,7 @@ pub fn Packs.new(steps: F64, take field: List<Forecast>) -> Packs {
   proved require is_effort(steps)
   claim identical(result.steps, steps) and result.are_of(old field)
 
-  entries = radix.sort(edit field, runner => runner.seconds())
+  sources = radix.sort(edit field, runner => runner.seconds())
   order = running_order(field)
   list = List.filled_by(order.size.ceil_div(pack_size), index => {
     pack_of(steps, field, order.chunk_up_to(index, pack_size))
@@ -109,7 +109,7 @@ pub fn Packs.new(steps: F64, take field: List<Forecast>) -> Packs {
     packs_have_order(list, order, list.size, rank)
   }
 
-  Packs { steps, list, field, entries }
+  Packs { steps, list, field, sources }
 }
 
 // These two were found by measuring, and only affect the speed.

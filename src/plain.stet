@@ -139,10 +139,10 @@ fn plain_closure(
   proved require are_moves(moves, runners_in(timeline.field), cutoffs)
   claim is_only_used_between(road, timeline.field, cutoffs, result.closes, result.reopens)
 
-  unreached = timeline.snapshots.last_where(snapshot => snapshot.spread.front < road.from)
+  unreached = timeline.snapshots.last_where(snapshot => snapshot.extent.front < road.from)
     else panic("everyone is waiting in the first snapshot")
   cleared = timeline.snapshots.first_where(snapshot => {
-    snapshot.spread.rear >= road.to
+    snapshot.extent.rear >= road.to
       or road.sidewalk
         and snapshot.minute >= unreached.minute
         and are_past_or_moved(timeline.field, moves, road.to, snapshot.minute)

@@ -296,11 +296,11 @@ inline fn starts_of(
   }
 
   interval = 1.0 / F64(release.runners_per_minute)
-  head_start = F64((release.ahead - release.from) * 60) + 0.5
+  queue_offset = F64((release.ahead - release.from) * 60) + 0.5
   opened = i32(release.opened * 60)
   var seconds: Seconds = [0; pack_size]
   for lane in 0..pack_size {
-    queueing = (F64(ranks[lane]) * 60.0 + head_start) * interval
+    queueing = (F64(ranks[lane]) * 60.0 + queue_offset) * interval
     proof if release.has(ranks[lane]) {
       quotient_is_exact(ranks[lane], release.ahead - release.from, release.runners_per_minute)
     }

@@ -1,6 +1,6 @@
 // Follows one plan minute by minute, from the first start to the last finish.
 import parallel
-import ./census { Headcount, Spread }
+import ./census { Headcount, Extent }
 import ./crowding { Crowd }
 import ./cutoffs { find_moves }
 import ./field { Field, nobody_moves_backward }
@@ -14,7 +14,7 @@ pub data Snapshot {
   // How many runners have been moved to the sidewalk so far, even if they've since finished.
   moved: Int,
   // Only the plain version of `compare` reads this, to close its roads.
-  spread: Spread,
+  extent: Extent,
   // There's one for each of the race's stretches.
   crowds: List<Crowd>,
   // How many runners have reached each of the race's water tables so far.
@@ -25,8 +25,8 @@ pub data Snapshot {
 pub spec fn Snapshot.bounds(self, field: Field) -> Bool {
   every runner in 0..field.size() {
     every now: Second {
-      (now > Int(@minute) * 60 or field.position(runner, now) <= @spread.front)
-        and (now < Int(@minute) * 60 or field.position(runner, now) >= @spread.rear)
+      (now > Int(@minute) * 60 or field.position(runner, now) <= @extent.front)
+        and (now < Int(@minute) * 60 or field.position(runner, now) >= @extent.rear)
     }
   }
 }
@@ -65,7 +65,7 @@ fn take_snapshot(race: Race, field: Field, moved_at: [Minute], minute: Minute) -
     minute,
     heads,
     moved: moved_at.count(at => at <= minute),
-    spread: census.find_spread(positions, length),
+    extent: census.find_extent(positions, length),
     crowds: race.stretches.map(stretch => stretch.crowd(by_meter, race.comfortable_density)),
     reached_tables: count_reached(race.water_tables, by_meter, heads),
   }

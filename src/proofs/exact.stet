@@ -54,7 +54,7 @@ proof fn step_is_near(whole: Int, seconds: Int, fade: Int, left: Int, last: Int)
   require 8200 <= whole <= 4_300_000_000, last == whole.ceil_div(step_cost) - 1
   require is_running(seconds, fade, left)
 
-  spec effort = F64(whole) / F64(step_cost) * (1.0 - head_start)
+  spec effort = F64(whole) / F64(step_cost) * (1.0 - rounding_allowance)
   spec steps =
     steps_with(final_rate_of(effort, seconds, fade), tiring_of(effort, seconds, fade), left)
   spec step = steps.to_int_clamped(0, last)
@@ -121,7 +121,7 @@ proof fn share_is_near(whole: Int, part: Int, all: Int, cost: Int) {
 }
 
 proof fn head_start_outweighs(whole: F64, part: F64, all: F64, steps: F64, cost: Int) {
-  spec exact = whole / F64(step_cost) * (1.0 - head_start) * part / all
+  spec exact = whole / F64(step_cost) * (1.0 - rounding_allowance) * part / all
 
   require 8200.0 <= whole <= 4.3e9, 1.0 <= part <= all <= 3e13, 1 <= cost <= 4_300_000_000
   require exact * (1.0 - 3.59e-7) <= steps <= exact * (1.0 + 3.59e-7)

@@ -109,12 +109,12 @@ proof fn runner_has_lane(roll: Roll, runner: Int) {
   prove range_list(0, roll.runners.paces.size)[runner] == runner
   prove roll.count(roll.lineup.squads.size, each => each == runner) > 0
   prove every index, squad in roll.lineup.squads {
-    if members_where(squad, roll.packs.list, rank => roll.entry(rank) == runner) > 0 {
+    if members_where(squad, roll.packs.list, rank => roll.source(rank) == runner) > 0 {
       any lane in 0..pack_size { roll.has(index, lane) and roll.runner(index, lane) == runner }
     }
   } by {
     prove every lane in 0..pack_size {
-      roll.runner(index, lane) == roll.entry(roll.rank(index, lane))
+      roll.runner(index, lane) == roll.source(roll.rank(index, lane))
     }
   }
 }

@@ -29,14 +29,14 @@ spec fn Roll.rank(self, squad: Int, lane: Int) -> Int {
   if @has(squad, lane) { @packs.list[@lineup.squads[squad].pack].ranks[lane] } else { -1 }
 }
 
-spec fn Roll.entry(self, rank: Int) -> Int {
+spec fn Roll.source(self, rank: Int) -> Int {
   opaque
-  if 0 <= rank < @packs.entries.size { @packs.entries[rank] } else { -1 }
+  if 0 <= rank < @packs.sources.size { @packs.sources[rank] } else { -1 }
 }
 
 spec fn Roll.runner(self, squad: Int, lane: Int) -> Int {
   opaque
-  @entry(@rank(squad, lane))
+  @source(@rank(squad, lane))
 }
 
 spec fn Roll.steps(self, squad: Int, lane: Int, minute: Int) -> F32 {
@@ -81,7 +81,7 @@ proof fn lane_is_runner(roll: Roll, squad: Int, lane: Int, meter: Int, limit: F3
 spec fn Roll.count(self, squads: Int, f: fn(Int) -> Bool) -> Int {
   require 0 <= squads <= @lineup.squads.size
 
-  @lineup.squads[..squads].sum(squad => members_where(squad, @packs.list, rank => f(@entry(rank))))
+  @lineup.squads[..squads].sum(squad => members_where(squad, @packs.list, rank => f(@source(rank))))
 }
 
 proof fn mask_counts_runners(roll: Roll, squad: Int, mask: u64, f: fn(Int) -> Bool) {
@@ -94,19 +94,19 @@ proof fn mask_counts_runners(roll: Roll, squad: Int, mask: u64, f: fn(Int) -> Bo
 
   ones_are_lanes(mask)
   prove every lane in 0..pack_size {
-    roll.runner(squad, lane) == roll.entry(roll.rank(squad, lane))
+    roll.runner(squad, lane) == roll.source(roll.rank(squad, lane))
   }
 
   prove mask.count_ones()
-    == members_where(roll.lineup.squads[squad], roll.packs.list, rank => f(roll.entry(rank)))
+    == members_where(roll.lineup.squads[squad], roll.packs.list, rank => f(roll.source(rank)))
 }
 
 proof fn roll_counts_runners(roll: Roll, f: fn(Int) -> Bool) {
   require roll.is_sound()
   claim roll.count(roll.lineup.squads.size, f) == range_list(0, roll.runners.paces.size).count(f)
 
-  lanes_count_runners(roll.lineup, roll.packs, roll.starts, rank => f(roll.entry(rank)))
-  count_by_source(roll.packs.entries, rank => f(roll.entry(rank)), f)
+  lanes_count_runners(roll.lineup, roll.packs, roll.starts, rank => f(roll.source(rank)))
+  count_by_source(roll.packs.sources, rank => f(roll.source(rank)), f)
 }
 
 // The mask has those of a squad who are still on the road when it's the turn of the cut-off with
@@ -135,8 +135,8 @@ spec fn Roll.are_on_road(self, on_road: [u64], cutoffs: [Cutoff], minute: Int, i
 // Just the ranks below `promised_ranks` are promised the road.
 spec fn Roll.promises(self, race: Race, promised_ranks: Int) -> Bool {
   opaque
-  every rank, entry in @packs.entries {
-    (rank < promised_ranks) == @runners.is_promised(entry, race)
+  every rank, source in @packs.sources {
+    (rank < promised_ranks) == @runners.is_promised(source, race)
   }
 }
 

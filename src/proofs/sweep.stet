@@ -35,12 +35,12 @@ proof fn passed_is_reached(run: Run, runners: Runners, meter: Int, limit: F32, m
 spec fn has_ranked_paces(runners: Runners, packs: Packs, starts: [Int]) -> Bool {
   runners.paces.size == packs.field.size
     and starts.size == packs.field.size
-    and packs.entries.size == packs.field.size
+    and packs.sources.size == packs.field.size
     and identical(packs.steps, runners.course.steps)
-    and is_permutation(packs.entries, range_list(0, packs.field.size))
-    and every rank, entry in packs.entries {
-      0 <= entry < runners.paces.size
-        and is_pace_of(runners.paces[entry], packs.steps, packs.field[rank], starts[rank])
+    and is_permutation(packs.sources, range_list(0, packs.field.size))
+    and every rank, source in packs.sources {
+      0 <= source < runners.paces.size
+        and is_pace_of(runners.paces[source], packs.steps, packs.field[rank], starts[rank])
     }
 }
 
@@ -55,11 +55,11 @@ proof fn ranks_keep_starts(plan: Plan, packs: Packs, entries: [Forecast]) {
   require packs.are_of(entries)
 
   spec starts = plan.starts_of(forecasts.times_of(packs.field))
-  claim every rank, entry in packs.entries {
-    starts[rank] == plan.start_of(forecasts.times_of(entries), entry)
+  claim every rank, source in packs.sources {
+    starts[rank] == plan.start_of(forecasts.times_of(entries), source)
   }
 
-  claim every entry in 0..entries.size { packs.entries.has(entry) }
+  claim every source in 0..entries.size { packs.sources.has(source) }
 
   claim plan.starts_in_time(forecasts.times_of(packs.field))
     == plan.starts_in_time(forecasts.times_of(entries))
@@ -68,7 +68,7 @@ proof fn ranks_keep_starts(plan: Plan, packs: Packs, entries: [Forecast]) {
     plan,
     forecasts.times_of(entries),
     forecasts.times_of(packs.field),
-    packs.entries,
+    packs.sources,
   )
 }
 
@@ -158,12 +158,12 @@ spec fn rank_has_reached(
   meter: Int,
   minute: Int,
 ) -> Bool {
-  0 <= rank < packs.entries.size and entry_has_reached(runners, packs.entries[rank], meter, minute)
+  0 <= rank < packs.sources.size and source_has_reached(runners, packs.sources[rank], meter, minute)
 }
 
-spec fn entry_has_reached(runners: Runners, entry: Int, meter: Int, minute: Int) -> Bool {
-  0 <= entry < runners.paces.size
-    and runners.paces[entry].position(runners.course, second_at(minute)) >= meter
+spec fn source_has_reached(runners: Runners, source: Int, meter: Int, minute: Int) -> Bool {
+  0 <= source < runners.paces.size
+    and runners.paces[source].position(runners.course, second_at(minute)) >= meter
 }
 
 // One lane is past a meter's limit just if its runner's plain position has reached that meter.
@@ -187,7 +187,7 @@ proof fn lane_has_plain_position(
     == rank_has_reached(runners, packs, pack.ranks[lane], meter, minute)
 
   rank = pack.ranks[lane]
-  (runner, pace) = (packs.field[rank], runners.paces[packs.entries[rank]])
+  (runner, pace) = (packs.field[rank], runners.paces[packs.sources[rank]])
   prove is_pace_of(pace, packs.steps, runner, starts[rank])
   rates_cross_the_line(packs.steps, runner.seconds(), runner.fade())
   limit_decides(runners.course, meter, limit, pace, second_at(minute))
@@ -234,22 +234,22 @@ proof fn lanes_have_plain_positions(
   )
   unfold run.passed(minute * 60, limit)
   count_by_source(
-    packs.entries,
+    packs.sources,
     rank => rank_has_reached(runners, packs, rank, meter, minute),
-    entry => entry_has_reached(runners, entry, meter, minute),
+    source => source_has_reached(runners, source, meter, minute),
   )
-  entries_have_reached(runners, runners.paces.size, meter, minute)
+  sources_have_reached(runners, runners.paces.size, meter, minute)
 }
 
-proof fn entries_have_reached(runners: Runners, done: Int, meter: Int, minute: Int) {
+proof fn sources_have_reached(runners: Runners, done: Int, meter: Int, minute: Int) {
   require 0 <= done <= runners.paces.size
-  claim range_list(0, done).count(entry => entry_has_reached(runners, entry, meter, minute))
+  claim range_list(0, done).count(source => source_has_reached(runners, source, meter, minute))
     == runners.paces[..done].count(
       pace => pace.position(runners.course, second_at(minute)) >= meter
     )
   decreases done
 
-  if done > 0 { entries_have_reached(runners, done - 1, meter, minute) }
+  if done > 0 { sources_have_reached(runners, done - 1, meter, minute) }
 }
 
 proof fn run_has_plain_positions(run: Run, runners: Runners, packs: Packs, starts: [Int]) {
