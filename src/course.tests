@@ -13,7 +13,7 @@ test "a descent steeper than 10% is no more help" {
   expect steps_in_a_kilometer(-100) == 1640.0 * (1.0 - rounding_allowance)
 }
 
-test "only a course of up to 100 km gives a head start" {
+test "only a course of up to 100 km has an allowance for rounding" {
   expect Course.new(100_000, []).steps == 200_000.0 * (1.0 - rounding_allowance)
   expect Course.new(100_001, []).steps == 200_002.0
 }

@@ -8,18 +8,23 @@ import ./times {
   FinishTime, hundred_hours, sixtieths, small_number, spelled_finish, thirteen_hours,
 }
 
+// A fade is at most 99, so it fits in the low seven bits. A power of two makes unpacking a shift
+// and a mask.
+const fade_room = 1 << 7
+
 // A runner's expected time and fade, in four bytes.
-pub type Forecast { bits: u32 } where 128 <= bits < hundred_hours * 128 and bits % 128 <= 99
+pub type Forecast { bits: u32 }
+  where fade_room <= bits < hundred_hours * fade_room and bits % fade_room <= 99
 
 pub Forecast is Equal
 
 pub fn Forecast.new(finish: FinishTime, fade: Fade) -> Forecast {
-  Forecast { bits: u32(finish.seconds * 128 + fade) }
+  Forecast { bits: u32(finish.seconds * fade_room + fade) }
 }
 
-pub fn Forecast.seconds(self) -> Int { @bits / 128 }
+pub fn Forecast.seconds(self) -> Int { @bits / fade_room }
 
-pub fn Forecast.fade(self) -> Fade { @bits % 128 }
+pub fn Forecast.fade(self) -> Fade { @bits % fade_room }
 
 pub fn Forecast.unnamed_runner(self) -> Runner {
   Runner { bib: "", finish: FinishTime { seconds: @seconds() }, fade: @fade() }
@@ -149,8 +154,9 @@ inline fn read_finish(cell: [u8]) -> Int? {
   if cell.size is not 4 | 5 | 7 | 8 { return none }
   colon = if cell.size is 4 | 7 { 1 } else { 2 }
   var seconds = (try read_small(cell[..colon])) * 3600 + (try read_sixtieths(cell[colon..])) * 60
-  if cell.size >= 7 { seconds += try read_sixtieths(cell[colon + 3..]) }
-  if seconds >= thirteen_hours and cell.size < 7 { return none }
+  has_seconds = cell.size >= "H:MM:SS".size
+  if has_seconds { seconds += try read_sixtieths(cell[colon + 3..]) }
+  if seconds >= thirteen_hours and not has_seconds { return none }
   if seconds > 0 { seconds } else { none }
 }
 

@@ -305,6 +305,9 @@ pub inline fn Sieve.add_to(
   // How many of each minute's cells have been added to.
   spec var ends = range_list(0, span).map(_ => 0)
   everyone = [u32(squad.members.count_ones()); group_size]
+
+  // Both branches add each sifted minute's first group. Usually every minute has been sifted, and
+  // then counting through them is a little quicker than picking each one out of the mask.
   if sifted.all == u32.max_value() {
     for minute in 0..span {
       invariant are_added(scene, counts, old counts, width, ends)

@@ -125,6 +125,10 @@ pub fn Tally.may_occupy(self, first: Int, end: Int) -> Bool {
   first < @to and @from < end
 }
 
+// `add_columns` does a gather for each cell, while `add_rows` costs the same for up to a stride of
+// them. So the first is quicker for just a few cells. This only affects the speed.
+const max_gathered_cells = 4
+
 // The runners in the cells `first..end` at each minute. Those cells have to be on the course.
 pub simd fn Tally.between(self, first: Int, end: Int) -> Counts {
   proved require @is_exact(@run) and 0 < first <= end <= @finish_cell
@@ -135,7 +139,7 @@ pub simd fn Tally.between(self, first: Int, end: Int) -> Counts {
   proof cells_add_up(self, first, end)
   (from, to) = (max(first, @from), min(end, @to))
   if to <= from { return [0; span] }
-  if to - from <= 4 {
+  if to - from <= max_gathered_cells {
     add_columns(@counts, @width, from, to)
   } else {
     add_rows(@counts, @width, from, to)

@@ -28,12 +28,19 @@ pub spec fn sixtieths(text: [u8]) -> Int {
   }
 }
 
+// Where the first colon has to be. Each part after the hours takes three bytes with its colon, so
+// the one or two bytes that are left over are the hours.
+spec fn first_colon(text: [u8]) -> Int { text.size % 3 }
+
+// Even with two digits for its hours, a time without seconds is shorter than this.
+spec fn spells_seconds(text: [u8]) -> Bool { text.size >= "H:MM:SS".size }
+
 // The seconds that H:MM or H:MM:SS spells, with one or two digits for the hours, or -1.
 pub spec fn spelled_seconds(text: [u8]) -> Int {
   if text.size is not 4 | 5 | 7 | 8 { return -1 }
-  colon = text.size % 3
+  colon = first_colon(text)
   (hours, minutes) = (small_number(text[..colon]), sixtieths(text[colon..colon + 3]))
-  seconds = if text.size >= 7 { sixtieths(text[colon + 3..]) } else { 0 }
+  seconds = if spells_seconds(text) { sixtieths(text[colon + 3..]) } else { 0 }
   if hours < 0 or minutes < 0 or seconds < 0 { -1 } else { hours * 3600 + minutes * 60 + seconds }
 }
 
@@ -41,7 +48,7 @@ pub spec fn spelled_seconds(text: [u8]) -> Int {
 // text may well be minutes and seconds, so it spells none.
 pub spec fn spelled_finish(text: [u8]) -> Int {
   seconds = spelled_seconds(text)
-  if seconds <= 0 or text.size < 7 and small_number(text[..text.size % 3]) >= 13 {
+  if seconds <= 0 or not spells_seconds(text) and small_number(text[..first_colon(text)]) >= 13 {
     -1
   } else {
     seconds
@@ -61,18 +68,22 @@ fn read_seconds(text: Str) -> Int? {
   Int(hours) * 3600 + minutes * 60 + seconds
 }
 
+// Whether a time that `read_seconds` accepts is H:MM:SS. The claims have `spells_seconds` instead,
+// so that one slip can't change both.
+fn has_seconds(text: Str) -> Bool { text.size >= "H:MM:SS".size }
+
 proof fn time_has_parts(text: [u8]) {
   require spelled_seconds(text) >= 0
 
-  spec colon = text.size % 3
+  spec colon = first_colon(text)
   spec hours = text[..colon]
   spec minutes = text[colon + 1..colon + 3]
   claim text.parts(':')
-    == if text.size >= 7 { [hours, minutes, text[colon + 4..]] } else { [hours, minutes] }
+    == if spells_seconds(text) { [hours, minutes, text[colon + 4..]] } else { [hours, minutes] }
   claim hours.parse_digits(10) == small_number(hours)
 
   parts_join(hours, ':', minutes)
-  if text.size >= 7 {
+  if spells_seconds(text) {
     prove text == hours + [':'] + minutes + [':'] + text[colon + 4..]
     parts_join(hours + [':'] + minutes, ':', text[colon + 4..])
   } else {
@@ -122,7 +133,7 @@ pub Delay is FromText {
 
   fn read(text: Str) -> Delay? {
     seconds = try read_seconds(text)
-    if text.count(":") == 1 { Delay { minutes: seconds / 60 } } else { none }
+    if has_seconds(text) { none } else { Delay { minutes: seconds / 60 } }
   }
 }
 
@@ -151,7 +162,7 @@ pub FinishTime is FromText {
     claim if result is some(time) and time.seconds >= 13 * 3600 { text.bytes.parts(':').size == 3 }
 
     seconds = try read_seconds(text)
-    if seconds >= thirteen_hours and text.size < "H:MM:SS".size { return none }
+    if seconds >= thirteen_hours and not has_seconds(text) { return none }
     if seconds > 0 { FinishTime { seconds } } else { none }
   }
 }

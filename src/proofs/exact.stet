@@ -1,4 +1,4 @@
-// Why the head start outweighs the formula's rounding, and both together are less than a meter.
+// Why the allowance outweighs the formula's rounding, and both together are less than a meter.
 part of exact
 
 // With `left` seconds to go, a runner has `parts_left` out of `parts` of their effort to make.
