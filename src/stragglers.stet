@@ -1,24 +1,21 @@
 // Applies the cut-offs in order of time, to a whole squad at once.
 part of sweep
 
-// `rears` has the most steps that anyone has left, at each minute from `first` on. Afterward, it
-// leaves out those who have been moved by then.
+// `rears` has the most steps that anyone has left, at each minute from the schedule's first on.
+// Afterward, it leaves out those who have been moved by then.
 fn Sweeper.apply_cutoffs(
   self,
   race: Race,
-  lineup: Lineup,
-  last_start: Int,
-  first: Int,
+  schedule: Schedule,
   edit rears: [F32],
-  roll: ProofOnly<Roll>,
 ) -> List<CutoffOutcome> {
-  proved require @has_roll(roll, race, lineup)
-  proved require last_start == roll.runners.last_start() and last_start < hundred_hours
-  proved require 0 <= first and first + rears.size <= last_minute
-  proved require are_early_rears(roll.runners, race.cutoffs, rears, first)
-  claim are_cutoff_outcomes(result, race, roll.runners)
-  claim are_unmoved_rears(roll.runners, race.cutoffs, rears, first, last_minute)
+  spec runners = schedule.roll.runners
+  proved require @has_schedule(race, schedule) and schedule.first + rears.size <= last_minute
+  proved require are_early_rears(runners, race.cutoffs, rears, schedule.first)
+  claim are_cutoff_outcomes(result, race, runners)
+  claim are_unmoved_rears(runners, race.cutoffs, rears, schedule.first, last_minute)
 
+  Schedule { lineup, first, last_start, roll, .. } = schedule
   minutes = race.cutoffs.map(cutoff => Int(cutoff.minute(last_start)))
   var outcomes = List.filled(minutes.size, CutoffOutcome { at: 0, moved: 0, promised: 0 })
 

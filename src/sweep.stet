@@ -31,6 +31,9 @@ import ./windows { greater, span }
 // and `room` is how many runners are comfortable on it.
 data Block { first_cell: Int, end_cell: Int, area: Int, room: Int }
 
+// The limits, in steps left, at a road's two ends.
+data RoadLimits { from: F32, to: F32 }
+
 // All that the plans have in common.
 pub type Sweeper {
   cells: Cells,
@@ -39,8 +42,7 @@ pub type Sweeper {
   blocks: List<List<Block>>,
   // The cell that begins at each water table.
   table_cells: List<Int>,
-  // The limits, in steps left, at each road's two ends.
-  road_limits: List<(F32, F32)>,
+  road_limits: List<RoadLimits>,
   // The limit at each cut-off's meter.
   cutoff_limits: List<F32>,
   // The runners of the ranks below this are promised the road.
@@ -66,9 +68,9 @@ pub spec fn Sweeper.is_for(self, race: Race) -> Bool {
     }
 }
 
-spec fn are_road_limits(limits: [(F32, F32)], race: Race, course: Course) -> Bool {
+spec fn are_road_limits(limits: [RoadLimits], race: Race, course: Course) -> Bool {
   limits.size == race.roads.size and every index, road in race.roads {
-    is_limit(course, road.from, limits[index].0) and is_limit(course, road.to, limits[index].1)
+    is_limit(course, road.from, limits[index].from) and is_limit(course, road.to, limits[index].to)
   }
 }
 
@@ -134,7 +136,7 @@ pub fn Sweeper.new(race: Race, take field: List<Forecast>) -> Sweeper {
   claim result.is_for(race) and identical(result.entries, old field)
   claim if Course.new(race.length, race.hills) returns course { identical(result.course, course) }
 
-  (steps, cells, road_limits, cutoff_limits, course) = survey(race)
+  Survey { steps, cells, road_limits, cutoff_limits, course } = survey(race)
   blocks = race.stretches.map(stretch => blocks_of(cells, stretch, race.comfortable_density))
   table_cells = race.water_tables.map(table => cells.starting_at(table.at))
   proof tables_are_in_order(table_cells, cells, race.water_tables)
@@ -183,22 +185,39 @@ fn blocks_of(cells: Cells, stretch: Stretch, limit: ComfortLimit) -> List<Block>
   blocks
 }
 
+// What a comparison keeps of the course. `steps` is the effort of all of it.
+data Survey {
+  steps: F64,
+  cells: Cells,
+  road_limits: List<RoadLimits>,
+  cutoff_limits: List<F32>,
+  course: ProofOnly<Course>,
+}
+
 // The course's table is dropped here, so that the packs can have its memory.
-fn survey(race: Race) -> (F64, Cells, List<(F32, F32)>, List<F32>, ProofOnly<Course>) {
+fn survey(race: Race) -> Survey {
   proved require race.is_laid_out()
-  claim if Course.new(race.length, race.hills) returns course { identical(result.4, course) }
-  claim result.4.length == race.length
-    and identical(result.0, result.4.steps)
-    and is_effort(result.0)
-  claim result.1.are_on(result.4) and are_road_limits(result.2, race, result.4)
-  claim are_cutoff_limits(result.3, race, result.4)
-  claim every stretch in race.stretches { has_edges(result.1.ends, stretch) }
-  claim every table in race.water_tables { result.1.ends.has(table.at) }
+  claim if Course.new(race.length, race.hills) returns course { identical(result.course, course) }
+  claim result.course.length == race.length
+    and identical(result.steps, result.course.steps)
+    and is_effort(result.steps)
+  claim result.cells.are_on(result.course)
+    and are_road_limits(result.road_limits, race, result.course)
+  claim are_cutoff_limits(result.cutoff_limits, race, result.course)
+  claim every stretch in race.stretches { has_edges(result.cells.ends, stretch) }
+  claim every table in race.water_tables { result.cells.ends.has(table.at) }
 
   course = Course.new(race.length, race.hills)
-  road_limits = race.roads.map(road => (limit_at(course, road.from), limit_at(course, road.to)))
-  cutoff_limits = race.cutoffs.map(cutoff => limit_at(course, cutoff.at))
-  (course.steps, Cells.new(race, course), road_limits, cutoff_limits, proof_only(course))
+  Survey {
+    steps: course.steps,
+    road_limits: race.roads.map(road => RoadLimits {
+      from: limit_at(course, road.from),
+      to: limit_at(course, road.to),
+    }),
+    cutoff_limits: race.cutoffs.map(cutoff => limit_at(course, cutoff.at)),
+    cells: Cells.new(race, course),
+    course: proof_only(course),
+  }
 }
 
 pub fn Sweeper.follow(self, race: Race, plan: Plan) -> Findings {
@@ -209,6 +228,36 @@ pub fn Sweeper.follow(self, race: Race, plan: Plan) -> Findings {
     runners.follow(plan, @entries) and result.are_of(race, runners)
   }
 
+  schedule = @schedule(race, plan)
+  Counted { stretches, water_peaks, trail } = @count_minutes(race, schedule)
+  var unmoved_rears = copy trail.rears
+  cutoffs = @apply_cutoffs(race, schedule, edit unmoved_rears)
+  closures = @close_roads(race, schedule, trail, unmoved_rears)
+  Findings { last_finish: Minute(schedule.last), stretches, water_peaks, closures, cutoffs }
+}
+
+// When the field starts and finishes under one plan.
+data Schedule {
+  lineup: Lineup,
+  // Everyone is waiting up to the minute `first`, and has finished from the minute `last` on.
+  first: Int,
+  last: Int,
+  // The second at which the last runner crosses the start line.
+  last_start: Int,
+  roll: ProofOnly<Roll>,
+}
+
+fn Sweeper.schedule(self, race: Race, plan: Plan) -> Schedule {
+  spec runners = @runners(plan)
+  proved require @is_for(race)
+  claim succeeds == plan.starts_in_time(forecasts.times_of(@entries))
+  claim if succeeds {
+    @has_schedule(race, result)
+      and identical(result.roll.runners, runners)
+      and runners.follow(plan, @entries)
+      and runners.last_finish_at(result.last)
+  }
+
   spec starts = plan.starts_of(forecasts.times_of(@packs.field))
   proof unfold @is_for(race)
   proof ranks_keep_starts(plan, @packs, @entries)
@@ -216,16 +265,40 @@ pub fn Sweeper.follow(self, race: Race, plan: Plan) -> Findings {
   lineup = line_up(@packs, releases, proof_only(starts))
   first = releases[0].opened
   last = Int(lineup.stays.map(stay => stay.to).max() else panic("the field isn't empty"))
+  last_start = last_start_of(releases, proof_only(starts))
 
-  spec run = Run { cells: @cells, packs: @packs.list, lineup }
+  spec run = @run(lineup)
+  spec roll = Roll { runners, packs: @packs, starts, lineup }
   proof {
     starts_are_from(releases, starts)
     ranks_have_paces(@course, plan, @packs, @entries, first)
     run_has_plain_positions(run, runners, @packs, starts)
     race_lasts(run, runners, first, last)
     someone_is_last(runners, @packs, starts, first, last)
+    last_rank_starts_last(runners, @packs, starts, last_start)
   }
 
+  prove roll.is_sound() and roll.promises(race, @promised_ranks)
+  Schedule { lineup, first, last, last_start, roll: proof_only(roll) }
+}
+
+// The fewest and the most steps that anyone has left, at each minute from a schedule's first on.
+data Trail { fronts: List<F32>, rears: List<F32> }
+
+data Counted { stretches: List<StretchOutcome>, water_peaks: List<WaterPeak>, trail: Trail }
+
+// Counts the runners at every minute, a span at a time.
+fn Sweeper.count_minutes(self, race: Race, schedule: Schedule) -> Counted {
+  spec runners = schedule.roll.runners
+  proved require @is_for(race) and @has_schedule(race, schedule)
+  claim are_crowds(result.stretches, race, runners, last_minute)
+  claim are_water_peaks(result.water_peaks, race.water_tables, runners, last_minute)
+  claim @has_trail(schedule, result.trail)
+  claim are_early_rears(runners, race.cutoffs, result.trail.rears, schedule.first)
+
+  Schedule { lineup, first, last, .. } = schedule
+  spec run = @run(lineup)
+  proof unfold @is_for(race)
   uncrowded = StretchOutcome {
     peak_density: 0,
     peak_at: Minute(first),
@@ -237,7 +310,7 @@ pub fn Sweeper.follow(self, race: Race, plan: Plan) -> Findings {
   var water_peaks = List.filled(@table_cells.size, WaterPeak { runners: 0, at: Minute(first) })
   var reached = List.filled(@table_cells.size, u32(0)), fronts = List<F32>(), rears = List<F32>()
   var tally = Tally.new(@cells, lineup, proof_only(@packs.list))
-  var opening: Int = first
+  var opening = first
   proof nothing_before(race, runners, uncrowded, first, last)
   while opening <= last {
     // The figures are right for all the minutes before this span.
@@ -246,30 +319,7 @@ pub fn Sweeper.follow(self, race: Race, plan: Plan) -> Findings {
     invariant fronts.size == opening - first and has_ends(run, fronts, rears, first)
 
     tally.count(@cells, @packs.list, lineup, opening)
-    for index, blocks in @blocks {
-      invariant stretches.size == race.stretches.size and every each, stretch in race.stretches {
-        runners.crowd(
-          stretch,
-          race.comfortable_density,
-          stretches[each],
-          if each < index { opening + span } else { opening },
-        )
-      }
-
-      spec place = Place {
-        runners,
-        stretch: race.stretches[index],
-        limit: race.comfortable_density,
-      }
-
-      proof blocks_have_runners(place, blocks, tally, opening)
-      if tally.may_occupy(blocks[0].first_cell, blocks[blocks.size - 1].end_cell) {
-        add_crowds(edit stretches[index], blocks, tally, opening, proof_only(place))
-      } else {
-        proof stretch_is_empty(place, stretches[index], opening, opening + span)
-      }
-    }
-
+    @add_stretches(edit stretches, tally, opening, proof_only(race), proof_only(runners))
     add_water(
       edit water_peaks,
       edit reached,
@@ -285,48 +335,98 @@ pub fn Sweeper.follow(self, race: Race, plan: Plan) -> Findings {
   }
 
   proof nothing_after(race, runners, stretches, water_peaks, first, last, opening)
-  known: ProofOnly<(Run, Runners, Int, List<Cutoff>)> =
-    proof_only((run, runners, last, race.cutoffs))
-  last_start = last_start_of(releases, proof_only(starts))
-  spec roll = Roll { runners, packs: @packs, starts, lineup }
-  proof last_rank_starts_last(runners, @packs, starts, last_start)
-  prove roll.is_sound() and roll.promises(race, @promised_ranks)
   proof ends_are_early_rears(run, runners, race.cutoffs, fronts, rears, first)
-  var unmoved_rears = copy rears
-  cutoffs = @apply_cutoffs(race, lineup, last_start, first, edit unmoved_rears, proof_only(roll))
-  closures = List.filled_by(race.roads.size, index => {
-    closure(race.roads[index], @road_limits[index], fronts, rears, unmoved_rears, first, known)
-  })
-
-  Findings { last_finish: Minute(last), stretches, water_peaks, closures, cutoffs }
+  Counted { stretches, water_peaks, trail: Trail { fronts, rears } }
 }
+
+// Adds one span's crowds to the figures of every stretch.
+inline fn Sweeper.add_stretches(
+  self,
+  edit stretches: [StretchOutcome],
+  tally: Tally,
+  opening: Int,
+  race: ProofOnly<Race>,
+  runners: ProofOnly<Runners>,
+) {
+  proved require @is_for(race) and identical(tally.run.cells, @cells)
+  proved require is_tally_of(tally, runners, opening)
+    and are_crowds(stretches, race, runners, opening)
+  claim are_crowds(stretches, race, runners, opening + span)
+
+  proof unfold @is_for(race)
+  for index, blocks in @blocks {
+    invariant stretches.size == race.stretches.size and every each, stretch in race.stretches {
+      runners.crowd(
+        stretch,
+        race.comfortable_density,
+        stretches[each],
+        if each < index { opening + span } else { opening },
+      )
+    }
+
+    spec place = Place { runners, stretch: race.stretches[index], limit: race.comfortable_density }
+    proof blocks_have_runners(place, blocks, tally, opening)
+    if tally.may_occupy(blocks[0].first_cell, blocks[blocks.size - 1].end_cell) {
+      add_crowds(edit stretches[index], blocks, tally, opening, proof_only(place))
+    } else {
+      proof stretch_is_empty(place, stretches[index], opening, opening + span)
+    }
+  }
+}
+
+// `unmoved_rears` are the trail's rears without the runners who have been moved.
+fn Sweeper.close_roads(
+  self,
+  race: Race,
+  schedule: Schedule,
+  trail: Trail,
+  unmoved_rears: [F32],
+) -> List<Closure> {
+  spec runners = schedule.roll.runners
+  proved require @is_for(race) and @has_schedule(race, schedule) and @has_trail(schedule, trail)
+  proved require unmoved_rears.size == trail.rears.size
+    and are_unmoved_rears(runners, race.cutoffs, unmoved_rears, schedule.first, last_minute)
+  claim result.size == race.roads.size
+    and every index, road in race.roads { runners.need(road, race.cutoffs, result[index]) }
+
+  proof unfold @is_for(race)
+  spec run = @run(schedule.lineup)
+  traffic: ProofOnly<Traffic> =
+    proof_only(Traffic { run, runners, last_finish: schedule.last, cutoffs: race.cutoffs })
+  List.filled_by(race.roads.size, index => {
+    closure(race.roads[index], @road_limits[index], trail, unmoved_rears, schedule.first, traffic)
+  })
+}
+
+// The runners that a road has to close for, which is what `closure`'s claim is about.
+spec data Traffic { run: Run, runners: Runners, last_finish: Int, cutoffs: List<Cutoff> }
 
 // The lists have each minute from `first` on. Nobody moves backward, so they're in order.
 fn closure(
   road: Road,
-  limits: (F32, F32),
-  fronts: [F32],
-  rears: [F32],
+  limits: RoadLimits,
+  trail: Trail,
   unmoved_rears: [F32],
   first: Int,
-  known: ProofOnly<(Run, Runners, Int, List<Cutoff>)>,
+  traffic: ProofOnly<Traffic>,
 ) -> Closure {
-  spec run = known.0
-  spec runners = known.1
-  spec cutoffs = known.3
+  spec run = traffic.run
+  spec runners = traffic.runners
+  spec cutoffs = traffic.cutoffs
   proved require is_run_of(run, runners)
     and runners.paces.size > 0
-    and has_ends(run, fronts, rears, first)
-  proved require is_limit(runners.course, road.from, limits.0)
-    and is_limit(runners.course, road.to, limits.1)
-  proved require runs_between(runners, first, known.2)
+    and has_ends(run, trail.fronts, trail.rears, first)
+  proved require is_limit(runners.course, road.from, limits.from)
+    and is_limit(runners.course, road.to, limits.to)
+  proved require runs_between(runners, first, traffic.last_finish)
     and 0 <= first
-    and known.2 < first + fronts.size <= last_minute
-  proved require unmoved_rears.size == rears.size
+    and traffic.last_finish < first + trail.fronts.size <= last_minute
+  proved require unmoved_rears.size == trail.rears.size
     and are_unmoved_rears(runners, cutoffs, unmoved_rears, first, last_minute)
   claim runners.need(road, cutoffs, result)
 
-  (from, to) = limits
+  Trail { fronts, rears } = trail
+  RoadLimits { from, to } = limits
   proof ends_are_runners(run, runners, fronts, rears, first, road.from, from)
   proof ends_are_runners(run, runners, fronts, rears, first, road.to, to)
   awaited = if road.sidewalk { unmoved_rears } else { rears }

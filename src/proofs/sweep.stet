@@ -316,6 +316,29 @@ spec fn has_ends(run: Run, fronts: [F32], rears: [F32], first: Int) -> Bool {
     and every index, front in fronts { run.has_ends((first + index) * 60, front, rears[index]) }
 }
 
+spec fn Sweeper.run(self, lineup: Lineup) -> Run {
+  Run { cells: @cells, packs: @packs.list, lineup }
+}
+
+// The schedule's lanes and times are those of the runners on its roll.
+spec fn Sweeper.has_schedule(self, race: Race, schedule: Schedule) -> Bool {
+  runners = schedule.roll.runners
+  identical(runners.course, @course)
+    and runners.paces.size > 0
+    and is_run_of(@run(schedule.lineup), runners)
+    and @has_roll(schedule.roll, race, schedule.lineup)
+    and 0 <= schedule.first <= schedule.last <= 2 * hundred_hours / 60
+    and runs_between(runners, schedule.first, schedule.last)
+    and schedule.last_start == runners.last_start()
+    and schedule.last_start < hundred_hours
+}
+
+// The trail has the run's ends, until after everyone has finished.
+spec fn Sweeper.has_trail(self, schedule: Schedule, trail: Trail) -> Bool {
+  has_ends(@run(schedule.lineup), trail.fronts, trail.rears, schedule.first)
+    and schedule.last < schedule.first + trail.fronts.size <= last_minute
+}
+
 proof fn ends_are_runners(
   run: Run,
   runners: Runners,
