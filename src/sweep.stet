@@ -259,7 +259,6 @@ fn Sweeper.schedule(self, race: Race, plan: Plan) -> Schedule {
   }
 
   spec starts = plan.starts_of(forecasts.times_of(@packs.field))
-  proof unfold @is_for(race)
   proof ranks_keep_starts(plan, @packs, @entries)
   releases = plan.releases(@packs.field)
   lineup = line_up(@packs, releases, proof_only(starts))
@@ -298,7 +297,6 @@ fn Sweeper.count_minutes(self, race: Race, schedule: Schedule) -> Counted {
 
   Schedule { lineup, first, last, .. } = schedule
   spec run = @run(lineup)
-  proof unfold @is_for(race)
   uncrowded = StretchOutcome {
     peak_density: 0,
     peak_at: Minute(first),
@@ -353,7 +351,6 @@ inline fn Sweeper.add_stretches(
     and are_crowds(stretches, race, runners, opening)
   claim are_crowds(stretches, race, runners, opening + span)
 
-  proof unfold @is_for(race)
   for index, blocks in @blocks {
     invariant stretches.size == race.stretches.size and every each, stretch in race.stretches {
       runners.crowd(
@@ -389,7 +386,6 @@ fn Sweeper.close_roads(
   claim result.size == race.roads.size
     and every index, road in race.roads { runners.need(road, race.cutoffs, result[index]) }
 
-  proof unfold @is_for(race)
   spec run = @run(schedule.lineup)
   traffic: ProofOnly<Traffic> =
     proof_only(Traffic { run, runners, last_finish: schedule.last, cutoffs: race.cutoffs })
