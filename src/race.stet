@@ -103,6 +103,12 @@ pub fn parse(source: [u8]) -> Race {
   claim if succeeds { result.is_laid_out() }
   claim if succeeds { guns_are_within_ten_hours(result.plans) }
 
+  // The announcement is the file's own, and a margin that's left out is 0.
+  claim if succeeds and json.decode_strict<RaceFile>(source) returns file {
+    file.announced == result.announced.map(name => some(name))
+      and (file.change_margin else some(0)) == some(result.change_margin)
+  }
+
   file = json.decode_strict<RaceFile>(source)
   var race = Race {
     name: take file.name,

@@ -159,6 +159,12 @@ fn margin_refusal(value: Str) -> Text {
   fields_refusal("\"announced\": \"five-waves\", \"change_margin\": {value}")
 }
 
+test "a margin is 0 if it's left out" {
+  (fields, margin) = each((`{}`, 0), (`{"change_margin": 300}`, 300))
+  race = parse(race_file_of([`{"announced": "p"}`, fields]))
+  expect race.announced == "p" and race.change_margin == margin
+}
+
 test "a margin is a whole number from 0 up" {
   expect margin_refusal(each("0", "300", "{Int.max_value()}")) == "accepted"
   expect margin_refusal(each("-1", "0.5", `"300"`, "true", "null", "[300]"))
