@@ -1,27 +1,63 @@
 # Crowding along a marathon
 
-`marathon` places every runner on the course minute by minute, under each of several plans for starting in waves. It reports crowding, peak demand at the water tables and when roads can reopen, and recommends the least crowded plan that keeps to the road permits and, if the race has [cut-offs](#cut-offs), to its time limit. Once you've [announced a plan](#an-announced-plan), it can stay with that one unless another is much better.
+`marathon` helps a race's organizer choose how to start the field in waves. You give it the runners' expected times, the course's hills and narrow stretches, the road permits and a few plans for starting. It places every runner on the course minute by minute under each plan, and reports the crowding, the peak demand at the water tables and when the roads can reopen. Then it recommends the least crowded plan that keeps to the permits.
+
+A race may also have [cut-offs](#cut-offs) and a time limit. Once you've [announced a plan](#an-announced-plan), the program can stay with that one unless another is much better.
+
+## A first race
+This is a whole race file, which you can copy from [demo/starter.json](demo/starter.json) and change. It has one narrow bridge, one water table, one road and three plans.
+
+    {
+      "name": "River Marathon",
+      "length": 42195,
+      "stretches": [{"name": "Old Bridge", "from": 3000, "to": 3400, "width": 4}],
+      "water_tables": [{"name": "Halfway", "at": 21100}],
+      "roads": [{"name": "Quay Road", "from": 2000, "to": 8000, "permit_until": "10:30"}],
+      "plans": [
+        {"name": "together", "runners_per_minute": 1000, "waves": [{"gun": "08:00"}]},
+        {"name": "two-waves", "runners_per_minute": 600,
+          "waves": [{"gun": "08:00", "under": "4:15"}, {"gun": "08:20"}]},
+        {"name": "trickle", "runners_per_minute": 120, "waves": [{"gun": "08:00"}]}
+      ]
+    }
+
+Run these commands in the project's folder. They build the program, make up a list of 10,000 runners, and compare the plans.
 
     stet build -o tmp/marathon
-    tmp/marathon sample --runners 40000 > tmp/runners.csv
-    tmp/marathon compare demo/race.json tmp/runners.csv
+    tmp/marathon sample --runners 10000 > tmp/runners.csv
+    tmp/marathon compare demo/starter.json tmp/runners.csv
 
-That works out about 90 million positions, in about 0.02 s. After tables for the stretches, water tables and roads, the report ends:
+The last one prints this report:
 
-    Plan          Excess runner-minutes  Peak per m²  Last finish  Permits
-    mass-start                  167,734         1.17        16:16  kept
-    three-waves                  46,464         0.82        16:53  kept
-    five-waves                    5,671         0.66        17:12  BROKEN
-    slow-trickle                      0         0.41        18:03  BROKEN
+    River Marathon: 10,000 runners over 42,195 m
 
-    five-waves is ruled out: Park Drive reopens at 17:42, and its permit ends at 17:30.
-    ...
-    Recommended: three-waves
+    Peak runners per m²       together      two-waves        trickle
+    Old Bridge (4 m)     0.90 at 08:22  0.69 at 08:44  0.25 at 09:11
 
-Two more commands print CSV about one plan: its figures for each minute, and every runner's place at one time.
+    Minutes over 0.50 per m²  together  two-waves  trickle
+    Old Bridge (4 m)                19         20        0
 
-    tmp/marathon timeline demo/race.json tmp/runners.csv --plan three-waves
-    tmp/marathon positions demo/race.json tmp/runners.csv --plan three-waves --at 09:30
+    Water: peak runners a minute      together     two-waves      trickle
+    Halfway                       149 at 10:09  149 at 10:05  92 at 11:04
+
+    Roads close and reopen     together    two-waves      trickle
+    Quay Road               08:05-09:33  08:05-09:52  08:05-10:46
+
+    Plan       Excess runner-minutes  Peak per m²  Last finish  Permits
+    together                   4,907         0.90        16:00  kept
+    two-waves                  1,268         0.69        16:19  kept
+    trickle                        0         0.25        17:13  BROKEN
+
+    trickle is ruled out: Quay Road reopens at 10:46, and its permit ends at 10:30.
+
+    Recommended: two-waves
+
+A plan's score is its *excess runner-minutes*, which is the number of runners who have no comfortable room, added up over every minute. Here trickle is the least crowded, but it keeps Quay Road closed for too long, so two-waves is recommended.
+
+Two more commands print CSV about one plan. `timeline` gives its figures for each minute, and `positions` gives every runner's place at one time.
+
+    tmp/marathon timeline demo/starter.json tmp/runners.csv --plan two-waves
+    tmp/marathon positions demo/starter.json tmp/runners.csv --plan two-waves --at 09:30
 
 To guard spreadsheets, `positions` puts a `'` before a bib that could be taken for a formula, so it prints `-A` as `'-A`.
 
@@ -34,7 +70,9 @@ If every plan is ruled out, none is recommended and the exit code is 1. It's 2 f
     101,3:12:30,6
     102,4:45,
 
-**The race** is a JSON file such as [demo/race.json](demo/race.json). Places are whole meters from the start line, and times are HH:MM on a 24-hour clock. The hours count on past noon and midnight, so the gun after one at 12:30 is at 13:00, and not 1:00, and the gun after one at 23:30 is at 24:10, and not 00:10.
+Spaces at the ends of a cell don't count, and nor do quotes around it, so `" A "` is the bib A. But a space outside the quotes is refused, so there can't be one between a comma and a quote.
+
+**The race** is a JSON file such as the one above, or the larger [demo/race.json](demo/race.json). Places are whole meters from the start line, and times are HH:MM on a 24-hour clock. The hours count on past noon and midnight, so the gun after one at 12:30 is at 13:00, and not 1:00, and the gun after one at 23:30 is at 24:10, and not 00:10.
 
 | Field | Holds |
 |-|-|
@@ -52,14 +90,14 @@ If every plan is ruled out, none is recommended and the exit code is 1. It's 2 f
 
 Waves are listed fastest first. Each has a `gun` time, and takes the remaining runners who expect to finish `under` a time, which is written like `finish`. The last has no `under`, and takes the rest.
 
-A wave crosses the start line fastest first, and equal times go in order of bib. The bib with fewer bytes goes first, and bibs of one length go in order of their bytes, so 9, A, B, 10. Spaces and quotes around a cell don't count. So the entry list's order changes no answer, though `positions` prints its rows in that order.
+A wave crosses the start line fastest first, and equal times go in order of bib. The bib with fewer bytes goes first, and bibs of one length go in order of their bytes, so 9, A, B, 10. So the entry list's order changes no answer, though `positions` prints its rows in that order.
 
 A race file is refused if its earliest and latest guns are more than 10 hours apart. Every gun of every plan counts, even if its wave takes nobody. Within the 10 hours, guns may fire in any order. So a time that's miswritten but leaves the guns within 10 hours isn't caught, and the times of permits and cut-offs aren't checked this way.
 
 A plan's or a cut-off's name is refused if it's empty, if it's repeated in its list, or if it begins or ends with a space or a tab. Spaces inside it are fine, and the names of other things aren't checked.
 
 ## Cut-offs
-Without cut-offs, every road waits for the last runner, so one walker of 9:30 rules out all four of the demo's plans. [demo/cutoffs.json](demo/cutoffs.json) is the same race, with `"sidewalk": true` on two of its roads, and these:
+Without cut-offs, every road waits for the last runner, so one walker of 9:30 rules out all four plans in demo/race.json. [demo/cutoffs.json](demo/cutoffs.json) is the same race, with `"sidewalk": true` on two of its roads, and these:
 
     "time_limit": "7:00",
     "cutoffs": [
@@ -121,59 +159,67 @@ With a margin of 40793 or more, it stays. The line is the same when the announce
 - **Whole meters.** On a course of up to 100 km, nobody is placed short of a whole meter that the exact formula says they've reached, so a runner who's exactly at a cut-off is safe. They may be placed up to a meter ahead. On a longer course, they're within about a meter either way.
 - **Crowding.** Each stretch is cut evenly into blocks of at most 50 m. Every minute, the runners that a block has no comfortable room for are added to the plan's *excess runner-minutes*. The lowest total wins, so a long, mild squeeze can score worse than a short, severe one. Nothing is counted between the minutes, so a wave that takes less than a minute to pass a short stretch can be missed there altogether.
 
+## What you can rely on
+The compiler proves some things for every race, and the rest is only tested. The proofs begin with the race and the runners as they were read, and end with the figures before they're printed. They hold whenever the program gives an answer. They're about the model above, so they can't tell you that real runners will keep to it.
+
+### Proved
+- **The recommended plan keeps to every permit.** No runner is on a road at any second before its permit begins. They've all left it, or been moved if it has a sidewalk, in time to clean up before the permit ends.
+- **It keeps the promise.** Nobody who was promised the road misses a cut-off.
+- **It's the least crowded plan that does both,** unless the announced plan stays. That happens just when the announced plan does both too, and no other that does scores lower by more than the margin. If any plan does both, one is recommended.
+- **`compare`'s figures are what you'd get by counting the runners one by one** at each whole minute. That covers the scores, the crowded minutes, the peaks of density and water demand with their times, the last finish, and each cut-off's minute and counts.
+- **A road is closed for the fewest whole minutes** that cover every runner whom it has to wait for, and then the cleanup.
+- **Nobody is lost or counted twice.** At every minute, the runners waiting, running and finished add up exactly to the field that `compare` or `timeline` follows.
+- **Nobody moves backward,** and everyone finishes exactly their expected time after they start. The fast loops that place many runners at once agree with the plain formula for one runner.
+- **On a course of up to 100 km, nobody is placed short** of a whole meter that the exact formula has reached, or more than a meter ahead. So a cut-off there never moves a runner who has reached its meter by its minute.
+- **The start is fair.** Every command works out start times by the same rule. Nobody starts before their gun or ahead of a faster runner in their wave, and the line never lets more than `runners_per_minute` through in 60 seconds.
+- **No figures are printed if two guns are more than 10 hours apart,** and that check refuses no other race. Once the files have been accepted, `compare` refuses them only if a plan would still be starting runners after 99:59.
+
+### Only tested
+- Reading the two files is tested. That includes their other refusals and the words of each, and that every command accepts and refuses the same entry lists.
+- Printing is tested. That includes the exit code, the report's last line, and that a race without cut-offs prints none of their tables or columns.
+- It's tested that every command starts equal times in order of bib, so that the entry list's order changes no answer.
+- It's tested which plan wins between equal scores when no announced plan stays, and that an announcement changes only the report's last line.
+- Most of what `timeline` and `positions` print is only tested. That includes their following the named plan and the whole entry list, the minutes that they show, each count taken alone, the densities, the water demand, the `moved` and `moved_by` columns, and each row getting its own runner's place. So is their agreement with `compare` as a whole.
+- The cost of a slope is tested, and so is being within about a meter on a course of over 100 km.
+
+### Checked as the program runs
+The proofs rest on two checks that are made on every run. One is that the bibs have been sorted, with none blank or repeated. The other is that the places where `compare` counts runners lose nothing to rounding. Indexes and sums that aren't proved safe are checked too. A failed check stops the program, and it isn't proved that none can fail.
+
 ## Speed
-On four cores with AVX-512, `compare` takes about 0.25 s and 8 MB for 55,000 runners under 200 plans, which is nearly 3 billion positions. With only AVX2 it takes about 0.6 s. test/big-city.sh makes that load. A list that isn't in order of bib takes about 2 ms and 1 MB more.
+Speed is only measured by hand. On four cores with AVX-512, `compare` takes about 0.02 s for 40,000 runners in demo/race.json. It takes about 0.25 s and 8 MB for 55,000 runners under 200 plans, which is nearly 3 billion positions, or about 0.6 s with only AVX2. test/big-city.sh makes that load.
 
-It still works out the position of every runner on the course at every minute. Runners who stay near each other are put in packs of 64 (src/packs.stet), and a pack can only be in a few blocks at a time (src/windows.stet). So its positions are compared with those blocks' edges in vectors, and counted as bits (src/sieve.stet). A field whose fades vary widely has longer packs, and can take twice the time.
+A list that isn't in order of bib takes about 2 ms and 1 MB more, and a field whose fades vary widely can take twice the time. Six cut-offs add about 30% to that load, however many roads have sidewalks, and up to about 70% for a race with no stretches to measure.
 
-Cut-offs are applied to the same packs (src/stragglers.stet). Six of them add about 30% to the time for that load, however many roads have sidewalks, and up to about 70% for a race with no stretches to measure.
+## A map of src/, for a programmer
+Every command starts in main.stet, which is the only file that reads or prints. `sample` then runs only sample.stet. The other three read the race in race.stet, with the types in course.stet, crowding.stet, cutoffs.stet, waves.stet and times.stet.
 
-`timeline` and `positions` use a simpler SIMD loop, which lists each runner's meter.
+**`compare`** works out the position of every runner on the course at every minute, but only keeps which part of the course they're in.
 
-## What's proved, and what's tested
-The proofs begin with the race and the runners as they were read, and end with the figures before they're printed. They say what's true whenever the program gives an answer.
+| Step | Files |
+|-|-|
+| It reads the runners, and puts them in order of bib. | forecasts.stet, bibs.stet. A rare or faulty list goes through runners.stet and start_list.stet. |
+| It cuts the course into cells, at each block's edge and each water table. | course.stet, crowding.stet, cells.stet, formula.stet |
+| It puts runners who stay near each other in packs of 64. | packs.stet, radix.stet |
+| It follows each plan, on all cores. | outcomes.stet, sweep.stet |
+| It starts the waves. The part of a pack that's in one wave is a squad. | waves.stet, squads.stet |
+| It finds each squad's window, which is the few cells that it can be in. The sieve compares the squad with those cells' edges in vectors, and counts the runners as bits. | tally.stet, windows.stet, sieve.stet |
+| It applies the cut-offs, and closes the roads. | cutoffs.stet, stragglers.stet, sweep.stet, roads.stet |
+| It recommends a plan, and writes the report. | choice.stet, report.stet, grid.stet |
 
-Wherever they speak of a runner's place, they mean the *plain position*: the whole meter that `Pace.position` works out, one runner at a time. **On a course of up to 100 km, it's proved that this is never short of a whole meter that the exact formula has reached, and never more than a meter ahead.** So a cut-off there never moves a runner who has reached its meter by its minute. src/exact.stet has that formula. It shares the cost of a slope with the program, so that cost is only tested, and so is being within about a meter on a longer course.
+**`timeline` and `positions`** use a simpler SIMD loop, which lists each runner's meter.
 
-Proved of every command:
-- Nothing is printed on standard output for a race file that has two guns more than 10 hours apart. The check of the guns refuses no other race.
+| Step | Files |
+|-|-|
+| They read the runners. | runners.stet |
+| They rank the runners, and start them. | start_list.stet, bibs.stet, waves.stet |
+| They place the runners, and find who's moved. | course.stet, pace.stet, field.stet, cutoffs.stet |
+| `timeline` counts them at each minute. | timeline.stet, census.stet, crowding.stet |
+| They write the CSV. | exports.stet |
 
-Proved of the plan that `compare` recommends:
-- It never overruns a permit. No runner is on a road at any second before its permit begins. They've all left it, or been moved if it has a sidewalk, in time to clean up before the permit ends.
-- Nobody who was promised the road misses any cut-off.
-- A plan is ruled out only for breaking a permit or that promise. If any plans are left, one of them is recommended.
-- With nothing announced, it has the lowest score of those that are left.
-- An announced plan stays if it isn't ruled out, and no plan that's left scores lower by more than the margin. Otherwise the recommended plan has the lowest score of those that are left. Either way, it's never more than the margin above that lowest score.
+**No command runs these,** which only check the rest. Keep them apart from the code that they check, however alike they look. The same goes for any `spec fn` or `proof fn`.
+- figures.stet defines each of `compare`'s figures by `Pace.position`, which places one runner at a time. exact.stet has the formula with no rounding.
+- plain.stet has the plain version of `compare`, which the real one is tested against.
+- proofs/ has the lemmas.
+- A module's tests are in the .tests file beside it, and they share fixtures.tests. main.tests and end_to_end/ run whole commands, and the scripts in test/ run the built program.
 
-Proved of `compare`'s figures, under every plan:
-- A road is closed for the fewest whole minutes that cover every runner on it, and then the cleanup. A road with a sidewalk doesn't wait to reopen for those who have been moved.
-- At every minute, each runner who has started is counted exactly once, as finished or in the part of the course where they are. So with those who are waiting, they add up exactly to the field.
-- Scores, crowded minutes, peak densities, peak water demand, the times of those peaks, the last finish, and each cut-off's minute and counts are what you'd get by counting the runners one by one at each whole minute. src/figures.stet defines each one.
-- Once the files have been accepted, `compare` refuses them only if a plan would still be starting runners after 99:59.
-
-Proved of the model and the other commands:
-- Nobody moves backward, and everyone finishes exactly their expected time after they start.
-- Every command works out start times by the same rule. Nobody starts before their gun or out of turn, and the line never lets more than `runners_per_minute` through in 60 seconds.
-- The ranking that `timeline` and `positions` start runners by has everyone once, fastest first and then in order of bib. That rests on a check of the sorted bibs as the program runs. That `compare` puts its runners in the same order is only tested.
-- At every minute of `timeline`, the runners waiting, running and finished add up exactly to the field that it follows. That this is the whole entry list is only tested.
-- The SIMD loop of `timeline` and `positions` puts every runner on their plain position.
-- The cut-off that those two find for a runner is the earliest that the runner misses, or in a tie the first listed. Turning that into the `moved` and `moved_by` columns is only tested.
-
-Only tested:
-- Reading the files, including the refusals of a fade heading, a name, a time limit, a sidewalk, a cut-off, an announced plan or a margin, and which guns and plans a refusal names.
-- That `compare`, `timeline` and `positions` accept and refuse the same entry lists. `compare` has a quicker reader, which is tested against the other two's. Only its handling of a time and a fade's digits is proved.
-- That the entry list's order changes no answer, and that `positions` gives each row its own runner's place.
-- Printing the results, including the exit code and the report's last line, which names the recommended plan and says whether it's the announced one.
-- Which plan wins between equal scores, unless the announced plan stays.
-- That `compare` as a whole gives what following each plan's timeline does.
-- The densities and water demand that `timeline` prints, and each of its three counts taken alone.
-- That `timeline` and `positions` follow the plan that's named, and show the right minutes.
-- That a race without cut-offs prints none of their tables or columns.
-- That announcing a plan changes only the report's last line, and nothing in `timeline` or `positions`.
-
-Speed is only measured by hand.
-
-Checked as the program runs:
-- That the places where `compare` counts runners lose nothing to rounding when they're stored as F32s. Its proofs rest on that.
-- That the bibs have been sorted into order, with none blank or repeated. That any other list passes this check is only tested.
-- Indexes and sums that aren't proved safe. A failed check stops the program, and it isn't proved that none can fail.
+A change has to pass `stet prove --thorough`, and then `stet test --thorough --scripts`. [NOTES.md](NOTES.md) has the rules that must always hold, and the smaller ones that this page leaves out.

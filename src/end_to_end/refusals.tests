@@ -193,6 +193,25 @@ test "a list separated by semicolons is told that it has no bib column" with sce
   })
 }
 
+test "a space outside a cell's quotes is refused" with scenarios {
+  (cell, why, advice) = each(
+    (
+      ` "A"`,
+      "an unquoted cell contains a quote",
+      "put the whole cell in quotes, and double any quote inside it",
+    ),
+    (
+      `"A" `,
+      "there's text after a cell's closing quote",
+      "a quote inside a quoted cell has to be doubled",
+    ),
+  )
+  with_tool(() => {
+    write_file("runners", "bib,finish\n{cell},0:10\n")
+    expect_all_refuse(["split"], "runners: {why}, on line 2 ({advice})")
+  })
+}
+
 test "a bib is repeated even if it's quoted the second time" with scenarios {
   with_tool(() => {
     write_race([kilometer])
