@@ -49,6 +49,7 @@ pub fn parse(text: Str) -> List<Forecast> {
   parse_usual(text) else plain_parse(text)
 }
 
+// Unlike the other plain versions, this one also runs, for any list that `parse_usual` gives up on.
 fn plain_parse(text: Str) -> List<Forecast> {
   field = runners.parse(text)
   of_runners(bib_order(field).map(index => field[index]))
